@@ -1,0 +1,39 @@
+# Notes
+
+## Open questions about the spec
+The brief leaves these open. Each says what the app does today.
+
+1. **When are two entries "the same due check"?** When both operators answered the same item on the
+   list, however far apart they saved. Also when the second says that it was done within 30 minutes
+   of the first, or within half the interval if that's shorter, since the list may have moved on
+   while they were out on the plant.
+2. **When is the first check due?** As soon as the workaround is recorded, since nobody has done it.
+3. **Is there a grace period?** No. A check is overdue from the minute after it falls due.
+4. **May a check be done early?** Yes. It counts, and the next is due one interval after it.
+5. **Can one repair end several workarounds?** Each workaround is ranked as a repair of its own. To
+   see what several would free together, tick them on the Repairs screen.
+
+## Who may do what
+| | Viewer | Operator | Supervisor |
+|-|-|-|-|
+| See the shift list, the handovers, the ranking and every history | yes | yes | yes |
+| Log a check, or add a note to the last one | | yes | yes |
+| Strike out a workaround's latest check | | their own | anyone's |
+| Record, edit and end a workaround | | | yes |
+| Set the station's shifts | | | yes |
+| Invite people, give roles and see email addresses | | | yes |
+
+A viewer is someone such as a maintenance planner. Nobody joins without an invitation, and someone
+who isn't signed in sees nothing about the station.
+
+## Rules that must always hold
+1. Each check falls due one interval after it was last done.
+2. A shift change never resets that clock, and nor does a change to the shift pattern.
+3. Only a supervisor can record, edit or end a workaround.
+4. Two operators who log the same due check count once.
+5. What the second of them found is never thrown away.
+6. Nobody logs a check in someone else's name, ahead of time, or on a workaround that has ended.
+7. The record is never rewritten. A logged check can't be edited, one that's struck out stays in the
+   history, and a workaround that has ended stays as it was.
+8. A shift's burden counts each check once: those that were done in it, and those still to come.
+9. No repair is ranked below one that would free less time.
