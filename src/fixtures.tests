@@ -1,0 +1,20 @@
+// What the tests share.
+import server/scenarios { TestClient }
+import ../share/timing { Timing, Unit }
+import ./account { signed_in }
+import ./people { invited }
+import ./rows { Details }
+
+pub fn supervisor() -> TestClient { signed_in("admin") }
+pub fn operator(name: Str) -> TestClient { invited(name, :operator).0 }
+pub fn viewer(name: Str) -> TestClient { invited(name, :viewer).0 }
+
+// A workaround whose check takes `minutes`, and is due every hour unless it says otherwise.
+pub fn gauge(tag: Str, minutes: Int = 10, every: Int = 1, unit: Unit = :hours) -> Details {
+  Details {
+    tag,
+    defect: "{tag} has failed",
+    task: "Read the gauge at {tag}",
+    timing: Timing { every, unit, minutes },
+  }
+}

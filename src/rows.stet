@@ -1,0 +1,28 @@
+// The rows that the server saves. A form shows the message that follows each `where`.
+import ../share/timing { Timing }
+
+pub type UserName = Text
+  where not it.is_blank() and it.char_count() <= 100, "Enter a name of up to 100 characters."
+
+pub type Tag = Text
+  where not it.is_blank() and it.char_count() <= 40, "Enter a tag of up to 40 characters."
+
+pub type Sentence = Text
+  where not it.is_blank() and it.char_count() <= 300, "Describe it in up to 300 characters."
+
+pub type Label = Text where it.char_count() <= 80, "Keep this to 80 characters."
+
+// Who did something, and when.
+pub data Signature { user_id: Text, at: Moment }
+
+// What the supervisor writes about a defect and its temporary check.
+pub data Details {
+  tag: Tag,
+  defect: Sentence,
+  task: Sentence,
+  location: Label = "",
+  work_order: Label = "",
+  timing: Timing,
+}
+
+pub data Workaround { details: Details, recorded: Signature }
