@@ -6,6 +6,8 @@ part of state
 
 pub table Action | refusal: Str {
   record         | "Only a supervisor can record a workaround."
+  revise         | "Only a supervisor can edit a workaround."
+  end            | "Only a supervisor can end a workaround."
   manage_people  | "Only a supervisor can manage people."
 }
 
@@ -30,3 +32,5 @@ pub fn allowed_actions(user: User) -> List<Action> {
 pub fn State.all_workarounds(self, _user: User) -> List<(Int, Workaround)> {
   @workarounds.all().to_list()
 }
+
+pub fn State.workaround(self, _user: User, id: Int) -> Workaround { @find_workaround(id) }

@@ -5,6 +5,21 @@ part of state
 // The app keeps time to the minute, so that a due time is exactly what the screen shows.
 fn signature(tx: Tx) -> Signature { Signature { user_id: tx.user_id, at: tx.now.round_down(1m) } }
 
+fn State.find_workaround(self, id: Int) -> Workaround {
+  @workarounds.get(id) else fail calls.not_found("There's no such workaround.")
+}
+
+fn State.in_force(self, id: Int) -> Workaround {
+  workaround = @find_workaround(id)
+  if workaround.ending is not none {
+    fail calls.invalid("A supervisor has already ended this workaround, so nothing was saved.")
+  }
+
+  workaround
+}
+
+// ## Workarounds
+
 // Returns the new workaround's number.
 pub fn State.record_workaround(edit self, tx: Tx, take details: Details) -> Int {
   permit(tx, :record)
@@ -14,13 +29,44 @@ pub fn State.record_workaround(edit self, tx: Tx, take details: Details) -> Int 
   id
 }
 
+pub fn State.revise_workaround(edit self, tx: Tx, id: Int, change: Edit<Details>) -> Details {
+  permit(tx, :revise)
+  var workaround = @in_force(id)
+  details = change.over(workaround.details)
+  @refuse_duplicate(id, details)
+  (was, now) = (copy workaround.details.timing, copy details.timing)
+  if now != was {
+    workaround.retimings.push(Retiming { was, now, signed: signature(tx) })
+  }
+
+  workaround.details = details
+  @workarounds.put(id, workaround)
+  details
+}
+
+// `seen` is what the supervisor was looking at, so they can't end a check that they haven't read.
+pub fn State.end_workaround(
+  edit self,
+  tx: Tx,
+  id: Int,
+  seen: Seen<Details>,
+  reason: Reason,
+  take note: Note,
+) {
+  permit(tx, :end)
+  var workaround = @in_force(id)
+  seen.check_unchanged(workaround.details)
+  workaround.ending = Ending { reason, note, signed: signature(tx) }
+  @workarounds.put(id, workaround)
+}
+
 // If two supervisors recorded the same check, it would be done twice and counted twice.
 fn State.refuse_duplicate(self, id: Int, details: Details) {
   for row in @workarounds.all() {
-    other = row.value().details
+    Workaround { details: other, ending, .. } = row.value()
     is_same = unicode.name_key(other.tag) == unicode.name_key(details.tag)
       and unicode.name_key(other.task) == unicode.name_key(details.task)
-    if is_same and row.key() != id {
+    if is_same and ending is none and row.key() != id {
       fail calls.invalid("{other.tag} already has this check, as workaround {row.key()}.")
     }
   }

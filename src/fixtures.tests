@@ -1,9 +1,11 @@
 // What the tests share.
+import calls { Seen }
 import server/scenarios { TestClient }
 import ../share/timing { Timing, Unit }
 import ./account { signed_in }
 import ./people { invited }
 import ./rows { Details }
+import ./workarounds
 
 pub fn supervisor() -> TestClient { signed_in("admin") }
 pub fn operator(name: Str) -> TestClient { invited(name, :operator).0 }
@@ -17,4 +19,10 @@ pub fn gauge(tag: Str, minutes: Int = 10, every: Int = 1, unit: Unit = :hours) -
     task: "Read the gauge at {tag}",
     timing: Timing { every, unit, minutes },
   }
+}
+
+pub fn record(details: Details) -> Int { supervisor().send(Server.workarounds.record(details)) }
+
+pub fn end_as_repaired(client: TestClient, id: Int, details: Details) {
+  client.send(Server.workarounds.end(id, Seen.of(details), :repaired, "New transmitter"))
 }

@@ -11,6 +11,7 @@ pub type Sentence = Text
   where not it.is_blank() and it.char_count() <= 300, "Describe it in up to 300 characters."
 
 pub type Label = Text where it.char_count() <= 80, "Keep this to 80 characters."
+pub type Note = Text where it.char_count() <= 500, "Keep this to 500 characters."
 
 // Who did something, and when.
 pub data Signature { user_id: Text, at: Moment }
@@ -25,4 +26,20 @@ pub data Details {
   timing: Timing,
 }
 
-pub data Workaround { details: Details, recorded: Signature }
+// The timing that an edit replaced. It's kept so that earlier shifts still read as they did.
+pub data Retiming { was: Timing, now: Timing, signed: Signature }
+
+// A workaround is withdrawn if its check is no longer needed, though nothing was repaired.
+pub table Reason | title: Str {
+  repaired       | "Repaired"
+  withdrawn      | "Withdrawn"
+}
+
+pub data Ending { reason: Reason, note: Note, signed: Signature }
+
+pub data Workaround {
+  details: Details,
+  recorded: Signature,
+  retimings: List<Retiming> = [],  // oldest first
+  ending: Ending? = none,
+}

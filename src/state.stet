@@ -6,14 +6,14 @@
 part access
 part changes
 
-import calls
+import calls { Edit, Seen }
 import unicode
 import server/backend { User }
 import server/members
 import server/saved_state { Tx }
 import server/store
 import ./roles { Role }
-import ./rows { Details, Signature, UserName, Workaround }
+import ./rows { Details, Ending, Note, Reason, Retiming, Signature, UserName, Workaround }
 
 pub type State {
   // By user id. Others are shown these, and not email addresses.
@@ -54,5 +54,14 @@ pub State is saved_state.Stored {
     kept_supervised =
       tx.keeps_rule("only a supervisor can record, edit or end a workaround", supervised)
     proved require kept_supervised
+
+    stays_on_record = workarounds.all_changes(before.workarounds, (_, old_row, new_row) => {
+      was = old_row else return true
+      was.ending is none and new_row?.recorded == was.recorded
+    })
+
+    kept_on_record =
+      tx.keeps_rule("a workaround stays on record, and is final once it ends", stays_on_record)
+    proved require kept_on_record
   }
 }

@@ -8,9 +8,16 @@ fn hourly(tag: Str) -> Workaround {
   Workaround { details: gauge(tag), recorded: Signature { user_id: "sue", at: minute(0) } }
 }
 
+fn ended(tag: Str) -> Workaround {
+  signed = Signature { user_id: "sue", at: minute(50) }
+  Workaround { ..hourly(tag), ending: Ending { reason: :repaired, note: "", signed } }
+}
+
+// Workaround 1 is in force, and 2 has ended.
 fn sample_state() -> State {
   var sample = State {}
   sample.workarounds.insert(1, hourly("LT-1"))
+  sample.workarounds.insert(2, ended("LT-2"))
   sample
 }
 
@@ -29,8 +36,15 @@ test "only a supervisor can set someone else's name" {
   expect is_allowed("sue", :supervisor, db => db.names.put("ann", "Ann"))
 }
 
-test "only a supervisor can record or edit a workaround" {
-  (role, id) = (each(Role.viewer, Role.operator, Role.supervisor), each(1, 2))
-  expect is_allowed("sue", role, db => db.workarounds.put(id, hourly("LT-2")))
-    == (role is :supervisor)
+test "only a supervisor can record, edit or end a workaround" {
+  (role, id) = (each(Role.viewer, Role.operator, Role.supervisor), each(1, 3))
+  row = each(hourly("LT-3"), ended("LT-1"))
+  expect is_allowed("sue", role, db => db.workarounds.put(id, row)) == (role is :supervisor)
+}
+
+test "a workaround stays on record, and is final once it ends" {
+  expect not is_allowed("sue", :supervisor, db => db.workarounds.remove(each(1, 2)))
+  expect not is_allowed("sue", :supervisor, db => db.workarounds.put(2, hourly("LT-2")))
+  later = Workaround { ..hourly("LT-1"), recorded: Signature { user_id: "sue", at: minute(90) } }
+  expect not is_allowed("sue", :supervisor, db => db.workarounds.put(1, later))
 }

@@ -1,5 +1,5 @@
 import server/scenarios { anonymous, kill, start }
-import ./fixtures { gauge, operator, supervisor, viewer }
+import ./fixtures { end_as_repaired, gauge, operator, record, supervisor, viewer }
 import ./main { play }
 
 test "only a supervisor records a workaround, and everyone who is signed in sees it"
@@ -34,5 +34,47 @@ test "the same check isn't recorded twice, but equipment can have two" with scen
     expect sue.send(Server.workarounds.record(gauge("lt-1", minutes: 5))) fails e
       and e.message == "LT-1 already has this check, as workaround 1."
     expect sue.send(Server.workarounds.record(Details { ..gauge("LT-1"), task: "Drain it" })) == 2
+  })
+}
+
+test "only a supervisor edits or ends a workaround" with scenarios {
+  play(() => {
+    (details, faster) = (gauge("LT-1"), gauge("LT-1", minutes: 5))
+    id = record(details)
+    for other in [operator("ann"), viewer("vi")] {
+      expect other.send(Server.workarounds.revise(id, Edit.of(details, faster))) fails e
+        and e.message == "Only a supervisor can edit a workaround."
+      expect end_as_repaired(other, id, details) fails e
+        and e.message == "Only a supervisor can end a workaround."
+    }
+
+    sue = supervisor()
+    expect sue.send(Server.workarounds.revise(id, Edit.of(details, faster))) == faster
+    end_as_repaired(sue, id, faster)
+    expect sue.send(Server.workarounds.list())[0].ended_as == :repaired
+  })
+}
+
+test "a screen that's behind can't overwrite an edit, or end what it hasn't shown" with scenarios {
+  play(() => {
+    (sue, details) = (supervisor(), gauge("LT-1"))
+    id = record(details)
+    _ = sue.send(Server.workarounds.revise(id, Edit.of(details, gauge("LT-1", every: 2))))
+    expect sue.send(Server.workarounds.revise(id, Edit.of(details, gauge("LT-9")))) fails e
+      and e.code == "changed_elsewhere"
+    expect end_as_repaired(sue, id, details) fails e and e.code == "changed_elsewhere"
+  })
+}
+
+test "an ending is final, but the same defect can be recorded afresh" with scenarios {
+  play(() => {
+    (sue, details) = (supervisor(), gauge("LT-1"))
+    id = record(details)
+    end_as_repaired(sue, id, details)
+    expect end_as_repaired(sue, id, details) fails e and e.message.contains("already ended")
+    expect sue.send(Server.workarounds.revise(id, Edit.of(details, gauge("LT-9")))) fails e
+      and e.message.contains("already ended")
+    expect end_as_repaired(sue, 99, details) fails e and e.kind is :not_found
+    expect record(details) == 2
   })
 }
