@@ -14,6 +14,7 @@ pub data Timing { every: Count, unit: Unit = :hours, minutes: Count }
   where minutes < every * unit.length, "A check has to take less time than its interval."
 
 pub fn Timing.interval_minutes(self) -> Int { @every * @unit.length }
+pub fn Timing.interval(self) -> Duration { 1m * @interval_minutes() }
 
 // For example, "every hour" or "every 30 minutes".
 pub fn Timing.frequency(self) -> Text {

@@ -5,6 +5,7 @@ part of state
 // ## Doing
 
 pub table Action | refusal: Str {
+  log            | "Only an operator or a supervisor can log a check."
   record         | "Only a supervisor can record a workaround."
   revise         | "Only a supervisor can edit a workaround."
   end            | "Only a supervisor can end a workaround."
@@ -12,8 +13,9 @@ pub table Action | refusal: Str {
 }
 
 table may(role: Role, action: Action) -> Bool {
-  :supervisor | _ => true
-  _           | _ => false
+  :supervisor | _    => true
+  :operator   | :log => true
+  _           | _    => false
 }
 
 fn permit(tx: Tx, action: Action) {
@@ -34,3 +36,7 @@ pub fn State.all_workarounds(self, _user: User) -> List<(Int, Workaround)> {
 }
 
 pub fn State.workaround(self, _user: User, id: Int) -> Workaround { @find_workaround(id) }
+
+pub fn State.progress(self, _user: User, id: Int) -> Progress {
+  @progress_of(id, @find_workaround(id))
+}

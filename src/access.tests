@@ -4,7 +4,9 @@ import server/two_worlds
 import ./fixtures { gauge, operator, supervisor, viewer }
 import ./main { play }
 import ./people { invited }
+import ./rows { Finding }
 import ./workarounds
+import ./checks
 
 // This finds each export by itself, and fails if someone can use one that their role doesn't allow.
 // The whole crew works on the same rows, so those are shared.
@@ -12,6 +14,7 @@ test "each route keeps to its roles" with scenarios {
   set_time_limit(5m)
   access_test.run(play, set_up_users, [
     :shared("/_calls/account/join"),
+    :shared("/_calls/checks/*"),
     :shared("/_calls/reset/*"),
     :shared("/_calls/workarounds/*"),
   ])
@@ -55,6 +58,10 @@ fn set_up_users(name: Str) -> Customer {
   (user, signed_out, sue) = (operator(name), operator("old-{name}"), supervisor())
   expect signed_out.post("/_calls/sign_out", "").status() == 204
   (planner, (leaver, leaver_id)) = (viewer("viewer-{name}"), invited("left-{name}", :supervisor))
+  id = sue.send(Server.workarounds.record(gauge(name, every: 1, unit: :days)))
+  finding = Finding { note: "Reads high", is_abnormal: true }
+  _ = user.send(Server.checks.log(id, 1, finding))
+  user.send(Server.checks.add_note(id, finding))
   Customer {
     people: [copy user],
     staff: [copy sue],
@@ -62,7 +69,8 @@ fn set_up_users(name: Str) -> Customer {
     refused: [
       (signed_out, "/_calls/account/me"),
       (user, only_for_supervisors),
-      (planner, only_for_supervisors),
+      (copy planner, only_for_supervisors),
+      (planner, "/_calls/checks/*"),
     ],
     leavers: [(leaver, sue.new_call(Server.people.set_disabled(leaver_id, true)))],
   }

@@ -71,3 +71,56 @@ fn State.refuse_duplicate(self, id: Int, details: Details) {
     }
   }
 }
+
+// ## Checks
+
+// Returns whether the check counts. If it had been logged already, this report is kept as a repeat,
+// since the second operator may have seen something that the first didn't.
+pub fn State.log_check(
+  edit self,
+  tx: Tx,
+  id: Int,
+  number: Int,
+  take finding: Finding,
+  minutes_ago: MinutesAgo,
+) -> Bool {
+  permit(tx, :log)
+  workaround = @in_force(id)
+  timing = workaround.details.timing
+  report = new_report(tx, workaround, finding, minutes_ago)
+  Progress { count, last, next_due } = @progress_of(id, workaround)
+  if last is some(previous)
+      and (number <= count or schedule.is_repeat(timing, previous.report.done_at, report.done_at)) {
+    @add_remark(id, report, :repeat)
+    return false
+  }
+
+  @checks.insert((id, count + 1), Check { report, due_at: next_due, minutes: timing.minutes })
+  true
+}
+
+pub fn State.add_note(edit self, tx: Tx, id: Int, take finding: Finding) {
+  permit(tx, :log)
+  workaround = @in_force(id)
+  if finding.note.is_blank() { fail calls.invalid("Write a note first.", field: "note") }
+  @add_remark(id, new_report(tx, workaround, finding, 0), :note)
+}
+
+fn new_report(
+  tx: Tx,
+  workaround: Workaround,
+  take finding: Finding,
+  minutes_ago: MinutesAgo,
+) -> Report {
+  logged = signature(tx)
+  done_at = logged.at - 1m * minutes_ago
+  if done_at < workaround.recorded.at {
+    fail calls.invalid("That's before the workaround was recorded.", field: "minutes_ago")
+  }
+
+  Report { done_at, finding, logged }
+}
+
+fn State.add_remark(edit self, id: Int, take report: Report, take kind: RemarkKind) {
+  @remarks.insert((id, @remarks.count_under(id) + 1), Remark { report, kind })
+}

@@ -1,10 +1,12 @@
 // What the tests share.
 import calls { Seen }
+import time
 import server/scenarios { TestClient }
 import ../share/timing { Timing, Unit }
 import ./account { signed_in }
+import ./checks { Receipt }
 import ./people { invited }
-import ./rows { Details }
+import ./rows { Details, Finding }
 import ./workarounds
 
 pub fn supervisor() -> TestClient { signed_in("admin") }
@@ -25,4 +27,13 @@ pub fn record(details: Details) -> Int { supervisor().send(Server.workarounds.re
 
 pub fn end_as_repaired(client: TestClient, id: Int, details: Details) {
   client.send(Server.workarounds.end(id, Seen.of(details), :repaired, "New transmitter"))
+}
+
+pub fn log(client: TestClient, id: Int, number: Int, minutes_ago: Int = 0) -> Receipt {
+  client.send(Server.checks.log(id, number, Finding {}, minutes_ago))
+}
+
+// A time in March 2027, in UTC. Each scene starts just after 09:00 on Monday the 1st.
+pub fn march(day: Int, clock: Str) -> Moment {
+  time.parse("2027-03-{day.zero_pad(2)}T{clock}:00Z") else panic("that isn't a time")
 }

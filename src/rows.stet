@@ -1,5 +1,5 @@
 // The rows that the server saves. A form shows the message that follows each `where`.
-import ../share/timing { Timing }
+import ../share/timing { Count, Timing }
 
 pub type UserName = Text
   where not it.is_blank() and it.char_count() <= 100, "Enter a name of up to 100 characters."
@@ -43,3 +43,21 @@ pub data Workaround {
   retimings: List<Retiming> = [],  // oldest first
   ending: Ending? = none,
 }
+
+pub type MinutesAgo = Int where 0 <= it <= 720, "Enter a number of minutes from 0 to 720."
+
+// `note` is a reading, or whatever else the operator saw.
+pub data Finding { note: Note = "", is_abnormal: Bool = false }
+  where not (is_abnormal and note.is_blank()), "Say what was abnormal."
+
+// An operator may log a check some time after they did it, once they're back from the plant.
+pub data Report { done_at: Moment, finding: Finding, logged: Signature }
+
+// A check that counts. It keeps its due time and its minutes, so a later edit doesn't change what
+// it cost.
+pub data Check { report: Report, due_at: Moment, minutes: Count }
+
+// A report that's kept, but doesn't move the clock or add to the burden. A repeat is of a check
+// that had been logged already.
+pub data Remark { report: Report, kind: RemarkKind }
+pub type RemarkKind = note | repeat

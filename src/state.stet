@@ -1,10 +1,11 @@
-// What the server saves, and the rules that every change has to follow. Rows are held in memory,
-// and each change is synced to a log on disk before the reply is sent.
+// What the server saves. Rows are held in memory, and each change is synced to a log on disk before
+// the reply is sent.
 //
 // The station's tables are private to this module. Other code reads them through access.stet, and
-// writes them through changes.stet.
+// writes them through changes.stet. Every change has to pass the rules in rules.stet.
 part access
 part changes
+part rules
 
 import calls { Edit, Seen }
 import unicode
@@ -13,7 +14,11 @@ import server/members
 import server/saved_state { Tx }
 import server/store
 import ./roles { Role }
-import ./rows { Details, Ending, Note, Reason, Retiming, Signature, UserName, Workaround }
+import ./rows {
+  Check, Details, Ending, Finding, MinutesAgo, Note, Reason, Remark, RemarkKind, Report, Retiming,
+  Signature, UserName, Workaround,
+}
+import ./schedule
 
 pub type State {
   // By user id. Others are shown these, and not email addresses.
@@ -21,6 +26,10 @@ pub type State {
 
   // By number, from 1.
   workarounds: store.Table<Int, Workaround> = store.Table(),
+
+  // By the workaround's number and then their own, which counts from 1 for each workaround.
+  checks: store.Table<(Int, Int), Check> = store.Table(),
+  remarks: store.Table<(Int, Int), Remark> = store.Table(),
 }
 
 pub State is store.Tables
@@ -36,32 +45,13 @@ pub const store_options: saved_state.Options = saved_state.Options {
   },
 }
 
-pub State is saved_state.Stored {
-  keeps_members = true
-  keeps_jobs = true
-  staff_role = Role.supervisor.rank
+// Where a workaround's clock stands. It's worked out from the checks each time, and never saved.
+pub data Progress { count: Int, last: Check?, next_due: Moment }
 
-  // This runs after every change, whichever mutation made it. If a rule is broken, nothing is
-  // saved. Each `proved require` also has `stet prove` show that no mutation can break its rule.
-  fn rules(before: State, after: State, edit tx: Tx) {
-    State { names, workarounds } = after
-    is_supervisor = tx.role >= Role.supervisor.rank
-
-    only_own_name = names.all_changes(before.names, (member_id, _, _) => member_id == tx.user_id)
-    tx.guard_rule("only a supervisor can set someone else's name", only_own_name or is_supervisor)
-
-    supervised = workarounds.all_changes(before.workarounds, (_, _, _) => is_supervisor)
-    kept_supervised =
-      tx.keeps_rule("only a supervisor can record, edit or end a workaround", supervised)
-    proved require kept_supervised
-
-    stays_on_record = workarounds.all_changes(before.workarounds, (_, old_row, new_row) => {
-      was = old_row else return true
-      was.ending is none and new_row?.recorded == was.recorded
-    })
-
-    kept_on_record =
-      tx.keeps_rule("a workaround stays on record, and is final once it ends", stays_on_record)
-    proved require kept_on_record
-  }
+fn State.progress_of(self, id: Int, workaround: Workaround) -> Progress {
+  count = @checks.count_under(id)
+  last = @checks.get((id, count))
+  next_due =
+    schedule.next_due(workaround.recorded.at, workaround.details.timing, last?.report.done_at)
+  Progress { count, last, next_due }
 }

@@ -13,11 +13,26 @@ fn ended(tag: Str) -> Workaround {
   Workaround { ..hourly(tag), ending: Ending { reason: :repaired, note: "", signed } }
 }
 
-// Workaround 1 is in force, and 2 has ended.
+fn report_by(user_id: Str, done: Int) -> Report {
+  Report {
+    done_at: minute(done),
+    finding: Finding {},
+    logged: Signature { user_id, at: minute(done) },
+  }
+}
+
+fn check_by(user_id: Str, due: Int, done: Int) -> Check {
+  Check { report: report_by(user_id, done), due_at: minute(due), minutes: 10 }
+}
+
+// Workaround 1 is in force, and 2 has ended. Ann did the first one's check at minute 20, and then
+// left a note.
 fn sample_state() -> State {
   var sample = State {}
   sample.workarounds.insert(1, hourly("LT-1"))
   sample.workarounds.insert(2, ended("LT-2"))
+  sample.checks.insert((1, 1), check_by("ann", 0, 20))
+  sample.remarks.insert((1, 1), Remark { report: report_by("ann", 25), kind: :note })
   sample
 }
 
@@ -47,4 +62,35 @@ test "a workaround stays on record, and is final once it ends" {
   expect not is_allowed("sue", :supervisor, db => db.workarounds.put(2, hourly("LT-2")))
   later = Workaround { ..hourly("LT-1"), recorded: Signature { user_id: "sue", at: minute(90) } }
   expect not is_allowed("sue", :supervisor, db => db.workarounds.put(1, later))
+}
+
+test "operators log their own work, on a workaround in force" {
+  expect is_allowed("bo", :operator, db => db.checks.put((1, 2), check_by("bo", 80, 100)))
+  expect not is_allowed("bo", :viewer, db => db.checks.put((1, 2), check_by("bo", 80, 100)))
+  expect not is_allowed("bo", :operator, db => db.checks.put((1, 2), check_by("ann", 80, 100)))
+  expect not is_allowed("bo", :operator, db => db.checks.put((1, 2), check_by("bo", 80, 101)))
+  expect not is_allowed(
+    "bo",
+    :operator,
+    db => db.checks.put((each(2, 3), 1), check_by("bo", 0, 90)),
+  )
+
+  note = Remark { report: report_by("bo", 100), kind: :note }
+  expect is_allowed("bo", :operator, db => db.remarks.put((1, 2), note))
+  expect not is_allowed("ann", :operator, db => db.remarks.put((1, 2), note))
+}
+
+test "a check falls due an interval after the last, and counts once" {
+  expect is_allowed("bo", :operator, db => db.checks.put((1, 2), check_by("bo", 80, 50)))
+  expect not is_allowed("bo", :operator, db => db.checks.put((1, 2), check_by("bo", 80, 49)))
+  expect not is_allowed("bo", :operator, db => db.checks.put((1, 2), check_by("bo", 60, 90)))
+  expect not is_allowed("bo", :operator, db => db.checks.put((1, 3), check_by("bo", 0, 90)))
+  padded = Check { ..check_by("bo", 80, 90), minutes: 45 }
+  expect not is_allowed("bo", :operator, db => db.checks.put((1, 2), padded))
+}
+
+test "what's logged is never rewritten" {
+  expect not is_allowed("ann", :supervisor, db => db.checks.put((1, 1), check_by("ann", 0, 5)))
+  expect not is_allowed("ann", :supervisor, db => db.checks.remove((1, 1)))
+  expect not is_allowed("ann", :supervisor, db => db.remarks.remove((1, 1)))
 }

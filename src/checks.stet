@@ -1,0 +1,37 @@
+// What operators log.
+import server/backend { Tx, User }
+import ./account
+import ./rows
+import ./state { State }
+
+pub type Finding = rows.Finding
+pub type MinutesAgo = rows.MinutesAgo
+
+// `is_counted` is false if the check had been logged already. Either way, `done_by` did the one
+// that counts.
+pub data Receipt { number: Int, is_counted: Bool, done_by: Text, next_due: Moment }
+
+// `number` says which of the workaround's checks the operator saw as due.
+export mutation log(
+  user: User,
+  edit db: State,
+  edit tx: Tx,
+  id: Int,
+  number: Int,
+  finding: Finding,
+  minutes_ago: MinutesAgo = 0,
+) -> Receipt {
+  is_counted = db.log_check(tx, id, number, finding, minutes_ago)
+  progress = db.progress(user, id)
+  last = progress.last else panic("it has just been logged, or it had been before")
+  Receipt {
+    number: progress.count,
+    is_counted,
+    done_by: account.name_of(db, last.report.logged.user_id),
+    next_due: progress.next_due,
+  }
+}
+
+export mutation add_note(edit db: State, edit tx: Tx, id: Int, finding: Finding) {
+  db.add_note(tx, id, finding)
+}

@@ -1,0 +1,110 @@
+import calls { Edit }
+import tasks
+import server/scenarios { kill, start, stored_rows, wait }
+import ./fixtures { end_as_repaired, gauge, log, march, operator, record, supervisor, viewer }
+import ./main { play }
+import ./workarounds
+
+test "a check falls due one interval after it was done, whether that was late or early"
+    with scenarios {
+  play(() => {
+    (ann, id) = (operator("ann"), record(gauge("LT-1")))
+    expect log(ann, id, 1).next_due == march(1, "10:00")
+    wait(75m)
+    expect log(ann, id, 2).next_due == march(1, "11:15")
+    wait(40m)
+    expect log(ann, id, 3).next_due == march(1, "11:55")
+  })
+}
+
+test "the clock runs from when a check was done, and not from when it was logged" with scenarios {
+  play(() => {
+    (ann, id) = (operator("ann"), record(gauge("LT-1")))
+    wait(20m)
+    expect log(ann, id, 1, minutes_ago: 21) fails e
+      and e.message == "That's before the workaround was recorded."
+    expect log(ann, id, 1, minutes_ago: 15).next_due == march(1, "10:05")
+  })
+}
+
+test "a new interval runs from the last check" with scenarios {
+  play(() => {
+    (ann, id) = (operator("ann"), record(gauge("LT-1")))
+    _ = log(ann, id, 1)
+    wait(45m)
+    _ = supervisor()
+      .send(Server.workarounds.revise(id, Edit.of(gauge("LT-1"), gauge("LT-1", every: 4))))
+    expect log(ann, id, 1).next_due == march(1, "13:00")
+  })
+}
+
+test "four operators log the same due check at once, and it counts once" with scenarios {
+  play(() => {
+    simulate(only: [], () => {
+      (crew, id) = (["ann", "bo", "cy", "di"].map(operator), record(gauge("LT-1")))
+      call = Server.checks.log(id, 1, Finding {})
+      replies = tasks.map_index(crew.size, i => crew[i].post_call(call))
+      expect replies.all(reply => reply.status() == 200)
+      expect replies.count(reply => reply.contains(`"is_counted":true`)) == 1
+      expect stored_rows("checks").size == 1 and stored_rows("remarks").size == 3
+    })
+  })
+}
+
+test "a screen that's hours behind doesn't count the same check again" with scenarios {
+  play(() => {
+    (ann, bo, id) = (operator("ann"), operator("bo"), record(gauge("LT-1")))
+    _ = log(ann, id, 1)
+    wait(3h)
+    expect log(bo, id, 1)
+      == Receipt { number: 1, is_counted: false, done_by: "ann", next_due: march(1, "10:00") }
+  })
+}
+
+test "nor does a screen that has moved on to the next check" with scenarios {
+  play(() => {
+    (ann, bo, id) = (operator("ann"), operator("bo"), record(gauge("LT-1")))
+    _ = log(ann, id, 1)
+    wait(10m)
+    expect not log(bo, id, 2).is_counted
+    wait(40m)
+    expect not log(bo, id, 2, minutes_ago: 48).is_counted
+    expect log(bo, id, 2).is_counted
+  })
+}
+
+test "a check is logged once, even if the server crashes or its disk fails" with scenarios {
+  play(() => {
+    (ann, id) = (operator("ann"), record(gauge("LT-1")))
+    same_call = ann.with_header("idempotency-key", "first-check")
+    _ = simulate(() => same_call.post_call(Server.checks.log(id, 1, Finding {})))
+    expect log(same_call, id, 1).is_counted
+    expect stored_rows("checks").size == 1 and stored_rows("remarks").is_empty()
+  })
+}
+
+test "a restart doesn't reset the clock" with scenarios {
+  play(() => {
+    (ann, id) = (operator("ann"), record(gauge("LT-1")))
+    _ = log(ann, id, 1)
+    kill()
+    wait(20m)
+    start([])
+    expect log(ann, id, 1).next_due == march(1, "10:00")
+  })
+}
+
+test "a viewer logs nothing, and nobody logs on a workaround that has ended" with scenarios {
+  play(() => {
+    (ann, vi, id) = (operator("ann"), viewer("vi"), record(gauge("LT-1")))
+    note = Server.checks.add_note(id, Finding { note: "Glass is dirty" })
+    expect log(vi, id, 1) fails e and e.kind is :forbidden
+    expect vi.send(note) fails e and e.kind is :forbidden
+    expect ann.send(Server.checks.add_note(id, Finding {})) fails e
+      and e.message == "Write a note first."
+
+    end_as_repaired(supervisor(), id, gauge("LT-1"))
+    expect log(ann, id, 1) fails e and e.message.contains("already ended this workaround")
+    expect ann.send(note) fails e and e.message.contains("already ended this workaround")
+  })
+}
