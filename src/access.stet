@@ -22,6 +22,14 @@ fn permit(tx: Tx, action: Action) {
   if not may(roles.with_rank(tx.role), action) { fail calls.forbidden(action.refusal) }
 }
 
+pub fn may_strike(user_id: Str, rank: Int, check: Check) -> Bool {
+  match roles.with_rank(rank) {
+    :supervisor => true
+    :operator => check.report.logged.user_id == user_id
+    :viewer => false
+  }
+}
+
 // The page asks this, so that it offers only what the server would allow.
 pub fn allowed_actions(user: User) -> List<Action> {
   Action.all.filter(action => may(roles.with_rank(user.role), action))

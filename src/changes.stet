@@ -78,7 +78,7 @@ fn State.refuse_duplicate(self, id: Int, details: Details) {
 // since the second operator may have seen something that the first didn't.
 pub fn State.log_check(
   edit self,
-  tx: Tx,
+  edit tx: Tx,
   id: Int,
   number: Int,
   take finding: Finding,
@@ -95,7 +95,13 @@ pub fn State.log_check(
     return false
   }
 
-  @checks.insert((id, count + 1), Check { report, due_at: next_due, minutes: timing.minutes })
+  @checks.insert((id, count + 1), Check {
+    serial: tx.new_id(),
+    report,
+    due_at: next_due,
+    minutes: timing.minutes,
+  })
+
   true
 }
 
@@ -105,6 +111,23 @@ pub fn State.add_note(edit self, tx: Tx, id: Int, take finding: Finding) {
   if finding.note.is_blank() { fail calls.invalid("Write a note first.", field: "note") }
   @add_remark(id, new_report(tx, workaround, finding, 0), :note)
 }
+
+// Takes back the latest check, which is then due again. Its number will be used again too, so
+// `serial` says which one is meant.
+pub fn State.strike_check(edit self, tx: Tx, id: Int, serial: Str) {
+  permit(tx, :log)
+  Progress { count, last, .. } = @progress_of(id, @in_force(id))
+  check = last else fail calls.invalid(not_latest)
+  if check.serial != serial { fail calls.invalid(not_latest) }
+  if not may_strike(tx.user_id, tx.role, check) {
+    fail calls.forbidden("Only whoever logged a check, or a supervisor, can strike it out.")
+  }
+
+  @checks.remove((id, count))
+  @add_remark(id, check.report, :struck(signature(tx)))
+}
+
+const not_latest = "That's no longer the latest check, so it can't be struck out."
 
 fn new_report(
   tx: Tx,

@@ -7,9 +7,9 @@ import ./state { State }
 pub type Finding = rows.Finding
 pub type MinutesAgo = rows.MinutesAgo
 
-// `is_counted` is false if the check had been logged already. Either way, `done_by` did the one
-// that counts.
-pub data Receipt { number: Int, is_counted: Bool, done_by: Text, next_due: Moment }
+// `is_counted` is false if the check had been logged already. Either way, `serial` and `done_by`
+// are those of the one that counts.
+pub data Receipt { serial: Text, is_counted: Bool, done_by: Text, next_due: Moment }
 
 // `number` says which of the workaround's checks the operator saw as due.
 export mutation log(
@@ -21,11 +21,11 @@ export mutation log(
   finding: Finding,
   minutes_ago: MinutesAgo = 0,
 ) -> Receipt {
-  is_counted = db.log_check(tx, id, number, finding, minutes_ago)
+  is_counted = db.log_check(edit tx, id, number, finding, minutes_ago)
   progress = db.progress(user, id)
   last = progress.last else panic("it has just been logged, or it had been before")
   Receipt {
-    number: progress.count,
+    serial: last.serial,
     is_counted,
     done_by: account.name_of(db, last.report.logged.user_id),
     next_due: progress.next_due,
@@ -34,4 +34,8 @@ export mutation log(
 
 export mutation add_note(edit db: State, edit tx: Tx, id: Int, finding: Finding) {
   db.add_note(tx, id, finding)
+}
+
+export mutation strike(edit db: State, edit tx: Tx, id: Int, serial: Text) {
+  db.strike_check(tx, id, serial)
 }

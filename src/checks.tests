@@ -54,10 +54,10 @@ test "four operators log the same due check at once, and it counts once" with sc
 test "a screen that's hours behind doesn't count the same check again" with scenarios {
   play(() => {
     (ann, bo, id) = (operator("ann"), operator("bo"), record(gauge("LT-1")))
-    _ = log(ann, id, 1)
+    serial = log(ann, id, 1).serial
     wait(3h)
     expect log(bo, id, 1)
-      == Receipt { number: 1, is_counted: false, done_by: "ann", next_due: march(1, "10:00") }
+      == Receipt { serial, is_counted: false, done_by: "ann", next_due: march(1, "10:00") }
   })
 }
 
@@ -106,5 +106,32 @@ test "a viewer logs nothing, and nobody logs on a workaround that has ended" wit
     end_as_repaired(supervisor(), id, gauge("LT-1"))
     expect log(ann, id, 1) fails e and e.message.contains("already ended this workaround")
     expect ann.send(note) fails e and e.message.contains("already ended this workaround")
+  })
+}
+
+test "striking out a check puts the clock back to the one before" with scenarios {
+  play(() => {
+    (ann, bo, id) = (operator("ann"), operator("bo"), record(gauge("LT-1")))
+    first = log(ann, id, 1)
+    wait(50m)
+    mistake = log(ann, id, 2)
+    expect ann.send(Server.checks.strike(id, first.serial)) fails e
+      and e.message.contains("no longer the latest")
+    expect bo.send(Server.checks.strike(id, mistake.serial)) fails e and e.kind is :forbidden
+
+    ann.send(Server.checks.strike(id, mistake.serial))
+    expect log(bo, id, 1).next_due == march(1, "10:00")
+    expect log(bo, id, 2).is_counted
+  })
+}
+
+test "a second press of Strike doesn't take out the check that has replaced it" with scenarios {
+  play(() => {
+    (sue, ann, id) = (supervisor(), operator("ann"), record(gauge("LT-1")))
+    striking = Server.checks.strike(id, log(ann, id, 1).serial)
+    sue.send(striking)
+    expect sue.send(striking) fails e and e.message.contains("no longer the latest")
+    expect log(ann, id, 1).is_counted
+    expect sue.send(striking) fails e and e.message.contains("no longer the latest")
   })
 }

@@ -55,9 +55,9 @@ pub data Report { done_at: Moment, finding: Finding, logged: Signature }
 
 // A check that counts. It keeps its due time and its minutes, so a later edit doesn't change what
 // it cost.
-pub data Check { report: Report, due_at: Moment, minutes: Count }
+pub data Check { serial: Text, report: Report, due_at: Moment, minutes: Count }
 
 // A report that's kept, but doesn't move the clock or add to the burden. A repeat is of a check
-// that had been logged already.
+// that had been logged already. A check that was logged by mistake is struck out, by whoever signs.
 pub data Remark { report: Report, kind: RemarkKind }
-pub type RemarkKind = note | repeat
+pub type RemarkKind = note | repeat | struck(Signature)

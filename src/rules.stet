@@ -10,7 +10,8 @@ pub State is saved_state.Stored {
   // This runs after every change, whichever mutation made it. If a rule is broken, nothing is
   // saved. Each `proved require` also has `stet prove` show that no mutation can break its rule.
   fn rules(before: State, after: State, edit tx: Tx) {
-    State { names, workarounds, checks, remarks } = after
+    // A new table won't compile until it's listed here.
+    State { names, workarounds, checks: _, remarks: _ } = after
     is_supervisor = tx.role >= Role.supervisor.rank
 
     only_own_name = names.all_changes(before.names, (member_id, _, _) => member_id == tx.user_id)
@@ -21,42 +22,73 @@ pub State is saved_state.Stored {
       tx.keeps_rule("only a supervisor can record, edit or end a workaround", supervised)
     proved require kept_supervised
 
-    stays_on_record = workarounds.all_changes(before.workarounds, (_, old_row, new_row) => {
-      was = old_row else return true
-      was.ending is none and new_row?.recorded == was.recorded
-    })
-
-    kept_on_record =
-      tx.keeps_rule("a workaround stays on record, and is final once it ends", stays_on_record)
+    kept_on_record = tx.keeps_rule(
+      "a workaround stays on record, and is final once it ends",
+      stays_on_record(before, after),
+    )
     proved require kept_on_record
 
-    is_own_work = checks.all_changes(before.checks, (key, _, new_row) => {
-      check = new_row else return true
-      before.is_own_report(tx, key.0, check.report)
-    })
-      and remarks.all_changes(before.remarks, (key, _, new_row) => {
-        remark = new_row else return true
-        before.is_own_report(tx, key.0, remark.report)
-      })
-
-    kept_own_work =
-      tx.keeps_rule("operators log their own work, on a workaround in force", is_own_work)
+    kept_own_work = tx.keeps_rule(
+      "operators log their own work, on a workaround in force",
+      is_own_work(before, after, tx),
+    )
     proved require kept_own_work
 
-    keeps_time = checks.all_changes(before.checks, (key, _, new_row) => {
-      check = new_row else return true
-      before.is_next_check(key.0, key.1, check)
-    })
-
-    kept_time =
-      tx.keeps_rule("a check falls due an interval after the last, and counts once", keeps_time)
+    kept_time = tx.keeps_rule(
+      "a check falls due an interval after the last, and counts once",
+      keeps_time(before, after),
+    )
     proved require kept_time
 
-    is_fixed = checks.all_old_rows(before.checks, _ => false)
-      and remarks.all_old_rows(before.remarks, _ => false)
-    kept_fixed = tx.keeps_rule("what's logged is never rewritten", is_fixed)
-    proved require kept_fixed
+    kept_history = tx.keeps_rule(
+      "only the latest check is struck out, and nothing is rewritten",
+      keeps_history(before, after),
+    )
+    proved require kept_history
   }
+}
+
+fn stays_on_record(before: State, after: State) -> Bool {
+  after.workarounds.all_changes(before.workarounds, (_, old_row, new_row) => {
+    was = old_row else return true
+    was.ending is none and new_row?.recorded == was.recorded
+  })
+}
+
+fn is_own_work(before: State, after: State, tx: Tx) -> Bool {
+  own_checks = after.checks.all_changes(before.checks, (key, _, new_row) => {
+    check = new_row else return true
+    before.is_own_report(tx, key.0, check.report)
+  })
+
+  own_remarks = after.remarks.all_changes(before.remarks, (key, _, new_row) => {
+    remark = new_row else return true
+    :struck(signed) = remark.kind else return before.is_own_report(tx, key.0, remark.report)
+    signed.user_id == tx.user_id and before.may_take_back(tx, key.0, remark.report)
+  })
+
+  own_checks and own_remarks
+}
+
+fn keeps_time(before: State, after: State) -> Bool {
+  after.checks.all_changes(before.checks, (key, _, new_row) => {
+    check = new_row else return true
+    before.is_next_check(key.0, key.1, check)
+  })
+}
+
+// The only change to a check is that the latest is moved among the remarks, as struck out.
+fn keeps_history(before: State, after: State) -> Bool {
+  only_struck = after.checks.all_changes(before.checks, (key, old_row, new_row) => {
+    check = old_row else return true
+    struck = after.remarks.get((key.0, before.remarks.count_under(key.0) + 1)) else return false
+    new_row is none
+      and key.1 == before.checks.count_under(key.0)
+      and struck.kind is :struck(_)
+      and struck.report == check.report
+  })
+
+  only_struck and after.remarks.all_old_rows(before.remarks, _ => false)
 }
 
 fn State.is_own_report(self, tx: Tx, id: Int, report: Report) -> Bool {
@@ -65,6 +97,15 @@ fn State.is_own_report(self, tx: Tx, id: Int, report: Report) -> Bool {
     and report.logged.user_id == tx.user_id
     and workaround.ending is none
     and workaround.recorded.at <= report.done_at <= tx.now
+}
+
+fn State.may_take_back(self, tx: Tx, id: Int, report: Report) -> Bool {
+  workaround = @workarounds.get(id) else return false
+  latest = @checks.get((id, @checks.count_under(id))) else return false
+  is_author = tx.role >= Role.operator.rank and report.logged.user_id == tx.user_id
+  workaround.ending is none
+    and latest.report == report
+    and (is_author or tx.role >= Role.supervisor.rank)
 }
 
 fn State.is_next_check(self, id: Int, number: Int, check: Check) -> Bool {

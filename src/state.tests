@@ -22,7 +22,7 @@ fn report_by(user_id: Str, done: Int) -> Report {
 }
 
 fn check_by(user_id: Str, due: Int, done: Int) -> Check {
-  Check { report: report_by(user_id, done), due_at: minute(due), minutes: 10 }
+  Check { serial: "{done}", report: report_by(user_id, done), due_at: minute(due), minutes: 10 }
 }
 
 // Workaround 1 is in force, and 2 has ended. Ann did the first one's check at minute 20, and then
@@ -89,8 +89,22 @@ test "a check falls due an interval after the last, and counts once" {
   expect not is_allowed("bo", :operator, db => db.checks.put((1, 2), padded))
 }
 
-test "what's logged is never rewritten" {
+test "nothing that's logged is rewritten, or removed without a trace" {
   expect not is_allowed("ann", :supervisor, db => db.checks.put((1, 1), check_by("ann", 0, 5)))
   expect not is_allowed("ann", :supervisor, db => db.checks.remove((1, 1)))
   expect not is_allowed("ann", :supervisor, db => db.remarks.remove((1, 1)))
+}
+
+fn force_strike(edit db: State, signer: Str, number: Int) {
+  check = db.checks.get((1, number)) else panic("there's no such check")
+  db.checks.remove((1, number))
+  db.add_remark(1, check.report, :struck(Signature { user_id: signer, at: minute(100) }))
+}
+
+test "only its author or a supervisor strikes out a check, in their own name" {
+  expect is_allowed("ann", :operator, db => force_strike(edit db, "ann", 1))
+  expect is_allowed("sue", :supervisor, db => force_strike(edit db, "sue", 1))
+  expect not is_allowed("sue", :supervisor, db => force_strike(edit db, "ann", 1))
+  expect not is_allowed("bo", :operator, db => force_strike(edit db, "bo", 1))
+  expect not is_allowed("ann", :viewer, db => force_strike(edit db, "ann", 1))
 }
