@@ -9,6 +9,7 @@ pub table Action | refusal: Str {
   record         | "Only a supervisor can record a workaround."
   revise         | "Only a supervisor can edit a workaround."
   end            | "Only a supervisor can end a workaround."
+  set_up         | "Only a supervisor can change the station's settings."
   manage_people  | "Only a supervisor can manage people."
 }
 
@@ -38,6 +39,8 @@ pub fn allowed_actions(user: User) -> List<Action> {
 // ## Seeing
 // Everyone who is signed in may read all of these rows. Each function takes a User, which only a
 // session can supply, so a query that's open to visitors has no way to reach them.
+
+pub fn State.settings(self, _user: User) -> Station { @station }
 
 pub fn State.all_workarounds(self, _user: User) -> List<(Int, Workaround)> {
   @workarounds.all().to_list()

@@ -16,6 +16,7 @@ test "each route keeps to its roles" with scenarios {
     :shared("/_calls/account/join"),
     :shared("/_calls/checks/*"),
     :shared("/_calls/reset/*"),
+    :shared("/_calls/station/*"),
     :shared("/_calls/workarounds/*"),
   ])
 }
@@ -50,7 +51,8 @@ test "a visitor, or someone who has left, can't tell what's broken" with scenari
 
 // What an operator may use comes after `except`, so that a route that's added later is refused too.
 const only_for_supervisors = """
-  /_calls/people/* /_calls/workarounds/* except /_calls/workarounds/list
+  /_calls/people/* /_calls/station/* /_calls/workarounds/*
+  except /_calls/station/settings /_calls/station/find_zones /_calls/workarounds/list
   """
 
 // This is called for each of two users, on one server.

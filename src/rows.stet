@@ -1,4 +1,6 @@
 // The rows that the server saves. A form shows the message that follows each `where`.
+import json { Json }
+import time { TimeOfDay }
 import ../share/timing { Count, Timing }
 
 pub type UserName = Text
@@ -15,6 +17,32 @@ pub type Note = Text where it.char_count() <= 500, "Keep this to 500 characters.
 
 // Who did something, and when.
 pub data Signature { user_id: Text, at: Moment }
+
+// ## The station
+
+pub table Pattern | per_day: Int | title: Str {
+  two             | 2            | "Two shifts of 12 hours"
+  three           | 3            | "Three shifts of 8 hours"
+}
+
+pub type MorningTime = TimeOfDay
+  where it.hour < 12 and it.second == 0 and it.ms == 0, "The first shift has to start before noon."
+
+pub type CrewSize = Int where 1 <= it <= 99, "Enter a number from 1 to 99."
+
+// Until a zone is chosen, times are in UTC. `crew` is how many operators share a shift's checks.
+pub data Station {
+  name: Label = "",
+  zone: Text? = none,
+  pattern: Pattern = :two,
+  first_start: MorningTime = TimeOfDay { hour: 6, minute: 0, second: 0, ms: 0 },
+  crew: CrewSize = 2,
+}
+
+// All of it is for the crew to see, and for a supervisor to set.
+pub Station is Json
+
+// ## Workarounds
 
 // What the supervisor writes about a defect and its temporary check.
 pub data Details {
@@ -43,6 +71,8 @@ pub data Workaround {
   retimings: List<Retiming> = [],  // oldest first
   ending: Ending? = none,
 }
+
+// ## Checks
 
 pub type MinutesAgo = Int where 0 <= it <= 720, "Enter a number of minutes from 0 to 720."
 

@@ -11,11 +11,17 @@ pub State is saved_state.Stored {
   // saved. Each `proved require` also has `stet prove` show that no mutation can break its rule.
   fn rules(before: State, after: State, edit tx: Tx) {
     // A new table won't compile until it's listed here.
-    State { names, workarounds, checks: _, remarks: _ } = after
+    State { names, station, workarounds, checks: _, remarks: _ } = after
     is_supervisor = tx.role >= Role.supervisor.rank
 
     only_own_name = names.all_changes(before.names, (member_id, _, _) => member_id == tx.user_id)
     tx.guard_rule("only a supervisor can set someone else's name", only_own_name or is_supervisor)
+
+    kept_station = tx.keeps_rule(
+      "only a supervisor can set the shifts",
+      station == before.station or is_supervisor,
+    )
+    proved require kept_station
 
     supervised = workarounds.all_changes(before.workarounds, (_, _, _) => is_supervisor)
     kept_supervised =

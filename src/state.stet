@@ -8,6 +8,7 @@ part changes
 part rules
 
 import calls { Edit, Seen }
+import tzdata
 import unicode
 import server/backend { User }
 import server/members
@@ -16,13 +17,15 @@ import server/store
 import ./roles { Role }
 import ./rows {
   Check, Details, Ending, Finding, MinutesAgo, Note, Reason, Remark, RemarkKind, Report, Retiming,
-  Signature, UserName, Workaround,
+  Signature, Station, UserName, Workaround,
 }
 import ./schedule
 
 pub type State {
   // By user id. Others are shown these, and not email addresses.
   pub names: store.Table<Text, UserName> = store.Table(),
+
+  station: Station = Station {},
 
   // By number, from 1.
   workarounds: store.Table<Int, Workaround> = store.Table(),

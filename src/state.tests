@@ -51,6 +51,11 @@ test "only a supervisor can set someone else's name" {
   expect is_allowed("sue", :supervisor, db => db.names.put("ann", "Ann"))
 }
 
+test "only a supervisor can set the shifts" {
+  role = each(Role.viewer, Role.operator, Role.supervisor)
+  expect is_allowed("sue", role, db => { db.station.pattern = :three }) == (role is :supervisor)
+}
+
 test "only a supervisor can record, edit or end a workaround" {
   (role, id) = (each(Role.viewer, Role.operator, Role.supervisor), each(1, 3))
   row = each(hourly("LT-3"), ended("LT-1"))
