@@ -16,6 +16,11 @@ pub data Timing { every: Count, unit: Unit = :hours, minutes: Count }
 pub fn Timing.interval_minutes(self) -> Int { @every * @unit.length }
 pub fn Timing.interval(self) -> Duration { 1m * @interval_minutes() }
 
+const seconds_in_a_week = 7 * 24 * 60 * 60
+
+// What the check costs on average, and so what a repair would free. It's rounded down.
+pub fn Timing.seconds_a_week(self) -> Int { @minutes * seconds_in_a_week / @interval_minutes() }
+
 // For example, "every hour" or "every 30 minutes".
 pub fn Timing.frequency(self) -> Text {
   if @every == 1 { "every {@unit.one}" } else { "every {@every} {@unit.several}" }
@@ -26,3 +31,4 @@ pub fn Timing.summary(self) -> Text { "{@minutes} min {@frequency()}" }
 expect Timing { every: 1, unit: :hours, minutes: 5 }.summary() == "5 min every hour"
 expect Timing { every: 2, unit: :days, minutes: 20 }.summary() == "20 min every 2 days"
 expect Timing { every: 2, unit: :days, minutes: 20 }.interval_minutes() == 2880
+expect Timing { every: 2, unit: :hours, minutes: 5 }.seconds_a_week() == 7 * 12 * 5 * 60

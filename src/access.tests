@@ -1,3 +1,4 @@
+import calls { Edit }
 import server/access_test { Customer }
 import server/scenarios { anonymous }
 import server/two_worlds
@@ -60,7 +61,9 @@ fn set_up_users(name: Str) -> Customer {
   (user, signed_out, sue) = (operator(name), operator("old-{name}"), supervisor())
   expect signed_out.post("/_calls/sign_out", "").status() == 204
   (planner, (leaver, leaver_id)) = (viewer("viewer-{name}"), invited("left-{name}", :supervisor))
-  id = sue.send(Server.workarounds.record(gauge(name, every: 1, unit: :days)))
+  (daily, hourly) = (gauge(name, unit: :days), gauge(name))
+  id = sue.send(Server.workarounds.record(daily))
+  _ = sue.send(Server.workarounds.revise(id, Edit.of(daily, hourly)))
   finding = Finding { note: "Reads high", is_abnormal: true }
   _ = user.send(Server.checks.log(id, 1, finding))
   user.send(Server.checks.add_note(id, finding))

@@ -1,3 +1,4 @@
+import test_tabs { css }
 import server/scenarios { anonymous, kill, start }
 import ./fixtures { end_as_repaired, gauge, operator, record, supervisor, viewer }
 import ./main { play }
@@ -51,7 +52,7 @@ test "only a supervisor edits or ends a workaround" with scenarios {
     sue = supervisor()
     expect sue.send(Server.workarounds.revise(id, Edit.of(details, faster))) == faster
     end_as_repaired(sue, id, faster)
-    expect sue.send(Server.workarounds.list())[0].ended_as == :repaired
+    expect sue.send(Server.workarounds.list())[0].status == "Repaired"
   })
 }
 
@@ -76,5 +77,44 @@ test "an ending is final, but the same defect can be recorded afresh" with scena
       and e.message.contains("already ended")
     expect end_as_repaired(sue, 99, details) fails e and e.kind is :not_found
     expect record(details) == 2
+  })
+}
+
+// ## Through the page
+
+test "a supervisor records a workaround, and is told of their mistakes" with scenarios, test_tabs {
+  play(() => {
+    tab = supervisor().open_tab("/workarounds")
+    expect tab.is_visible("No workarounds have been recorded.")
+    tab.click("Record a workaround")
+    tab.type("What has failed", "Level transmitter")
+    tab.type("What to check", "Read the sight glass")
+    tab.type("Due every", "20")
+    tab.type("Unit", "minutes")
+    tab.type("Minutes it takes", "20")
+    tab.click("Record it")
+    expect tab.has_text(css("form"), "Enter a tag of up to 40 characters.")
+    expect tab.has_text(css("form"), "A check has to take less time than its interval.")
+
+    tab.type("Equipment tag", "LT-1")
+    tab.type("Minutes it takes", "3")
+    expect tab.is_visible("That's 25 h 12 min of operators' time a week.")
+    tab.click("Record it")
+    tab.visit("/workarounds")
+    expect tab.has_text(css("tbody tr"), "3 min every 20 minutes")
+  })
+}
+
+test "an operator sees the register, with those in force first, but no form"
+    with scenarios, test_tabs {
+  play(() => {
+    for tag in ["A", "B", "C"] { _ = record(gauge(tag)) }
+    end_as_repaired(supervisor(), 3, gauge("C"))
+    tab = operator("ann").open_tab("/workarounds")
+    expect tab.texts(css("tbody .tag")) == ["B", "A", "C"]
+    expect tab.texts(css("tbody .status")) == ["In force", "In force", "Repaired"]
+    expect not tab.is_visible("Record a workaround")
+    tab.visit("/workarounds/new")
+    expect tab.is_visible("Only a supervisor can record a workaround.")
   })
 }

@@ -1,0 +1,16 @@
+// Lengths of time, as the screens write them.
+
+// Work is counted in hours however much there is, since "2 days" of it could mean 16 hours or 48.
+pub fn minutes(count: Int) -> Text {
+  (hours, rest) = (count / 60, count % 60)
+  if hours == 0 { return "{rest} min" }
+  if rest == 0 { "{hours.with_commas()} h" } else { "{hours.with_commas()} h {rest} min" }
+}
+
+// To the nearest minute, but never so that some work reads as none.
+pub fn seconds(count: Int) -> Text {
+  if 0 < count < 30 { "under 1 min" } else { minutes((count + 30) / 60) }
+}
+
+expect [0, 59, 60, 135, 6000].map(minutes) == ["0 min", "59 min", "1 h", "2 h 15 min", "100 h"]
+expect [0, 29, 30, 89, 90].map(seconds) == ["0 min", "under 1 min", "1 min", "1 min", "2 min"]
