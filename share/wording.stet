@@ -12,5 +12,16 @@ pub fn seconds(count: Int) -> Text {
   if 0 < count < 30 { "under 1 min" } else { minutes((count + 30) / 60) }
 }
 
+// A wait, which unlike work is given in whole days once it's long.
+pub fn wait(count: Int) -> Text {
+  if count < 2 * 1440 { minutes(count) } else { "{count / 1440} days" }
+}
+
+pub fn countdown(minutes_left: Int) -> Text {
+  if minutes_left == 0 { return "now" }
+  if minutes_left > 0 { "in {wait(minutes_left)}" } else { "{wait(-minutes_left)} overdue" }
+}
+
+expect [-1, 0, 2879, 2880].map(countdown) == ["1 min overdue", "now", "in 47 h 59 min", "in 2 days"]
 expect [0, 59, 60, 135, 6000].map(minutes) == ["0 min", "59 min", "1 h", "2 h 15 min", "100 h"]
 expect [0, 29, 30, 89, 90].map(seconds) == ["0 min", "under 1 min", "1 min", "1 min", "2 min"]

@@ -3,7 +3,12 @@
 /* A control room keeps color for what needs attention, so the rest is steel blue and gray. */
 @palette { color: #1f6391; gray: cool }
 
-:root { --radius: 6px; --font-mono: ui-monospace, "SF Mono", Menlo, Consolas, monospace }
+:root {
+  --radius: 6px;
+  --font-mono: ui-monospace, "SF Mono", Menlo, Consolas, monospace;
+  --alarm: light-dark(#b91c1c, #f87171);
+  --caution: light-dark(#a15c07, #fbbf24);
+}
 
 /* The frame */
 .shell > header { background: #14222e; color: var(--foreground) }
@@ -17,6 +22,8 @@
 .two-lines > small { display: block; color: var(--muted-foreground) }
 .sheet { max-width: 44rem }
 .sheet h2 { font-size: 1rem }
+fieldset.bare { margin: 0; padding: 0; border: 0 }
+dialog.entry { width: 30rem }
 .fields { display: grid; grid-template-columns: repeat(auto-fit, minmax(9rem, 1fr)); gap: 1rem }
 
 /* Signing in */

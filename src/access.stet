@@ -51,3 +51,7 @@ pub fn State.workaround(self, _user: User, id: Int) -> Workaround { @find_workar
 pub fn State.progress(self, _user: User, id: Int) -> Progress {
   @progress_of(id, @find_workaround(id))
 }
+
+pub fn State.workarounds_in_force(self, user: User) -> List<(Int, Workaround)> {
+  @all_workarounds(user).filter(((_, workaround)) => workaround.ending is none)
+}

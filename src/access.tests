@@ -15,6 +15,7 @@ test "each route keeps to its roles" with scenarios {
   set_time_limit(5m)
   access_test.run(play, set_up_users, [
     :shared("/_calls/account/join"),
+    :shared("/_calls/board/*"),
     :shared("/_calls/checks/*"),
     :shared("/_calls/reset/*"),
     :shared("/_calls/station/*"),

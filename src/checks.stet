@@ -2,6 +2,7 @@
 import server/backend { Tx, User }
 import ./account
 import ./rows
+import ./shifts { Calendar }
 import ./state { State }
 
 pub type Finding = rows.Finding
@@ -9,7 +10,7 @@ pub type MinutesAgo = rows.MinutesAgo
 
 // `is_counted` is false if the check had been logged already. Either way, `serial` and `done_by`
 // are those of the one that counts.
-pub data Receipt { serial: Text, is_counted: Bool, done_by: Text, next_due: Moment }
+pub data Receipt { serial: Text, is_counted: Bool, done_by: Text, next_due: Text }
 
 // `number` says which of the workaround's checks the operator saw as due.
 export mutation log(
@@ -28,7 +29,7 @@ export mutation log(
     serial: last.serial,
     is_counted,
     done_by: account.name_of(db, last.report.logged.user_id),
-    next_due: progress.next_due,
+    next_due: Calendar(db.settings(user)).near(progress.next_due, tx.now),
   }
 }
 

@@ -1,7 +1,7 @@
 import calls { Edit }
 import tasks
 import server/scenarios { kill, start, stored_rows, wait }
-import ./fixtures { end_as_repaired, gauge, log, march, operator, record, supervisor, viewer }
+import ./fixtures { end_as_repaired, gauge, log, operator, record, supervisor, viewer }
 import ./main { play }
 import ./workarounds
 
@@ -9,11 +9,11 @@ test "a check falls due one interval after it was done, whether that was late or
     with scenarios {
   play(() => {
     (ann, id) = (operator("ann"), record(gauge("LT-1")))
-    expect log(ann, id, 1).next_due == march(1, "10:00")
+    expect log(ann, id, 1).next_due == "10:00"
     wait(75m)
-    expect log(ann, id, 2).next_due == march(1, "11:15")
+    expect log(ann, id, 2).next_due == "11:15"
     wait(40m)
-    expect log(ann, id, 3).next_due == march(1, "11:55")
+    expect log(ann, id, 3).next_due == "11:55"
   })
 }
 
@@ -23,7 +23,7 @@ test "the clock runs from when a check was done, and not from when it was logged
     wait(20m)
     expect log(ann, id, 1, minutes_ago: 21) fails e
       and e.message == "That's before the workaround was recorded."
-    expect log(ann, id, 1, minutes_ago: 15).next_due == march(1, "10:05")
+    expect log(ann, id, 1, minutes_ago: 15).next_due == "10:05"
   })
 }
 
@@ -34,7 +34,7 @@ test "a new interval runs from the last check" with scenarios {
     wait(45m)
     _ = supervisor()
       .send(Server.workarounds.revise(id, Edit.of(gauge("LT-1"), gauge("LT-1", every: 4))))
-    expect log(ann, id, 1).next_due == march(1, "13:00")
+    expect log(ann, id, 1).next_due == "13:00"
   })
 }
 
@@ -57,7 +57,7 @@ test "a screen that's hours behind doesn't count the same check again" with scen
     serial = log(ann, id, 1).serial
     wait(3h)
     expect log(bo, id, 1)
-      == Receipt { serial, is_counted: false, done_by: "ann", next_due: march(1, "10:00") }
+      == Receipt { serial, is_counted: false, done_by: "ann", next_due: "10:00" }
   })
 }
 
@@ -90,7 +90,7 @@ test "a restart doesn't reset the clock" with scenarios {
     kill()
     wait(20m)
     start([])
-    expect log(ann, id, 1).next_due == march(1, "10:00")
+    expect log(ann, id, 1).next_due == "10:00"
   })
 }
 
@@ -120,7 +120,7 @@ test "striking out a check puts the clock back to the one before" with scenarios
     expect bo.send(Server.checks.strike(id, mistake.serial)) fails e and e.kind is :forbidden
 
     ann.send(Server.checks.strike(id, mistake.serial))
-    expect log(bo, id, 1).next_due == march(1, "10:00")
+    expect log(bo, id, 1).next_due == "10:00"
     expect log(bo, id, 2).is_counted
   })
 }

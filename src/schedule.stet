@@ -24,3 +24,15 @@ pub fn is_repeat(timing: Timing, last_done: Moment, done_at: Moment) -> Bool {
 
   done_at - last_done < repeat_window(timing)
 }
+
+// A check is `due` from a quarter of an hour before its time, so that there's time to walk there.
+// While it's `just_done`, logging it again would be a repeat.
+pub type Urgency = overdue | due | later | just_done
+
+pub fn urgency(timing: Timing, last_done: Moment?, due_at: Moment, now: Moment) -> Urgency {
+  claim (result is :overdue) == (now > due_at)
+
+  if now > due_at { return :overdue }
+  if last_done is some(done) and is_repeat(timing, done, now) { return :just_done }
+  if due_at - now <= 15m { :due } else { :later }
+}

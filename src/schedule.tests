@@ -13,3 +13,10 @@ test "a check is a repeat for 30 minutes, or half its interval if that's shorter
   expect is_repeat(frequent, minute(100), minute(109))
   expect not is_repeat(frequent, minute(100), minute(110))
 }
+
+test "a check is just done, then later, then due, then overdue" {
+  stages = [29, 30, 104, 105, 120, 121].map(
+    now => urgency(two_hourly, minute(0), minute(120), minute(now))
+  )
+  expect stages == [:just_done, :later, :later, :due, :due, :overdue]
+}

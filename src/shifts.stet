@@ -71,3 +71,20 @@ pub fn Calendar.near(self, at: Moment, now: Moment) -> Text {
     at,
   )
 }
+
+// For example, "Mon 1 Mar, 06:00 to 18:00".
+pub fn Calendar.hours(self, shift: Shift) -> Text {
+  "{@zone.format("%a %-d %b, %H:%M", shift.starts)} to {@clock(shift.ends)}"
+}
+
+// ## The present
+
+// The minute that a query is answered in, and the shift that's on then.
+pub data Present { calendar: Calendar, now: Moment, shift: Shift }
+
+pub fn Present.new(station: Station, now: Moment) -> Present {
+  calendar = Calendar(station)
+  Present { shift: calendar.shift_at(now), calendar, now: now.round_down(1m) }
+}
+
+pub fn Present.near(self, at: Moment) -> Text { @calendar.near(at, @now) }

@@ -32,6 +32,7 @@ pub view Shell(children: view()) in Layout {
     <header class="dark">
       <a class="brand" href="/"><Icon name={icons.gauge}/>"The Cost of Workarounds"</a>
       <nav aria-label="Main">
+        <a href="/" aria-current={current_if("")}><Icon name={icons.list_checks}/>"Shift list"</a>
         <a href="/workarounds" aria-current={current_if("workarounds")}>
           <Icon name={icons.clipboard_list}/>"Workarounds"
         </a>

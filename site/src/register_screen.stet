@@ -5,8 +5,6 @@ import ../../src/workarounds { Listed }
 import ./layout { Shell, TwoLines }
 import ../../src/account
 
-view Home() at "/" in Shell { <a href="/workarounds">"Open the workarounds"</a> }
-
 view RegisterScreen() at "/workarounds" in Shell {
   live me = await Server.account.me()
   live listed = await Server.workarounds.list()

@@ -1,0 +1,84 @@
+// The shift list, which stays open in the control room.
+import icons { Icon }
+import ../../src/account { Me }
+import ../../src/board { Board, Due }
+import ./due_row { DueRow }
+import ./layout { Shell }
+import ./log_dialogs { LogDialog, NoteDialog }
+
+view BoardScreen() at "/" in Shell {
+  live me = await Server.account.me()
+  live board = await Server.board.current()
+  live overdue = @board.checks.filter(check => check.urgency is :overdue)
+  live upcoming = @board.checks.filter(check => check.urgency is not :overdue)
+
+  // The check as it was when the operator chose it. If someone else logs it meanwhile, the list
+  // moves on to the next one, but this doesn't.
+  var chosen: Due? = none
+
+  <title>"{if @overdue.is_empty() { "" } else { "({@overdue.size} overdue) " }}Shift list"</title>
+  <Heading board={@board}/>
+  if @board.checks.is_empty() { <NothingDue me={@me}/> }
+  <div class="due-list">
+    <DueGroup title="Overdue" checks={@overdue} me={@me} on.choose={@chosen = value}/>
+    <DueGroup
+      title="Due this shift"
+      checks={@upcoming.filter(check => not check.is_after_handover)}
+      me={@me}
+      on.choose={@chosen = value}
+    />
+    <DueGroup
+      title="Due after the handover"
+      checks={@upcoming.filter(check => check.is_after_handover)}
+      me={@me}
+      on.choose={@chosen = value}
+    />
+  </div>
+  if @chosen is some(check) {
+    if check.urgency is :just_done {
+      <NoteDialog id={check.id} tag={check.tag} on.close={@chosen = none}/>
+    } else {
+      latest = @board.checks.first_where(other => other.id == check.id)
+      <LogDialog check={check} latest={latest} on.close={@chosen = none}/>
+    }
+  }
+}
+
+view Heading(board: Board) {
+  <header>
+    <hgroup>
+      <h1>"{board.shift_name} shift"</h1>
+      <p>
+        if not board.station_name.is_blank() { "{board.station_name} · " }
+        {board.shift_hours}
+      </p>
+    </hgroup>
+    <p class="clock">{board.clock}" "<small>{board.zone_name}</small></p>
+  </header>
+}
+
+view DueGroup(title: Str, checks: List<Due>, me: Me, on.choose: Due) {
+  if checks.is_empty() { return }
+
+  <section aria-label={title}>
+    <h2>{title}" "<span class="badge">{checks.size}</span></h2>
+    <ul>
+      for check in checks {
+        <DueRow check={check} may_log={me.allowed.has(:log)} on.choose={on.choose(check)}/>
+      }
+    </ul>
+  </section>
+}
+
+view NothingDue(me: Me) {
+  <div class="empty">
+    <Icon name={icons.circle_check}/>
+    <h2>"No workarounds are in force"</h2>
+    <p>"When a supervisor records a defect, its temporary check is listed here."</p>
+    <div class="row">
+      if me.allowed.has(:record) {
+        <a class="button primary" href="/workarounds/new">"Record a workaround"</a>
+      }
+    </div>
+  </div>
+}

@@ -1,0 +1,25 @@
+.due-row {
+  display: grid;
+  grid-template-columns: 8.5rem minmax(0, 1fr) 6.5rem;
+  align-items: center;
+  gap: .5rem 1.25rem;
+  padding: .625rem 1rem;
+  border-inline-start: 4px solid var(--tone, transparent);
+}
+.due-row + .due-row { border-top: 1px solid var(--border) }
+.is-overdue { --tone: var(--alarm); background: color-mix(in srgb, var(--alarm) 7%, transparent) }
+.is-due { --tone: var(--caution) }
+
+.when { display: grid; font-variant-numeric: tabular-nums }
+.when strong { font-size: 1.125rem }
+.when span { font-size: .8125rem; color: var(--tone, var(--muted-foreground)) }
+:is(.is-overdue, .is-due) .when span { font-weight: 600 }
+
+.what { display: grid; overflow-wrap: anywhere }
+.what .tag { margin-inline-end: .25rem }
+.what small { color: var(--muted-foreground) }
+
+@media (max-width: 40rem) {
+  .due-row { grid-template-columns: 1fr auto }
+  .what { grid-row: 2; grid-column: 1 / -1 }
+}

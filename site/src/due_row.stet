@@ -1,0 +1,48 @@
+// One workaround's line on the shift list.
+import ../../share/wording
+import ../../src/board { Due, LastCheck, Urgency }
+
+table button_label(urgency: Urgency) -> Str {
+  :overdue or :due => "Log check"
+  :later           => "Log early"
+  :just_done       => "Add note"
+}
+
+pub view DueRow(check: Due, may_log: Bool, on.choose) {
+  <li class="due-row is-{check.urgency.name}">
+    <div class="when">
+      <strong>{check.due_at}</strong>
+      <span>{wording.countdown(check.minutes_left)}</span>
+    </div>
+    <div class="what">
+      <p><a class="tag" href="/workarounds/{check.id}">{check.tag}</a>" "{check.task}</p>
+      <small>
+        {check.timing}
+        if not check.location.is_blank() { " · {check.location}" }
+      </small>
+      <LastDone last={check.last}/>
+    </div>
+    if may_log {
+      label = button_label(check.urgency)
+      <button
+        class.primary={check.urgency is :overdue | :due}
+        aria-label="{label}: {check.tag}"
+        on.click={on.choose()}
+      >
+        {label}
+      </button>
+    }
+  </li>
+}
+
+view LastDone(last: LastCheck?) {
+  <small class="last">
+    if last is some(done) {
+      "Last done {done.done_at} by {done.done_by}"
+      if done.is_abnormal { " "<span class="badge danger">"Abnormal"</span> }
+      if not done.note.is_blank() { " “{done.note}”" }
+    } else {
+      "Not done yet"
+    }
+  </small>
+}

@@ -1,0 +1,100 @@
+// Where an operator logs a check, or adds a note that doesn't count as one.
+import widgets/dialog { Dialog }
+import widgets/toasts
+import ../../src/board { Due }
+import ../../src/checks { Receipt }
+import ./layout { Field }
+
+// `latest` is the same workaround as the list has it now, which is none if it has ended.
+pub view LogDialog(check: Due, latest: Due?, on.close) {
+  <Dialog class="entry" aria-label="Log a check" on.close={on.close()}>
+    <form
+      key={(check.id, check.number)}
+      on.submit={
+        receipt = await Server.checks.log(check.id, check.number, form)
+        announce(check.id, check.tag, receipt)
+        await on.close()
+      }
+    >
+      <hgroup>
+        <h2>"Log the check on "<span class="tag">{check.tag}</span></h2>
+        <p>{check.task}</p>
+      </hgroup>
+      <Caution check={check} latest={latest}/>
+      <FindingFields label="Reading or note (optional)"/>
+      <Field label="Minutes since you did it" name="minutes_ago" inputmode="numeric" value="0"/>
+      <footer>
+        <button type="button" on.click={on.close()}>"Cancel"</button>
+        <button class="primary">"Log it"</button>
+      </footer>
+    </form>
+  </Dialog>
+}
+
+view Caution(check: Due, latest: Due?) {
+  if latest is none {
+    <p class="alert warning">
+      "A supervisor has just ended this workaround. If you found something wrong, tell them."
+    </p>
+  }
+
+  now = latest else return
+  last = now.last else return
+
+  if now.number > check.number {
+    <p class="alert warning">
+      "{last.done_by} has just logged this check. If you log it too, what you found is kept, and the check counts once."
+    </p>
+  } else if now.urgency is :later {
+    <p class="alert">
+      "{last.done_by} did this at {last.done_at}, and it isn't due until {now.due_at}. Doing it early restarts its clock."
+    </p>
+  }
+}
+
+action announce(id: Int, tag: Text, receipt: Receipt) {
+  overlap if running
+
+  if not receipt.is_counted {
+    toasts.show(
+      "{receipt.done_by} had already logged {tag}, so it counts once. Your entry is kept. Next due {receipt.next_due}.",
+      duration: 15s,
+    )
+    return
+  }
+
+  logged = "{tag} is logged. Next due {receipt.next_due}."
+  if await toasts.show_with_button(logged, "Undo", kind: :success) {
+    await Server.checks.strike(id, receipt.serial)
+  }
+}
+
+pub view NoteDialog(id: Int, tag: Str, on.close) {
+  <Dialog class="entry" aria-label="Add a note" on.close={on.close()}>
+    <form
+      key={id}
+      on.submit={
+        await Server.checks.add_note(id, form)
+        toasts.show("Your note is saved.", kind: :success)
+        await on.close()
+      }
+    >
+      <hgroup>
+        <h2>"Add a note on "<span class="tag">{tag}</span></h2>
+        <p>"A note doesn't count as a check, or change when the next is due."</p>
+      </hgroup>
+      <FindingFields label="Note"/>
+      <footer>
+        <button type="button" on.click={on.close()}>"Cancel"</button>
+        <button class="primary">"Save note"</button>
+      </footer>
+    </form>
+  </Dialog>
+}
+
+view FindingFields(label: Str) {
+  <fieldset name="finding" class="stack bare">
+    <Field label={label} name="note" autocomplete="off" autofocus/>
+    <label><input type="checkbox" name="is_abnormal"/>"Something was abnormal"</label>
+  </fieldset>
+}

@@ -1,0 +1,86 @@
+// The shift list: what's due next, whichever shift that falls in.
+import server/backend { Now, User }
+import ./account
+import ./rows { Report, Workaround }
+import ./schedule
+import ./shifts { Present }
+import ./state { Progress, State }
+
+pub type Urgency = schedule.Urgency
+
+pub data LastCheck { done_by: Text, done_at: Text, note: Text, is_abnormal: Bool }
+
+// `number` is what to log this check as. `minutes_left` is negative once it's overdue.
+pub data Due {
+  key id: Int,
+  number: Int,
+  tag: Text,
+  task: Text,
+  location: Text,
+  timing: Text,
+  due_at: Text,
+  minutes_left: Int,
+  urgency: Urgency,
+  is_after_handover: Bool,
+  last: LastCheck?,
+}
+
+// `checks` are in the order that they fall due.
+pub data Board {
+  station_name: Text,
+  shift_name: Text,
+  shift_hours: Text,
+  clock: Text,
+  zone_name: Text,
+  checks: List<Due>,
+}
+
+export query current(user: User, db: State, now: Now) -> Board {
+  station = db.settings(user)
+  present = Present(station, now)
+  checks = db.workarounds_in_force(user).map(((id, workaround)) => {
+    next_check(db, present, id, workaround, db.progress(user, id))
+  })
+
+  Board {
+    station_name: station.name,
+    shift_name: present.shift.name,
+    shift_hours: present.calendar.hours(present.shift),
+    clock: present.calendar.clock(now),
+    zone_name: present.calendar.zone_name(now),
+    checks: checks.sorted_by(check => check.minutes_left),
+  }
+}
+
+fn next_check(
+  db: State,
+  present: Present,
+  id: Int,
+  workaround: Workaround,
+  progress: Progress,
+) -> Due {
+  details = workaround.details
+  last_done = progress.last?.report.done_at
+  Due {
+    id,
+    number: progress.count + 1,
+    tag: details.tag,
+    task: details.task,
+    location: details.location,
+    timing: details.timing.summary(),
+    due_at: present.near(progress.next_due),
+    minutes_left: (progress.next_due - present.now) / 1m,
+    urgency: schedule.urgency(details.timing, last_done, progress.next_due, present.now),
+    is_after_handover: progress.next_due >= present.shift.ends,
+    last: progress.last.map(check => last_check(db, present, check.report)),
+  }
+}
+
+fn last_check(db: State, present: Present, report: Report) -> LastCheck {
+  LastCheck {
+    done_by: account.name_of(db, report.logged.user_id),
+    done_at: present.near(report.done_at),
+    note: report.finding.note,
+    is_abnormal: report.finding.is_abnormal,
+  }
+}
