@@ -11,10 +11,9 @@
 }
 
 /* The frame */
-.shell > header { background: #14222e; color: var(--foreground) }
+.shell > header { --accent: #ffffff1f; --muted: #ffffff1f; background: #14222e; color: var(--foreground) }
 .account { height: auto; padding-block: .25rem; text-align: start; line-height: 1.2 }
 .account small { display: block; color: var(--muted-foreground); font-weight: 400 }
-.shell > main.flow { max-width: 84rem }
 
 /* Parts that several screens use */
 .tag { font-family: var(--font-mono); font-weight: 650; overflow-wrap: anywhere }

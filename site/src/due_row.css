@@ -17,6 +17,7 @@
 
 .what { display: grid; overflow-wrap: anywhere }
 .what .tag { margin-inline-end: .25rem }
+.what p { margin: 0 }
 .what small { color: var(--muted-foreground) }
 
 @media (max-width: 40rem) {
