@@ -1,4 +1,6 @@
-// Lengths of time, as the screens write them.
+// Amounts of work and time, as the screens write them.
+
+pub fn checks(count: Int) -> Text { count.with_noun("check", "checks") }
 
 // Work is counted in hours however much there is, since "2 days" of it could mean 16 hours or 48.
 pub fn minutes(count: Int) -> Text {

@@ -55,3 +55,8 @@ pub fn State.progress(self, _user: User, id: Int) -> Progress {
 pub fn State.workarounds_in_force(self, user: User) -> List<(Int, Workaround)> {
   @all_workarounds(user).filter(((_, workaround)) => workaround.ending is none)
 }
+
+// Each comes with its workaround's number, and the earliest is first.
+pub fn State.checks_done(self, _user: User, from: Moment, until: Moment) -> List<(Int, Check)> {
+  @checks.all_by(it => it.done_at).from(from).before(until).map(row => (row.key().0, row.value()))
+}

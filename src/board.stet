@@ -5,8 +5,10 @@ import ./rows { Report, Workaround }
 import ./schedule
 import ./shifts { Present }
 import ./state { Progress, State }
+import ./workload
 
 pub type Urgency = schedule.Urgency
+pub type Burden = workload.Burden
 
 pub data LastCheck { done_by: Text, done_at: Text, note: Text, is_abnormal: Bool }
 
@@ -32,12 +34,17 @@ pub data Board {
   shift_hours: Text,
   clock: Text,
   zone_name: Text,
+  this_shift: Burden,
+  next_shift: Burden,
+  crew: Int,
   checks: List<Due>,
 }
 
 export query current(user: User, db: State, now: Now) -> Board {
   station = db.settings(user)
   present = Present(station, now)
+  next_shift = present.calendar.step(present.shift, 1)
+  work = workload.between(db, user, present, present.shift.starts, next_shift.ends)
   checks = db.workarounds_in_force(user).map(((id, workaround)) => {
     next_check(db, present, id, workaround, db.progress(user, id))
   })
@@ -48,6 +55,9 @@ export query current(user: User, db: State, now: Now) -> Board {
     shift_hours: present.calendar.hours(present.shift),
     clock: present.calendar.clock(now),
     zone_name: present.calendar.zone_name(now),
+    this_shift: work.on(present.shift),
+    next_shift: work.on(next_shift),
+    crew: station.crew,
     checks: checks.sorted_by(check => check.minutes_left),
   }
 }

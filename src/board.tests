@@ -1,7 +1,10 @@
+import calls { Edit }
 import test_tabs { BrowserTab, css, role }
 import server/scenarios { becomes_true, stored_rows, wait }
-import ./fixtures { end_as_repaired, gauge, log, operator, record, supervisor, viewer }
+import ./fixtures { end_as_repaired, figures, gauge, log, operator, record, supervisor, viewer }
 import ./main { play }
+import ./checks
+import ./workarounds
 
 fn due_times(tab: BrowserTab) -> List<Text> { tab.texts(css(".when strong")) }
 
@@ -136,5 +139,51 @@ test "an operator keeps what they typed if the workaround ends under them"
     expect tab.value("Reading or note (optional)") == "82%"
     tab.click("Cancel")
     expect tab.is_visible("No workarounds are in force")
+  })
+}
+
+test "the burden is what has been done, and what falls due before the handover"
+    with scenarios, test_tabs {
+  play(() => {
+    (ann, bo) = (operator("ann"), operator("bo"))
+
+    // A is done at 09:00, by both of them. Then it's due at 12:00 and 15:00, and at 18:00 and three
+    // more times on the night shift.
+    a = record(gauge("A", minutes: 7, every: 3))
+    _ = (log(ann, a, 1), log(bo, a, 1))
+
+    // B's only check is struck out. It's overdue at 11:30, and so is expected then and at 15:30,
+    // and at 19:30, 23:30 and 03:30.
+    b = record(gauge("B", minutes: 20, every: 4))
+    ann.send(Server.checks.strike(b, log(ann, b, 1).serial))
+
+    // C is done once and then repaired. The time that it took still counts.
+    _ = log(bo, record(gauge("C", minutes: 11)), 1)
+    end_as_repaired(supervisor(), 3, gauge("C", minutes: 11))
+
+    wait(150m)
+    expect figures(ann.open_tab("/")) == [
+      "1 h 12 min", "5% of the time of 2 operators",
+      "18 min", "2 checks",
+      "54 min", "4 checks",
+      "1 h 28 min", "7 checks expected",
+    ]
+  })
+}
+
+test "a new shift starts with nothing done, and an edit doesn't reprice what was"
+    with scenarios, test_tabs {
+  play(() => {
+    (ann, quick, slow) = (operator("ann"), gauge("A", 5, every: 6), gauge("A", 30, every: 6))
+    _ = log(ann, record(quick), 1)
+    wait(9h + 10m)
+    _ = log(ann, 1, 2, minutes_ago: 11)
+    expect ann.send(Server.board.current()).this_shift.done.checks == 0
+
+    wait(1h)
+    _ = log(ann, 1, 3)
+    _ = supervisor().send(Server.workarounds.revise(1, Edit.of(quick, slow)))
+    expect figures(ann.open_tab("/"))[..6]
+      == ["35 min", "2% of the time of 2 operators", "5 min", "1 check", "30 min", "1 check"]
   })
 }

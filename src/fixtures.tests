@@ -1,5 +1,6 @@
 // What the tests share.
 import calls { Seen }
+import test_tabs { BrowserTab, css }
 import time
 import server/scenarios { TestClient }
 import ../share/timing { Timing, Unit }
@@ -37,3 +38,6 @@ pub fn log(client: TestClient, id: Int, number: Int, minutes_ago: Int = 0) -> Re
 pub fn march(day: Int, clock: Str) -> Moment {
   time.parse("2027-03-{day.zero_pad(2)}T{clock}:00Z") else panic("that isn't a time")
 }
+
+// Each figure on the screen, followed by the line under it.
+pub fn figures(tab: BrowserTab) -> List<Text> { tab.texts(css(".stats dd")) }

@@ -31,11 +31,17 @@ pub type State {
   workarounds: store.Table<Int, Workaround> = store.Table(),
 
   // By the workaround's number and then their own, which counts from 1 for each workaround.
-  checks: store.Table<(Int, Int), Check> = store.Table(),
+  checks: store.Table<(Int, Int), Check, store.InMemory, CheckIndexes> = store.Table(),
   remarks: store.Table<(Int, Int), Remark> = store.Table(),
 }
 
 pub State is store.Tables
+
+pub data CheckIndexes { done_at: store.Index<Moment> }
+
+pub CheckIndexes is store.Indexes<(Int, Int), Check> {
+  fn add_keys(edit self, _key: (Int, Int), check: Check) { @done_at.add(check.report.done_at) }
+}
 
 pub const database = saved_state.Database<State>.new()
 

@@ -1,9 +1,10 @@
 // The shift list, which stays open in the control room.
 import icons { Icon }
+import ../../share/wording
 import ../../src/account { Me }
 import ../../src/board { Board, Due }
 import ./due_row { DueRow }
-import ./layout { Shell }
+import ./layout { Shell, Stat }
 import ./log_dialogs { LogDialog, NoteDialog }
 
 view BoardScreen() at "/" in Shell {
@@ -18,6 +19,7 @@ view BoardScreen() at "/" in Shell {
 
   <title>"{if @overdue.is_empty() { "" } else { "({@overdue.size} overdue) " }}Shift list"</title>
   <Heading board={@board}/>
+  <Totals board={@board}/>
   if @board.checks.is_empty() { <NothingDue me={@me}/> }
   <div class="due-list">
     <DueGroup title="Overdue" checks={@overdue} me={@me} on.choose={@chosen = value}/>
@@ -55,6 +57,25 @@ view Heading(board: Board) {
     </hgroup>
     <p class="clock">{board.clock}" "<small>{board.zone_name}</small></p>
   </header>
+}
+
+view Totals(board: Board) {
+  (this_shift, next_shift) = (board.this_shift, board.next_shift)
+
+  <dl class="stats">
+    <Stat label="Burden on this shift" value={wording.minutes(this_shift.minutes)}>
+      "{this_shift.percent}% of the time of {board.crew.with_noun("operator", "operators")}"
+    </Stat>
+    <Stat label="Done so far" value={wording.minutes(this_shift.done.minutes)}>
+      {wording.checks(this_shift.done.checks)}
+    </Stat>
+    <Stat label="Still to do" value={wording.minutes(this_shift.to_come.minutes)}>
+      {wording.checks(this_shift.to_come.checks)}
+    </Stat>
+    <Stat label="Next shift" value={wording.minutes(next_shift.minutes)}>
+      "{wording.checks(next_shift.to_come.checks)} expected"
+    </Stat>
+  </dl>
 }
 
 view DueGroup(title: Str, checks: List<Due>, me: Me, on.choose: Due) {

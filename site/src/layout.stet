@@ -79,3 +79,8 @@ pub view TwoLines(second: Str, children: view()) {
     if not second.is_blank() { <small>{second}</small> }
   </div>
 }
+
+// One figure in a <dl class="stats">, with a line that explains it.
+pub view Stat(label: Str, value: Str, children: view()) {
+  <div><dt>{label}</dt><dd>{value}</dd><dd>children()</dd></div>
+}
