@@ -5,10 +5,13 @@ import ./rows { Report, Workaround }
 import ./schedule
 import ./shifts { Present }
 import ./state { Progress, State }
+import ./timeline
 import ./workload
 
 pub type Urgency = schedule.Urgency
 pub type Burden = workload.Burden
+pub type Axis = timeline.Axis
+pub type Mark = timeline.Mark
 
 pub data LastCheck { done_by: Text, done_at: Text, note: Text, is_abnormal: Bool }
 
@@ -25,6 +28,7 @@ pub data Due {
   urgency: Urgency,
   is_after_handover: Bool,
   last: LastCheck?,
+  marks: List<Mark>,
 }
 
 // `checks` are in the order that they fall due.
@@ -37,6 +41,7 @@ pub data Board {
   this_shift: Burden,
   next_shift: Burden,
   crew: Int,
+  axis: Axis,
   checks: List<Due>,
 }
 
@@ -46,7 +51,14 @@ export query current(user: User, db: State, now: Now) -> Board {
   next_shift = present.calendar.step(present.shift, 1)
   work = workload.between(db, user, present, present.shift.starts, next_shift.ends)
   checks = db.workarounds_in_force(user).map(((id, workaround)) => {
-    next_check(db, present, id, workaround, db.progress(user, id))
+    next_check(
+      db,
+      present,
+      id,
+      workaround,
+      db.progress(user, id),
+      timeline.marks(present, work, id),
+    )
   })
 
   Board {
@@ -58,6 +70,7 @@ export query current(user: User, db: State, now: Now) -> Board {
     this_shift: work.on(present.shift),
     next_shift: work.on(next_shift),
     crew: station.crew,
+    axis: timeline.axis(present),
     checks: checks.sorted_by(check => check.minutes_left),
   }
 }
@@ -68,6 +81,7 @@ fn next_check(
   id: Int,
   workaround: Workaround,
   progress: Progress,
+  take marks: List<Mark>,
 ) -> Due {
   details = workaround.details
   last_done = progress.last?.report.done_at
@@ -83,6 +97,7 @@ fn next_check(
     urgency: schedule.urgency(details.timing, last_done, progress.next_due, present.now),
     is_after_handover: progress.next_due >= present.shift.ends,
     last: progress.last.map(check => last_check(db, present, check.report)),
+    marks,
   }
 }
 

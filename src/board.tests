@@ -1,7 +1,9 @@
 import calls { Edit }
 import test_tabs { BrowserTab, css, role }
 import server/scenarios { becomes_true, stored_rows, wait }
-import ./fixtures { end_as_repaired, figures, gauge, log, operator, record, supervisor, viewer }
+import ./fixtures {
+  end_as_repaired, figures, gauge, log, operator, record, style_of, supervisor, viewer,
+}
 import ./main { play }
 import ./checks
 import ./workarounds
@@ -185,5 +187,25 @@ test "a new shift starts with nothing done, and an edit doesn't reprice what was
     _ = supervisor().send(Server.workarounds.revise(1, Edit.of(quick, slow)))
     expect figures(ann.open_tab("/"))[..6]
       == ["35 min", "2% of the time of 2 operators", "5 min", "1 check", "30 min", "1 check"]
+  })
+}
+
+test "a track shows where in the shift each check falls" with scenarios, test_tabs {
+  play(() => {
+    ann = operator("ann")
+    _ = log(ann, record(gauge("A", every: 3)), 1)
+    _ = record(gauge("B", unit: :days))
+    wait(6h)
+    tab = ann.open_tab("/")
+
+    // The shift runs from 06:00 to 18:00. A was done at 09:00 and fell due at 12:00. It's 15:00.
+    track = "li:nth-child(2) .track"
+    expect tab.attribute(css(track), "aria-label") == "This shift: 1 done, 1 to do"
+    expect tab.attribute(css(track + " .mark.done"), "data-tip") == "Done at 09:00"
+    expect style_of(tab, track + " .mark.done") == "left: 25%;"
+    expect style_of(tab, track + " .delay") == "left: 50%; width: 25%;"
+    expect style_of(tab, track + " .mark:not(.done)") == "left: 75%;"
+    expect style_of(tab, track + " .past") == "width: 75%;"
+    expect tab.count(css("li:nth-child(1) .mark")) == 1
   })
 }

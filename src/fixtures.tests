@@ -41,3 +41,7 @@ pub fn march(day: Int, clock: Str) -> Moment {
 
 // Each figure on the screen, followed by the line under it.
 pub fn figures(tab: BrowserTab) -> List<Text> { tab.texts(css(".stats dd")) }
+
+pub fn style_of(tab: BrowserTab, selector: Str) -> Text {
+  tab.attribute(css(selector), "style") else ""
+}

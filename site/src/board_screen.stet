@@ -6,12 +6,23 @@ import ../../src/board { Board, Due }
 import ./due_row { DueRow }
 import ./layout { Shell, Stat }
 import ./log_dialogs { LogDialog, NoteDialog }
+import ./track { Legend, Ruler }
+
+table Group      | title: Str {
+  overdue        | "Overdue"
+  this_shift     | "Due this shift"
+  after_handover | "Due after the handover"
+}
+
+fn group_of(check: Due) -> Group {
+  if check.urgency is :overdue { return :overdue }
+  if check.is_after_handover { :after_handover } else { :this_shift }
+}
 
 view BoardScreen() at "/" in Shell {
   live me = await Server.account.me()
   live board = await Server.board.current()
   live overdue = @board.checks.filter(check => check.urgency is :overdue)
-  live upcoming = @board.checks.filter(check => check.urgency is not :overdue)
 
   // The check as it was when the operator chose it. If someone else logs it meanwhile, the list
   // moves on to the next one, but this doesn't.
@@ -22,19 +33,15 @@ view BoardScreen() at "/" in Shell {
   <Totals board={@board}/>
   if @board.checks.is_empty() { <NothingDue me={@me}/> }
   <div class="due-list">
-    <DueGroup title="Overdue" checks={@overdue} me={@me} on.choose={@chosen = value}/>
-    <DueGroup
-      title="Due this shift"
-      checks={@upcoming.filter(check => not check.is_after_handover)}
-      me={@me}
-      on.choose={@chosen = value}
-    />
-    <DueGroup
-      title="Due after the handover"
-      checks={@upcoming.filter(check => check.is_after_handover)}
-      me={@me}
-      on.choose={@chosen = value}
-    />
+    for group in Group.all {
+      <DueGroup
+        group={group}
+        board={@board}
+        may_log={@me.allowed.has(:log)}
+        on.choose={@chosen = value}
+      />
+    }
+    if not @board.checks.is_empty() { <Legend/> }
   </div>
   if @chosen is some(check) {
     if check.urgency is :just_done {
@@ -78,14 +85,18 @@ view Totals(board: Board) {
   </dl>
 }
 
-view DueGroup(title: Str, checks: List<Due>, me: Me, on.choose: Due) {
-  if checks.is_empty() { return }
+view DueGroup(group: Group, board: Board, may_log: Bool, on.choose: Due) {
+  live checks = board.checks.filter(check => group_of(check) == group)
 
-  <section aria-label={title}>
-    <h2>{title}" "<span class="badge">{checks.size}</span></h2>
+  if @checks.is_empty() { return }
+  <section aria-label={group.title}>
+    <header>
+      <h2>{group.title}" "<span class="badge">{@checks.size}</span></h2>
+      <div class="timeline"><Ruler axis={board.axis}/></div>
+    </header>
     <ul>
-      for check in checks {
-        <DueRow check={check} may_log={me.allowed.has(:log)} on.choose={on.choose(check)}/>
+      for check in @checks {
+        <DueRow check={check} axis={board.axis} may_log={may_log} on.choose={on.choose(check)}/>
       }
     </ul>
   </section>

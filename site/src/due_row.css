@@ -1,8 +1,8 @@
 .due-row {
   display: grid;
-  grid-template-columns: 8.5rem minmax(0, 1fr) 6.5rem;
+  grid-template-columns: var(--due-columns);
   align-items: center;
-  gap: .5rem 1.25rem;
+  gap: .5rem 1.5rem;
   padding: .625rem 1rem;
   border-inline-start: 4px solid var(--tone, transparent);
 }
@@ -20,7 +20,8 @@
 .what p { margin: 0 }
 .what small { color: var(--muted-foreground) }
 
-@media (max-width: 40rem) {
+@media (max-width: 56rem) {
   .due-row { grid-template-columns: 1fr auto }
   .what { grid-row: 2; grid-column: 1 / -1 }
+  .timeline { grid-row: 3; grid-column: 1 / -1 }
 }

@@ -1,6 +1,7 @@
 // One workaround's line on the shift list.
 import ../../share/wording
-import ../../src/board { Due, LastCheck, Urgency }
+import ../../src/board { Axis, Due, LastCheck, Urgency }
+import ./track { Track }
 
 table button_label(urgency: Urgency) -> Str {
   :overdue or :due => "Log check"
@@ -8,7 +9,7 @@ table button_label(urgency: Urgency) -> Str {
   :just_done       => "Add note"
 }
 
-pub view DueRow(check: Due, may_log: Bool, on.choose) {
+pub view DueRow(check: Due, axis: Axis, may_log: Bool, on.choose) {
   <li class="due-row is-{check.urgency.name}">
     <div class="when">
       <strong>{check.due_at}</strong>
@@ -22,6 +23,7 @@ pub view DueRow(check: Due, may_log: Bool, on.choose) {
       </small>
       <LastDone last={check.last}/>
     </div>
+    <div class="timeline"><Track axis={axis} check={check}/></div>
     if may_log {
       label = button_label(check.urgency)
       <button

@@ -4,6 +4,7 @@ import icons { Icon }
 import router
 import widgets/menus
 import widgets/toasts
+import widgets/tooltips
 import ../../src/account { Action, Me }
 import ./sign_in { SignInAgain }
 
@@ -41,6 +42,7 @@ pub view Shell(children: view()) in Layout {
     </header>
     <main class="flow">children()</main>
     <toasts.ToastList/>
+    <tooltips.Tooltips/>
   </div>
 }
 
