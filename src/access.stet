@@ -60,3 +60,7 @@ pub fn State.workarounds_in_force(self, user: User) -> List<(Int, Workaround)> {
 pub fn State.checks_done(self, _user: User, from: Moment, until: Moment) -> List<(Int, Check)> {
   @checks.all_by(it => it.done_at).from(from).before(until).map(row => (row.key().0, row.value()))
 }
+
+pub fn State.minutes_spent(self, _user: User, id: Int) -> Int {
+  @checks.sum_by(it => it.minutes, id)
+}

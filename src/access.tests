@@ -55,6 +55,7 @@ test "a visitor, or someone who has left, can't tell what's broken" with scenari
 const only_for_supervisors = """
   /_calls/people/* /_calls/station/* /_calls/workarounds/*
   except /_calls/station/settings /_calls/station/find_zones /_calls/workarounds/list
+  /_calls/workarounds/one
   """
 
 // This is called for each of two users, on one server.

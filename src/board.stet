@@ -93,7 +93,7 @@ fn next_check(
     location: details.location,
     timing: details.timing.summary(),
     due_at: present.near(progress.next_due),
-    minutes_left: (progress.next_due - present.now) / 1m,
+    minutes_left: present.minutes_until(progress.next_due),
     urgency: schedule.urgency(details.timing, last_done, progress.next_due, present.now),
     is_after_handover: progress.next_due >= present.shift.ends,
     last: progress.last.map(check => last_check(db, present, check.report)),

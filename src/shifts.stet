@@ -88,3 +88,4 @@ pub fn Present.new(station: Station, now: Moment) -> Present {
 }
 
 pub fn Present.near(self, at: Moment) -> Text { @calendar.near(at, @now) }
+pub fn Present.minutes_until(self, at: Moment) -> Int { (at - @now) / 1m }

@@ -37,10 +37,13 @@ pub type State {
 
 pub State is store.Tables
 
-pub data CheckIndexes { done_at: store.Index<Moment> }
+pub data CheckIndexes { done_at: store.Index<Moment>, minutes: store.Index<Int> }
 
 pub CheckIndexes is store.Indexes<(Int, Int), Check> {
-  fn add_keys(edit self, _key: (Int, Int), check: Check) { @done_at.add(check.report.done_at) }
+  fn add_keys(edit self, key: (Int, Int), check: Check) {
+    @done_at.add(check.report.done_at)
+    @minutes.add_amount(key.0, check.minutes)
+  }
 }
 
 pub const database = saved_state.Database<State>.new()

@@ -1,8 +1,10 @@
 // The register of workarounds, which supervisors keep.
 import calls { Edit, Seen }
 import fields
-import server/backend { Tx, User }
-import ./rows { Workaround }
+import server/backend { Now, Tx, User }
+import ./account
+import ./rows { Signature, Workaround }
+import ./shifts { Present }
 import ./state { State }
 
 pub type Details = rows.Details
@@ -42,6 +44,43 @@ fn listed(id: Int, workaround: Workaround) -> Listed {
     status: workaround.ending?.reason.title else "In force",
     is_in_force: workaround.ending is none,
   }
+}
+
+pub data Ended { reason: Reason, note: Text, signed: Text }
+pub type Standing = in_force(due_at: Text, minutes_left: Int) | ended(Ended)
+
+pub data Overview {
+  details: Details,
+  recorded: Text,
+  standing: Standing,
+  check_count: Int,
+  minutes_spent: Int,
+}
+
+export query one(user: User, db: State, now: Now, id: Int) -> Overview {
+  (workaround, progress) = (db.workaround(user, id), db.progress(user, id))
+  present = Present(db.settings(user), now)
+  standing: Standing = if workaround.ending is some(ending) {
+    :ended(Ended {
+      reason: ending.reason,
+      note: ending.note,
+      signed: signed(db, present, ending.signed),
+    })
+  } else {
+    :in_force(present.near(progress.next_due), present.minutes_until(progress.next_due))
+  }
+
+  Overview {
+    details: workaround.details,
+    recorded: signed(db, present, workaround.recorded),
+    standing,
+    check_count: progress.count,
+    minutes_spent: db.minutes_spent(user, id),
+  }
+}
+
+fn signed(db: State, present: Present, signature: Signature) -> Text {
+  "{present.calendar.stamp(signature.at)} by {account.name_of(db, signature.user_id)}"
 }
 
 export mutation record(edit db: State, edit tx: Tx, details: Details) -> Int {

@@ -1,6 +1,6 @@
 import test_tabs { css }
-import server/scenarios { anonymous, kill, start }
-import ./fixtures { end_as_repaired, gauge, operator, record, supervisor, viewer }
+import server/scenarios { anonymous, kill, start, wait }
+import ./fixtures { end_as_repaired, figures, gauge, log, operator, record, supervisor, viewer }
 import ./main { play }
 
 test "only a supervisor records a workaround, and everyone who is signed in sees it"
@@ -100,6 +100,9 @@ test "a supervisor records a workaround, and is told of their mistakes" with sce
     tab.type("Minutes it takes", "3")
     expect tab.is_visible("That's 25 h 12 min of operators' time a week.")
     tab.click("Record it")
+    expect tab.address() == "/workarounds/1"
+    expect figures(tab)
+      == ["09:00", "now", "25 h 12 min", "3 min every 20 minutes", "0 min", "0 checks"]
     tab.visit("/workarounds")
     expect tab.has_text(css("tbody tr"), "3 min every 20 minutes")
   })
@@ -116,5 +119,39 @@ test "an operator sees the register, with those in force first, but no form"
     expect not tab.is_visible("Record a workaround")
     tab.visit("/workarounds/new")
     expect tab.is_visible("Only a supervisor can record a workaround.")
+  })
+}
+
+test "a supervisor edits a workaround and then ends it" with scenarios, test_tabs {
+  play(() => {
+    ann = operator("ann")
+    for tag in ["LT-1", "LT-2"] { _ = log(ann, record(gauge(tag)), 1) }
+    wait(1h)
+    _ = log(ann, 1, 2)
+    tab = supervisor().open_tab("/workarounds/1")
+    tab.click("Edit")
+    tab.type("Due every", "4")
+    tab.type("Minutes it takes", "3")
+    tab.click("Save")
+    expect figures(tab)
+      == ["14:00", "in 4 h", "2 h 6 min", "3 min every 4 hours", "20 min", "2 checks"]
+
+    tab.click("End workaround")
+    tab.click("It has been repaired")
+    tab.type("Note (optional)", "New transmitter")
+    tab.click("End it")
+    expect figures(tab)[..2] == ["Repaired", "1 Mar 2027, 10:00 by Supervisor"]
+    expect tab.has_text(css(".facts"), "New transmitter") and not tab.is_visible("End workaround")
+  })
+}
+
+test "an operator is offered a note, but not Edit or End" with scenarios, test_tabs {
+  play(() => {
+    tab = operator("ann").open_tab("/workarounds/{record(gauge("LT-1"))}")
+    expect tab.texts(css("main > header :is(button, a)")) == ["Add note"]
+    tab.visit("/workarounds/1/edit")
+    expect tab.is_visible("Only a supervisor can edit a workaround.")
+    tab.visit("/workarounds/2")
+    expect tab.is_visible("There's no such workaround.")
   })
 }

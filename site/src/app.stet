@@ -10,6 +10,7 @@ import ./register_screen
 import ./reset_screens
 import ./sign_in { SignInForm }
 import ./workaround_forms
+import ./workaround_screen
 
 // The page's settings, which an ordinary app leaves as they are.
 const config = site.Config {}

@@ -1,10 +1,12 @@
-// Where a supervisor records a workaround.
+// Where a supervisor records, edits and ends a workaround.
+import calls
 import editing { Draft }
 import router
+import widgets/dialog { Dialog }
 import widgets/toasts
 import ../../share/timing { Timing, Unit }
 import ../../share/wording
-import ../../src/workarounds { Details }
+import ../../src/workarounds { Details, Reason }
 import ./layout { Field, OnlyIfAllowed, Shell }
 import ../../src/account
 
@@ -29,15 +31,51 @@ view RecordForm() {
     edits={edit @draft}
     key={1}
     on.submit={
-      _ = await Server.workarounds.record(form)
+      id = await Server.workarounds.record(form)
       toasts.show("Recorded. Its first check is due now.", kind: :success)
-      router.push("/workarounds")
+      router.push("/workarounds/{id}")
     }
   >
     <DetailsFields details={edit @draft}/>
     <footer>
       <button type="button" on.click={router.push("/workarounds")}>"Cancel"</button>
       <button class="primary">"Record it"</button>
+    </footer>
+  </form>
+}
+
+view EditScreen(id: Int) at "/workarounds/{id}/edit" in Shell {
+  live me = await Server.account.me()
+  live overview = await Server.workarounds.one(id)
+
+  <title>"Edit {@overview.details.tag}"</title>
+  <header>
+    <hgroup>
+      <h1>"Edit "<span class="tag">{@overview.details.tag}</span></h1>
+      <p>"A new interval runs from when the check was last done."</p>
+    </hgroup>
+  </header>
+  <OnlyIfAllowed me={@me} action={:revise}>
+    <EditForm id={id} details={@overview.details}/>
+  </OnlyIfAllowed>
+}
+
+view EditForm(id: Int, details: Details) {
+  var draft = Draft.of(details)
+
+  <form
+    class="card sheet"
+    edits={edit @draft}
+    key={id}
+    on.submit={
+      await Server.workarounds.revise(id, form)
+      router.push("/workarounds/{id}")
+    }
+  >
+    <DetailsFields details={edit @draft}/>
+    <footer>
+      <button type="button" on.click={router.push("/workarounds/{id}")}>"Cancel"</button>
+      <button class="primary">"Save"</button>
     </footer>
   </form>
 }
@@ -91,4 +129,42 @@ view TimingFields(edit timing: Draft<Timing>) {
       "Count the walk there and back in the minutes."
     }
   </p>
+}
+
+table explanation(reason: Reason) -> Str {
+  :repaired  => "It has been repaired"
+  :withdrawn => "It's no longer needed, or was recorded by mistake"
+}
+
+pub view EndDialog(id: Int, details: Details, on.close) {
+  live decision = calls.deciding_on(details)
+
+  <Dialog class="entry" aria-label="End this workaround" on.close={on.close()}>
+    <form
+      key={id}
+      on.submit={
+        await Server.workarounds.end(id, @decision.seen, form)
+        toasts.show("{details.tag} is off the shift list.", kind: :success)
+        await on.close()
+      }
+    >
+      <hgroup>
+        <h2>"End the workaround on "<span class="tag">{details.tag}</span>"?"</h2>
+        <p>"Operators will stop doing this check. That can't be undone."</p>
+      </hgroup>
+      <blockquote>"{details.task} ({details.timing.summary()})"</blockquote>
+      <fieldset name="reason" class="stack bare" aria-label="Why it's ending">
+        for reason in Reason.all {
+          <label>
+            <input type="radio" name="reason" value={reason.name} required/>{explanation(reason)}
+          </label>
+        }
+      </fieldset>
+      <Field label="Note (optional)" name="note" autocomplete="off"/>
+      <footer>
+        <button type="button" on.click={on.close()}>"Cancel"</button>
+        <button class="primary">"End it"</button>
+      </footer>
+    </form>
+  </Dialog>
 }
