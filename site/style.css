@@ -17,6 +17,7 @@
 
 /* Parts that several screens use */
 .tag { font-family: var(--font-mono); font-weight: 650; overflow-wrap: anywhere }
+.time { font-variant-numeric: tabular-nums }
 .two-lines { padding-block: .25rem; overflow-wrap: anywhere }
 .two-lines > small { display: block; color: var(--muted-foreground) }
 .sheet { max-width: 44rem }

@@ -23,7 +23,7 @@ fn permit(tx: Tx, action: Action) {
   if not may(roles.with_rank(tx.role), action) { fail calls.forbidden(action.refusal) }
 }
 
-pub fn may_strike(user_id: Str, rank: Int, check: Check) -> Bool {
+fn may_strike(user_id: Str, rank: Int, check: Check) -> Bool {
   match roles.with_rank(rank) {
     :supervisor => true
     :operator => check.report.logged.user_id == user_id
@@ -63,4 +63,19 @@ pub fn State.checks_done(self, _user: User, from: Moment, until: Moment) -> List
 
 pub fn State.minutes_spent(self, _user: User, id: Int) -> Int {
   @checks.sum_by(it => it.minutes, id)
+}
+
+pub fn State.checks_of(self, _user: User, id: Int) -> List<Check> {
+  @checks.all().under(id).values()
+}
+
+pub fn State.remarks_of(self, _user: User, id: Int) -> List<Remark> {
+  @remarks.all().under(id).values()
+}
+
+// Returns the serial of the workaround's latest check, if this user may strike it out.
+pub fn State.strikable_check(self, user: User, id: Int) -> Text? {
+  check = @progress(user, id).last else return none
+  is_in_force = @workaround(user, id).ending is none
+  if is_in_force and may_strike(user.id, user.role, check) { check.serial } else { none }
 }

@@ -17,6 +17,7 @@ test "each route keeps to its roles" with scenarios {
     :shared("/_calls/account/join"),
     :shared("/_calls/board/*"),
     :shared("/_calls/checks/*"),
+    :shared("/_calls/history/*"),
     :shared("/_calls/reset/*"),
     :shared("/_calls/station/*"),
     :shared("/_calls/workarounds/*"),

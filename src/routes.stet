@@ -5,6 +5,7 @@ import ./account
 import ./account_mail
 import ./board
 import ./checks
+import ./history
 import ./people
 import ./reset
 import ./state { database }
@@ -23,6 +24,7 @@ pub fn add(edit router: backend.Router) {
   account.add_routes(edit router)
   board.add_routes(edit router)
   checks.add_routes(edit router)
+  history.add_routes(edit router)
   people.add_routes(edit router)
   reset.add_routes(edit router)
   station.add_routes(edit router)

@@ -2,6 +2,7 @@
 import avatar { Avatar }
 import icons { Icon }
 import router
+import widgets/dialog
 import widgets/menus
 import widgets/toasts
 import widgets/tooltips
@@ -41,6 +42,7 @@ pub view Shell(children: view()) in Layout {
       <AccountMenu me={@me}/>
     </header>
     <main class="flow">children()</main>
+    <dialog.ConfirmDialog/>
     <toasts.ToastList/>
     <tooltips.Tooltips/>
   </div>

@@ -1,17 +1,25 @@
-// One workaround: what it is, what it has cost, and how it ended.
+// One workaround: what it is, what it has cost, and all that has been logged on it.
 import icons { Icon }
+import extra/data_table { Query }
 import ../../share/wording
 import ../../src/account
 import ../../src/workarounds { Overview }
+import ./history_table { HistoryTable }
 import ./layout { Shell, Stat }
 import ./log_dialogs { NoteDialog }
 import ./workaround_forms { EndDialog }
+import ../../src/history
 
 type Asking = nothing | note | end
 
-view WorkaroundScreen(id: Int) at "/workarounds/{id}" in Shell {
+view WorkaroundScreen(
+  id: Int,
+  edit page: Int = 1,
+  edit page_size: Int = 25,
+) at "/workarounds/{id}" in Shell {
   live me = await Server.account.me()
   live overview = await Server.workarounds.one(id)
+  live history = await Server.history.of(id, Query { page: @page, page_size: @page_size })
   live details = @overview.details
   var asking = Asking.nothing
 
@@ -33,6 +41,11 @@ view WorkaroundScreen(id: Int) at "/workarounds/{id}" in Shell {
   </header>
   <Figures overview={@overview}/>
   <Facts overview={@overview}/>
+  <HistoryTable
+    history={@history}
+    query={Query { page: @page, page_size: @page_size }}
+    on.query={(@page, @page_size) = (value.page, value.page_size)}
+  />
   match @asking {
     :nothing => {}
     :note => <NoteDialog id={id} tag={@details.tag} on.close={@asking = :nothing}/>

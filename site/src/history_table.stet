@@ -1,0 +1,51 @@
+// A workaround's log, from which its latest check can be struck out.
+import extra/data_table { Query }
+import widgets/dialog
+import ../../src/history { Entry, History }
+import ./entries { EntryCell }
+import ../../src/checks
+
+pub view HistoryTable(history: History, query: Query, on.query: Query) {
+  live columns = [
+    data_table.column("time", "When", sortable: false),
+    data_table.column("kind", "What", sortable: false),
+    data_table.column("who", "Who", sortable: false),
+    data_table.column("note", "Reading or note", sortable: false, cell_class: "wrap"),
+    data_table.column("minutes", "Minutes", sortable: false),
+    data_table.column("serial", "Correct", sortable: false),
+  ]
+  live table = data_table.table(
+    history.entries,
+    entry => "{entry.position}",
+    @columns,
+    query,
+    server_total: history.total,
+    on.query: on.query(value),
+  )
+
+  <section class="stack">
+    <h2>"History"</h2>
+    <data_table.Table table={@table} label="History">
+      view cell(entry, field) {
+        if field != "serial" {
+          <EntryCell entry={entry} field={field}/>
+        } else if entry.serial is some(serial) and serial == history.strikable {
+          <button class="small" on.click={strike(entry, serial)}>"Strike out"</button>
+        }
+      }
+    </data_table.Table>
+    <data_table.Footer table={@table}/>
+  </section>
+}
+
+action strike(entry: Entry, serial: Text) {
+  skip if running
+
+  is_sure = await dialog.confirm(
+    "Strike out {entry.who}'s check of {entry.time}?",
+    detail: "It stays in the history but no longer counts, and the check is due again.",
+    accept: "Strike it out",
+    is_destructive: true,
+  )
+  if is_sure { await Server.checks.strike(entry.id, serial) }
+}

@@ -1,0 +1,74 @@
+import calls { Edit }
+import test_tabs { BrowserTab, css }
+import server/scenarios { wait }
+import ./checks
+import ./fixtures { end_as_repaired, figures, gauge, log, operator, record, supervisor, viewer }
+import ./main { play }
+import ./rows { Finding }
+import ./workarounds
+
+fn lines(tab: BrowserTab) -> List<Text> { tab.texts(css("tbody tr")) }
+
+test "the history has everything that happened, the latest first" with scenarios, test_tabs {
+  play(() => {
+    (sue, ann, bo, id) = (supervisor(), operator("ann"), operator("bo"), record(gauge("LT-1")))
+    _ = log(ann, id, 1)
+    wait(5m)
+    _ = bo.send(Server.checks.log(id, 1, Finding { note: "Weeping", is_abnormal: true }))
+    wait(75m)
+    _ = log(bo, id, 2, minutes_ago: 8)
+    wait(40m)
+    sue.send(Server.checks.strike(id, log(ann, id, 3).serial))
+    ann.send(Server.checks.add_note(id, Finding { note: "Wrong row" }))
+    _ = sue.send(Server.workarounds.revise(id, Edit.of(gauge("LT-1"), gauge("LT-1", every: 2))))
+    end_as_repaired(sue, id, gauge("LT-1", every: 2))
+
+    tab = sue.open_tab("/workarounds/1")
+    expect lines(tab) == [
+      "1 Mar 2027, 11:00 Ended Repaired Supervisor New transmitter",
+      "1 Mar 2027, 11:00 Timing changed From 10 min every hour to 10 min every 2 hours Supervisor",
+      "1 Mar 2027, 11:00 Note ann Wrong row",
+      "1 Mar 2027, 11:00 Struck out By Supervisor ann",
+      "1 Mar 2027, 10:12 Check 12 min late, logged 8 min afterward bo 10",
+      "1 Mar 2027, 09:05 Repeat Already logged, so not counted bo Abnormal Weeping",
+      "1 Mar 2027, 09:00 Check On time ann 10",
+      "1 Mar 2027, 09:00 Recorded Supervisor",
+    ]
+    expect figures(tab)[4..] == ["20 min", "2 checks"]
+  })
+}
+
+test "only its author and a supervisor are offered Strike out, on the latest check"
+    with scenarios, test_tabs {
+  play(() => {
+    (ann, bo, id) = (operator("ann"), operator("bo"), record(gauge("LT-1")))
+    _ = log(bo, id, 1)
+    wait(1h)
+    _ = log(ann, id, 2)
+    for (client, count) in [(bo, 0), (viewer("vi"), 0), (supervisor(), 1)] {
+      tab = client.open_tab("/workarounds/1")
+      expect tab.count("Strike out") == count
+      tab.close()
+    }
+
+    tab = ann.open_tab("/workarounds/1")
+    tab.click("Strike out")
+    tab.click("Strike it out")
+    expect figures(tab)[0] == "10:00" and tab.count("Strike out") == 0
+  })
+}
+
+test "a long history comes in pages" with scenarios, test_tabs {
+  play(() => {
+    (ann, id) = (operator("ann"), record(gauge("LT-1")))
+    for number in 1..=26 {
+      ann.send(Server.checks.add_note(id, Finding { note: "No. {number}" }))
+    }
+
+    tab = ann.open_tab("/workarounds/1")
+    expect lines(tab).size == 25 and lines(tab)[0].ends_with("No. 26")
+    tab.click("Next page")
+    expect lines(tab)
+      == ["1 Mar 2027, 09:00 Note ann No. 1", "1 Mar 2027, 09:00 Recorded Supervisor"]
+  })
+}

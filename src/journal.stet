@@ -1,0 +1,143 @@
+// Everything that has happened to the workarounds, as lines of a log.
+import fields
+import server/backend { User }
+import ../share/wording
+import ./account
+import ./rows { Check, Finding, Remark, Report, Signature, Workaround }
+import ./state { State }
+
+// Within a minute, things are listed in the order of these cases.
+pub table Kind | title: Str {
+  recorded     | "Recorded"
+  struck       | "Struck out"
+  check        | "Check"
+  repeat       | "Repeat"
+  note         | "Note"
+  retimed      | "Timing changed"
+  ended        | "Ended"
+}
+
+// `aside` is what the app has to say about it, and `note` is what the person wrote.
+pub data Entry {
+  key position: Int,
+  id: Int,
+  tag: Text,
+  time: Text,
+  kind: Kind,
+  who: Text,
+  note: Text,
+  is_abnormal: Bool,
+  aside: Text,
+  minutes: Int?,
+  serial: Text?,
+}
+
+pub Entry is fields.Fields
+
+// A line of the log before its names and times are put in words, which is only done for those that
+// are shown.
+pub data Event {
+  id: Int,
+  at: Moment,
+  kind: Kind,
+  user_id: Text,
+  finding: Finding = Finding {},
+  aside: Text = "",
+  struck_by: Text? = none,
+  minutes: Int? = none,
+  serial: Text? = none,
+}
+
+// ## Gathering
+
+// The latest is first.
+pub fn of_workaround(db: State, user: User, id: Int) -> List<Event> {
+  decisions = decisions_on(id, db.workaround(user, id))
+  checks = db.checks_of(user, id).map(check => checked(id, check))
+  remarks = db.remarks_of(user, id).map(remark => remarked(id, remark))
+  latest_first(decisions + checks + remarks)
+}
+
+fn latest_first(events: [Event]) -> List<Event> {
+  events.sorted_by(event => (event.at, Int(event.kind))).reversed()
+}
+
+fn decisions_on(id: Int, workaround: Workaround) -> List<Event> {
+  var events: List<Event> = [signed(id, :recorded, workaround.recorded, "")]
+  for retiming in workaround.retimings {
+    change = "From {retiming.was.summary()} to {retiming.now.summary()}"
+    events.push(signed(id, :retimed, retiming.signed, change))
+  }
+
+  if workaround.ending is some(ending) {
+    event = signed(id, :ended, ending.signed, ending.reason.title)
+    events.push(Event { ..event, finding: Finding { note: ending.note } })
+  }
+
+  events
+}
+
+fn signed(id: Int, kind: Kind, signature: Signature, aside: Str) -> Event {
+  Event { id, at: signature.at, kind, user_id: signature.user_id, aside }
+}
+
+fn reported(id: Int, kind: Kind, report: Report, aside: Str) -> Event {
+  Event {
+    id,
+    at: report.done_at,
+    kind,
+    user_id: report.logged.user_id,
+    finding: report.finding,
+    aside,
+  }
+}
+
+fn checked(id: Int, check: Check) -> Event {
+  late = (check.report.done_at - check.due_at) / 1m
+  delay = (check.report.logged.at - check.report.done_at) / 1m
+  var aside = if late > 0 { "{wording.wait(late)} late" } else { Text("On time") }
+  if delay > 0 { aside.add(", logged {wording.wait(delay)} afterward") }
+  Event {
+    ..reported(id, :check, check.report, aside),
+    minutes: check.minutes,
+    serial: check.serial,
+  }
+}
+
+fn remarked(id: Int, remark: Remark) -> Event {
+  match remark.kind {
+    :note => reported(id, :note, remark.report, "")
+    :repeat => reported(id, :repeat, remark.report, "Already logged, so not counted")
+    :struck(striker) => Event {
+      ..reported(id, :struck, remark.report, ""),
+      struck_by: striker.user_id,
+    }
+  }
+}
+
+// ## Putting them in words
+
+pub fn entries(db: State, user: User, events: [Event], time_of: fn(Moment) -> Text) -> List<Entry> {
+  var lines = List<Entry>()
+  for index, event in events {
+    lines.push(Entry {
+      position: index,
+      id: event.id,
+      tag: db.workaround(user, event.id).details.tag,
+      time: time_of(event.at),
+      kind: event.kind,
+      who: account.name_of(db, event.user_id),
+      note: event.finding.note,
+      is_abnormal: event.finding.is_abnormal,
+      aside: if event.struck_by is some(striker) {
+        "By {account.name_of(db, striker)}"
+      } else {
+        event.aside
+      },
+      minutes: event.minutes,
+      serial: event.serial,
+    })
+  }
+
+  lines
+}
