@@ -18,6 +18,7 @@ test "each route keeps to its roles" with scenarios {
     :shared("/_calls/board/*"),
     :shared("/_calls/checks/*"),
     :shared("/_calls/history/*"),
+    :shared("/_calls/repairs/*"),
     :shared("/_calls/reset/*"),
     :shared("/_calls/station/*"),
     :shared("/_calls/workarounds/*"),

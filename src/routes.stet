@@ -7,6 +7,7 @@ import ./board
 import ./checks
 import ./history
 import ./people
+import ./repairs
 import ./reset
 import ./state { database }
 import ./station
@@ -26,6 +27,7 @@ pub fn add(edit router: backend.Router) {
   checks.add_routes(edit router)
   history.add_routes(edit router)
   people.add_routes(edit router)
+  repairs.add_routes(edit router)
   reset.add_routes(edit router)
   station.add_routes(edit router)
   workarounds.add_routes(edit router)

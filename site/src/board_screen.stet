@@ -47,7 +47,7 @@ view BoardScreen() at "/" in Shell {
     if check.urgency is :just_done {
       <NoteDialog id={check.id} tag={check.tag} on.close={@chosen = none}/>
     } else {
-      latest = @board.checks.first_where(other => other.id == check.id)
+      latest = copy @board.checks.first_where(other => other.id == check.id)
       <LogDialog check={check} latest={latest} on.close={@chosen = none}/>
     }
   }

@@ -35,6 +35,9 @@ pub view Shell(children: view()) in Layout {
       <a class="brand" href="/"><Icon name={icons.gauge}/>"The Cost of Workarounds"</a>
       <nav aria-label="Main">
         <a href="/" aria-current={current_if("")}><Icon name={icons.list_checks}/>"Shift list"</a>
+        <a href="/repairs" aria-current={current_if("repairs")}>
+          <Icon name={icons.wrench}/>"Repairs"
+        </a>
         <a href="/workarounds" aria-current={current_if("workarounds")}>
           <Icon name={icons.clipboard_list}/>"Workarounds"
         </a>

@@ -1,0 +1,91 @@
+// Which repairs would give operators the most time back.
+import extra/data_table
+import ../../share/wording
+import ../../src/repairs { Repair, Repairs }
+import ./layout { Shell, Stat, TwoLines }
+
+view RepairsScreen() at "/repairs" in Shell {
+  live repairs = await Server.repairs.ranked()
+  live columns = [
+    data_table.column("rank", "Rank", cell_class: "card-top"),
+    data_table.column("tag", "Repair", cell_class: "wrap"),
+    data_table.column("work_order", "Work order"),
+    data_table.column("per_shift", "Frees each shift", has_data: false),
+    data_table.column("seconds_a_week", "Each week"),
+    data_table.column("minutes_spent", "Spent so far"),
+    data_table.column("days_waiting", "Days waiting"),
+  ]
+  live table = data_table.table(
+    @repairs.waiting,
+    repair => "{repair.id}",
+    @columns,
+    default_sort: "rank",
+
+    selectable: true,
+  )
+
+  <title>"Repairs"</title>
+  <header>
+    <hgroup>
+      <h1>"Repairs"</h1>
+      <p>
+        "Ranked by the time that each would give back to operators. It doesn't weigh the risk to the plant."
+      </p>
+    </hgroup>
+  </header>
+  <Savings repairs={@repairs} ticked={@table.selected_rows()}/>
+  <data_table.Table table={@table} label="Repairs" empty="Nothing is waiting to be repaired.">
+    view cell(repair, field) {
+      match field {
+        "tag" => <TwoLines second={repair.defect}>
+          <a class="tag" href="/workarounds/{repair.id}">{repair.tag}</a>
+        </TwoLines>
+        "per_shift" => <SavingBar repair={repair} repairs={@repairs}/>
+        "seconds_a_week" => "{wording.seconds(repair.seconds_a_week)}"
+        "minutes_spent" => "{wording.minutes(repair.minutes_spent)}"
+        else => "{@table.cell_text(repair, field)}"
+      }
+    }
+  </data_table.Table>
+  <data_table.Footer table={@table}/>
+}
+
+fn per_shift(repairs: Repairs, seconds_a_week: Int) -> Text {
+  wording.seconds(seconds_a_week.ceil_div(repairs.shifts_a_week))
+}
+
+fn total(repairs: [Repair]) -> Int { repairs.sum(repair => repair.seconds_a_week) }
+
+view Savings(repairs: Repairs, ticked: List<Repair>) {
+  (everything, chosen) = (total(repairs.waiting), total(ticked))
+
+  <dl class="stats">
+    <Stat label="Repairing everything frees" value="{per_shift(repairs, everything)} a shift">
+      "{wording.seconds(everything)} a week"
+    </Stat>
+    if ticked.is_empty() {
+      <Stat label="Ticked repairs free" value="–">
+        "Tick some to see what they'd free together"
+      </Stat>
+    } else {
+      <Stat label="Ticked repairs free" value="{per_shift(repairs, chosen)} a shift">
+        "{wording.seconds(chosen)} a week, leaving {per_shift(repairs, everything - chosen)} a shift"
+      </Stat>
+    }
+    <Stat label="Already given back" value="{per_shift(repairs, repairs.seconds_freed)} a shift">
+      "by {repairs.repaired_count.with_noun("repair", "repairs")}"
+    </Stat>
+  </dl>
+}
+
+// The top repair's bar is full.
+view SavingBar(repair: Repair, repairs: Repairs) {
+  most = max(1, repairs.waiting.first()?.seconds_a_week else 0)
+
+  <div class="saving">
+    <p>
+      <strong>{per_shift(repairs, repair.seconds_a_week)}</strong>" "<small>{repair.timing}</small>
+    </p>
+    <span class="bar" style.width="{100 * repair.seconds_a_week / most}%"></span>
+  </div>
+}
