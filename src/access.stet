@@ -61,6 +61,10 @@ pub fn State.checks_done(self, _user: User, from: Moment, until: Moment) -> List
   @checks.all_by(it => it.done_at).from(from).before(until).map(row => (row.key().0, row.value()))
 }
 
+pub fn State.remarks_made(self, _user: User, from: Moment, until: Moment) -> List<(Int, Remark)> {
+  @remarks.all_by(it => it.done_at).from(from).before(until).map(row => (row.key().0, row.value()))
+}
+
 pub fn State.minutes_spent(self, _user: User, id: Int) -> Int {
   @checks.sum_by(it => it.minutes, id)
 }

@@ -1,6 +1,7 @@
 // The shift list: what's due next, whichever shift that falls in.
 import server/backend { Now, User }
 import ./account
+import ./journal { Entry }
 import ./rows { Report, Workaround }
 import ./schedule
 import ./shifts { Present }
@@ -42,6 +43,7 @@ pub data Board {
   next_shift: Burden,
   crew: Int,
   axis: Axis,
+  findings: List<Entry>,
   checks: List<Due>,
 }
 
@@ -71,8 +73,15 @@ export query current(user: User, db: State, now: Now) -> Board {
     next_shift: work.on(next_shift),
     crew: station.crew,
     axis: timeline.axis(present),
+    findings: recent_findings(db, user, present),
     checks: checks.sorted_by(check => check.minutes_left),
   }
+}
+
+fn recent_findings(db: State, user: User, present: Present) -> List<Entry> {
+  last_shift = present.calendar.step(present.shift, -1)
+  events = journal.between(db, user, last_shift.starts, present.shift.ends)
+  journal.entries(db, user, events.filter(event => event.is_warning()), at => present.near(at))
 }
 
 fn next_check(

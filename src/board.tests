@@ -5,6 +5,7 @@ import ./fixtures {
   end_as_repaired, figures, gauge, log, operator, record, style_of, supervisor, viewer,
 }
 import ./main { play }
+import ./rows { Finding }
 import ./checks
 import ./workarounds
 
@@ -207,5 +208,22 @@ test "a track shows where in the shift each check falls" with scenarios, test_ta
     expect style_of(tab, track + " .mark:not(.done)") == "left: 75%;"
     expect style_of(tab, track + " .past") == "width: 75%;"
     expect tab.count(css("li:nth-child(1) .mark")) == 1
+  })
+}
+
+test "an abnormal finding stays up through the next shift, even if it came with a repeat"
+    with scenarios, test_tabs {
+  play(() => {
+    (ann, bo, id) = (operator("ann"), operator("bo"), record(gauge("LT-1")))
+    mistake = ann.send(Server.checks.log(id, 1, Finding { note: "Wrong row", is_abnormal: true }))
+    ann.send(Server.checks.strike(id, mistake.serial))
+    _ = ann.send(Server.checks.log(id, 1, Finding { note: "60%" }))
+    _ = bo.send(Server.checks.log(id, 1, Finding { note: "Weeping", is_abnormal: true }))
+
+    wait(20h + 59m)
+    tab = ann.open_tab("/")
+    expect tab.texts(css(".findings li")) == ["LT-1 Weeping Mon 09:00, bo"]
+    wait(70s)
+    expect tab.count(css(".findings")) == 0
   })
 }

@@ -48,6 +48,9 @@ pub data Event {
   serial: Text? = none,
 }
 
+// A finding that was struck out was a mistake, so nobody is warned of it.
+pub fn Event.is_warning(self) -> Bool { @finding.is_abnormal and @kind is not :struck }
+
 // ## Gathering
 
 // The latest is first.
@@ -56,6 +59,14 @@ pub fn of_workaround(db: State, user: User, id: Int) -> List<Event> {
   checks = db.checks_of(user, id).map(check => checked(id, check))
   remarks = db.remarks_of(user, id).map(remark => remarked(id, remark))
   latest_first(decisions + checks + remarks)
+}
+
+// What happened to any workaround, the latest first.
+pub fn between(db: State, user: User, from: Moment, until: Moment) -> List<Event> {
+  decisions = db.all_workarounds(user).flat_map(((id, workaround)) => decisions_on(id, workaround))
+  checks = db.checks_done(user, from, until).map(((id, check)) => checked(id, check))
+  remarks = db.remarks_made(user, from, until).map(((id, remark)) => remarked(id, remark))
+  latest_first(decisions.filter(event => from <= event.at < until) + checks + remarks)
 }
 
 fn latest_first(events: [Event]) -> List<Event> {

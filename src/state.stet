@@ -32,7 +32,7 @@ pub type State {
 
   // By the workaround's number and then their own, which counts from 1 for each workaround.
   checks: store.Table<(Int, Int), Check, store.InMemory, CheckIndexes> = store.Table(),
-  remarks: store.Table<(Int, Int), Remark> = store.Table(),
+  remarks: store.Table<(Int, Int), Remark, store.InMemory, RemarkIndexes> = store.Table(),
 }
 
 pub State is store.Tables
@@ -44,6 +44,12 @@ pub CheckIndexes is store.Indexes<(Int, Int), Check> {
     @done_at.add(check.report.done_at)
     @minutes.add_amount(key.0, check.minutes)
   }
+}
+
+pub data RemarkIndexes { done_at: store.Index<Moment> }
+
+pub RemarkIndexes is store.Indexes<(Int, Int), Remark> {
+  fn add_keys(edit self, _key: (Int, Int), remark: Remark) { @done_at.add(remark.report.done_at) }
 }
 
 pub const database = saved_state.Database<State>.new()

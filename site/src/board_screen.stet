@@ -4,6 +4,7 @@ import ../../share/wording
 import ../../src/account { Me }
 import ../../src/board { Board, Due }
 import ./due_row { DueRow }
+import ./findings { Findings }
 import ./layout { Shell, Stat }
 import ./log_dialogs { LogDialog, NoteDialog }
 import ./track { Legend, Ruler }
@@ -31,6 +32,7 @@ view BoardScreen() at "/" in Shell {
   <title>"{if @overdue.is_empty() { "" } else { "({@overdue.size} overdue) " }}Shift list"</title>
   <Heading board={@board}/>
   <Totals board={@board}/>
+  <Findings entries={@board.findings}/>
   if @board.checks.is_empty() { <NothingDue me={@me}/> }
   <div class="due-list">
     for group in Group.all {
