@@ -65,6 +65,11 @@ pub fn State.remarks_made(self, _user: User, from: Moment, until: Moment) -> Lis
   @remarks.all_by(it => it.done_at).from(from).before(until).map(row => (row.key().0, row.value()))
 }
 
+pub fn State.last_done_before(self, _user: User, id: Int, until: Moment) -> Moment? {
+  earlier = @checks.all_by(it => it.workaround_and_time).under(id).before((id, until))
+  earlier.reversed().limit(1).values().first()?.report.done_at
+}
+
 pub fn State.minutes_spent(self, _user: User, id: Int) -> Int {
   @checks.sum_by(it => it.minutes, id)
 }

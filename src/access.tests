@@ -17,6 +17,7 @@ test "each route keeps to its roles" with scenarios {
     :shared("/_calls/account/join"),
     :shared("/_calls/board/*"),
     :shared("/_calls/checks/*"),
+    :shared("/_calls/handover/*"),
     :shared("/_calls/history/*"),
     :shared("/_calls/repairs/*"),
     :shared("/_calls/reset/*"),

@@ -43,6 +43,7 @@ pub data Event {
   user_id: Text,
   finding: Finding = Finding {},
   aside: Text = "",
+  is_late: Bool = false,
   struck_by: Text? = none,
   minutes: Int? = none,
   serial: Text? = none,
@@ -110,6 +111,7 @@ fn checked(id: Int, check: Check) -> Event {
   if delay > 0 { aside.add(", logged {wording.wait(delay)} afterward") }
   Event {
     ..reported(id, :check, check.report, aside),
+    is_late: late > 0,
     minutes: check.minutes,
     serial: check.serial,
   }

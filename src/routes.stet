@@ -5,6 +5,7 @@ import ./account
 import ./account_mail
 import ./board
 import ./checks
+import ./handover
 import ./history
 import ./people
 import ./repairs
@@ -25,6 +26,7 @@ pub fn add(edit router: backend.Router) {
   account.add_routes(edit router)
   board.add_routes(edit router)
   checks.add_routes(edit router)
+  handover.add_routes(edit router)
   history.add_routes(edit router)
   people.add_routes(edit router)
   repairs.add_routes(edit router)

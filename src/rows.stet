@@ -72,6 +72,14 @@ pub data Workaround {
   ending: Ending? = none,
 }
 
+pub fn Workaround.was_in_force_before(self, until: Moment) -> Bool {
+  @recorded.at < until and not (@ending is some(ending) and ending.signed.at < until)
+}
+
+pub fn Workaround.timing_before(self, until: Moment) -> Timing {
+  @retimings.first_where(retiming => retiming.signed.at >= until)?.was else @details.timing
+}
+
 // ## Checks
 
 pub type MinutesAgo = Int where 0 <= it <= 720, "Enter a number of minutes from 0 to 720."

@@ -54,7 +54,7 @@ fn Calendar.start_of(self, day: Date, index: Int) -> Moment {
   }
 }
 
-const out_of_range = "shifts are only asked for between 1970 and tomorrow"
+const out_of_range = "shifts are only asked for within a century of today"
 
 // ## Times in words
 // Everyone reads the station's own time, wherever they are and however their device is set.
@@ -89,3 +89,11 @@ pub fn Present.new(station: Station, now: Moment) -> Present {
 
 pub fn Present.near(self, at: Moment) -> Text { @calendar.near(at, @now) }
 pub fn Present.minutes_until(self, at: Moment) -> Int { (at - @now) / 1m }
+
+// How many shifts ago this one was, which is 0 if it hasn't begun. A day that's centuries ago, as
+// while a year is being typed, is taken for a more recent one.
+pub fn Present.shifts_since(self, day: Date, number: Int) -> Int {
+  per_day = @calendar.station.pattern.per_day
+  count = time.days_between(day, @shift.day) * per_day + @shift.number - number.clamp(1, per_day)
+  count.clamp(0, 100 * 366 * per_day)
+}

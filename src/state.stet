@@ -37,11 +37,16 @@ pub type State {
 
 pub State is store.Tables
 
-pub data CheckIndexes { done_at: store.Index<Moment>, minutes: store.Index<Int> }
+pub data CheckIndexes {
+  done_at: store.Index<Moment>,
+  workaround_and_time: store.Index<(Int, Moment)>,
+  minutes: store.Index<Int>,
+}
 
 pub CheckIndexes is store.Indexes<(Int, Int), Check> {
   fn add_keys(edit self, key: (Int, Int), check: Check) {
     @done_at.add(check.report.done_at)
+    @workaround_and_time.add((key.0, check.report.done_at))
     @minutes.add_amount(key.0, check.minutes)
   }
 }

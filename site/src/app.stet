@@ -5,6 +5,7 @@ import site
 import ./layout { Doorway }
 import ./account_screen
 import ./board_screen
+import ./handover_screen
 import ./people_screen
 import ./register_screen
 import ./repairs_screen

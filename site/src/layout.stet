@@ -35,6 +35,9 @@ pub view Shell(children: view()) in Layout {
       <a class="brand" href="/"><Icon name={icons.gauge}/>"The Cost of Workarounds"</a>
       <nav aria-label="Main">
         <a href="/" aria-current={current_if("")}><Icon name={icons.list_checks}/>"Shift list"</a>
+        <a href="/handover" aria-current={current_if("handover")}>
+          <Icon name={icons.arrow_right_left}/>"Handover"
+        </a>
         <a href="/repairs" aria-current={current_if("repairs")}>
           <Icon name={icons.wrench}/>"Repairs"
         </a>

@@ -1,0 +1,89 @@
+import calls { Edit }
+import test_tabs { BrowserTab, css }
+import server/scenarios { wait }
+import ./checks
+import ./fixtures { end_as_repaired, figures, gauge, log, operator, record, supervisor }
+import ./main { play }
+import ./rows { Finding }
+import ./workarounds
+
+fn lines(tab: BrowserTab, section: Str) -> List<Text> {
+  tab.texts(css(`section[aria-label="` + section + `"] tbody tr`))
+}
+
+// On the day shift, A is done twice and B is missed. On the night shift, B is done and A's interval
+// is changed, B ends, and C is recorded. It's then 19:00.
+fn work_two_shifts() {
+  (sue, ann, bo) = (supervisor(), operator("ann"), operator("bo"))
+  (a, b) = (gauge("A", minutes: 7, every: 6), gauge("B", minutes: 20, every: 8))
+  _ = (log(ann, record(a), 1), log(ann, record(b), 1))
+  wait(6h + 30m)
+  _ = ann.send(Server.checks.log(1, 2, Finding { note: "Hot", is_abnormal: true }))
+  wait(2h + 30m)
+  _ = log(bo, 2, 2)
+  _ = sue.send(Server.workarounds.revise(1, Edit.of(a, gauge("A", minutes: 7, every: 12))))
+  wait(1h)
+  end_as_repaired(sue, 2, b)
+  _ = record(gauge("C", minutes: 3, every: 4))
+}
+
+test "a past shift reads as it stood at its handover, whatever has happened since"
+    with scenarios, test_tabs {
+  play(() => {
+    work_two_shifts()
+    tab = supervisor().open_tab("/handover")
+    tab.click("Earlier shift")
+    expect tab.address() == "/handover?day=2027-03-01&shift=1"
+    expect figures(tab) == [
+      "34 min",
+      "3 checks",
+      "1",
+      "of 3 checks",
+      "1",
+      "in checks and notes",
+      "1",
+      "of 2 workarounds",
+    ]
+    expect lines(tab, "Carried over") == [
+      "B Read the gauge at B 09:00 17:00 1 h overdue",
+      "A Read the gauge at A 15:30 21:30 in 3 h 30 min",
+    ]
+    expect lines(tab, "Log") == [
+      "15:30 A Check 30 min late ann Abnormal Hot 7",
+      "09:00 B Check On time ann 20",
+      "09:00 A Check On time ann 7",
+      "09:00 B Recorded Supervisor",
+      "09:00 A Recorded Supervisor",
+    ]
+  })
+}
+
+test "the shift that's on has what was done on the dot, and what's still to come"
+    with scenarios, test_tabs {
+  play(() => {
+    work_two_shifts()
+    tab = supervisor().open_tab("/handover")
+    expect tab.is_visible("Night shift handover") and tab.is_disabled("Later shift")
+    expect figures(tab)[..4] == ["20 min", "1 check, with 16 min to come", "1", "of 1 check"]
+    expect lines(tab, "Carried over") == [
+      "C Read the gauge at C Not yet 19:00 now",
+      "A Read the gauge at A 15:30 Tue 03:30 in 8 h 30 min",
+    ]
+  })
+}
+
+test "any day can be asked for, and one that's still to come gives the present shift"
+    with scenarios, test_tabs {
+  play(() => {
+    _ = record(gauge("A"))
+    tab = supervisor().open_tab("/handover")
+    tab.type("Day", "2027-02-20")
+    expect tab.has_text(css("hgroup"), "Sat 20 Feb, 06:00 to 18:00")
+    expect tab.is_visible("Nothing was logged in this shift.")
+    expect tab.is_visible("No workarounds were in force.")
+    tab.visit("/handover?day=9999-12-31&shift=9007199254740991")
+    expect tab.has_text(css("hgroup"), "Mon 1 Mar, 06:00 to 18:00")
+    tab.visit("/handover?day=0001-01-01&shift=-5")
+    expect tab.is_visible("Nothing was logged in this shift.")
+  })
+}
