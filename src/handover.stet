@@ -25,6 +25,11 @@ pub data Carried {
 
 pub Carried is fields.Fields
 
+// A column of the chart, in minutes.
+pub data ShiftTotal { link: ShiftLink, name: Text, day: Text, done: Int, to_come: Int }
+
+const shifts_charted = 14
+
 // `later` is none for the shift that's on now.
 pub data Handover {
   name: Text,
@@ -37,6 +42,7 @@ pub data Handover {
   abnormal_count: Int,
   carried: List<Carried>,
   log: List<Entry>,
+  trend: List<ShiftTotal>,
 }
 
 // With no day, or one that's still to come, this gives the shift that's on now.
@@ -57,10 +63,30 @@ export query report(user: User, db: State, now: Now, day: Date?, number: Int) ->
     abnormal_count: events.count(event => event.is_warning()),
     carried: carried_over(db, user, present, shift),
     log: journal.entries(db, user, events, at => calendar.clock(at)),
+    trend: trend(db, user, present, shifts_ago),
   }
 }
 
 fn link_to(shift: Shift) -> ShiftLink { ShiftLink { day: shift.day, number: shift.number } }
+
+// The chart goes back a page at a time, so that it stays still while someone moves along it.
+fn trend(db: State, user: User, present: Present, shifts_ago: Int) -> List<ShiftTotal> {
+  calendar = present.calendar
+  last = calendar.step(present.shift, -(shifts_ago - shifts_ago % shifts_charted))
+  first = calendar.step(last, 1 - shifts_charted)
+  work = workload.between(db, user, present, first.starts, last.ends)
+  List.filled_by(shifts_charted, index => {
+    shift = calendar.step(first, index)
+    burden = work.on(shift)
+    ShiftTotal {
+      link: link_to(shift),
+      name: shift.name,
+      day: calendar.short_date(shift.starts),
+      done: burden.done.minutes,
+      to_come: burden.to_come.minutes,
+    }
+  })
+}
 
 // Each workaround's clock as it stood when the shift ended, whatever has happened since.
 fn carried_over(db: State, user: User, present: Present, shift: Shift) -> List<Carried> {

@@ -2,7 +2,7 @@ import calls { Edit }
 import test_tabs { BrowserTab, css }
 import server/scenarios { wait }
 import ./checks
-import ./fixtures { end_as_repaired, figures, gauge, log, operator, record, supervisor }
+import ./fixtures { end_as_repaired, figures, gauge, log, operator, record, style_of, supervisor }
 import ./main { play }
 import ./rows { Finding }
 import ./workarounds
@@ -85,5 +85,25 @@ test "any day can be asked for, and one that's still to come gives the present s
     expect tab.has_text(css("hgroup"), "Mon 1 Mar, 06:00 to 18:00")
     tab.visit("/handover?day=0001-01-01&shift=-5")
     expect tab.is_visible("Nothing was logged in this shift.")
+  })
+}
+
+test "the chart has each shift's minutes, and a column opens its report" with scenarios, test_tabs {
+  play(() => {
+    work_two_shifts()
+    tab = supervisor().open_tab("/handover")
+    columns = tab.texts(css(".trend a"))
+    expect columns.size == 14 and columns[0] == "0 Day 23 Feb"
+    expect columns[11..] == ["0 Night 28 Feb", "34 Day 1 Mar", "36 Night 1 Mar"]
+
+    // The tallest column is drawn 80% high, which leaves room for its number.
+    expect style_of(tab, ".trend li:nth-child(13) .done") == "height: 75%;"
+    expect style_of(tab, ".trend li:nth-child(14) .done") == "height: 44%;"
+    expect style_of(tab, ".trend li:nth-child(14) .to-come") == "height: 35%;"
+
+    tab.click("23 Feb, Day shift: 0 min done")
+    expect tab.texts(css(".trend a")) == columns
+    tab.click("Earlier shift")
+    expect tab.texts(css(".trend a"))[13] == "0 Night 22 Feb"
   })
 }

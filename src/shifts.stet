@@ -61,6 +61,7 @@ const out_of_range = "shifts are only asked for within a century of today"
 
 pub fn Calendar.clock(self, at: Moment) -> Text { @zone.format("%H:%M", at) }
 pub fn Calendar.stamp(self, at: Moment) -> Text { @zone.format("%-d %b %Y, %H:%M", at) }
+pub fn Calendar.short_date(self, at: Moment) -> Text { @zone.format("%-d %b", at) }
 pub fn Calendar.zone_name(self, at: Moment) -> Text { @zone.format("%Z", at) }
 
 // The time, with as much of the date as someone needs who is reading it at `now`.

@@ -8,6 +8,7 @@ import ../../src/handover { Carried, Handover, ShiftLink }
 import ../../src/history { Entry }
 import ./entries { EntryCell }
 import ./layout { Shell, Stat, TwoLines }
+import ./trend { Trend }
 
 view HandoverScreen(day: Date? = none, shift: Int = 1) at "/handover" in Shell {
   live report = await Server.handover.report(day, shift)
@@ -24,6 +25,7 @@ view HandoverScreen(day: Date? = none, shift: Int = 1) at "/handover" in Shell {
   </header>
   <Figures report={@report}/>
   <CarriedOver rows={@report.carried} is_over={@report.later is not none}/>
+  <Trend totals={@report.trend} shown={@report.shown}/>
   <ShiftLog entries={@report.log}/>
 }
 
