@@ -35,6 +35,7 @@ pub data Due {
 // `checks` are in the order that they fall due.
 pub data Board {
   station_name: Text,
+  has_zone: Bool,
   shift_name: Text,
   shift_hours: Text,
   clock: Text,
@@ -65,6 +66,7 @@ export query current(user: User, db: State, now: Now) -> Board {
 
   Board {
     station_name: station.name,
+    has_zone: station.zone is not none,
     shift_name: present.shift.name,
     shift_hours: present.calendar.hours(present.shift),
     clock: present.calendar.clock(now),

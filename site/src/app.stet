@@ -11,6 +11,7 @@ import ./register_screen
 import ./repairs_screen
 import ./reset_screens
 import ./sign_in { SignInForm }
+import ./station_screen
 import ./workaround_forms
 import ./workaround_screen
 

@@ -31,6 +31,14 @@ view BoardScreen() at "/" in Shell {
 
   <title>"{if @overdue.is_empty() { "" } else { "({@overdue.size} overdue) " }}Shift list"</title>
   <Heading board={@board}/>
+  if @me.allowed.has(:set_up) and not @board.has_zone {
+    <p class="alert">
+      <span>
+        "Times are in UTC until you "
+        <a href="/station">"set the station's time zone and shifts"</a>"."
+      </span>
+    </p>
+  }
   <Totals board={@board}/>
   <Findings entries={@board.findings}/>
   if @board.checks.is_empty() { <NothingDue me={@me}/> }

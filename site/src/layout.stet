@@ -67,6 +67,9 @@ view AccountMenu(me: Me) {
         <span class="wide-only">{me.name}<small>{me.role.title}</small></span>
       }
       <menus.MenuLink href="/account">"Your account"</menus.MenuLink>
+      if me.allowed.has(:set_up) {
+        <menus.MenuLink href="/station">"Station and shifts"</menus.MenuLink>
+      }
       if me.allowed.has(:manage_people) { <menus.MenuLink href="/people">"People"</menus.MenuLink> }
     </menus.Menu>
     <button class="ghost" on.click={Server.sign_out("/")}>"Sign out"</button>
