@@ -9,6 +9,7 @@ import ./checks
 import ./fixtures { end_as_repaired, operator, record, supervisor }
 import ./rows { Details, Finding, Station }
 import ./station
+import ./people
 
 fn timing(minutes: Int, every: Int, unit: Unit) -> Timing { Timing { every, unit, minutes } }
 
@@ -66,6 +67,9 @@ pub fn busy_station() -> TestClient {
   (sue, crew) = (supervisor(), [operator("Amara"), operator("Tomas"), operator("Priya")])
   settings = Station { name: "Kelbrook Unit 2", zone: "Europe/London" }
   _ = sue.send(Server.station.change(Edit.of(Station {}, settings)))
+  _ = sue.send(
+    Server.people.rename(sue.send(Server.people.list())[0].id, Edit.of("Supervisor", "Sue Okafor"))
+  )
   for details in defects { _ = record(details) }
   for round in 0..150 {
     if round == 100 { end_as_repaired(sue, 6, defects[5]) }

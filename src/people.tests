@@ -1,4 +1,4 @@
-import test_tabs { open_tab }
+import test_tabs { css }
 import server/scenarios { TestClient, anonymous, checkpoint }
 import ./account { mailed_code, signed_in }
 import ./main { play }
@@ -24,6 +24,7 @@ test "a supervisor invites another, demotes them, and disables them" with scenar
     (office, since) = (signed_in("admin").open_tab("/account"), checkpoint())
     office.click("Your menu")
     office.click("People")
+    office.click("Invite someone")
     office.type("Their name", "ann")
     office.type("Their email", "ann@example.com")
     office.type("Their role", "Supervisor")
@@ -32,20 +33,24 @@ test "a supervisor invites another, demotes them, and disables them" with scenar
 
     ann = signed_in("ann")
     expect ann.send(Server.people.list()).size == 2
-    office.click("Make ann@example.com operator")
+    office.click("Change ann@example.com")
+    office.click("Make operator")
     expect ann.send(Server.people.list()) fails e and e.kind is :forbidden
-    office.click("Disable ann@example.com")
+    office.click("Change ann@example.com")
+    office.click("Disable")
     expect ann.send(Server.people.list()) fails e and e.kind is :signed_out
   })
 }
 
-test "an operator can't invite anyone, give a role or disable an account" with scenarios {
+test "an operator can't invite, promote, rename or disable anyone" with scenarios {
   play(() => {
     ((ann, _), _) = (invited("ann"), invited("bo", :viewer))
     inviting = Server.people.invite("cy", "cy@example.com", :viewer)
     expect ann.send(inviting) fails e and e.kind is :forbidden
     for person in signed_in("admin").send(Server.people.list()) {
       expect ann.send(Server.people.set_role(person.id, :supervisor)) fails e
+        and e.kind is :forbidden
+      expect ann.send(Server.people.rename(person.id, Edit.of(person.name, "bo"))) fails e
         and e.kind is :forbidden
       expect ann.send(Server.people.set_disabled(person.id, true)) fails e and e.kind is :forbidden
     }
@@ -58,5 +63,20 @@ test "a supervisor can disable another, even the first, but not themselves" with
     ann.send(Server.people.set_disabled(id_of(ann, "admin"), true))
     expect first.send(Server.people.list()) fails e and e.kind is :signed_out
     expect ann.send(Server.people.set_disabled(ann_id, true)) fails e and e.kind is :forbidden
+  })
+}
+
+test "the first supervisor gives their name, and can't demote themselves"
+    with scenarios, test_tabs {
+  play(() => {
+    _ = invited("ann")
+    office = signed_in("admin").open_tab("/people")
+    office.click("Change admin@example.com")
+    expect office.texts(css("[role=menuitem]")) == ["Rename"]
+    office.click("Rename")
+    office.type("New name", "Sue Okafor")
+    office.click("Save")
+    expect office.texts(css("tbody tr"))
+      == ["ann ann@example.com Operator Active", "Sue Okafor admin@example.com Supervisor Active"]
   })
 }
