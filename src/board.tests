@@ -227,3 +227,15 @@ test "an abnormal finding stays up through the next shift, even if it came with 
     expect tab.count(css(".findings")) == 0
   })
 }
+
+test "a hidden tab's title says when a check has become overdue" with scenarios, test_tabs {
+  play(() => {
+    ann = operator("ann")
+    _ = log(ann, record(gauge("LT-1", minutes: 1, every: 5, unit: :minutes)), 1)
+    tab = ann.open_tab("/")
+    tab.hide()
+    expect tab.title() == "Shift list"
+    wait(7m)
+    expect tab.title() == "(1 overdue) Shift list"
+  })
+}

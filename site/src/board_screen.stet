@@ -1,5 +1,6 @@
 // The shift list, which stays open in the control room.
 import icons { Icon }
+import tab
 import ../../share/wording
 import ../../src/account { Me }
 import ../../src/board { Board, Due }
@@ -28,6 +29,16 @@ view BoardScreen() at "/" in Shell {
   // The check as it was when the operator chose it. If someone else logs it meanwhile, the list
   // moves on to the next one, but this doesn't.
   var chosen: Due? = none
+
+  // A hidden tab stops following the server, but its title should still say what's overdue.
+  task watch_while_hidden {
+    run while not tab.visible
+
+    loop {
+      await sleep(30s)
+      Server.refresh()
+    }
+  }
 
   <title>"{if @overdue.is_empty() { "" } else { "({@overdue.size} overdue) " }}Shift list"</title>
   <Heading board={@board}/>
