@@ -11,26 +11,42 @@
 }
 
 /* The frame */
-.shell > header { --accent: #ffffff1f; --muted: #ffffff1f; background: #14222e; color: var(--foreground) }
+.shell > header { background: #14222e; color: var(--foreground) }
+.shell > header nav a:is(:hover, [aria-current]) { background: #ffffff1f }
 .account { height: auto; padding-block: .25rem; text-align: start; line-height: 1.2 }
 .account small { display: block; color: var(--muted-foreground); font-weight: 400 }
 
 /* Parts that several screens use */
 .tag { font-family: var(--font-mono); font-weight: 650; overflow-wrap: anywhere }
+.stats { margin-bottom: 1.75rem }
+.stats dd { font-variant-numeric: tabular-nums }
 .time { font-variant-numeric: tabular-nums }
 .two-lines { padding-block: .25rem; overflow-wrap: anywhere }
 .two-lines > small { display: block; color: var(--muted-foreground) }
 .sheet { max-width: 44rem }
 .sheet h2 { font-size: 1rem }
-fieldset.bare { margin: 0; padding: 0; border: 0 }
+fieldset.bare { --gap: .625rem; margin: 0; padding: 0; border: 0 }
 dialog.entry { width: 30rem }
 .fields { display: grid; grid-template-columns: repeat(auto-fit, minmax(9rem, 1fr)); gap: 1rem }
 
 /* Signing in */
 .sign-in { width: 100%; max-width: 24rem; margin-inline: auto }
+main > .sign-in { margin-top: 10vh }
+.sign-in > svg { width: 2.5rem; height: 2.5rem; color: var(--primary-text) }
 .signed-out { visibility: hidden }
 .sign-in-again { width: 26rem; border: 0; background: none; box-shadow: none }
 .sign-in-again[open] { display: grid; gap: 1rem }
 .sign-in-again > .row { order: -1 }
 .sign-in-again::backdrop { background: var(--background) }
 fieldset[name=code] { display: contents }
+
+@media (max-width: 40rem) {
+  .shell .brand { font-size: .875rem; white-space: nowrap }
+  .account { padding-inline: 0 }
+  .stats { row-gap: .75rem; margin-bottom: 1.25rem }
+  .stats dd:first-of-type { font-size: 1.25rem }
+}
+
+@media print {
+  .shell > header { display: none }
+}

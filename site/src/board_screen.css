@@ -1,4 +1,5 @@
-.clock { font-size: 2rem; font-weight: 650; font-variant-numeric: tabular-nums; line-height: 1 }
+.heading { display: grid; grid-template-columns: 1fr auto }
+.clock { margin: 0; white-space: nowrap; font-size: 2rem; font-weight: 650; font-variant-numeric: tabular-nums; line-height: 1 }
 .clock small { font-size: .875rem; font-weight: 400; color: var(--muted-foreground) }
 
 /* A group's heading has its rows' columns, so that the ruler lines up with their tracks. */
@@ -11,4 +12,5 @@
 @media (max-width: 56rem) {
   .due-list header { grid-template-columns: 1fr; gap: .25rem }
   .due-list h2 { grid-column: auto }
+  .clock { font-size: 1.5rem }
 }

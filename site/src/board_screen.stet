@@ -75,7 +75,7 @@ view BoardScreen() at "/" in Shell {
 }
 
 view Heading(board: Board) {
-  <header>
+  <header class="heading">
     <hgroup>
       <h1>"{board.shift_name} shift"</h1>
       <p>

@@ -1,12 +1,11 @@
 // The cells of a log's line, which a workaround's history and a handover both show.
 import ../../src/history { Entry }
-import ./layout { TwoLines }
 
 pub view EntryCell(entry: Entry, field: Str) {
   match field {
     "time" => <span class="time">{entry.time}</span>
     "tag" => <a class="tag" href="/workarounds/{entry.id}">{entry.tag}</a>
-    "kind" => <TwoLines second={entry.aside}>{entry.kind.title}</TwoLines>
+    "kind" => <span>{entry.kind.title}" "<span class="muted">{entry.aside}</span></span>
     "who" => "{entry.who}"
     "note" => <EntryNote entry={entry}/>
     "minutes" => if entry.minutes is some(minutes) { "{minutes}" }

@@ -12,7 +12,7 @@ pub view HistoryTable(history: History, query: Query, on.query: Query) {
     data_table.column("who", "Who", sortable: false),
     data_table.column("note", "Reading or note", sortable: false, cell_class: "wrap"),
     data_table.column("minutes", "Minutes", sortable: false),
-    data_table.column("serial", "Correct", sortable: false),
+    data_table.column("serial", "Mistakes", sortable: false),
   ]
   live table = data_table.table(
     history.entries,

@@ -1,4 +1,4 @@
-.saving { display: grid; gap: .25rem; width: 16rem; max-width: 100% }
-.saving p { display: flex; justify-content: space-between; align-items: baseline; gap: .75rem; margin: 0 }
+.saving { display: grid; gap: .25rem; width: min(16rem, 55vw) }
+.saving p { display: flex; flex-wrap: wrap; justify-content: space-between; align-items: baseline; gap: 0 .75rem; margin: 0 }
 .saving small { color: var(--muted-foreground) }
 .bar { min-width: 2px; height: .5rem; border-radius: 2px; background: var(--primary-text) }

@@ -12,7 +12,7 @@
 .mark { width: .75rem; height: .75rem; border: 2px solid var(--primary-text); border-radius: 50%; background: var(--card) }
 .mark.done { background: var(--primary-text) }
 
-.legend { margin: 0; text-align: end; font-size: .8125rem; color: var(--muted-foreground) }
+.legend { max-width: none; margin: 0; text-align: end; font-size: .8125rem; color: var(--muted-foreground) }
 .legend span { margin-inline-start: 1.25rem }
 .legend i { display: inline-block; margin-inline-end: .375rem; vertical-align: middle }
 .legend .delay { width: 1.25rem }

@@ -10,8 +10,6 @@ a[aria-current] { font-weight: 650 }
 a:not([aria-current]) .done { opacity: .55 }
 .to-come { border: 1.5px dashed var(--primary-text); border-bottom: 0 }
 
-/* A phone has room for only the later half. */
 @media (max-width: 48rem) {
-  li:nth-child(-n + 7) { display: none }
   a { padding-inline: .125rem }
 }

@@ -5,12 +5,18 @@ import ./handover_screen { address_of }
 
 pub view Trend(totals: List<ShiftTotal>, shown: ShiftLink) {
   live tallest = max(1, totals.map(total => total.done + total.to_come).max() else 0)
+  live shown_index = totals.find_where(total => total.link == shown) else 0
+
+  // A phone has room for only the half that has the shift that's open.
+  half = max(1, totals.size / 2)
 
   <section class="stack" aria-label="Burden by shift">
     <h2>"Minutes of checks, shift by shift"</h2>
     <ol class="trend">
-      for total in totals key total.link {
-        <li><Column total={total} tallest={@tallest} is_shown={total.link == shown}/></li>
+      for index, total in totals key total.link {
+        <li class.wide-only={index / half != @shown_index / half}>
+          <Column total={total} tallest={@tallest} is_shown={total.link == shown}/>
+        </li>
       }
     </ol>
   </section>

@@ -7,7 +7,7 @@ import widgets/toasts
 import ../../share/timing { Timing, Unit }
 import ../../share/wording
 import ../../src/workarounds { Details, Reason }
-import ./layout { Field, OnlyIfAllowed, Shell }
+import ./layout { Field, OnlyIfAllowed, Shell, TwoLines }
 import ../../src/account
 
 view RecordScreen() at "/workarounds/new" in Shell {
@@ -152,7 +152,7 @@ pub view EndDialog(id: Int, details: Details, on.close) {
         <h2>"End the workaround on "<span class="tag">{details.tag}</span>"?"</h2>
         <p>"Operators will stop doing this check. That can't be undone."</p>
       </hgroup>
-      <blockquote>"{details.task} ({details.timing.summary()})"</blockquote>
+      <div class="card"><TwoLines second={details.timing.summary()}>{details.task}</TwoLines></div>
       <fieldset name="reason" class="stack bare" aria-label="Why it's ending">
         for reason in Reason.all {
           <label>
