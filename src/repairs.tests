@@ -20,7 +20,14 @@ test "repairs are ranked by the time they free, and not by length or frequency a
     mistake = record(gauge("Mistake"))
     supervisor().send(Server.workarounds.end(mistake, Seen.of(gauge("Mistake")), :withdrawn, ""))
 
-    tab = viewer("vi").open_tab("/repairs")
+    tab = viewer("vi").open_tab("/")
+    expect tab.texts(css("ol .card")) == [
+      "Dearest 2 h a shift Dearest has failed",
+      "Oftenest 48 min a shift Oftenest has failed",
+      "Tied 48 min a shift Tied has failed",
+    ]
+
+    tab.click("See the whole ranking")
     expect tab.texts(css("tbody tr")) == [
       "1 Dearest Dearest has failed 2 h 20 min every 2 hours 28 h 0 min 0",
       "2 Oftenest Oftenest has failed 48 min 1 min every 15 minutes 11 h 12 min 0 min 1",

@@ -4,6 +4,8 @@ import tab
 import ../../share/wording
 import ../../src/account { Me }
 import ../../src/board { Board, Due }
+import ../../src/repairs
+import ./best_repairs { BestRepairs }
 import ./due_row { DueRow }
 import ./findings { Findings }
 import ./layout { Shell, Stat }
@@ -24,6 +26,7 @@ fn group_of(check: Due) -> Group {
 view BoardScreen() at "/" in Shell {
   live me = await Server.account.me()
   live board = await Server.board.current()
+  live repairs = await Server.repairs.ranked()
   live overdue = @board.checks.filter(check => check.urgency is :overdue)
 
   // The check as it was when the operator chose it. If someone else logs it meanwhile, the list
@@ -64,6 +67,7 @@ view BoardScreen() at "/" in Shell {
     }
     if not @board.checks.is_empty() { <Legend/> }
   </div>
+  <BestRepairs repairs={@repairs}/>
   if @chosen is some(check) {
     if check.urgency is :just_done {
       <NoteDialog id={check.id} tag={check.tag} on.close={@chosen = none}/>

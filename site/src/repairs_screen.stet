@@ -50,7 +50,7 @@ view RepairsScreen() at "/repairs" in Shell {
   <data_table.Footer table={@table}/>
 }
 
-fn per_shift(repairs: Repairs, seconds_a_week: Int) -> Text {
+pub fn per_shift(repairs: Repairs, seconds_a_week: Int) -> Text {
   wording.seconds(seconds_a_week.ceil_div(repairs.shifts_a_week))
 }
 
