@@ -96,17 +96,41 @@ pub fn State.log_check(
   edit self,
   edit tx: Tx,
   id: Int,
-  number: Int,
+  number: CheckNumber,
   take finding: Finding,
   minutes_ago: MinutesAgo,
 ) -> Bool {
+  spec logged_before = (old @checks).count_under(id)
+
+  // A check that has been logged isn't counted again, and the second report is kept.
+  claim if succeeds and number <= logged_before { not result }
+  claim if succeeds and not result {
+    identical(@checks, old @checks)
+      and @remarks.row((id, (old @remarks).count_under(id) + 1))?.report.finding == old finding
+  }
+
+  // One that counts is the latest from then on, with the time that the operator gave.
+  claim if succeeds and result {
+    @checks.count_under(id) == logged_before + 1
+      and @checks.row((id, logged_before + 1))?.report.done_at
+        == tx.now.round_down(1m) - 1m * minutes_ago
+  }
+
+  // An operator who has just done a check that's due is never turned away.
+  claim if tx.role >= Role.operator.rank
+      and minutes_ago == 0
+      and (old self).is_due(id, number, tx.now) {
+    succeeds and result
+  }
+
   permit(tx, :log)
   workaround = @in_force(id)
   timing = workaround.details.timing
   report = new_report(tx, workaround, finding, minutes_ago)
   Progress { count, last, next_due } = @progress_of(id, workaround)
-  if last is some(previous)
-      and (number <= count or schedule.is_repeat(timing, previous.report.done_at, report.done_at)) {
+  is_too_soon =
+    last is some(previous) and schedule.is_repeat(timing, previous.report.done_at, report.done_at)
+  if number <= count or is_too_soon {
     @add_remark(id, report, :repeat)
     return false
   }
@@ -119,6 +143,19 @@ pub fn State.log_check(
   })
 
   true
+}
+
+spec fn State.is_due(self, id: Int, number: Int, now: Moment) -> Bool {
+  workaround = @workarounds.row(id) else return false
+  (timing, minute) = (workaround.details.timing, now.round_down(1m))
+  has_waited = if @checks.row((id, number - 1)) is some(last) {
+    minute - last.report.done_at >= 1m * (timing.every * timing.unit.length)
+  }
+
+  workaround.ending is none
+    and workaround.recorded.at <= minute
+    and number == @checks.count_under(id) + 1
+    and has_waited
 }
 
 pub fn State.add_note(edit self, tx: Tx, id: Int, take finding: Finding) {

@@ -5,6 +5,7 @@ import ./rows
 import ./shifts { Calendar }
 import ./state { State }
 
+pub type CheckNumber = rows.CheckNumber
 pub type Finding = rows.Finding
 pub type MinutesAgo = rows.MinutesAgo
 
@@ -18,7 +19,7 @@ export mutation log(
   edit db: State,
   edit tx: Tx,
   id: Int,
-  number: Int,
+  number: CheckNumber,
   finding: Finding,
   minutes_ago: MinutesAgo = 0,
 ) -> Receipt {

@@ -5,7 +5,7 @@ import time
 import server/scenarios { TestClient }
 import ../share/timing { Timing, Unit }
 import ./account { signed_in }
-import ./checks { Receipt }
+import ./checks { CheckNumber, Receipt }
 import ./people { invited }
 import ./rows { Details, Finding }
 import ./workarounds
@@ -30,7 +30,7 @@ pub fn end_as_repaired(client: TestClient, id: Int, details: Details) {
   client.send(Server.workarounds.end(id, Seen.of(details), :repaired, "New transmitter"))
 }
 
-pub fn log(client: TestClient, id: Int, number: Int, minutes_ago: Int = 0) -> Receipt {
+pub fn log(client: TestClient, id: Int, number: CheckNumber, minutes_ago: Int = 0) -> Receipt {
   client.send(Server.checks.log(id, number, Finding {}, minutes_ago))
 }
 

@@ -82,6 +82,7 @@ pub fn Workaround.timing_before(self, until: Moment) -> Timing {
 
 // ## Checks
 
+pub type CheckNumber = Int where it >= 1
 pub type MinutesAgo = Int where 0 <= it <= 720, "Enter a number of minutes from 0 to 720."
 
 // `note` is a reading, or whatever else the operator saw.

@@ -16,8 +16,8 @@ import server/saved_state { Tx }
 import server/store
 import ./roles { Role }
 import ./rows {
-  Check, Details, Ending, Finding, MinutesAgo, Note, Reason, Remark, RemarkKind, Report, Retiming,
-  Signature, Station, UserName, Workaround,
+  Check, CheckNumber, Details, Ending, Finding, MinutesAgo, Note, Reason, Remark, RemarkKind,
+  Report, Retiming, Signature, Station, UserName, Workaround,
 }
 import ./schedule
 
@@ -72,6 +72,14 @@ pub const store_options: saved_state.Options = saved_state.Options {
 pub data Progress { count: Int, last: Check?, next_due: Moment }
 
 fn State.progress_of(self, id: Int, workaround: Workaround) -> Progress {
+  spec timing = workaround.details.timing
+  claim result.count == @checks.count_under(id)
+  claim if @checks.row((id, result.count)) is some(latest) {
+    result.next_due == latest.report.done_at + 1m * (timing.every * timing.unit.length)
+  } else {
+    result.next_due == workaround.recorded.at
+  }
+
   count = @checks.count_under(id)
   last = @checks.get((id, count))
   next_due =
