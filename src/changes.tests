@@ -1,0 +1,89 @@
+// Plays random days on one workaround, and compares its clock with a plain model.
+import ../share/timing { Timing }
+import ./fixtures { gauge }
+
+type Wait = Int where 0 <= it <= 200
+type Ago = Int where 0 <= it <= 45
+type Interval = Int where 11 <= it <= 180
+
+// `look` is an operator reading the list, whose later `log` is for the check that they saw then.
+type Step =
+  | wait(Wait)
+  | look(is_ann: Bool)
+  | log(is_ann: Bool, ago: Ago)
+  | strike
+  | retime(Interval)
+  | change_shifts
+
+// Times are minutes since the workaround was recorded.
+data Model {
+  now: Int = 0,
+  interval: Int = 60,
+  done: List<Int> = [],
+  ann_saw: Int = 1,
+  bo_saw: Int = 1,
+}
+
+fn Model.apply(edit self, step: Step) {
+  match step {
+    :wait(minutes) => @now += minutes
+    :look(is_ann) => if is_ann { @ann_saw = @done.size + 1 } else { @bo_saw = @done.size + 1 }
+    :log(is_ann, ago) => {
+      gap = @now - ago - (@done.last() else -9999)
+      is_new = @saw(is_ann) > @done.size and (gap >= 30 or 2 * gap >= @interval)
+      if is_new and ago <= @now { @done.push(@now - ago) }
+    }
+    :strike => _ = @done.pop()
+    :retime(interval) => @interval = interval
+    :change_shifts => {}
+  }
+}
+
+fn Model.saw(self, is_ann: Bool) -> Int {
+  if is_ann { @ann_saw } else { @bo_saw }
+}
+
+fn minute(count: Int) -> Moment { Moment.epoch() + 1m * count }
+
+// Each step is taken partway through its minute.
+fn supervisor_at(now: Int) -> Tx {
+  saved_state.fake_tx("sue", minute(now) + 40s, Role.supervisor.rank)
+}
+
+fn take_step(edit db: State, model: Model, step: Step) {
+  var tx = supervisor_at(model.now)
+  workaround = db.find_workaround(1)
+  match step {
+    :wait(_) | :look(_) => {}
+    :log(is_ann, ago) => {
+      _ = db.log_check(edit tx, 1, model.saw(is_ann), Finding {}, ago) catch e {
+        expect ago > model.now and e.field == "minutes_ago"
+        return
+      }
+    }
+    :strike => if db.progress_of(1, workaround).last is some(check) {
+      db.strike_check(tx, 1, check.serial)
+    }
+    :retime(every) => {
+      retimed = Details {
+        ..workaround.details,
+        timing: Timing { every, unit: :minutes, minutes: 10 },
+      }
+
+      _ = db.revise_workaround(tx, 1, Edit.of(workaround.details, retimed))
+    }
+    :change_shifts => _ = db.set_up_station(tx, Edit.of(db.station, Station { pattern: :three }))
+  }
+}
+
+test "the clock and the minutes spent follow a plain model" (steps: List<Step>) {
+  var db = State {}, model = Model {}
+  _ = db.record_workaround(supervisor_at(0), gauge("LT-1"))
+  for step in steps {
+    take_step(edit db, model, step)
+    model.apply(step)
+    due = model.done.last().map(done => done + model.interval) else 0
+    expect db.progress_of(1, db.find_workaround(1)).next_due == minute(due)
+    expect db.checks.sum_by(it => it.minutes, 1) == 10 * model.done.size
+  }
+}
