@@ -152,6 +152,6 @@ test "an operator is offered a note, but not Edit or End" with scenarios, test_t
     tab.visit("/workarounds/1/edit")
     expect tab.is_visible("Only a supervisor can edit a workaround.")
     tab.visit("/workarounds/2")
-    expect tab.is_visible("There's no such workaround.")
+    expect tab.texts(css("main h1")) == ["There's no such workaround."]
   })
 }
