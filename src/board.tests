@@ -239,3 +239,17 @@ test "a hidden tab's title says when a check has become overdue" with scenarios,
     expect tab.title() == "(1 overdue) Shift list"
   })
 }
+
+test "a list that has lost the server says so, until it catches up" with scenarios, test_tabs {
+  play(() => {
+    _ = record(gauge("LT-1"))
+    tab = supervisor().open_tab("/")
+    wait(150s)
+    expect tab.count(css(".alert.danger")) == 0
+    tab.set_network(:offline)
+    wait(2m)
+    expect tab.has_text(css(".alert.danger"), "This list hasn't been updated since 09:02.")
+    tab.set_network(:ok)
+    expect becomes_true(1m, () => tab.count(css(".alert.danger")) == 0)
+  })
+}

@@ -2,6 +2,8 @@
 .clock { margin: 0; white-space: nowrap; font-size: 2rem; font-weight: 650; font-variant-numeric: tabular-nums; line-height: 1 }
 .clock small { font-size: .875rem; font-weight: 400; color: var(--muted-foreground) }
 
+.alert { max-width: none; margin-bottom: 1.25rem }
+
 /* A group's heading has its rows' columns, so that the ruler lines up with their tracks. */
 .due-list { --due-columns: 8.25rem minmax(0, 1fr) minmax(0, .8fr) 6.5rem; display: grid; gap: 1rem }
 .due-list header { display: grid; grid-template-columns: var(--due-columns); align-items: end; gap: 1.5rem; margin: 0; padding-inline: calc(1rem + 5px) calc(1rem + 1px) }

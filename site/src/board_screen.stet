@@ -45,6 +45,7 @@ view BoardScreen() at "/" in Shell {
 
   <title>"{if @overdue.is_empty() { "" } else { "({@overdue.size} overdue) " }}Shift list"</title>
   <Heading board={@board}/>
+  <StaleWarning clock={@board.clock}/>
   if @me.allowed.has(:set_up) and not @board.has_zone {
     <p class="alert">
       <span>
@@ -89,6 +90,26 @@ view Heading(board: Board) {
     </hgroup>
     <p class="clock">{board.clock}" "<small>{board.zone_name}</small></p>
   </header>
+}
+
+// A list that has frozen looks as if nothing were falling due. The server's clock moves on every
+// minute, so if it doesn't, this says so until it does, whatever has gone wrong.
+view StaleWarning(clock: Text) {
+  var is_stale = false
+
+  task watch_the_clock {
+    restart on clock
+
+    @is_stale = false
+    await sleep(2m)
+    @is_stale = true
+  }
+
+  if @is_stale {
+    <p class="alert danger" role="alert">
+      "This list hasn't been updated since {clock}. Checks may have fallen due, so go by their due times."
+    </p>
+  }
 }
 
 view Totals(board: Board) {
