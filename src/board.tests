@@ -253,3 +253,33 @@ test "a list that has lost the server says so, until it catches up" with scenari
     expect becomes_true(1m, () => tab.count(css(".alert.danger")) == 0)
   })
 }
+
+test "a check that's due on the dot of the handover is the next shift's" with scenarios, test_tabs {
+  play(() => {
+    ann = operator("ann")
+    _ = log(ann, record(gauge("A", every: 9)), 1)
+    tab = ann.open_tab("/")
+    expect tags_under(tab, "Due after the handover") == ["A"]
+    expect tab.texts(css(".ruler span"))
+      == ["06:00", "08:00", "10:00", "12:00", "14:00", "16:00", "18:00"]
+    tab.close()
+
+    // By the next morning it has been overdue for all of the shift so far.
+    wait(24h)
+    expect style_of(ann.open_tab("/"), ".track .delay") == "left: 0%; width: 25%;"
+  })
+}
+
+test "the three latest findings are shown, and the rest on request" with scenarios, test_tabs {
+  play(() => {
+    (ann, id) = (operator("ann"), record(gauge("A")))
+    for n in 1..=4 {
+      ann.send(Server.checks.add_note(id, Finding { note: "Leak {n}", is_abnormal: true }))
+    }
+
+    tab = ann.open_tab("/")
+    expect tab.texts(css(".findings li")) == [4, 3, 2].map(n => "A Leak {n} 09:00, ann")
+    tab.click("Show all 4")
+    expect tab.count(css(".findings li")) == 4
+  })
+}

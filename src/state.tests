@@ -113,3 +113,13 @@ test "only its author or a supervisor strikes out a check, in their own name" {
   expect not is_allowed("bo", :operator, db => force_strike(edit db, "bo", 1))
   expect not is_allowed("ann", :viewer, db => force_strike(edit db, "ann", 1))
 }
+
+test "a check can't be struck out once another has followed it" {
+  var before = sample_state()
+  before.checks.insert((1, 2), check_by("ann", 80, 80))
+  number = each(1, 2)
+  var after = copy before, tx = saved_state.fake_tx("ann", minute(100), Role.operator.rank)
+  force_strike(edit after, "ann", number)
+  saved_state.run_rules(before, after, edit tx)
+  expect (tx.broken_rule is none) == (number == 2)
+}
