@@ -83,7 +83,7 @@ fn State.refuse_duplicate(self, id: Int, details: Details) {
     is_same = unicode.name_key(other.tag) == unicode.name_key(details.tag)
       and unicode.name_key(other.task) == unicode.name_key(details.task)
     if is_same and ending is none and row.key() != id {
-      fail calls.invalid("{other.tag} already has this check, as workaround {row.key()}.")
+      fail calls.invalid("{other.tag} already has this check on the shift list.")
     }
   }
 }

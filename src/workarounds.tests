@@ -33,7 +33,7 @@ test "the same check isn't recorded twice, but equipment can have two" with scen
     sue = supervisor()
     _ = sue.send(Server.workarounds.record(gauge("LT-1")))
     expect sue.send(Server.workarounds.record(gauge("lt-1", minutes: 5))) fails e
-      and e.message == "LT-1 already has this check, as workaround 1."
+      and e.message == "LT-1 already has this check on the shift list."
     expect sue.send(Server.workarounds.record(Details { ..gauge("LT-1"), task: "Drain it" })) == 2
   })
 }
