@@ -17,11 +17,11 @@ The brief leaves these open. Each says what the app does today.
 | | Viewer | Operator | Supervisor |
 |-|-|-|-|
 | See the shift list, the handovers, the ranking and every history | yes | yes | yes |
-| Log a check, or add a note to the last one | | yes | yes |
+| Log a check, or add a note | | yes | yes |
 | Strike out a workaround's latest check | | their own | anyone's |
 | Record, edit and end a workaround | | | yes |
 | Set the station's shifts | | | yes |
-| Invite people, give roles and see email addresses | | | yes |
+| Invite and rename people, give roles and see email addresses | | | yes |
 
 A viewer is someone such as a maintenance planner. Nobody joins without an invitation, and someone
 who isn't signed in sees nothing about the station.
@@ -31,9 +31,28 @@ who isn't signed in sees nothing about the station.
 2. A shift change never resets that clock, and nor does a change to the shift pattern.
 3. Only a supervisor can record, edit or end a workaround.
 4. Two operators who log the same due check count once.
-5. What the second of them found is never thrown away.
+5. What the second of them found is kept, beside the check that counts.
 6. Nobody logs a check in someone else's name, ahead of time, or on a workaround that has ended.
 7. The record is never rewritten. A logged check can't be edited, one that's struck out stays in the
    history, and a workaround that has ended stays as it was.
 8. A shift's burden counts each check once: those that were done in it, and those still to come.
 9. No repair is ranked below one that would free less time.
+
+## Other rules that a user would notice
+- Times are kept to the minute, and shown in the station's time zone, which is UTC until it's set.
+- A check can be logged up to 12 hours after it was done. The clock runs from when it was done.
+- A check has to take less time than its interval.
+- A new interval runs from the last check. New minutes apply only to checks that are logged later.
+- The same check on the same tag can't be in force twice. A defect that comes back is recorded afresh.
+- A workaround ends as repaired or withdrawn. Only a repair counts as time given back.
+- An abnormal finding needs a note. It stays at the top of the shift list until the next shift ends.
+- A note or a repeat doesn't move the clock or add to the burden.
+- Striking out a check makes it due again, even if a second operator's repeat of it is on record.
+- A check belongs to the shift in which it's done. One on the dot of a handover is the new shift's.
+- The burden expects each check to be done when it's due, and an overdue one to be done now, once.
+- A repair's saving is an average, so it can differ from the burden on any one shift. Of two that
+  would free the same time, the older is ranked first.
+- Shifts follow the wall clock, and intervals don't. So when the clocks change, one shift is longer
+  or shorter, and a daily check moves by as much on the clock.
+- A new shift pattern or time zone also regroups past shifts.
+- The shift list warns if it hasn't been updated for two minutes.
