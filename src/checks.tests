@@ -1,4 +1,4 @@
-import calls { Edit }
+import calls { Edit, Seen }
 import tasks
 import server/scenarios { kill, start, stored_rows, wait }
 import ./fixtures { end_as_repaired, gauge, log, operator, record, supervisor, viewer }
@@ -40,13 +40,33 @@ test "a new interval runs from the last check" with scenarios {
 
 test "four operators log the same due check at once, and it counts once" with scenarios {
   play(() => {
+    (crew, id) = (["ann", "bo", "cy", "di"].map(operator), record(gauge("LT-1")))
+    call = Server.checks.log(id, 1, Finding {})
     simulate(only: [], () => {
-      (crew, id) = (["ann", "bo", "cy", "di"].map(operator), record(gauge("LT-1")))
-      call = Server.checks.log(id, 1, Finding {})
       replies = tasks.map_index(crew.size, i => crew[i].post_call(call))
       expect replies.all(reply => reply.status() == 200)
       expect replies.count(reply => reply.contains(`"is_counted":true`)) == 1
       expect stored_rows("checks").size == 1 and stored_rows("remarks").size == 3
+    })
+  })
+}
+
+test "a check that races with the ending is either saved or refused in words" with scenarios {
+  play(() => {
+    (sue, ann, id) = (supervisor(), operator("ann"), record(gauge("LT-1")))
+    racing = [
+      ann.new_call(Server.checks.log(id, 1, Finding {})),
+      sue.new_call(Server.workarounds.end(id, Seen.of(gauge("LT-1")), :repaired, "")),
+    ]
+
+    simulate(only: [], () => {
+      replies = tasks.map_index(2, i => racing[i].send())
+      expect replies[1].status() == 200
+      if stored_rows("checks").is_empty() {
+        expect replies[0].contains("already ended this workaround")
+      } else {
+        expect replies[0].contains(`"is_counted":true`)
+      }
     })
   })
 }
