@@ -4,9 +4,10 @@
 The brief leaves these open. Each says what the app does today.
 
 1. **When are two entries "the same due check"?** When both operators answered the same item on the
-   list, however far apart they saved. Also when the second says that it was done within 30 minutes
-   of the first, or within half the interval if that's shorter, since the list may have moved on
-   while they were out on the plant.
+   list, however far apart they saved. That is, the second opened it before the first was logged,
+   even if some other check was struck out meanwhile. Also when the second says that it was done
+   within 30 minutes of the first, or within half the interval if that's shorter, since the list
+   may have moved on while they were out on the plant.
 2. **When is the first check due?** As soon as the workaround is recorded, since nobody has done it.
 3. **Is there a grace period?** No. A check is overdue from the minute after it falls due.
 4. **May a check be done early?** Yes. It counts, and the next is due one interval after it.

@@ -2,7 +2,7 @@
 import server/backend { Now, User }
 import ./account
 import ./journal { Entry }
-import ./rows { Report, Workaround }
+import ./rows { Check, Workaround }
 import ./schedule
 import ./shifts { Present }
 import ./state { Progress, State }
@@ -14,7 +14,7 @@ pub type Burden = workload.Burden
 pub type Axis = timeline.Axis
 pub type Mark = timeline.Mark
 
-pub data LastCheck { done_by: Text, done_at: Text, note: Text, is_abnormal: Bool }
+pub data LastCheck { number: Int, done_by: Text, done_at: Text, note: Text, is_abnormal: Bool }
 
 // `number` is what to log this check as. `minutes_left` is negative once it's overdue.
 pub data Due {
@@ -98,7 +98,7 @@ fn next_check(
   last_done = progress.last?.report.done_at
   Due {
     id,
-    number: progress.count + 1,
+    number: progress.next_number,
     tag: details.tag,
     task: details.task,
     location: details.location,
@@ -107,13 +107,15 @@ fn next_check(
     minutes_left: present.minutes_until(progress.next_due),
     urgency: schedule.urgency(details.timing, last_done, progress.next_due, present.now),
     is_after_handover: progress.next_due >= present.shift.ends,
-    last: progress.last.map(check => last_check(db, present, check.report)),
+    last: progress.last.map(check => last_check(db, present, check)),
     marks,
   }
 }
 
-fn last_check(db: State, present: Present, report: Report) -> LastCheck {
+fn last_check(db: State, present: Present, check: Check) -> LastCheck {
+  report = check.report
   LastCheck {
+    number: check.number,
     done_by: account.name_of(db, report.logged.user_id),
     done_at: present.near(report.done_at),
     note: report.finding.note,

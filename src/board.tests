@@ -93,6 +93,29 @@ test "of two operators with the same check open, the second is told that it coun
   })
 }
 
+test "an open dialog warns of a check that has replaced a struck one, but not of one that's undone"
+    with scenarios, test_tabs {
+  play(() => {
+    (ann, id) = (operator("ann"), record(gauge("LT-1")))
+    _ = log(ann, id, 1)
+    wait(1h)
+    mistake = log(ann, id, 2)
+    wait(1h)
+    bo = operator("bo").open_tab("/")
+    bo.click("Log check: LT-1")
+    ann.send(Server.checks.strike(id, mistake.serial))
+    ann.send(Server.checks.strike(id, log(ann, id, 3).serial))
+    wait(5s)
+    expect not bo.has_text(role(:dialog), "has just logged this check.")
+
+    _ = log(ann, id, 4)
+    expect becomes_true(5s, () => bo.has_text(role(:dialog), "ann has just logged this check."))
+    wait(40m)
+    bo.click("Log it")
+    expect bo.has_text(css(".toast"), "ann had already logged LT-1, so it counts once.")
+  })
+}
+
 test "a check that was just done takes a note, and later can be done early"
     with scenarios, test_tabs {
   play(() => {

@@ -90,8 +90,9 @@ fn State.refuse_duplicate(self, id: Int, details: Details) {
 
 // ## Checks
 
-// Returns whether the check counts. If it had been logged already, this report is kept as a repeat,
-// since the second operator may have seen something that the first didn't.
+// `number` is the one that the list showed, and this returns whether the check counts. If another
+// has been logged since then, this report is kept as a repeat, since the second operator may have
+// seen something that the first didn't.
 pub fn State.log_check(
   edit self,
   edit tx: Tx,
@@ -127,10 +128,15 @@ pub fn State.log_check(
   workaround = @in_force(id)
   timing = workaround.details.timing
   report = new_report(tx, workaround, finding, minutes_ago)
-  Progress { count, last, next_due } = @progress_of(id, workaround)
+  Progress { count, last, next_due, next_number } = @progress_of(id, workaround)
+  if number > next_number {
+    fail calls.invalid("That check isn't on the list. Open it again.")
+  }
+
+  is_logged = number <= max(count, last?.number else 0)
   is_too_soon =
     last is some(previous) and schedule.is_repeat(timing, previous.report.done_at, report.done_at)
-  if number <= count or is_too_soon {
+  if is_logged or is_too_soon {
     @add_remark(id, report, :repeat)
     return false
   }
@@ -140,6 +146,7 @@ pub fn State.log_check(
     report,
     due_at: next_due,
     minutes: timing.minutes,
+    number: next_number,
   })
 
   true
@@ -148,13 +155,15 @@ pub fn State.log_check(
 spec fn State.is_due(self, id: Int, number: Int, now: Moment) -> Bool {
   workaround = @workarounds.row(id) else return false
   (timing, minute) = (workaround.details.timing, now.round_down(1m))
-  has_waited = if @checks.row((id, number - 1)) is some(last) {
-    minute - last.report.done_at >= 1m * (timing.every * timing.unit.length)
+  count = @checks.count_under(id)
+  has_waited = if @checks.row((id, count)) is some(last) {
+    last.number < number
+      and minute - last.report.done_at >= 1m * (timing.every * timing.unit.length)
   }
 
   workaround.ending is none
     and workaround.recorded.at <= minute
-    and number == @checks.count_under(id) + 1
+    and count < number <= count + @remarks.count_by(it => it.struck_from, id) + 1
     and has_waited
 }
 
@@ -165,8 +174,8 @@ pub fn State.add_note(edit self, tx: Tx, id: Int, take finding: Finding) {
   @add_remark(id, new_report(tx, workaround, finding, 0), :note)
 }
 
-// Takes back the latest check, which is then due again. Its number will be used again too, so
-// `serial` says which one is meant.
+// Takes back the latest check, which is then due again. `serial` says which one is meant, since
+// another may have taken its place.
 pub fn State.strike_check(edit self, tx: Tx, id: Int, serial: Str) {
   permit(tx, :log)
   Progress { count, last, .. } = @progress_of(id, @in_force(id))

@@ -15,32 +15,27 @@ type Step =
   | retime(Interval)
   | change_shifts
 
-// Times are minutes since the workaround was recorded.
-data Model {
-  now: Int = 0,
-  interval: Int = 60,
-  done: List<Int> = [],
-  ann_saw: Int = 1,
-  bo_saw: Int = 1,
-}
+// Times are minutes since the workaround was recorded. The model has no numbers for its checks, and
+// goes by whether each operator has looked at the list since one was logged.
+data Done { at: Int, is_news_to_ann: Bool = true, is_news_to_bo: Bool = true }
+data Model { now: Int = 0, interval: Int = 60, done: List<Done> = [] }
 
 fn Model.apply(edit self, step: Step) {
   match step {
     :wait(minutes) => @now += minutes
-    :look(is_ann) => if is_ann { @ann_saw = @done.size + 1 } else { @bo_saw = @done.size + 1 }
+    :look(is_ann) => for edit done in @done {
+      if is_ann { done.is_news_to_ann = false } else { done.is_news_to_bo = false }
+    }
     :log(is_ann, ago) => {
-      gap = @now - ago - (@done.last() else -9999)
-      is_new = @saw(is_ann) > @done.size and (gap >= 30 or 2 * gap >= @interval)
-      if is_new and ago <= @now { @done.push(@now - ago) }
+      gap = @now - ago - (@done.last()?.at else -9999)
+      is_behind = @done.any(done => if is_ann { done.is_news_to_ann } else { done.is_news_to_bo })
+      is_new = not is_behind and (gap >= 30 or 2 * gap >= @interval)
+      if is_new and ago <= @now { @done.push(Done { at: @now - ago }) }
     }
     :strike => _ = @done.pop()
     :retime(interval) => @interval = interval
     :change_shifts => {}
   }
-}
-
-fn Model.saw(self, is_ann: Bool) -> Int {
-  if is_ann { @ann_saw } else { @bo_saw }
 }
 
 fn minute(count: Int) -> Moment { Moment.epoch() + 1m * count }
@@ -50,13 +45,15 @@ fn supervisor_at(now: Int) -> Tx {
   saved_state.fake_tx("sue", minute(now) + 40s, Role.supervisor.rank)
 }
 
-fn take_step(edit db: State, model: Model, step: Step) {
+// `shown` has the number that each operator's list showed when they last looked.
+fn take_step(edit db: State, edit shown: Map<Bool, Int>, model: Model, step: Step) {
   var tx = supervisor_at(model.now)
   workaround = db.find_workaround(1)
   match step {
-    :wait(_) | :look(_) => {}
+    :wait(_) => {}
+    :look(is_ann) => shown[is_ann] = db.progress_of(1, workaround).next_number
     :log(is_ann, ago) => {
-      _ = db.log_check(edit tx, 1, model.saw(is_ann), Finding {}, ago) catch e {
+      _ = db.log_check(edit tx, 1, shown.get(is_ann) else 1, Finding {}, ago) catch e {
         expect ago > model.now and e.field == "minutes_ago"
         return
       }
@@ -77,12 +74,12 @@ fn take_step(edit db: State, model: Model, step: Step) {
 }
 
 test "the clock and the minutes spent follow a plain model" (steps: List<Step>) {
-  var db = State {}, model = Model {}
+  var db = State {}, shown = Map<Bool, Int>(), model = Model {}
   _ = db.record_workaround(supervisor_at(0), gauge("LT-1"))
   for step in steps {
-    take_step(edit db, model, step)
+    take_step(edit db, edit shown, model, step)
     model.apply(step)
-    due = model.done.last().map(done => done + model.interval) else 0
+    due = model.done.last().map(done => done.at + model.interval) else 0
     expect db.progress_of(1, db.find_workaround(1)).next_due == minute(due)
     expect db.checks.sum_by(it => it.minutes, 1) == 10 * model.done.size
   }

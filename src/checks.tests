@@ -1,6 +1,7 @@
 import calls { Edit, Seen }
 import tasks
-import server/scenarios { kill, start, stored_rows, wait }
+import server/scenarios { kill, start, stored_rows, TestClient, wait }
+import ./board
 import ./fixtures { end_as_repaired, gauge, log, operator, record, supervisor, viewer }
 import ./main { play }
 import ./workarounds
@@ -153,5 +154,49 @@ test "a second press of Strike doesn't take out the check that has replaced it" 
     expect sue.send(striking) fails e and e.message.contains("no longer the latest")
     expect log(ann, id, 1).is_counted
     expect sue.send(striking) fails e and e.message.contains("no longer the latest")
+  })
+}
+
+// ## Dialogs that were open when a check was struck out
+
+fn listed_number(client: TestClient) -> Int { client.send(Server.board.current()).checks[0].number }
+
+test "two operators who had the same item open count once, though the check before it was struck out"
+    with scenarios {
+  play(() => {
+    (ann, bo, cy, id) = (operator("ann"), operator("bo"), operator("cy"), record(gauge("LT-1")))
+    mistake = log(ann, id, 1)
+    wait(1h)
+    item = listed_number(bo)
+    ann.send(Server.checks.strike(id, mistake.serial))
+    expect log(bo, id, item).is_counted
+    wait(45m)
+    expect not log(cy, id, item).is_counted
+  })
+}
+
+test "one who opened it before a strike and one who opened it after count once, in either order"
+    with scenarios {
+  play(() => {
+    (ann, bo, id) = (operator("ann"), operator("bo"), record(gauge("LT-1")))
+    mistake = log(ann, id, 1)
+    wait(1h)
+    earlier = listed_number(bo)
+    ann.send(Server.checks.strike(id, mistake.serial))
+    later = listed_number(ann)
+    (first, second) = each((earlier, later), (later, earlier))
+    expect log(ann, id, first).is_counted
+    wait(45m)
+    expect not log(bo, id, second).is_counted
+    expect log(bo, id, listed_number(bo)).is_counted
+  })
+}
+
+test "a number that the list has never shown is refused" with scenarios {
+  play(() => {
+    (ann, id) = (operator("ann"), record(gauge("LT-1")))
+    expect log(ann, id, each(2, 9007199254740991)) fails e
+      and e.message == "That check isn't on the list. Open it again."
+    expect stored_rows("checks").is_empty() and stored_rows("remarks").is_empty()
   })
 }

@@ -93,8 +93,9 @@ pub data Finding { note: Note = "", is_abnormal: Bool = false }
 pub data Report { done_at: Moment, finding: Finding, logged: Signature }
 
 // A check that counts. It keeps its due time and its minutes, so a later edit doesn't change what
-// it cost.
-pub data Check { serial: Text, report: Report, due_at: Moment, minutes: Count }
+// it cost. `number` counts all of its workaround's checks, including any that were struck out, so
+// no two have the same one. It's 0 in a check that was saved before numbers were.
+pub data Check { serial: Text, report: Report, due_at: Moment, minutes: Count, number: Int = 0 }
 
 // A report that's kept, but doesn't move the clock or add to the burden. A repeat is of a check
 // that had been logged already. A check that was logged by mistake is struck out, by whoever signs.

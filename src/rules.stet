@@ -114,11 +114,12 @@ fn State.may_take_back(self, tx: Tx, id: Int, report: Report) -> Bool {
     and (is_author or tx.role >= Role.supervisor.rank)
 }
 
-fn State.is_next_check(self, id: Int, number: Int, check: Check) -> Bool {
+fn State.is_next_check(self, id: Int, position: Int, check: Check) -> Bool {
   workaround = @workarounds.get(id) else return false
   timing = workaround.details.timing
-  if number != @checks.count_under(id) + 1 or check.minutes != timing.minutes { return false }
-  last = @checks.get((id, number - 1)) else return check.due_at == workaround.recorded.at
+  if position != @checks.count_under(id) + 1 or check.minutes != timing.minutes { return false }
+  if check.number != position + @remarks.count_by(it => it.struck_from, id) { return false }
+  last = @checks.get((id, position - 1)) else return check.due_at == workaround.recorded.at
   interval = 1m * (timing.every * timing.unit.length)
   gap = check.report.done_at - last.report.done_at
   check.due_at == last.report.done_at + interval and (gap >= 30m or gap * 2 >= interval)

@@ -30,7 +30,7 @@ pub type State {
   // By number, from 1.
   workarounds: store.Table<Int, Workaround> = store.Table(),
 
-  // By the workaround's number and then their own, which counts from 1 for each workaround.
+  // By the workaround's number and then their position, which counts from 1 for each workaround.
   checks: store.Table<(Int, Int), Check, store.InMemory, CheckIndexes> = store.Table(),
   remarks: store.Table<(Int, Int), Remark, store.InMemory, RemarkIndexes> = store.Table(),
 }
@@ -51,10 +51,13 @@ pub CheckIndexes is store.Indexes<(Int, Int), Check> {
   }
 }
 
-pub data RemarkIndexes { done_at: store.Index<Moment> }
+pub data RemarkIndexes { done_at: store.Index<Moment>, struck_from: store.Index<Int> }
 
 pub RemarkIndexes is store.Indexes<(Int, Int), Remark> {
-  fn add_keys(edit self, _key: (Int, Int), remark: Remark) { @done_at.add(remark.report.done_at) }
+  fn add_keys(edit self, key: (Int, Int), remark: Remark) {
+    @done_at.add(remark.report.done_at)
+    if remark.kind is :struck(_) { @struck_from.add(key.0) }
+  }
 }
 
 pub const database = saved_state.Database<State>.new()
@@ -69,7 +72,8 @@ pub const store_options: saved_state.Options = saved_state.Options {
 }
 
 // Where a workaround's clock stands. It's worked out from the checks each time, and never saved.
-pub data Progress { count: Int, last: Check?, next_due: Moment }
+// `next_number` never goes back, so it tells which checks a screen that shows it can't have seen.
+pub data Progress { count: Int, last: Check?, next_due: Moment, next_number: Int }
 
 fn State.progress_of(self, id: Int, workaround: Workaround) -> Progress {
   spec timing = workaround.details.timing
@@ -84,5 +88,6 @@ fn State.progress_of(self, id: Int, workaround: Workaround) -> Progress {
   last = @checks.get((id, count))
   next_due =
     schedule.next_due(workaround.recorded.at, workaround.details.timing, last?.report.done_at)
-  Progress { count, last, next_due }
+  struck_count = @remarks.count_by(it => it.struck_from, id)
+  Progress { count, last, next_due, next_number: count + struck_count + 1 }
 }

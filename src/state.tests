@@ -21,8 +21,14 @@ fn report_by(user_id: Str, done: Int) -> Report {
   }
 }
 
-fn check_by(user_id: Str, due: Int, done: Int) -> Check {
-  Check { serial: "{done}", report: report_by(user_id, done), due_at: minute(due), minutes: 10 }
+fn check_by(user_id: Str, due: Int, done: Int, number: Int = 2) -> Check {
+  Check {
+    serial: "{done}",
+    report: report_by(user_id, done),
+    due_at: minute(due),
+    minutes: 10,
+    number,
+  }
 }
 
 // Workaround 1 is in force, and 2 has ended. Ann did the first one's check at minute 20, and then
@@ -31,7 +37,7 @@ fn sample_state() -> State {
   var sample = State {}
   sample.workarounds.insert(1, hourly("LT-1"))
   sample.workarounds.insert(2, ended("LT-2"))
-  sample.checks.insert((1, 1), check_by("ann", 0, 20))
+  sample.checks.insert((1, 1), check_by("ann", 0, 20, number: 1))
   sample.remarks.insert((1, 1), Remark { report: report_by("ann", 25), kind: :note })
   sample
 }
@@ -77,7 +83,7 @@ test "operators log their own work, on a workaround in force" {
   expect not is_allowed(
     "bo",
     :operator,
-    db => db.checks.put((each(2, 3), 1), check_by("bo", 0, 90)),
+    db => db.checks.put((each(2, 3), 1), check_by("bo", 0, 90, number: 1)),
   )
 
   note = Remark { report: report_by("bo", 100), kind: :note }
@@ -89,13 +95,21 @@ test "a check falls due an interval after the last, and counts once" {
   expect is_allowed("bo", :operator, db => db.checks.put((1, 2), check_by("bo", 80, 50)))
   expect not is_allowed("bo", :operator, db => db.checks.put((1, 2), check_by("bo", 80, 49)))
   expect not is_allowed("bo", :operator, db => db.checks.put((1, 2), check_by("bo", 60, 90)))
-  expect not is_allowed("bo", :operator, db => db.checks.put((1, 3), check_by("bo", 0, 90)))
+  expect not is_allowed(
+    "bo",
+    :operator,
+    db => db.checks.put((1, 3), check_by("bo", 0, 90, number: 3)),
+  )
   padded = Check { ..check_by("bo", 80, 90), minutes: 45 }
   expect not is_allowed("bo", :operator, db => db.checks.put((1, 2), padded))
 }
 
 test "nothing that's logged is rewritten, or removed without a trace" {
-  expect not is_allowed("ann", :supervisor, db => db.checks.put((1, 1), check_by("ann", 0, 5)))
+  expect not is_allowed(
+    "ann",
+    :supervisor,
+    db => db.checks.put((1, 1), check_by("ann", 0, 5, number: 1)),
+  )
   expect not is_allowed("ann", :supervisor, db => db.checks.remove((1, 1)))
   expect not is_allowed("ann", :supervisor, db => db.remarks.remove((1, 1)))
 }
@@ -112,6 +126,16 @@ test "only its author or a supervisor strikes out a check, in their own name" {
   expect not is_allowed("sue", :supervisor, db => force_strike(edit db, "ann", 1))
   expect not is_allowed("bo", :operator, db => force_strike(edit db, "bo", 1))
   expect not is_allowed("ann", :viewer, db => force_strike(edit db, "ann", 1))
+}
+
+test "the number of a check that was struck out isn't used again" {
+  var before = sample_state()
+  force_strike(edit before, "ann", 1)
+  number = each(1, 2, 3)
+  var after = copy before, tx = saved_state.fake_tx("bo", minute(100), Role.operator.rank)
+  after.checks.insert((1, 1), check_by("bo", 0, 100, number: number))
+  saved_state.run_rules(before, after, edit tx)
+  expect (tx.broken_rule is none) == (number == 2)
 }
 
 test "a check can't be struck out once another has followed it" {

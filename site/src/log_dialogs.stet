@@ -41,7 +41,7 @@ view Caution(check: Due, latest: Due?) {
   now = latest else return
   last = now.last else return
 
-  if now.number > check.number {
+  if last.number >= check.number {
     <p class="alert warning">
       "{last.done_by} has just logged this check. If you log it too, what you found is kept, and the check counts once."
     </p>
