@@ -38,6 +38,15 @@ pub fn State.set_up_station(edit self, tx: Tx, change: Edit<Station>) -> Station
 
 // Returns the new workaround's number.
 pub fn State.record_workaround(edit self, tx: Tx, take details: Details) -> Int {
+  claim succeeds
+    == (tx.role >= Role.supervisor.rank
+      and not (old self).has_check_like(old details, besides: none))
+  claim if succeeds {
+    (old @workarounds).row(result) is none
+      and @workarounds.row(result)?.details == old details
+      and @workarounds.differs_only_at(old @workarounds, result)
+  }
+
   permit(tx, :record)
   id = @workarounds.size() + 1
   @refuse_duplicate(id, details)
@@ -46,6 +55,13 @@ pub fn State.record_workaround(edit self, tx: Tx, take details: Details) -> Int 
 }
 
 pub fn State.revise_workaround(edit self, tx: Tx, id: Int, change: Edit<Details>) -> Details {
+  claim if succeeds {
+    @workarounds.row(id)?.details == result
+      and @is_in_force(id)
+      and not (old self).has_check_like(result, besides: id)
+      and @workarounds.differs_only_at(old @workarounds, id)
+  }
+
   permit(tx, :revise)
   var workaround = @in_force(id)
   details = change.over(workaround.details)
@@ -69,6 +85,20 @@ pub fn State.end_workaround(
   reason: Reason,
   take note: Note,
 ) {
+  // A supervisor who is looking at a workaround as it stands can always end it.
+  claim if tx.role >= Role.supervisor.rank
+      and (old self).is_in_force(id)
+      and (old @workarounds).row(id) is some(was)
+      and seen.check_unchanged(was.details) returns _ {
+    succeeds
+  }
+
+  claim if succeeds {
+    @workarounds.row(id)?.ending is some(ending)
+      and (ending.reason, ending.note) == (reason, old note)
+      and @workarounds.differs_only_at(old @workarounds, id)
+  }
+
   permit(tx, :end)
   var workaround = @in_force(id)
   seen.check_unchanged(workaround.details)
@@ -78,6 +108,8 @@ pub fn State.end_workaround(
 
 // If two supervisors recorded the same check, it would be done twice and counted twice.
 fn State.refuse_duplicate(self, id: Int, details: Details) {
+  claim fails == @has_check_like(details, besides: id)
+
   for row in @workarounds.all() {
     Workaround { details: other, ending, .. } = row.value()
     is_same = unicode.name_key(other.tag) == unicode.name_key(details.tag)
@@ -102,19 +134,26 @@ pub fn State.log_check(
   minutes_ago: MinutesAgo,
 ) -> Bool {
   spec logged_before = (old @checks).count_under(id)
+  spec given = report_as_given(old tx, old finding, minutes_ago)
+
+  // An operator is only turned away for a time or a number that can't be right.
+  claim succeeds
+    == ((old self).takes_report(old tx, id, given) and number <= (old self).listed_number(id))
 
   // A check that has been logged isn't counted again, and the second report is kept.
   claim if succeeds and number <= logged_before { not result }
   claim if succeeds and not result {
-    identical(@checks, old @checks)
-      and @remarks.row((id, (old @remarks).count_under(id) + 1))?.report.finding == old finding
+    @only_adds_remark(old self, id, Remark { report: given, kind: :repeat })
   }
 
-  // One that counts is the latest from then on, with the time that the operator gave.
+  // One that counts is the latest from then on, with the time and the finding that were given.
   claim if succeeds and result {
     @checks.count_under(id) == logged_before + 1
-      and @checks.row((id, logged_before + 1))?.report.done_at
-        == tx.now.round_down(1m) - 1m * minutes_ago
+      and @checks.row((id, logged_before + 1)) is some(saved)
+      and saved.report == given
+      and saved.number >= number
+      and @checks.differs_only_at(old @checks, (id, logged_before + 1))
+      and identical(self, State { ..old self, checks: @checks })
   }
 
   // An operator who has just done a check that's due is never turned away.
@@ -152,22 +191,13 @@ pub fn State.log_check(
   true
 }
 
-spec fn State.is_due(self, id: Int, number: Int, now: Moment) -> Bool {
-  workaround = @workarounds.row(id) else return false
-  (timing, minute) = (workaround.details.timing, now.round_down(1m))
-  count = @checks.count_under(id)
-  has_waited = if @checks.row((id, count)) is some(last) {
-    last.number < number
-      and minute - last.report.done_at >= 1m * (timing.every * timing.unit.length)
+pub fn State.add_note(edit self, tx: Tx, id: Int, take finding: Finding) {
+  spec given = report_as_given(tx, old finding, 0)
+  claim succeeds == ((old self).takes_report(tx, id, given) and not given.finding.note.is_blank())
+  claim if succeeds {
+    @only_adds_remark(old self, id, Remark { report: given, kind: :note })
   }
 
-  workaround.ending is none
-    and workaround.recorded.at <= minute
-    and count < number <= count + @remarks.count_by(it => it.struck_from, id) + 1
-    and has_waited
-}
-
-pub fn State.add_note(edit self, tx: Tx, id: Int, take finding: Finding) {
   permit(tx, :log)
   workaround = @in_force(id)
   if finding.note.is_blank() { fail calls.invalid("Write a note first.", field: "note") }
@@ -177,6 +207,17 @@ pub fn State.add_note(edit self, tx: Tx, id: Int, take finding: Finding) {
 // Takes back the latest check, which is then due again. `serial` says which one is meant, since
 // another may have taken its place.
 pub fn State.strike_check(edit self, tx: Tx, id: Int, serial: Str) {
+  spec position = (old @checks).count_under(id)
+  claim succeeds
+    == ((old self).is_in_force(id)
+      and (old @checks).row((id, position)) is some(latest)
+      and latest.serial == serial
+      and (tx.role >= Role.supervisor.rank
+        or tx.role >= Role.operator.rank and latest.report.logged.user_id == tx.user_id))
+  claim if succeeds {
+    @checks.row((id, position)) is none and @checks.differs_only_at(old @checks, (id, position))
+  }
+
   permit(tx, :log)
   Progress { count, last, .. } = @progress_of(id, @in_force(id))
   check = last else fail calls.invalid(not_latest)

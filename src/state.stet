@@ -6,6 +6,7 @@
 part access
 part changes
 part rules
+part terms
 
 import calls { Edit, Seen }
 import tzdata
