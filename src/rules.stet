@@ -34,6 +34,18 @@ pub State is saved_state.Stored {
     )
     proved require kept_on_record
 
+    kept_timings = tx.keeps_rule(
+      "each new timing is recorded, and earlier ones are kept",
+      keeps_timings(before, after),
+    )
+    proved require kept_timings
+
+    kept_signed = tx.keeps_rule(
+      "whatever is put on record is signed by the caller, in the present minute",
+      is_signed_now(before, after, tx),
+    )
+    proved require kept_signed
+
     kept_own_work = tx.keeps_rule(
       "operators log their own work, on a workaround in force",
       is_own_work(before, after, tx),
@@ -59,6 +71,41 @@ fn stays_on_record(before: State, after: State) -> Bool {
     was = old_row else return true
     was.ending is none and new_row?.recorded == was.recorded
   })
+}
+
+// Past handovers are worked out from a workaround's retimings.
+fn keeps_timings(before: State, after: State) -> Bool {
+  after.workarounds.all_changes(before.workarounds, (_, old_row, new_row) => {
+    workaround = new_row else return true
+    was = old_row else return workaround.retimings.is_empty()
+    if workaround.details.timing == was.details.timing {
+      return workaround.retimings == was.retimings
+    }
+
+    added = workaround.retimings.last() else return false
+    workaround.retimings[..workaround.retimings.size - 1] == was.retimings
+      and added.was == was.details.timing
+      and added.now == workaround.details.timing
+  })
+}
+
+fn is_signed_now(before: State, after: State, tx: Tx) -> Bool {
+  caller = Signature { user_id: tx.user_id, at: tx.now.round_down(1m) }
+  decisions = after.workarounds.all_changes(before.workarounds, (_, old_row, new_row) => {
+    workaround = new_row else return true
+    is_retimed = workaround.retimings.size > (old_row?.retimings.size else 0)
+    (old_row is not none or workaround.recorded == caller)
+      and (not is_retimed or workaround.retimings.last()?.signed == caller)
+      and (workaround.ending is none or workaround.ending?.signed == caller)
+  })
+
+  checks = after.checks.all_new_values(before.checks, it => it.report.logged, by => by == caller)
+  remarks = after.remarks.all_changes(before.remarks, (_, _, new_row) => {
+    remark = new_row else return true
+    if remark.kind is :struck(signed) { signed == caller } else { remark.report.logged == caller }
+  })
+
+  decisions and checks and remarks
 }
 
 fn is_own_work(before: State, after: State, tx: Tx) -> Bool {
@@ -94,7 +141,15 @@ fn keeps_history(before: State, after: State) -> Bool {
       and struck.report == check.report
   })
 
-  only_struck and after.remarks.all_old_rows(before.remarks, _ => false)
+  // A remark goes at the end, and only says that a check is struck out if that check has gone.
+  only_added = after.remarks.all_changes(before.remarks, (key, old_row, new_row) => {
+    is_gone = not after.checks.has((key.0, before.checks.count_under(key.0)))
+    old_row is none
+      and key.1 == before.remarks.count_under(key.0) + 1
+      and (is_gone or new_row?.kind is not some(:struck(_)))
+  })
+
+  only_struck and only_added
 }
 
 fn State.is_own_report(self, tx: Tx, id: Int, report: Report) -> Bool {
@@ -103,6 +158,7 @@ fn State.is_own_report(self, tx: Tx, id: Int, report: Report) -> Bool {
     and report.logged.user_id == tx.user_id
     and workaround.ending is none
     and workaround.recorded.at <= report.done_at <= tx.now
+    and report.logged.at - 12h <= report.done_at <= report.logged.at
 }
 
 fn State.may_take_back(self, tx: Tx, id: Int, report: Report) -> Bool {

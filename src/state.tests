@@ -4,21 +4,26 @@ import ./fixtures { gauge }
 
 fn minute(count: Int) -> Moment { Moment.epoch() + 1m * count }
 
-fn hourly(tag: Str) -> Workaround {
-  Workaround { details: gauge(tag), recorded: Signature { user_id: "sue", at: minute(0) } }
+// Each edit is made at minute 100.
+fn signed_by(user_id: Str, at: Int = 100) -> Signature { Signature { user_id, at: minute(at) } }
+
+fn hourly(tag: Str, recorded: Signature = signed_by("sue", at: 0)) -> Workaround {
+  Workaround { details: gauge(tag), recorded }
 }
 
-fn ended(tag: Str) -> Workaround {
-  signed = Signature { user_id: "sue", at: minute(50) }
+fn ended(tag: Str, signed: Signature = signed_by("sue")) -> Workaround {
   Workaround { ..hourly(tag), ending: Ending { reason: :repaired, note: "", signed } }
 }
 
+fn retimed(take workaround: Workaround, every: Int, signed: Signature) -> Workaround {
+  (was, now) = (copy workaround.details.timing, gauge("LT", every: every).timing)
+  workaround.retimings.push(Retiming { was, now, signed })
+  workaround.details.timing = now
+  workaround
+}
+
 fn report_by(user_id: Str, done: Int) -> Report {
-  Report {
-    done_at: minute(done),
-    finding: Finding {},
-    logged: Signature { user_id, at: minute(done) },
-  }
+  Report { done_at: minute(done), finding: Finding {}, logged: signed_by(user_id) }
 }
 
 fn check_by(user_id: Str, due: Int, done: Int, number: Int = 2) -> Check {
@@ -32,11 +37,13 @@ fn check_by(user_id: Str, due: Int, done: Int, number: Int = 2) -> Check {
 }
 
 // Workaround 1 is in force, and 2 has ended. Ann did the first one's check at minute 20, and then
-// left a note.
+// left a note. Workaround 4 was recorded the day before, and its interval has been changed.
 fn sample_state() -> State {
   var sample = State {}
   sample.workarounds.insert(1, hourly("LT-1"))
   sample.workarounds.insert(2, ended("LT-2"))
+  older = hourly("LT-4", recorded: signed_by("sue", at: -1440))
+  sample.workarounds.insert(4, retimed(older, 2, signed_by("sue", at: 10)))
   sample.checks.insert((1, 1), check_by("ann", 0, 20, number: 1))
   sample.remarks.insert((1, 1), Remark { report: report_by("ann", 25), kind: :note })
   sample
@@ -63,8 +70,13 @@ test "only a supervisor can set the shifts" {
 }
 
 test "only a supervisor can record, edit or end a workaround" {
-  (role, id) = (each(Role.viewer, Role.operator, Role.supervisor), each(1, 3))
-  row = each(hourly("LT-3"), ended("LT-1"))
+  role = each(Role.viewer, Role.operator, Role.supervisor)
+  (id, row) = each(
+    (1, hourly("LT-3")),
+    (1, ended("LT-1")),
+    (3, hourly("LT-3", recorded: signed_by("sue"))),
+    (3, Workaround { ..ended("LT-3"), recorded: signed_by("sue") }),
+  )
   expect is_allowed("sue", role, db => db.workarounds.put(id, row)) == (role is :supervisor)
 }
 
@@ -73,6 +85,68 @@ test "a workaround stays on record, and is final once it ends" {
   expect not is_allowed("sue", :supervisor, db => db.workarounds.put(2, hourly("LT-2")))
   later = Workaround { ..hourly("LT-1"), recorded: Signature { user_id: "sue", at: minute(90) } }
   expect not is_allowed("sue", :supervisor, db => db.workarounds.put(1, later))
+}
+
+// Returns whether Sue may make this edit to the workaround that has been retimed once.
+fn may_edit(make_edit: fn(edit Workaround)) -> Bool {
+  is_allowed("sue", :supervisor, db => { _ = db.workarounds.update(4, make_edit) })
+}
+
+test "an earlier timing can't be changed or dropped" {
+  is_retimed_too = each(false, true)
+  for (slip, is_fair) in [(0, true), (1, false), (2, false), (3, false)] {
+    is_let_through = may_edit(row => {
+      row.details.location = "Roof"
+      if is_retimed_too { row = retimed(row, 3, signed_by("sue")) }
+      match slip {
+        1 => _ = row.retimings.remove(0)
+        2 => row.retimings[0].was = gauge("LT", every: 9).timing
+        3 => row.retimings[0].signed = signed_by("sue")
+        else => {}
+      }
+    })
+
+    expect is_let_through == is_fair
+  }
+}
+
+test "a timing only changes with a true record of it" {
+  other = gauge("LT", every: 9).timing
+  expect not may_edit(row => { row.details.timing = other })
+  expect not may_edit(row => { row = retimed(row, 2, signed_by("sue")) })
+  expect not may_edit(row => {
+    row = retimed(row, 3, signed_by("sue"))
+    if each(true, false) { row.retimings[1].was = other } else { row.retimings[1].now = other }
+  })
+
+  with_a_past = retimed(hourly("LT-3", recorded: signed_by("sue")), 2, signed_by("sue"))
+  expect not is_allowed("sue", :supervisor, db => db.workarounds.put(3, with_a_past))
+}
+
+test "everything is signed by the caller, in the present minute" {
+  signed =
+    each(signed_by("sue"), signed_by("sam"), signed_by("sue", at: 99), signed_by("sue", at: 101))
+  report = Report { ..report_by("sue", 90), logged: signed }
+  is_let_through = is_allowed("sue", :supervisor, db => match each(1..=7) {
+    1 => db.workarounds.put(3, hourly("LT-3", recorded: signed))
+    2 => db.workarounds.put(1, retimed(hourly("LT-1"), 2, signed))
+    3 => db.workarounds.put(1, ended("LT-1", signed: signed))
+    4 => db.checks.put((1, 2), Check { ..check_by("sue", 80, 90), report })
+    5 => db.add_remark(1, report, :note)
+    6 => db.add_remark(1, report, :repeat)
+    else => {
+      db.checks.remove((1, 1))
+      db.add_remark(1, report_by("ann", 20), :struck(signed))
+    }
+  })
+
+  expect is_let_through == (signed == signed_by("sue"))
+}
+
+test "a check is logged within 12 hours, and not for a time before its workaround" {
+  expect is_allowed("bo", :operator, db => db.add_remark(4, report_by("bo", 100 - 720), :repeat))
+  expect not is_allowed("bo", :operator, db => db.add_remark(4, report_by("bo", 99 - 720), :repeat))
+  expect not is_allowed("bo", :operator, db => db.add_remark(1, report_by("bo", -1), :repeat))
 }
 
 test "operators log their own work, on a workaround in force" {
@@ -112,12 +186,20 @@ test "nothing that's logged is rewritten, or removed without a trace" {
   )
   expect not is_allowed("ann", :supervisor, db => db.checks.remove((1, 1)))
   expect not is_allowed("ann", :supervisor, db => db.remarks.remove((1, 1)))
+
+  note = Remark { report: report_by("ann", 100), kind: :note }
+  expect not is_allowed("ann", :supervisor, db => db.remarks.put((1, each(0, 1, 3)), note))
+}
+
+test "a check isn't recorded as struck out while it still counts" {
+  struck = RemarkKind.struck(signed_by("ann"))
+  expect not is_allowed("ann", :operator, db => db.add_remark(1, report_by("ann", 20), struck))
 }
 
 fn force_strike(edit db: State, signer: Str, number: Int) {
   check = db.checks.get((1, number)) else panic("there's no such check")
   db.checks.remove((1, number))
-  db.add_remark(1, check.report, :struck(Signature { user_id: signer, at: minute(100) }))
+  db.add_remark(1, check.report, :struck(signed_by(signer)))
 }
 
 test "only its author or a supervisor strikes out a check, in their own name" {
