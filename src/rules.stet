@@ -14,8 +14,13 @@ pub State is saved_state.Stored {
     State { names, station, workarounds, checks: _, remarks: _ } = after
     is_supervisor = tx.role >= Role.supervisor.rank
 
-    only_own_name = names.all_changes(before.names, (member_id, _, _) => member_id == tx.user_id)
-    tx.guard_rule("only a supervisor can set someone else's name", only_own_name or is_supervisor)
+    // An operator who could change their own name could make their log read as another's.
+    only_joins = names.all_changes(before.names, (member_id, old_name, _) => {
+      member_id == tx.user_id and old_name is none
+    })
+
+    kept_names = tx.keeps_rule("only a supervisor can rename anyone", only_joins or is_supervisor)
+    proved require kept_names
 
     kept_station = tx.keeps_rule(
       "only a supervisor can set the shifts",

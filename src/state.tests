@@ -40,6 +40,7 @@ fn check_by(user_id: Str, due: Int, done: Int, number: Int = 2) -> Check {
 // left a note. Workaround 4 was recorded the day before, and its interval has been changed.
 fn sample_state() -> State {
   var sample = State {}
+  sample.names.insert("bo", "Bo")
   sample.workarounds.insert(1, hourly("LT-1"))
   sample.workarounds.insert(2, ended("LT-2"))
   older = hourly("LT-4", recorded: signed_by("sue", at: -1440))
@@ -58,10 +59,13 @@ fn is_allowed(user_id: Str, role: Role, make_edit: fn(edit State)) -> Bool {
   tx.broken_rule is none
 }
 
-test "only a supervisor can set someone else's name" {
+test "only a supervisor can rename anyone, or give someone else a name" {
   expect is_allowed("ann", :operator, db => db.names.put("ann", "Ann"))
   expect not is_allowed("bo", :operator, db => db.names.put("ann", "Ann"))
   expect is_allowed("sue", :supervisor, db => db.names.put("ann", "Ann"))
+  expect not is_allowed("bo", :operator, db => db.names.put("bo", "Ann"))
+  expect not is_allowed("bo", :operator, db => db.names.remove("bo"))
+  expect is_allowed("sue", :supervisor, db => db.names.put("bo", "Bob"))
 }
 
 test "only a supervisor can set the shifts" {
