@@ -140,8 +140,14 @@ pub fn State.log_check(
   claim succeeds
     == ((old self).takes_report(old tx, id, given) and number <= (old self).listed_number(id))
 
+  claim if succeeds { result == (old self).is_new_check(id, number, given.done_at) }
+
   // A check that has been logged isn't counted again, and the second report is kept.
   claim if succeeds and number <= logged_before { not result }
+  claim if succeeds and (old self).is_valid() and (old self).has_check_since(id, number) {
+    not result
+  }
+
   claim if succeeds and not result {
     @only_adds_remark(old self, id, Remark { report: given, kind: :repeat })
   }
@@ -151,7 +157,7 @@ pub fn State.log_check(
     @checks.count_under(id) == logged_before + 1
       and @checks.row((id, logged_before + 1)) is some(saved)
       and saved.report == given
-      and saved.number >= number
+      and saved.number == (old self).listed_number(id)
       and @checks.differs_only_at(old @checks, (id, logged_before + 1))
       and identical(self, State { ..old self, checks: @checks })
   }
@@ -163,6 +169,7 @@ pub fn State.log_check(
     succeeds and result
   }
 
+  proof if @is_valid() { @latest_is_last(id) }
   permit(tx, :log)
   workaround = @in_force(id)
   timing = workaround.details.timing
@@ -249,4 +256,29 @@ fn new_report(
 
 fn State.add_remark(edit self, id: Int, take report: Report, take kind: RemarkKind) {
   @remarks.insert((id, @remarks.count_under(id) + 1), Remark { report, kind })
+}
+
+// ## The harm that those claims are for
+
+// Two people answer the same item, in any roles and at any times. Returns false if both count.
+pub fn counts_once(
+  edit db: State,
+  edit first: Tx,
+  edit second: Tx,
+  id: Int,
+  number: CheckNumber,
+  findings: (Finding, Finding),
+  minutes_ago: (MinutesAgo, MinutesAgo),
+) -> Bool fails nothing {
+  claim result
+
+  is_counted = db.log_check(edit first, id, number, findings.0, minutes_ago.0) catch _ {
+    return true
+  }
+
+  is_counted_again = db.log_check(edit second, id, number, findings.1, minutes_ago.1) catch _ {
+    return true
+  }
+
+  not (is_counted and is_counted_again)
 }

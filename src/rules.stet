@@ -69,6 +69,31 @@ pub State is saved_state.Stored {
     )
     proved require kept_history
   }
+
+  // A start runs this with an empty `before`, on rows that another release may have saved. After
+  // that, the rules above guard each change.
+  fn invariants(before: State, after: State, edit checks: saved_state.Checks) {
+    in_line = before.checks.size() > 0 or after.has_checks_in_line()
+    checks.guard_rule("a workaround's checks are in order, with no gaps", in_line)
+    proved require if before.is_valid() and in_line and checks.have_passed() { after.is_valid() }
+  }
+}
+
+fn State.has_checks_in_line(self) -> Bool {
+  claim if result { @is_valid() }
+
+  @checks.all().keys().all(key => @is_in_line(key))
+}
+
+fn State.is_in_line(self, key: (Int, Int)) -> Bool {
+  claim if result { @checks.row(key) is some(check) and @fits_in(key, check) }
+
+  (id, position) = key
+  count = @checks.count_under(id)
+  check = @checks.get(key) else return false
+  if position < 1 or position > count { return false }
+  next = @checks.get((id, position + 1)) else return position == count
+  check.report.done_at < next.report.done_at and check.number <= next.number
 }
 
 fn stays_on_record(before: State, after: State) -> Bool {

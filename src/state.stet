@@ -78,13 +78,23 @@ pub data Progress { count: Int, last: Check?, next_due: Moment, next_number: Int
 
 fn State.progress_of(self, id: Int, workaround: Workaround) -> Progress {
   spec timing = workaround.details.timing
-  claim result.count == @checks.count_under(id)
+  claim result.count == @checks.count_under(id) and result.next_number == @listed_number(id)
   claim if @checks.row((id, result.count)) is some(latest) {
     result.next_due == latest.report.done_at + 1m * (timing.every * timing.unit.length)
   } else {
     result.next_due == workaround.recorded.at
   }
 
+  // Whatever has been struck out, the clock runs from the check that was done most recently.
+  claim if @is_valid() {
+    every position: Int {
+      if @checks.row((id, position)) is some(check) {
+        result.next_due >= check.report.done_at + 1m * (timing.every * timing.unit.length)
+      }
+    }
+  }
+
+  proof if @is_valid() { @latest_is_last(id) }
   count = @checks.count_under(id)
   last = @checks.get((id, count))
   next_due =

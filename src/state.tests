@@ -233,3 +233,25 @@ test "a check can't be struck out once another has followed it" {
   saved_state.run_rules(before, after, edit tx)
   expect (tx.broken_rule is none) == (number == 2)
 }
+
+test "a server doesn't start on checks that are out of order, or have a gap" {
+  var rows = sample_state()
+  rows.checks.insert((1, 2), check_by("bo", 80, 80))
+  expect rows.has_checks_in_line()
+
+  (position, check) = each(
+    (4, check_by("bo", 140, 140)),
+    (3, check_by("bo", 140, 80, number: 3)),
+    (3, check_by("bo", 140, 140, number: 1)),
+  )
+  rows.checks.insert((1, position), check)
+  expect not rows.has_checks_in_line()
+}
+
+test "checks that were saved before they had numbers still count once, and let the next count" {
+  var db = sample_state(), tx = saved_state.fake_tx("bo", minute(100), Role.operator.rank)
+  db.checks.put((1, 1), check_by("ann", 0, 20, number: 0))
+  expect db.has_checks_in_line()
+  expect not db.log_check(edit tx, 1, 1, Finding {}, 0)
+  expect db.log_check(edit tx, 1, 2, Finding {}, 0) and db.has_checks_in_line()
+}

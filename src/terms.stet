@@ -1,5 +1,5 @@
-// The terms that claims about the station's rows are written in. None of this is built, and the
-// code that they judge uses none of it.
+// The terms that claims about the station's rows are written in, and the lemmas about them. None of
+// this is built, so the code that they judge can't share a slip with them.
 part of state
 
 // ## Workarounds
@@ -22,6 +22,22 @@ spec fn State.has_check_like(self, details: Details, besides: Int?) -> Bool {
 
 spec fn State.listed_number(self, id: Int) -> Int {
   @checks.count_under(id) + @remarks.count_by(it => it.struck_from, id) + 1
+}
+
+// Whether a check stands that was logged after a list showed this number.
+spec fn State.has_check_since(self, id: Int, number: Int) -> Bool {
+  any position: Int {
+    @checks.row((id, position)) is some(check) and check.number >= number
+  }
+}
+
+spec fn State.is_new_check(self, id: Int, number: Int, done_at: Moment) -> Bool {
+  timing = @workarounds.row(id)?.details.timing else return false
+  count = @checks.count_under(id)
+  last = @checks.row((id, count)) else return number > count
+  gap = done_at - last.report.done_at
+  number > max(count, last.number)
+    and (gap >= 30m or gap * 2 >= 1m * (timing.every * timing.unit.length))
 }
 
 spec fn State.is_due(self, id: Int, number: Int, now: Moment) -> Bool {
@@ -60,4 +76,51 @@ spec fn State.only_adds_remark(self, before: State, id: Int, remark: Remark) -> 
   @remarks.row(place) == remark
     and @remarks.differs_only_at(before.remarks, place)
     and identical(self, State { ..before, remarks: @remarks })
+}
+
+// ## Valid states
+
+// True of every state that a server is ever in. The code takes the check in a workaround's last
+// position for its latest, which rests on this.
+pub spec fn State.is_valid(self) -> Bool {
+  every key: (Int, Int) {
+    if @checks.row(key) is some(check) { @fits_in(key, check) }
+  }
+}
+
+spec fn State.fits_in(self, key: (Int, Int), check: Check) -> Bool {
+  count = @checks.count_in(:under(key.0))
+  if not (1 <= key.1 <= min(count, 1 << 50)) { return false }
+  next = @checks.row((key.0, key.1 + 1)) else return key.1 == count
+  key.1 == count or check.report.done_at < next.report.done_at and check.number <= next.number
+}
+
+pub proof fn new_state_is_valid() { claim State {}.is_valid() }
+
+// No check that stands was done or logged after the one in the last position.
+spec fn State.has_latest_last(self, id: Int) -> Bool {
+  every position: Int { @is_before_last(id, position) }
+}
+
+spec fn State.is_before_last(self, id: Int, position: Int) -> Bool {
+  check = @checks.row((id, position)) else return true
+  count = @checks.count_in(:under(id))
+  if not (1 <= count <= 1 << 50) { return false }
+  last = @checks.row((id, count)) else return false
+  check.report.done_at <= last.report.done_at and check.number <= last.number
+}
+
+proof fn State.latest_is_last(self, id: Int) {
+  require @is_valid()
+  claim @has_latest_last(id)
+
+  prove every position: Int { @is_before_last(id, position) } by { @leads_to_last(id, position) }
+}
+
+proof fn State.leads_to_last(self, id: Int, position: Int) {
+  require @is_valid()
+  claim @is_before_last(id, position)
+  decreases (1 << 50) - position
+
+  if 1 <= position < 1 << 50 { @leads_to_last(id, position + 1) }
 }
