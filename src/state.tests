@@ -2,6 +2,8 @@
 // would notice if a rule were weakened or removed.
 import ./fixtures { gauge }
 
+pub fn empty_state() -> State { State {} }
+
 fn minute(count: Int) -> Moment { Moment.epoch() + 1m * count }
 
 // Each edit is made at minute 100.

@@ -1,0 +1,335 @@
+// Plays random days at a station with several workarounds, through the exports that the page calls.
+// After each step, the shift list, the handovers and the ranking have to match a plain model. The
+// model is written from NOTES.md, and uses none of the app's own sums.
+import calls { Edit, Seen }
+import time { TimeOfDay }
+import server/backend
+import server/saved_state
+import server/saved_state { Tx }
+import ./board
+import ./checks
+import ./fixtures { gauge, march }
+import ./handover
+import ./repairs
+import ./roles { Role }
+import ./rows { Details, Finding, Pattern, Reason, Station }
+import ./state { State }
+import ./station
+import ./workarounds
+
+// A and B would free the same time.
+table Plan | every: Int | minutes: Int {
+  a        | 40         | 4
+  b        | 120        | 12
+  c        | 90         | 25
+  d        | 240        | 7
+  e        | 900        | 45
+}
+
+table Wait  | minutes: Int {
+  moment    | 1
+  brief     | 20
+  half_hour | 30
+  hour      | 60
+  long      | 250
+}
+
+table Ago | minutes: Int {
+  now     | 0
+  brief   | 10
+  hour    | 60
+}
+
+type Person = ann | bo
+
+// A `Pick` chooses among the workarounds that have been recorded.
+type Pick = Int where 0 <= it <= 3
+
+// `answer` is for the item that they saw when they last looked, and `do_check` looks first.
+type Step =
+  | wait(Wait)
+  | wait_for_handover(is_on_the_dot: Bool)
+  | look(Person)
+  | answer(Person, Pick, Ago)
+  | do_check(Person, Pick, Ago, is_abnormal: Bool)
+  | note(Pick, is_abnormal: Bool)
+  | strike(Pick)
+  | record(Plan)
+  | retime(Pick, Plan)
+  | end(Pick, Reason)
+  | set_shifts(Pattern, starts_at_seven: Bool)
+
+// ## The model
+// Times are minutes since midnight on 1 March.
+
+data Done { at: Int, minutes: Int, is_late: Bool, seen_by: Set<Person> = Set() }
+data Said { at: Int, note: Text, is_abnormal: Bool, is_counted: Bool }
+
+data Defect {
+  id: Int,
+  plans: List<(Int, Plan)>,  // each with the time that it was set
+  ended: (Int, Reason)? = none,
+  done: List<Done> = [],
+  said: List<Said> = [],  // everything reported that hasn't been struck out
+}
+
+data Model { now: Int = 540, first_start: Int = 360, length: Int = 720, defects: List<Defect> = [] }
+
+fn Defect.recorded_at(self) -> Int { @plans[0].0 }
+fn Defect.plan(self) -> Plan { @plans[@plans.size - 1].1 }
+fn Defect.due(self) -> Int { @due_as_of(Int.max_value()) }
+
+fn Defect.due_as_of(self, until: Int) -> Int {
+  last = @done.filter(done => done.at < until).map(done => done.at).max() else return @recorded_at()
+  last + @plans.filter(plan => plan.0 < until).reversed()[0].1.every
+}
+
+// Returns whether it counts, or none if it's refused.
+fn Defect.log(edit self, person: Person, at: Int, finding: Finding) -> Bool? {
+  if @ended is not none or at < @recorded_at() { return none }
+  is_counted = @done.all(done => {
+    done.seen_by.has(person) and (at - done.at >= 30 or 2 * (at - done.at) >= @plan().every)
+  })
+
+  if is_counted {
+    @done.push(Done { at, minutes: @plan().minutes, is_late: at > @due() })
+  }
+
+  @said.push(Said { at, note: finding.note, is_abnormal: finding.is_abnormal, is_counted })
+  is_counted
+}
+
+fn Model.in_force(self) -> List<Defect> { @defects.filter(defect => defect.ended is none) }
+
+fn Model.shift_start(self, shifts_ago: Int) -> Int {
+  @now - (@now - @first_start).floor_mod(@length) - shifts_ago * @length
+}
+
+fn Model.done_in(self, start: Int) -> List<Done> {
+  @defects.flat_map(defect => defect.done).filter(done => start <= done.at < start + @length)
+}
+
+fn Model.said_in(self, from: Int, until: Int) -> List<Said> {
+  @defects.flat_map(defect => defect.said).filter(said => from <= said.at < until)
+}
+
+// A perfect crew works on from now, minute by minute, and does whatever is due.
+fn Model.to_come_in(self, start: Int) -> List<Int> {
+  var minutes = List<Int>()
+  for defect in @in_force() {
+    var due = defect.due()
+    for at in @now..start + @length {
+      if at < due { continue }
+      due = at + defect.plan().every
+      if at >= start { minutes.push(defect.plan().minutes) }
+    }
+  }
+
+  minutes
+}
+
+// ## Taking a step in both
+
+fn moment(minutes: Int) -> Moment { march(1, "00:00") + 1m * minutes }
+
+// `shown` has the number that each person's list had for each workaround, when they last looked.
+data Play { db: State, model: Model = Model {}, shown: Map<(Person, Int), Int> = Map() }
+
+fn Play.clock(self) -> Moment { moment(@model.now) + 40s }
+
+fn Play.tx(self, user_id: Str, role: Role) -> Tx {
+  saved_state.fake_tx(user_id, @clock(), role.rank)
+}
+
+fn details(id: Int, plan: Plan) -> Details {
+  gauge("LT-{id}", minutes: plan.minutes, every: plan.every, unit: :minutes)
+}
+
+fn Play.look(edit self, person: Person) {
+  for item in board.current(backend.fake_user(person.name), @db, @clock()).checks {
+    @shown[(person, item.id)] = item.number
+  }
+
+  for edit defect in @model.defects {
+    for edit done in defect.done { _ = done.seen_by.add(person) }
+  }
+}
+
+fn Play.answer(edit self, edit tx: Tx, person: Person, index: Int, ago: Ago, finding: Finding) {
+  (user, id) = (backend.fake_user(person.name), index + 1)
+  expected = @model.defects[index].log(person, @model.now - ago.minutes, finding)
+  number = @shown.get((person, id)) else 1
+  receipt = checks.log(user, edit @db, edit tx, id, number, finding, ago.minutes) catch _ {
+    expect expected is none
+    return
+  }
+
+  expect expected == receipt.is_counted
+}
+
+fn Play.take_step(edit self, edit tx: Tx, step: Step, note: Str) {
+  (now, count) = (@model.now, @model.defects.size)
+  match step {
+    :wait(wait) => @model.now += wait.minutes
+    :wait_for_handover(is_on_the_dot) => {
+      @model.now = @model.shift_start(-1) - if is_on_the_dot { 0 } else { 1 }
+    }
+    :look(person) => @look(person)
+    :answer(person, pick, ago) => @answer(edit tx, person, pick % count, ago, Finding { note })
+    :do_check(person, pick, ago, is_abnormal) => {
+      @look(person)
+      @answer(edit tx, person, pick % count, ago, Finding { note, is_abnormal })
+    }
+    :record(plan) => {
+      expect workarounds.record(edit @db, edit tx, details(count + 1, plan)) == count + 1
+      @model.defects.push(Defect { id: count + 1, plans: [(now, plan)] })
+    }
+    :set_shifts(pattern, starts_at_seven) => {
+      hour = if starts_at_seven { 7 } else { 6 }
+      first_start = TimeOfDay.of(hour, 0, 0) else panic("that isn't an hour")
+      was = station.settings(backend.fake_user("sue"), @db)
+      _ = station.change(edit @db, edit tx, Edit.of(was, Station { pattern, first_start }))
+      @model.first_start = hour * 60
+      @model.length = if pattern is :two { 720 } else { 480 }
+    }
+    :note(pick, _) | :strike(pick) | :retime(pick, _) | :end(pick, _) => {
+      edit defect = @model.defects[pick % count]
+      if defect.ended is none { change_one(edit @db, edit tx, edit defect, now, step, note) }
+    }
+  }
+}
+
+fn change_one(edit db: State, edit tx: Tx, edit defect: Defect, now: Int, step: Step, note: Str) {
+  (id, was) = (defect.id, details(defect.id, defect.plan()))
+  match step {
+    :note(_, is_abnormal) => {
+      checks.add_note(edit db, edit tx, id, Finding { note, is_abnormal })
+      defect.said.push(Said { at: now, note, is_abnormal, is_counted: false })
+    }
+    :strike(_) => if defect.done.pop() is some(done) {
+      last = db.progress(backend.fake_user("sue"), id).last else panic("the check is missing")
+      checks.strike(edit db, edit tx, id, last.serial)
+      defect.said.retain(said => not (said.is_counted and said.at == done.at))
+    }
+    :retime(_, plan) => {
+      _ = workarounds.revise(edit db, edit tx, id, Edit.of(was, details(id, plan)))
+      defect.plans.push((now, plan))
+    }
+    :end(_, reason) => {
+      workarounds.end(edit db, edit tx, id, Seen.of(was), reason, "")
+      defect.ended = (now, reason)
+    }
+    else => {}
+  }
+}
+
+// ## Comparing the screens
+
+fn Model.expect_burden(self, shown: board.Burden, start: Int) {
+  (done, to_come) = (@done_in(start).map(done => done.minutes), @to_come_in(start))
+  expect (shown.done.checks, shown.done.minutes) == (done.size, done.sum())
+  expect (shown.to_come.checks, shown.to_come.minutes) == (to_come.size, to_come.sum())
+  expect shown.minutes == done.sum() + to_come.sum()
+  expect (F64(shown.percent) - F64(100 * shown.minutes) / F64(2 * @length)).abs() <= 0.5
+}
+
+fn Model.expect_list(self, list: board.Board) {
+  (start, end) = (@shift_start(0), @shift_start(-1))
+  @expect_burden(list.this_shift, start)
+  @expect_burden(list.next_shift, end)
+
+  waiting = @in_force().sorted_by(defect => defect.due())
+  expect list.checks.map(item => (item.id, item.minutes_left))
+    == waiting.map(defect => (defect.id, defect.due() - @now))
+  for index, item in list.checks {
+    defect = waiting[index]
+    expect (item.urgency is :overdue) == (defect.due() < @now)
+    expect item.is_after_handover == (defect.due() >= end)
+    expect item.marks.filter(mark => mark.is_done).map(mark => start + mark.offset)
+      == defect.done.map(done => done.at).filter(at => at >= start)
+  }
+
+  warnings = @said_in(@shift_start(1), end).filter(said => said.is_abnormal)
+  expect list.findings.map(entry => entry.note).sorted() == warnings.map(said => said.note).sorted()
+}
+
+fn Model.expect_handover(self, report: handover.Handover, shifts_ago: Int) {
+  (start, end) = (@shift_start(shifts_ago), @shift_start(shifts_ago - 1))
+  @expect_burden(report.burden, start)
+  column = report.trend[report.trend.size - 1 - shifts_ago]
+  expect (column.done, column.to_come)
+    == (report.burden.done.minutes, report.burden.to_come.minutes)
+
+  carried = @defects
+    .filter(defect => defect.recorded_at() < end <= (defect.ended?.0 else end))
+    .map(defect => (defect.id, defect.due_as_of(end) - min(end, @now)))
+  expect report.carried.map(row => (row.id, row.minutes_left)) == carried.sorted_by(row => row.1)
+
+  said = @said_in(start, end)
+  expect report.late_count == @done_in(start).count(done => done.is_late)
+  expect report.abnormal_count == said.count(one => one.is_abnormal)
+  logged = report.log.filter(entry => entry.kind is :check | :repeat | :note)
+  expect logged.map(entry => (entry.note, entry.kind is :check)).sorted()
+    == said.map(one => (one.note, one.is_counted)).sorted()
+}
+
+// Every plan's interval goes into five days a whole number of times.
+fn minutes_in_five_days(defect: Defect) -> Int {
+  7200 / defect.plan().every * defect.plan().minutes
+}
+
+fn seconds_a_week(defect: Defect) -> Int { minutes_in_five_days(defect) * 60 * 7 / 5 }
+
+fn Model.expect_ranking(self, shown: repairs.Repairs) {
+  best_first = @in_force().sorted_by(defect => (-minutes_in_five_days(defect), defect.id))
+  expect shown.waiting.map(row => (row.id, row.seconds_a_week, row.minutes_spent))
+    == best_first.map(defect => {
+      (defect.id, seconds_a_week(defect), defect.done.sum(done => done.minutes))
+    })
+
+  repaired = @defects.filter(defect => defect.ended?.1 == :repaired)
+  expect (shown.repaired_count, shown.seconds_freed)
+    == (repaired.size, repaired.sum(seconds_a_week))
+}
+
+fn Play.expect_screens(self) {
+  (user, now) = (backend.fake_user("vi"), @clock())
+  @model.expect_list(board.current(user, @db, now))
+  @model.expect_ranking(repairs.ranked(user, @db, now))
+
+  var report = handover.report(user, @db, now, none, 1)
+  @model.expect_handover(report, 0)
+  for shifts_ago in 1..=2 {
+    report = handover.report(user, @db, now, report.earlier.day, report.earlier.number)
+    @model.expect_handover(report, shifts_ago)
+  }
+}
+
+fn play(steps: [Step]) {
+  var both = Play { db: state.empty_state() }
+  for index, step in steps {
+    var tx = match step {
+      :answer(person, _, _) | :do_check(person, _, _, _) => both.tx(person.name, :operator)
+      else => both.tx("sue", :supervisor)
+    }
+
+    before = copy both.db
+    both.take_step(edit tx, step, "Step {index}")
+    saved_state.run_rules(before, both.db, edit tx)
+    expect tx.broken_rule is none
+    both.expect_screens()
+  }
+}
+
+type Steps = List<Step> where 25 <= it.size <= 40
+
+test "every screen agrees with a plain model of the station" (
+  first: Plan,
+  second: Plan,
+  steps: Steps,
+) {
+  set_time_limit(5m)
+  var all: List<Step> = [:record(first), :record(second)]
+  all.extend(steps)
+  play(all)
+}
