@@ -43,6 +43,8 @@ pub fn allowed_actions(user: User) -> List<Action> {
 pub fn State.settings(self, _user: User) -> Station { @station }
 
 pub fn State.all_workarounds(self, _user: User) -> List<(Int, Workaround)> {
+  claim result == @saved_workarounds()
+
   @workarounds.all().to_list()
 }
 
@@ -53,6 +55,9 @@ pub fn State.progress(self, _user: User, id: Int) -> Progress {
 }
 
 pub fn State.workarounds_in_force(self, user: User) -> List<(Int, Workaround)> {
+  claim result == @saved_in_force()
+  claim every row in result { @saved_workaround(row.0) == row.1 }
+
   @all_workarounds(user).filter(((_, workaround)) => workaround.ending is none)
 }
 

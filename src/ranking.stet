@@ -60,7 +60,7 @@ proof fn fractions_chain(a: Int, x: Int, b: Int, y: Int, c: Int, z: Int) {
 
 // In a stretch of time that's both intervals multiplied, each check is done a whole number of
 // times.
-spec fn frees_at_least(a: Timing, b: Timing) -> Bool {
+pub spec fn frees_at_least(a: Timing, b: Timing) -> Bool {
   (times_a, times_b) = (b.every * b.unit.length, a.every * a.unit.length)
   times_a * a.minutes >= times_b * b.minutes
 }

@@ -4,6 +4,13 @@ part of state
 
 // ## Workarounds
 
+pub spec fn State.saved_workaround(self, id: Int) -> Workaround? { @workarounds.row(id) }
+pub spec fn State.saved_workarounds(self) -> [(Int, Workaround)] { @workarounds.entries() }
+
+pub spec fn State.saved_in_force(self) -> [(Int, Workaround)] {
+  @workarounds.entries().filter(row => row.1.ending is none)
+}
+
 spec fn State.is_in_force(self, id: Int) -> Bool {
   @workarounds.row(id) is some(workaround) and workaround.ending is none
 }
