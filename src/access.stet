@@ -61,9 +61,54 @@ pub fn State.workarounds_in_force(self, user: User) -> List<(Int, Workaround)> {
   @all_workarounds(user).filter(((_, workaround)) => workaround.ending is none)
 }
 
-// Each comes with its workaround's number, and the earliest is first.
-pub fn State.checks_done(self, _user: User, from: Moment, until: Moment) -> List<(Int, Check)> {
-  @checks.all_by(it => it.done_at).from(from).before(until).map(row => (row.key().0, row.value()))
+// Each comes with its workaround's number and its position, and the earliest is first.
+pub fn State.checks_done(
+  self,
+  _user: User,
+  from: Moment,
+  until: Moment,
+) -> List<((Int, Int), Check)> {
+  claim is_permutation(result, @saved_checks().filter(row => from <= row.1.report.done_at < until))
+
+  found = @checks.all_by(it => it.done_at).from(from).before(until).to_list()
+
+  // The store doesn't claim that an index gives each row just once, so that's tested here.
+  if not is_ascending(found) { panic("the index gave a check twice, or out of order") }
+
+  spec wanted = @saved_checks().filter(row => from <= row.1.report.done_at < until)
+  prove every row in found {
+    @checks.row(row.0) == row.1 and from <= row.1.report.done_at < until
+  }
+
+  prove every key: (Int, Int) {
+    if @checks.row(key) is some(check) and from <= check.report.done_at < until {
+      any row in found { row.0 == key }
+    }
+  }
+
+  prove every row in wanted { found.has(row) }
+  prove every row in found { wanted.has(row) }
+  prove wanted.all_distinct(row => row)
+  proof same_members(found, wanted)
+  found
+}
+
+fn is_ascending(found: [((Int, Int), Check)]) -> Bool {
+  claim if result { found.all_distinct(row => row) }
+
+  for i in 1..found.size {
+    invariant every j in 0..i {
+      every k in 0..j { place_in_index(found[k]) < place_in_index(found[j]) }
+    }
+
+    if place_in_index(found[i - 1]) >= place_in_index(found[i]) { return false }
+  }
+
+  true
+}
+
+fn place_in_index(row: ((Int, Int), Check)) -> (Moment, Int, Int) {
+  (row.1.report.done_at, row.0.0, row.0.1)
 }
 
 pub fn State.remarks_made(self, _user: User, from: Moment, until: Moment) -> List<(Int, Remark)> {

@@ -65,7 +65,7 @@ pub fn of_workaround(db: State, user: User, id: Int) -> List<Event> {
 // What happened to any workaround, the latest first.
 pub fn between(db: State, user: User, from: Moment, until: Moment) -> List<Event> {
   decisions = db.all_workarounds(user).flat_map(((id, workaround)) => decisions_on(id, workaround))
-  checks = db.checks_done(user, from, until).map(((id, check)) => checked(id, check))
+  checks = db.checks_done(user, from, until).map(((key, check)) => checked(key.0, check))
   remarks = db.remarks_made(user, from, until).map(((id, remark)) => remarked(id, remark))
   latest_first(decisions.filter(event => from <= event.at < until) + checks + remarks)
 }

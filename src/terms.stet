@@ -27,6 +27,8 @@ spec fn State.has_check_like(self, details: Details, besides: Int?) -> Bool {
 
 // ## Checks
 
+pub spec fn State.saved_checks(self) -> [((Int, Int), Check)] { @checks.entries() }
+
 spec fn State.listed_number(self, id: Int) -> Int {
   @checks.count_under(id) + @remarks.count_by(it => it.struck_from, id) + 1
 }
@@ -130,4 +132,31 @@ proof fn State.leads_to_last(self, id: Int, position: Int) {
   decreases (1 << 50) - position
 
   if 1 <= position < 1 << 50 { @leads_to_last(id, position + 1) }
+}
+
+// ## Lists
+
+proof fn same_members<T: Exact>(a: [T], b: [T]) {
+  require a.all_distinct(x => x), b.all_distinct(x => x)
+  require every x in a { b.has(x) }
+  require every x in b { a.has(x) }
+  claim is_permutation(a, b)
+
+  prove every x in a + b { a.count_of(x) == b.count_of(x) } by {
+    at_most_once(a, x)
+    at_most_once(b, x)
+    count_of_positive(a, x)
+    count_of_positive(b, x)
+  }
+}
+
+proof fn at_most_once<T: Exact>(items: [T], x: T) {
+  require items.all_distinct(item => item)
+  claim items.count_of(x) <= 1
+
+  if items.size > 0 {
+    at_most_once(items[..items.size - 1], x)
+    count_of_last(items, x)
+    count_of_positive(items[..items.size - 1], x)
+  }
 }

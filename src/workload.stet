@@ -10,8 +10,9 @@ pub data Burden { done: Load, to_come: Load, minutes: Int, percent: Int }
 pub data Workload { done: List<Job>, expected: List<Job>, crew: Int }
 
 pub fn between(db: State, user: User, present: Present, from: Moment, until: Moment) -> Workload {
-  done = db.checks_done(user, from, until)
-    .map(((id, check)) => { Job { id, at: check.report.done_at, minutes: check.minutes } })
+  done = db.checks_done(user, from, until).map(((key, check)) => {
+    Job { id: key.0, at: check.report.done_at, minutes: check.minutes }
+  })
 
   expected = db.workarounds_in_force(user).flat_map(((id, workaround)) => {
     due_at = db.progress(user, id).next_due
