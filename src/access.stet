@@ -51,6 +51,11 @@ pub fn State.all_workarounds(self, _user: User) -> List<(Int, Workaround)> {
 pub fn State.workaround(self, _user: User, id: Int) -> Workaround { @find_workaround(id) }
 
 pub fn State.progress(self, _user: User, id: Int) -> Progress {
+  claim succeeds == (@saved_workaround(id) is not none)
+  claim if succeeds and @saved_workaround(id) is some(workaround) {
+    result.next_due == @due_time(id, workaround) and result.next_number == @listed_number(id)
+  }
+
   @progress_of(id, @find_workaround(id))
 }
 

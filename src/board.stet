@@ -49,6 +49,16 @@ pub data Board {
 }
 
 export query current(user: User, db: State, now: Now) -> Board {
+  spec minute = now.round_down(1m)
+  spec on_now = Present(db.settings(user), now).shift
+  spec on_next = Present(db.settings(user), now).calendar.step(on_now, 1)
+
+  // That one shift follows another is left to shifts.tests.
+  claim if succeeds and on_now.starts <= on_next.starts and on_now.ends <= on_next.ends {
+    result.this_shift.is_true_of(db, minute, workload.period_of(on_now))
+      and result.next_shift.is_true_of(db, minute, workload.period_of(on_next))
+  }
+
   station = db.settings(user)
   present = Present(station, now)
   next_shift = present.calendar.step(present.shift, 1)

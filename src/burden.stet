@@ -21,9 +21,24 @@ pub fn forecast(id: Int, timing: Timing, due_at: Moment, now: Moment, until: Mom
 
   claim every i in 1..result.size { result[i].at == result[i - 1].at + timing.interval() }
   claim if result.last() is some(job) { job.at + timing.interval() >= until }
+  claim every period: Period {
+    if period.until <= until {
+      count_in(result, period) == times_due(max(due_at, now), timing, period)
+        and minutes_in(result, period) == minutes_due(max(due_at, now), timing, period)
+    }
+  }
 
   var jobs = List<Job>(), at = max(due_at, now)
   while at < until {
+    invariant every period: Period {
+      if period.until <= until {
+        count_in(jobs, period) + times_due(at, timing, period)
+            == times_due(max(due_at, now), timing, period)
+          and minutes_in(jobs, period) + minutes_due(at, timing, period)
+            == minutes_due(max(due_at, now), timing, period)
+      }
+    }
+
     jobs.push(Job { id, at, minutes: timing.minutes })
     at += timing.interval()
   }
@@ -56,4 +71,29 @@ pub proof fn handover_loses_nothing(jobs: [Job], start: Moment, handover: Moment
 // To the nearest whole percent.
 pub fn percent_of(minutes: Int, available: Int) -> Int {
   (200 * minutes + available) / (2 * available)
+}
+
+// ## The terms of the claims
+
+pub spec data Period { from: Moment, until: Moment }
+
+pub spec fn Period.has(self, at: Moment) -> Bool { @from <= at < @until }
+
+pub spec fn count_in(jobs: [Job], period: Period) -> Int { jobs.count(job => period.has(job.at)) }
+
+pub spec fn minutes_in(jobs: [Job], period: Period) -> Int {
+  jobs.sum(job => if period.has(job.at) { job.minutes } else { 0 })
+}
+
+// How many checks fall in the period, if one is done at `first` and another every interval after.
+pub spec fn times_due(first: Moment, timing: Timing, period: Period) -> Int {
+  decreases period.until.micros() - first.micros()
+
+  if first >= period.until { return 0 }
+  Int(period.has(first))
+    + times_due(first + 1m * (timing.every * timing.unit.length), timing, period)
+}
+
+pub spec fn minutes_due(first: Moment, timing: Timing, period: Period) -> Int {
+  timing.minutes * times_due(first, timing, period)
 }

@@ -47,6 +47,14 @@ pub data Handover {
 
 // With no day, or one that's still to come, this gives the shift that's on now.
 export query report(user: User, db: State, now: Now, day: Date?, number: Int) -> Handover {
+  spec asked_at = Present(db.settings(user), now)
+  spec back = if day is some(asked) { asked_at.shifts_since(asked, number) } else { 0 }
+  spec shown = asked_at.calendar.step(asked_at.shift, -back)
+  claim if succeeds {
+    (result.shown.day, result.shown.number) == (shown.day, shown.number)
+      and result.burden.is_true_of(db, now.round_down(1m), workload.period_of(shown))
+  }
+
   present = Present(db.settings(user), now)
   calendar = present.calendar
   shifts_ago = if day is some(asked) { present.shifts_since(asked, number) } else { 0 }

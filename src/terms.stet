@@ -27,6 +27,13 @@ spec fn State.has_check_like(self, details: Details, besides: Int?) -> Bool {
 
 // ## Checks
 
+pub spec fn State.due_time(self, id: Int, workaround: Workaround) -> Moment {
+  timing = workaround.details.timing
+  last =
+    @checks.row((id, min(@checks.count_in(:under(id)), 1 << 50))) else return workaround.recorded.at
+  last.report.done_at + 1m * (timing.every * timing.unit.length)
+}
+
 pub spec fn State.saved_checks(self) -> [((Int, Int), Check)] { @checks.entries() }
 
 spec fn State.listed_number(self, id: Int) -> Int {
