@@ -7,7 +7,7 @@ import ./schedule
 import ./shifts { Present }
 import ./state { Progress, State }
 import ./timeline
-import ./workload
+import ./workload { Workload }
 
 pub type Urgency = schedule.Urgency
 pub type Burden = workload.Burden
@@ -59,21 +59,12 @@ export query current(user: User, db: State, now: Now) -> Board {
       and result.next_shift.is_true_of(db, minute, workload.period_of(on_next))
   }
 
+  claim if succeeds { is_what_falls_due(result.checks, db, minute) }
+
   station = db.settings(user)
   present = Present(station, now)
   next_shift = present.calendar.step(present.shift, 1)
   work = workload.between(db, user, present, present.shift.starts, next_shift.ends)
-  checks = db.workarounds_in_force(user).map(((id, workaround)) => {
-    next_check(
-      db,
-      present,
-      id,
-      workaround,
-      db.progress(user, id),
-      timeline.marks(present, work, id),
-    )
-  })
-
   Board {
     station_name: station.name,
     has_zone: station.zone is not none,
@@ -86,14 +77,49 @@ export query current(user: User, db: State, now: Now) -> Board {
     crew: station.crew,
     axis: timeline.axis(present),
     findings: recent_findings(db, user, present),
-    checks: checks.sorted_by(check => check.minutes_left),
+    checks: next_checks(db, user, present, work),
   }
+}
+
+// Each workaround that's in force is listed once, the soonest first, by a clock that doesn't depend
+// on the shifts.
+spec fn is_what_falls_due(items: [Due], db: State, now: Moment) -> Bool {
+  is_permutation(items.map(item => item.id), db.saved_in_force().map(row => row.0))
+    and (every item in items { item.is_true_of(db, now) })
+    and (every i in 1..items.size { items[i - 1].minutes_left <= items[i].minutes_left })
+}
+
+spec fn Due.is_true_of(self, db: State, now: Moment) -> Bool {
+  workaround = db.saved_workaround(@id) else return false
+  due = db.due_time(@id, workaround)
+  @minutes_left == (due - now) / 1m
+    and (@urgency is :overdue) == (now > due)
+    and @number == db.listed_number(@id)
 }
 
 fn recent_findings(db: State, user: User, present: Present) -> List<Entry> {
   last_shift = present.calendar.step(present.shift, -1)
   events = journal.between(db, user, last_shift.starts, present.shift.ends)
   journal.entries(db, user, events.filter(event => event.is_warning()), at => present.near(at))
+}
+
+fn next_checks(db: State, user: User, present: Present, work: Workload) -> List<Due> {
+  claim if succeeds { is_what_falls_due(result, db, present.now) }
+
+  in_force = db.workarounds_in_force(user)
+  var items = List<Due>()
+  for index, (id, workaround) in in_force {
+    invariant items.map(item => item.id) == in_force[..index].map(row => row.0)
+    invariant every item in items { item.is_true_of(db, present.now) }
+
+    marks = timeline.marks(present, work, id)
+    items.push(next_check(db, present, id, workaround, db.progress(user, id), marks))
+  }
+
+  spec unsorted = items
+  soonest_first = items.sorted_by(item => item.minutes_left)
+  proof permutation_map(soonest_first, unsorted, item => item.id)
+  soonest_first
 }
 
 fn next_check(

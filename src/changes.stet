@@ -62,6 +62,8 @@ pub fn State.revise_workaround(edit self, tx: Tx, id: Int, change: Edit<Details>
       and @workarounds.differs_only_at(old @workarounds, id)
   }
 
+  claim if succeeds { @keeps_the_past(old self, id, tx.now.round_down(1m)) }
+
   permit(tx, :revise)
   var workaround = @in_force(id)
   details = change.over(workaround.details)
@@ -98,6 +100,8 @@ pub fn State.end_workaround(
       and (ending.reason, ending.note) == (reason, old note)
       and @workarounds.differs_only_at(old @workarounds, id)
   }
+
+  claim if succeeds { @keeps_the_past(old self, id, tx.now.round_down(1m)) }
 
   permit(tx, :end)
   var workaround = @in_force(id)

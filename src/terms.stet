@@ -25,6 +25,18 @@ spec fn State.has_check_like(self, details: Details, besides: Int?) -> Bool {
   }
 }
 
+// Whether every handover up to `now` still finds this workaround as it did before.
+spec fn State.keeps_the_past(self, before: State, id: Int, now: Moment) -> Bool {
+  was = before.workarounds.row(id) else return false
+  workaround = @workarounds.row(id) else return false
+  every handover: Moment {
+    if handover <= now {
+      workaround.timing_before(handover) == was.timing_before(handover)
+        and workaround.was_in_force_before(handover) == was.was_in_force_before(handover)
+    }
+  }
+}
+
 // ## Checks
 
 pub spec fn State.due_time(self, id: Int, workaround: Workaround) -> Moment {
@@ -36,7 +48,7 @@ pub spec fn State.due_time(self, id: Int, workaround: Workaround) -> Moment {
 
 pub spec fn State.saved_checks(self) -> [((Int, Int), Check)] { @checks.entries() }
 
-spec fn State.listed_number(self, id: Int) -> Int {
+pub spec fn State.listed_number(self, id: Int) -> Int {
   @checks.count_under(id) + @remarks.count_by(it => it.struck_from, id) + 1
 }
 
