@@ -1,13 +1,14 @@
 import calls { Edit }
 import server/access_test { Customer }
-import server/scenarios { anonymous }
+import server/scenarios { anonymous, TestClient }
 import server/two_worlds
-import ./fixtures { gauge, operator, supervisor, viewer }
+import ./fixtures { gauge, operator, record, supervisor, viewer }
 import ./main { play }
 import ./people { invited }
-import ./rows { Finding }
+import ./rows { Finding, Station }
 import ./workarounds
 import ./checks
+import ./station
 
 // This finds each export by itself, and fails if someone can use one that their role doesn't allow.
 // The whole crew works on the same rows, so those are shared.
@@ -31,13 +32,15 @@ test "each route keeps to its roles" with scenarios {
 test "only a supervisor can tell what someone's email address is" with scenarios {
   set_time_limit(5m)
   two_worlds.run(play, worlds => {
-    (sue, bo) = (supervisor(), operator("bo"))
+    (sue, bo, id) = (supervisor(), operator("bo"), record(gauge("LT-1")))
     _ = worlds.secretly_either(
       owner: sue,
       outsiders: [bo, anonymous()],
       () => sue.post_call(Server.people.invite("Ann", "ann@example.com", :operator)),
       () => sue.post_call(Server.people.invite("Ann", "amy@example.com", :operator)),
     )
+
+    try_to_log(bo, id)
   })
 }
 
@@ -51,7 +54,17 @@ test "a visitor, or someone who has left, can't tell what's broken" with scenari
       outsiders: [leaver, anonymous()],
       () => sue.post_call(Server.workarounds.record(gauge("LT-1"))),
     )
+
+    for outsider in [leaver, anonymous()] { try_to_log(outsider, 1) }
   })
+}
+
+// The search can't make up these calls' arguments. The second check is a repeat, and the last has a
+// number that's refused.
+fn try_to_log(client: TestClient, id: Int) {
+  finding = Finding { note: "Reads high" }
+  for number in [1, 1, 9] { _ = client.post_call(Server.checks.log(id, number, finding)) }
+  _ = client.post_call(Server.checks.add_note(id, finding))
 }
 
 // What an operator may use comes after `except`, so that a route that's added later is refused too.
@@ -69,6 +82,14 @@ fn set_up_users(name: Str) -> Customer {
   (daily, hourly) = (gauge(name, unit: :days), gauge(name))
   id = sue.send(Server.workarounds.record(daily))
   _ = sue.send(Server.workarounds.revise(id, Edit.of(daily, hourly)))
+  was = sue.send(Server.station.settings())
+  changed = if was.zone is none {
+    Station { zone: "Europe/Oslo", pattern: :three, crew: 3 }
+  } else {
+    Station { zone: "Europe/London", pattern: :two, crew: 4 }
+  }
+
+  _ = sue.send(Server.station.change(Edit.of(was, changed)))
   finding = Finding { note: "Reads high", is_abnormal: true }
   _ = user.send(Server.checks.log(id, 1, finding))
   user.send(Server.checks.add_note(id, finding))
