@@ -192,6 +192,30 @@ test "one who opened it before a strike and one who opened it after count once, 
   })
 }
 
+test "two operators race with a strike, and just one of them counts" with scenarios {
+  play(() => {
+    (ann, bo, cy, id) = (operator("ann"), operator("bo"), operator("cy"), record(gauge("LT-1")))
+    mistake = log(ann, id, 1)
+    wait(80m)
+
+    // Their times are 40 minutes apart, so only the number can show that it's the same check.
+    racing = [
+      ann.new_call(Server.checks.strike(id, mistake.serial)),
+      bo.new_call(Server.checks.log(id, 2, Finding {}, 40)),
+      cy.new_call(Server.checks.log(id, 2, Finding {}, 0)),
+    ]
+
+    simulate(only: [], () => {
+      replies = tasks.map_index(3, i => racing[i].send())
+      expect replies[1].status() == 200 and replies[2].status() == 200
+      expect replies.count(reply => reply.contains(`"is_counted":true`)) == 1
+      is_struck = replies[0].status() == 200
+      expect is_struck or replies[0].contains("no longer the latest")
+      expect stored_rows("checks").size == if is_struck { 1 } else { 2 }
+    })
+  })
+}
+
 test "a number that the list has never shown is refused" with scenarios {
   play(() => {
     (ann, id) = (operator("ann"), record(gauge("LT-1")))

@@ -45,7 +45,23 @@ test "every moment is in one shift, which ends as the next begins" (
     expect shift.has(at)
     expect station.step(shift, 1).starts == shift.ends
     expect station.step(shift, -1).ends == shift.starts
+    expect station.step(shift, 1).minutes() > 0
   }
+}
+
+type ShiftsAgo = Int where 0 <= it <= 1200
+
+test "a link to an earlier shift opens that shift" (
+  pattern: Pattern,
+  hour: Hour,
+  minute: MinuteOfYear,
+  count: ShiftsAgo,
+) {
+  station = calendar(each("Europe/London", "America/Santiago"), pattern, hour)
+  present = Present(station.station, march(1, "00:00") + 1m * minute)
+  earlier = station.step(present.shift, -count)
+  expect present.shifts_since(earlier.day, earlier.number) == count
+  expect station.shift_at(earlier.starts) == earlier
 }
 
 test "a time has its day unless that's today" {
