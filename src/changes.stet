@@ -229,6 +229,11 @@ pub fn State.strike_check(edit self, tx: Tx, id: Int, serial: Str) {
     @checks.row((id, position)) is none and @checks.differs_only_at(old @checks, (id, position))
   }
 
+  // The list's number doesn't go back. The store stops counting an index's rows at 2^50.
+  claim if succeeds and (old self).listed_number(id) < 1 << 50 {
+    @listed_number(id) == (old self).listed_number(id)
+  }
+
   permit(tx, :log)
   Progress { count, last, .. } = @progress_of(id, @in_force(id))
   check = last else fail calls.invalid(not_latest)
