@@ -35,7 +35,8 @@ who isn't signed in sees nothing about the station.
 5. What the second of them found is kept, beside the check that counts.
 6. Nobody logs a check in someone else's name, ahead of time, or on a workaround that has ended.
 7. The record is never rewritten. A logged check can't be edited, one that's struck out stays in the
-   history, and a workaround that has ended stays as it was.
+   history, earlier timings are kept, and a workaround that has ended stays as it was. Each entry
+   says who really made it, and when.
 8. A shift's burden counts each check once: those that were done in it, and those still to come.
 9. No repair is ranked below one that would free less time.
 
@@ -49,6 +50,10 @@ who isn't signed in sees nothing about the station.
 - An abnormal finding needs a note. It stays at the top of the shift list until the next shift ends.
 - A note or a repeat doesn't move the clock or add to the burden.
 - Striking out a check makes it due again, even if a second operator's repeat of it is on record.
+- An entry from a dialog that was open during a strike still counts, unless another check has been
+  logged since and stands.
+- A past handover changes if one of its checks is logged late or struck out. It shows a workaround's
+  present tag and task, with the timing that it had then.
 - A check belongs to the shift in which it's done. One on the dot of a handover is the new shift's.
 - The burden expects each check to be done when it's due, and an overdue one to be done now, once.
 - A repair's saving is an average, so it can differ from the burden on any one shift. Of two that

@@ -19,28 +19,44 @@ It needs Node 22.15 or later.
 Those two settings add the first supervisor. Without them the server starts, but nobody can sign in. From the menu under your name, set the station's time zone and invite the crew. `stet run` prints their invitations in place of mailing them. Any supervisor can demote or disable any other.
 
 ## What's proved
-No mutation can break these, including one that's added later (src/rules.stet):
-- Only a supervisor can record, edit or end a workaround, or set the shifts. One that has ended never changes, and none is removed.
-- Only an operator or a supervisor can log anything, and only in their own name, for a time that has come, on a workaround that's in force.
+The proofs take Stet's word for its store and for who is signed in. They say nothing about a call that panics.
+
+**No mutation can break these,** including one that's added later (src/rules.stet). None may skip the proof, and each rule is also checked as a change is saved.
+- Only a supervisor can record, edit or end a workaround, set the shifts or rename anyone. A workaround that has ended never changes, and none is removed.
+- A workaround's timing only changes with a record of the old and the new one, and those records are never changed or dropped.
+- Every recording, new timing, ending, check, note and strike is signed by whoever called, in the minute that it's saved.
+- Only an operator or a supervisor can log anything, on a workaround that's in force, for a time in the last 12 hours.
 - A check that counts is saved as due one interval after the last was done. It's done at least 30 minutes after that one, or half an interval if that's shorter.
 - Nothing that's logged is edited. Only the latest check can be struck out, by its author or a supervisor, and what they reported stays on record.
+- A workaround's checks stay in the order that they were done. For rows that another release saved, that's checked as the server starts, and the rules above aren't.
 
-These are proved of the functions that decide them:
-- The next check is due one interval after the latest was done, and is overdue just when that time has passed. Shifts play no part in that, and setting them changes no check or workaround.
-- A check that has been logged isn't counted again, and the second operator's finding is saved. An operator who has just done a check that's due is never refused.
-- A workaround's expected checks are one interval apart, with none left out. Adding up checks for two shifts loses no minute at the handover, and counts none twice.
-- The ranking has every repair that it's given, and none is below one that would free less time.
+**These are proved of the functions that make the changes** (src/changes.stet). That each export hands them what the page sent is only tested.
+- An entry never counts if a check that stands has its number or a later one. Numbers come from the shift list, and a strike doesn't put them back, so two operators who answer the same item count once.
+- A check that counts, a repeat and a note are each saved with the time and the finding that were given.
+- An operator's check on a workaround in force is refused only for a time before it was recorded, or a number that the list hasn't reached. It counts unless it's a repeat by its number or its time.
+- A note that isn't blank, a strike by someone who may make it, and a supervisor's new workaround or ending aren't refused, unless what they saw has changed or the check is in force already. No workaround is recorded or edited into the same check as another that's in force.
+- Editing or ending a workaround doesn't change whether an earlier handover has it, or with what timing. Setting the shifts changes no check or workaround.
+
+**These are proved of what the screens are sent,** going by the saved rows.
+- The shift list has each workaround in force once, the soonest first. Its countdown runs to one interval after the check that was done most recently, and it's overdue just when that has passed. Shifts play no part in that.
+- The burden on this shift, on the next and on a handover counts each check that was done in that shift, and each that's still expected in it, once. That the store's index gives no check twice is checked on every call. Which hours a shift covers is only tested.
+- Adding up checks for two shifts loses no minute at the handover, and counts none twice.
+- The ranking has each workaround in force once, with the time that it would free in a week. None is below one that would free less.
 
 ## What's only tested
-- Finding the rows that those totals and the ranking are given, and every figure, list and drawing on the page. Page tests compare them with answers worked out by hand.
-- When each shift begins and ends, including when the clocks change, and how a past handover is pieced together.
-- That a visitor, or someone who has left, sees nothing about the station, and that only supervisors see email addresses or manage people.
-- Several operators at once, screens that are out of date, lost replies, crashes and restarts.
+A plain model follows random days at a station with several workarounds (src/random_days.tests), and the screens' answers have to match it after every step. Page tests compare what's drawn with answers worked out by hand.
+- When each shift begins and ends, including when the clocks change.
+- A handover's carried-over checks, log, counts and chart. The burden's percentage, the abnormal findings on the list, and each workaround's history.
+- The order of repairs that tie, the time spent so far, and the time already given back.
+- That a supervisor's valid edit is accepted.
+- Everything that the page does: times in words, drawings, the saving for each shift, and keeping the number that a dialog was opened with.
+- That a visitor, or someone who has left, sees nothing about the station, and that only supervisors see email addresses, invite people or give roles.
+- Several operators at once, lost replies, crashes and restarts. The races are tried in only a few orders.
 
 The app can't tell whether a check was really done, or took the minutes that the supervisor allowed for it.
 
 ## Reading the code
-Start with src/rows.stet, which has what's saved, then src/rules.stet, src/changes.stet and src/access.stet. The sums are in schedule, burden, ranking and shifts.stet. The other files in src/ answer the screens, which are in site/src/. src/busy_station.tests fills a station to take screenshots of. After changing a saved type, run `stet accept`.
+Start with src/rows.stet, which has what's saved, then src/rules.stet, src/changes.stet and src/access.stet. The sums are in schedule, burden, ranking and shifts.stet, and src/terms.stet has the terms that the claims use. The other files in src/ answer the screens, which are in site/src/. src/busy_station.tests fills a station to take screenshots of. After changing a saved type, run `stet accept`.
 
 The whole crew shares every row, so none is wrapped in `Private`. The station's tables are private to their module instead, and reading one takes a signed-in user.
 
