@@ -34,7 +34,8 @@ The proofs take Stet's word for its store and for who is signed in. They say not
 - An entry never counts if a check that stands has its number or a later one. Numbers come from the shift list, and a strike doesn't put them back, so two operators who answer the same item count once.
 - A check that counts, a repeat and a note are each saved with the time and the finding that were given.
 - An operator's check on a workaround in force is refused only for a time before it was recorded, or a number that the list hasn't reached. It counts unless it's a repeat by its number or its time.
-- A note that isn't blank, a strike by someone who may make it, and a supervisor's new workaround or ending aren't refused, unless what they saw has changed or the check is in force already. No workaround is recorded or edited into the same check as another that's in force.
+- On a workaround in force, an operator's note is accepted unless it's blank, and so is a strike of the latest check by someone who may make it. A supervisor who has seen it as it stands can always end it.
+- A supervisor's new workaround is refused just when the same check is in force already, and no edit makes such a duplicate.
 - Editing or ending a workaround doesn't change whether an earlier handover has it, or with what timing. Setting the shifts changes no check or workaround.
 
 **These are proved of what the screens are sent,** going by the saved rows.

@@ -285,9 +285,14 @@ pub fn counts_once(
     return true
   }
 
+  // The first is now the latest check, and its number is what gives the second away.
+  if not is_counted { return true }
+  latest = db.checks.get((id, db.checks.count_under(id)))
+  prove latest is some(last) and last.number >= number
+
   is_counted_again = db.log_check(edit second, id, number, findings.1, minutes_ago.1) catch _ {
     return true
   }
 
-  not (is_counted and is_counted_again)
+  not is_counted_again
 }
