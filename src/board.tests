@@ -5,8 +5,9 @@ import ./fixtures {
   end_as_repaired, figures, gauge, log, operator, record, style_of, supervisor, viewer,
 }
 import ./main { play }
-import ./rows { Finding }
+import ./rows { Finding, Station }
 import ./checks
+import ./station
 import ./workarounds
 
 fn due_times(tab: BrowserTab) -> List<Text> { tab.texts(css(".when strong")) }
@@ -248,6 +249,22 @@ test "an abnormal finding stays up through the next shift, even if it came with 
     expect tab.texts(css(".findings li")) == ["LT-1 Weeping Mon 09:00, bo"]
     wait(70s)
     expect tab.count(css(".findings")) == 0
+  })
+}
+
+test "an abnormal finding that's logged two shifts late still goes up, above older reports"
+    with scenarios, test_tabs {
+  play(() => {
+    (ann, id) = (operator("ann"), record(gauge("LT-1")))
+    _ = supervisor().send(Server.station.change(Edit.of(Station {}, Station { pattern: :three })))
+    wait(13h)
+    ann.send(Server.checks.add_note(id, Finding { note: "Noisy", is_abnormal: true }))
+
+    // The night shift began at 22:00, and this was found on the early one.
+    wait(5m)
+    _ = ann.send(Server.checks.log(id, 1, Finding { note: "Leak", is_abnormal: true }, 540))
+    tab = ann.open_tab("/")
+    expect tab.texts(css(".findings li")) == ["LT-1 Leak 13:05, ann", "LT-1 Noisy 22:00, ann"]
   })
 }
 
