@@ -38,6 +38,7 @@ table Ago | minutes: Int {
   now     | 0
   brief   | 10
   hour    | 60
+  longest | 720
 }
 
 type Person = ann | bo
@@ -63,7 +64,7 @@ type Step =
 // Times are minutes since midnight on 1 March.
 
 data Done { at: Int, minutes: Int, is_late: Bool, seen_by: Set<Person> = Set() }
-data Said { at: Int, note: Text, is_abnormal: Bool, is_counted: Bool }
+data Said { at: Int, logged_at: Int, note: Text, is_abnormal: Bool, is_counted: Bool }
 
 data Defect {
   id: Int,
@@ -85,7 +86,8 @@ fn Defect.due_as_of(self, until: Int) -> Int {
 }
 
 // Returns whether it counts, or none if it's refused.
-fn Defect.log(edit self, person: Person, at: Int, finding: Finding) -> Bool? {
+fn Defect.log(edit self, person: Person, now: Int, ago: Ago, finding: Finding) -> Bool? {
+  (at, note, is_abnormal) = (now - ago.minutes, copy finding.note, finding.is_abnormal)
   if @ended is not none or at < @recorded_at() { return none }
   is_counted = @done.all(done => {
     done.seen_by.has(person) and (at - done.at >= 30 or 2 * (at - done.at) >= @plan().every)
@@ -95,7 +97,7 @@ fn Defect.log(edit self, person: Person, at: Int, finding: Finding) -> Bool? {
     @done.push(Done { at, minutes: @plan().minutes, is_late: at > @due() })
   }
 
-  @said.push(Said { at, note: finding.note, is_abnormal: finding.is_abnormal, is_counted })
+  @said.push(Said { at, logged_at: now, note, is_abnormal, is_counted })
   is_counted
 }
 
@@ -157,7 +159,7 @@ fn Play.look(edit self, person: Person) {
 
 fn Play.answer(edit self, edit tx: Tx, person: Person, index: Int, ago: Ago, finding: Finding) {
   (user, id) = (backend.fake_user(person.name), index + 1)
-  expected = @model.defects[index].log(person, @model.now - ago.minutes, finding)
+  expected = @model.defects[index].log(person, @model.now, ago, finding)
   number = @shown.get((person, id)) else 1
   receipt = checks.log(user, edit @db, edit tx, id, number, finding, ago.minutes) catch _ {
     expect expected is none
@@ -204,7 +206,7 @@ fn change_one(edit db: State, edit tx: Tx, edit defect: Defect, now: Int, step: 
   match step {
     :note(_, is_abnormal) => {
       checks.add_note(edit db, edit tx, id, Finding { note, is_abnormal })
-      defect.said.push(Said { at: now, note, is_abnormal, is_counted: false })
+      defect.said.push(Said { at: now, logged_at: now, note, is_abnormal, is_counted: false })
     }
     :strike(_) => if defect.done.pop() is some(done) {
       last = db.progress(backend.fake_user("sue"), id).last else panic("the check is missing")
@@ -249,7 +251,10 @@ fn Model.expect_list(self, list: board.Board) {
       == defect.done.map(done => done.at).filter(at => at >= start)
   }
 
-  warnings = @said_in(@shift_start(1), end).filter(said => said.is_abnormal)
+  // Whenever it was found, the crew that's told of it and the next crew are both warned.
+  warnings = @defects
+    .flat_map(defect => defect.said)
+    .filter(said => said.is_abnormal and said.logged_at >= @shift_start(1))
   expect list.findings.map(entry => entry.note).sorted() == warnings.map(said => said.note).sorted()
 }
 
