@@ -47,7 +47,8 @@ who isn't signed in sees nothing about the station.
 - A new interval runs from the last check. New minutes apply only to checks that are logged later.
 - The same check on the same tag can't be in force twice. A defect that comes back is recorded afresh.
 - A workaround ends as repaired or withdrawn. Only a repair counts as time given back.
-- An abnormal finding needs a note. It stays at the top of the shift list until the next shift ends.
+- An abnormal finding needs a note. It stays at the top of the shift list for the shift in which
+  it's logged and the next, whenever it was found. The newest report is first.
 - A note or a repeat doesn't move the clock or add to the burden.
 - Striking out a check makes it due again, even if a second operator's repeat of it is on record.
 - An entry from a dialog that was open during a strike still counts, unless another check has been

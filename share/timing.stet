@@ -16,6 +16,9 @@ pub data Timing { every: Count, unit: Unit = :hours, minutes: Count }
 pub fn Timing.interval_minutes(self) -> Int { @every * @unit.length }
 pub fn Timing.interval(self) -> Duration { 1m * @interval_minutes() }
 
+// A check can be logged for this many minutes after it was done.
+pub const longest_delay = 720
+
 const seconds_in_a_week = 7 * 24 * 60 * 60
 
 // What the check costs on average, and so what a repair would free. It's rounded down.

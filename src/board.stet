@@ -1,5 +1,6 @@
 // The shift list: what's due next, whichever shift that falls in.
 import server/backend { Now, User }
+import ../share/timing { longest_delay }
 import ./account
 import ./journal { Entry }
 import ./rows { Check, Workaround }
@@ -97,10 +98,13 @@ spec fn Due.is_true_of(self, db: State, now: Moment) -> Bool {
     and @number == db.listed_number(@id)
 }
 
+// These go by when they were logged, so that the next crew is also warned of one that came in late.
 fn recent_findings(db: State, user: User, present: Present) -> List<Entry> {
-  last_shift = present.calendar.step(present.shift, -1)
-  events = journal.between(db, user, last_shift.starts, present.shift.ends)
-  journal.entries(db, user, events.filter(event => event.is_warning()), at => present.near(at))
+  since = present.calendar.step(present.shift, -1).starts
+  warnings = journal.between(db, user, since - 1m * longest_delay, present.shift.ends)
+    .filter(event => event.is_warning() and event.logged_at >= since)
+  newest_first = warnings.sorted_by(event => present.now - event.logged_at)
+  journal.entries(db, user, newest_first, at => present.near(at))
 }
 
 fn next_checks(db: State, user: User, present: Present, work: Workload) -> List<Due> {

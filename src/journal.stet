@@ -35,10 +35,11 @@ pub data Entry {
 pub Entry is fields.Fields
 
 // A line of the log before its names and times are put in words, which is only done for those that
-// are shown.
+// are shown. It happened `at` one time, and may have been logged later.
 pub data Event {
   id: Int,
   at: Moment,
+  logged_at: Moment,
   kind: Kind,
   user_id: Text,
   finding: Finding = Finding {},
@@ -90,13 +91,14 @@ fn decisions_on(id: Int, workaround: Workaround) -> List<Event> {
 }
 
 fn signed(id: Int, kind: Kind, signature: Signature, aside: Str) -> Event {
-  Event { id, at: signature.at, kind, user_id: signature.user_id, aside }
+  Event { id, at: signature.at, logged_at: signature.at, kind, user_id: signature.user_id, aside }
 }
 
 fn reported(id: Int, kind: Kind, report: Report, aside: Str) -> Event {
   Event {
     id,
     at: report.done_at,
+    logged_at: report.logged.at,
     kind,
     user_id: report.logged.user_id,
     finding: report.finding,

@@ -1,7 +1,7 @@
 // The rows that the server saves. A form shows the message that follows each `where`.
 import json { Json }
 import time { TimeOfDay }
-import ../share/timing { Count, Timing }
+import ../share/timing { Count, longest_delay, Timing }
 
 pub type UserName = Text
   where not it.is_blank() and it.char_count() <= 100, "Enter a name of up to 100 characters."
@@ -83,7 +83,7 @@ pub fn Workaround.timing_before(self, until: Moment) -> Timing {
 // ## Checks
 
 pub type CheckNumber = Int where it >= 1
-pub type MinutesAgo = Int where 0 <= it <= 720, "Enter a number of minutes from 0 to 720."
+pub type MinutesAgo = Int where 0 <= it <= longest_delay, "Enter a number of minutes from 0 to 720."
 
 // `note` is a reading, or whatever else the operator saw.
 pub data Finding { note: Note = "", is_abnormal: Bool = false }

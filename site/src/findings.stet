@@ -9,7 +9,7 @@ pub view Findings(entries: List<Entry>) {
 
   if entries.is_empty() { return }
   <aside class="findings" aria-label="Abnormal findings">
-    <h2><Icon name={icons.triangle_alert}/>"Found abnormal on this shift or the last"</h2>
+    <h2><Icon name={icons.triangle_alert}/>"Reported abnormal on this shift or the last"</h2>
     <ul>
       for entry in entries if @shows_all or entry.position < usually_shown {
         <li>
