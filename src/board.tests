@@ -152,6 +152,24 @@ test "a check is logged once, whatever the network does" with scenarios, test_ta
   })
 }
 
+test "a check that's sent again after an outage keeps the time that it was done"
+    with scenarios, test_tabs {
+  play(() => {
+    _ = record(gauge("LT-1"))
+    tab = operator("ann").open_tab("/")
+    tab.click("Log check: LT-1")
+    tab.set_network(:offline)
+    tab.click("Log it")
+    wait(40m)
+    expect tab.has_text(role(:dialog), "Please try again.")
+
+    tab.set_network(:ok)
+    wait(15s)
+    tab.click("Log it")
+    expect due_times(tab) == ["10:00"]
+  })
+}
+
 test "an operator keeps what they typed if the workaround ends under them"
     with scenarios, test_tabs {
   play(() => {
