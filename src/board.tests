@@ -1,6 +1,6 @@
 import calls { Edit }
 import test_tabs { BrowserTab, css, role }
-import server/scenarios { becomes_true, stored_rows, wait }
+import server/scenarios { becomes_true, kill, start, stored_rows, wait }
 import ./fixtures {
   end_as_repaired, figures, gauge, log, operator, record, style_of, supervisor, viewer,
 }
@@ -167,6 +167,49 @@ test "a check that's sent again after an outage keeps the time that it was done"
     wait(15s)
     tab.click("Log it")
     expect due_times(tab) == ["10:00"]
+  })
+}
+
+type Setback = network_down | request_lost | server_down | nothing_said
+
+test "whatever holds up an entry, and for however long, the clock runs from the time first given"
+    with scenarios, test_tabs {
+  play(() => {
+    setback = each(Setback.network_down, :request_lost, :server_down, :nothing_said)
+    (typed, delay, due) = each(("0", 3m, "13:20"), ("15", 70m, "13:05"))
+    _ = record(gauge("LT-1", every: 4))
+    wait(20m)
+    tab = operator("ann").open_tab("/")
+    tab.click("Log check: LT-1")
+    tab.type("Minutes since you did it", typed)
+    tab.click("Something was abnormal")
+    if setback is not :nothing_said { tab.type("Reading or note (optional)", "Leak") }
+    match setback {
+      :network_down => tab.set_network(:offline)
+      :request_lost => tab.set_network(:lost_request(99), only: "/_calls/checks/log")
+      :server_down => kill()
+      :nothing_said => {}
+    }
+
+    tab.click("Log it")
+    wait(delay)
+    if setback is :server_down { start([]) } else { tab.set_network(:ok) }
+    wait(20s)
+    tab.type("Reading or note (optional)", "Leak")
+    tab.click("Log it")
+    expect due_times(tab) == [due]
+  })
+}
+
+test "a dialog that's opened before the check is done doesn't backdate it"
+    with scenarios, test_tabs {
+  play(() => {
+    _ = record(gauge("LT-1"))
+    tab = operator("ann").open_tab("/")
+    tab.click("Log check: LT-1")
+    wait(12m)
+    tab.click("Log it")
+    expect due_times(tab) == ["10:12"]
   })
 }
 
