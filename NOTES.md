@@ -43,6 +43,8 @@ who isn't signed in sees nothing about the station.
 ## Other rules that a user would notice
 - Times are kept to the minute, and shown in the station's time zone, which is UTC until it's set.
 - A check can be logged up to 12 hours after it was done. The clock runs from when it was done.
+- Once an operator has pressed Log it, the dialog's minutes count up by themselves, so an entry
+  that has to be sent again keeps its time.
 - A check has to take less time than its interval.
 - A new interval runs from the last check. New minutes apply only to checks that are logged later.
 - The same check on the same tag can't be in force twice. A defect that comes back is recorded afresh.

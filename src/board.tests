@@ -174,6 +174,7 @@ type Setback = network_down | request_lost | server_down | nothing_said
 
 test "whatever holds up an entry, and for however long, the clock runs from the time first given"
     with scenarios, test_tabs {
+  set_time_limit(120s)
   play(() => {
     setback = each(Setback.network_down, :request_lost, :server_down, :nothing_said)
     (typed, delay, due) = each(("0", 3m, "13:20"), ("15", 70m, "13:05"))
@@ -198,6 +199,30 @@ test "whatever holds up an entry, and for however long, the clock runs from the 
     tab.type("Reading or note (optional)", "Leak")
     tab.click("Log it")
     expect due_times(tab) == [due]
+  })
+}
+
+test "minutes that are missing or out of range are refused" with scenarios, test_tabs {
+  play(() => {
+    _ = record(gauge("LT-1"))
+    wait(13h)
+    tab = operator("ann").open_tab("/")
+    tab.click("Log check: LT-1")
+    for typed in ["", "soon", "-1", "721"] {
+      tab.type("Minutes since you did it", typed)
+      tab.click("Log it")
+      wait(2m)
+      tab.click("Log it")
+      expect stored_rows("checks").is_empty()
+    }
+
+    expect tab.has_text(role(:dialog), "Enter a number of minutes from 0 to 720.")
+
+    // An entry can also become too old while it waits.
+    tab.type("Minutes since you did it", "719")
+    wait(3m)
+    tab.click("Log it")
+    expect stored_rows("checks").is_empty()
   })
 }
 

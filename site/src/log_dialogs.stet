@@ -2,15 +2,18 @@
 import widgets/dialog { Dialog }
 import widgets/toasts
 import ../../src/board { Due }
-import ../../src/checks { Receipt }
+import ../../src/checks { MinutesAgo, Receipt }
 import ./layout { Field }
 
 // `latest` is the same workaround as the list has it now, which is none if it has ended.
 pub view LogDialog(check: Due, latest: Due?, on.close) {
+  var has_tried = false
+
   <Dialog class="entry" aria-label="Log a check" on.close={on.close()}>
     <form
       key={(check.id, check.number)}
       on.submit={
+        @has_tried = true
         receipt = await Server.checks.log(check.id, check.number, form)
         announce(check.id, check.tag, receipt)
         await on.close()
@@ -22,13 +25,39 @@ pub view LogDialog(check: Due, latest: Due?, on.close) {
       </hgroup>
       <Caution check={check} latest={latest}/>
       <FindingFields label="Reading or note (optional)"/>
-      <Field label="Minutes since you did it" name="minutes_ago" inputmode="numeric" value="0"/>
+      <MinutesAgoField is_counting={@has_tried}/>
       <footer>
         <button type="button" on.click={on.close()}>"Cancel"</button>
         <button class="primary">"Log it"</button>
       </footer>
     </form>
   </Dialog>
+}
+
+// The server counts these minutes back from when the entry arrives. So once the operator has tried
+// to send it, they go on counting up, and a later try still gives the time that the check was done.
+view MinutesAgoField(is_counting: Bool) {
+  var minutes_ago: MinutesAgo? = 0
+
+  task count_up {
+    run while is_counting
+
+    var counted_to = Clock.monotonic()
+    loop {
+      await sleep(counted_to + 1m - Clock.monotonic())
+      passed = (Clock.monotonic() - counted_to) / 1m
+      counted_to += 1m * passed
+      if @minutes_ago is some(minutes) { @minutes_ago = MinutesAgo.of(minutes + passed) }
+    }
+  }
+
+  <Field
+    label="Minutes since you did it"
+    name="minutes_ago"
+    inputmode="numeric"
+    required
+    value={edit @minutes_ago}
+  />
 }
 
 view Caution(check: Due, latest: Due?) {
