@@ -1,5 +1,5 @@
 // Where an operator logs a check, or adds a note that doesn't count as one.
-import widgets/dialog { Dialog }
+import widgets/dialog { AlertDialog }
 import widgets/toasts
 import ../../src/board { Due }
 import ../../src/checks { MinutesAgo, Receipt }
@@ -9,7 +9,7 @@ import ./layout { Field }
 pub view LogDialog(check: Due, latest: Due?, on.close) {
   var has_tried = false
 
-  <Dialog class="entry" aria-label="Log a check" on.close={on.close()}>
+  <AlertDialog class="entry" role="dialog" aria-label="Log a check" on.close={on.close()}>
     <form
       key={(check.id, check.number)}
       on.submit={
@@ -31,7 +31,7 @@ pub view LogDialog(check: Due, latest: Due?, on.close) {
         <button class="primary">"Log it"</button>
       </footer>
     </form>
-  </Dialog>
+  </AlertDialog>
 }
 
 // The server counts these minutes back from when the entry arrives. So once the operator has tried
@@ -99,7 +99,7 @@ action announce(id: Int, tag: Text, receipt: Receipt) {
 }
 
 pub view NoteDialog(id: Int, tag: Str, on.close) {
-  <Dialog class="entry" aria-label="Add a note" on.close={on.close()}>
+  <AlertDialog class="entry" role="dialog" aria-label="Add a note" on.close={on.close()}>
     <form
       key={id}
       on.submit={
@@ -118,7 +118,7 @@ pub view NoteDialog(id: Int, tag: Str, on.close) {
         <button class="primary">"Save note"</button>
       </footer>
     </form>
-  </Dialog>
+  </AlertDialog>
 }
 
 view FindingFields(label: Str) {

@@ -3,7 +3,7 @@
 import editing { Draft }
 import icons { Icon }
 import extra/data_table { DataTable }
-import widgets/dialog { Dialog }
+import widgets/dialog { AlertDialog }
 import widgets/menus { Menu, MenuItem }
 import widgets/toasts
 import ../../src/people { Person }
@@ -83,7 +83,7 @@ view PersonMenu(person: Person, on.rename) {
 }
 
 view InviteDialog(on.close) {
-  <Dialog class="entry" aria-label="Invitation" on.close={on.close()}>
+  <AlertDialog class="entry" role="dialog" aria-label="Invitation" on.close={on.close()}>
     <form
       on.submit={
         await Server.people.invite(form)
@@ -106,13 +106,13 @@ view InviteDialog(on.close) {
         <button class="primary">"Invite"</button>
       </footer>
     </form>
-  </Dialog>
+  </AlertDialog>
 }
 
 view RenameDialog(person: Person, on.close) {
   var draft = Draft.of(person.name)
 
-  <Dialog class="entry" aria-label="Rename" on.close={on.close()}>
+  <AlertDialog class="entry" role="dialog" aria-label="Rename" on.close={on.close()}>
     <form
       edits={edit @draft}
       key={person.id}
@@ -131,5 +131,5 @@ view RenameDialog(person: Person, on.close) {
         <button class="primary">"Save"</button>
       </footer>
     </form>
-  </Dialog>
+  </AlertDialog>
 }

@@ -2,7 +2,7 @@
 import calls
 import editing { Draft }
 import router
-import widgets/dialog { Dialog }
+import widgets/dialog { AlertDialog }
 import widgets/toasts
 import ../../share/timing { Timing, Unit }
 import ../../share/wording
@@ -139,7 +139,7 @@ table explanation(reason: Reason) -> Str {
 pub view EndDialog(id: Int, details: Details, on.close) {
   live decision = calls.deciding_on(details)
 
-  <Dialog class="entry" aria-label="End this workaround" on.close={on.close()}>
+  <AlertDialog class="entry" role="dialog" aria-label="End this workaround" on.close={on.close()}>
     <form
       key={id}
       on.submit={
@@ -166,5 +166,5 @@ pub view EndDialog(id: Int, details: Details, on.close) {
         <button class="primary">"End it"</button>
       </footer>
     </form>
-  </Dialog>
+  </AlertDialog>
 }
