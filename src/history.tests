@@ -72,3 +72,17 @@ test "a long history comes in pages" with scenarios, test_tabs {
       == ["1 Mar 2027, 09:00 Note ann No. 1", "1 Mar 2027, 09:00 Recorded Supervisor"]
   })
 }
+
+test "a check is late or on time by the interval that it had when it was done"
+    with scenarios, test_tabs {
+  play(() => {
+    (ann, id) = (operator("ann"), record(gauge("LT-1", every: 2)))
+    _ = log(ann, id, 1)
+    wait(2h + 5m)
+    _ = supervisor()
+      .send(Server.workarounds.revise(id, Edit.of(gauge("LT-1", every: 2), gauge("LT-1"))))
+    expect log(ann, id, 2, minutes_ago: 5).next_due == "12:00"
+    expect lines(ann.open_tab("/workarounds/1"))[1]
+      == "1 Mar 2027, 11:00 Check On time, logged 5 min afterward ann 10 Strike out"
+  })
+}
