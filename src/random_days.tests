@@ -94,7 +94,7 @@ fn Defect.log(edit self, person: Person, now: Int, ago: Ago, finding: Finding) -
   })
 
   if is_counted {
-    @done.push(Done { at, minutes: @plan().minutes, is_late: at > @due() })
+    @done.push(Done { at, minutes: @plan().minutes, is_late: at > @due_as_of(at) })
   }
 
   @said.push(Said { at, logged_at: now, note, is_abnormal, is_counted })

@@ -208,5 +208,9 @@ fn State.is_next_check(self, id: Int, position: Int, check: Check) -> Bool {
   last = @checks.get((id, position - 1)) else return check.due_at == workaround.recorded.at
   interval = 1m * (timing.every * timing.unit.length)
   gap = check.report.done_at - last.report.done_at
-  check.due_at == last.report.done_at + interval and (gap >= 30m or gap * 2 >= interval)
+
+  // Nobody is made late, or let off, by an interval that was set after they did the check.
+  then = workaround.timing_before(check.report.done_at)
+  check.due_at == last.report.done_at + 1m * (then.every * then.unit.length)
+    and (gap >= 30m or gap * 2 >= interval)
 }
