@@ -46,7 +46,8 @@ who isn't signed in sees nothing about the station.
 - Once an operator has pressed Log it, the dialog's minutes count up by themselves, so an entry
   that has to be sent again keeps its time.
 - A check has to take less time than its interval.
-- A new interval runs from the last check. New minutes apply only to checks that are logged later.
+- A new interval runs from the last check. A check is late or on time by the interval that it had
+  until the minute that it was done. New minutes apply only to checks that are logged later.
 - The same check on the same tag can't be in force twice. A defect that comes back is recorded afresh.
 - A workaround ends as repaired or withdrawn. Only a repair counts as time given back.
 - An abnormal finding needs a note. It stays at the top of the shift list for the shift in which

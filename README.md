@@ -26,7 +26,7 @@ The proofs take Stet's word for its store and for who is signed in. They say not
 - A workaround's timing only changes with a record of the old and the new one, and those records are never changed or dropped.
 - Every recording, new timing, ending, check, note and strike is signed by whoever called, in the minute that it's saved.
 - Only an operator or a supervisor can log anything, on a workaround that's in force, for a time in the last 12 hours.
-- A check that counts is saved as due one interval after the last was done. It's done at least 30 minutes after that one, or half an interval if that's shorter.
+- A check that counts is saved as due one interval after the last was done, going by the interval that it had when it was done. It's done at least 30 minutes after that one, or half an interval if that's shorter.
 - Nothing that's logged is edited. Only the latest check can be struck out, by its author or a supervisor, and what they reported stays on record.
 - A workaround's checks stay in the order that they were done. For rows that another release saved, that's checked as the server starts, and the rules above aren't.
 

@@ -178,7 +178,7 @@ pub fn State.log_check(
   workaround = @in_force(id)
   timing = workaround.details.timing
   report = new_report(tx, workaround, finding, minutes_ago)
-  Progress { count, last, next_due, next_number } = @progress_of(id, workaround)
+  Progress { count, last, next_number, .. } = @progress_of(id, workaround)
   if number > next_number {
     fail calls.invalid("That check isn't on the list. Open it again.")
   }
@@ -191,10 +191,13 @@ pub fn State.log_check(
     return false
   }
 
+  // The interval may have been changed between doing the check and logging it.
+  timing_then = workaround.timing_before(report.done_at)
+  due_at = schedule.next_due(workaround.recorded.at, timing_then, last?.report.done_at)
   @checks.insert((id, count + 1), Check {
     serial: tx.new_id(),
     report,
-    due_at: next_due,
+    due_at,
     minutes: timing.minutes,
     number: next_number,
   })
