@@ -10,6 +10,7 @@ pub view LogDialog(check: Due, latest: Due?, on.close) {
   var has_tried = false
 
   <AlertDialog class="entry" role="dialog" aria-label="Log a check" on.close={on.close()}>
+    // allow(unchecked-edit): it only adds an entry, and its minutes start from 0
     <form
       key={(check.id, check.number)}
       on.submit={
