@@ -51,6 +51,21 @@ test "repairs are ranked by the time they free, and not by length or frequency a
   })
 }
 
+test "a repair that didn't last gives nothing back, and mending it again counts once"
+    with scenarios, test_tabs {
+  play(() => {
+    sue = supervisor()
+    end_as_repaired(sue, record(gauge("LT-1")), gauge("LT-1"))
+    again = record(gauge("lt-1", minutes: 5))
+    tab = sue.open_tab("/repairs")
+    expect figures(tab)[4..] == ["0 min a shift", "by 0 repairs"]
+
+    end_as_repaired(sue, again, gauge("lt-1", minutes: 5))
+    wait(3s)
+    expect figures(tab)[4..] == ["1 h a shift", "by 1 repair"]
+  })
+}
+
 test "with nothing to repair, the screen says so" with scenarios, test_tabs {
   play(() => {
     tab = supervisor().open_tab("/repairs")
