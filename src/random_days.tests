@@ -56,6 +56,7 @@ type Step =
   | note(Pick, is_abnormal: Bool)
   | strike(Pick)
   | record(Plan)
+  | fail_again(Pick, Plan)
   | retime(Pick, Plan)
   | end(Pick, Reason)
   | set_shifts(Pattern, starts_at_seven: Bool)
@@ -68,6 +69,7 @@ data Said { at: Int, logged_at: Int, note: Text, is_abnormal: Bool, is_counted: 
 
 data Defect {
   id: Int,
+  tag: Text,
   plans: List<(Int, Plan)>,  // each with the time that it was set
   ended: (Int, Reason)? = none,
   done: List<Done> = [],
@@ -102,6 +104,8 @@ fn Defect.log(edit self, person: Person, now: Int, ago: Ago, finding: Finding) -
 }
 
 fn Model.in_force(self) -> List<Defect> { @defects.filter(defect => defect.ended is none) }
+
+fn Model.is_checked_by_hand(self, tag: Str) -> Bool { @in_force().any(defect => defect.tag == tag) }
 
 fn Model.shift_start(self, shifts_ago: Int) -> Int {
   @now - (@now - @first_start).floor_mod(@length) - shifts_ago * @length
@@ -143,8 +147,8 @@ fn Play.tx(self, user_id: Str, role: Role) -> Tx {
   saved_state.fake_tx(user_id, @clock(), role.rank)
 }
 
-fn details(id: Int, plan: Plan) -> Details {
-  gauge("LT-{id}", minutes: plan.minutes, every: plan.every, unit: :minutes)
+fn details(tag: Str, plan: Plan) -> Details {
+  gauge(tag, minutes: plan.minutes, every: plan.every, unit: :minutes)
 }
 
 fn Play.look(edit self, person: Person) {
@@ -169,6 +173,18 @@ fn Play.answer(edit self, edit tx: Tx, person: Person, index: Int, ago: Ago, fin
   expect expected == receipt.is_counted
 }
 
+fn Play.record(edit self, edit tx: Tx, tag: Str, plan: Plan) {
+  id = @model.defects.size + 1
+  if @model.is_checked_by_hand(tag) {
+    expect workarounds.record(edit @db, edit tx, details(tag, plan)) fails calls.CallError(e)
+      and e.kind is :invalid
+    return
+  }
+
+  expect workarounds.record(edit @db, edit tx, details(tag, plan)) == id
+  @model.defects.push(Defect { id, tag, plans: [(@model.now, plan)] })
+}
+
 fn Play.take_step(edit self, edit tx: Tx, step: Step, note: Str) {
   (now, count) = (@model.now, @model.defects.size)
   match step {
@@ -182,10 +198,8 @@ fn Play.take_step(edit self, edit tx: Tx, step: Step, note: Str) {
       @look(person)
       @answer(edit tx, person, pick % count, ago, Finding { note, is_abnormal })
     }
-    :record(plan) => {
-      expect workarounds.record(edit @db, edit tx, details(count + 1, plan)) == count + 1
-      @model.defects.push(Defect { id: count + 1, plans: [(now, plan)] })
-    }
+    :record(plan) => @record(edit tx, "LT-{count + 1}", plan)
+    :fail_again(pick, plan) => @record(edit tx, copy @model.defects[pick % count].tag, plan)
     :set_shifts(pattern, starts_at_seven) => {
       hour = if starts_at_seven { 7 } else { 6 }
       first_start = TimeOfDay.of(hour, 0, 0) else panic("that isn't an hour")
@@ -202,7 +216,7 @@ fn Play.take_step(edit self, edit tx: Tx, step: Step, note: Str) {
 }
 
 fn change_one(edit db: State, edit tx: Tx, edit defect: Defect, now: Int, step: Step, note: Str) {
-  (id, was) = (defect.id, details(defect.id, defect.plan()))
+  (id, was) = (defect.id, details(defect.tag, defect.plan()))
   match step {
     :note(_, is_abnormal) => {
       checks.add_note(edit db, edit tx, id, Finding { note, is_abnormal })
@@ -214,7 +228,7 @@ fn change_one(edit db: State, edit tx: Tx, edit defect: Defect, now: Int, step: 
       defect.said.retain(said => not (said.is_counted and said.at == done.at))
     }
     :retime(_, plan) => {
-      _ = workarounds.revise(edit db, edit tx, id, Edit.of(was, details(id, plan)))
+      _ = workarounds.revise(edit db, edit tx, id, Edit.of(was, details(defect.tag, plan)))
       defect.plans.push((now, plan))
     }
     :end(_, reason) => {
@@ -292,7 +306,11 @@ fn Model.expect_ranking(self, shown: repairs.Repairs) {
       (defect.id, seconds_a_week(defect), defect.done.sum(done => done.minutes))
     })
 
-  repaired = @defects.filter(defect => defect.ended?.1 == :repaired)
+  // A gauge gives its time back once, and only while nobody has to read it by hand.
+  repaired = Set.of(@defects.map(defect => defect.tag))
+    .keys()
+    .filter(tag => not @is_checked_by_hand(tag))
+    .filter_map(tag => @defects.last_where(it => it.tag == tag and it.ended?.1 == :repaired))
   expect (shown.repaired_count, shown.seconds_freed)
     == (repaired.size, repaired.sum(seconds_a_week))
 }
