@@ -49,7 +49,8 @@ who isn't signed in sees nothing about the station.
 - A new interval runs from the last check. A check is late or on time by the interval that it had
   until the minute that it was done. New minutes apply only to checks that are logged later.
 - The same check on the same tag can't be in force twice. A defect that comes back is recorded afresh.
-- A workaround ends as repaired or withdrawn. Only a repair counts as time given back.
+- A workaround ends as repaired or withdrawn. Only a repair counts as time given back. If the same
+  check on the same tag comes back, it gives nothing back until it's repaired again, and then once.
 - An abnormal finding needs a note. It stays at the top of the shift list for the shift in which
   it's logged and the next, whenever it was found. The newest report is first.
 - A note or a repeat doesn't move the clock or add to the burden.

@@ -116,9 +116,7 @@ fn State.refuse_duplicate(self, id: Int, details: Details) {
 
   for row in @workarounds.all() {
     Workaround { details: other, ending, .. } = row.value()
-    is_same = unicode.name_key(other.tag) == unicode.name_key(details.tag)
-      and unicode.name_key(other.task) == unicode.name_key(details.task)
-    if is_same and ending is none and row.key() != id {
+    if other.check_key() == details.check_key() and ending is none and row.key() != id {
       fail calls.invalid("{other.tag} already has this check on the shift list.")
     }
   }

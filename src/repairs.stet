@@ -3,6 +3,7 @@ import fields
 import server/backend { Now, User }
 import ../share/timing { Timing }
 import ./ranking { Candidate }
+import ./rows { Workaround }
 import ./state { State }
 
 pub data Repair {
@@ -19,7 +20,7 @@ pub data Repair {
 
 pub Repair is fields.Fields
 
-// `seconds_freed` is what the repairs that have been made give back each week.
+// `seconds_freed` is what the repairs that have lasted give back each week.
 pub data Repairs {
   waiting: List<Repair>,
   shifts_a_week: Int,
@@ -79,14 +80,30 @@ export query ranked(user: User, db: State, now: Now) -> Repairs {
     rounding_keeps_order(best_first[i - 1].timing, best_first[i].timing)
   }
 
-  repaired =
-    db.all_workarounds(user).filter(((_, workaround)) => workaround.ending?.reason == :repaired)
+  repaired = lasting_repairs(db.all_workarounds(user))
   Repairs {
     waiting,
     shifts_a_week: 7 * db.settings(user).pattern.per_day,
     repaired_count: repaired.size,
-    seconds_freed: repaired.sum(((_, workaround)) => workaround.details.timing.seconds_a_week()),
+    seconds_freed: repaired.sum(timing => timing.seconds_a_week()),
   }
+}
+
+// The timings of the checks that repairs have done away with. A defect that has come back counts
+// for nothing while it's in force, and then once, by its newest repair.
+fn lasting_repairs(oldest_first: [(Int, Workaround)]) -> List<Timing> {
+  var repaired = Map<(Text, Text), Timing>(), in_force = Set<(Text, Text)>()
+  for (_, workaround) in oldest_first {
+    details = workaround.details
+    match workaround.ending?.reason {
+      some(:repaired) => repaired[details.check_key()] = details.timing
+      some(:withdrawn) => {}
+      none => _ = in_force.add(details.check_key())
+    }
+  }
+
+  repaired.retain((key, _) => not in_force.has(key))
+  repaired.values()
 }
 
 // In seconds, rounded down.

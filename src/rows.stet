@@ -1,6 +1,7 @@
 // The rows that the server saves. A form shows the message that follows each `where`.
 import json { Json }
 import time { TimeOfDay }
+import unicode
 import ../share/timing { Count, longest_delay, Timing }
 
 pub type UserName = Text
@@ -53,6 +54,9 @@ pub data Details {
   work_order: Label = "",
   timing: Timing,
 }
+
+// Two workarounds with the same key are for the same check on the same equipment.
+pub fn Details.check_key(self) -> (Text, Text) { (unicode.name_key(@tag), unicode.name_key(@task)) }
 
 // The timing that an edit replaced. It's kept so that earlier shifts still read as they did.
 pub data Retiming { was: Timing, now: Timing, signed: Signature }
