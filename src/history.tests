@@ -86,3 +86,20 @@ test "a check is late or on time by the interval that it had when it was done"
       == "1 Mar 2027, 11:00 Check On time, logged 5 min afterward ann 10 Strike out"
   })
 }
+
+test "the history says when a check was struck out, and when a late repeat came in"
+    with scenarios, test_tabs {
+  play(() => {
+    (ann, bo, id) = (operator("ann"), operator("bo"), record(gauge("LT-1")))
+    wait(8m)
+    first = log(ann, id, 1, minutes_ago: 8)
+    wait(3h)
+    _ = log(bo, id, 1, minutes_ago: 180)
+    wait(48h)
+    ann.send(Server.checks.strike(id, first.serial))
+    expect lines(ann.open_tab("/workarounds/1"))[..2] == [
+      "1 Mar 2027, 09:08 Repeat Not counted again, logged 3 h afterward bo",
+      "1 Mar 2027, 09:00 Struck out By ann on 3 Mar 2027, 12:08, logged 8 min afterward ann",
+    ]
+  })
+}
