@@ -30,7 +30,7 @@ test "the history has everything that happened, the latest first" with scenarios
       "1 Mar 2027, 11:00 Note ann Wrong row",
       "1 Mar 2027, 11:00 Struck out By Supervisor ann",
       "1 Mar 2027, 10:12 Check 12 min late, logged 8 min afterward bo 10",
-      "1 Mar 2027, 09:05 Repeat Already logged, so not counted bo Abnormal Weeping",
+      "1 Mar 2027, 09:05 Repeat Not counted again bo Abnormal Weeping",
       "1 Mar 2027, 09:00 Check On time ann 10",
       "1 Mar 2027, 09:00 Recorded Supervisor",
     ]

@@ -4,6 +4,7 @@ import server/backend { User }
 import ../share/wording
 import ./account
 import ./rows { Check, Finding, Remark, Report, Signature, Workaround }
+import ./shifts { Calendar }
 import ./state { State }
 
 // Within a minute, things are listed in the order of these cases.
@@ -45,7 +46,7 @@ pub data Event {
   finding: Finding = Finding {},
   aside: Text = "",
   is_late: Bool = false,
-  struck_by: Text? = none,
+  strike: Signature? = none,
   minutes: Int? = none,
   serial: Text? = none,
 }
@@ -108,9 +109,7 @@ fn reported(id: Int, kind: Kind, report: Report, aside: Str) -> Event {
 
 fn checked(id: Int, check: Check) -> Event {
   late = (check.report.done_at - check.due_at) / 1m
-  delay = (check.report.logged.at - check.report.done_at) / 1m
-  var aside = if late > 0 { "{wording.wait(late)} late" } else { Text("On time") }
-  if delay > 0 { aside.add(", logged {wording.wait(delay)} afterward") }
+  aside = if late > 0 { "{wording.wait(late)} late" } else { Text("On time") }
   Event {
     ..reported(id, :check, check.report, aside),
     is_late: late > 0,
@@ -122,17 +121,15 @@ fn checked(id: Int, check: Check) -> Event {
 fn remarked(id: Int, remark: Remark) -> Event {
   match remark.kind {
     :note => reported(id, :note, remark.report, "")
-    :repeat => reported(id, :repeat, remark.report, "Already logged, so not counted")
-    :struck(striker) => Event {
-      ..reported(id, :struck, remark.report, ""),
-      struck_by: striker.user_id,
-    }
+    :repeat => reported(id, :repeat, remark.report, "Not counted again")
+    :struck(strike) => Event { ..reported(id, :struck, remark.report, ""), strike }
   }
 }
 
 // ## Putting them in words
 
 pub fn entries(db: State, user: User, events: [Event], time_of: fn(Moment) -> Text) -> List<Entry> {
+  calendar = Calendar(db.settings(user))
   var lines = List<Entry>()
   for index, event in events {
     lines.push(Entry {
@@ -144,15 +141,24 @@ pub fn entries(db: State, user: User, events: [Event], time_of: fn(Moment) -> Te
       who: account.name_of(db, event.user_id),
       note: event.finding.note,
       is_abnormal: event.finding.is_abnormal,
-      aside: if event.struck_by is some(striker) {
-        "By {account.name_of(db, striker)}"
-      } else {
-        event.aside
-      },
+      aside: aside_of(db, calendar, event),
       minutes: event.minutes,
       serial: event.serial,
     })
   }
 
   lines
+}
+
+// A line is shown under the time that it happened, so this says if it was logged or struck later.
+fn aside_of(db: State, calendar: Calendar, event: Event) -> Text {
+  var aside = copy event.aside
+  if event.strike is some(strike) {
+    aside.add("By {account.name_of(db, strike.user_id)}")
+    if strike.at != event.at { aside.add(" on {calendar.stamp(strike.at)}") }
+  }
+
+  delay = (event.logged_at - event.at) / 1m
+  if delay > 0 { aside.add(", logged {wording.wait(delay)} afterward") }
+  aside
 }
