@@ -4,7 +4,8 @@ import server/scenarios { wait }
 import ./checks
 import ./fixtures { end_as_repaired, figures, gauge, log, operator, record, style_of, supervisor }
 import ./main { play }
-import ./rows { Finding }
+import ./rows { Finding, Station }
+import ./station
 import ./workarounds
 
 fn lines(tab: BrowserTab, section: Str) -> List<Text> {
@@ -105,5 +106,18 @@ test "the chart has each shift's minutes, and a column opens its report" with sc
     expect tab.texts(css(".trend a")) == columns
     tab.click("Earlier shift")
     expect tab.texts(css(".trend a"))[13] == "0 Night 22 Feb"
+  })
+}
+
+test "a shift that the clocks skipped has an empty handover" with scenarios, test_tabs {
+  play(() => {
+    // Casey's clocks jumped by eight hours, and Apia's by a day.
+    (zone, day) = each(("Antarctica/Casey", "1969-01-01"), ("Pacific/Apia", "2011-12-30"))
+    sue = supervisor()
+    _ = sue.send(
+      Server.station.change(Edit.of(Station {}, Station { zone: Text(zone), pattern: :three }))
+    )
+    tab = sue.open_tab("/handover?day={day}&shift={each(1..=3)}")
+    expect tab.is_visible("Nothing was logged in this shift.")
   })
 }
