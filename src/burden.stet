@@ -68,8 +68,10 @@ pub proof fn handover_loses_nothing(jobs: [Job], start: Moment, handover: Moment
     == load(jobs, start, end).minutes
 }
 
+pub type Available = Int where it >= 1
+
 // To the nearest whole percent.
-pub fn percent_of(minutes: Int, available: Int) -> Int {
+pub fn percent_of(minutes: Int, available: Available) -> Int {
   (200 * minutes + available) / (2 * available)
 }
 
