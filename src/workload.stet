@@ -1,6 +1,6 @@
 // Gathers the checks that have been done and those that are expected, for burden.stet to add up.
 import server/backend { User }
-import ./burden { Job, Load, Period }
+import ./burden { Available, Job, Load, Period }
 import ./rows { Workaround }
 import ./shifts { Present, Shift }
 import ./state { State }
@@ -50,7 +50,10 @@ pub fn Workload.on(self, shift: Shift) -> Burden {
   done = burden.load(@done, shift.starts, shift.ends)
   to_come = burden.load(@expected, shift.starts, shift.ends)
   minutes = done.minutes + to_come.minutes
-  Burden { done, to_come, minutes, percent: burden.percent_of(minutes, @crew * shift.minutes()) }
+
+  // A zone's clocks can jump past a whole shift, which then has no time and no checks.
+  percent = Available.of(@crew * shift.minutes()).map(time => burden.percent_of(minutes, time))
+  Burden { done, to_come, minutes, percent: percent else 0 }
 }
 
 // ## What a burden has to be, going by the saved rows
