@@ -1,6 +1,6 @@
 import test_tabs { css, role }
 import server/scenarios
-import ./fixtures { figures, gauge, log, operator, record, supervisor }
+import ./fixtures { figures, gauge, log, operator, record, supervisor, viewer }
 import ./main { play }
 
 test "only a supervisor sets the shifts, and only in a zone that exists" with scenarios {
@@ -40,5 +40,20 @@ test "new shifts regroup the burden, and leave the clock alone" with scenarios, 
     expect figures(tab)[..2] == ["20 min", "4% of the time of 1 operator"]
     tab.click("Repairs")
     expect figures(tab)[0] == "40 min a shift"
+  })
+}
+
+test "a search for a time zone can't be made costly by its length" with scenarios, test_tabs {
+  play(() => {
+    (vi, long) = (viewer("vi"), "é".repeat(5000))
+    expect vi.post("/_calls/station/find_zones", `{"words":"oslo"}`).contains("Europe/Oslo")
+    expect vi.post("/_calls/station/find_zones", `{"words":"` + long + `"}`).status() == 400
+
+    // A long paste into the form just finds nothing.
+    tab = supervisor().open_tab("/station")
+    tab.type("Time zone", long)
+    expect tab.count(role(:option, "Europe/Oslo")) == 0
+    tab.type("Time zone", "oslo")
+    expect tab.count(role(:option, "Europe/Oslo")) == 1
   })
 }
