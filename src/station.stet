@@ -11,7 +11,10 @@ pub type Pattern = rows.Pattern
 
 export query settings(user: User, db: State) -> Station { db.settings(user) }
 
-export query find_zones(_user: User, words: Text) -> List<Text> {
+// A search is compared with every zone, and no zone's name is half this long.
+pub type Search = Text where it.size <= 80
+
+export query find_zones(_user: User, words: Search) -> List<Text> {
   var found = tzdata.names()
     .filter(name => text_search.contains(name.replace("_", " "), words.replace("_", " ")))
   found.truncate(20)

@@ -4,7 +4,7 @@ import router
 import widgets/combobox { Option }
 import widgets/toasts
 import ../../src/account
-import ../../src/station { Pattern, Station }
+import ../../src/station { Pattern, Search, Station }
 import ./layout { Field, OnlyIfAllowed, Shell }
 
 view StationScreen() at "/station" in Shell {
@@ -55,7 +55,7 @@ view StationForm(settings: Station) {
 fn zone_option(name: Text) -> Option { Option { value: name, label: name.replace("_", " ") } }
 
 view ZoneField(edit zone: Draft<Text?>, saved: Text?) {
-  var words = ""
+  var words: Search = ""
   live found = Server.station.find_zones(@words)
 
   <div>
@@ -66,7 +66,7 @@ view ZoneField(edit zone: Draft<Text?>, saved: Text?) {
         options={@found.map(names => names.map(zone_option))}
         saved={saved.map(zone_option)}
         placeholder="Type a large city nearby"
-        on.search={@words = value}
+        on.search={@words = value.first_bytes(80)}
       />
     </label>
   </div>
