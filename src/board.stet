@@ -93,7 +93,9 @@ spec fn is_what_falls_due(items: [Due], db: State, now: Moment) -> Bool {
 spec fn Due.is_true_of(self, db: State, now: Moment) -> Bool {
   workaround = db.saved_workaround(@id) else return false
   due = db.due_time(@id, workaround)
-  @minutes_left == (due - now) / 1m
+  (@tag, @task, @location)
+      == (workaround.details.tag, workaround.details.task, workaround.details.location)
+    and @minutes_left == (due - now) / 1m
     and (@urgency is :overdue) == (now > due)
     and @number == db.listed_number(@id)
 }

@@ -23,6 +23,9 @@ fn State.in_force(self, id: Int) -> Workaround {
 pub fn State.set_up_station(edit self, tx: Tx, change: Edit<Station>) -> Station {
   // New shifts leave every workaround's clock alone.
   claim identical(self, State { ..old self, station: @station })
+  claim if succeeds {
+    change.over(old @station) returns wanted and @station == wanted
+  }
 
   permit(tx, :set_up)
   station = change.over(@station)
@@ -62,6 +65,13 @@ pub fn State.revise_workaround(edit self, tx: Tx, id: Int, change: Edit<Details>
       and @workarounds.differs_only_at(old @workarounds, id)
   }
 
+  // What's saved is what was typed, over details that the supervisor had seen.
+  claim if succeeds {
+    (old @workarounds).row(id) is some(before_edit)
+      and change.over(before_edit.details) returns wanted
+      and result == wanted
+  }
+
   claim if succeeds { @keeps_the_past(old self, id, tx.now.round_down(1m)) }
 
   permit(tx, :revise)
@@ -93,6 +103,13 @@ pub fn State.end_workaround(
       and (old @workarounds).row(id) is some(was)
       and seen.check_unchanged(was.details) returns _ {
     succeeds
+  }
+
+  // Nobody ends one that has changed since they read it, and ending it doesn't edit it.
+  claim if succeeds {
+    (old @workarounds).row(id) is some(was)
+      and seen.check_unchanged(was.details) returns _
+      and @workarounds.row(id)?.details == was.details
   }
 
   claim if succeeds {
@@ -200,6 +217,8 @@ pub fn State.log_check(
     number: next_number,
   })
 
+  // It's in the last position, so the checks still have no gaps.
+  prove @checks.count_in(:under(id)) == count + 1
   true
 }
 

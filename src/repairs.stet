@@ -35,6 +35,7 @@ export query ranked(user: User, db: State, now: Now) -> Repairs {
   claim succeeds and every i, line in result.waiting {
     line.rank == i + 1
       and db.saved_workaround(line.id) is some(saved)
+      and line.tag == saved.details.tag
       and line.seconds_a_week == weekly_cost(saved.details.timing)
   }
 
@@ -65,6 +66,7 @@ export query ranked(user: User, db: State, now: Now) -> Repairs {
     invariant every i, line in waiting {
       line.id == best_first[i].id
         and line.rank == i + 1
+        and db.saved_workaround(line.id)?.details.tag == line.tag
         and line.seconds_a_week == weekly_cost(best_first[i].timing)
     }
 
