@@ -35,22 +35,23 @@ The proofs take Stet's word for its store and for who is signed in. They say not
 - A check that counts, a repeat and a note are each saved with the time and the finding that were given.
 - An operator's check on a workaround in force is refused only for a time before it was recorded, or a number that the list hasn't reached. It counts unless it's a repeat by its number or its time.
 - On a workaround in force, an operator's note is accepted unless it's blank, and so is a strike of the latest check by someone who may make it. A supervisor who has seen it as it stands can always end it.
+- An edit of a workaround or of the shifts saves what was typed. Neither those nor an ending goes through if someone else has changed what the supervisor was looking at.
 - A supervisor's new workaround is refused just when the same check is in force already, and no edit makes such a duplicate.
 - Editing or ending a workaround doesn't change whether an earlier handover has it, or with what timing. Setting the shifts changes no check or workaround.
 
-**These are proved of what the screens are sent,** going by the saved rows.
-- The shift list has each workaround in force once, the soonest first. Its countdown runs to one interval after the check that was done most recently, and it's overdue just when that has passed. Shifts play no part in that.
+**These are proved of what the screens are sent,** going by the saved rows. That the shift list and a handover are never refused is only tested.
+- The shift list has each workaround in force once, with its own tag, task and place, the soonest first. Its countdown runs to one interval after the check that was done most recently, and it's overdue just when that has passed. Shifts play no part in that.
 - The burden on this shift, on the next and on a handover counts each check that was done in that shift, and each that's still expected in it, once. That the store's index gives no check twice is checked on every call. Which hours a shift covers is only tested.
 - Adding up checks for two shifts loses no minute at the handover, and counts none twice.
-- The ranking has each workaround in force once, with the time that it would free in a week. None is below one that would free less.
+- The ranking has each workaround in force once, with its own tag and the time that it would free in a week. None is below one that would free less.
 
 ## What's only tested
 A plain model follows random days at a station with several workarounds (src/random_days.tests), and the screens' answers have to match it after every step. Page tests compare what's drawn with answers worked out by hand.
 - When each shift begins and ends, including when the clocks change.
 - A handover's carried-over checks, log, counts and chart. The burden's percentage, the abnormal findings on the list, and each workaround's history.
 - The order of repairs that tie, the time spent so far, and the time already given back.
-- That a supervisor's valid edit is accepted.
-- Everything that the page does: times in words, drawings, the saving for each shift, and keeping the number that a dialog was opened with.
+- That a supervisor's valid edit is accepted. Which earlier timing applied at a given time, since the claims share that helper with the code.
+- Everything that the page does: times in words, drawings, the saving for each shift, keeping the number that a dialog was opened with, and keeping an entry's time when it's sent again.
 - That a visitor, or someone who has left, sees nothing about the station, and that only supervisors see email addresses, invite people or give roles.
 - Several operators at once, lost replies, crashes and restarts. The races are tried in only a few orders.
 
@@ -66,7 +67,7 @@ The page uses Stet's look, data tables, dialogs, toasts, menus, tooltips and com
 ## Putting it online
 Stet's pages are experimental.
 
-For a hosting service, run `stet release --verify --target x86_64-linux-gnu` and then `stet deploy docker`, which adds a Dockerfile and out/backup. Ship everything in out/, and give it these settings. `stet doc DEPLOY BACKUPS` has the rest.
+For a hosting service, run `stet release --verify --target x86_64-linux-gnu` and then `stet deploy docker`, which adds a Dockerfile and out/backup. Keep the server's clock right: a check that's logged while it's fast puts off the next, until that check is struck out. Ship everything in out/, and give it these settings. `stet doc DEPLOY BACKUPS` has the rest.
 - HOST=0.0.0.0 serves other machines, and PORT is 8080 by default. HOSTS lists the names that people call it by, separated by commas, such as notes.example.com or a router's nas.lan or nas.fritz.box. The server refuses any other, apart from an address or a local name such as localhost.
 - STET_BEHIND_PROXY=https says that a proxy in front of it handles TLS. With no proxy, as on a local network, set it to `none`. Passwords and cookies then travel unencrypted.
 - DATA is the folder that it saves in, which has to be on a disk that lasts. After the first start, set DATA_THERE=1, so that it won't start empty if that disk is missing. Back it up with `out/backup --from FOLDER --to NEW_FOLDER`, and never with cp.
