@@ -129,8 +129,11 @@ pub fn State.minutes_spent(self, _user: User, id: Int) -> Int {
   @checks.sum_by(it => it.minutes, id)
 }
 
+// The one that was done earliest is first.
 pub fn State.checks_of(self, _user: User, id: Int) -> List<Check> {
-  @checks.all().under(id).values()
+  var checks = @checks.all().under(id).values()
+  checks.sort_by(check => check.report.done_at)
+  checks
 }
 
 pub fn State.remarks_of(self, _user: User, id: Int) -> List<Remark> {

@@ -206,13 +206,9 @@ pub fn State.log_check(
     return false
   }
 
-  // The interval may have been changed between doing the check and logging it.
-  timing_then = workaround.timing_before(report.done_at)
-  due_at = schedule.next_due(workaround.recorded.at, timing_then, last?.report.done_at)
   @checks.insert((id, count + 1), Check {
     serial: tx.new_id(),
     report,
-    due_at,
     minutes: timing.minutes,
     number: next_number,
   })

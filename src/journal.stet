@@ -4,6 +4,7 @@ import server/backend { User }
 import ../share/wording
 import ./account
 import ./rows { Check, Finding, Remark, Report, Signature, Workaround }
+import ./schedule
 import ./shifts { Calendar }
 import ./state { State }
 
@@ -59,7 +60,7 @@ pub fn Event.is_warning(self) -> Bool { @finding.is_abnormal and @kind is not :s
 // The latest is first.
 pub fn of_workaround(db: State, user: User, id: Int) -> List<Event> {
   decisions = decisions_on(id, db.workaround(user, id))
-  checks = db.checks_of(user, id).map(check => checked(id, check))
+  checks = checks_on(db, user, id, db.checks_of(user, id))
   remarks = db.remarks_of(user, id).map(remark => remarked(id, remark))
   latest_first(decisions + checks + remarks)
 }
@@ -67,13 +68,19 @@ pub fn of_workaround(db: State, user: User, id: Int) -> List<Event> {
 // What happened to any workaround, the latest first.
 pub fn between(db: State, user: User, from: Moment, until: Moment) -> List<Event> {
   decisions = db.all_workarounds(user).flat_map(((id, workaround)) => decisions_on(id, workaround))
-  checks = db.checks_done(user, from, until).map(((key, check)) => checked(key.0, check))
+  var runs = Map<Int, List<Check>>()
+  for (key, check) in db.checks_done(user, from, until) {
+    runs.get_or_insert(key.0, []).push(check)
+  }
+
+  var checks = List<Event>()
+  for id, run in runs { checks.append(checks_on(db, user, id, run)) }
   remarks = db.remarks_made(user, from, until).map(((id, remark)) => remarked(id, remark))
   latest_first(decisions.filter(event => from <= event.at < until) + checks + remarks)
 }
 
 fn latest_first(events: [Event]) -> List<Event> {
-  events.sorted_by(event => (event.at, Int(event.kind))).reversed()
+  events.sorted_by(event => (event.at, Int(event.kind), event.id)).reversed()
 }
 
 fn decisions_on(id: Int, workaround: Workaround) -> List<Event> {
@@ -107,8 +114,32 @@ fn reported(id: Int, kind: Kind, report: Report, aside: Str) -> Event {
   }
 }
 
-fn checked(id: Int, check: Check) -> Event {
-  late = (check.report.done_at - check.due_at) / 1m
+// `run` is some checks that were done one after another, the earliest first.
+fn checks_on(db: State, user: User, id: Int, run: [Check]) -> List<Event> {
+  first = run.first() else return []
+  workaround = db.workaround(user, id)
+  var last_done = db.last_done_before(user, id, first.report.done_at), events = List<Event>()
+  for check in run {
+    events.push(checked(id, workaround, last_done, check))
+    last_done = check.report.done_at
+  }
+
+  events
+}
+
+fn checked(id: Int, workaround: Workaround, last_done: Moment?, check: Check) -> Event {
+  // Nobody is made late, or let off, by an interval that was set after they did the check.
+  spec then = workaround.timing_before(check.report.done_at)
+  claim result.is_late
+    == if last_done is some(last) {
+      check.report.done_at - last >= 1m * (then.every * then.unit.length + 1)
+    } else {
+      check.report.done_at - workaround.recorded.at >= 1m
+    }
+
+  done_at = check.report.done_at
+  due_at = schedule.next_due(workaround.recorded.at, workaround.timing_before(done_at), last_done)
+  late = (done_at - due_at) / 1m
   aside = if late > 0 { "{wording.wait(late)} late" } else { Text("On time") }
   Event {
     ..reported(id, :check, check.report, aside),

@@ -2,6 +2,7 @@
 import json { Json }
 import time { TimeOfDay }
 import unicode
+import server/store
 import ../share/timing { Count, longest_delay, Timing }
 
 pub type UserName = Text
@@ -96,10 +97,13 @@ pub data Finding { note: Note = "", is_abnormal: Bool = false }
 // An operator may log a check some time after they did it, once they're back from the plant.
 pub data Report { done_at: Moment, finding: Finding, logged: Signature }
 
-// A check that counts. It keeps its due time and its minutes, so a later edit doesn't change what
-// it cost. `number` counts all of its workaround's checks, including any that were struck out, so
-// no two have the same one. It's 0 in a check that was saved before numbers were.
-pub data Check { serial: Text, report: Report, due_at: Moment, minutes: Count, number: Int = 0 }
+// A check that counts. It keeps its minutes, so a later edit doesn't change what it cost. `number`
+// counts all of its workaround's checks, including any that were struck out, so no two have the
+// same one. It's 0 in a check that was saved before numbers were.
+pub data Check { serial: Text, report: Report, minutes: Count, number: Int = 0 }
+
+// When a check was due follows from the one that was done before it, which may be logged later.
+pub Check is store.Row { removed = ["due_at"] }
 
 // A report that's kept, but doesn't move the clock or add to the burden. A repeat is of a check
 // that had been logged already. A check that was logged by mistake is struck out, by whoever signs.

@@ -57,10 +57,8 @@ pub State is saved_state.Stored {
     )
     proved require kept_own_work
 
-    kept_time = tx.keeps_rule(
-      "a check falls due an interval after the last, and counts once",
-      keeps_time(before, after),
-    )
+    kept_time =
+      tx.keeps_rule("a check is logged in its turn, and counts once", keeps_time(before, after))
     proved require kept_time
 
     kept_history = tx.keeps_rule(
@@ -205,12 +203,8 @@ fn State.is_next_check(self, id: Int, position: Int, check: Check) -> Bool {
   timing = workaround.details.timing
   if position != @checks.count_under(id) + 1 or check.minutes != timing.minutes { return false }
   if check.number != position + @remarks.count_by(it => it.struck_from, id) { return false }
-  last = @checks.get((id, position - 1)) else return check.due_at == workaround.recorded.at
+  last = @checks.get((id, position - 1)) else return true
   interval = 1m * (timing.every * timing.unit.length)
   gap = check.report.done_at - last.report.done_at
-
-  // Nobody is made late, or let off, by an interval that was set after they did the check.
-  then = workaround.timing_before(check.report.done_at)
-  check.due_at == last.report.done_at + 1m * (then.every * then.unit.length)
-    and (gap >= 30m or gap * 2 >= interval)
+  gap >= 30m or gap * 2 >= interval
 }

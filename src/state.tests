@@ -28,14 +28,8 @@ fn report_by(user_id: Str, done: Int) -> Report {
   Report { done_at: minute(done), finding: Finding {}, logged: signed_by(user_id) }
 }
 
-fn check_by(user_id: Str, due: Int, done: Int, number: Int = 2) -> Check {
-  Check {
-    serial: "{done}",
-    report: report_by(user_id, done),
-    due_at: minute(due),
-    minutes: 10,
-    number,
-  }
+fn check_by(user_id: Str, done: Int, number: Int = 2) -> Check {
+  Check { serial: "{done}", report: report_by(user_id, done), minutes: 10, number }
 }
 
 // Workaround 1 is in force, and 2 has ended. Ann did the first one's check at minute 20, and then
@@ -47,7 +41,7 @@ fn sample_state() -> State {
   sample.workarounds.insert(2, ended("LT-2"))
   older = hourly("LT-4", recorded: signed_by("sue", at: -1440))
   sample.workarounds.insert(4, retimed(older, 2, signed_by("sue", at: 10)))
-  sample.checks.insert((1, 1), check_by("ann", 0, 20, number: 1))
+  sample.checks.insert((1, 1), check_by("ann", 20, number: 1))
   sample.remarks.insert((1, 1), Remark { report: report_by("ann", 25), kind: :note })
   sample
 }
@@ -137,7 +131,7 @@ test "everything is signed by the caller, in the present minute" {
     1 => db.workarounds.put(3, hourly("LT-3", recorded: signed))
     2 => db.workarounds.put(1, retimed(hourly("LT-1"), 2, signed))
     3 => db.workarounds.put(1, ended("LT-1", signed: signed))
-    4 => db.checks.put((1, 2), Check { ..check_by("sue", 80, 90), report })
+    4 => db.checks.put((1, 2), Check { ..check_by("sue", 90), report })
     5 => db.add_remark(1, report, :note)
     6 => db.add_remark(1, report, :repeat)
     else => {
@@ -156,14 +150,14 @@ test "a check is logged within 12 hours, and not for a time before its workaroun
 }
 
 test "operators log their own work, on a workaround in force" {
-  expect is_allowed("bo", :operator, db => db.checks.put((1, 2), check_by("bo", 80, 100)))
-  expect not is_allowed("bo", :viewer, db => db.checks.put((1, 2), check_by("bo", 80, 100)))
-  expect not is_allowed("bo", :operator, db => db.checks.put((1, 2), check_by("ann", 80, 100)))
-  expect not is_allowed("bo", :operator, db => db.checks.put((1, 2), check_by("bo", 80, 101)))
+  expect is_allowed("bo", :operator, db => db.checks.put((1, 2), check_by("bo", 100)))
+  expect not is_allowed("bo", :viewer, db => db.checks.put((1, 2), check_by("bo", 100)))
+  expect not is_allowed("bo", :operator, db => db.checks.put((1, 2), check_by("ann", 100)))
+  expect not is_allowed("bo", :operator, db => db.checks.put((1, 2), check_by("bo", 101)))
   expect not is_allowed(
     "bo",
     :operator,
-    db => db.checks.put((each(2, 3), 1), check_by("bo", 0, 90, number: 1)),
+    db => db.checks.put((each(2, 3), 1), check_by("bo", 90, number: 1)),
   )
 
   note = Remark { report: report_by("bo", 100), kind: :note }
@@ -171,16 +165,11 @@ test "operators log their own work, on a workaround in force" {
   expect not is_allowed("ann", :operator, db => db.remarks.put((1, 2), note))
 }
 
-test "a check falls due an interval after the last, and counts once" {
-  expect is_allowed("bo", :operator, db => db.checks.put((1, 2), check_by("bo", 80, 50)))
-  expect not is_allowed("bo", :operator, db => db.checks.put((1, 2), check_by("bo", 80, 49)))
-  expect not is_allowed("bo", :operator, db => db.checks.put((1, 2), check_by("bo", 60, 90)))
-  expect not is_allowed(
-    "bo",
-    :operator,
-    db => db.checks.put((1, 3), check_by("bo", 0, 90, number: 3)),
-  )
-  padded = Check { ..check_by("bo", 80, 90), minutes: 45 }
+test "a check is logged in its turn, and counts once" {
+  expect is_allowed("bo", :operator, db => db.checks.put((1, 2), check_by("bo", 50)))
+  expect not is_allowed("bo", :operator, db => db.checks.put((1, 2), check_by("bo", 49)))
+  expect not is_allowed("bo", :operator, db => db.checks.put((1, 3), check_by("bo", 90, number: 3)))
+  padded = Check { ..check_by("bo", 90), minutes: 45 }
   expect not is_allowed("bo", :operator, db => db.checks.put((1, 2), padded))
 }
 
@@ -188,7 +177,7 @@ test "nothing that's logged is rewritten, or removed without a trace" {
   expect not is_allowed(
     "ann",
     :supervisor,
-    db => db.checks.put((1, 1), check_by("ann", 0, 5, number: 1)),
+    db => db.checks.put((1, 1), check_by("ann", 5, number: 1)),
   )
   expect not is_allowed("ann", :supervisor, db => db.checks.remove((1, 1)))
   expect not is_allowed("ann", :supervisor, db => db.remarks.remove((1, 1)))
@@ -221,14 +210,14 @@ test "the number of a check that was struck out isn't used again" {
   force_strike(edit before, "ann", 1)
   number = each(1, 2, 3)
   var after = copy before, tx = saved_state.fake_tx("bo", minute(100), Role.operator.rank)
-  after.checks.insert((1, 1), check_by("bo", 0, 100, number: number))
+  after.checks.insert((1, 1), check_by("bo", 100, number: number))
   saved_state.run_rules(before, after, edit tx)
   expect (tx.broken_rule is none) == (number == 2)
 }
 
 test "a check can't be struck out once another has followed it" {
   var before = sample_state()
-  before.checks.insert((1, 2), check_by("ann", 80, 80))
+  before.checks.insert((1, 2), check_by("ann", 80))
   number = each(1, 2)
   var after = copy before, tx = saved_state.fake_tx("ann", minute(100), Role.operator.rank)
   force_strike(edit after, "ann", number)
@@ -238,13 +227,13 @@ test "a check can't be struck out once another has followed it" {
 
 test "a server doesn't start on checks that are out of order, or have a gap" {
   var rows = sample_state()
-  rows.checks.insert((1, 2), check_by("bo", 80, 80))
+  rows.checks.insert((1, 2), check_by("bo", 80))
   expect rows.has_checks_in_line()
 
   (position, check) = each(
-    (4, check_by("bo", 140, 140)),
-    (3, check_by("bo", 140, 80, number: 3)),
-    (3, check_by("bo", 140, 140, number: 1)),
+    (4, check_by("bo", 140)),
+    (3, check_by("bo", 80, number: 3)),
+    (3, check_by("bo", 140, number: 1)),
   )
   rows.checks.insert((1, position), check)
   expect not rows.has_checks_in_line()
@@ -252,7 +241,7 @@ test "a server doesn't start on checks that are out of order, or have a gap" {
 
 test "checks that were saved before they had numbers still count once, and let the next count" {
   var db = sample_state(), tx = saved_state.fake_tx("bo", minute(100), Role.operator.rank)
-  db.checks.put((1, 1), check_by("ann", 0, 20, number: 0))
+  db.checks.put((1, 1), check_by("ann", 20, number: 0))
   expect db.has_checks_in_line()
   expect not db.log_check(edit tx, 1, 1, Finding {}, 0)
   expect db.log_check(edit tx, 1, 2, Finding {}, 0) and db.has_checks_in_line()
