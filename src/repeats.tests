@@ -1,0 +1,125 @@
+// Which entries count and which are repeats, in whatever order they're logged.
+import calls { Edit }
+import test_tabs { css }
+import server/scenarios { stored_rows, TestClient, wait }
+import ./board
+import ./checks
+import ./fixtures { figures, gauge, log, operator, record, supervisor }
+import ./handover
+import ./main { play }
+import ./rows { Finding }
+import ./workarounds
+
+// Each check that counts in this shift, the earliest first.
+fn checks_logged(client: TestClient) -> List<Text> {
+  entries = client.send(Server.handover.report(none, 1)).log.filter(entry => entry.kind is :check)
+  entries.reversed().map(entry => "{entry.time} {entry.aside.cut(',').0}")
+}
+
+test "a check counts though someone logged one from hours ago while its dialog was open"
+    with scenarios, test_tabs {
+  play(() => {
+    (ann, id) = (operator("ann"), record(gauge("LT-1")))
+    wait(3h)
+    bo = operator("bo").open_tab("/")
+    bo.click("Log check: LT-1")
+    expect log(ann, id, 1, minutes_ago: 180).is_counted
+    wait(5s)
+    bo.click("Log it")
+    expect bo.is_visible("LT-1 is logged. Next due 13:00.")
+    expect figures(bo)[2..4] == ["20 min", "2 checks"]
+    expect checks_logged(ann) == ["09:00 On time", "12:00 2 h late"]
+  })
+}
+
+test "forgotten checks count after a later one, and change its lateness but not the clock"
+    with scenarios {
+  play(() => {
+    (ann, id) = (operator("ann"), record(gauge("LT-1")))
+    _ = log(ann, id, 1)
+    wait(3h)
+    noon = log(ann, id, 2)
+    expect log(ann, id, 3, minutes_ago: 120).is_counted
+    last = log(ann, id, 4, minutes_ago: 60)
+    expect last.is_counted and last.next_due == "13:00"
+    expect checks_logged(ann)
+      == ["09:00 On time", "10:00 On time", "11:00 On time", "12:00 On time"]
+
+    expect ann.send(Server.checks.strike(id, noon.serial)) fails e and e.kind is :invalid
+    ann.send(Server.checks.strike(id, last.serial))
+    expect checks_logged(ann) == ["09:00 On time", "10:00 On time", "12:00 1 h late"]
+  })
+}
+
+test "a forgotten check adds to the shift in which it was done" with scenarios {
+  play(() => {
+    (ann, id) = (operator("ann"), record(gauge("LT-1")))
+    wait(9h + 30m)
+    _ = (log(ann, id, 1), log(ann, id, 2, minutes_ago: 60))
+    night = ann.send(Server.handover.report(none, 1))
+    day = ann.send(Server.handover.report(night.earlier.day, night.earlier.number))
+    expect (day.burden.done.minutes, day.late_count, day.carried[0].due_at) == (10, 1, "18:30")
+    expect (night.burden.done.minutes, night.late_count, night.carried[0].due_at)
+      == (10, 0, "19:30")
+  })
+}
+
+test "a daily check is a repeat for 12 hours, and what was found is kept" with scenarios {
+  play(() => {
+    (ann, bo, id) = (operator("ann"), operator("bo"), record(gauge("LT-1", unit: :days)))
+    _ = log(ann, id, 1)
+    for delay in [30m, 11h + 29m] {
+      wait(delay)
+      receipt = bo.send(Server.checks.log(id, 2, Finding { note: "Weeping" }))
+      expect not receipt.is_counted and receipt.next_due == "Tue 09:00"
+    }
+
+    expect stored_rows("remarks").count(row => row.value.contains("Weeping")) == 2
+    wait(1m)
+    receipt = log(bo, id, 2)
+    expect receipt.is_counted and receipt.next_due == "Tue 21:00"
+  })
+}
+
+test "two operators who opened the same item count once, until a whole interval has passed"
+    with scenarios {
+  play(() => {
+    (ann, bo, id) = (operator("ann"), operator("bo"), record(gauge("LT-1")))
+    _ = log(ann, id, 1)
+    (delay, is_counted) = each((59m, false), (60m, true))
+    wait(delay)
+    expect log(bo, id, 1).is_counted == is_counted
+  })
+}
+
+test "an entry from just before a check repeats that one, and its receipt says whose"
+    with scenarios {
+  play(() => {
+    (ann, bo, id) = (operator("ann"), operator("bo"), record(gauge("LT-1")))
+    _ = log(ann, id, 1)
+    wait(2h)
+    _ = log(bo, id, 2)
+    for (minutes_ago, done_by) in [(29, "bo"), (91, "ann")] {
+      receipt = log(ann, id, 3, minutes_ago: minutes_ago)
+      expect not receipt.is_counted and receipt.done_by == done_by
+    }
+
+    expect log(ann, id, 3, minutes_ago: 30).is_counted
+  })
+}
+
+test "if the interval changed before a check was logged, the shorter says if it's a repeat"
+    with scenarios {
+  play(() => {
+    (hourly, slow) = (gauge("LT-1"), gauge("LT-1", every: 4))
+    (was, now) = each((hourly, slow), (slow, hourly))
+    (ann, id) = (operator("ann"), record(was))
+    _ = log(ann, id, 1)
+    wait(70m)
+    _ = supervisor().send(Server.workarounds.revise(id, Edit.of(was, now)))
+    expect not log(ann, id, 2, minutes_ago: 41).is_counted
+    expect not log(ann, id, 1, minutes_ago: 11).is_counted
+    (number, minutes_ago) = each((2, 40), (1, 10))
+    expect log(ann, id, number, minutes_ago: minutes_ago).is_counted
+  })
+}
