@@ -38,6 +38,7 @@ table Ago | minutes: Int {
   now     | 0
   brief   | 10
   hour    | 60
+  hours   | 200
   longest | 720
 }
 
@@ -64,7 +65,7 @@ type Step =
 // ## The model
 // Times are minutes since midnight on 1 March.
 
-data Done { at: Int, minutes: Int, is_late: Bool, seen_by: Set<Person> = Set() }
+data Done { at: Int, minutes: Int, serial: Text = "", seen_by: Set<Person> = Set() }
 data Said { at: Int, logged_at: Int, note: Text, is_abnormal: Bool, is_counted: Bool }
 
 data Defect {
@@ -72,7 +73,7 @@ data Defect {
   tag: Text,
   plans: List<(Int, Plan)>,  // each with the time that it was set
   ended: (Int, Reason)? = none,
-  done: List<Done> = [],
+  done: List<Done> = [],  // in the order that they were logged
   said: List<Said> = [],  // everything reported that hasn't been struck out
 }
 
@@ -84,21 +85,24 @@ fn Defect.due(self) -> Int { @due_as_of(Int.max_value()) }
 
 fn Defect.due_as_of(self, until: Int) -> Int {
   last = @done.filter(done => done.at < until).map(done => done.at).max() else return @recorded_at()
-  last + @plans.filter(plan => plan.0 < until).reversed()[0].1.every
+  last + @plan_until(until).every
+}
+
+fn Defect.plan_until(self, until: Int) -> Plan {
+  @plans.last_where(plan => plan.0 < until)?.1 else @plans[0].1
 }
 
 // Returns whether it counts, or none if it's refused.
 fn Defect.log(edit self, person: Person, now: Int, ago: Ago, finding: Finding) -> Bool? {
   (at, note, is_abnormal) = (now - ago.minutes, copy finding.note, finding.is_abnormal)
   if @ended is not none or at < @recorded_at() { return none }
+  shorter = min(@plan().every, @plan_until(at).every)
   is_counted = @done.all(done => {
-    done.seen_by.has(person) and (at - done.at >= 30 or 2 * (at - done.at) >= @plan().every)
+    gap = (at - done.at).abs()
+    if done.seen_by.has(person) { 2 * gap >= shorter } else { gap >= shorter }
   })
 
-  if is_counted {
-    @done.push(Done { at, minutes: @plan().minutes, is_late: at > @due_as_of(at) })
-  }
-
+  if is_counted { @done.push(Done { at, minutes: @plan().minutes }) }
   @said.push(Said { at, logged_at: now, note, is_abnormal, is_counted })
   is_counted
 }
@@ -171,6 +175,8 @@ fn Play.answer(edit self, edit tx: Tx, person: Person, index: Int, ago: Ago, fin
   }
 
   expect expected == receipt.is_counted
+  edit done = @model.defects[index].done
+  if receipt.is_counted { done[done.size - 1].serial = receipt.serial }
 }
 
 fn Play.record(edit self, edit tx: Tx, tag: Str, plan: Plan) {
@@ -223,8 +229,7 @@ fn change_one(edit db: State, edit tx: Tx, edit defect: Defect, now: Int, step: 
       defect.said.push(Said { at: now, logged_at: now, note, is_abnormal, is_counted: false })
     }
     :strike(_) => if defect.done.pop() is some(done) {
-      last = db.progress(backend.fake_user("sue"), id).last else panic("the check is missing")
-      checks.strike(edit db, edit tx, id, last.serial)
+      checks.strike(edit db, edit tx, id, done.serial)
       defect.said.retain(said => not (said.is_counted and said.at == done.at))
     }
     :retime(_, plan) => {
@@ -285,7 +290,10 @@ fn Model.expect_handover(self, report: handover.Handover, shifts_ago: Int) {
   expect report.carried.map(row => (row.id, row.minutes_left)) == carried.sorted_by(row => row.1)
 
   said = @said_in(start, end)
-  expect report.late_count == @done_in(start).count(done => done.is_late)
+  expect report.late_count == @defects.sum(defect => {
+    defect.done.count(done => start <= done.at < end and done.at > defect.due_as_of(done.at))
+  })
+
   expect report.abnormal_count == said.count(one => one.is_abnormal)
   logged = report.log.filter(entry => entry.kind is :check | :repeat | :note)
   expect logged.map(entry => (entry.note, entry.kind is :check)).sorted()
@@ -354,5 +362,22 @@ test "every screen agrees with a plain model of the station" (
   set_time_limit(5m)
   var all: List<Step> = [:record(first), :record(second)]
   all.extend(steps)
+  play(all)
+}
+
+// Those days seldom have several entries on one workaround, so here every other step is one.
+data Round { wait: Wait, person: Person, ago: Ago, looks_first: Bool, then: Step }
+type Rounds = List<Round> where 8 <= it.size <= 12
+
+test "so does every screen when one workaround gets many entries" (plan: Plan, rounds: Rounds) {
+  set_time_limit(5m)
+  var all: List<Step> = [:record(plan)]
+  for Round { wait, person, ago, looks_first, then } in rounds {
+    all.push(:wait(wait))
+    if looks_first { all.push(:look(person)) }
+    all.push(:answer(person, 0, ago))
+    all.push(then)
+  }
+
   play(all)
 }
