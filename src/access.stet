@@ -140,9 +140,9 @@ pub fn State.remarks_of(self, _user: User, id: Int) -> List<Remark> {
   @remarks.all().under(id).values()
 }
 
-// Returns the serial of the workaround's latest check, if this user may strike it out.
+// Returns the serial of the check that was logged last, if this user may strike it out.
 pub fn State.strikable_check(self, user: User, id: Int) -> Text? {
-  check = @progress(user, id).last else return none
   is_in_force = @workaround(user, id).ending is none
+  check = @last_logged(id) else return none
   if is_in_force and may_strike(user.id, user.role, check) { check.serial } else { none }
 }

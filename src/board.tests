@@ -293,7 +293,7 @@ test "a new shift starts with nothing done, and an edit doesn't reprice what was
     _ = log(ann, 1, 2, minutes_ago: 11)
     expect ann.send(Server.board.current()).this_shift.done.checks == 0
 
-    wait(1h)
+    wait(3h)
     _ = log(ann, 1, 3)
     _ = supervisor().send(Server.workarounds.revise(1, Edit.of(quick, slow)))
     expect figures(ann.open_tab("/"))[..6]

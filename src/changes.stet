@@ -141,9 +141,11 @@ fn State.refuse_duplicate(self, id: Int, details: Details) {
 
 // ## Checks
 
-// `number` is the one that the list showed, and this returns whether the check counts. If another
-// has been logged since then, this report is kept as a repeat, since the second operator may have
-// seen something that the first didn't.
+// `check` is the one that counts. That's the entry itself, or else the check that it repeats.
+pub data Logged { is_counted: Bool, check: Check }
+
+// `number` is the one that the list showed. A repeat is kept as a remark, since the second operator
+// may have seen something that the first didn't.
 pub fn State.log_check(
   edit self,
   edit tx: Tx,
@@ -151,7 +153,7 @@ pub fn State.log_check(
   number: CheckNumber,
   take finding: Finding,
   minutes_ago: MinutesAgo,
-) -> Bool {
+) -> Logged {
   spec logged_before = (old @checks).count_under(id)
   spec given = report_as_given(old tx, old finding, minutes_ago)
 
@@ -159,63 +161,52 @@ pub fn State.log_check(
   claim succeeds
     == ((old self).takes_report(old tx, id, given) and number <= (old self).listed_number(id))
 
-  claim if succeeds { result == (old self).is_new_check(id, number, given.done_at) }
-
-  // A check that has been logged isn't counted again, and the second report is kept.
-  claim if succeeds and number <= logged_before { not result }
-  claim if succeeds and (old self).is_valid() and (old self).has_check_since(id, number) {
-    not result
+  claim if succeeds and (old @workarounds).row(id) is some(row) {
+    result.is_counted == (old self).is_new_check(id, row, number, given.done_at)
   }
 
-  claim if succeeds and not result {
+  claim if succeeds and not result.is_counted {
     @only_adds_remark(old self, id, Remark { report: given, kind: :repeat })
   }
 
-  // One that counts is the latest from then on, with the time and the finding that were given.
-  claim if succeeds and result {
+  // One that counts is saved after the others, with the time and the finding that were given.
+  claim if succeeds and result.is_counted {
     @checks.count_under(id) == logged_before + 1
-      and @checks.row((id, logged_before + 1)) is some(saved)
-      and saved.report == given
-      and saved.number == (old self).listed_number(id)
+      and @checks.row((id, logged_before + 1)) == result.check
+      and result.check.report == given
+      and result.check.number == (old self).listed_number(id)
       and @checks.differs_only_at(old @checks, (id, logged_before + 1))
       and identical(self, State { ..old self, checks: @checks })
   }
 
-  // An operator who has just done a check that's due is never turned away.
+  // A check that's done and logged when it's due always counts, however old the operator's list is.
   claim if tx.role >= Role.operator.rank
       and minutes_ago == 0
-      and (old self).is_due(id, number, tx.now) {
-    succeeds and result
+      and number <= (old self).listed_number(id)
+      and (old self).is_due(id, tx.now) {
+    succeeds and result.is_counted
   }
 
-  proof if @is_valid() { @latest_is_last(id) }
   permit(tx, :log)
   workaround = @in_force(id)
-  timing = workaround.details.timing
   report = new_report(tx, workaround, finding, minutes_ago)
-  Progress { count, last, next_number, .. } = @progress_of(id, workaround)
+  Progress { count, next_number, .. } = @progress_of(id, workaround)
   if number > next_number {
     fail calls.invalid("That check isn't on the list. Open it again.")
   }
 
-  is_logged = number <= max(count, last?.number else 0)
-  is_too_soon =
-    last is some(previous) and schedule.is_repeat(timing, previous.report.done_at, report.done_at)
-  if is_logged or is_too_soon {
+  if @repeated_by(id, workaround, number, report.done_at) is some(repeated) {
     @add_remark(id, report, :repeat)
-    return false
+    return Logged { is_counted: false, check: repeated }
   }
 
-  @checks.insert((id, count + 1), Check {
-    serial: tx.new_id(),
-    report,
-    minutes: timing.minutes,
-    number: next_number,
-  })
+  minutes = workaround.details.timing.minutes
+  check = Check { serial: tx.new_id(), report, minutes, number: next_number }
+  @checks.insert((id, count + 1), check)
 
   // It's in the last position, so the checks still have no gaps.
   prove @checks.count_in(:under(id)) == count + 1
-  true
+  Logged { is_counted: true, check }
 }
 
 pub fn State.add_note(edit self, tx: Tx, id: Int, take finding: Finding) {
@@ -231,8 +222,8 @@ pub fn State.add_note(edit self, tx: Tx, id: Int, take finding: Finding) {
   @add_remark(id, new_report(tx, workaround, finding, 0), :note)
 }
 
-// Takes back the latest check, which is then due again. `serial` says which one is meant, since
-// another may have taken its place.
+// Takes back the check that was logged last. `serial` says which one is meant, since another may
+// have taken its place.
 pub fn State.strike_check(edit self, tx: Tx, id: Int, serial: Str) {
   spec position = (old @checks).count_under(id)
   claim succeeds
@@ -251,18 +242,18 @@ pub fn State.strike_check(edit self, tx: Tx, id: Int, serial: Str) {
   }
 
   permit(tx, :log)
-  Progress { count, last, .. } = @progress_of(id, @in_force(id))
-  check = last else fail calls.invalid(not_latest)
+  _ = @in_force(id)
+  check = @last_logged(id) else fail calls.invalid(not_latest)
   if check.serial != serial { fail calls.invalid(not_latest) }
   if not may_strike(tx.user_id, tx.role, check) {
     fail calls.forbidden("Only whoever logged a check, or a supervisor, can strike it out.")
   }
 
-  @checks.remove((id, count))
+  @checks.remove((id, @checks.count_under(id)))
   @add_remark(id, check.report, :struck(signature(tx)))
 }
 
-const not_latest = "That's no longer the latest check, so it can't be struck out."
+const not_latest = "That's no longer the latest check to be logged, so it can't be struck out."
 
 fn new_report(
   tx: Tx,
@@ -285,7 +276,8 @@ fn State.add_remark(edit self, id: Int, take report: Report, take kind: RemarkKi
 
 // ## The harm that those claims are for
 
-// Two people answer the same item, in any roles and at any times. Returns false if both count.
+// Two people answer the same item, in any roles and at any times. Returns false if both count,
+// which takes a whole interval between their checks.
 pub fn counts_once(
   edit db: State,
   edit first: Tx,
@@ -295,20 +287,21 @@ pub fn counts_once(
   findings: (Finding, Finding),
   minutes_ago: (MinutesAgo, MinutesAgo),
 ) -> Bool fails nothing {
-  claim result
-
-  is_counted = db.log_check(edit first, id, number, findings.0, minutes_ago.0) catch _ {
-    return true
+  spec first_done = (old first).now.round_down(1m) - 1m * minutes_ago.0
+  spec second_done = (old second).now.round_down(1m) - 1m * minutes_ago.1
+  spec gap = max(second_done - first_done, first_done - second_done)
+  claim if not result {
+    (old db).workarounds.row(id) is some(workaround)
+      and spans_an_interval(gap, workaround, second_done)
   }
 
-  // The first is now the latest check, and its number is what gives the second away.
-  if not is_counted { return true }
-  latest = db.checks.get((id, db.checks.count_under(id)))
-  prove latest is some(last) and last.number >= number
+  one = db.log_check(edit first, id, number, findings.0, minutes_ago.0) catch _ { return true }
 
-  is_counted_again = db.log_check(edit second, id, number, findings.1, minutes_ago.1) catch _ {
-    return true
-  }
+  // The first is now the last to be logged, and its number is what gives the second away.
+  if not one.is_counted { return true }
+  latest = db.last_logged(id)
+  prove latest is some(last) and last.number >= number and last.report.done_at == first_done
 
-  not is_counted_again
+  other = db.log_check(edit second, id, number, findings.1, minutes_ago.1) catch _ { return true }
+  not other.is_counted
 }

@@ -72,9 +72,7 @@ fn take_step(edit db: State, edit shown: Map<Bool, Int>, model: Model, step: Ste
         return
       }
     }
-    :strike => if db.progress_of(1, workaround).last is some(check) {
-      db.strike_check(tx, 1, check.serial)
-    }
+    :strike => if db.last_logged(1) is some(check) { db.strike_check(tx, 1, check.serial) }
     :retime(every) => {
       retimed = Details {
         ..workaround.details,

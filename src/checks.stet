@@ -3,7 +3,7 @@ import server/backend { Tx, User }
 import ./account
 import ./rows
 import ./shifts { Calendar }
-import ./state { State }
+import ./state { Logged, State }
 
 pub type CheckNumber = rows.CheckNumber
 pub type Finding = rows.Finding
@@ -23,13 +23,12 @@ export mutation log(
   finding: Finding,
   minutes_ago: MinutesAgo = 0,
 ) -> Receipt {
-  is_counted = db.log_check(edit tx, id, number, finding, minutes_ago)
+  Logged { is_counted, check } = db.log_check(edit tx, id, number, finding, minutes_ago)
   progress = db.progress(user, id)
-  last = progress.last else panic("it has just been logged, or it had been before")
   Receipt {
-    serial: last.serial,
+    serial: check.serial,
     is_counted,
-    done_by: account.name_of(db, last.report.logged.user_id),
+    done_by: account.name_of(db, check.report.logged.user_id),
     next_due: Calendar(db.settings(user)).near(progress.next_due, tx.now),
   }
 }

@@ -77,7 +77,7 @@ test "a screen that's hours behind doesn't count the same check again" with scen
     (ann, bo, id) = (operator("ann"), operator("bo"), record(gauge("LT-1")))
     serial = log(ann, id, 1).serial
     wait(3h)
-    expect log(bo, id, 1)
+    expect log(bo, id, 1, minutes_ago: 121)
       == Receipt { serial, is_counted: false, done_by: "ann", next_due: "10:00" }
   })
 }

@@ -18,9 +18,9 @@ test "every report says how late it was logged, and a strike says when it was ma
 ) {
   (sue, rank) = (backend.fake_user("sue"), Role.supervisor.rank)
   var db = state.empty_state(), tx = saved_state.fake_tx("sue", minute(0), rank)
-  id = workarounds.record(edit db, edit tx, gauge("LT-1"))
+  id = workarounds.record(edit db, edit tx, gauge("LT-1", unit: :days))
 
-  // Both are logged at minute 720, so the second is a repeat.
+  // Both answer the same daily item at minute 720, so the second is a repeat.
   tx = saved_state.fake_tx("sue", minute(720), rank)
   first = checks.log(sue, edit db, edit tx, id, 1, Finding { note: "First" }, first_delay)
   _ = checks.log(sue, edit db, edit tx, id, 1, Finding { note: "Second" }, second_delay)

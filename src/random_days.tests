@@ -267,7 +267,7 @@ fn Model.expect_list(self, list: board.Board) {
     expect (item.urgency is :overdue) == (defect.due() < @now)
     expect item.is_after_handover == (defect.due() >= end)
     expect item.marks.filter(mark => mark.is_done).map(mark => start + mark.offset)
-      == defect.done.map(done => done.at).filter(at => at >= start)
+      == defect.done.map(done => done.at).filter(at => at >= start).sorted()
   }
 
   // Whenever it was found, the crew that's told of it and the next crew are both warned.

@@ -2,7 +2,6 @@
 import calls { Edit }
 import test_tabs { css }
 import server/scenarios { stored_rows, TestClient, wait }
-import ./board
 import ./checks
 import ./fixtures { figures, gauge, log, operator, record, supervisor }
 import ./handover

@@ -62,7 +62,7 @@ pub State is saved_state.Stored {
     proved require kept_time
 
     kept_history = tx.keeps_rule(
-      "only the latest check is struck out, and nothing is rewritten",
+      "only the check logged last is struck out, and nothing is rewritten",
       keeps_history(before, after),
     )
     proved require kept_history
@@ -72,7 +72,7 @@ pub State is saved_state.Stored {
   // that, the rules above guard each change.
   fn invariants(before: State, after: State, edit checks: saved_state.Checks) {
     in_line = before.checks.size() > 0 or after.has_checks_in_line()
-    checks.guard_rule("a workaround's checks are in order, with no gaps", in_line)
+    checks.guard_rule("a workaround's checks are in the order of logging, with no gaps", in_line)
     proved require if before.is_valid() and in_line and checks.have_passed() { after.is_valid() }
   }
 }
@@ -84,14 +84,14 @@ fn State.has_checks_in_line(self) -> Bool {
 }
 
 fn State.is_in_line(self, key: (Int, Int)) -> Bool {
-  claim if result { @checks.row(key) is some(check) and @fits_in(key, check) }
+  claim if result { @fits_in(key) }
 
   (id, position) = key
   count = @checks.count_under(id)
   check = @checks.get(key) else return false
   if position < 1 or position > count { return false }
   next = @checks.get((id, position + 1)) else return position == count
-  check.report.done_at < next.report.done_at and check.number <= next.number
+  check.number <= next.number
 }
 
 fn stays_on_record(before: State, after: State) -> Bool {
@@ -158,7 +158,7 @@ fn keeps_time(before: State, after: State) -> Bool {
   })
 }
 
-// The only change to a check is that the latest is moved among the remarks, as struck out.
+// The only change to a check is that the one logged last is moved among the remarks, as struck out.
 fn keeps_history(before: State, after: State) -> Bool {
   only_struck = after.checks.all_changes(before.checks, (key, old_row, new_row) => {
     check = old_row else return true
@@ -203,8 +203,22 @@ fn State.is_next_check(self, id: Int, position: Int, check: Check) -> Bool {
   timing = workaround.details.timing
   if position != @checks.count_under(id) + 1 or check.minutes != timing.minutes { return false }
   if check.number != position + @remarks.count_by(it => it.struck_from, id) { return false }
-  last = @checks.get((id, position - 1)) else return true
-  interval = 1m * (timing.every * timing.unit.length)
-  gap = check.report.done_at - last.report.done_at
-  gap >= 30m or gap * 2 >= interval
+  @is_half_an_interval_from_others(id, workaround, check.report.done_at)
+}
+
+// This goes by the shorter of its intervals, then and now.
+fn State.is_half_an_interval_from_others(
+  self,
+  id: Int,
+  workaround: Workaround,
+  done_at: Moment,
+) -> Bool {
+  claim every number: Int {
+    if @is_new_check(id, workaround, number, done_at) { result }
+  }
+
+  (then, now) = (workaround.timing_before(done_at), workaround.details.timing)
+  interval = 1m * min(then.every * then.unit.length, now.every * now.unit.length)
+  nearby = @checks_between(id, done_at - interval, done_at + interval)
+  nearby.all(((_, other)) => (done_at - other.report.done_at).abs() * 2 >= interval)
 }

@@ -13,26 +13,25 @@ pub fn next_due(recorded_at: Moment, timing: Timing, last_done: Moment?) -> Mome
   done + timing.interval()
 }
 
-// Two operators can do the same check, and the list may have moved on by the time that the second
-// is back to log it. So a check that's done this soon after the last is taken for the same one.
-fn repeat_window(timing: Timing) -> Duration { min(30m, timing.interval() / 2) }
-
-pub fn is_repeat(timing: Timing, last_done: Moment, done_at: Moment) -> Bool {
-  // The clock never goes backwards, and a check that's done when it's due always counts.
-  claim if done_at <= last_done { result }
-  claim if done_at - last_done >= timing.interval() { not result }
-
-  done_at - last_done < repeat_window(timing)
+// Two operators can do the same check, so an entry from close to one that counts, on either side,
+// is taken for the same one. That reaches further if the check `is_news`, having been logged since
+// this operator opened the item, because both of them were answering it.
+pub fn is_repeat(interval: Duration, counted_at: Moment, done_at: Moment, is_news: Bool) -> Bool {
+  gap = (done_at - counted_at).abs()
+  if is_news { gap < interval } else { gap * 2 < interval }
 }
 
 // A check is `due` from a quarter of an hour before its time, so that there's time to walk there.
-// While it's `just_done`, logging it again would be a repeat.
+// While it's `just_done`, doing it again would be a repeat.
 pub type Urgency = overdue | due | later | just_done
 
 pub fn urgency(timing: Timing, last_done: Moment?, due_at: Moment, now: Moment) -> Urgency {
   claim (result is :overdue) == (now > due_at)
 
   if now > due_at { return :overdue }
-  if last_done is some(done) and is_repeat(timing, done, now) { return :just_done }
+  if last_done is some(done) and is_repeat(timing.interval(), done, now, is_news: false) {
+    return :just_done
+  }
+
   if due_at - now <= 15m { :due } else { :later }
 }

@@ -5,17 +5,15 @@ const two_hourly = Timing { every: 2, unit: :hours, minutes: 5 }
 expect next_due(minute(7), two_hourly, none) == minute(7)
 expect next_due(minute(7), two_hourly, minute(50)) == minute(170)
 
-test "a check is a repeat for 30 minutes, or half its interval if that's shorter" {
-  expect is_repeat(two_hourly, minute(100), minute(129))
-  expect not is_repeat(two_hourly, minute(100), minute(130))
-
-  frequent = Timing { every: 20, unit: :minutes, minutes: 5 }
-  expect is_repeat(frequent, minute(100), minute(109))
-  expect not is_repeat(frequent, minute(100), minute(110))
+test "an entry is a repeat within half an interval of a check, or a whole one if that's news" {
+  (is_news, reach) = each((false, 22), (true, 44))
+  repeats =
+    List.filled_by(200, at => at).filter(at => is_repeat(45m, minute(100), minute(at), is_news))
+  expect repeats == List.filled_by(2 * reach + 1, index => 100 - reach + index)
 }
 
 test "a check is just done, then later, then due, then overdue" {
-  stages = [29, 30, 104, 105, 120, 121].map(
+  stages = [59, 60, 104, 105, 120, 121].map(
     now => urgency(two_hourly, minute(0), minute(120), minute(now))
   )
   expect stages == [:just_done, :later, :later, :due, :due, :overdue]

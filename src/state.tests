@@ -173,6 +173,16 @@ test "a check is logged in its turn, and counts once" {
   expect not is_allowed("bo", :operator, db => db.checks.put((1, 2), padded))
 }
 
+test "a check that's logged out of order keeps half an interval from those on both sides" {
+  var before = sample_state()
+  before.checks.insert((1, 2), check_by("ann", 100))
+  done = each(20, 49, 50, 70, 71, 100)
+  var after = copy before, tx = saved_state.fake_tx("bo", minute(100), Role.operator.rank)
+  after.checks.insert((1, 3), check_by("bo", done, number: 3))
+  saved_state.run_rules(before, after, edit tx)
+  expect (tx.broken_rule is none) == (50 <= done <= 70)
+}
+
 test "nothing that's logged is rewritten, or removed without a trace" {
   expect not is_allowed(
     "ann",
@@ -225,16 +235,12 @@ test "a check can't be struck out once another has followed it" {
   expect (tx.broken_rule is none) == (number == 2)
 }
 
-test "a server doesn't start on checks that are out of order, or have a gap" {
+test "a server doesn't start on checks whose numbers are out of order, or that have a gap" {
   var rows = sample_state()
-  rows.checks.insert((1, 2), check_by("bo", 80))
+  rows.checks.insert((1, 2), check_by("bo", each(-40, 80)))
   expect rows.has_checks_in_line()
 
-  (position, check) = each(
-    (4, check_by("bo", 140)),
-    (3, check_by("bo", 80, number: 3)),
-    (3, check_by("bo", 140, number: 1)),
-  )
+  (position, check) = each((4, check_by("bo", 140)), (3, check_by("bo", 140, number: 1)))
   rows.checks.insert((1, position), check)
   expect not rows.has_checks_in_line()
 }
@@ -243,6 +249,6 @@ test "checks that were saved before they had numbers still count once, and let t
   var db = sample_state(), tx = saved_state.fake_tx("bo", minute(100), Role.operator.rank)
   db.checks.put((1, 1), check_by("ann", 20, number: 0))
   expect db.has_checks_in_line()
-  expect not db.log_check(edit tx, 1, 1, Finding {}, 0)
-  expect db.log_check(edit tx, 1, 2, Finding {}, 0) and db.has_checks_in_line()
+  expect not db.log_check(edit tx, 1, 1, Finding {}, 21).is_counted
+  expect db.log_check(edit tx, 1, 2, Finding {}, 21).is_counted and db.has_checks_in_line()
 }

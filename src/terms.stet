@@ -40,11 +40,27 @@ spec fn State.keeps_the_past(self, before: State, id: Int, now: Moment) -> Bool 
 // ## Checks
 
 pub spec fn State.due_time(self, id: Int, workaround: Workaround) -> Moment {
-  timing = workaround.details.timing
-  last =
-    @checks.row((id, min(@checks.count_in(:under(id)), 1 << 50))) else return workaround.recorded.at
-  last.report.done_at + 1m * (timing.every * timing.unit.length)
+  last = latest_time(@checks.entries(), id) else return workaround.recorded.at
+  last + interval_of(workaround.details.timing)
 }
+
+// When one workaround's check was last done.
+spec fn latest_time(saved: [((Int, Int), Check)], id: Int) -> Moment? {
+  claim every row in saved {
+    if row.0.0 == id { result is some(latest) and row.1.report.done_at <= latest }
+  }
+
+  claim if result is some(latest) {
+    any row in saved { row.0.0 == id and row.1.report.done_at == latest }
+  }
+
+  (key, check) = saved.last() else return none
+  others = latest_time(saved[..saved.size - 1], id)
+  if key.0 != id { return others }
+  max(check.report.done_at, others else check.report.done_at)
+}
+
+spec fn interval_of(timing: Timing) -> Duration { 1m * (timing.every * timing.unit.length) }
 
 pub spec fn State.saved_checks(self) -> [((Int, Int), Check)] { @checks.entries() }
 
@@ -52,35 +68,38 @@ pub spec fn State.listed_number(self, id: Int) -> Int {
   @checks.count_under(id) + @remarks.count_by(it => it.struck_from, id) + 1
 }
 
-// Whether a check stands that was logged after a list showed this number.
-spec fn State.has_check_since(self, id: Int, number: Int) -> Bool {
-  any position: Int {
-    @checks.row((id, position)) is some(check) and check.number >= number
+spec fn State.is_new_check(
+  self,
+  id: Int,
+  workaround: Workaround,
+  number: Int,
+  done_at: Moment,
+) -> Bool {
+  every position: Int {
+    if @checks.row((id, position)) is some(check) {
+      gap = max(done_at - check.report.done_at, check.report.done_at - done_at)
+      was_seen = position < number and check.number < number
+      spans_an_interval(if was_seen { gap * 2 } else { gap }, workaround, done_at)
+    }
   }
 }
 
-spec fn State.is_new_check(self, id: Int, number: Int, done_at: Moment) -> Bool {
-  timing = @workarounds.row(id)?.details.timing else return false
-  count = @checks.count_under(id)
-  last = @checks.row((id, count)) else return number > count
-  gap = done_at - last.report.done_at
-  number > max(count, last.number)
-    and (gap >= 30m or gap * 2 >= 1m * (timing.every * timing.unit.length))
+// Either its present interval will do, or the one that it had when a check was done.
+spec fn spans_an_interval(span: Duration, workaround: Workaround, done_at: Moment) -> Bool {
+  span >= interval_of(workaround.details.timing)
+    or span >= interval_of(workaround.timing_before(done_at))
 }
 
-spec fn State.is_due(self, id: Int, number: Int, now: Moment) -> Bool {
+spec fn State.is_due(self, id: Int, now: Moment) -> Bool {
   workaround = @workarounds.row(id) else return false
-  (timing, minute) = (workaround.details.timing, now.round_down(1m))
-  count = @checks.count_under(id)
-  has_waited = if @checks.row((id, count)) is some(last) {
-    last.number < number
-      and minute - last.report.done_at >= 1m * (timing.every * timing.unit.length)
+  minute = now.round_down(1m)
+  has_waited = every position: Int {
+    if @checks.row((id, position)) is some(check) {
+      minute - check.report.done_at >= interval_of(workaround.details.timing)
+    }
   }
 
-  workaround.ending is none
-    and workaround.recorded.at <= minute
-    and count < number <= @listed_number(id)
-    and has_waited
+  workaround.ending is none and workaround.recorded.at <= minute and has_waited
 }
 
 spec fn report_as_given(tx: Tx, finding: Finding, minutes_ago: MinutesAgo) -> Report {
@@ -109,49 +128,20 @@ spec fn State.only_adds_remark(self, before: State, id: Int, remark: Remark) -> 
 // ## Valid states
 
 // True of every state that a server is ever in. The code takes the check in a workaround's last
-// position for its latest, which rests on this.
+// position for the one that was logged last, which rests on this.
 pub spec fn State.is_valid(self) -> Bool {
   every key: (Int, Int) {
-    if @checks.row(key) is some(check) { @fits_in(key, check) }
+    if @checks.row(key) is not none { @fits_in(key) }
   }
 }
 
-spec fn State.fits_in(self, key: (Int, Int), check: Check) -> Bool {
+spec fn State.fits_in(self, key: (Int, Int)) -> Bool {
   count = @checks.count_in(:under(key.0))
   if not (1 <= key.1 <= min(count, 1 << 50)) { return false }
-  next = @checks.row((key.0, key.1 + 1)) else return key.1 == count
-  key.1 == count or check.report.done_at < next.report.done_at and check.number <= next.number
+  key.1 == count or @checks.row((key.0, key.1 + 1)) is not none
 }
 
 pub proof fn new_state_is_valid() { claim State {}.is_valid() }
-
-// No check that stands was done or logged after the one in the last position.
-spec fn State.has_latest_last(self, id: Int) -> Bool {
-  every position: Int { @is_before_last(id, position) }
-}
-
-spec fn State.is_before_last(self, id: Int, position: Int) -> Bool {
-  check = @checks.row((id, position)) else return true
-  count = @checks.count_in(:under(id))
-  if not (1 <= count <= 1 << 50) { return false }
-  last = @checks.row((id, count)) else return false
-  check.report.done_at <= last.report.done_at and check.number <= last.number
-}
-
-proof fn State.latest_is_last(self, id: Int) {
-  require @is_valid()
-  claim @has_latest_last(id)
-
-  prove every position: Int { @is_before_last(id, position) } by { @leads_to_last(id, position) }
-}
-
-proof fn State.leads_to_last(self, id: Int, position: Int) {
-  require @is_valid()
-  claim @is_before_last(id, position)
-  decreases (1 << 50) - position
-
-  if 1 <= position < 1 << 50 { @leads_to_last(id, position + 1) }
-}
 
 // ## Lists
 
