@@ -125,6 +125,10 @@ pub fn State.last_done_before(self, _user: User, id: Int, until: Moment) -> Mome
   earlier.reversed().limit(1).values().first()?.report.done_at
 }
 
+pub fn State.check_repeated(self, _user: User, id: Int, number: Int, done_at: Moment) -> Check? {
+  @repeated_by(id, @find_workaround(id), number, done_at)
+}
+
 pub fn State.minutes_spent(self, _user: User, id: Int) -> Int {
   @checks.sum_by(it => it.minutes, id)
 }

@@ -2,6 +2,7 @@ import calls { Edit }
 import server/access_test { Customer }
 import server/scenarios { anonymous, TestClient }
 import server/two_worlds
+import ./board
 import ./fixtures { gauge, operator, record, supervisor, viewer }
 import ./main { play }
 import ./people { invited }
@@ -65,6 +66,7 @@ fn try_to_log(client: TestClient, id: Int) {
   finding = Finding { note: "Reads high" }
   for number in [1, 1, 9] { _ = client.post_call(Server.checks.log(id, number, finding)) }
   _ = client.post_call(Server.checks.add_note(id, finding))
+  _ = client.post_call(Server.board.outlook(id, 1, 0))
 }
 
 // What an operator may use comes after `except`, so that a route that's added later is refused too.

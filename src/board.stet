@@ -10,6 +10,7 @@ import ./state { Progress, State }
 import ./timeline
 import ./workload { Workload }
 
+pub type MinutesAgo = rows.MinutesAgo
 pub type Urgency = schedule.Urgency
 pub type Burden = workload.Burden
 pub type Axis = timeline.Axis
@@ -163,4 +164,27 @@ fn last_check(db: State, present: Present, check: Check) -> LastCheck {
     note: report.finding.note,
     is_abnormal: report.finding.is_abnormal,
   }
+}
+
+// What would become of an entry if it were logged now.
+pub type Outlook = moves_clock | out_of_order | repeat(of: LastCheck) | too_old
+
+// The dialog's warnings come from this, so that they follow the same rule as the entry will.
+export query outlook(
+  user: User,
+  db: State,
+  now: Now,
+  id: Int,
+  number: Int,
+  minutes_ago: MinutesAgo,
+) -> Outlook {
+  present = Present(db.settings(user), now)
+  done_at = present.now - 1m * minutes_ago
+  if done_at < db.workaround(user, id).recorded.at { return :too_old }
+  if db.check_repeated(user, id, number, done_at) is some(check) {
+    return :repeat(last_check(db, present, check))
+  }
+
+  last = db.progress(user, id).last else return :moves_clock
+  if done_at < last.report.done_at { :out_of_order } else { :moves_clock }
 }

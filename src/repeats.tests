@@ -1,6 +1,6 @@
 // Which entries count and which are repeats, in whatever order they're logged.
 import calls { Edit }
-import test_tabs { css }
+import test_tabs { BrowserTab, css }
 import server/scenarios { stored_rows, TestClient, wait }
 import ./checks
 import ./fixtures { figures, gauge, log, operator, record, supervisor }
@@ -120,5 +120,88 @@ test "if the interval changed before a check was logged, the shorter says if it'
     expect not log(ann, id, 1, minutes_ago: 11).is_counted
     (number, minutes_ago) = each((2, 40), (1, 10))
     expect log(ann, id, number, minutes_ago: minutes_ago).is_counted
+  })
+}
+
+// ## Through the page
+
+fn warnings(tab: BrowserTab) -> List<Text> { tab.texts(css("dialog .alert")) }
+
+test "an operator logs two forgotten checks straight after another, and undoes the second"
+    with scenarios, test_tabs {
+  play(() => {
+    (ann, id) = (operator("ann"), record(gauge("LT-1")))
+    _ = log(ann, id, 1)
+    wait(3h)
+    _ = log(ann, id, 2)
+    tab = ann.open_tab("/")
+    for minutes in ["120", "60"] {
+      wait(11s)
+      tab.click("Log forgotten: LT-1")
+      tab.type("Minutes since you did it", minutes)
+      tab.click("Log it")
+      expect tab.is_visible("LT-1 is logged. Next due 13:00.")
+    }
+
+    expect figures(tab)[2] == "40 min" and tab.texts(css(".when strong")) == ["13:00"]
+    expect tab.texts(css(".last")) == ["Last done 12:00 by ann"]
+    expect ann.send(Server.handover.report(none, 1)).late_count == 0
+
+    tab.click("Undo")
+    expect figures(tab)[2] == "30 min" and tab.texts(css(".when strong")) == ["13:00"]
+    tab.visit("/workarounds/1")
+    expect tab.texts(css("tbody tr"))[..3] == [
+      "1 Mar 2027, 12:00 Check 1 h late ann 10",
+      "1 Mar 2027, 11:00 Struck out By ann on 1 Mar 2027, 12:00, logged 1 h afterward ann",
+      "1 Mar 2027, 10:00 Check On time, logged 2 h afterward ann 10 Strike out",
+    ]
+  })
+}
+
+test "the dialog's warning follows the minutes that are typed" with scenarios, test_tabs {
+  play(() => {
+    (ann, bo, id) = (operator("ann"), operator("bo"), record(gauge("LT-1")))
+    _ = log(ann, id, 1)
+    wait(2h)
+    _ = log(bo, id, 2)
+    tab = bo.open_tab("/")
+    tab.click("Log forgotten: LT-1")
+    for (minutes, warning) in [
+      ("0", "This would repeat bo's check of 11:00"),
+      ("29", "This would repeat bo's check of 11:00"),
+      (
+        "30",
+        "This was done before bo's check of 11:00. It counts, and the next is still due 12:00.",
+      ),
+      ("91", "This would repeat ann's check of 09:00"),
+    ] {
+      tab.type("Minutes since you did it", minutes)
+      expect warnings(tab) is [shown] and shown.starts_with(warning)
+    }
+
+    // These would be refused, so nothing is promised.
+    for minutes in ["121", ""] {
+      tab.type("Minutes since you did it", minutes)
+      expect warnings(tab).is_empty()
+    }
+  })
+}
+
+test "the warning of someone else's check lasts just as long as an entry would repeat it"
+    with scenarios, test_tabs {
+  play(() => {
+    (ann, id) = (operator("ann"), record(gauge("LT-1")))
+    wait(3h)
+    bo = operator("bo").open_tab("/")
+    bo.click("Log check: LT-1")
+    _ = log(ann, id, 1, minutes_ago: 180)
+    wait(5s)
+    expect warnings(bo).is_empty()
+
+    _ = log(ann, id, 2, minutes_ago: 59)
+    wait(5s)
+    expect warnings(bo) is [shown] and shown.starts_with("ann has just logged this check.")
+    wait(1m)
+    expect warnings(bo).is_empty()
   })
 }

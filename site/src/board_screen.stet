@@ -32,6 +32,7 @@ view BoardScreen() at "/" in Shell {
   // The check as it was when the operator chose it. If someone else logs it meanwhile, the list
   // moves on to the next one, but this doesn't.
   var chosen: Due? = none
+  var noting: Due? = none
 
   // A hidden tab stops following the server, but its title should still say what's overdue.
   task watch_while_hidden {
@@ -63,19 +64,19 @@ view BoardScreen() at "/" in Shell {
         group={group}
         board={@board}
         may_log={@me.allowed.has(:log)}
-        on.choose={@chosen = value}
+        on.log={@chosen = value}
+        on.note={@noting = value}
       />
     }
     if not @board.checks.is_empty() { <Legend/> }
   </div>
   <BestRepairs repairs={@repairs}/>
   if @chosen is some(check) {
-    if check.urgency is :just_done {
-      <NoteDialog id={check.id} tag={check.tag} on.close={@chosen = none}/>
-    } else {
-      latest = copy @board.checks.first_where(other => other.id == check.id)
-      <LogDialog check={check} latest={latest} on.close={@chosen = none}/>
-    }
+    latest = copy @board.checks.first_where(other => other.id == check.id)
+    <LogDialog check={check} latest={latest} on.close={@chosen = none}/>
+  }
+  if @noting is some(check) {
+    <NoteDialog id={check.id} tag={check.tag} on.close={@noting = none}/>
   }
 }
 
@@ -131,7 +132,7 @@ view Totals(board: Board) {
   </dl>
 }
 
-view DueGroup(group: Group, board: Board, may_log: Bool, on.choose: Due) {
+view DueGroup(group: Group, board: Board, may_log: Bool, on.log: Due, on.note: Due) {
   live checks = board.checks.filter(check => group_of(check) == group)
 
   if @checks.is_empty() { return }
@@ -142,7 +143,13 @@ view DueGroup(group: Group, board: Board, may_log: Bool, on.choose: Due) {
     </header>
     <ul>
       for check in @checks {
-        <DueRow check={check} axis={board.axis} may_log={may_log} on.choose={on.choose(check)}/>
+        <DueRow
+          check={check}
+          axis={board.axis}
+          may_log={may_log}
+          on.log={on.log(check)}
+          on.note={on.note(check)}
+        />
       }
     </ul>
   </section>

@@ -20,6 +20,9 @@
 .what p { margin: 0 }
 .what small { color: var(--muted-foreground) }
 
+.choices { display: grid; gap: .25rem }
+.choices .link { font-size: .8125rem }
+
 @media (max-width: 56rem) {
   .due-row { grid-template-columns: 1fr auto }
   .what { grid-row: 2; grid-column: 1 / -1 }

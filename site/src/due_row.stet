@@ -6,10 +6,10 @@ import ./track { Track }
 table button_label(urgency: Urgency) -> Str {
   :overdue or :due => "Log check"
   :later           => "Log early"
-  :just_done       => "Add note"
+  :just_done       => "Log forgotten"
 }
 
-pub view DueRow(check: Due, axis: Axis, may_log: Bool, on.choose) {
+pub view DueRow(check: Due, axis: Axis, may_log: Bool, on.log, on.note) {
   <li class="due-row is-{check.urgency.name}">
     <div class="when">
       <strong>{check.due_at}</strong>
@@ -26,13 +26,19 @@ pub view DueRow(check: Due, axis: Axis, may_log: Bool, on.choose) {
     <div class="timeline"><Track axis={axis} check={check}/></div>
     if may_log {
       label = button_label(check.urgency)
-      <button
-        class.primary={check.urgency is :overdue | :due}
-        aria-label="{label}: {check.tag}"
-        on.click={on.choose()}
-      >
-        {label}
-      </button>
+      <div class="choices">
+        if check.urgency is :just_done {
+          <button aria-label="Add note: {check.tag}" on.click={on.note()}>"Add note"</button>
+        }
+        <button
+          class.primary={check.urgency is :overdue | :due}
+          class.link={check.urgency is :just_done}
+          aria-label="{label}: {check.tag}"
+          on.click={on.log()}
+        >
+          {label}
+        </button>
+      </div>
     }
   </li>
 }

@@ -1,4 +1,4 @@
-// A workaround's log, from which its latest check can be struck out.
+// A workaround's log, from which the check that was logged last can be struck out.
 import extra/data_table { Query }
 import widgets/dialog
 import ../../src/history { Entry, History }
@@ -43,7 +43,7 @@ action strike(entry: Entry, serial: Text) {
 
   is_sure = await dialog.confirm(
     "Strike out {entry.who}'s check of {entry.time}?",
-    detail: "It stays in the history but no longer counts, and the check is due again.",
+    detail: "It stays in the history but no longer counts. The next falls due as if this one had never been logged.",
     accept: "Strike it out",
     is_destructive: true,
   )

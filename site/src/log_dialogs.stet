@@ -8,6 +8,7 @@ import ./layout { Field }
 // `latest` is the same workaround as the list has it now, which is none if it has ended.
 pub view LogDialog(check: Due, latest: Due?, on.close) {
   var has_tried = false
+  var minutes_ago: MinutesAgo? = 0
 
   <AlertDialog class="entry" role="dialog" aria-label="Log a check" on.close={on.close()}>
     // allow(unchecked-edit): it only adds an entry, and its minutes start from 0
@@ -24,9 +25,17 @@ pub view LogDialog(check: Due, latest: Due?, on.close) {
         <h2>"Log the check on "<span class="tag">{check.tag}</span></h2>
         <p>{check.task}</p>
       </hgroup>
-      <Caution check={check} latest={latest}/>
+      if latest is some(listed) {
+        if @minutes_ago is some(minutes) {
+          <Caution number={check.number} listed={listed} minutes_ago={minutes}/>
+        }
+      } else {
+        <p class="alert warning">
+          "A supervisor has just ended this workaround. If you found something wrong, tell them."
+        </p>
+      }
       <FindingFields label="Reading or note (optional)"/>
-      <MinutesAgoField is_counting={@has_tried}/>
+      <MinutesAgoField minutes_ago={edit @minutes_ago} is_counting={@has_tried}/>
       <footer>
         <button type="button" on.click={on.close()}>"Cancel"</button>
         <button class="primary">"Log it"</button>
@@ -37,9 +46,7 @@ pub view LogDialog(check: Due, latest: Due?, on.close) {
 
 // The server counts these minutes back from when the entry arrives. So once the operator has tried
 // to send it, they go on counting up, and a later try still gives the time that the check was done.
-view MinutesAgoField(is_counting: Bool) {
-  var minutes_ago: MinutesAgo? = 0
-
+view MinutesAgoField(edit minutes_ago: MinutesAgo?, is_counting: Bool) {
   task count_up {
     run while is_counting
 
@@ -61,24 +68,26 @@ view MinutesAgoField(is_counting: Bool) {
   />
 }
 
-view Caution(check: Due, latest: Due?) {
-  if latest is none {
-    <p class="alert warning">
-      "A supervisor has just ended this workaround. If you found something wrong, tell them."
-    </p>
-  }
+// `number` is the one that the dialog was opened with.
+view Caution(number: Int, listed: Due, minutes_ago: MinutesAgo) {
+  live outlook = Server.board.outlook(listed.id, number, minutes_ago)
 
-  now = latest else return
-  last = now.last else return
+  last = listed.last else return
 
-  if last.number >= check.number {
-    <p class="alert warning">
-      "{last.done_by} has just logged this check. If you log it too, what you found is kept, and the check counts once."
+  match @outlook {
+    some(:repeat(other)) if other.number >= number => <p class="alert warning">
+      "{other.done_by} has just logged this check. If you log it too, what you found is kept, and the check counts once."
     </p>
-  } else if now.urgency is :later {
-    <p class="alert">
-      "{last.done_by} did this at {last.done_at}, and it isn't due until {now.due_at}. Doing it early restarts its clock."
+    some(:repeat(other)) => <p class="alert warning">
+      "This would repeat {other.done_by}'s check of {other.done_at}, which counts once. What you found is kept. If yours was a different check, say how long ago you did it."
     </p>
+    some(:out_of_order) => <p class="alert">
+      "This was done before {last.done_by}'s check of {last.done_at}. It counts, and the next is still due {listed.due_at}."
+    </p>
+    some(:moves_clock) if listed.urgency is :later | :just_done => <p class="alert">
+      "{last.done_by} did this at {last.done_at}, and it isn't due until {listed.due_at}. Doing it early restarts its clock."
+    </p>
+    else => {}
   }
 }
 
