@@ -80,3 +80,45 @@ test "the first supervisor gives their name, and can't demote themselves"
       == ["ann ann@example.com Operator Active", "Sue Okafor admin@example.com Supervisor Active"]
   })
 }
+
+// ## A supervisor's invitations
+
+// Returns the code in their link.
+fn invite_by(sender: TestClient, name: Str, role: Role) -> Text {
+  since = checkpoint()
+  sender.send(Server.people.invite(name, "{name}@example.com", role))
+  mailed_code(name, since)
+}
+
+fn can_accept(code: Str) -> Bool {
+  anonymous().post_call(Server.reset.set_password(code, "a-password")).status() < 300
+}
+
+fn names_listed(staff: TestClient) -> List<Text> {
+  staff.send(Server.people.list()).map(person => Text(person.name)).sorted()
+}
+
+test "a supervisor who is disabled or demoted loses the invitations that they sent last"
+    with scenarios {
+  play(() => {
+    (first, (sam, sam_id)) = (signed_in("admin"), invited("sam", :supervisor))
+    role = each(Role.supervisor, Role.operator)
+    expect can_accept(invite_by(sam, "joined", role))
+    (own, _) = (invite_by(sam, "own", role), invite_by(sam, "shared", role))
+    shared = invite_by(first, "shared", role)
+    if each(true, false) {
+      first.send(Server.people.set_disabled(sam_id, true))
+      first.send(Server.people.set_disabled(sam_id, false))
+    } else {
+      first.send(Server.people.set_role(sam_id, :operator))
+      first.send(Server.people.set_role(sam_id, :supervisor))
+    }
+
+    expect not can_accept(own)
+    expect names_listed(first) == ["Supervisor", "joined", "sam", "shared"]
+    expect can_accept(shared)
+    for name in ["joined", "shared"] {
+      expect signed_in(name).send(Server.account.me()).role == role
+    }
+  })
+}
