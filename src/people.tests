@@ -1,3 +1,4 @@
+import tasks
 import test_tabs { css }
 import server/scenarios { TestClient, anonymous, checkpoint }
 import ./account { mailed_code, signed_in }
@@ -120,5 +121,62 @@ test "a supervisor who is disabled or demoted loses the invitations that they se
     for name in ["joined", "shared"] {
       expect signed_in(name).send(Server.account.me()).role == role
     }
+  })
+}
+
+type Sender = admin | sam | sid
+type Guest = gil | gus | guy
+data Sending { sender: Sender, guest: Guest, role: Role, is_accepted: Bool }
+type Sendings = List<Sending> where 2 <= it.size <= 6
+
+test "whoever invited whom, a link works just while its last sender is a supervisor" (
+  sendings: Sendings,
+  new_role: Role?,
+) with scenarios {
+  set_time_limit(120s)
+  play(() => {
+    (first, (_, sam_id)) = (signed_in("admin"), invited("sam", :supervisor))
+    senders = [copy first, signed_in("sam"), invited("sid", :supervisor).0]
+    var waiting = Map<Guest, (Sender, Text)>(), joined = Set<Guest>()
+    for Sending { sender, guest, role, is_accepted } in sendings {
+      if joined.has(guest) { continue }
+      code = invite_by(senders[Int(sender)], guest.name, role)
+      waiting[guest] = (sender, code)
+      if is_accepted {
+        expect can_accept(code)
+        _ = (waiting.swap_remove(guest), joined.add(guest))
+      }
+    }
+
+    match new_role {
+      some(role) => first.send(Server.people.set_role(sam_id, role))
+      none => first.send(Server.people.set_disabled(sam_id, true))
+    }
+
+    listed = names_listed(first)
+    for guest in joined { expect listed.has(guest.name) }
+    for guest, (sender, code) in waiting {
+      stands = sender != :sam or new_role == :supervisor
+      expect listed.has(guest.name) == stands and can_accept(code) == stands
+    }
+  })
+}
+
+test "an invitation that races with its sender's removal doesn't outlive them" with scenarios {
+  play(() => {
+    (first, (sam, sam_id)) = (signed_in("admin"), invited("sam", :supervisor))
+    racing = [
+      sam.new_call(Server.people.invite("own", "own@example.com", :supervisor)),
+      if each(true, false) {
+        first.new_call(Server.people.set_disabled(sam_id, true))
+      } else {
+        first.new_call(Server.people.set_role(sam_id, :viewer))
+      },
+    ]
+
+    simulate(only: [], () => {
+      expect tasks.map_index(2, i => racing[i].send())[1].status() < 300
+      expect names_listed(first) == ["Supervisor", "sam"]
+    })
   })
 }
