@@ -19,6 +19,10 @@ Each says what the app does today, and keeps its number when others are settled.
 A viewer is someone such as a maintenance planner. Nobody joins without an invitation, and someone
 who isn't signed in sees nothing about the station.
 
+An invitation belongs to whoever sent it last. Disabling or demoting a supervisor withdraws those of
+theirs that haven't been accepted, for good. One from before senders were recorded belongs to nobody
+until it's sent again.
+
 ## Rules that must always hold
 1. Each check falls due one interval after it was last done, in whatever order the entries arrive.
 2. A shift change never resets that clock, and nor does a change to the shift pattern.

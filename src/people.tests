@@ -125,7 +125,7 @@ test "a supervisor who is disabled or demoted loses the invitations that they se
 }
 
 type Sender = admin | sam | sid
-type Guest = gil | gus | guy
+type Guest = gil | gus
 data Sending { sender: Sender, guest: Guest, role: Role, is_accepted: Bool }
 type Sendings = List<Sending> where 2 <= it.size <= 6
 
@@ -148,11 +148,13 @@ test "whoever invited whom, a link works just while its last sender is a supervi
       }
     }
 
+    own = invite_by(senders[1], "own", sendings[0].role)
     match new_role {
       some(role) => first.send(Server.people.set_role(sam_id, role))
       none => first.send(Server.people.set_disabled(sam_id, true))
     }
 
+    expect can_accept(own) == (new_role == :supervisor)
     listed = names_listed(first)
     for guest in joined { expect listed.has(guest.name) }
     for guest, (sender, code) in waiting {
@@ -178,5 +180,17 @@ test "an invitation that races with its sender's removal doesn't outlive them" w
       expect tasks.map_index(2, i => racing[i].send())[1].status() < 300
       expect names_listed(first) == ["Supervisor", "sam"]
     })
+  })
+}
+
+test "an invitation that was disabled goes too, and its address can be invited afresh"
+    with scenarios {
+  play(() => {
+    (first, (sam, sam_id)) = (signed_in("admin"), invited("sam", :supervisor))
+    _ = invite_by(sam, "own", :supervisor)
+    sam.send(Server.people.set_disabled(id_of(sam, "own"), true))
+    first.send(Server.people.set_disabled(sam_id, true))
+    expect names_listed(first) == ["Supervisor", "sam"]
+    expect can_accept(invite_by(first, "own", :viewer))
   })
 }

@@ -11,7 +11,7 @@ pub State is saved_state.Stored {
   // saved. Each `proved require` also has `stet prove` show that no mutation can break its rule.
   fn rules(before: State, after: State, edit tx: Tx) {
     // A new table won't compile until it's listed here.
-    State { names, station, workarounds, checks: _, remarks: _ } = after
+    State { names, inviters, station, workarounds, checks: _, remarks: _ } = after
     is_supervisor = tx.role >= Role.supervisor.rank
 
     // An operator who could change their own name could make their log read as another's.
@@ -21,6 +21,19 @@ pub State is saved_state.Stored {
 
     kept_names = tx.keeps_rule("only a supervisor can rename anyone", only_joins or is_supervisor)
     proved require kept_names
+
+    own_invitations = inviters.all_changes(before.inviters, (_, _, inviter) => {
+      is_supervisor and (inviter is none or inviter == tx.user_id)
+    })
+
+    kept_inviters = tx.keeps_rule("a supervisor invites people in their own name", own_invitations)
+    proved require kept_inviters
+
+    // Only a supervisor can change an account, so nobody else's work waits on this, or fails by it.
+    tx.guard_rule(
+      "an invitation lasts only while its sender is a supervisor",
+      not is_supervisor or after.has_no_stray_invitation(tx),
+    )
 
     kept_station = tx.keeps_rule(
       "only a supervisor can set the shifts",
@@ -92,6 +105,14 @@ fn State.is_in_line(self, key: (Int, Int)) -> Bool {
   if position < 1 or position > count { return false }
   next = @checks.get((id, position + 1)) else return position == count
   check.number <= next.number
+}
+
+fn State.has_no_stray_invitation(self, tx: Tx) -> Bool {
+  @inviters.all().to_list().all(((id, inviter_id)) => {
+    if tx.members.get(id)?.invited == false { return true }
+    inviter = tx.members.get(inviter_id) else return false
+    inviter.role >= Role.supervisor.rank and not inviter.disabled
+  })
 }
 
 fn stays_on_record(before: State, after: State) -> Bool {

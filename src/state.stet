@@ -27,6 +27,9 @@ pub type State {
   // By user id. Others are shown these, and not email addresses.
   pub names: store.Table<Text, UserName> = store.Table(),
 
+  // By user id, the supervisor who invited them last. Older invitations have no row.
+  pub inviters: store.Table<Text, Text> = store.Table(),
+
   station: Station = Station {},
 
   // By number, from 1.

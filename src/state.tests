@@ -64,6 +64,21 @@ test "only a supervisor can rename anyone, or give someone else a name" {
   expect is_allowed("sue", :supervisor, db => db.names.put("bo", "Bob"))
 }
 
+test "an invitation is its sender's own, and needs them to be a supervisor" {
+  (inviter, role, rule) = each(
+    ("sam", Role.supervisor, "a supervisor invites people in their own name"),
+    ("sue", Role.operator, "a supervisor invites people in their own name"),
+    ("sue", Role.supervisor, "an invitation lasts only while its sender is a supervisor"),
+  )
+
+  // This change leaves Sue with no account.
+  var after = State {}, tx = saved_state.fake_tx("sue", minute(100), role.rank)
+  before = copy after
+  after.inviters.put("cy", inviter)
+  saved_state.run_rules(before, after, edit tx)
+  expect tx.broken_rule is some(broken) and "{broken.text()}" == rule
+}
+
 test "only a supervisor can set the shifts" {
   role = each(Role.viewer, Role.operator, Role.supervisor)
   expect is_allowed("sue", role, db => { db.station.pattern = :three }) == (role is :supervisor)
