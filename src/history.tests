@@ -1,6 +1,7 @@
 import calls { Edit }
 import test_tabs { BrowserTab, css }
 import server/scenarios { wait }
+import ./board
 import ./checks
 import ./fixtures { end_as_repaired, figures, gauge, log, operator, record, supervisor, viewer }
 import ./main { play }
@@ -101,5 +102,68 @@ test "the history says when a check was struck out, and when a late repeat came 
       "1 Mar 2027, 09:08 Repeat Not counted again, logged 3 h afterward bo",
       "1 Mar 2027, 09:00 Struck out By ann on 3 Mar 2027, 12:08, logged 8 min afterward ann",
     ]
+  })
+}
+
+test "an operator can strike out their check for 12 hours, and a supervisor at any time"
+    with scenarios, test_tabs {
+  play(() => {
+    ann = operator("ann")
+    serials = ["A", "B"].map(tag => log(ann, record(gauge(tag)), 1).serial)
+    wait(12h)
+    ann.send(Server.checks.strike(1, serials[0]))
+    tab = ann.open_tab("/workarounds/2")
+    expect tab.count("Strike out") == 1
+
+    wait(1m)
+    expect ann.send(Server.checks.strike(2, serials[1])) fails e and e.kind is :forbidden
+    expect tab.count("Strike out") == 0
+    tab.close()
+
+    wait(60h)
+    supervisor().send(Server.checks.strike(2, serials[1]))
+  })
+}
+
+test "only a supervisor can strike out an abnormal finding" with scenarios, test_tabs {
+  play(() => {
+    (ann, id) = (operator("ann"), record(gauge("LT-1")))
+    tab = ann.open_tab("/")
+    tab.click("Log check: LT-1")
+    tab.type("Reading or note (optional)", "Leak")
+    tab.click("Something was abnormal")
+    tab.click("Log it")
+    expect tab.is_visible("LT-1 is logged. Next due 10:00.") and tab.count("Undo") == 0
+    tab.visit("/workarounds/1")
+    expect tab.count("Strike out") == 0
+    tab.close()
+    serial = ann.send(Server.board.current()).findings[0].serial else panic("it didn't count")
+    expect ann.send(Server.checks.strike(id, serial)) fails e and e.kind is :forbidden
+
+    wait(72h)
+    office = supervisor().open_tab("/workarounds/1")
+    office.click("Strike out")
+    office.click("Strike it out")
+    expect lines(office)
+      .has("1 Mar 2027, 09:00 Struck out By Supervisor on 4 Mar 2027, 09:00 ann Leak")
+  })
+}
+
+test "Undo is taken away once another check is logged, on whichever screen it shows"
+    with scenarios, test_tabs {
+  play(() => {
+    (bo, id, other_id) = (operator("bo"), record(gauge("LT-1")), record(gauge("LT-2")))
+    wait(1h)
+    tab = operator("ann").open_tab("/")
+    tab.click("Log check: LT-1")
+    tab.click("Log it")
+    tab.click("Handover")
+    _ = (log(bo, other_id, 1), log(bo, id, 1))
+    wait(3s)
+    expect tab.count("Undo") == 1
+
+    expect log(bo, id, 2, minutes_ago: 60).is_counted
+    wait(3s)
+    expect tab.count("Undo") == 0
   })
 }
