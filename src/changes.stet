@@ -231,7 +231,10 @@ pub fn State.strike_check(edit self, tx: Tx, id: Int, serial: Str) {
       and (old @checks).row((id, position)) is some(latest)
       and latest.serial == serial
       and (tx.role >= Role.supervisor.rank
-        or tx.role >= Role.operator.rank and latest.report.logged.user_id == tx.user_id))
+        or tx.role >= Role.operator.rank
+          and latest.report.logged.user_id == tx.user_id
+          and tx.now.round_down(1m) - latest.report.logged.at <= 12h
+          and not latest.report.finding.is_abnormal))
   claim if succeeds {
     @checks.row((id, position)) is none and @checks.differs_only_at(old @checks, (id, position))
   }

@@ -214,9 +214,11 @@ fn State.may_take_back(self, tx: Tx, id: Int, report: Report) -> Bool {
   workaround = @workarounds.get(id) else return false
   latest = @checks.get((id, @checks.count_under(id))) else return false
   is_author = tx.role >= Role.operator.rank and report.logged.user_id == tx.user_id
+  is_recent = tx.now.round_down(1m) - report.logged.at <= 12h
   workaround.ending is none
     and latest.report == report
-    and (is_author or tx.role >= Role.supervisor.rank)
+    and (is_author and is_recent and not report.finding.is_abnormal
+      or tx.role >= Role.supervisor.rank)
 }
 
 fn State.is_next_check(self, id: Int, position: Int, check: Check) -> Bool {

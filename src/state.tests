@@ -216,10 +216,10 @@ test "a check isn't recorded as struck out while it still counts" {
   expect not is_allowed("ann", :operator, db => db.add_remark(1, report_by("ann", 20), struck))
 }
 
-fn force_strike(edit db: State, signer: Str, number: Int) {
+fn force_strike(edit db: State, signer: Str, number: Int, at: Int = 100) {
   check = db.checks.get((1, number)) else panic("there's no such check")
   db.checks.remove((1, number))
-  db.add_remark(1, check.report, :struck(signed_by(signer)))
+  db.add_remark(1, check.report, :struck(signed_by(signer, at: at)))
 }
 
 test "only its author or a supervisor strikes out a check, in their own name" {
@@ -228,6 +228,20 @@ test "only its author or a supervisor strikes out a check, in their own name" {
   expect not is_allowed("sue", :supervisor, db => force_strike(edit db, "ann", 1))
   expect not is_allowed("bo", :operator, db => force_strike(edit db, "bo", 1))
   expect not is_allowed("ann", :viewer, db => force_strike(edit db, "ann", 1))
+}
+
+test "only a supervisor strikes out a check that's abnormal, or was logged over 12 hours ago" {
+  (role, age, is_abnormal) =
+    (each(Role.operator, Role.supervisor), each(0, 720, 721), each(false, true))
+  var before = sample_state()
+  _ = before.checks.update((1, 1), check => {
+    check.report.finding = Finding { note: "82%", is_abnormal }
+  })
+
+  var after = copy before, tx = saved_state.fake_tx("ann", minute(100 + age) + 59s, role.rank)
+  force_strike(edit after, "ann", 1, at: 100 + age)
+  saved_state.run_rules(before, after, edit tx)
+  expect (tx.broken_rule is none) == (role is :supervisor or age <= 720 and not is_abnormal)
 }
 
 test "the number of a check that was struck out isn't used again" {
