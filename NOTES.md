@@ -11,7 +11,7 @@ Each says what the app does today, and keeps its number when others are settled.
 |-|-|-|-|
 | See the shift list, the handovers, the ranking and every history | yes | yes | yes |
 | Log a check, or add a note | | yes | yes |
-| Strike out the check that was logged last, of those that count | | their own | anyone's |
+| Strike out the check that was logged last, of those that count | | their own, up to 12 hours after logging it, unless it was abnormal | anyone's, at any time |
 | Record, edit and end a workaround | | | yes |
 | Set the station's shifts | | | yes |
 | Invite and rename people, give roles and see email addresses | | | yes |
@@ -62,6 +62,7 @@ until it's sent again.
   it's logged and the next, whenever it was found. The newest report is first.
 - A note or a repeat doesn't move the clock or add to the burden. A repeat never takes the place of a
   check that's struck out.
+- Strike out and Undo are offered only while that person may use them.
 - An entry that arrives after its workaround has ended is refused, even if it was done before.
 - A past handover changes if one of its checks is logged late or struck out. It shows a workaround's
   present tag and task, with the timing that it had then.

@@ -23,10 +23,12 @@ fn permit(tx: Tx, action: Action) {
   if not may(roles.with_rank(tx.role), action) { fail calls.forbidden(action.refusal) }
 }
 
-fn may_strike(user_id: Str, rank: Int, check: Check) -> Bool {
+fn may_strike(user_id: Str, rank: Int, check: Check, now: Moment) -> Bool {
+  Report { logged, finding, .. } = check.report
+  is_recent = now.round_down(1m) - logged.at <= 12h
   match roles.with_rank(rank) {
     :supervisor => true
-    :operator => check.report.logged.user_id == user_id
+    :operator => logged.user_id == user_id and is_recent and not finding.is_abnormal
     :viewer => false
   }
 }
@@ -145,8 +147,10 @@ pub fn State.remarks_of(self, _user: User, id: Int) -> List<Remark> {
 }
 
 // Returns the serial of the check that was logged last, if this user may strike it out.
-pub fn State.strikable_check(self, user: User, id: Int) -> Text? {
+pub fn State.strikable_check(self, user: User, id: Int, now: Moment) -> Text? {
+  claim if succeeds { result == @serial_to_strike(id, user.id, user.role, now) }
+
   is_in_force = @workaround(user, id).ending is none
   check = @last_logged(id) else return none
-  if is_in_force and may_strike(user.id, user.role, check) { check.serial } else { none }
+  if is_in_force and may_strike(user.id, user.role, check, now) { check.serial } else { none }
 }

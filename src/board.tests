@@ -5,6 +5,7 @@ import ./fixtures {
   end_as_repaired, figures, gauge, log, operator, record, style_of, supervisor, viewer,
 }
 import ./main { play }
+import ./people { invited }
 import ./rows { Finding, Station }
 import ./checks
 import ./station
@@ -54,10 +55,10 @@ test "a shift change resets nothing, and an overdue check stays overdue" with sc
   })
 }
 
-test "an operator logs a check that they did a while ago, and can undo it"
+test "a supervisor logs an abnormal check from a while ago, and can undo it"
     with scenarios, test_tabs {
   play(() => {
-    (ann, _) = (operator("ann"), record(gauge("LT-1")))
+    (ann, _) = (invited("ann", :supervisor).0, record(gauge("LT-1")))
     wait(20m)
     tab = ann.open_tab("/")
     tab.click("Log check: LT-1")
@@ -326,7 +327,7 @@ test "an abnormal finding stays up through the next shift, even if it came with 
   play(() => {
     (ann, bo, id) = (operator("ann"), operator("bo"), record(gauge("LT-1")))
     mistake = ann.send(Server.checks.log(id, 1, Finding { note: "Wrong row", is_abnormal: true }))
-    ann.send(Server.checks.strike(id, mistake.serial))
+    supervisor().send(Server.checks.strike(id, mistake.serial))
     _ = ann.send(Server.checks.log(id, 1, Finding { note: "60%" }))
     _ = bo.send(Server.checks.log(id, 1, Finding { note: "Weeping", is_abnormal: true }))
 

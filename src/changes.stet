@@ -226,15 +226,7 @@ pub fn State.add_note(edit self, tx: Tx, id: Int, take finding: Finding) {
 // have taken its place.
 pub fn State.strike_check(edit self, tx: Tx, id: Int, serial: Str) {
   spec position = (old @checks).count_under(id)
-  claim succeeds
-    == ((old self).is_in_force(id)
-      and (old @checks).row((id, position)) is some(latest)
-      and latest.serial == serial
-      and (tx.role >= Role.supervisor.rank
-        or tx.role >= Role.operator.rank
-          and latest.report.logged.user_id == tx.user_id
-          and tx.now.round_down(1m) - latest.report.logged.at <= 12h
-          and not latest.report.finding.is_abnormal))
+  claim succeeds == ((old self).serial_to_strike(id, tx.user_id, tx.role, tx.now) == serial)
   claim if succeeds {
     @checks.row((id, position)) is none and @checks.differs_only_at(old @checks, (id, position))
   }
@@ -248,8 +240,10 @@ pub fn State.strike_check(edit self, tx: Tx, id: Int, serial: Str) {
   _ = @in_force(id)
   check = @last_logged(id) else fail calls.invalid(not_latest)
   if check.serial != serial { fail calls.invalid(not_latest) }
-  if not may_strike(tx.user_id, tx.role, check) {
-    fail calls.forbidden("Only whoever logged a check, or a supervisor, can strike it out.")
+  if not may_strike(tx.user_id, tx.role, check, tx.now) {
+    fail calls.forbidden(
+      "Ask a supervisor. You can only strike out your own check, within 12 hours, if nothing was abnormal."
+    )
   }
 
   @checks.remove((id, @checks.count_under(id)))

@@ -11,7 +11,7 @@ pub type MinutesAgo = rows.MinutesAgo
 
 // `is_counted` is false if the check had been logged already. Either way, `serial` and `done_by`
 // are those of the one that counts.
-pub data Receipt { serial: Text, is_counted: Bool, done_by: Text, next_due: Text }
+pub data Receipt { serial: Text, is_counted: Bool, done_by: Text, next_due: Text, may_undo: Bool }
 
 // `number` says which of the workaround's checks the operator saw as due.
 export mutation log(
@@ -30,6 +30,7 @@ export mutation log(
     is_counted,
     done_by: account.name_of(db, check.report.logged.user_id),
     next_due: Calendar(db.settings(user)).near(progress.next_due, tx.now),
+    may_undo: is_counted and db.strikable_check(user, id, tx.now) == check.serial,
   }
 }
 

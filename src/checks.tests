@@ -78,7 +78,7 @@ test "a screen that's hours behind doesn't count the same check again" with scen
     serial = log(ann, id, 1).serial
     wait(3h)
     expect log(bo, id, 1, minutes_ago: 121)
-      == Receipt { serial, is_counted: false, done_by: "ann", next_due: "10:00" }
+      == Receipt { serial, is_counted: false, done_by: "ann", next_due: "10:00", may_undo: false }
   })
 }
 

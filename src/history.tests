@@ -97,10 +97,10 @@ test "the history says when a check was struck out, and when a late repeat came 
     wait(3h)
     _ = log(bo, id, 1, minutes_ago: 180)
     wait(48h)
-    ann.send(Server.checks.strike(id, first.serial))
+    supervisor().send(Server.checks.strike(id, first.serial))
     expect lines(ann.open_tab("/workarounds/1"))[..2] == [
       "1 Mar 2027, 09:08 Repeat Not counted again, logged 3 h afterward bo",
-      "1 Mar 2027, 09:00 Struck out By ann on 3 Mar 2027, 12:08, logged 8 min afterward ann",
+      "1 Mar 2027, 09:00 Struck out By Supervisor on 3 Mar 2027, 12:08, logged 8 min afterward ann",
     ]
   })
 }

@@ -102,6 +102,19 @@ spec fn State.is_due(self, id: Int, now: Moment) -> Bool {
   workaround.ending is none and workaround.recorded.at <= minute and has_waited
 }
 
+spec fn State.serial_to_strike(self, id: Int, user_id: Str, rank: Int, now: Moment) -> Text? {
+  latest = @checks.row((id, @checks.count_under(id))) else return none
+  is_own_slip = rank >= Role.operator.rank
+    and latest.report.logged.user_id == user_id
+    and now.round_down(1m) - latest.report.logged.at <= 12h
+    and not latest.report.finding.is_abnormal
+  if @is_in_force(id) and (rank >= Role.supervisor.rank or is_own_slip) {
+    latest.serial
+  } else {
+    none
+  }
+}
+
 spec fn report_as_given(tx: Tx, finding: Finding, minutes_ago: MinutesAgo) -> Report {
   minute = tx.now.round_down(1m)
   Report {

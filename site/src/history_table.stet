@@ -5,7 +5,7 @@ import ../../src/history { Entry, History }
 import ./entries { EntryCell }
 import ../../src/checks
 
-pub view HistoryTable(history: History, query: Query, on.query: Query) {
+pub view HistoryTable(history: History, strikable: Text?, query: Query, on.query: Query) {
   live columns = [
     data_table.column("time", "When", sortable: false),
     data_table.column("kind", "What", sortable: false),
@@ -29,7 +29,7 @@ pub view HistoryTable(history: History, query: Query, on.query: Query) {
       view cell(entry, field) {
         if field != "serial" {
           <EntryCell entry={entry} field={field}/>
-        } else if entry.serial is some(serial) and serial == history.strikable {
+        } else if entry.serial is some(serial) and serial == strikable {
           <button class="small" on.click={strike(entry, serial)}>"Strike out"</button>
         }
       }

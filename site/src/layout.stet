@@ -8,6 +8,7 @@ import widgets/toasts
 import widgets/tooltips
 import ../../src/account { Action, Me }
 import ./sign_in { SignInAgain }
+import ./undo { UndoToasts }
 
 // Goes around every screen.
 pub view Layout(children: view()) {
@@ -50,6 +51,7 @@ pub view Shell(children: view()) in Layout {
     <main class="flow">children()</main>
     <dialog.ConfirmDialog/>
     <toasts.ToastList/>
+    <UndoToasts/>
     <tooltips.Tooltips/>
   </div>
 }

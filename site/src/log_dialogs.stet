@@ -4,6 +4,7 @@ import widgets/toasts
 import ../../src/board { Due }
 import ../../src/checks { MinutesAgo, Receipt }
 import ./layout { Field }
+import ./undo
 
 // `latest` is the same workaround as the list has it now, which is none if it has ended.
 pub view LogDialog(check: Due, latest: Due?, on.close) {
@@ -92,8 +93,6 @@ view Caution(number: Int, listed: Due, minutes_ago: MinutesAgo) {
 }
 
 action announce(id: Int, tag: Text, receipt: Receipt) {
-  overlap if running
-
   if not receipt.is_counted {
     toasts.show(
       "{receipt.done_by} had already logged {tag}, so it counts once. Your entry is kept. Next due {receipt.next_due}.",
@@ -103,8 +102,10 @@ action announce(id: Int, tag: Text, receipt: Receipt) {
   }
 
   logged = "{tag} is logged. Next due {receipt.next_due}."
-  if await toasts.show_with_button(logged, "Undo", kind: :success) {
-    await Server.checks.strike(id, receipt.serial)
+  if receipt.may_undo {
+    undo.offer(id, receipt.serial, logged)
+  } else {
+    toasts.show(logged, kind: :success)
   }
 }
 

@@ -20,6 +20,7 @@ view WorkaroundScreen(
   live me = await Server.account.me()
   live overview = await Server.workarounds.one(id)
   live history = await Server.history.of(id, Query { page: @page, page_size: @page_size })
+  live strikable = await Server.history.strikable(id)
   live details = @overview.details
   var asking = Asking.nothing
 
@@ -43,6 +44,7 @@ view WorkaroundScreen(
   <Facts overview={@overview}/>
   <HistoryTable
     history={@history}
+    strikable={@strikable}
     query={Query { page: @page, page_size: @page_size }}
     on.query={(@page, @page_size) = (value.page, value.page_size)}
   />
