@@ -5,7 +5,7 @@ import ./board
 import ./checks
 import ./fixtures { end_as_repaired, figures, gauge, log, operator, record, supervisor, viewer }
 import ./main { play }
-import ./rows { Finding }
+import ./rows { Details, Finding }
 import ./workarounds
 
 fn lines(tab: BrowserTab) -> List<Text> { tab.texts(css("tbody tr")) }
@@ -165,5 +165,33 @@ test "Undo is taken away once another check is logged, on whichever screen it sh
     expect log(bo, id, 2, minutes_ago: 60).is_counted
     wait(3s)
     expect tab.count("Undo") == 0
+  })
+}
+
+test "an edit shows in the history and the handover, and the clock carries on"
+    with scenarios, test_tabs {
+  play(() => {
+    _ = log(operator("ann"), record(Details { ..gauge("LT-1"), task: "Read the gauge" }), 1)
+    wait(20m)
+    tab = supervisor().open_tab("/workarounds/1/edit")
+    tab.type("Equipment tag", "PT-9")
+    tab.type("What to check", "Read the pressure")
+    tab.click("Save")
+    edited = "Edited Supervisor Tag from “LT-1” to “PT-9” Task from “Read the gauge” to “Read the pressure”"
+    after_one = lines(tab)
+    expect after_one[0] == "1 Mar 2027, 09:20 {edited}" and figures(tab)[0] == "10:00"
+
+    tab.click("Edit")
+    tab.click("Save")
+    expect lines(tab) == after_one
+
+    tab.click("Edit")
+    tab.type("Equipment tag", "LT-1")
+    tab.click("Save")
+    expect lines(tab)[0] == "1 Mar 2027, 09:20 Edited Supervisor Tag from “PT-9” to “LT-1”"
+    expect lines(tab)[1..] == after_one
+
+    tab.click("Handover")
+    expect lines(tab).has("09:20 LT-1 {edited}")
   })
 }
