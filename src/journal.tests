@@ -1,8 +1,10 @@
+import calls { Edit }
 import server/backend
 import server/saved_state
 import ./checks
 import ./fixtures { gauge, march }
 import ./roles { Role }
+import ./rows { Details }
 import ./shifts { Calendar }
 import ./state
 import ./workarounds
@@ -38,5 +40,55 @@ test "every report says how late it was logged, and a strike says when it was ma
     if note == "First" and strike_delay is some(later) {
       expect "{line.time} {line.aside}".contains(calendar.stamp(minute(720 + later)))
     }
+  }
+}
+
+// Which fields have other words than they were recorded with, and whether the timing differs.
+data Version { tag: Bool, defect: Bool, task: Bool, location: Bool, work_order: Bool, timing: Bool }
+
+fn Version.details(self) -> Details {
+  var details = gauge("LT-1", every: if @timing { 2 } else { 1 })
+  if @tag { details.tag = "lt-1" }
+  if @defect { details.defect = "It sticks" }
+  if @task { details.task = "Read  the gauge at LT-1" }
+  if @location { details.location = "Roof" }
+  if @work_order { details.work_order = "WO-7" }
+  details
+}
+
+fn words_in(details: Details) -> List<Text> {
+  Details { tag, defect, task, location, work_order, timing: _ } = details
+  all: List<Text> = [tag, defect, task, location, work_order]
+  all.map(words => if words.is_empty() { Text("nothing") } else { "“{words}”" })
+}
+
+test "every change of words gets a line, with just what changed, and earlier lines stay" (
+  versions: List<Version>,
+) {
+  (sue, rank) = (backend.fake_user("sue"), Role.supervisor.rank)
+  var db = state.empty_state()
+  var tx = saved_state.fake_tx("sam", minute(0), rank)
+  var was = gauge("LT-1")
+  id = workarounds.record(edit db, edit tx, was)
+  db.names.put("sue", "Sue")
+  for index, version in versions {
+    (now, at, before) = (version.details(), minute(index + 1), copy db)
+    tx = saved_state.fake_tx("sue", at, rank)
+    _ = workarounds.revise(edit db, edit tx, id, Edit.of(was, now))
+    saved_state.run_rules(before, db, edit tx)
+    expect tx.broken_rule is none
+
+    added = between(db, sue, at, at + 1m)
+    expect of_workaround(db, sue, id) == added + of_workaround(before, sue, id)
+    expect added.is_empty() == (now == was)
+    lines = entries(db, sue, added, _ => "")
+    expect lines.all(line => line.who == "Sue")
+    said = lines.map(line => line.note).join(" ")
+    for field, old_words in words_in(was) {
+      new_words = words_in(now)[field]
+      expect said.contains("from {old_words} to {new_words}") == (old_words != new_words)
+    }
+
+    was = now
   }
 }
