@@ -36,6 +36,7 @@ until it's sent again.
    says who really made it, and when.
 8. A shift's burden counts each check once: those that were done in it, and those still to come.
 9. No repair is ranked below one that would free less time.
+10. Nothing about a workaround changes without a lasting record of who changed it, and when.
 
 ## Other rules that a user would notice
 - Times are kept to the minute, and shown in the station's time zone, which is UTC until it's set.
@@ -56,6 +57,9 @@ until it's sent again.
   minutes apply only to checks that are logged later.
 - The same check on the same tag can't be in force twice. That goes by their words, apart from case
   and any spaces at the ends. A defect that comes back is recorded afresh.
+- An edit to the tag, defect, task, location or work order gets a line in the history and in that
+  shift's handover, with the old and new words of each field that changed. The clock carries on. A
+  save that changes nothing leaves no line.
 - A workaround ends as repaired or withdrawn. Only a repair counts as time given back. If the same
   check on the same tag comes back, it gives nothing back until it's repaired again, and then once.
 - An abnormal finding needs a note. It stays at the top of the shift list for the shift in which

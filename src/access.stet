@@ -122,6 +122,16 @@ pub fn State.remarks_made(self, _user: User, from: Moment, until: Moment) -> Lis
   @remarks.all_by(it => it.done_at).from(from).before(until).map(row => (row.key().0, row.value()))
 }
 
+pub fn State.rewordings_made(
+  self,
+  _user: User,
+  from: Moment,
+  until: Moment,
+) -> List<(Int, Rewording)> {
+  made = @rewordings.all_by(it => it.made_at).from(from).before(until)
+  made.map(row => (row.key().0, row.value()))
+}
+
 pub fn State.last_done_before(self, _user: User, id: Int, until: Moment) -> Moment? {
   earlier = @checks.all_by(it => it.workaround_and_time).under(id).before((id, until))
   earlier.reversed().limit(1).values().first()?.report.done_at
@@ -144,6 +154,10 @@ pub fn State.checks_of(self, _user: User, id: Int) -> List<Check> {
 
 pub fn State.remarks_of(self, _user: User, id: Int) -> List<Remark> {
   @remarks.all().under(id).values()
+}
+
+pub fn State.rewordings_of(self, _user: User, id: Int) -> List<Rewording> {
+  @rewordings.all().under(id).values()
 }
 
 // Returns the serial of the check that was logged last, if this user may strike it out.

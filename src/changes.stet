@@ -83,6 +83,11 @@ pub fn State.revise_workaround(edit self, tx: Tx, id: Int, change: Edit<Details>
     workaround.retimings.push(Retiming { was, now, signed: signature(tx) })
   }
 
+  if Details { ..workaround.details, timing: details.timing } != details {
+    rewording = Rewording { was: workaround.details, now: details, signed: signature(tx) }
+    @rewordings.insert((id, @rewordings.count_under(id) + 1), rewording)
+  }
+
   workaround.details = details
   @workarounds.put(id, workaround)
   details

@@ -3,7 +3,7 @@ import fields
 import server/backend { User }
 import ../share/wording
 import ./account
-import ./rows { Check, Finding, Remark, Report, Signature, Workaround }
+import ./rows { Check, Remark, Report, Rewording, Signature, Workaround }
 import ./schedule
 import ./shifts { Calendar }
 import ./state { State }
@@ -15,6 +15,7 @@ pub table Kind | title: Str {
   check        | "Check"
   repeat       | "Repeat"
   note         | "Note"
+  reworded     | "Edited"
   retimed      | "Timing changed"
   ended        | "Ended"
 }
@@ -44,7 +45,8 @@ pub data Event {
   logged_at: Moment,
   kind: Kind,
   user_id: Text,
-  finding: Finding = Finding {},
+  note: Text = "",
+  is_abnormal: Bool = false,
   aside: Text = "",
   is_late: Bool = false,
   strike: Signature? = none,
@@ -53,7 +55,7 @@ pub data Event {
 }
 
 // A finding that was struck out was a mistake, so nobody is warned of it.
-pub fn Event.is_warning(self) -> Bool { @finding.is_abnormal and @kind is not :struck }
+pub fn Event.is_warning(self) -> Bool { @is_abnormal and @kind is not :struck }
 
 // ## Gathering
 
@@ -62,7 +64,8 @@ pub fn of_workaround(db: State, user: User, id: Int) -> List<Event> {
   decisions = decisions_on(id, db.workaround(user, id))
   checks = checks_on(db, user, id, db.checks_of(user, id))
   remarks = db.remarks_of(user, id).map(remark => remarked(id, remark))
-  latest_first(decisions + checks + remarks)
+  edits = db.rewordings_of(user, id).map(rewording => reworded(id, rewording))
+  latest_first(decisions + checks + remarks + edits)
 }
 
 // What happened to any workaround, the latest first.
@@ -76,7 +79,8 @@ pub fn between(db: State, user: User, from: Moment, until: Moment) -> List<Event
   var checks = List<Event>()
   for id, run in runs { checks.append(checks_on(db, user, id, run)) }
   remarks = db.remarks_made(user, from, until).map(((id, remark)) => remarked(id, remark))
-  latest_first(decisions.filter(event => from <= event.at < until) + checks + remarks)
+  edits = db.rewordings_made(user, from, until).map(((id, rewording)) => reworded(id, rewording))
+  latest_first(decisions.filter(event => from <= event.at < until) + checks + remarks + edits)
 }
 
 fn latest_first(events: [Event]) -> List<Event> {
@@ -92,10 +96,35 @@ fn decisions_on(id: Int, workaround: Workaround) -> List<Event> {
 
   if workaround.ending is some(ending) {
     event = signed(id, :ended, ending.signed, ending.reason.title)
-    events.push(Event { ..event, finding: Finding { note: ending.note } })
+    events.push(Event { ..event, note: ending.note })
   }
 
   events
+}
+
+// Its note has a line for each field that changed.
+fn reworded(id: Int, rewording: Rewording) -> Event {
+  Rewording { was, now, .. } = rewording
+  lines = [
+    change_to("Tag", was.tag, now.tag),
+    change_to("Defect", was.defect, now.defect),
+    change_to("Task", was.task, now.task),
+    change_to("Location", was.location, now.location),
+    change_to("Work order", was.work_order, now.work_order),
+  ]
+
+  Event {
+    ..signed(id, :reworded, rewording.signed, ""),
+    note: lines.filter_map(it => it).join("\n"),
+  }
+}
+
+fn change_to(field: Str, was: Str, now: Str) -> Text? {
+  if was == now { none } else { "{field} from {quoted(was)} to {quoted(now)}" }
+}
+
+fn quoted(words: Str) -> Text {
+  if words.is_empty() { "nothing" } else { "“{words}”" }
 }
 
 fn signed(id: Int, kind: Kind, signature: Signature, aside: Str) -> Event {
@@ -109,7 +138,8 @@ fn reported(id: Int, kind: Kind, report: Report, aside: Str) -> Event {
     logged_at: report.logged.at,
     kind,
     user_id: report.logged.user_id,
-    finding: report.finding,
+    note: report.finding.note,
+    is_abnormal: report.finding.is_abnormal,
     aside,
   }
 }
@@ -170,8 +200,8 @@ pub fn entries(db: State, user: User, events: [Event], time_of: fn(Moment) -> Te
       time: time_of(event.at),
       kind: event.kind,
       who: account.name_of(db, event.user_id),
-      note: event.finding.note,
-      is_abnormal: event.finding.is_abnormal,
+      note: event.note,
+      is_abnormal: event.is_abnormal,
       aside: aside_of(db, calendar, event),
       minutes: event.minutes,
       serial: event.serial,

@@ -4,7 +4,7 @@ import server/saved_state
 import ./checks
 import ./fixtures { gauge, march }
 import ./roles { Role }
-import ./rows { Details }
+import ./rows { Details, Finding }
 import ./shifts { Calendar }
 import ./state
 import ./workarounds

@@ -62,6 +62,9 @@ pub fn Details.check_key(self) -> (Text, Text) { (unicode.name_key(@tag), unicod
 // The timing that an edit replaced. It's kept so that earlier shifts still read as they did.
 pub data Retiming { was: Timing, now: Timing, signed: Signature }
 
+// An edit to anything but the timing, with the details as they stood on each side of it.
+pub data Rewording { was: Details, now: Details, signed: Signature }
+
 // A workaround is withdrawn if its check is no longer needed, though nothing was repaired.
 pub table Reason | title: Str {
   repaired       | "Repaired"

@@ -11,7 +11,7 @@ pub State is saved_state.Stored {
   // saved. Each `proved require` also has `stet prove` show that no mutation can break its rule.
   fn rules(before: State, after: State, edit tx: Tx) {
     // A new table won't compile until it's listed here.
-    State { names, inviters, station, workarounds, checks: _, remarks: _ } = after
+    State { names, inviters, station, workarounds, checks: _, remarks: _, rewordings: _ } = after
     is_supervisor = tx.role >= Role.supervisor.rank
 
     // An operator who could change their own name could make their log read as another's.
@@ -57,6 +57,12 @@ pub State is saved_state.Stored {
       keeps_timings(before, after),
     )
     proved require kept_timings
+
+    kept_words = tx.keeps_rule(
+      "each change of words is recorded, and those records are kept",
+      keeps_words(before, after),
+    )
+    proved require kept_words
 
     kept_signed = tx.keeps_rule(
       "whatever is put on record is signed by the caller, in the present minute",
@@ -138,6 +144,37 @@ fn keeps_timings(before: State, after: State) -> Bool {
   })
 }
 
+fn keeps_words(before: State, after: State) -> Bool {
+  all_recorded = after.workarounds.all_changes(before.workarounds, (id, old_row, new_row) => {
+    was = old_row?.details else return true
+    now = new_row?.details else return true
+    if has_same_words(was, now) { return true }
+    place = (id, before.rewordings.count_under(id) + 1)
+    after.rewordings.has(place) and not before.rewordings.has(place)
+  })
+
+  all_true = after.rewordings.all_changes(before.rewordings, (key, old_row, new_row) => {
+    added = new_row else return false
+    old_row is none
+      and key.1 == before.rewordings.count_under(key.0) + 1
+      and before.workarounds.get(key.0)?.details == added.was
+      and after.workarounds.get(key.0)?.details == added.now
+      and not has_same_words(added.was, added.now)
+  })
+
+  all_recorded and all_true
+}
+
+fn has_same_words(was: Details, now: Details) -> Bool {
+  // A new field won't compile until it's listed here.
+  Details { tag, defect, task, location, work_order, timing: _ } = was
+  tag == now.tag
+    and defect == now.defect
+    and task == now.task
+    and location == now.location
+    and work_order == now.work_order
+}
+
 fn is_signed_now(before: State, after: State, tx: Tx) -> Bool {
   caller = Signature { user_id: tx.user_id, at: tx.now.round_down(1m) }
   decisions = after.workarounds.all_changes(before.workarounds, (_, old_row, new_row) => {
@@ -154,7 +191,8 @@ fn is_signed_now(before: State, after: State, tx: Tx) -> Bool {
     if remark.kind is :struck(signed) { signed == caller } else { remark.report.logged == caller }
   })
 
-  decisions and checks and remarks
+  edits = after.rewordings.all_new_values(before.rewordings, it => it.signed, by => by == caller)
+  decisions and checks and remarks and edits
 }
 
 fn is_own_work(before: State, after: State, tx: Tx) -> Bool {

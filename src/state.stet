@@ -19,7 +19,7 @@ import ../share/timing { Timing }
 import ./roles { Role }
 import ./rows {
   Check, CheckNumber, Details, Ending, Finding, MinutesAgo, Note, Reason, Remark, RemarkKind,
-  Report, Retiming, Signature, Station, UserName, Workaround,
+  Report, Retiming, Rewording, Signature, Station, UserName, Workaround,
 }
 import ./schedule
 
@@ -38,6 +38,7 @@ pub type State {
   // By the workaround's number and then their position, which counts from 1 for each workaround.
   checks: store.Table<(Int, Int), Check, store.InMemory, CheckIndexes> = store.Table(),
   remarks: store.Table<(Int, Int), Remark, store.InMemory, RemarkIndexes> = store.Table(),
+  rewordings: store.Table<(Int, Int), Rewording, store.InMemory, RewordingIndexes> = store.Table(),
 }
 
 pub State is store.Tables
@@ -62,6 +63,14 @@ pub RemarkIndexes is store.Indexes<(Int, Int), Remark> {
   fn add_keys(edit self, key: (Int, Int), remark: Remark) {
     @done_at.add(remark.report.done_at)
     if remark.kind is :struck(_) { @struck_from.add(key.0) }
+  }
+}
+
+pub data RewordingIndexes { made_at: store.Index<Moment> }
+
+pub RewordingIndexes is store.Indexes<(Int, Int), Rewording> {
+  fn add_keys(edit self, _key: (Int, Int), rewording: Rewording) {
+    @made_at.add(rewording.signed.at)
   }
 }
 

@@ -33,7 +33,7 @@ fn check_by(user_id: Str, done: Int, number: Int = 2) -> Check {
 }
 
 // Workaround 1 is in force, and 2 has ended. Ann did the first one's check at minute 20, and then
-// left a note. Workaround 4 was recorded the day before, and its interval has been changed.
+// left a note. Workaround 4 was recorded the day before, and has been reworded and retimed.
 fn sample_state() -> State {
   var sample = State {}
   sample.names.insert("bo", "Bo")
@@ -41,6 +41,12 @@ fn sample_state() -> State {
   sample.workarounds.insert(2, ended("LT-2"))
   older = hourly("LT-4", recorded: signed_by("sue", at: -1440))
   sample.workarounds.insert(4, retimed(older, 2, signed_by("sue", at: 10)))
+  sample.rewordings.insert((4, 1), Rewording {
+    was: gauge("LT-0"),
+    now: gauge("LT-4"),
+    signed: signed_by("sue", at: 5),
+  })
+
   sample.checks.insert((1, 1), check_by("ann", 20, number: 1))
   sample.remarks.insert((1, 1), Remark { report: report_by("ann", 25), kind: :note })
   sample
@@ -84,6 +90,18 @@ test "only a supervisor can set the shifts" {
   expect is_allowed("sue", role, db => { db.station.pattern = :three }) == (role is :supervisor)
 }
 
+// Saves a workaround, with a record of any new tag or location.
+fn put_on_record(edit db: State, id: Int, row: Workaround) {
+  now = row.details
+  if db.workarounds.get(id)?.details is some(was)
+      and (was.tag != now.tag or was.location != now.location) {
+    rewording = Rewording { was, now, signed: signed_by("sue") }
+    db.rewordings.insert((id, db.rewordings.count_under(id) + 1), rewording)
+  }
+
+  db.workarounds.put(id, row)
+}
+
 test "only a supervisor can record, edit or end a workaround" {
   role = each(Role.viewer, Role.operator, Role.supervisor)
   (id, row) = each(
@@ -92,7 +110,7 @@ test "only a supervisor can record, edit or end a workaround" {
     (3, hourly("LT-3", recorded: signed_by("sue"))),
     (3, Workaround { ..ended("LT-3"), recorded: signed_by("sue") }),
   )
-  expect is_allowed("sue", role, db => db.workarounds.put(id, row)) == (role is :supervisor)
+  expect is_allowed("sue", role, db => put_on_record(edit db, id, row)) == (role is :supervisor)
 }
 
 test "a workaround stays on record, and is final once it ends" {
@@ -104,7 +122,11 @@ test "a workaround stays on record, and is final once it ends" {
 
 // Returns whether Sue may make this edit to the workaround that has been retimed once.
 fn may_edit(make_edit: fn(edit Workaround)) -> Bool {
-  is_allowed("sue", :supervisor, db => { _ = db.workarounds.update(4, make_edit) })
+  is_allowed("sue", :supervisor, db => {
+    var row = db.find_workaround(4)
+    make_edit(edit row)
+    put_on_record(edit db, 4, row)
+  })
 }
 
 test "an earlier timing can't be changed or dropped" {
@@ -136,6 +158,28 @@ test "a timing only changes with a true record of it" {
 
   with_a_past = retimed(hourly("LT-3", recorded: signed_by("sue")), 2, signed_by("sue"))
   expect not is_allowed("sue", :supervisor, db => db.workarounds.put(3, with_a_past))
+}
+
+test "a workaround's words only change with a true record, which is then kept" {
+  slip = each(0..=8)
+  is_let_through = is_allowed("sue", :supervisor, db => {
+    var row = db.find_workaround(4)
+    row.details.tag = "PT-9"
+    put_on_record(edit db, 4, row)
+    match slip {
+      1 => db.rewordings.remove((4, 2))
+      2 => db.rewordings.remove((4, 1))
+      3 => _ = db.rewordings.update((4, 1), it => { it.was.tag = "LT-7" })
+      4 => _ = db.rewordings.update((4, 2), it => { it.was.tag = "LT-7" })
+      5 => _ = db.rewordings.update((4, 2), it => { it.now.tag = "LT-7" })
+      6 => _ = db.rewordings.update((4, 2), it => { it.signed = signed_by("sam") })
+      7 => _ = db.rewordings.update((4, 2), it => { it.signed = signed_by("sue", at: 99) })
+      8 => _ = db.workarounds.update(4, it => { it.details.tag = "LT-4" })
+      else => {}
+    }
+  })
+
+  expect is_let_through == (slip == 0)
 }
 
 test "everything is signed by the caller, in the present minute" {

@@ -16,6 +16,8 @@ pub view EntryCell(entry: Entry, field: Str) {
 view EntryNote(entry: Entry) {
   if entry.kind is :struck {
     <del>{entry.note}</del>
+  } else if entry.kind is :reworded {
+    <div class="rewording">{entry.note}</div>
   } else {
     if entry.is_abnormal { <span class="badge danger">"Abnormal"</span>" " }
     {entry.note}
