@@ -38,6 +38,19 @@ test "the same check isn't recorded twice, but equipment can have two" with scen
   })
 }
 
+test "an extra space doesn't get a duplicate onto the list, by recording or editing"
+    with scenarios {
+  play(() => {
+    (sue, other) = (supervisor(), gauge("LT-2"))
+    _ = (record(Details { ..gauge("LT-1"), task: "Read the gauge" }), record(other))
+    spaced = Details { ..gauge("LT-1"), task: "Read  the gauge" }
+    refusal = "LT-1 already has this check on the shift list."
+    expect sue.send(Server.workarounds.record(spaced)) fails e and e.message == refusal
+    expect sue.send(Server.workarounds.revise(2, Edit.of(other, spaced))) fails e
+      and e.message == refusal
+  })
+}
+
 test "only a supervisor edits or ends a workaround" with scenarios {
   play(() => {
     (details, faster) = (gauge("LT-1"), gauge("LT-1", minutes: 5))
