@@ -56,7 +56,8 @@ until it's sent again.
   until the minute that it was done, so a shorter one can make the next check late at once. New
   minutes apply only to checks that are logged later.
 - The same check on the same tag can't be in force twice. That goes by their words, apart from case
-  and any spaces at the ends. A defect that comes back is recorded afresh.
+  and how much space is around them. A duplicate that's in force already can still be logged, edited
+  and ended. A defect that comes back is recorded afresh.
 - An edit to the tag, defect, task, location or work order gets a line in the history and in that
   shift's handover, with the old and new words of each field that changed. The clock carries on. A
   save that changes nothing leaves no line.

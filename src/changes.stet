@@ -61,8 +61,12 @@ pub fn State.revise_workaround(edit self, tx: Tx, id: Int, change: Edit<Details>
   claim if succeeds {
     @workarounds.row(id)?.details == result
       and @is_in_force(id)
-      and not (old self).has_check_like(result, besides: id)
       and @workarounds.differs_only_at(old @workarounds, id)
+  }
+
+  // No edit makes a duplicate. One that's in force already can still be edited.
+  claim if succeeds and (old self).has_check_like(result, besides: id) {
+    (old @workarounds).row(id) is some(before_edit) and is_same_check(before_edit.details, result)
   }
 
   // What's saved is what was typed, over details that the supervisor had seen.
@@ -77,7 +81,7 @@ pub fn State.revise_workaround(edit self, tx: Tx, id: Int, change: Edit<Details>
   permit(tx, :revise)
   var workaround = @in_force(id)
   details = change.over(workaround.details)
-  @refuse_duplicate(id, details)
+  if details.check_key() != workaround.details.check_key() { @refuse_duplicate(id, details) }
   (was, now) = (copy workaround.details.timing, copy details.timing)
   if now != was {
     workaround.retimings.push(Retiming { was, now, signed: signature(tx) })

@@ -57,7 +57,9 @@ pub data Details {
 }
 
 // Two workarounds with the same key are for the same check on the same equipment.
-pub fn Details.check_key(self) -> (Text, Text) { (unicode.name_key(@tag), unicode.name_key(@task)) }
+pub fn Details.check_key(self) -> (Text, Text) { (words_key(@tag), words_key(@task)) }
+
+pub fn words_key(text: Str) -> Text { unicode.name_key(unicode.words(text).join(" ")) }
 
 // The timing that an edit replaced. It's kept so that earlier shifts still read as they did.
 pub data Retiming { was: Timing, now: Timing, signed: Signature }

@@ -10,7 +10,6 @@ part terms
 
 import calls { Edit, Seen }
 import tzdata
-import unicode
 import server/backend { User }
 import server/members
 import server/saved_state { Tx }

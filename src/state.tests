@@ -325,3 +325,13 @@ test "checks that were saved before they had numbers still count once, and let t
   expect not db.log_check(edit tx, 1, 1, Finding {}, 21).is_counted
   expect db.log_check(edit tx, 1, 2, Finding {}, 21).is_counted and db.has_checks_in_line()
 }
+
+test "a duplicate that an earlier release let in can still be logged, edited and ended" {
+  var db = sample_state(), tx = saved_state.fake_tx("sue", minute(100), Role.supervisor.rank)
+  spaced = Details { ..gauge("LT-1"), task: "Read  the gauge at LT-1" }
+  moved = Details { ..spaced, location: "Roof" }
+  db.workarounds.insert(3, Workaround { ..hourly("LT-1"), details: spaced })
+  expect db.log_check(edit tx, 3, 1, Finding {}, 0).is_counted
+  expect db.revise_workaround(tx, 3, Edit.of(spaced, moved)) == moved
+  db.end_workaround(tx, 3, Seen.of(moved), :withdrawn, "")
+}

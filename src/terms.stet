@@ -20,9 +20,13 @@ spec fn State.has_check_like(self, details: Details, besides: Int?) -> Bool {
     id != besides
       and @workarounds.row(id) is some(other)
       and other.ending is none
-      and unicode.name_key(other.details.tag) == unicode.name_key(details.tag)
-      and unicode.name_key(other.details.task) == unicode.name_key(details.task)
+      and is_same_check(other.details, details)
   }
+}
+
+spec fn is_same_check(a: Details, b: Details) -> Bool {
+  rows.words_key(a.tag) == rows.words_key(b.tag)
+    and rows.words_key(a.task) == rows.words_key(b.task)
 }
 
 // Whether every handover up to `now` still finds this workaround as it did before.
