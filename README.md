@@ -3,7 +3,7 @@
 A control room's list of the manual checks that unrepaired equipment demands, and of the repairs that would give operators the most time back. It's a web page and its server, written in Stet.
 
 - **Shift list:** what's overdue and what's due next, the burden on this shift and the next, and anything found abnormal. Operators log their checks here.
-- **Handover:** what any shift spent, what happened in it, and what it left for the next crew.
+- **Handover:** what any shift spent, what happened in it, and what it left for the next crew. A new shift pattern or time zone regroups past handovers too.
 - **Repairs:** ranked by the minutes they'd free. Tick several to add them up.
 - **Workarounds:** each defect and its history. Supervisors record, edit and end them.
 
@@ -24,24 +24,28 @@ The proofs take Stet's word for its store and for who is signed in. They say not
 **No mutation can break these,** including one that's added later (src/rules.stet). None may skip the proof, and each rule is also checked as a change is saved.
 - Only a supervisor can record, edit or end a workaround, set the shifts or rename anyone. A workaround that has ended never changes, and none is removed.
 - A workaround's timing only changes with a record of the old and the new one, and those records are never changed or dropped.
-- Every recording, new timing, ending, check, note and strike is signed by whoever called, in the minute that it's saved.
+- The same goes for its tag, defect, task, location and work order. Such a record is made only if one of them changed.
+- Every recording, edit, new timing, ending, check, note and strike is signed by whoever called, in the minute that it's saved.
 - Only an operator or a supervisor can log anything, on a workaround that's in force, for a time in the last 12 hours.
-- A check that counts is saved as due one interval after the last was done, going by the interval that it had when it was done. It's done at least 30 minutes after that one, or half an interval if that's shorter.
-- Nothing that's logged is edited. Only the latest check can be struck out, by its author or a supervisor, and what they reported stays on record.
-- A workaround's checks stay in the order that they were done. For rows that another release saved, that's checked as the server starts, and the rules above aren't.
+- A check only counts if it was done at least half an interval from every other that counts. That goes by the interval when it was done or when it's logged, whichever is shorter.
+- Nothing that's logged is edited. Only the check that was logged last can be struck out, and what it reported stays on record. That takes a supervisor, or its author within 12 hours of logging it if nothing was abnormal.
+- A workaround's checks are saved one after another, with no gaps. For rows that another release saved, that's checked as the server starts, and the rules above aren't.
 
 **These are proved of the functions that make the changes** (src/changes.stet). That each export hands them what the page sent is only tested.
-- An entry never counts if a check that stands has its number or a later one. Numbers come from the shift list, and a strike doesn't put them back, so two operators who answer the same item count once.
+- An entry is a repeat just when it was done less than half that interval from a check that counts, or less than a whole one if that check was logged since the list gave out the entry's number. So two operators who answer the same item count once, unless their checks were a whole interval apart.
+- A check that's done and logged once it's due always counts, however old the operator's list is.
 - A check that counts, a repeat and a note are each saved with the time and the finding that were given.
-- An operator's check on a workaround in force is refused only for a time before it was recorded, or a number that the list hasn't reached. It counts unless it's a repeat by its number or its time.
-- On a workaround in force, an operator's note is accepted unless it's blank, and so is a strike of the latest check by someone who may make it. A supervisor who has seen it as it stands can always end it.
+- An operator's check on a workaround in force is refused only for a time before it was recorded, or a number that the list hasn't reached.
+- On a workaround in force, an operator's note is accepted unless it's blank, and so is a strike by someone who may make it. A supervisor who has seen it as it stands can always end it.
 - An edit of a workaround or of the shifts saves what was typed. Neither those nor an ending goes through if someone else has changed what the supervisor was looking at.
-- A supervisor's new workaround is refused just when the same check is in force already, and no edit makes such a duplicate.
+- A supervisor's new workaround is refused just when the same check is in force already, and no edit makes a new duplicate. Which words count as the same is only tested.
 - Editing or ending a workaround doesn't change whether an earlier handover has it, or with what timing. Setting the shifts changes no check or workaround.
 
 **These are proved of what the screens are sent,** going by the saved rows. That the shift list and a handover are never refused is only tested.
 - The shift list has each workaround in force once, with its own tag, task and place, the soonest first. Its countdown runs to one interval after the check that was done most recently, and it's overdue just when that has passed. Shifts play no part in that.
 - The burden on this shift, on the next and on a handover counts each check that was done in that shift, and each that's still expected in it, once. That the store's index gives no check twice is checked on every call. Which hours a shift covers is only tested.
+- A check is counted as late just when it was done more than an interval after the one before it, going by the interval that it had then. Finding the one before is only tested.
+- The server offers someone a strike just when it would accept it from them.
 - Adding up checks for two shifts loses no minute at the handover, and counts none twice.
 - The ranking has each workaround in force once, with its own tag and the time that it would free in a week. None is below one that would free less.
 
@@ -51,8 +55,10 @@ A plain model follows random days at a station with several workarounds (src/ran
 - A handover's carried-over checks, log, counts and chart. The burden's percentage, the abnormal findings on the list, and each workaround's history.
 - The order of repairs that tie, the time spent so far, and the time already given back.
 - That a supervisor's valid edit is accepted. Which earlier timing applied at a given time, since the claims share that helper with the code.
-- Everything that the page does: times in words, drawings, the saving for each shift, keeping the number that a dialog was opened with, and keeping an entry's time when it's sent again.
+- The dialog's warnings, and which check a repeat is said to repeat.
+- Everything that the page does: taking Undo away, times in words, drawings, the saving for each shift, keeping the number that a dialog was opened with, and keeping an entry's time when it's sent again.
 - That a visitor, or someone who has left, sees nothing about the station, and that only supervisors see email addresses, invite people or give roles.
+- That an invitation's sender is recorded, and that disabling or demoting them withdraws it. That none outlives its recorded sender is also checked on every change that a supervisor makes.
 - Several operators at once, lost replies, crashes and restarts. The races are tried in only a few orders.
 
 The app can't tell whether a check was really done, or took the minutes that the supervisor allowed for it.
@@ -67,7 +73,7 @@ The page uses Stet's look, data tables, dialogs, toasts, menus, tooltips and com
 ## Putting it online
 Stet's pages are experimental.
 
-For a hosting service, run `stet release --verify --target x86_64-linux-gnu` and then `stet deploy docker`, which adds a Dockerfile and out/backup. Keep the server's clock right: a check that's logged while it's fast puts off the next, until that check is struck out. Ship everything in out/, and give it these settings. `stet doc DEPLOY BACKUPS` has the rest.
+For a hosting service, run `stet release --verify --target x86_64-linux-gnu` and then `stet deploy docker`, which adds a Dockerfile and out/backup. Keep the server's clock right: a check that's logged while it's fast puts off the next, until that check is struck out, along with any logged after it. Take a backup before an upgrade, since an earlier release may not open the data afterward. Ship everything in out/, and give it these settings. `stet doc DEPLOY BACKUPS` has the rest.
 - HOST=0.0.0.0 serves other machines, and PORT is 8080 by default. HOSTS lists the names that people call it by, separated by commas, such as notes.example.com or a router's nas.lan or nas.fritz.box. The server refuses any other, apart from an address or a local name such as localhost.
 - STET_BEHIND_PROXY=https says that a proxy in front of it handles TLS. With no proxy, as on a local network, set it to `none`. Passwords and cookies then travel unencrypted.
 - DATA is the folder that it saves in, which has to be on a disk that lasts. After the first start, set DATA_THERE=1, so that it won't start empty if that disk is missing. Back it up with `out/backup --from FOLDER --to NEW_FOLDER`, and never with cp.
