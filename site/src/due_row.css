@@ -21,7 +21,7 @@
 .what small { color: var(--muted-foreground) }
 
 .choices { display: grid; gap: .25rem }
-.choices .link { font-size: .8125rem }
+.choices .link { justify-self: center; font-size: .8125rem }
 
 @media (max-width: 56rem) {
   .due-row { grid-template-columns: 1fr auto }
