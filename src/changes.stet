@@ -305,8 +305,7 @@ pub fn counts_once(
 
   // The first is now the last to be logged, and its number is what gives the second away.
   if not one.is_counted { return true }
-  latest = db.last_logged(id)
-  prove latest is some(last) and last.number >= number and last.report.done_at == first_done
+  prove one.check.number >= number and one.check.report.done_at == first_done
 
   other = db.log_check(edit second, id, number, findings.1, minutes_ago.1) catch _ { return true }
   not other.is_counted
