@@ -3,16 +3,18 @@
 ## Open questions about the spec
 Each says what the app does today, and keeps its number when others are settled.
 
-5. **Can one repair end several workarounds?** Each workaround is ranked as a repair of its own. To
-   see what several would free together, tick them on the Repairs screen.
+6. **Should finishing a repair clear its plan?** It doesn't, since a plan stays with its work order.
+   So a workaround that's recorded under that work order later gets the old estimate and date, which
+   may be "Past its date", until a supervisor changes them.
 
 ## Who may do what
 | | Viewer | Operator | Supervisor |
 |-|-|-|-|
-| See the shift list, the handovers, the ranking and every history | yes | yes | yes |
+| See the shift list, the handovers, the ranking, each repair and every history | yes | yes | yes |
 | Log a check, or add a note | | yes | yes |
 | Strike out the check that was logged last, of those that count | | their own, up to 12 hours after logging it, unless it was abnormal | anyone's, at any time |
 | Record, edit and end a workaround | | | yes |
+| Change a repair's plan, or mark it repaired | | | yes |
 | Set the station's shifts | | | yes |
 | Invite and rename people, give roles and see email addresses | | | yes |
 
@@ -35,8 +37,12 @@ until it's sent again.
    history, earlier timings are kept, and a workaround that has ended stays as it was. Each entry
    says who really made it, and when.
 8. A shift's burden counts each check once: those that were done in it, and those still to come.
-9. No repair is ranked below one that would free less time.
+9. Every workaround in force is in exactly one repair, and no repair is ranked below one that would
+   free less time.
 10. Nothing about a workaround changes without a lasting record of who changed it, and when.
+11. Marking a repair ends exactly the workarounds that a supervisor saw and ticked, or none of them.
+12. Only a supervisor changes a plan, and never without a lasting record.
+13. A plan never ends a workaround, moves a clock or changes a burden.
 
 ## Other rules that a user would notice
 - Times are kept to the minute, and shown in the station's time zone, which is UTC until it's set.
@@ -63,6 +69,7 @@ until it's sent again.
   save that changes nothing leaves no line.
 - A workaround ends as repaired or withdrawn. Only a repair counts as time given back. If the same
   check on the same tag comes back, it gives nothing back until it's repaired again, and then once.
+  Those that were repaired under one work order count as one repair.
 - An abnormal finding needs a note. It stays at the top of the shift list for the shift in which
   it's logged and the next, whenever it was found. The newest report is first.
 - A note or a repeat doesn't move the clock or add to the burden. A repeat never takes the place of a
@@ -73,8 +80,29 @@ until it's sent again.
   present tag and task, with the timing that it had then.
 - A check belongs to the shift in which it's done. One on the dot of a handover is the new shift's.
 - The burden expects each check to be done when it's due, and an overdue one to be done now, once.
-- A repair's saving is an average, so it can differ from the burden on any one shift. Of two that
-  would free the same time, the older is ranked first.
+- Workarounds in force with the same work order are one repair. Work orders are compared as tags are.
+  A workaround whose work order is blank is a repair of its own, and has no plan or repair's screen.
+- Editing a work order moves that workaround, with the time spent on it. The record and edit forms
+  name the workarounds that it would join.
+- A repair frees the sum of what its workarounds would. That's an average, so it can differ from the
+  burden on any one shift. Sums are exact, and are rounded only to be shown. Of two repairs that
+  would free the same time, the one with the earliest recorded workaround is ranked first.
+- A repair's time spent adds up its workarounds in force. Its days waiting and the spelling of its
+  work order come from the oldest of them. A tick in the ranking stays with the work order.
+- A plan has an estimate of 1 to 9,999 whole hours and a date, which may be past. Each is optional.
+  A save is refused if someone else has changed the plan unseen, even if they changed it back. One
+  that changes nothing leaves no line.
+- A plan stays with its work order, whichever workarounds come and go. A work order with none in
+  force still has its screen, where the plan and its changes can be read, and the plan changed.
+- "Pays back in" is the estimate divided by the time freed in a day, rounded up to whole days. The
+  ranking can be sorted by it, but rank goes by time freed.
+- The shift list has the planned date beside each of that repair's checks. Once that day is over in
+  the station's zone, it's marked "Past its date" wherever the present plan is shown.
+- Mark repaired ends the ticked workarounds, of which there has to be one, each with the same note.
+  The others keep their clocks, and remain as that repair.
+- Mark repaired ends nothing if a workaround has joined, left, ended or been edited since its dialog
+  opened, even if that was undone. The dialog then has the repair as it stands, and keeps the note and
+  what was unticked. A check, a note or a new plan doesn't stop it.
 - Shifts follow the wall clock, and intervals don't. So when the clocks change, one shift is longer
   or shorter, and a daily check moves by as much on the clock.
 - A line of the log is under the time that it happened, and says if it was logged or struck out later.
