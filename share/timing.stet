@@ -19,7 +19,7 @@ pub fn Timing.interval(self) -> Duration { 1m * @interval_minutes() }
 // A check can be logged for this many minutes after it was done.
 pub const longest_delay = 720
 
-const seconds_in_a_week = 7 * 24 * 60 * 60
+pub const seconds_in_a_week = 7 * 24 * 60 * 60
 
 // What the check costs on average, and so what a repair would free. It's rounded down.
 pub fn Timing.seconds_a_week(self) -> Int { @minutes * seconds_in_a_week / @interval_minutes() }
