@@ -35,6 +35,8 @@ pub fn Saving.is_more_than(self, other: Saving) -> Bool {
 
 // It's rounded down.
 pub fn Saving.seconds_a_week(self) -> Int {
+  claim result == @minutes.value() * (7 * 24 * 60 * 60) / @span.value()
+
   seconds = divided(@minutes.mul_int(timing.seconds_in_a_week), @span).quotient
   seconds.to_int() else panic("each check takes less than a week in every week")
 }

@@ -1,5 +1,5 @@
 // What the tests share.
-import calls { Seen }
+import calls { Edit, Seen }
 import test_tabs { BrowserTab, css }
 import time
 import server/scenarios { TestClient }
@@ -22,6 +22,24 @@ pub fn gauge(tag: Str, minutes: Int = 10, every: Int = 1, unit: Unit = :hours) -
     task: "Read the gauge at {tag}",
     timing: Timing { every, unit, minutes },
   }
+}
+
+pub fn under(work_order: Str, details: Details) -> Details { Details { ..details, work_order } }
+
+// LT-1 and PT-2 wait on one repair, which frees more than TE-3's though each of them takes less.
+pub const cabinet: List<Details> = [
+  under("WO-7", gauge("LT-1")),
+  gauge("TE-3", minutes: 15),
+  under(" wo-7", gauge("PT-2")),
+  gauge("FD-4", minutes: 5),
+]
+
+pub fn record_cabinet() {
+  for details in cabinet { _ = record(details) }
+}
+
+pub fn revise(client: TestClient, id: Int, was: Details, now: Details) {
+  _ = client.send(Server.workarounds.revise(id, Edit.of(was, now)))
 }
 
 pub fn record(details: Details) -> Int { supervisor().send(Server.workarounds.record(details)) }

@@ -8,7 +8,7 @@ import server/saved_state
 import server/saved_state { Tx }
 import ./board
 import ./checks
-import ./fixtures { gauge, march }
+import ./fixtures { gauge, march, under }
 import ./handover
 import ./repairs
 import ./roles { Role }
@@ -42,6 +42,15 @@ table Ago | minutes: Int {
   longest | 720
 }
 
+// Work orders with the same number are the same one, and 0 is blank.
+table Order | typed: Str | number: Int {
+  blank     | ""         | 0
+  space     | " "        | 0
+  seven     | "WO-7"     | 7
+  lower     | " wo-7"    | 7
+  eight     | "WO-8"     | 8
+}
+
 type Person = ann | bo
 
 // A `Pick` chooses among the workarounds that have been recorded.
@@ -56,9 +65,10 @@ type Step =
   | do_check(Person, Pick, Ago, is_abnormal: Bool)
   | note(Pick, is_abnormal: Bool)
   | strike(Pick)
-  | record(Plan)
+  | record(Plan, Order)
   | fail_again(Pick, Plan)
   | retime(Pick, Plan)
+  | move(Pick, Order)
   | end(Pick, Reason)
   | set_shifts(Pattern, starts_at_seven: Bool)
 
@@ -71,6 +81,7 @@ data Said { at: Int, logged_at: Int, note: Text, is_abnormal: Bool, is_counted: 
 data Defect {
   id: Int,
   tag: Text,
+  order: Order,
   plans: List<(Int, Plan)>,  // each with the time that it was set
   ended: (Int, Reason)? = none,
   done: List<Done> = [],  // in the order that they were logged
@@ -81,6 +92,12 @@ data Model { now: Int = 540, first_start: Int = 360, length: Int = 720, defects:
 
 fn Defect.recorded_at(self) -> Int { @plans[0].0 }
 fn Defect.plan(self) -> Plan { @plans[@plans.size - 1].1 }
+fn Defect.details(self) -> Details { details(@tag, @plan(), @order) }
+
+fn Defect.repair(self) -> Int {
+  if @order.number == 0 { -@id } else { @order.number }
+}
+
 fn Defect.due(self) -> Int { @due_as_of(Int.max_value()) }
 
 fn Defect.due_as_of(self, until: Int) -> Int {
@@ -108,6 +125,10 @@ fn Defect.log(edit self, person: Person, now: Int, ago: Ago, finding: Finding) -
 }
 
 fn Model.in_force(self) -> List<Defect> { @defects.filter(defect => defect.ended is none) }
+
+fn Model.waiting_on(self, repair: Int) -> List<Defect> {
+  @in_force().filter(defect => defect.repair() == repair)
+}
 
 fn Model.is_checked_by_hand(self, tag: Str) -> Bool { @in_force().any(defect => defect.tag == tag) }
 
@@ -151,8 +172,8 @@ fn Play.tx(self, user_id: Str, role: Role) -> Tx {
   saved_state.fake_tx(user_id, @clock(), role.rank)
 }
 
-fn details(tag: Str, plan: Plan) -> Details {
-  gauge(tag, minutes: plan.minutes, every: plan.every, unit: :minutes)
+fn details(tag: Str, plan: Plan, order: Order) -> Details {
+  under(order.typed, gauge(tag, minutes: plan.minutes, every: plan.every, unit: :minutes))
 }
 
 fn Play.look(edit self, person: Person) {
@@ -179,16 +200,16 @@ fn Play.answer(edit self, edit tx: Tx, person: Person, index: Int, ago: Ago, fin
   if receipt.is_counted { done[done.size - 1].serial = receipt.serial }
 }
 
-fn Play.record(edit self, edit tx: Tx, tag: Str, plan: Plan) {
+fn Play.record(edit self, edit tx: Tx, tag: Str, plan: Plan, order: Order) {
   id = @model.defects.size + 1
   if @model.is_checked_by_hand(tag) {
-    expect workarounds.record(edit @db, edit tx, details(tag, plan)) fails calls.CallError(e)
+    expect workarounds.record(edit @db, edit tx, details(tag, plan, order)) fails calls.CallError(e)
       and e.kind is :invalid
     return
   }
 
-  expect workarounds.record(edit @db, edit tx, details(tag, plan)) == id
-  @model.defects.push(Defect { id, tag, plans: [(@model.now, plan)] })
+  expect workarounds.record(edit @db, edit tx, details(tag, plan, order)) == id
+  @model.defects.push(Defect { id, tag, order, plans: [(@model.now, plan)] })
 }
 
 fn Play.take_step(edit self, edit tx: Tx, step: Step, note: Str) {
@@ -204,8 +225,11 @@ fn Play.take_step(edit self, edit tx: Tx, step: Step, note: Str) {
       @look(person)
       @answer(edit tx, person, pick % count, ago, Finding { note, is_abnormal })
     }
-    :record(plan) => @record(edit tx, "LT-{count + 1}", plan)
-    :fail_again(pick, plan) => @record(edit tx, copy @model.defects[pick % count].tag, plan)
+    :record(plan, order) => @record(edit tx, "LT-{count + 1}", plan, order)
+    :fail_again(pick, plan) => {
+      Defect { tag, order, .. } = copy @model.defects[pick % count]
+      @record(edit tx, tag, plan, order)
+    }
     :set_shifts(pattern, starts_at_seven) => {
       hour = if starts_at_seven { 7 } else { 6 }
       first_start = TimeOfDay.of(hour, 0, 0) else panic("that isn't an hour")
@@ -214,7 +238,7 @@ fn Play.take_step(edit self, edit tx: Tx, step: Step, note: Str) {
       @model.first_start = hour * 60
       @model.length = if pattern is :two { 720 } else { 480 }
     }
-    :note(pick, _) | :strike(pick) | :retime(pick, _) | :end(pick, _) => {
+    :note(pick, _) | :strike(pick) | :retime(pick, _) | :move(pick, _) | :end(pick, _) => {
       edit defect = @model.defects[pick % count]
       if defect.ended is none { change_one(edit @db, edit tx, edit defect, now, step, note) }
     }
@@ -222,7 +246,7 @@ fn Play.take_step(edit self, edit tx: Tx, step: Step, note: Str) {
 }
 
 fn change_one(edit db: State, edit tx: Tx, edit defect: Defect, now: Int, step: Step, note: Str) {
-  (id, was) = (defect.id, details(defect.tag, defect.plan()))
+  (id, was) = (defect.id, defect.details())
   match step {
     :note(_, is_abnormal) => {
       checks.add_note(edit db, edit tx, id, Finding { note, is_abnormal })
@@ -233,8 +257,12 @@ fn change_one(edit db: State, edit tx: Tx, edit defect: Defect, now: Int, step: 
       defect.said.retain(said => not (said.is_counted and said.at == done.at))
     }
     :retime(_, plan) => {
-      _ = workarounds.revise(edit db, edit tx, id, Edit.of(was, details(defect.tag, plan)))
       defect.plans.push((now, plan))
+      _ = workarounds.revise(edit db, edit tx, id, Edit.of(was, defect.details()))
+    }
+    :move(_, order) => {
+      defect.order = order
+      _ = workarounds.revise(edit db, edit tx, id, Edit.of(was, defect.details()))
     }
     :end(_, reason) => {
       workarounds.end(edit db, edit tx, id, Seen.of(was), reason, "")
@@ -308,11 +336,20 @@ fn minutes_in_five_days(defect: Defect) -> Int {
 fn seconds_a_week(defect: Defect) -> Int { minutes_in_five_days(defect) * 60 * 7 / 5 }
 
 fn Model.expect_ranking(self, shown: repairs.Repairs) {
-  best_first = @in_force().sorted_by(defect => (-minutes_in_five_days(defect), defect.id))
-  expect shown.waiting.map(row => (row.id, row.seconds_a_week, row.minutes_spent))
-    == best_first.map(defect => {
-      (defect.id, seconds_a_week(defect), defect.done.sum(done => done.minutes))
-    })
+  best_first = Set.of(@in_force().map(defect => defect.repair()))
+    .keys()
+    .map(repair => @waiting_on(repair))
+    .sorted_by(defects => (-defects.sum(minutes_in_five_days), defects[0].id))
+  expect shown.waiting.size == best_first.size
+  for index, defects in best_first {
+    (row, oldest) = (shown.waiting[index], defects[0])
+    expect row.workarounds.map(member => member.id) == defects.map(defect => defect.id)
+    expect row.work_order
+      == if oldest.order.number > 0 { some(Text(oldest.order.typed)) } else { none }
+    expect row.seconds_a_week == defects.sum(seconds_a_week)
+    expect row.minutes_spent == defects.flat_map(defect => defect.done).sum(done => done.minutes)
+    expect row.days_waiting == (@now - oldest.recorded_at()) / 1440
+  }
 
   // A gauge gives its time back once, and only while nobody has to read it by hand.
   repaired = Set.of(@defects.map(defect => defect.tag))
@@ -320,7 +357,7 @@ fn Model.expect_ranking(self, shown: repairs.Repairs) {
     .filter(tag => not @is_checked_by_hand(tag))
     .filter_map(tag => @defects.last_where(it => it.tag == tag and it.ended?.1 == :repaired))
   expect (shown.repaired_count, shown.seconds_freed)
-    == (repaired.size, repaired.sum(seconds_a_week))
+    == (Set.of(repaired.map(defect => defect.repair())).size, repaired.sum(seconds_a_week))
 }
 
 fn Play.expect_screens(self) {
@@ -357,10 +394,11 @@ type Steps = List<Step> where 25 <= it.size <= 40
 test "every screen agrees with a plain model of the station" (
   first: Plan,
   second: Plan,
+  orders: (Order, Order),
   steps: Steps,
 ) {
   set_time_limit(5m)
-  var all: List<Step> = [:record(first), :record(second)]
+  var all: List<Step> = [:record(first, orders.0), :record(second, orders.1)]
   all.extend(steps)
   play(all)
 }
@@ -371,7 +409,7 @@ type Rounds = List<Round> where 8 <= it.size <= 12
 
 test "so does every screen when one workaround gets many entries" (plan: Plan, rounds: Rounds) {
   set_time_limit(5m)
-  var all: List<Step> = [:record(plan)]
+  var all: List<Step> = [:record(plan, :blank)]
   for Round { wait, person, ago, looks_first, then } in rounds {
     all.push(:wait(wait))
     if looks_first { all.push(:look(person)) }

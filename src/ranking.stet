@@ -1,66 +1,52 @@
-// Which repairs would free the most time.
+// Which workarounds are one repair, and which repairs would free the most time.
+import ../share/saving { Saving }
 import ../share/timing { Timing }
+import ./rows { Workaround }
 
-pub data Candidate { id: Int, timing: Timing }
+// Workarounds with the same key are one repair.
+pub type RepairKey = work_order(Text) | alone(id: Int)
 
-// A repair frees its check's minutes once in every interval. These are compared as exact fractions,
-// so rounding can't swap two of them. Ties stay in the order that they're given.
-pub fn ranked(candidates: [Candidate]) -> List<Candidate> {
-  claim is_permutation(result, candidates)
+pub fn repair_key(row: (Int, Workaround)) -> RepairKey {
+  order_key = row.1.details.order_key()
+  if order_key.is_empty() { :alone(row.0) } else { :work_order(order_key) }
+}
+
+pub data Candidate { repair_key: RepairKey, workarounds: List<(Int, Workaround)>, saving: Saving }
+
+pub spec fn Candidate.is_true_of(self, in_force: [(Int, Workaround)]) -> Bool {
+  @workarounds.size > 0
+    and identical(@workarounds, in_force.filter(row => repair_key(row) == @repair_key))
+    and @saving.is_sum_of(timings(@workarounds))
+}
+
+// Savings are compared exactly, so rounding can't swap two of them. Repairs that tie stay in the
+// order of their first workarounds.
+pub fn ranked(in_force: [(Int, Workaround)]) -> List<Candidate> {
+  claim every row in in_force {
+    any candidate in result { candidate.repair_key == repair_key(row) }
+  }
+
+  claim result.all_distinct(candidate => candidate.repair_key)
+  claim every candidate in result { candidate.is_true_of(in_force) }
   claim every i in 0..result.size {
-    every j in i..result.size { frees_at_least(result[i].timing, result[j].timing) }
-  }
-
-  var ranking: List<Candidate> = copy candidates
-  prove every a in candidates {
-    every b in candidates {
-      every c in candidates {
-        if frees_more(a.timing, c.timing) {
-          frees_more(a.timing, b.timing) or frees_more(b.timing, c.timing)
-        }
-      }
+    every j in i..result.size {
+      saving.frees_at_least(timings(result[i].workarounds), timings(result[j].workarounds))
     }
-  } by {
-    is_an_order(a.timing, b.timing, c.timing)
   }
 
-  ranking.sort_with((a, b) => frees_more(a.timing, b.timing))
+  var ranking = List<Candidate>()
+  for key, workarounds in in_force.group_by(repair_key) {
+    ranking.push(Candidate {
+      repair_key: key,
+      workarounds,
+      saving: Saving.of(timings(workarounds)),
+    })
+  }
+
+  ranking.sort_with((a, b) => a.saving.is_more_than(b.saving))
   ranking
 }
 
-fn frees_more(a: Timing, b: Timing) -> Bool {
-  a.minutes * b.interval_minutes() > b.minutes * a.interval_minutes()
-}
-
-// A sort needs to know that the comparison can't go round in a circle.
-proof fn is_an_order(a: Timing, b: Timing, c: Timing) {
-  claim if frees_more(a, c) { frees_more(a, b) or frees_more(b, c) }
-
-  fractions_chain(
-    a.minutes,
-    a.interval_minutes(),
-    b.minutes,
-    b.interval_minutes(),
-    c.minutes,
-    c.interval_minutes(),
-  )
-}
-
-// If a/x <= b/y and b/y <= c/z, then a/x <= c/z.
-proof fn fractions_chain(a: Int, x: Int, b: Int, y: Int, c: Int, z: Int) {
-  require x > 0 and y > 0 and z > 0
-  claim if a * y <= b * x and b * z <= c * y { a * z <= c * x }
-
-  if a * y <= b * x and b * z <= c * y {
-    prove a * y * z <= b * x * z
-    prove b * z * x <= c * y * x
-    prove (a * z) * y <= (c * x) * y
-  }
-}
-
-// In a stretch of time that's both intervals multiplied, each check is done a whole number of
-// times.
-pub spec fn frees_at_least(a: Timing, b: Timing) -> Bool {
-  (times_a, times_b) = (b.every * b.unit.length, a.every * a.unit.length)
-  times_a * a.minutes >= times_b * b.minutes
+pub fn timings(workarounds: [(Int, Workaround)]) -> List<Timing> {
+  workarounds.map(row => row.1.details.timing)
 }

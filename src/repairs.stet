@@ -1,18 +1,23 @@
 // The repairs that are waiting, with the one that would free the most time first.
 import fields
 import server/backend { Now, User }
+import ../share/saving { Saving }
 import ../share/timing { Timing }
 import ./ranking { Candidate }
 import ./rows { Workaround }
 import ./state { State }
 
+// One of the workarounds that a repair would end.
+pub data Member { key id: Int, tag: Text, defect: Text, timing: Timing }
+
+// `id` stays with a work order, whichever workarounds come and go. `workarounds` has the oldest
+// first, and `tag`, `work_order` and `days_waiting` are that one's.
 pub data Repair {
-  key id: Int,
+  key id: Text,
   rank: Int,
   tag: Text,
-  defect: Text,
-  work_order: Text,
-  timing: Text,
+  work_order: Text?,
+  workarounds: List<Member>,
   seconds_a_week: Int,
   minutes_spent: Int,
   days_waiting: Int,
@@ -29,22 +34,23 @@ pub data Repairs {
 }
 
 export query ranked(user: User, db: State, now: Now) -> Repairs {
-  // It has each workaround that's in force once, with what its saved timing costs.
-  claim succeeds
-    and is_permutation(result.waiting.map(line => line.id), db.saved_in_force().map(row => row.0))
-  claim succeeds and every i, line in result.waiting {
-    line.rank == i + 1
-      and db.saved_workaround(line.id) is some(saved)
-      and line.tag == saved.details.tag
-      and line.seconds_a_week == weekly_cost(saved.details.timing)
+  // Each workaround that's in force is in exactly one repair.
+  claim succeeds and every row in db.saved_in_force() {
+    any line in result.waiting { line.lists(row.0) }
   }
+
+  claim succeeds and every i, line in result.waiting {
+    every j in 0..i {
+      every member in line.workarounds { not result.waiting[j].lists(member.id) }
+    }
+  }
+
+  claim succeeds and every i, line in result.waiting { line.rank == i + 1 and line.is_true_of(db) }
 
   // None is below one that would free less, exactly or by the figures that are shown.
   claim succeeds and every i, line in result.waiting {
     every j in i..result.waiting.size {
-      db.saved_workaround(line.id) is some(higher)
-        and db.saved_workaround(result.waiting[j].id) is some(lower)
-        and ranking.frees_at_least(higher.details.timing, lower.details.timing)
+      saving.frees_at_least(line.timings(), result.waiting[j].timings())
     }
   }
 
@@ -52,53 +58,28 @@ export query ranked(user: User, db: State, now: Now) -> Repairs {
     result.waiting[i - 1].seconds_a_week >= result.waiting[i].seconds_a_week
   }
 
-  candidates = db.workarounds_in_force(user)
-    .map(((id, workaround)) => { Candidate { id, timing: workaround.details.timing } })
-
-  best_first = ranking.ranked(candidates)
-  prove every candidate in best_first {
-    db.saved_workaround(candidate.id)?.details.timing == candidate.timing
-  }
-
   var waiting = List<Repair>()
-  for index, candidate in best_first {
-    invariant waiting.size == index
-    invariant every i, line in waiting {
-      line.id == best_first[i].id
-        and line.rank == i + 1
-        and db.saved_workaround(line.id)?.details.tag == line.tag
-        and line.seconds_a_week == weekly_cost(best_first[i].timing)
-    }
-
-    waiting.push(repair(db, user, now, candidate.id, index + 1))
-  }
-
-  prove waiting.map(line => line.id) == best_first.map(candidate => candidate.id)
-  prove candidates.map(candidate => candidate.id) == db.saved_in_force().map(row => row.0)
-  proof permutation_map(best_first, candidates, candidate => candidate.id)
-  prove every i in 1..best_first.size {
-    weekly_cost(best_first[i - 1].timing) >= weekly_cost(best_first[i].timing)
-  } by {
-    rounding_keeps_order(best_first[i - 1].timing, best_first[i].timing)
+  for index, candidate in ranking.ranked(db.workarounds_in_force(user)) {
+    waiting.push(repair(db, user, now, candidate, index + 1))
   }
 
   repaired = lasting_repairs(db.all_workarounds(user))
   Repairs {
     waiting,
     shifts_a_week: 7 * db.settings(user).pattern.per_day,
-    repaired_count: repaired.size,
-    seconds_freed: repaired.sum(timing => timing.seconds_a_week()),
+    repaired_count: Set.of(repaired.map(ranking.repair_key)).size,
+    seconds_freed: Saving.of(ranking.timings(repaired)).seconds_a_week(),
   }
 }
 
-// The timings of the checks that repairs have done away with. A defect that has come back counts
-// for nothing while it's in force, and then once, by its newest repair.
-fn lasting_repairs(oldest_first: [(Int, Workaround)]) -> List<Timing> {
-  var repaired = Map<(Text, Text), Timing>(), in_force = Set<(Text, Text)>()
-  for (_, workaround) in oldest_first {
+// The workarounds that repairs have done away with. A defect that has come back counts for nothing
+// while it's in force, and then once, by its newest repair.
+fn lasting_repairs(oldest_first: [(Int, Workaround)]) -> List<(Int, Workaround)> {
+  var repaired = Map<(Text, Text), (Int, Workaround)>(), in_force = Set<(Text, Text)>()
+  for (id, workaround) in oldest_first {
     details = workaround.details
     match workaround.ending?.reason {
-      some(:repaired) => repaired[details.check_key()] = details.timing
+      some(:repaired) => repaired[details.check_key()] = (id, workaround)
       some(:withdrawn) => {}
       none => _ = in_force.add(details.check_key())
     }
@@ -108,44 +89,49 @@ fn lasting_repairs(oldest_first: [(Int, Workaround)]) -> List<Timing> {
   repaired.values()
 }
 
-// In seconds, rounded down.
-spec fn weekly_cost(timing: Timing) -> Int {
-  timing.minutes * 60 * (7 * 24 * 60) / (timing.every * timing.unit.length)
-}
-
-proof fn rounding_keeps_order(a: Timing, b: Timing) {
-  claim if ranking.frees_at_least(a, b) { weekly_cost(a) >= weekly_cost(b) }
-
-  quotients_in_order(
-    a.minutes * 60 * (7 * 24 * 60),
-    a.every * a.unit.length,
-    b.minutes * 60 * (7 * 24 * 60),
-    b.every * b.unit.length,
-  )
-}
-
-proof fn quotients_in_order(a: Int, x: Int, b: Int, y: Int) {
-  require a >= 0 and b >= 0 and x > 0 and y > 0
-  claim if a * y >= b * x { a / x >= b / y }
-
-  if a * y >= b * x {
-    prove b / y * y * x <= b * x
-    prove b / y * x <= a
-  }
-}
-
-fn repair(db: State, user: User, now: Moment, id: Int, rank: Int) -> Repair {
-  workaround = db.workaround(user, id)
-  details = workaround.details
+fn repair(db: State, user: User, now: Moment, candidate: Candidate, rank: Int) -> Repair {
+  (_, oldest) = candidate.workarounds[0]
   Repair {
-    id,
+    id: match candidate.repair_key {
+      :work_order(order_key) => "order {order_key}"
+      :alone(id) => "workaround {id}"
+    },
     rank,
-    tag: details.tag,
-    defect: details.defect,
-    work_order: details.work_order,
-    timing: details.timing.summary(),
-    seconds_a_week: details.timing.seconds_a_week(),
-    minutes_spent: db.minutes_spent(user, id),
-    days_waiting: (now - workaround.recorded.at) / 24h,
+    tag: oldest.details.tag,
+    work_order: if candidate.repair_key is :alone(_) { none } else { oldest.details.work_order },
+    workarounds: candidate.workarounds.map(member),
+    seconds_a_week: candidate.saving.seconds_a_week(),
+    minutes_spent: candidate.workarounds.sum(row => db.minutes_spent(user, row.0)),
+    days_waiting: (now - oldest.recorded.at) / 24h,
   }
+}
+
+pub fn member(row: (Int, Workaround)) -> Member {
+  details = row.1.details
+  Member { id: row.0, tag: details.tag, defect: details.defect, timing: details.timing }
+}
+
+// ## The terms for those claims
+
+spec fn Repair.lists(self, id: Int) -> Bool {
+  any member in @workarounds { member.id == id }
+}
+
+spec fn Repair.timings(self) -> [Timing] { @workarounds.map(member => member.timing) }
+
+// It has its first workaround and all that wait on the same repair, as they're saved, and no
+// others.
+spec fn Repair.is_true_of(self, db: State) -> Bool {
+  first = @workarounds.first() else return false
+  oldest = db.saved_workaround(first.id) else return false
+  saved = db.saved_in_force().filter(row => state.is_one_repair(row, (first.id, oldest)))
+  @workarounds.size == saved.size
+    and (every i, member in @workarounds { member.is_true_of(saved[i]) })
+    and @tag == oldest.details.tag
+    and @seconds_a_week == saving.weekly_cost(@timings())
+}
+
+spec fn Member.is_true_of(self, row: (Int, Workaround)) -> Bool {
+  details = row.1.details
+  (@id, @tag, @defect, @timing) == (row.0, details.tag, details.defect, details.timing)
 }

@@ -1,11 +1,13 @@
 import calls { Seen }
-import test_tabs { css }
+import test_tabs { BrowserTab, css }
 import server/scenarios { wait }
 import ./fixtures {
-  end_as_repaired, figures, gauge, log, operator, record, style_of, supervisor, viewer,
+  cabinet, end_as_repaired, figures, gauge, log, operator, record, record_cabinet, revise, style_of,
+  supervisor, under, viewer,
 }
 import ./main { play }
 import ./workarounds
+import ./board
 
 test "repairs are ranked by the time they free, and not by length or frequency alone"
     with scenarios, test_tabs {
@@ -29,10 +31,10 @@ test "repairs are ranked by the time they free, and not by length or frequency a
 
     tab.click("See the whole ranking")
     expect tab.texts(css("tbody tr")) == [
-      "1 Dearest Dearest has failed 2 h 20 min every 2 hours 28 h 0 min 0",
-      "2 Oftenest Oftenest has failed 48 min 1 min every 15 minutes 11 h 12 min 0 min 1",
-      "3 Tied Tied has failed 48 min 4 min every hour 11 h 12 min 0 min 0",
-      "4 Longest Longest has failed 30 min 60 min every day 7 h 1 h 1",
+      "1 Dearest 20 min every 2 hours Dearest has failed 2 h 28 h 0 min 0",
+      "2 Oftenest 1 min every 15 minutes Oftenest has failed 48 min 11 h 12 min 0 min 1",
+      "3 Tied 4 min every hour Tied has failed 48 min 11 h 12 min 0 min 0",
+      "4 Longest 60 min every day Longest has failed 30 min 7 h 1 h 1",
     ]
     expect figures(tab)[..2] == ["4 h 6 min a shift", "57 h 24 min a week"]
     expect figures(tab)[4..] == ["6 h a shift", "by 1 repair"]
@@ -71,5 +73,120 @@ test "with nothing to repair, the screen says so" with scenarios, test_tabs {
     tab = supervisor().open_tab("/repairs")
     expect tab.is_visible("Nothing is waiting to be repaired.")
     expect figures(tab)[0] == "0 min a shift"
+  })
+}
+
+// ## Repairs that end several workarounds
+
+fn tick(tab: BrowserTab, workaround_id: Int) {
+  tab.click(css(`tr:has(a[href="/workarounds/` + "{workaround_id}" + `"]) input`))
+}
+
+test "workarounds with one work order are ranked, ticked and totaled as one repair"
+    with scenarios, test_tabs {
+  play(() => {
+    record_cabinet()
+    tab = viewer("vi").open_tab("/")
+    expect tab.count(css(".due-row")) == 4
+    expect tab.texts(css("ol .card")) == [
+      "WO-7 4 h a shift LT-1 LT-1 has failed PT-2 PT-2 has failed",
+      "TE-3 3 h a shift TE-3 has failed",
+      "FD-4 1 h a shift FD-4 has failed",
+    ]
+
+    tab.click("See the whole ranking")
+    expect tab.texts(css("tbody tr")) == [
+      "1 LT-1 10 min every hour LT-1 has failed PT-2 10 min every hour PT-2 has failed WO-7 4 h 56 h 0 min 0",
+      "2 TE-3 15 min every hour TE-3 has failed 3 h 42 h 0 min 0",
+      "3 FD-4 5 min every hour FD-4 has failed 1 h 14 h 0 min 0",
+    ]
+    for id in [1, 4] { tick(tab, id) }
+    expect figures(tab)[..4]
+      == ["8 h a shift", "112 h a week", "5 h a shift", "70 h a week, leaving 3 h a shift"]
+
+    // The tick stays with the work order when its oldest workaround leaves.
+    revise(supervisor(), 1, cabinet[0], under("", cabinet[0]))
+    wait(3s)
+    expect figures(tab)[2] == "3 h a shift" and tab.count(css("tbody input:checked")) == 2
+  })
+}
+
+test "a new work order moves a workaround with its time spent, and leaves its clock"
+    with scenarios {
+  play(() => {
+    record_cabinet()
+    (sue, ann) = (supervisor(), operator("ann"))
+    _ = (log(ann, 1, 1), log(ann, 3, 1))
+    wait(1h)
+    _ = log(ann, 1, 2)
+    expect ann.send(Server.repairs.ranked()).waiting[0].minutes_spent == 30
+
+    wait(20m)
+    revise(sue, 3, cabinet[2], under("WO-8", cabinet[2]))
+    expect ann.send(Server.repairs.ranked()).waiting
+        .map(it => (it.work_order else it.tag, it.minutes_spent))
+      == [("TE-3", 0), ("WO-7", 20), ("WO-8", 10), ("FD-4", 0)]
+    expect ann.send(Server.board.current()).checks.first_where(it => it.id == 3)?.minutes_left
+      == -20
+  })
+}
+
+test "of two repairs that free exactly as much, the one recorded first is first"
+    with scenarios, test_tabs {
+  play(() => {
+    is_whole_first = each(false, true)
+    whole = under("WO-2", gauge("D", minutes: 3, every: 11, unit: :minutes))
+    if is_whole_first { _ = record(whole) }
+    for tag in ["A", "B", "C"] {
+      _ = record(under("WO-1", gauge(tag, minutes: 1, every: 11, unit: :minutes)))
+    }
+
+    if not is_whole_first { _ = record(whole) }
+    tab = supervisor().open_tab("/repairs")
+    expect tab.texts(css("tbody td:nth-child(4)"))
+      == if is_whole_first { ["WO-2", "WO-1"] } else { ["WO-1", "WO-2"] }
+    expect tab.texts(css("tbody td:nth-child(6)")) == ["45 h 49 min", "45 h 49 min"]
+  })
+}
+
+// Each is 54,981.8 seconds a week, so rounding each down would lose the minute.
+test "the totals are rounded once, however many repairs they add up" with scenarios, test_tabs {
+  play(() => {
+    for tag in 1..=18 {
+      _ = record(gauge("LT-{tag}", minutes: 1, every: 11, unit: :minutes))
+    }
+
+    expect figures(supervisor().open_tab("/repairs"))[1] == "274 h 55 min a week"
+  })
+}
+
+test "days waiting and the spelling come from the oldest workaround that's in force"
+    with scenarios {
+  play(() => {
+    (first, second) = (under("Wo  7", gauge("LT-1")), under("WO\u{a0}7", gauge("PT-2")))
+    _ = log(operator("ann"), record(first), 1)
+    wait(25h)
+    _ = record(second)
+    wait(25h)
+    sue = supervisor()
+    expect sue.send(Server.repairs.ranked()).waiting is [both]
+      and (both.work_order, both.days_waiting, both.minutes_spent) == (first.work_order, 2, 10)
+
+    end_as_repaired(sue, 1, first)
+    expect sue.send(Server.repairs.ranked()).waiting is [left]
+      and (left.work_order, left.days_waiting, left.minutes_spent) == (second.work_order, 1, 0)
+  })
+}
+
+test "work orders that are only space don't make a repair, and nor does a workaround's number"
+    with scenarios {
+  play(() => {
+    for i, work_order in ["", " ", " ", "\u{a0}", "\u{a0}", "1", "workaround 1"] {
+      _ = record(under(work_order, gauge("LT-{i}")))
+    }
+
+    waiting = supervisor().send(Server.repairs.ranked()).waiting
+    expect Set.of(waiting.map(it => it.id)).size == 7
+    expect waiting.filter_map(it => it.work_order) == ["1", "workaround 1"]
   })
 }

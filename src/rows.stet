@@ -59,6 +59,9 @@ pub data Details {
 // Two workarounds with the same key are for the same check on the same equipment.
 pub fn Details.check_key(self) -> (Text, Text) { (words_key(@tag), words_key(@task)) }
 
+// Work orders are compared as tags are. A blank one's key is empty.
+pub fn Details.order_key(self) -> Text { words_key(@work_order) }
+
 pub fn words_key(text: Str) -> Text { unicode.name_key(unicode.words(text).join(" ")) }
 
 // The timing that an edit replaced. It's kept so that earlier shifts still read as they did.

@@ -29,6 +29,12 @@ spec fn is_same_check(a: Details, b: Details) -> Bool {
     and rows.words_key(a.task) == rows.words_key(b.task)
 }
 
+pub spec fn is_one_repair(a: (Int, Workaround), b: (Int, Workaround)) -> Bool {
+  (a_words, b_words) =
+    (rows.words_key(a.1.details.work_order), rows.words_key(b.1.details.work_order))
+  if a_words.is_empty() or b_words.is_empty() { a.0 == b.0 } else { a_words == b_words }
+}
+
 // Whether every handover up to `now` still finds this workaround as it did before.
 spec fn State.keeps_the_past(self, before: State, id: Int, now: Moment) -> Bool {
   was = before.workarounds.row(id) else return false

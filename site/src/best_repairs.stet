@@ -1,5 +1,5 @@
 // The top of the ranking, under the shift list.
-import ../../src/repairs { Repairs }
+import ../../src/repairs { Member, Repairs }
 import ./repairs_screen { per_shift }
 
 pub view BestRepairs(repairs: Repairs) {
@@ -12,11 +12,24 @@ pub view BestRepairs(repairs: Repairs) {
     <ol>
       for repair in repairs.waiting if repair.rank <= 3 {
         <li class="card">
-          <a class="tag" href="/workarounds/{repair.id}">{repair.tag}</a>
+          if repair.work_order is some(work_order) {
+            <span class="tag">{work_order}</span>
+          } else {
+            <TagLink member={repair.workarounds[0]}/>
+          }
           <strong>"{per_shift(repairs, repair.seconds_a_week)} a shift"</strong>
-          <small>{repair.defect}</small>
+          for member in repair.workarounds {
+            <small>
+              if repair.work_order is not none { <TagLink member={member}/>" " }
+              {member.defect}
+            </small>
+          }
         </li>
       }
     </ol>
   </section>
+}
+
+view TagLink(member: Member) {
+  <a class="tag" href="/workarounds/{member.id}">{member.tag}</a>
 }

@@ -1,7 +1,8 @@
 // Which repairs would give operators the most time back.
 import extra/data_table
+import ../../share/saving { Saving }
 import ../../share/wording
-import ../../src/repairs { Repair, Repairs }
+import ../../src/repairs { Member, Repair, Repairs }
 import ./layout { Shell, Stat, TwoLines }
 
 view RepairsScreen() at "/repairs" in Shell {
@@ -17,7 +18,7 @@ view RepairsScreen() at "/repairs" in Shell {
   ]
   live table = data_table.table(
     @repairs.waiting,
-    repair => "{repair.id}",
+    repair => repair.id,
     @columns,
     default_sort: "rank",
 
@@ -37,9 +38,9 @@ view RepairsScreen() at "/repairs" in Shell {
   <data_table.Table table={@table} label="Repairs" empty="Nothing is waiting to be repaired.">
     view cell(repair, field) {
       match field {
-        "tag" => <TwoLines second={repair.defect}>
-          <a class="tag" href="/workarounds/{repair.id}">{repair.tag}</a>
-        </TwoLines>
+        "tag" => <div>
+          for member in repair.workarounds { <MemberLines member={member}/> }
+        </div>
         "per_shift" => <SavingBar repair={repair} repairs={@repairs}/>
         "seconds_a_week" => "{wording.seconds(repair.seconds_a_week)}"
         "minutes_spent" => "{wording.minutes(repair.minutes_spent)}"
@@ -50,14 +51,27 @@ view RepairsScreen() at "/repairs" in Shell {
   <data_table.Footer table={@table}/>
 }
 
-pub fn per_shift(repairs: Repairs, seconds_a_week: Int) -> Text {
-  wording.seconds(seconds_a_week.ceil_div(repairs.shifts_a_week))
+pub view MemberLines(member: Member) {
+  <TwoLines second={member.defect}>
+    <a class="tag" href="/workarounds/{member.id}">{member.tag}</a>
+    " "<small class="timing">{member.timing.summary()}</small>
+  </TwoLines>
 }
 
-fn total(repairs: [Repair]) -> Int { repairs.sum(repair => repair.seconds_a_week) }
+pub fn per_shift(repairs: Repairs, seconds_a_week: Int) -> Text {
+  wording.share_of(seconds_a_week, repairs.shifts_a_week)
+}
+
+// Each repair's own figure has been rounded, so this goes back to the timings.
+fn total(repairs: [Repair]) -> Int {
+  timings = repairs.flat_map(repair => repair.workarounds.map(member => member.timing))
+  Saving.of(timings).seconds_a_week()
+}
 
 view Savings(repairs: Repairs, ticked: List<Repair>) {
   (everything, chosen) = (total(repairs.waiting), total(ticked))
+  ticked_ids = Set.of(ticked.map(repair => repair.id))
+  rest = total(repairs.waiting.filter(repair => not ticked_ids.has(repair.id)))
 
   <dl class="stats">
     <Stat label="Repairing everything frees" value="{per_shift(repairs, everything)} a shift">
@@ -69,7 +83,7 @@ view Savings(repairs: Repairs, ticked: List<Repair>) {
       </Stat>
     } else {
       <Stat label="Ticked repairs free" value="{per_shift(repairs, chosen)} a shift">
-        "{wording.seconds(chosen)} a week, leaving {per_shift(repairs, everything - chosen)} a shift"
+        "{wording.seconds(chosen)} a week, leaving {per_shift(repairs, rest)} a shift"
       </Stat>
     }
     <Stat label="Already given back" value="{per_shift(repairs, repairs.seconds_freed)} a shift">
@@ -83,9 +97,7 @@ view SavingBar(repair: Repair, repairs: Repairs) {
   most = max(1, repairs.waiting.first()?.seconds_a_week else 0)
 
   <div class="saving">
-    <p>
-      <strong>{per_shift(repairs, repair.seconds_a_week)}</strong>" "<small>{repair.timing}</small>
-    </p>
+    <strong>{per_shift(repairs, repair.seconds_a_week)}</strong>
     <span class="bar" style.width="{100 * repair.seconds_a_week / most}%"></span>
   </div>
 }
