@@ -1,6 +1,11 @@
-// Amounts of work and time, as the screens write them.
+// Amounts of work and time, and lists, as the screens write them.
 
 pub fn checks(count: Int) -> Text { count.with_noun("check", "checks") }
+
+pub fn listed(names: [Text]) -> Text {
+  if names.size < 2 { return names.join("") }
+  "{names[..names.size - 1].join(", ")} and {names[names.size - 1]}"
+}
 
 // Work is counted in hours however much there is, since "2 days" of it could mean 16 hours or 48.
 pub fn minutes(count: Int) -> Text {
@@ -31,3 +36,4 @@ expect [-1, 0, 2879, 2880].map(countdown) == ["1 min overdue", "now", "in 47 h 5
 expect [0, 59, 60, 135, 6000].map(minutes) == ["0 min", "59 min", "1 h", "2 h 15 min", "100 h"]
 expect [0, 29, 30, 89, 90].map(seconds) == ["0 min", "under 1 min", "1 min", "1 min", "2 min"]
 expect [0, 1, 1259, 1260].map(n => share_of(n, 14)) == ["0 min", "under 1 min", "1 min", "2 min"]
+expect (listed(["A"]), listed(["A", "B", "C"])) == ("A", "A, B and C")

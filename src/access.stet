@@ -68,6 +68,10 @@ pub fn State.workarounds_in_force(self, user: User) -> List<(Int, Workaround)> {
   @all_workarounds(user).filter(((_, workaround)) => workaround.ending is none)
 }
 
+pub fn State.workarounds_under(self, _user: User, work_order: Str) -> List<(Int, Workaround)> {
+  @in_force_under(rows.words_key(work_order))
+}
+
 // Each comes with its workaround's number and its position, and the earliest is first.
 pub fn State.checks_done(
   self,

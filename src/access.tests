@@ -24,6 +24,7 @@ test "each route keeps to its roles" with scenarios {
     :shared("/_calls/repairs/*"),
     :shared("/_calls/reset/*"),
     :shared("/_calls/station/*"),
+    :shared("/_calls/work_orders/*"),
     :shared("/_calls/workarounds/*"),
   ])
 }

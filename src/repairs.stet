@@ -89,7 +89,7 @@ fn lasting_repairs(oldest_first: [(Int, Workaround)]) -> List<(Int, Workaround)>
   repaired.values()
 }
 
-fn repair(db: State, user: User, now: Moment, candidate: Candidate, rank: Int) -> Repair {
+pub fn repair(db: State, user: User, now: Moment, candidate: Candidate, rank: Int) -> Repair {
   (_, oldest) = candidate.workarounds[0]
   Repair {
     id: match candidate.repair_key {

@@ -12,6 +12,7 @@ import ./repairs
 import ./reset
 import ./state { database }
 import ./station
+import ./work_orders
 import ./workarounds
 
 // To keep one user from filling the server, add `calls_per_tenant` (`stet doc OVERLOAD`).
@@ -32,6 +33,7 @@ pub fn add(edit router: backend.Router) {
   repairs.add_routes(edit router)
   reset.add_routes(edit router)
   station.add_routes(edit router)
+  work_orders.add_routes(edit router)
   workarounds.add_routes(edit router)
   backend.add_sign_out(edit router, database)
   router.background(() => account_mail.send_codes(database))

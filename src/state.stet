@@ -84,6 +84,13 @@ pub const store_options: saved_state.Options = saved_state.Options {
   },
 }
 
+// The workarounds that are one repair, the oldest first. A blank work order has none.
+fn State.in_force_under(self, order_key: Str) -> List<(Int, Workaround)> {
+  if order_key.is_empty() { return [] }
+  all = @workarounds.all().to_list()
+  all.filter(row => row.1.ending is none and row.1.details.order_key() == order_key)
+}
+
 // Where a workaround's clock stands. It's worked out from the checks each time, and never saved.
 // `last` is the check that was done most recently, whenever it was logged. `next_number` never goes
 // back, so it tells which checks a screen that shows it can't have seen.

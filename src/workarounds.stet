@@ -2,7 +2,9 @@
 import calls { Edit, Seen }
 import fields
 import server/backend { Now, Tx, User }
+import ../share/saving { Saving }
 import ./account
+import ./ranking
 import ./rows { Signature, Workaround }
 import ./shifts { Present }
 import ./state { State }
@@ -49,10 +51,15 @@ fn listed(id: Int, workaround: Workaround) -> Listed {
 pub data Ended { reason: Reason, note: Text, signed: Text }
 pub type Standing = in_force(due_at: Text, minutes_left: Int) | ended(Ended)
 
+pub data WholeRepair { workaround_count: Int, seconds_a_week: Int }
+
+// `repair` is there while it's in force under a work order.
 pub data Overview {
   details: Details,
   recorded: Text,
   standing: Standing,
+  has_work_order: Bool,
+  repair: WholeRepair?,
   check_count: Int,
   minutes_spent: Int,
 }
@@ -74,8 +81,20 @@ export query one(user: User, db: State, now: Now, id: Int) -> Overview {
     details: workaround.details,
     recorded: signed(db, present, workaround.recorded),
     standing,
+    has_work_order: not workaround.details.order_key().is_empty(),
+    repair: whole_repair(db, user, workaround),
     check_count: progress.count,
     minutes_spent: db.minutes_spent(user, id),
+  }
+}
+
+fn whole_repair(db: State, user: User, workaround: Workaround) -> WholeRepair? {
+  if workaround.ending is not none { return none }
+  timings = ranking.timings(db.workarounds_under(user, workaround.details.work_order))
+  if timings.is_empty() { return none }
+  WholeRepair {
+    workaround_count: timings.size,
+    seconds_a_week: Saving.of(timings).seconds_a_week(),
   }
 }
 

@@ -12,6 +12,7 @@ import ./repairs_screen
 import ./reset_screens
 import ./sign_in { SignInForm }
 import ./station_screen
+import ./work_order_screen
 import ./workaround_forms
 import ./workaround_screen
 

@@ -1,5 +1,6 @@
 // The top of the ranking, under the shift list.
 import ../../src/repairs { Member, Repairs }
+import ./layout { WorkOrderLink }
 import ./repairs_screen { per_shift }
 
 pub view BestRepairs(repairs: Repairs) {
@@ -13,7 +14,7 @@ pub view BestRepairs(repairs: Repairs) {
       for repair in repairs.waiting if repair.rank <= 3 {
         <li class="card">
           if repair.work_order is some(work_order) {
-            <span class="tag">{work_order}</span>
+            <WorkOrderLink work_order={work_order}/>
           } else {
             <TagLink member={repair.workarounds[0]}/>
           }

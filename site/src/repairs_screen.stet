@@ -3,7 +3,7 @@ import extra/data_table
 import ../../share/saving { Saving }
 import ../../share/wording
 import ../../src/repairs { Member, Repair, Repairs }
-import ./layout { Shell, Stat, TwoLines }
+import ./layout { Shell, Stat, TwoLines, WorkOrderLink }
 
 view RepairsScreen() at "/repairs" in Shell {
   live repairs = await Server.repairs.ranked()
@@ -41,6 +41,9 @@ view RepairsScreen() at "/repairs" in Shell {
         "tag" => <div>
           for member in repair.workarounds { <MemberLines member={member}/> }
         </div>
+        "work_order" => if repair.work_order is some(work_order) {
+          <WorkOrderLink work_order={work_order}/>
+        }
         "per_shift" => <SavingBar repair={repair} repairs={@repairs}/>
         "seconds_a_week" => "{wording.seconds(repair.seconds_a_week)}"
         "minutes_spent" => "{wording.minutes(repair.minutes_spent)}"

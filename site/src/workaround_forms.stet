@@ -6,6 +6,7 @@ import widgets/dialog { AlertDialog }
 import widgets/toasts
 import ../../share/timing { Timing, Unit }
 import ../../share/wording
+import ../../src/work_orders { Label }
 import ../../src/workarounds { Details, Reason }
 import ./layout { Field, OnlyIfAllowed, Shell, TwoLines }
 import ../../src/account
@@ -36,7 +37,7 @@ view RecordForm() {
       router.push("/workarounds/{id}")
     }
   >
-    <DetailsFields details={edit @draft}/>
+    <DetailsFields id={none} details={edit @draft}/>
     <footer>
       <button type="button" on.click={router.push("/workarounds")}>"Cancel"</button>
       <button class="primary">"Record it"</button>
@@ -72,7 +73,7 @@ view EditForm(id: Int, details: Details) {
       router.push("/workarounds/{id}")
     }
   >
-    <DetailsFields details={edit @draft}/>
+    <DetailsFields id={id} details={edit @draft}/>
     <footer>
       <button type="button" on.click={router.push("/workarounds/{id}")}>"Cancel"</button>
       <button class="primary">"Save"</button>
@@ -80,12 +81,13 @@ view EditForm(id: Int, details: Details) {
   </form>
 }
 
-view DetailsFields(edit details: Draft<Details>) {
+view DetailsFields(id: Int?, edit details: Draft<Details>) {
   <h2>"The defect"</h2>
   <div class="fields">
     <Field label="Equipment tag" placeholder="LT-2041" value={edit @details.tag} autofocus/>
     <Field label="Work order (optional)" value={edit @details.work_order}/>
   </div>
+  <Joins id={id} work_order={@details.work_order.value() else ""}/>
   <Field
     label="What has failed"
     placeholder="Deaerator level transmitter reads erratically"
@@ -107,6 +109,21 @@ view DetailsFields(edit details: Draft<Details>) {
     value={edit @details.location}
   />
   <TimingFields timing={edit @details.timing}/>
+}
+
+view Joins(id: Int?, work_order: Label) {
+  live members = Server.work_orders.members(work_order)
+
+  <p class="muted joins" role="status">
+    if not work_order.is_blank() and @members is some(members) {
+      tags = members.filter(member => member.id != id).map(member => member.tag)
+      if tags.is_empty() {
+        "No other workaround in force has this work order."
+      } else {
+        "It joins {wording.listed(tags)} as one repair."
+      }
+    }
+  </p>
 }
 
 view TimingFields(edit timing: Draft<Timing>) {

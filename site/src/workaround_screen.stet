@@ -5,7 +5,7 @@ import ../../share/wording
 import ../../src/account
 import ../../src/workarounds { Overview }
 import ./history_table { HistoryTable }
-import ./layout { Shell, Stat }
+import ./layout { Shell, Stat, WorkOrderLink }
 import ./log_dialogs { NoteDialog }
 import ./workaround_forms { EndDialog }
 import ../../src/history
@@ -71,6 +71,8 @@ view Figures(overview: Overview) {
       label={
         if overview.standing is :ended(_) {
           "No longer needed each week"
+        } else if overview.repair is not none {
+          "Its own saving each week"
         } else {
           "A repair would free each week"
         }
@@ -79,6 +81,11 @@ view Figures(overview: Overview) {
     >
       {timing.summary()}
     </Stat>
+    if overview.repair is some(repair) {
+      <Stat label="The whole repair's each week" value={wording.seconds(repair.seconds_a_week)}>
+        "by ending {repair.workaround_count.with_noun("workaround", "workarounds")}"
+      </Stat>
+    }
     <Stat label="Spent on it so far" value={wording.minutes(overview.minutes_spent)}>
       {wording.checks(overview.check_count)}
     </Stat>
@@ -91,7 +98,9 @@ view Facts(overview: Overview) {
   <dl class="card facts">
     <Fact label="Temporary check" text={details.task}/>
     <Fact label="Where" text={details.location}/>
-    <Fact label="Work order" text={details.work_order}/>
+    if overview.has_work_order {
+      <div><dt>"Work order"</dt><dd><WorkOrderLink work_order={details.work_order}/></dd></div>
+    }
     <Fact label="Recorded" text={overview.recorded}/>
     if overview.standing is :ended(ending) { <Fact label="Why it ended" text={ending.note}/> }
   </dl>

@@ -1,0 +1,1 @@
+.weekly { white-space: nowrap; font-variant-numeric: tabular-nums }
