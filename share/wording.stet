@@ -9,10 +9,12 @@ pub fn listed(names: [Text]) -> Text {
 
 // Work is counted in hours however much there is, since "2 days" of it could mean 16 hours or 48.
 pub fn minutes(count: Int) -> Text {
-  (hours, rest) = (count / 60, count % 60)
-  if hours == 0 { return "{rest} min" }
-  if rest == 0 { "{hours.with_commas()} h" } else { "{hours.with_commas()} h {rest} min" }
+  (whole, rest) = (count / 60, count % 60)
+  if whole == 0 { return "{rest} min" }
+  if rest == 0 { hours(whole) } else { "{hours(whole)} {rest} min" }
 }
+
+pub fn hours(count: Int) -> Text { "{count.with_commas()} h" }
 
 // To the nearest minute, but never so that some work reads as none.
 pub fn seconds(count: Int) -> Text {

@@ -9,6 +9,7 @@ pub table Action | refusal: Str {
   record         | "Only a supervisor can record a workaround."
   revise         | "Only a supervisor can edit a workaround."
   end            | "Only a supervisor can end a workaround."
+  plan           | "Only a supervisor can change a repair's plan."
   set_up         | "Only a supervisor can change the station's settings."
   manage_people  | "Only a supervisor can manage people."
 }
@@ -70,6 +71,15 @@ pub fn State.workarounds_in_force(self, user: User) -> List<(Int, Workaround)> {
 
 pub fn State.workarounds_under(self, _user: User, work_order: Str) -> List<(Int, Workaround)> {
   @in_force_under(rows.words_key(work_order))
+}
+
+pub fn State.planning(self, _user: User, work_order: Str) -> Planning {
+  @planning_of(rows.words_key(work_order))
+}
+
+// The earliest is first.
+pub fn State.replannings_of(self, _user: User, work_order: Str) -> List<Replanning> {
+  @replannings.all().under(rows.words_key(work_order)).values()
 }
 
 // Each comes with its workaround's number and its position, and the earliest is first.

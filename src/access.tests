@@ -72,9 +72,10 @@ fn try_to_log(client: TestClient, id: Int) {
 
 // What an operator may use comes after `except`, so that a route that's added later is refused too.
 const only_for_supervisors = """
-  /_calls/people/* /_calls/station/* /_calls/workarounds/*
+  /_calls/people/* /_calls/station/* /_calls/work_orders/* /_calls/workarounds/*
   except /_calls/station/settings /_calls/station/find_zones /_calls/workarounds/list
-  /_calls/workarounds/one
+  /_calls/workarounds/one /_calls/work_orders/one /_calls/work_orders/members
+  /_calls/work_orders/plan_changes
   """
 
 // This is called for each of two users, on one server.

@@ -148,6 +148,45 @@ fn State.refuse_duplicate(self, id: Int, details: Details) {
   }
 }
 
+// ## Repairs
+
+pub fn find_order_key(work_order: Str) -> Text {
+  order_key = rows.words_key(work_order)
+  if order_key.is_empty() { fail calls.not_found("There's no such work order.") }
+  order_key
+}
+
+pub fn State.change_plan(edit self, tx: Tx, work_order: Str, change: Edit<Planning>) -> Planning {
+  spec key = rows.words_key(work_order)
+  spec shown = (old self).saved_planning(key)
+
+  // A plan never ends a workaround, moves a clock or changes a burden, or another work order's
+  // plan.
+  claim identical(self, State { ..old self, replannings: @replannings })
+  claim @replannings.differs_only_at(old @replannings, (key, shown.revision + 1))
+
+  // What's saved is what was typed, over a plan that the supervisor had seen.
+  claim if succeeds {
+    change.over(shown) returns wanted
+      and result.plan == wanted.plan
+      and result == @saved_planning(key)
+  }
+
+  permit(tx, :plan)
+  order_key = find_order_key(work_order)
+  current = @planning_of(order_key)
+  plan = change.over(current).plan
+  if plan == current.plan { return current }
+  revision = current.revision + 1
+  @replannings.insert((order_key, revision), Replanning {
+    was: current.plan,
+    now: plan,
+    signed: signature(tx),
+  })
+
+  Planning { plan, revision }
+}
+
 // ## Checks
 
 // `check` is the one that counts. That's the entry itself, or else the check that it repeats.

@@ -7,7 +7,9 @@ import ../share/timing { Timing, Unit }
 import ./account { signed_in }
 import ./checks { CheckNumber, Receipt }
 import ./people { invited }
-import ./rows { Details, Finding }
+import ./rows { Details, Finding, Plan }
+import ./state { Planning }
+import ./work_orders
 import ./workarounds
 
 pub fn supervisor() -> TestClient { signed_in("admin") }
@@ -34,6 +36,8 @@ pub const cabinet: List<Details> = [
   gauge("FD-4", minutes: 5),
 ]
 
+pub const wo_7 = "/repairs/work-order?number=WO-7"
+
 pub fn record_cabinet() {
   for details in cabinet { _ = record(details) }
 }
@@ -46,6 +50,14 @@ pub fn record(details: Details) -> Int { supervisor().send(Server.workarounds.re
 
 pub fn end_as_repaired(client: TestClient, id: Int, details: Details) {
   client.send(Server.workarounds.end(id, Seen.of(details), :repaired, "New transmitter"))
+}
+
+pub fn set_plan(client: TestClient, work_order: Str, plan: Plan) {
+  seen = client.send(Server.work_orders.one(work_order)).planning
+  _ = client.send(Server.work_orders.change_plan(work_order, Edit.of(seen, Planning {
+    ..seen,
+    plan,
+  })))
 }
 
 pub fn log(client: TestClient, id: Int, number: CheckNumber, minutes_ago: Int = 0) -> Receipt {

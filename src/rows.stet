@@ -1,6 +1,6 @@
 // The rows that the server saves. A form shows the message that follows each `where`.
 import json { Json }
-import time { TimeOfDay }
+import time { Date, TimeOfDay }
 import unicode
 import server/store
 import ../share/timing { Count, longest_delay, Timing }
@@ -92,6 +92,18 @@ pub fn Workaround.was_in_force_before(self, until: Moment) -> Bool {
 pub fn Workaround.timing_before(self, until: Moment) -> Timing {
   @retimings.first_where(retiming => retiming.signed.at >= until)?.was else @details.timing
 }
+
+// ## Plans
+
+pub type Estimate = Int where 1 <= it <= 9999, "Enter a whole number of hours from 1 to 9,999."
+
+pub data Plan { hours: Estimate? = none, date: Date? = none }
+
+// All of it is for the crew to see, and for a supervisor to set.
+pub Plan is Json
+
+// Only the changes are saved, so a plan is whatever its work order's last one made it.
+pub data Replanning { was: Plan, now: Plan, signed: Signature }
 
 // ## Checks
 

@@ -11,7 +11,17 @@ pub State is saved_state.Stored {
   // saved. Each `proved require` also has `stet prove` show that no mutation can break its rule.
   fn rules(before: State, after: State, edit tx: Tx) {
     // A new table won't compile until it's listed here.
-    State { names, inviters, station, workarounds, checks: _, remarks: _, rewordings: _ } = after
+    State {
+      names,
+      inviters,
+      station,
+      workarounds,
+      checks: _,
+      remarks: _,
+      rewordings: _,
+      replannings,
+    } = after
+
     is_supervisor = tx.role >= Role.supervisor.rank
 
     // An operator who could change their own name could make their log read as another's.
@@ -63,6 +73,16 @@ pub State is saved_state.Stored {
       keeps_words(before, after),
     )
     proved require kept_words
+
+    planned = replannings.all_changes(before.replannings, (_, _, _) => is_supervisor)
+    kept_planned = tx.keeps_rule("only a supervisor can change a plan", planned)
+    proved require kept_planned
+
+    kept_plans = tx.keeps_rule(
+      "each change of plan is recorded, and those records are kept",
+      keeps_plans(before, after),
+    )
+    proved require kept_plans
 
     kept_signed = tx.keeps_rule(
       "whatever is put on record is signed by the caller, in the present minute",
@@ -175,6 +195,18 @@ fn has_same_words(was: Details, now: Details) -> Bool {
     and work_order == now.work_order
 }
 
+// A plan is its last record, so it can only change by another that says what it was before.
+fn keeps_plans(before: State, after: State) -> Bool {
+  after.replannings.all_changes(before.replannings, (key, old_row, new_row) => {
+    added = new_row else return false
+    count = before.replannings.count_under(key.0)
+    old_row is none
+      and key.1 == count + 1
+      and added.was == (before.replannings.get((key.0, count))?.now else Plan {})
+      and added.now != added.was
+  })
+}
+
 fn is_signed_now(before: State, after: State, tx: Tx) -> Bool {
   caller = Signature { user_id: tx.user_id, at: tx.now.round_down(1m) }
   decisions = after.workarounds.all_changes(before.workarounds, (_, old_row, new_row) => {
@@ -192,7 +224,8 @@ fn is_signed_now(before: State, after: State, tx: Tx) -> Bool {
   })
 
   edits = after.rewordings.all_new_values(before.rewordings, it => it.signed, by => by == caller)
-  decisions and checks and remarks and edits
+  plans = after.replannings.all_new_values(before.replannings, it => it.signed, by => by == caller)
+  decisions and checks and remarks and edits and plans
 }
 
 fn is_own_work(before: State, after: State, tx: Tx) -> Bool {

@@ -64,6 +64,8 @@ pub fn Calendar.stamp(self, at: Moment) -> Text { @zone.format("%-d %b %Y, %H:%M
 pub fn Calendar.short_date(self, at: Moment) -> Text { @zone.format("%-d %b", at) }
 pub fn Calendar.zone_name(self, at: Moment) -> Text { @zone.format("%Z", at) }
 
+pub fn date_text(date: Date) -> Text { zone.format("%-d %b %Y", date.start_of_day()) }
+
 // The time, with as much of the date as someone needs who is reading it at `now`.
 pub fn Calendar.near(self, at: Moment, now: Moment) -> Text {
   days = time.days_between(@zone.to_local(now).date, @zone.to_local(at).date).abs()
@@ -89,6 +91,7 @@ pub fn Present.new(station: Station, now: Moment) -> Present {
 }
 
 pub fn Present.near(self, at: Moment) -> Text { @calendar.near(at, @now) }
+pub fn Present.today(self) -> Date { @calendar.zone.to_local(@now).date }
 pub fn Present.minutes_until(self, at: Moment) -> Int { (at - @now) / 1m }
 
 // How many shifts ago this one was, which is 0 if it hasn't begun. A day that's centuries ago, as

@@ -17,8 +17,8 @@ import server/store
 import ../share/timing { Timing }
 import ./roles { Role }
 import ./rows {
-  Check, CheckNumber, Details, Ending, Finding, MinutesAgo, Note, Reason, Remark, RemarkKind,
-  Report, Retiming, Rewording, Signature, Station, UserName, Workaround,
+  Check, CheckNumber, Details, Ending, Finding, MinutesAgo, Note, Plan, Reason, Remark, RemarkKind,
+  Replanning, Report, Retiming, Rewording, Signature, Station, UserName, Workaround,
 }
 import ./schedule
 
@@ -38,6 +38,9 @@ pub type State {
   checks: store.Table<(Int, Int), Check, store.InMemory, CheckIndexes> = store.Table(),
   remarks: store.Table<(Int, Int), Remark, store.InMemory, RemarkIndexes> = store.Table(),
   rewordings: store.Table<(Int, Int), Rewording, store.InMemory, RewordingIndexes> = store.Table(),
+
+  // By the work order's key and then their position, which counts from 1 for each work order.
+  replannings: store.Table<(Text, Int), Replanning> = store.Table(),
 }
 
 pub State is store.Tables
@@ -89,6 +92,14 @@ fn State.in_force_under(self, order_key: Str) -> List<(Int, Workaround)> {
   if order_key.is_empty() { return [] }
   all = @workarounds.all().to_list()
   all.filter(row => row.1.ending is none and row.1.details.order_key() == order_key)
+}
+
+// `revision` counts a plan's changes, so that one that was changed and changed back is noticed.
+pub data Planning { plan: Plan = Plan {}, revision: Int = 0 }
+
+fn State.planning_of(self, order_key: Text) -> Planning {
+  revision = @replannings.count_under(order_key)
+  Planning { plan: @replannings.get((order_key, revision))?.now else Plan {}, revision }
 }
 
 // Where a workaround's clock stands. It's worked out from the checks each time, and never saved.

@@ -33,7 +33,8 @@ fn check_by(user_id: Str, done: Int, number: Int = 2) -> Check {
 }
 
 // Workaround 1 is in force, and 2 has ended. Ann did the first one's check at minute 20, and then
-// left a note. Workaround 4 was recorded the day before, and has been reworded and retimed.
+// left a note. Workaround 4 was recorded the day before, and has been reworded and retimed. WO-7
+// has a plan.
 fn sample_state() -> State {
   var sample = State {}
   sample.names.insert("bo", "Bo")
@@ -44,6 +45,12 @@ fn sample_state() -> State {
   sample.rewordings.insert((4, 1), Rewording {
     was: gauge("LT-0"),
     now: gauge("LT-4"),
+    signed: signed_by("sue", at: 5),
+  })
+
+  sample.replannings.insert(("wo-7", 1), Replanning {
+    was: Plan {},
+    now: Plan { hours: 20 },
     signed: signed_by("sue", at: 5),
   })
 
@@ -182,17 +189,39 @@ test "a workaround's words only change with a true record, which is then kept" {
   expect is_let_through == (slip == 0)
 }
 
+fn replanned(signed: Signature = signed_by("sue")) -> Replanning {
+  Replanning { was: Plan { hours: 20 }, now: Plan { hours: 16 }, signed }
+}
+
+test "only a supervisor can change a plan" {
+  role = each(Role.viewer, Role.operator, Role.supervisor)
+  expect is_allowed("sue", role, db => db.replannings.put(("wo-7", 2), replanned()))
+    == (role is :supervisor)
+}
+
+test "a plan only changes with a true record, which is then kept" {
+  expect not is_allowed("sue", :supervisor, db => match each(1..=6) {
+    1 => db.replannings.remove(("wo-7", 1))
+    2 => db.replannings.put(("wo-7", 1), Replanning { ..replanned(), was: Plan {} })
+    3 => db.replannings.put(("wo-7", 3), replanned())
+    4 => db.replannings.put(("wo-7", 2), Replanning { ..replanned(), was: Plan {} })
+    5 => db.replannings.put(("wo-7", 2), Replanning { ..replanned(), now: Plan { hours: 20 } })
+    else => db.replannings.put(("wo-8", 1), replanned())
+  })
+}
+
 test "everything is signed by the caller, in the present minute" {
   signed =
     each(signed_by("sue"), signed_by("sam"), signed_by("sue", at: 99), signed_by("sue", at: 101))
   report = Report { ..report_by("sue", 90), logged: signed }
-  is_let_through = is_allowed("sue", :supervisor, db => match each(1..=7) {
+  is_let_through = is_allowed("sue", :supervisor, db => match each(1..=8) {
     1 => db.workarounds.put(3, hourly("LT-3", recorded: signed))
     2 => db.workarounds.put(1, retimed(hourly("LT-1"), 2, signed))
     3 => db.workarounds.put(1, ended("LT-1", signed: signed))
     4 => db.checks.put((1, 2), Check { ..check_by("sue", 90), report })
     5 => db.add_remark(1, report, :note)
     6 => db.add_remark(1, report, :repeat)
+    7 => db.replannings.put(("wo-7", 2), replanned(signed: signed))
     else => {
       db.checks.remove((1, 1))
       db.add_remark(1, report_by("ann", 20), :struck(signed))

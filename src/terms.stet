@@ -47,6 +47,14 @@ spec fn State.keeps_the_past(self, before: State, id: Int, now: Moment) -> Bool 
   }
 }
 
+// ## Plans
+
+pub spec fn State.saved_planning(self, order_key: Text) -> Planning {
+  revision = @replannings.count_under(order_key)
+  latest = @replannings.row((order_key, revision)) else return Planning { revision }
+  Planning { plan: latest.now, revision }
+}
+
 // ## Checks
 
 pub spec fn State.due_time(self, id: Int, workaround: Workaround) -> Moment {

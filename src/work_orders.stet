@@ -1,19 +1,31 @@
 // One work order, and the repair that's waiting under it.
-import calls
-import server/backend { Now, User }
+import calls { Edit }
+import fields
+import server/backend { Now, Tx, User }
+import ../share/wording
+import ./account
+import ./plans { Planned }
 import ./ranking
 import ./repairs { Member, Repair }
-import ./rows
+import ./rows { Replanning }
+import ./shifts { Calendar, Present }
 import ./state { State }
 
 pub type Label = rows.Label
+pub type Planning = state.Planning
 
 // `repair` is none while no workaround is in force under this work order.
-pub data Overview { work_order: Text, repair: Repair?, shifts_a_week: Int }
+pub data Overview {
+  work_order: Text,
+  repair: Repair?,
+  shifts_a_week: Int,
+  planning: Planning,
+  planned: Planned?,
+}
 
 export query one(user: User, db: State, now: Now, work_order: Label) -> Overview {
-  order_key = rows.words_key(work_order)
-  if order_key.is_empty() { fail calls.not_found("There's no such work order.") }
+  order_key = state.find_order_key(work_order)
+  (station, planning) = (db.settings(user), db.planning(user, work_order))
   best_first = ranking.ranked(db.workarounds_in_force(user))
   repair = best_first
     .find_where(candidate => candidate.repair_key == :work_order(order_key))
@@ -21,11 +33,50 @@ export query one(user: User, db: State, now: Now, work_order: Label) -> Overview
   Overview {
     work_order: repair?.work_order else work_order,
     repair,
-    shifts_a_week: 7 * db.settings(user).pattern.per_day,
+    shifts_a_week: 7 * station.pattern.per_day,
+    planned: plans.planned(Present(station, now), planning.plan),
+    planning,
   }
 }
 
 // The workarounds that one would join if it had this work order, the oldest first.
 export query members(user: User, db: State, work_order: Label) -> List<Member> {
   db.workarounds_under(user, work_order).map(repairs.member)
+}
+
+// ## The plan
+
+// `estimate` and `date` each say how that changed, if it did.
+pub data PlanChange { key revision: Int, time: Text, who: Text, estimate: Text, date: Text }
+
+pub PlanChange is fields.Fields
+
+// The latest is first. A query that takes the time is run every few seconds, so this is kept apart.
+export query plan_changes(user: User, db: State, work_order: Label) -> List<PlanChange> {
+  calendar = Calendar(db.settings(user))
+  var changes = List<PlanChange>()
+  for index, Replanning { was, now, signed } in reverse db.replannings_of(user, work_order) {
+    changes.push(PlanChange {
+      revision: index + 1,
+      time: calendar.stamp(signed.at),
+      who: account.name_of(db, signed.user_id),
+      estimate: change(was.hours.map(wording.hours), now.hours.map(wording.hours)),
+      date: change(was.date.map(shifts.date_text), now.date.map(shifts.date_text)),
+    })
+  }
+
+  changes
+}
+
+fn change(was: Text?, now: Text?) -> Text {
+  if was == now { "" } else { "From {was else "nothing"} to {now else "nothing"}" }
+}
+
+export mutation change_plan(
+  edit db: State,
+  edit tx: Tx,
+  work_order: Label,
+  planning: Edit<Planning>,
+) -> Planning {
+  db.change_plan(tx, work_order, planning)
 }

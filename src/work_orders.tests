@@ -2,11 +2,9 @@ import test_tabs { css }
 import server/scenarios { wait }
 import ./fixtures {
   cabinet, end_as_repaired, figures, gauge, log, operator, record, record_cabinet, supervisor,
-  under, viewer,
+  under, viewer, wo_7,
 }
 import ./main { play }
-
-const wo_7 = "/repairs/work-order?number=WO-7"
 
 test "a repair's screen is linked from the ranking and its workarounds" with scenarios, test_tabs {
   play(() => {

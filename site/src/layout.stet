@@ -99,6 +99,8 @@ pub view WorkOrderLink(work_order: Str) {
   <a class="tag" href="/repairs/work-order?number={work_order}">{work_order}</a>
 }
 
+pub view PastItsDate() { <span class="badge warning">"Past its date"</span> }
+
 // One figure in a <dl class="stats">, with a line that explains it.
 pub view Stat(label: Str, value: Str, children: view()) {
   <div><dt>{label}</dt><dd>{value}</dd><dd>children()</dd></div>

@@ -1,13 +1,16 @@
 // One work order's repair. The work order is in the query, since a path can't hold one such as
 // "..".
 import ../../share/wording
-import ../../src/repairs { Repair }
-import ../../src/work_orders { Label }
-import ./layout { Shell, Stat }
+import ../../src/account
+import ../../src/work_orders { Label, Overview }
+import ./layout { PastItsDate, Shell, Stat }
+import ./plan { PlanChanges, PlanForm }
 import ./repairs_screen { MemberLines }
 
 view WorkOrderScreen(number: Label = "") at "/repairs/work-order" in Shell {
+  live me = await Server.account.me()
   live overview = await Server.work_orders.one(number)
+  live changes = await Server.work_orders.plan_changes(number)
 
   <title>{@overview.work_order}</title>
   <header>
@@ -22,8 +25,8 @@ view WorkOrderScreen(number: Label = "") at "/repairs/work-order" in Shell {
       </p>
     </hgroup>
   </header>
+  <Figures overview={@overview}/>
   if @overview.repair is some(repair) {
-    <Figures repair={repair} shifts_a_week={@overview.shifts_a_week}/>
     <section class="stack" aria-label="Workarounds">
       <h2>"Workarounds it would end"</h2>
       <ul class="list">
@@ -36,18 +39,36 @@ view WorkOrderScreen(number: Label = "") at "/repairs/work-order" in Shell {
       </ul>
     </section>
   }
+  if @me.allowed.has(:plan) {
+    <PlanForm work_order={number} planning={@overview.planning}/>
+  }
+  <PlanChanges changes={@changes}/>
 }
 
-view Figures(repair: Repair, shifts_a_week: Int) {
+view Figures(overview: Overview) {
   <dl class="stats">
-    <Stat
-      label="This repair frees"
-      value="{wording.share_of(repair.seconds_a_week, shifts_a_week)} a shift"
-    >
-      "{wording.seconds(repair.seconds_a_week)} a week"
-    </Stat>
-    <Stat label="Spent so far" value={wording.minutes(repair.minutes_spent)}>
-      "in {repair.days_waiting.with_noun("day", "days")} of waiting"
-    </Stat>
+    if overview.repair is some(repair) {
+      <Stat
+        label="This repair frees"
+        value="{wording.share_of(repair.seconds_a_week, overview.shifts_a_week)} a shift"
+      >
+        "{wording.seconds(repair.seconds_a_week)} a week"
+      </Stat>
+      <Stat label="Spent so far" value={wording.minutes(repair.minutes_spent)}>
+        "in {repair.days_waiting.with_noun("day", "days")} of waiting"
+      </Stat>
+    }
+    if overview.planning.plan.hours is some(hours) {
+      <Stat label="Estimate" value={wording.hours(hours)}>"of work"</Stat>
+    } else {
+      <Stat label="Estimate" value="–">"No estimate yet"</Stat>
+    }
+    if overview.planned is some(planned) {
+      <Stat label="Planned for" value={planned.text}>
+        if planned.is_past { <PastItsDate/> }
+      </Stat>
+    } else {
+      <Stat label="Planned for" value="–">"No date yet"</Stat>
+    }
   </dl>
 }
