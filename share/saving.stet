@@ -41,6 +41,16 @@ pub fn Saving.seconds_a_week(self) -> Int {
   seconds.to_int() else panic("each check takes less than a week in every week")
 }
 
+// How many whole days it takes to free this many hours. There has to be a check to free them from.
+pub fn Saving.days_to_free(self, hours: Int) -> Int {
+  claim result * @minutes.value() * 24 >= hours * @span.value()
+  claim (result - 1) * @minutes.value() * 24 < hours * @span.value()
+
+  days = divided(@span.mul_int(hours), @minutes.mul_int(24))
+  whole = days.quotient.to_int() else panic("a check is done at least once in 999 days")
+  if days.remainder.is_zero() { whole } else { whole + 1 }
+}
+
 fn divided(number: Integer, divisor: Integer) -> big.Division {
   number.div_rem_floor(divisor) else panic("nothing here is divided by zero")
 }

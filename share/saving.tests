@@ -35,3 +35,11 @@ test "sums with every interval are told apart by far less than a second a week" 
   expect more.seconds_a_week() == less.seconds_a_week()
   expect more.is_more_than(less) and not less.is_more_than(more)
 }
+
+test "the days to free some hours are rounded up from the exact sum" {
+  thirds = Saving.of([minutes_in(11); 3])
+  expect [1, 71, 72, 73].map(hours => thirds.days_to_free(hours)) == [1, 11, 11, 12]
+
+  // This one frees less than a second a week.
+  expect Saving.of([minutes_in(999, unit: :days)]).days_to_free(9999) == 9999 * 60 * 999
+}

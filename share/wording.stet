@@ -2,6 +2,10 @@
 
 pub fn checks(count: Int) -> Text { count.with_noun("check", "checks") }
 
+pub fn days(count: Int) -> Text {
+  if count == 1 { "1 day" } else { "{count.with_commas()} days" }
+}
+
 pub fn listed(names: [Text]) -> Text {
   if names.size < 2 { return names.join("") }
   "{names[..names.size - 1].join(", ")} and {names[names.size - 1]}"

@@ -3,6 +3,7 @@ import server/backend { Now, User }
 import ../share/timing { longest_delay }
 import ./account
 import ./journal { Entry }
+import ./plans { Planned }
 import ./rows { Check, Workaround }
 import ./schedule
 import ./shifts { Present }
@@ -31,6 +32,7 @@ pub data Due {
   urgency: Urgency,
   is_after_handover: Bool,
   last: LastCheck?,
+  planned: Planned?,
   marks: List<Mark>,
 }
 
@@ -120,7 +122,8 @@ fn next_checks(db: State, user: User, present: Present, work: Workload) -> List<
     invariant every item in items { item.is_true_of(db, present.now) }
 
     marks = timeline.marks(present, work, id)
-    items.push(next_check(db, present, id, workaround, db.progress(user, id), marks))
+    planned = plans.planned(present, db.planning(user, workaround.details.work_order).plan)
+    items.push(next_check(db, present, id, workaround, db.progress(user, id), planned, marks))
   }
 
   spec unsorted = items
@@ -135,6 +138,7 @@ fn next_check(
   id: Int,
   workaround: Workaround,
   progress: Progress,
+  take planned: Planned?,
   take marks: List<Mark>,
 ) -> Due {
   details = workaround.details
@@ -151,6 +155,7 @@ fn next_check(
     urgency: schedule.urgency(details.timing, last_done, progress.next_due, present.now),
     is_after_handover: progress.next_due >= present.shift.ends,
     last: progress.last.map(check => last_check(db, present, check)),
+    planned,
     marks,
   }
 }

@@ -2,13 +2,15 @@ import calls { Edit }
 import test_tabs { BrowserTab, css }
 import server/scenarios { kill, start, wait }
 import ./fixtures {
-  cabinet, end_as_repaired, figures, operator, record, record_cabinet, set_plan, supervisor, viewer,
-  wo_7,
+  cabinet, end_as_repaired, figures, operator, record, record_cabinet, revise, set_plan, under,
+  gauge, log, march, supervisor, viewer, wo_7,
 }
 import ./main { play }
 import ./people { invited }
 import ./state { Planning }
 import ./work_orders
+import ./station
+import ./rows { Station }
 
 const hours_field = "Hours of work (optional)"
 const date_field = "Planned date (optional)"
@@ -31,7 +33,7 @@ test "a plan is set, changed and cleared, and its screen keeps each change"
     save(tab, hours_field, "16")
     tab.click("Save the plan")
     save(tab, date_field, "2027-02-28")
-    expect figures(tab)[4..] == ["16 h", "of work", "28 Feb 2027", "Past its date"]
+    expect figures(tab)[4..] == ["16 h", "Pays back in 2 days", "28 Feb 2027", "Past its date"]
 
     tab.type(hours_field, "")
     save(tab, date_field, "")
@@ -124,5 +126,81 @@ test "a plan stays with its work order after all of its workarounds have gone"
     _ = record(cabinet[2])
     wait(3s)
     expect figures(tab)[4] == "16 h"
+  })
+}
+
+// ## In the ranking and the shift list
+
+// Each row's rank, work order, estimate, date and time to pay back.
+fn plans_in(tab: BrowserTab) -> List<Text> {
+  cells = tab.texts(css("tbody td:is(:nth-child(2), :nth-child(4), :nth-child(n+9))"))
+  cells.chunks(5).map(row => row.filter(cell => not cell.is_empty()).join(", "))
+}
+
+test "the ranking says how soon a repair pays back, and still goes by the time it frees"
+    with scenarios, test_tabs {
+  play(() => {
+    record_cabinet()
+    (sue, tab) = (supervisor(), viewer("vi").open_tab("/repairs"))
+    for (hours, row) in [
+      (20, "1, WO-7, 20 h, 3 days"),
+      (9999, "1, WO-7, 9,999 h, 1,250 days"),
+      (16, "1, WO-7, 16 h, 2 days"),
+    ] {
+      set_plan(sue, "WO-7", Plan { hours })
+      wait(3s)
+      expect plans_in(tab) == [row, "2", "3"]
+    }
+
+    revise(sue, 3, cabinet[2], under("WO-8", cabinet[2]))
+    wait(3s)
+    expect plans_in(tab) == ["1", "2, WO-7, 16 h, 4 days", "3, WO-8", "4"]
+  })
+}
+
+test "the ranking can be sorted by payback or by date, with those that have none last"
+    with scenarios, test_tabs {
+  play(() => {
+    for i in 1..=4 { _ = record(under("WO-{i}", gauge("LT-{i}"))) }
+    sue = supervisor()
+    set_plan(sue, "WO-2", Plan { hours: 40, date: Date.parse("2027-04-01") })
+    set_plan(sue, "WO-3", Plan { hours: 36, date: Date.parse("2027-02-28") })
+    set_plan(sue, "WO-4", Plan { hours: 1, date: Date.parse("2027-03-09") })
+    rows: List<Text> = [
+      "1, WO-1",
+      "2, WO-2, 40 h, 1 Apr 2027, 10 days",
+      "3, WO-3, 36 h, 28 Feb 2027 Past its date, 9 days",
+      "4, WO-4, 1 h, 9 Mar 2027, 1 day",
+    ]
+
+    tab = sue.open_tab("/repairs")
+    tab.click("Pays back in")
+    expect plans_in(tab) == rows.reversed()
+    tab.click("Planned for")
+    expect plans_in(tab) == [rows[2], rows[3], rows[1], rows[0]]
+  })
+}
+
+test "a date is past once that day is over at the station, and changes no check"
+    with scenarios, test_tabs {
+  play(() => {
+    record_cabinet()
+    sue = supervisor()
+    _ = sue.send(Server.station.change(Edit.of(Station {}, Station { zone: "America/New_York" })))
+    set_plan(sue, "WO-7", Plan { date: Date.parse("2027-03-05") })
+
+    // New York is five hours behind.
+    wait(march(6, "04:59") - Clock.now())
+    for mark in ["", " Past its date"] {
+      tab = supervisor().open_tab("/")
+      expect tab.texts(css(".due-row:has(.planned) .tag")) == ["LT-1", "PT-2"]
+      expect tab.texts(css(".planned")) == ["Repair planned for 5 Mar 2027{mark}"; 2]
+      expect tab.count(css(".due-row")) == 4 and figures(tab)[6] == "8 h"
+      tab.visit("/repairs")
+      expect plans_in(tab)[0] == "1, WO-7, 5 Mar 2027{mark}"
+      tab.visit(wo_7)
+      expect figures(tab)[6..] == ["5 Mar 2027", mark.trim()]
+      wait(1m)
+    }
   })
 }

@@ -10,11 +10,13 @@ import ./board
 import ./checks
 import ./fixtures { gauge, march, under }
 import ./handover
+import ./plans
 import ./repairs
 import ./roles { Role }
 import ./rows { Details, Finding, Pattern, Reason, Station }
-import ./state { State }
+import ./state { Planning, State }
 import ./station
+import ./work_orders
 import ./workarounds
 
 // A and B would free the same time.
@@ -56,6 +58,9 @@ type Person = ann | bo
 // A `Pick` chooses among the workarounds that have been recorded.
 type Pick = Int where 0 <= it <= 3
 
+type Hours = Int where 1 <= it <= 40
+type Day = Int where 1 <= it <= 2  // of March
+
 // `answer` is for the item that they saw when they last looked, and `do_check` looks first.
 type Step =
   | wait(Wait)
@@ -69,6 +74,7 @@ type Step =
   | fail_again(Pick, Plan)
   | retime(Pick, Plan)
   | move(Pick, Order)
+  | schedule(Order, hours: Hours?, day: Day?)
   | end(Pick, Reason)
   | set_shifts(Pattern, starts_at_seven: Bool)
 
@@ -88,7 +94,13 @@ data Defect {
   said: List<Said> = [],  // everything reported that hasn't been struck out
 }
 
-data Model { now: Int = 540, first_start: Int = 360, length: Int = 720, defects: List<Defect> = [] }
+data Model {
+  now: Int = 540,
+  first_start: Int = 360,
+  length: Int = 720,
+  defects: List<Defect> = [],
+  schedules: Map<Int, (Hours?, Day?)> = Map(),
+}
 
 fn Defect.recorded_at(self) -> Int { @plans[0].0 }
 fn Defect.plan(self) -> Plan { @plans[@plans.size - 1].1 }
@@ -128,6 +140,15 @@ fn Model.in_force(self) -> List<Defect> { @defects.filter(defect => defect.ended
 
 fn Model.waiting_on(self, repair: Int) -> List<Defect> {
   @in_force().filter(defect => defect.repair() == repair)
+}
+
+fn Model.schedule_for(self, defect: Defect) -> (Hours?, Day?) {
+  @schedules.get(defect.order.number) else (none, none)
+}
+
+fn Model.expect_date(self, shown: plans.Planned?, defect: Defect) {
+  expect shown.map(it => (it.text, it.is_past))
+    == @schedule_for(defect).1.map(day => ("{day} Mar 2027", @now >= day * 1440))
 }
 
 fn Model.is_checked_by_hand(self, tag: Str) -> Bool { @in_force().any(defect => defect.tag == tag) }
@@ -230,6 +251,16 @@ fn Play.take_step(edit self, edit tx: Tx, step: Step, note: Str) {
       Defect { tag, order, .. } = copy @model.defects[pick % count]
       @record(edit tx, tag, plan, order)
     }
+    :schedule(order, hours, day) => if order.number > 0 {
+      seen = work_orders.one(backend.fake_user("sue"), @db, @clock(), order.typed).planning
+      plan = rows.Plan { hours, date: day.map(it => time.date(march(it, "12:00"))) }
+      _ = work_orders.change_plan(edit @db, edit tx, order.typed, Edit.of(seen, Planning {
+        ..seen,
+        plan,
+      }))
+
+      @model.schedules[order.number] = (hours, day)
+    }
     :set_shifts(pattern, starts_at_seven) => {
       hour = if starts_at_seven { 7 } else { 6 }
       first_start = TimeOfDay.of(hour, 0, 0) else panic("that isn't an hour")
@@ -293,6 +324,7 @@ fn Model.expect_list(self, list: board.Board) {
   for index, item in list.checks {
     defect = waiting[index]
     expect (item.urgency is :overdue) == (defect.due() < @now)
+    @expect_date(item.planned, defect)
     expect item.is_after_handover == (defect.due() >= end)
     expect item.marks.filter(mark => mark.is_done).map(mark => start + mark.offset)
       == defect.done.map(done => done.at).filter(at => at >= start).sorted()
@@ -349,6 +381,11 @@ fn Model.expect_ranking(self, shown: repairs.Repairs) {
     expect row.seconds_a_week == defects.sum(seconds_a_week)
     expect row.minutes_spent == defects.flat_map(defect => defect.done).sum(done => done.minutes)
     expect row.days_waiting == (@now - oldest.recorded_at()) / 1440
+    @expect_date(row.planned, oldest)
+    hours = @schedule_for(oldest).0
+    expect row.estimate == hours
+    expect row.payback_days
+      == hours.map(it => (it * 60 * 5).ceil_div(defects.sum(minutes_in_five_days)))
   }
 
   // A gauge gives its time back once, and only while nobody has to read it by hand.

@@ -3,8 +3,10 @@ import fields
 import server/backend { Now, User }
 import ../share/saving { Saving }
 import ../share/timing { Timing }
+import ./plans { Planned }
 import ./ranking { Candidate }
 import ./rows { Workaround }
+import ./shifts { Present }
 import ./state { State }
 
 // One of the workarounds that a repair would end.
@@ -21,6 +23,9 @@ pub data Repair {
   seconds_a_week: Int,
   minutes_spent: Int,
   days_waiting: Int,
+  estimate: Int?,
+  planned: Planned?,
+  payback_days: Int?,
 }
 
 pub Repair is fields.Fields
@@ -58,9 +63,10 @@ export query ranked(user: User, db: State, now: Now) -> Repairs {
     result.waiting[i - 1].seconds_a_week >= result.waiting[i].seconds_a_week
   }
 
+  present = Present(db.settings(user), now)
   var waiting = List<Repair>()
   for index, candidate in ranking.ranked(db.workarounds_in_force(user)) {
-    waiting.push(repair(db, user, now, candidate, index + 1))
+    waiting.push(repair(db, user, present, candidate, index + 1))
   }
 
   repaired = lasting_repairs(db.all_workarounds(user))
@@ -89,8 +95,9 @@ fn lasting_repairs(oldest_first: [(Int, Workaround)]) -> List<(Int, Workaround)>
   repaired.values()
 }
 
-pub fn repair(db: State, user: User, now: Moment, candidate: Candidate, rank: Int) -> Repair {
+pub fn repair(db: State, user: User, present: Present, candidate: Candidate, rank: Int) -> Repair {
   (_, oldest) = candidate.workarounds[0]
+  plan = db.planning(user, oldest.details.work_order).plan
   Repair {
     id: match candidate.repair_key {
       :work_order(order_key) => "order {order_key}"
@@ -102,7 +109,10 @@ pub fn repair(db: State, user: User, now: Moment, candidate: Candidate, rank: In
     workarounds: candidate.workarounds.map(member),
     seconds_a_week: candidate.saving.seconds_a_week(),
     minutes_spent: candidate.workarounds.sum(row => db.minutes_spent(user, row.0)),
-    days_waiting: (now - oldest.recorded.at) / 24h,
+    days_waiting: (present.now - oldest.recorded.at) / 24h,
+    estimate: plan.hours,
+    planned: plans.planned(present, plan),
+    payback_days: plan.hours.map(hours => candidate.saving.days_to_free(hours)),
   }
 }
 

@@ -26,15 +26,16 @@ pub data Overview {
 export query one(user: User, db: State, now: Now, work_order: Label) -> Overview {
   order_key = state.find_order_key(work_order)
   (station, planning) = (db.settings(user), db.planning(user, work_order))
+  present = Present(station, now)
   best_first = ranking.ranked(db.workarounds_in_force(user))
   repair = best_first
     .find_where(candidate => candidate.repair_key == :work_order(order_key))
-    .map(index => repairs.repair(db, user, now, best_first[index], index + 1))
+    .map(index => repairs.repair(db, user, present, best_first[index], index + 1))
   Overview {
     work_order: repair?.work_order else work_order,
     repair,
     shifts_a_week: 7 * station.pattern.per_day,
-    planned: plans.planned(Present(station, now), planning.plan),
+    planned: plans.planned(present, planning.plan),
     planning,
   }
 }

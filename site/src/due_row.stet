@@ -1,6 +1,7 @@
 // One workaround's line on the shift list.
 import ../../share/wording
 import ../../src/board { Axis, Due, LastCheck, Urgency }
+import ./layout { PastItsDate }
 import ./track { Track }
 
 table button_label(urgency: Urgency) -> Str {
@@ -21,6 +22,12 @@ pub view DueRow(check: Due, axis: Axis, may_log: Bool, on.log, on.note) {
         {check.timing}
         if not check.location.is_blank() { " · {check.location}" }
       </small>
+      if check.planned is some(planned) {
+        <small class="planned">
+          "Repair planned for {planned.text}"
+          if planned.is_past { " "<PastItsDate/> }
+        </small>
+      }
       <LastDone last={check.last}/>
     </div>
     <div class="timeline"><Track axis={axis} check={check}/></div>

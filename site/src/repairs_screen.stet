@@ -3,7 +3,7 @@ import extra/data_table
 import ../../share/saving { Saving }
 import ../../share/wording
 import ../../src/repairs { Member, Repair, Repairs }
-import ./layout { Shell, Stat, TwoLines, WorkOrderLink }
+import ./layout { PastItsDate, Shell, Stat, TwoLines, WorkOrderLink }
 
 view RepairsScreen() at "/repairs" in Shell {
   live repairs = await Server.repairs.ranked()
@@ -15,6 +15,9 @@ view RepairsScreen() at "/repairs" in Shell {
     data_table.column("seconds_a_week", "Each week"),
     data_table.column("minutes_spent", "Spent so far"),
     data_table.column("days_waiting", "Days waiting"),
+    data_table.column("estimate", "Estimate"),
+    data_table.column("planned.date", "Planned for"),
+    data_table.column("payback_days", "Pays back in"),
   ]
   live table = data_table.table(
     @repairs.waiting,
@@ -47,6 +50,14 @@ view RepairsScreen() at "/repairs" in Shell {
         "per_shift" => <SavingBar repair={repair} repairs={@repairs}/>
         "seconds_a_week" => "{wording.seconds(repair.seconds_a_week)}"
         "minutes_spent" => "{wording.minutes(repair.minutes_spent)}"
+        "estimate" => if repair.estimate is some(hours) { "{wording.hours(hours)}" }
+        "planned.date" => if repair.planned is some(planned) {
+          <div class="planned">
+            {planned.text}
+            if planned.is_past { " "<PastItsDate/> }
+          </div>
+        }
+        "payback_days" => if repair.payback_days is some(days) { "{wording.days(days)}" }
         else => "{@table.cell_text(repair, field)}"
       }
     }

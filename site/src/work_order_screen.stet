@@ -55,11 +55,17 @@ view Figures(overview: Overview) {
         "{wording.seconds(repair.seconds_a_week)} a week"
       </Stat>
       <Stat label="Spent so far" value={wording.minutes(repair.minutes_spent)}>
-        "in {repair.days_waiting.with_noun("day", "days")} of waiting"
+        "in {wording.days(repair.days_waiting)} of waiting"
       </Stat>
     }
     if overview.planning.plan.hours is some(hours) {
-      <Stat label="Estimate" value={wording.hours(hours)}>"of work"</Stat>
+      <Stat label="Estimate" value={wording.hours(hours)}>
+        if overview.repair?.payback_days is some(days) {
+          "Pays back in {wording.days(days)}"
+        } else {
+          "of work"
+        }
+      </Stat>
     } else {
       <Stat label="Estimate" value="–">"No estimate yet"</Stat>
     }
