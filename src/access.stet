@@ -73,6 +73,10 @@ pub fn State.workarounds_under(self, _user: User, work_order: Str) -> List<(Int,
   @in_force_under(rows.words_key(work_order))
 }
 
+pub fn State.lineup(self, _user: User, work_order: Str) -> Lineup {
+  @lineup_of(rows.words_key(work_order))
+}
+
 pub fn State.planning(self, _user: User, work_order: Str) -> Planning {
   @planning_of(rows.words_key(work_order))
 }

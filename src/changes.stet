@@ -187,6 +187,61 @@ pub fn State.change_plan(edit self, tx: Tx, work_order: Str, change: Edit<Planni
   Planning { plan, revision }
 }
 
+// `seen` is the repair as the supervisor's dialog had it.
+pub fn State.finish_repair(
+  edit self,
+  tx: Tx,
+  work_order: Str,
+  seen: Seen<Lineup>,
+  ticked: [Int],
+  note: Note,
+) {
+  spec key = rows.words_key(work_order)
+  spec signed = Signature { user_id: tx.user_id, at: tx.now.round_down(1m) }
+
+  // It goes through just when a supervisor has seen the repair as it stands, and ticked some of it.
+  claim succeeds
+    == (tx.role >= Role.supervisor.rank
+      and seen.check_unchanged((old self).lineup_of(key)) returns _
+      and ticked.size > 0
+      and every id in ticked { (old self).waits_on(id, key) })
+
+  // Each that ends is one that they saw, and it hasn't been edited since.
+  claim if succeeds {
+    every id in ticked { seen.value.edits.has((id, (old self).edit_count(id))) }
+  }
+
+  // It ends exactly the ticked ones, or none, and changes nothing else.
+  claim if fails { identical(self, old self) }
+  claim identical(self, State { ..old self, workarounds: @workarounds })
+  claim if succeeds {
+    every id: Int {
+      if ticked.has(id) {
+        (old @workarounds).row(id) is some(was)
+          and @workarounds.row(id)
+            == Workaround { ..was, ending: Ending { reason: :repaired, note, signed } }
+      } else {
+        @workarounds.row(id) == (old @workarounds).row(id)
+      }
+    }
+  }
+
+  permit(tx, :end)
+  order_key = find_order_key(work_order)
+  seen.check_unchanged(@lineup_of(order_key))
+  if ticked.is_empty() { fail calls.invalid("Tick at least one workaround.") }
+  (members, chosen) = (@in_force_under(order_key), Set.of(ticked))
+  member_ids = Set.of(members.map(row => row.0))
+  if not ticked.all(id => member_ids.has(id)) {
+    fail calls.invalid("That workaround isn't part of this repair.")
+  }
+
+  ending = Ending { reason: :repaired, note, signed: signature(tx) }
+  for (id, workaround) in members {
+    if chosen.has(id) { @workarounds.put(id, Workaround { ..workaround, ending }) }
+  }
+}
+
 // ## Checks
 
 // `check` is the one that counts. That's the entry itself, or else the check that it repeats.

@@ -10,7 +10,7 @@ import ./shifts { Present }
 import ./state { State }
 
 // One of the workarounds that a repair would end.
-pub data Member { key id: Int, tag: Text, defect: Text, timing: Timing }
+pub data Member { key id: Int, tag: Text, defect: Text, task: Text, timing: Timing }
 
 // `id` stays with a work order, whichever workarounds come and go. `workarounds` has the oldest
 // first, and `tag`, `work_order` and `days_waiting` are that one's.
@@ -118,7 +118,13 @@ pub fn repair(db: State, user: User, present: Present, candidate: Candidate, ran
 
 pub fn member(row: (Int, Workaround)) -> Member {
   details = row.1.details
-  Member { id: row.0, tag: details.tag, defect: details.defect, timing: details.timing }
+  Member {
+    id: row.0,
+    tag: details.tag,
+    defect: details.defect,
+    task: details.task,
+    timing: details.timing,
+  }
 }
 
 // ## The terms for those claims
@@ -143,5 +149,6 @@ spec fn Repair.is_true_of(self, db: State) -> Bool {
 
 spec fn Member.is_true_of(self, row: (Int, Workaround)) -> Bool {
   details = row.1.details
-  (@id, @tag, @defect, @timing) == (row.0, details.tag, details.defect, details.timing)
+  (@id, @tag, @defect, @task, @timing)
+    == (row.0, details.tag, details.defect, details.task, details.timing)
 }

@@ -68,11 +68,13 @@ pub RemarkIndexes is store.Indexes<(Int, Int), Remark> {
   }
 }
 
-pub data RewordingIndexes { made_at: store.Index<Moment> }
+pub data RewordingIndexes { made_at: store.Index<Moment>, moved_from: store.Index<Text> }
 
 pub RewordingIndexes is store.Indexes<(Int, Int), Rewording> {
   fn add_keys(edit self, _key: (Int, Int), rewording: Rewording) {
     @made_at.add(rewording.signed.at)
+    order_key = rewording.was.order_key()
+    if order_key != rewording.now.order_key() { @moved_from.add(order_key) }
   }
 }
 
@@ -92,6 +94,22 @@ fn State.in_force_under(self, order_key: Str) -> List<(Int, Workaround)> {
   if order_key.is_empty() { return [] }
   all = @workarounds.all().to_list()
   all.filter(row => row.1.ending is none and row.1.details.order_key() == order_key)
+}
+
+// What a supervisor goes by when they mark a repair. `edits` has each of its workarounds' numbers,
+// with how many records of an edit it has. `departures` counts those that have ended or moved away.
+// Those counts never go back, so a change is noticed even if it has been undone.
+pub data Lineup { edits: List<(Int, Int)>, departures: Int }
+
+fn State.lineup_of(self, order_key: Text) -> Lineup {
+  ended = @workarounds.all()
+    .values()
+    .count(it => it.ending is not none and it.details.order_key() == order_key)
+  Lineup {
+    edits: @in_force_under(order_key)
+      .map(row => (row.0, row.1.retimings.size + @rewordings.count_under(row.0))),
+    departures: ended + @rewordings.count_by(it => it.moved_from, order_key),
+  }
 }
 
 // `revision` counts a plan's changes, so that one that was changed and changed back is noticed.

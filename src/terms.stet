@@ -35,6 +35,18 @@ pub spec fn is_one_repair(a: (Int, Workaround), b: (Int, Workaround)) -> Bool {
   if a_words.is_empty() or b_words.is_empty() { a.0 == b.0 } else { a_words == b_words }
 }
 
+spec fn State.waits_on(self, id: Int, order_key: Text) -> Bool {
+  workaround = @workarounds.row(id) else return false
+  workaround.ending is none
+    and not order_key.is_empty()
+    and rows.words_key(workaround.details.work_order) == order_key
+}
+
+// By the rules, every edit adds one of these records, and none is ever dropped.
+spec fn State.edit_count(self, id: Int) -> Int {
+  (@workarounds.row(id)?.retimings.size else 0) + @rewordings.count_under(id)
+}
+
 // Whether every handover up to `now` still finds this workaround as it did before.
 spec fn State.keeps_the_past(self, before: State, id: Int, now: Moment) -> Bool {
   was = before.workarounds.row(id) else return false

@@ -1,5 +1,5 @@
 // One work order, and the repair that's waiting under it.
-import calls { Edit }
+import calls { Edit, Seen }
 import fields
 import server/backend { Now, Tx, User }
 import ../share/wording
@@ -12,12 +12,15 @@ import ./shifts { Calendar, Present }
 import ./state { State }
 
 pub type Label = rows.Label
+pub type Lineup = state.Lineup
+pub type Note = rows.Note
 pub type Planning = state.Planning
 
 // `repair` is none while no workaround is in force under this work order.
 pub data Overview {
   work_order: Text,
   repair: Repair?,
+  lineup: Lineup,
   shifts_a_week: Int,
   planning: Planning,
   planned: Planned?,
@@ -34,6 +37,7 @@ export query one(user: User, db: State, now: Now, work_order: Label) -> Overview
   Overview {
     work_order: repair?.work_order else work_order,
     repair,
+    lineup: db.lineup(user, work_order),
     shifts_a_week: 7 * station.pattern.per_day,
     planned: plans.planned(present, planning.plan),
     planning,
@@ -43,6 +47,17 @@ export query one(user: User, db: State, now: Now, work_order: Label) -> Overview
 // The workarounds that one would join if it had this work order, the oldest first.
 export query members(user: User, db: State, work_order: Label) -> List<Member> {
   db.workarounds_under(user, work_order).map(repairs.member)
+}
+
+export mutation finish(
+  edit db: State,
+  edit tx: Tx,
+  work_order: Label,
+  seen: Seen<Lineup>,
+  ticked: List<Int>,
+  note: Note,
+) {
+  db.finish_repair(tx, work_order, seen, ticked, note)
 }
 
 // ## The plan

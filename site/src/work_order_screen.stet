@@ -1,8 +1,10 @@
 // One work order's repair. The work order is in the query, since a path can't hold one such as
 // "..".
+import icons { Icon }
 import ../../share/wording
 import ../../src/account
 import ../../src/work_orders { Label, Overview }
+import ./finish_dialog { FinishDialog }
 import ./layout { PastItsDate, Shell, Stat }
 import ./plan { PlanChanges, PlanForm }
 import ./repairs_screen { MemberLines }
@@ -11,6 +13,7 @@ view WorkOrderScreen(number: Label = "") at "/repairs/work-order" in Shell {
   live me = await Server.account.me()
   live overview = await Server.work_orders.one(number)
   live changes = await Server.work_orders.plan_changes(number)
+  var is_finishing = false
 
   <title>{@overview.work_order}</title>
   <header>
@@ -24,6 +27,11 @@ view WorkOrderScreen(number: Label = "") at "/repairs/work-order" in Shell {
         }
       </p>
     </hgroup>
+    if @overview.repair is not none and @me.allowed.has(:end) {
+      <button class="primary" on.click={@is_finishing = true}>
+        <Icon name={icons.wrench}/>"Mark repaired"
+      </button>
+    }
   </header>
   <Figures overview={@overview}/>
   if @overview.repair is some(repair) {
@@ -43,6 +51,9 @@ view WorkOrderScreen(number: Label = "") at "/repairs/work-order" in Shell {
     <PlanForm work_order={number} planning={@overview.planning}/>
   }
   <PlanChanges changes={@changes}/>
+  if @is_finishing {
+    <FinishDialog work_order={number} overview={@overview} on.close={@is_finishing = false}/>
+  }
 }
 
 view Figures(overview: Overview) {
