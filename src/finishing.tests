@@ -1,5 +1,6 @@
 // Marking a repair as done.
-import calls { Seen }
+import calls { Edit, Seen }
+import tasks
 import test_tabs { BrowserTab, css, role }
 import server/scenarios { TestClient, wait }
 import ./board
@@ -215,5 +216,37 @@ test "only a supervisor marks a repair, and only that repair's workarounds"
     expect in_force().size == 4
     sue.send(Server.work_orders.finish("WO-7", look(sue), [3, 3], ""))
     expect in_force() == ["FD-4", "LT-1", "TE-3"]
+  })
+}
+
+test "when a repair is marked while another supervisor changes it, just one of them goes through"
+    with scenarios {
+  play(() => {
+    record_cabinet()
+    (sue, sam) = (supervisor(), invited("sam", :supervisor).0)
+    is_moving = each(false, true)
+    racing = [
+      sue.new_call(Server.work_orders.finish("WO-7", look(sue), [1, 3], "")),
+      if is_moving {
+        sam.new_call(Server.workarounds.revise(3, Edit.of(cabinet[2], under("WO-8", cabinet[2]))))
+      } else {
+        sam.new_call(Server.work_orders.finish("WO-7", look(sam), [3], ""))
+      },
+    ]
+
+    first = each(0, 1)
+    simulate(only: [], () => {
+      statuses = tasks.map_index(2, i => racing[(first + i) % 2].send().status())
+      expect statuses.count(status => status == 200) == 1 and statuses.all(status => status < 500)
+      left: List<Text> = if statuses[first] == 200 {
+        []
+      } else if is_moving {
+        ["LT-1", "PT-2"]
+      } else {
+        ["LT-1"]
+      }
+
+      expect in_force().filter(tag => tag != "FD-4" and tag != "TE-3") == left
+    })
   })
 }

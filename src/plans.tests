@@ -1,4 +1,5 @@
 import calls { Edit }
+import tasks
 import test_tabs { BrowserTab, css }
 import server/scenarios { kill, start, wait }
 import ./fixtures {
@@ -95,6 +96,25 @@ test "a save over someone else's unseen change is refused, even if they changed 
     }
 
     expect sue.send(Server.work_orders.plan_changes("WO-7")).size == 3
+  })
+}
+
+test "of three supervisors who save over the same plan at once, one gets through" with scenarios {
+  play(() => {
+    record_cabinet()
+    crew = ["sam", "sal", "sid"].map(name => invited(name, :supervisor).0)
+    racing = [0, 1, 2].map(i => {
+      change = Edit.of(Planning {}, Planning { plan: Plan { hours: i + 1 } })
+      crew[i].new_call(Server.work_orders.change_plan("WO-7", change))
+    })
+
+    simulate(only: [], () => {
+      replies = tasks.map_index(3, i => racing[i].send())
+      winner = replies.find_where(reply => reply.status() == 200)
+      expect replies.count(reply => reply.contains(`"code":"changed_elsewhere"`)) == 2
+      expect crew[0].send(Server.work_orders.one("WO-7")).planning
+        == Planning { plan: Plan { hours: winner.map(i => i + 1) }, revision: 1 }
+    })
   })
 }
 

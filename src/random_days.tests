@@ -14,7 +14,7 @@ import ./plans
 import ./repairs
 import ./roles { Role }
 import ./rows { Details, Finding, Pattern, Reason, Station }
-import ./state { Planning, State }
+import ./state { Lineup, Planning, State }
 import ./station
 import ./work_orders
 import ./workarounds
@@ -61,7 +61,8 @@ type Pick = Int where 0 <= it <= 3
 type Hours = Int where 1 <= it <= 40
 type Day = Int where 1 <= it <= 2  // of March
 
-// `answer` is for the item that they saw when they last looked, and `do_check` looks first.
+// `answer` is for the item that they saw when they last looked, and `do_check` looks first. In the
+// same way, `finish` is for the repair that was last opened, and opens one if there's none.
 type Step =
   | wait(Wait)
   | wait_for_handover(is_on_the_dot: Bool)
@@ -75,6 +76,8 @@ type Step =
   | retime(Pick, Plan)
   | move(Pick, Order)
   | schedule(Order, hours: Hours?, day: Day?)
+  | open_repair(Pick)
+  | finish(spared: Pick?)
   | end(Pick, Reason)
   | set_shifts(Pattern, starts_at_seven: Bool)
 
@@ -142,6 +145,10 @@ fn Model.waiting_on(self, repair: Int) -> List<Defect> {
   @in_force().filter(defect => defect.repair() == repair)
 }
 
+fn Model.details_under(self, repair: Int) -> List<Details> {
+  @waiting_on(repair).map(defect => defect.details())
+}
+
 fn Model.schedule_for(self, defect: Defect) -> (Hours?, Day?) {
   @schedules.get(defect.order.number) else (none, none)
 }
@@ -185,7 +192,15 @@ fn Model.to_come_in(self, start: Int) -> List<Int> {
 fn moment(minutes: Int) -> Moment { march(1, "00:00") + 1m * minutes }
 
 // `shown` has the number that each person's list had for each workaround, when they last looked.
-data Play { db: State, model: Model = Model {}, shown: Map<(Person, Int), Int> = Map() }
+data Play {
+  db: State,
+  model: Model = Model {},
+  shown: Map<(Person, Int), Int> = Map(),
+  dialog: Dialog? = none,
+}
+
+// The supervisor's Mark repaired. It's stale once a step has changed that repair's workarounds.
+data Dialog { order: Order, lineup: Lineup, is_stale: Bool = false }
 
 fn Play.clock(self) -> Moment { moment(@model.now) + 40s }
 
@@ -233,6 +248,30 @@ fn Play.record(edit self, edit tx: Tx, tag: Str, plan: Plan, order: Order) {
   @model.defects.push(Defect { id, tag, order, plans: [(@model.now, plan)] })
 }
 
+fn Play.open_repair(edit self, index: Int) {
+  order = @model.defects[index].order
+  if order.number == 0 { return }
+  lineup = work_orders.one(backend.fake_user("sue"), @db, @clock(), order.typed).lineup
+  @dialog = Dialog { order, lineup }
+}
+
+fn Play.finish(edit self, edit tx: Tx, spared: Pick?) {
+  if @dialog is none { @open_repair(0) }
+  Dialog { order, lineup, is_stale } = @dialog.take() else return
+  ticked = lineup.edits.map(row => row.0).filter(id => id - 1 != spared)
+  work_orders.finish(edit @db, edit tx, order.typed, Seen.of(lineup), ticked, "") catch _ {
+    expect is_stale or ticked.is_empty()
+    return
+  }
+
+  expect not is_stale and not ticked.is_empty()
+  for defect in @model.waiting_on(order.number) {
+    if defect.id - 1 != spared {
+      @model.defects[defect.id - 1].ended = (@model.now, :repaired)
+    }
+  }
+}
+
 fn Play.take_step(edit self, edit tx: Tx, step: Step, note: Str) {
   (now, count) = (@model.now, @model.defects.size)
   match step {
@@ -261,6 +300,8 @@ fn Play.take_step(edit self, edit tx: Tx, step: Step, note: Str) {
 
       @model.schedules[order.number] = (hours, day)
     }
+    :open_repair(pick) => @open_repair(pick % count)
+    :finish(spared) => @finish(edit tx, spared)
     :set_shifts(pattern, starts_at_seven) => {
       hour = if starts_at_seven { 7 } else { 6 }
       first_start = TimeOfDay.of(hour, 0, 0) else panic("that isn't an hour")
@@ -418,8 +459,15 @@ fn play(steps: [Step]) {
       else => both.tx("sue", :supervisor)
     }
 
-    before = copy both.db
+    (before, model_before) = (copy both.db, copy both.model)
     both.take_step(edit tx, step, "Step {index}")
+    if edit both.dialog is some(dialog) {
+      number = dialog.order.number
+      if both.model.details_under(number) != model_before.details_under(number) {
+        dialog.is_stale = true
+      }
+    }
+
     saved_state.run_rules(before, both.db, edit tx)
     expect tx.broken_rule is none
     both.expect_screens()
@@ -452,6 +500,20 @@ test "so does every screen when one workaround gets many entries" (plan: Plan, r
     if looks_first { all.push(:look(person)) }
     all.push(:answer(person, 0, ago))
     all.push(then)
+  }
+
+  play(all)
+}
+
+// Nor do they often change a repair while it's being marked, so here every round may.
+data Attempt { added: Plan, order: Order, opened: Pick, meanwhile: Step, spared: Pick? }
+type Attempts = List<Attempt> where 5 <= it.size <= 8
+
+test "so does every screen when repairs are marked as they change" (attempts: Attempts) {
+  set_time_limit(5m)
+  var all = List<Step>()
+  for Attempt { added, order, opened, meanwhile, spared } in attempts {
+    all.extend([:record(added, order), :open_repair(opened), meanwhile, :finish(spared)])
   }
 
   play(all)
