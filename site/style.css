@@ -22,12 +22,19 @@
 .stats dd { font-variant-numeric: tabular-nums }
 .time { font-variant-numeric: tabular-nums }
 .two-lines { padding-block: .25rem; overflow-wrap: anywhere }
-.two-lines > small { display: block; color: var(--muted-foreground) }
+.two-lines > small { display: block; white-space: normal; color: var(--muted-foreground) }
 .sheet { max-width: 44rem }
 .sheet h2 { font-size: 1rem }
 fieldset.bare { --gap: .625rem; margin: 0; padding: 0; border: 0 }
 dialog.entry { width: 30rem }
 .fields { display: grid; grid-template-columns: repeat(auto-fit, minmax(9rem, 1fr)); gap: 1rem }
+
+/* The ranking has so many columns that they sit closer, to leave room for the defects. */
+@media (min-width: 40.01rem) {
+  .ranking :is(th, td):not(:first-child) { padding-inline: .5rem }
+  .ranking td.wrap { min-width: 6rem }
+  .ranking td:nth-child(3) { min-width: 10rem }
+}
 
 /* Signing in */
 .sign-in { width: 100%; max-width: 24rem; margin-inline: auto }

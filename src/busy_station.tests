@@ -2,12 +2,13 @@
 //
 //     echo 'busy_station().open_tab("/").screenshot("list")' | stet eval src/main.stet
 import calls { Edit }
+import time { Date }
 import server/scenarios { TestClient, wait }
 import ../share/timing { Timing, Unit }
 import ./board { Due }
 import ./checks
-import ./fixtures { end_as_repaired, operator, record, supervisor }
-import ./rows { Details, Finding, Station }
+import ./fixtures { end_as_repaired, operator, record, set_plan, supervisor }
+import ./rows { Details, Finding, Plan, Station }
 import ./station
 import ./people
 
@@ -60,6 +61,14 @@ const defects: List<Details> = [
     location: "Oil store",
     timing: timing(6, 90, :minutes),
   },
+  Details {
+    tag: "VT-3312",
+    defect: "Feed pump 2B vibration monitor has no supply",
+    task: "Take a reading with the hand-held meter.",
+    location: "Feed pump bay",
+    work_order: "WO-48177",
+    timing: timing(10, 1, :hours),
+  },
 ]
 
 // Returns the supervisor.
@@ -71,6 +80,9 @@ pub fn busy_station() -> TestClient {
     Server.people.rename(sue.send(Server.people.list())[0].id, Edit.of("Supervisor", "Sue Okafor"))
   )
   for details in defects { _ = record(details) }
+  set_plan(sue, "WO-48177", Plan { hours: 20 })
+  set_plan(sue, "WO-48177", Plan { hours: 16, date: Date.parse("2027-03-12") })
+  set_plan(sue, "WO-48211", Plan { hours: 6, date: Date.parse("2027-03-02") })
   for round in 0..150 {
     if round == 100 { end_as_repaired(sue, 6, defects[5]) }
     for check in sue.send(Server.board.current()).checks {

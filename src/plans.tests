@@ -13,8 +13,8 @@ import ./work_orders
 import ./station
 import ./rows { Station }
 
-const hours_field = "Hours of work (optional)"
-const date_field = "Planned date (optional)"
+const hours_field = "Hours of work"
+const date_field = "Planned date"
 
 fn save(tab: BrowserTab, field: Str, typed: Str) {
   tab.type(field, typed)

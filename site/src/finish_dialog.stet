@@ -3,7 +3,7 @@ import calls
 import widgets/dialog { AlertDialog }
 import widgets/toasts
 import ../../src/work_orders { Label, Overview }
-import ./layout { Field, TwoLines }
+import ./layout { Field }
 
 // The list follows other people's changes, and the next press after one is stopped.
 pub view FinishDialog(work_order: Label, overview: Overview, on.close) {
@@ -30,7 +30,7 @@ pub view FinishDialog(work_order: Label, overview: Overview, on.close) {
       <fieldset class="stack bare" aria-label="Workarounds to end">
         if @members.is_empty() { <p>"No workarounds are in force under it now."</p> }
         for member in @members {
-          <label>
+          <label class="choice">
             <input
               type="checkbox"
               checked={not @still_needed.has(member.id)}
@@ -42,9 +42,11 @@ pub view FinishDialog(work_order: Label, overview: Overview, on.close) {
                 }
               }
             />
-            <TwoLines second="{member.task} · {member.timing.summary()}">
-              <span class="tag">{member.tag}</span>" {member.defect}"
-            </TwoLines>
+            <span class="what">
+              <span><span class="tag">{member.tag}</span>" {member.defect}"</span>
+              <small>{member.task}</small>
+              <small>{member.timing.summary()}</small>
+            </span>
           </label>
         }
       </fieldset>

@@ -17,10 +17,10 @@ pub view PlanForm(work_order: Label, planning: Planning) {
       toasts.show("The plan is saved.", kind: :success)
     }
   >
-    <h2>"Change the plan"</h2>
+    <hgroup><h2>"Change the plan"</h2><p>"Either can be left empty."</p></hgroup>
     <div class="fields">
-      <Field label="Hours of work (optional)" inputmode="numeric" value={edit @draft.plan.hours}/>
-      <Field label="Planned date (optional)" type="date" value={edit @draft.plan.date}/>
+      <Field label="Hours of work" inputmode="numeric" value={edit @draft.plan.hours}/>
+      <Field label="Planned date" type="date" value={edit @draft.plan.date}/>
     </div>
     <footer><button>"Save the plan"</button></footer>
   </form>

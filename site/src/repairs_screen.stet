@@ -10,7 +10,7 @@ view RepairsScreen() at "/repairs" in Shell {
   live columns = [
     data_table.column("rank", "Rank", cell_class: "card-top"),
     data_table.column("tag", "Repair", cell_class: "wrap"),
-    data_table.column("work_order", "Work order"),
+    data_table.column("work_order", "Work order", cell_class: "wrap"),
     data_table.column("per_shift", "Frees each shift", has_data: false),
     data_table.column("seconds_a_week", "Each week"),
     data_table.column("minutes_spent", "Spent so far"),
@@ -38,7 +38,12 @@ view RepairsScreen() at "/repairs" in Shell {
     </hgroup>
   </header>
   <Savings repairs={@repairs} ticked={@table.selected_rows()}/>
-  <data_table.Table table={@table} label="Repairs" empty="Nothing is waiting to be repaired.">
+  <data_table.Table
+    table={@table}
+    class="ranking"
+    label="Repairs"
+    empty="Nothing is waiting to be repaired."
+  >
     view cell(repair, field) {
       match field {
         "tag" => <div>

@@ -72,7 +72,7 @@ view Figures(overview: Overview) {
         if overview.standing is :ended(_) {
           "No longer needed each week"
         } else if overview.repair is not none {
-          "Its own saving each week"
+          "Its own weekly saving"
         } else {
           "A repair would free each week"
         }
@@ -82,7 +82,7 @@ view Figures(overview: Overview) {
       {timing.summary()}
     </Stat>
     if overview.repair is some(repair) {
-      <Stat label="The whole repair's each week" value={wording.seconds(repair.seconds_a_week)}>
+      <Stat label="The whole repair's" value={wording.seconds(repair.seconds_a_week)}>
         "by ending {repair.workaround_count.with_noun("workaround", "workarounds")}"
       </Stat>
     }
