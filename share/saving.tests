@@ -43,3 +43,11 @@ test "the days to free some hours are rounded up from the exact sum" {
   // This one frees less than a second a week.
   expect Saving.of([minutes_in(999, unit: :days)]).days_to_free(9999) == 9999 * 60 * 999
 }
+
+test "every interval that can be saved goes into the cycle" {
+  for unit in Unit.all {
+    for every in 1..=999 {
+      expect divided(cycle, Integer.from_int(every * unit.length)).remainder.is_zero()
+    }
+  }
+}

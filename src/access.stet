@@ -70,20 +70,22 @@ pub fn State.workarounds_in_force(self, user: User) -> List<(Int, Workaround)> {
 }
 
 pub fn State.workarounds_under(self, _user: User, work_order: Str) -> List<(Int, Workaround)> {
-  @in_force_under(rows.words_key(work_order))
+  order_key = rows.order_key(work_order) else return []
+  @in_force_under(order_key)
 }
 
 pub fn State.lineup(self, _user: User, work_order: Str) -> Lineup {
-  @lineup_of(rows.words_key(work_order))
+  @lineup_of(find_order_key(work_order))
 }
 
 pub fn State.planning(self, _user: User, work_order: Str) -> Planning {
-  @planning_of(rows.words_key(work_order))
+  order_key = rows.order_key(work_order) else return Planning {}
+  @planning_of(order_key)
 }
 
 // The earliest is first.
 pub fn State.replannings_of(self, _user: User, work_order: Str) -> List<Replanning> {
-  @replannings.all().under(rows.words_key(work_order)).values()
+  @replannings.all().under(find_order_key(work_order)).values()
 }
 
 // Each comes with its workaround's number and its position, and the earliest is first.

@@ -151,13 +151,11 @@ fn State.refuse_duplicate(self, id: Int, details: Details) {
 // ## Repairs
 
 pub fn find_order_key(work_order: Str) -> Text {
-  order_key = rows.words_key(work_order)
-  if order_key.is_empty() { fail calls.not_found("There's no such work order.") }
-  order_key
+  rows.order_key(work_order) else fail calls.not_found("There's no such work order.")
 }
 
 pub fn State.change_plan(edit self, tx: Tx, work_order: Str, change: Edit<Planning>) -> Planning {
-  spec key = rows.words_key(work_order)
+  spec key = rows.order_key(work_order) else ""
   spec shown = (old self).saved_planning(key)
 
   // A plan never ends a workaround, moves a clock or changes a burden, or another work order's
@@ -176,15 +174,12 @@ pub fn State.change_plan(edit self, tx: Tx, work_order: Str, change: Edit<Planni
   order_key = find_order_key(work_order)
   current = @planning_of(order_key)
   plan = change.over(current).plan
-  if plan == current.plan { return current }
-  revision = current.revision + 1
-  @replannings.insert((order_key, revision), Replanning {
-    was: current.plan,
-    now: plan,
-    signed: signature(tx),
-  })
+  if plan != current.plan {
+    replanning = Replanning { was: current.plan, now: plan, signed: signature(tx) }
+    @replannings.insert((order_key, current.revision + 1), replanning)
+  }
 
-  Planning { plan, revision }
+  @planning_of(order_key)
 }
 
 // `seen` is the repair as the supervisor's dialog had it.
@@ -196,19 +191,26 @@ pub fn State.finish_repair(
   ticked: [Int],
   note: Note,
 ) {
-  spec key = rows.words_key(work_order)
+  spec key = rows.order_key(work_order) else ""
   spec signed = Signature { user_id: tx.user_id, at: tx.now.round_down(1m) }
 
   // It goes through just when a supervisor has seen the repair as it stands, and ticked some of it.
   claim succeeds
     == (tx.role >= Role.supervisor.rank
+      and rows.order_key(work_order) is not none
       and seen.check_unchanged((old self).lineup_of(key)) returns _
       and ticked.size > 0
       and every id in ticked { (old self).waits_on(id, key) })
 
-  // Each that ends is one that they saw, and it hasn't been edited since.
+  // They saw each workaround that the repair has and no other, and none has been edited since.
   claim if succeeds {
-    every id in ticked { seen.value.edits.has((id, (old self).edit_count(id))) }
+    every id: Int {
+      if (old self).waits_on(id, key) { seen.value.edits.has((id, (old self).edit_count(id))) }
+    }
+  }
+
+  claim if succeeds {
+    every row in seen.value.edits { (old self).waits_on(row.0, key) }
   }
 
   // It ends exactly the ticked ones, or none, and changes nothing else.
@@ -226,21 +228,40 @@ pub fn State.finish_repair(
     }
   }
 
+  claim if succeeds {
+    every id in ticked { @keeps_the_past(old self, id, signed.at) }
+  }
+
   permit(tx, :end)
   order_key = find_order_key(work_order)
   seen.check_unchanged(@lineup_of(order_key))
   if ticked.is_empty() { fail calls.invalid("Tick at least one workaround.") }
-  (members, chosen) = (@in_force_under(order_key), Set.of(ticked))
-  member_ids = Set.of(members.map(row => row.0))
-  if not ticked.all(id => member_ids.has(id)) {
-    fail calls.invalid("That workaround isn't part of this repair.")
+  for done, id in ticked {
+    invariant every i in 0..done { @waits_on(ticked[i], order_key) }
+
+    workaround = @workarounds.get(id) else fail calls.invalid(not_a_member)
+    if workaround.ending is not none or workaround.details.order_key() != order_key {
+      fail calls.invalid(not_a_member)
+    }
   }
 
+  spec before = @workarounds
   ending = Ending { reason: :repaired, note, signed: signature(tx) }
-  for (id, workaround) in members {
-    if chosen.has(id) { @workarounds.put(id, Workaround { ..workaround, ending }) }
+  for done, id in ticked {
+    invariant every other: Int {
+      @workarounds.row(other)
+        == if ticked[..done].has(other) {
+          before.row(other).map(was => Workaround { ..was, ending })
+        } else {
+          before.row(other)
+        }
+    }
+
+    _ = @workarounds.update(id, workaround => { workaround.ending = ending })
   }
 }
+
+const not_a_member = "One of those workarounds isn't part of this repair."
 
 // ## Checks
 

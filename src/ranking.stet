@@ -2,13 +2,18 @@
 import ../share/saving { Saving }
 import ../share/timing { Timing }
 import ./rows { Workaround }
+import ./state
 
 // Workarounds with the same key are one repair.
 pub type RepairKey = work_order(Text) | alone(id: Int)
 
 pub fn repair_key(row: (Int, Workaround)) -> RepairKey {
-  order_key = row.1.details.order_key()
-  if order_key.is_empty() { :alone(row.0) } else { :work_order(order_key) }
+  if row.1.details.order_key() is some(order_key) { :work_order(order_key) } else { :alone(row.0) }
+}
+
+// The ranking's claims share that function with the code, so this holds it to the rule.
+pub proof fn keys_say_what_is_one_repair(a: (Int, Workaround), b: (Int, Workaround)) {
+  claim (repair_key(a) == repair_key(b)) == state.is_one_repair(a, b)
 }
 
 pub data Candidate { repair_key: RepairKey, workarounds: List<(Int, Workaround)>, saving: Saving }

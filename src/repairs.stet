@@ -64,9 +64,50 @@ export query ranked(user: User, db: State, now: Now) -> Repairs {
   }
 
   present = Present(db.settings(user), now)
+  in_force = db.workarounds_in_force(user)
+  best_first = ranking.ranked(in_force)
   var waiting = List<Repair>()
-  for index, candidate in ranking.ranked(db.workarounds_in_force(user)) {
+  for index, candidate in best_first {
+    invariant waiting.size == index
+    invariant every i, line in waiting { line.rank == i + 1 and line.shows(best_first[i]) }
+
     waiting.push(repair(db, user, present, candidate, index + 1))
+  }
+
+  prove every i in 0..waiting.size { waiting[i].is_true_of(db) } by {
+    shows_what_is_saved(waiting[i], best_first[i], db)
+  }
+
+  prove every i in 0..waiting.size {
+    every row in in_force {
+      waiting[i].lists(row.0) == (ranking.repair_key(row) == best_first[i].repair_key)
+    }
+  } by {
+    lists_its_own(waiting[i], best_first[i], db, row)
+  }
+
+  prove every i in 0..waiting.size {
+    every j in 0..i {
+      every k in 0..waiting[i].workarounds.size {
+        not waiting[j].lists(waiting[i].workarounds[k].id)
+      }
+    }
+  } by {
+    row = best_first[i].workarounds[k]
+    prove in_force.has(row) and ranking.repair_key(row) == best_first[i].repair_key
+    lists_its_own(waiting[j], best_first[j], db, row)
+  }
+
+  prove every i in 0..waiting.size {
+    every j in i..waiting.size {
+      saving.frees_at_least(waiting[i].timings(), waiting[j].timings())
+    }
+  }
+
+  prove every i in 1..waiting.size {
+    waiting[i - 1].seconds_a_week >= waiting[i].seconds_a_week
+  } by {
+    saving.rounding_keeps_order(waiting[i - 1].timings(), waiting[i].timings())
   }
 
   repaired = lasting_repairs(db.all_workarounds(user))
@@ -96,6 +137,8 @@ fn lasting_repairs(oldest_first: [(Int, Workaround)]) -> List<(Int, Workaround)>
 }
 
 pub fn repair(db: State, user: User, present: Present, candidate: Candidate, rank: Int) -> Repair {
+  claim result.rank == rank and result.shows(candidate)
+
   (_, oldest) = candidate.workarounds[0]
   plan = db.planning(user, oldest.details.work_order).plan
   Repair {
@@ -140,7 +183,8 @@ spec fn Repair.timings(self) -> [Timing] { @workarounds.map(member => member.tim
 spec fn Repair.is_true_of(self, db: State) -> Bool {
   first = @workarounds.first() else return false
   oldest = db.saved_workaround(first.id) else return false
-  saved = db.saved_in_force().filter(row => state.is_one_repair(row, (first.id, oldest)))
+  saved = db.saved_in_force()
+    .filter(row => ranking.repair_key(row) == ranking.repair_key((first.id, oldest)))
   @workarounds.size == saved.size
     and (every i, member in @workarounds { member.is_true_of(saved[i]) })
     and @tag == oldest.details.tag
@@ -151,4 +195,27 @@ spec fn Member.is_true_of(self, row: (Int, Workaround)) -> Bool {
   details = row.1.details
   (@id, @tag, @defect, @task, @timing)
     == (row.0, details.tag, details.defect, details.task, details.timing)
+}
+
+spec fn Repair.shows(self, candidate: Candidate) -> Bool {
+  @workarounds.size == candidate.workarounds.size
+    and (every i, member in @workarounds { member.is_true_of(candidate.workarounds[i]) })
+    and identical(@timings(), ranking.timings(candidate.workarounds))
+    and @tag == candidate.workarounds.first()?.1.details.tag
+    and @seconds_a_week == candidate.saving.weekly_cost()
+}
+
+proof fn shows_what_is_saved(line: Repair, candidate: Candidate, db: State) {
+  require line.shows(candidate), candidate.is_true_of(db.saved_in_force())
+  require every row in db.saved_in_force() { db.saved_workaround(row.0) == row.1 }
+  claim line.is_true_of(db)
+}
+
+proof fn lists_its_own(line: Repair, candidate: Candidate, db: State, row: (Int, Workaround)) {
+  require line.shows(candidate), candidate.is_true_of(db.saved_in_force())
+  require every saved in db.saved_in_force() { db.saved_workaround(saved.0) == saved.1 }
+  require db.saved_in_force().has(row)
+  claim line.lists(row.0) == (ranking.repair_key(row) == candidate.repair_key)
+
+  if candidate.workarounds.find(row) is some(i) { prove line.workarounds[i].id == row.0 }
 }

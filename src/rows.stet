@@ -59,8 +59,13 @@ pub data Details {
 // Two workarounds with the same key are for the same check on the same equipment.
 pub fn Details.check_key(self) -> (Text, Text) { (words_key(@tag), words_key(@task)) }
 
-// Work orders are compared as tags are. A blank one's key is empty.
-pub fn Details.order_key(self) -> Text { words_key(@work_order) }
+// Work orders are compared as tags are. A blank one has no key.
+pub fn order_key(work_order: Str) -> Text? {
+  key = words_key(work_order)
+  if key.is_empty() { none } else { key }
+}
+
+pub fn Details.order_key(self) -> Text? { order_key(@work_order) }
 
 pub fn words_key(text: Str) -> Text { unicode.name_key(unicode.words(text).join(" ")) }
 

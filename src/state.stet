@@ -73,8 +73,8 @@ pub data RewordingIndexes { made_at: store.Index<Moment>, moved_from: store.Inde
 pub RewordingIndexes is store.Indexes<(Int, Int), Rewording> {
   fn add_keys(edit self, _key: (Int, Int), rewording: Rewording) {
     @made_at.add(rewording.signed.at)
-    order_key = rewording.was.order_key()
-    if order_key != rewording.now.order_key() { @moved_from.add(order_key) }
+    order_key = rewording.was.order_key() else return
+    if rewording.now.order_key() != order_key { @moved_from.add(order_key) }
   }
 }
 
@@ -89,9 +89,18 @@ pub const store_options: saved_state.Options = saved_state.Options {
   },
 }
 
-// The workarounds that are one repair, the oldest first. A blank work order has none.
-fn State.in_force_under(self, order_key: Str) -> List<(Int, Workaround)> {
-  if order_key.is_empty() { return [] }
+// The workarounds that are one repair, the oldest first.
+fn State.in_force_under(self, order_key: Text) -> List<(Int, Workaround)> {
+  claim every row in result {
+    @workarounds.row(row.0) == row.1 and @waits_on(row.0, order_key)
+  }
+
+  claim every id: Int {
+    if @waits_on(id, order_key) {
+      any row in result { row.0 == id }
+    }
+  }
+
   all = @workarounds.all().to_list()
   all.filter(row => row.1.ending is none and row.1.details.order_key() == order_key)
 }

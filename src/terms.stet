@@ -30,16 +30,13 @@ spec fn is_same_check(a: Details, b: Details) -> Bool {
 }
 
 pub spec fn is_one_repair(a: (Int, Workaround), b: (Int, Workaround)) -> Bool {
-  (a_words, b_words) =
-    (rows.words_key(a.1.details.work_order), rows.words_key(b.1.details.work_order))
-  if a_words.is_empty() or b_words.is_empty() { a.0 == b.0 } else { a_words == b_words }
+  a.1.details.order_key() == b.1.details.order_key()
+    and (a.1.details.order_key() is not none or a.0 == b.0)
 }
 
 spec fn State.waits_on(self, id: Int, order_key: Text) -> Bool {
   workaround = @workarounds.row(id) else return false
-  workaround.ending is none
-    and not order_key.is_empty()
-    and rows.words_key(workaround.details.work_order) == order_key
+  workaround.ending is none and workaround.details.order_key() == order_key
 }
 
 // By the rules, every edit adds one of these records, and none is ever dropped.
@@ -62,7 +59,7 @@ spec fn State.keeps_the_past(self, before: State, id: Int, now: Moment) -> Bool 
 // ## Plans
 
 pub spec fn State.saved_planning(self, order_key: Text) -> Planning {
-  revision = @replannings.count_under(order_key)
+  revision = min(@replannings.count_in(:under(order_key)), 1 << 50)
   latest = @replannings.row((order_key, revision)) else return Planning { revision }
   Planning { plan: latest.now, revision }
 }

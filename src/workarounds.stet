@@ -81,7 +81,7 @@ export query one(user: User, db: State, now: Now, id: Int) -> Overview {
     details: workaround.details,
     recorded: signed(db, present, workaround.recorded),
     standing,
-    has_work_order: not workaround.details.order_key().is_empty(),
+    has_work_order: workaround.details.order_key() is not none,
     repair: whole_repair(db, user, workaround),
     check_count: progress.count,
     minutes_spent: db.minutes_spent(user, id),
