@@ -162,8 +162,8 @@ test "if the repair has changed since the dialog opened, nothing ends, and it's 
     tags = meddle(sam, each(Meddling.all))
     before = in_force()
 
-    // The page may or may not have heard of it yet.
-    wait(each(0s, 3s))
+    // The page may or may not have heard of it yet, or may have shown it long ago.
+    wait(each(0s, 3s, 15m))
     tab.click(confirm)
     expect in_force() == before and before.has("LT-1")
     expect tab.texts(css("dialog label .tag")) == tags and tab.has_text(role(:dialog), "changed")
@@ -194,6 +194,35 @@ test "what was unticked stays so when the repair changes" with scenarios, test_t
     _ = meddle(supervisor(), :join)
     for _ in 0..2 { tab.click(confirm) }
     expect in_force() == ["PT-2", "TE-3"]
+  })
+}
+
+test "a dialog that's opened again has them all ticked, and ends what it shows"
+    with scenarios, test_tabs {
+  play(() => {
+    record_cabinet()
+    tab = open_dialog()
+    toggle(tab, 2)
+    tab.type("Note (optional)", "New power supply")
+    wait(5s)
+    if each(true, false) { tab.reload() } else { tab.click("Cancel") }
+    tab.click("Mark repaired")
+    expect tab.texts(css("dialog label:has(:checked) .tag")) == ["LT-1", "PT-2"]
+    tab.click(confirm)
+    expect in_force() == ["FD-4", "TE-3"]
+  })
+}
+
+test "a repair whose reply is lost is marked once, and the supervisor isn't told it changed"
+    with scenarios, test_tabs {
+  play(() => {
+    record_cabinet()
+    tab = open_dialog()
+    toggle(tab, 2)
+    tab.set_network(:lost_reply(1), only: "/_calls/work_orders/finish")
+    tab.click(confirm)
+    wait(20s)
+    expect in_force() == ["FD-4", "PT-2", "TE-3"] and tab.count(css("dialog.entry")) == 0
   })
 }
 
