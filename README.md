@@ -4,8 +4,10 @@ A control room's list of the manual checks that unrepaired equipment demands, an
 
 - **Shift list:** what's overdue and what's due next, the burden on this shift and the next, and anything found abnormal. Operators log their checks here.
 - **Handover:** what any shift spent, what happened in it, and what it left for the next crew. A new shift pattern or time zone regroups past handovers too.
-- **Repairs:** ranked by the minutes they'd free. Tick several to add them up.
+- **Repairs:** ranked by the minutes they'd free. Tick several to add them up. Workarounds with the same work order are one repair, which has a screen where a supervisor plans it and marks it repaired.
 - **Workarounds:** each defect and its history. Supervisors record, edit and end them.
+
+A workaround can't wait on two repairs, since it has just one work order. If it needs both, give it the one that will be done last.
 
 NOTES.md has who may do what, the rules, and the questions that the brief leaves open.
 
@@ -25,7 +27,8 @@ The proofs take Stet's word for its store and for who is signed in. They say not
 - Only a supervisor can record, edit or end a workaround, set the shifts or rename anyone. A workaround that has ended never changes, and none is removed.
 - A workaround's timing only changes with a record of the old and the new one, and those records are never changed or dropped.
 - The same goes for its tag, defect, task, location and work order. Such a record is made only if one of them changed.
-- Every recording, edit, new timing, ending, check, note and strike is signed by whoever called, in the minute that it's saved.
+- Only a supervisor can change a plan, and only with a record of the old and the new one. Those records are never changed or dropped.
+- Every recording, edit, new timing, ending, change of plan, check, note and strike is signed by whoever called, in the minute that it's saved.
 - Only an operator or a supervisor can log anything, on a workaround that's in force, for a time in the last 12 hours.
 - A check only counts if it was done at least half an interval from every other that counts. That goes by the interval when it was done or when it's logged, whichever is shorter.
 - Nothing that's logged is edited. Only the check that was logged last can be struck out, and what it reported stays on record. That takes a supervisor, or its author within 12 hours of logging it if nothing was abnormal.
@@ -39,7 +42,9 @@ The proofs take Stet's word for its store and for who is signed in. They say not
 - On a workaround in force, an operator's note is accepted unless it's blank, and so is a strike by someone who may make it. A supervisor who has seen it as it stands can always end it.
 - An edit of a workaround or of the shifts saves what was typed. Neither those nor an ending goes through if someone else has changed what the supervisor was looking at.
 - A supervisor's new workaround is refused just when the same check is in force already, and no edit makes a new duplicate. Which words count as the same is only tested.
-- Editing or ending a workaround doesn't change whether an earlier handover has it, or with what timing. Setting the shifts changes no check or workaround.
+- Marking a repair ends exactly the ticked workarounds, as repaired and with the note, or else changes nothing. It takes a supervisor, at least one tick and no tick outside that repair. The supervisor has to have seen just the workarounds that it has now, with no edit since, and then it's never refused unless one has come and gone meanwhile. Noticing one that came and went is only tested.
+- A plan is saved as it was typed, and only over the plan that the supervisor saw. It changes nothing but that work order's plan.
+- Editing or ending a workaround, alone or with its repair, doesn't change whether an earlier handover has it, or with what timing. Setting the shifts changes no check or workaround.
 
 **These are proved of what the screens are sent,** going by the saved rows. That the shift list and a handover are never refused is only tested.
 - The shift list has each workaround in force once, with its own tag, task and place, the soonest first. Its countdown runs to one interval after the check that was done most recently, and it's overdue just when that has passed. Shifts play no part in that.
@@ -47,24 +52,27 @@ The proofs take Stet's word for its store and for who is signed in. They say not
 - A check is counted as late just when it was done more than an interval after the one before it, going by the interval that it had then. Finding the one before is only tested.
 - The server offers someone a strike just when it would accept it from them.
 - Adding up checks for two shifts loses no minute at the handover, and counts none twice.
-- The ranking has each workaround in force once, with its own tag and the time that it would free in a week. None is below one that would free less.
+- The ranking has each workaround in force in exactly one repair, with its own tag, defect and timing. Two are in the same repair just when they have the same work order, and it isn't blank. Which work orders count as the same, or as blank, is only tested.
+- A repair frees the sum of what its workarounds would, and none is below one that would free less. The sums are over a cycle that every interval goes into, which is checked on every call.
 
 ## What's only tested
 A plain model follows random days at a station with several workarounds (src/random_days.tests), and the screens' answers have to match it after every step. Page tests compare what's drawn with answers worked out by hand.
 - When each shift begins and ends, including when the clocks change.
 - A handover's carried-over checks, log, counts and chart. The burden's percentage, the abnormal findings on the list, and each workaround's history.
-- The order of repairs that tie, the time spent so far, and the time already given back.
-- That a supervisor's valid edit is accepted. Which earlier timing applied at a given time, since the claims share that helper with the code.
+- The order of repairs that tie, the time spent so far, days waiting, and the time already given back.
+- Which plan the ranking and the shift list show, how soon it pays back, and when it's past its date.
+- A repair's own screen, including that Mark repaired lists what the server takes to have been seen. The whole repair's saving on a workaround's screen, and what the forms say it would join.
+- That a supervisor's valid edit or plan is accepted. Which earlier timing applied at a given time, since the claims share that helper with the code.
 - The dialog's warnings, and which check a repeat is said to repeat.
 - Everything that the page does: taking Undo away, times in words, drawings, the saving for each shift, keeping the number that a dialog was opened with, and keeping an entry's time when it's sent again.
 - That a visitor, or someone who has left, sees nothing about the station, and that only supervisors see email addresses, invite people or give roles.
 - That an invitation's sender is recorded, and that disabling or demoting them withdraws it. That none outlives its recorded sender is also checked on every change that a supervisor makes.
-- Several operators at once, lost replies, crashes and restarts. The races are tried in only a few orders.
+- Several operators or supervisors at once, lost replies, crashes and restarts. The races are tried in only a few orders.
 
 The app can't tell whether a check was really done, or took the minutes that the supervisor allowed for it.
 
 ## Reading the code
-Start with src/rows.stet, which has what's saved, then src/rules.stet, src/changes.stet and src/access.stet. The sums are in schedule, burden, ranking and shifts.stet, and src/terms.stet has the terms that the claims use. The other files in src/ answer the screens, which are in site/src/. src/busy_station.tests fills a station to take screenshots of. After changing a saved type, run `stet accept`.
+Start with src/rows.stet, which has what's saved, then src/rules.stet, src/changes.stet and src/access.stet. The sums are in schedule, burden, ranking and shifts.stet and in share/saving.stet, and src/terms.stet has the terms that the claims use. The other files in src/ answer the screens, which are in site/src/. src/busy_station.tests fills a station to take screenshots of. After changing a saved type, run `stet accept`.
 
 The whole crew shares every row, so none is wrapped in `Private`. The station's tables are private to their module instead, and reading one takes a signed-in user.
 

@@ -21,7 +21,7 @@ pub const longest_delay = 720
 
 pub const seconds_in_a_week = 7 * 24 * 60 * 60
 
-// What the check costs on average, and so what a repair would free. It's rounded down.
+// What the check costs on average, and so what ending it would free. It's rounded down.
 pub fn Timing.seconds_a_week(self) -> Int { @minutes * seconds_in_a_week / @interval_minutes() }
 
 // For example, "every hour" or "every 30 minutes".
