@@ -42,7 +42,7 @@ The proofs take Stet's word for its store and for who is signed in. They say not
 - On a workaround in force, an operator's note is accepted unless it's blank, and so is a strike by someone who may make it. A supervisor who has seen it as it stands can always end it.
 - An edit of a workaround or of the shifts saves what was typed. Neither those nor an ending goes through if someone else has changed what the supervisor was looking at.
 - A supervisor's new workaround is refused just when the same check is in force already, and no edit makes a new duplicate. Which words count as the same is only tested.
-- Marking a repair ends exactly the ticked workarounds, as repaired and with the note, or else changes nothing. It takes a supervisor, at least one tick and no tick outside that repair. The supervisor has to have seen just the workarounds that it has now, with no edit since, and then it's never refused unless one has come and gone meanwhile. Noticing one that came and went is only tested.
+- Marking a repair ends exactly the ticked workarounds, as repaired and with the note, or else changes nothing. It goes through just when a supervisor ticks at least one of its workarounds and no others, and has seen the repair as it stands. That means the same workarounds, with no edit since. Noticing one that joined and left again meanwhile is only tested.
 - A plan is saved as it was typed, and only over the plan that the supervisor saw. It changes nothing but that work order's plan.
 - Editing or ending a workaround, alone or with its repair, doesn't change whether an earlier handover has it, or with what timing. Setting the shifts changes no check or workaround.
 
