@@ -52,14 +52,15 @@ test "a workaround's screen has its own saving and the whole repair's" with scen
   play(() => {
     record_cabinet()
     tab = viewer("vi").open_tab("/workarounds/1")
-    expect figures(tab)[2..6] == ["28 h", "10 min every hour", "56 h", "by ending 2 workarounds"]
+    expect figures(tab)[2..6]
+      == ["28 h", "10 min every hour", "56 h", "a week, by ending 2 workarounds"]
 
     // With no work order, its own saving is the repair's.
     tab.visit("/workarounds/2")
     expect figures(tab)[2..] == ["42 h", "15 min every hour", "0 min", "0 checks"]
     end_as_repaired(supervisor(), 1, cabinet[0])
     tab.visit("/workarounds/3")
-    expect figures(tab)[4..6] == ["28 h", "by ending 1 workaround"]
+    expect figures(tab)[4..6] == ["28 h", "a week, by ending 1 workaround"]
     tab.visit("/workarounds/1")
     expect figures(tab)[2..] == ["28 h", "10 min every hour", "0 min", "0 checks"]
   })

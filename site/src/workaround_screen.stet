@@ -82,8 +82,8 @@ view Figures(overview: Overview) {
       {timing.summary()}
     </Stat>
     if overview.repair is some(repair) {
-      <Stat label="The whole repair's" value={wording.seconds(repair.seconds_a_week)}>
-        "by ending {repair.workaround_count.with_noun("workaround", "workarounds")}"
+      <Stat label="The whole repair frees" value={wording.seconds(repair.seconds_a_week)}>
+        "a week, by ending {repair.workaround_count.with_noun("workaround", "workarounds")}"
       </Stat>
     }
     <Stat label="Spent on it so far" value={wording.minutes(overview.minutes_spent)}>
