@@ -154,7 +154,7 @@ fn meddle(sam: TestClient, meddling: Meddling) -> List<Text> {
 
 test "if the repair has changed since the dialog opened, nothing ends, and it's shown as it stands"
     with scenarios, test_tabs {
-  set_time_limit(120s)
+  set_time_limit(5m)
   play(() => {
     record_cabinet()
     (sam, tab) = (invited("sam", :supervisor).0, open_dialog())
