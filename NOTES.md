@@ -3,9 +3,10 @@
 ## Open questions about the spec
 Each says what the app does today, and keeps its number when others are settled.
 
-6. **Should finishing a repair clear its plan?** It doesn't, since a plan stays with its work order.
-   So a workaround that's recorded under that work order later gets the old estimate and date, which
-   may be "Past its date", until a supervisor changes them.
+7. **May an ending be put before a check or an edit?** It may not, since the record would then have a
+   check on a workaround that had ended, or a change to one (rules 6 and 7). So if the fitter finished
+   at 16:30 and an operator still did the check at 17:00, the earliest ending is 17:00. And a
+   supervisor who edits a workaround at 19:00, even its work order, can't then end it before 19:00.
 
 ## Who may do what
 | | Viewer | Operator | Supervisor |
@@ -43,6 +44,8 @@ until it's sent again.
 11. Marking a repair ends exactly the workarounds that a supervisor saw and ticked, or none of them.
 12. Only a supervisor changes a plan, and never without a lasting record.
 13. A plan never ends a workaround, moves a clock or changes a burden.
+14. No workaround ends before it was recorded, or ahead of time.
+15. Every screen agrees on when a workaround ended.
 
 ## Other rules that a user would notice
 - Times are kept to the minute, and shown in the station's time zone, which is UTC until it's set.
@@ -56,7 +59,7 @@ until it's sent again.
 - A check is late or on time by the one that was done just before it, so logging or striking out a
   forgotten check can change the next one's lateness.
 - Once an operator has pressed Log it, the dialog's minutes count up by themselves, so an entry
-  that has to be sent again keeps its time.
+  that has to be sent again keeps its time. So do an ending's, unless it's refused.
 - A check has to take less time than its interval.
 - A new interval runs from the last check. A check is late or on time by the interval that it had
   until the minute that it was done, so a shorter one can make the next check late at once. New
@@ -70,14 +73,21 @@ until it's sent again.
 - A workaround ends as repaired or withdrawn. Only a repair counts as time given back. If the same
   check on the same tag comes back, it gives nothing back until it's repaired again, and then once.
   Those that were repaired under one work order count as one repair.
+- An ending can be given as 0 to 720 whole minutes ago, and counts from then. Its status, its line in
+  the history and its shift's log have that time. Neither that shift's handover nor a later one
+  carries it over, and one on the dot of a handover is the new shift's.
+- An ending can't be put back to before the workaround was last checked or edited, though the same
+  minute will do. A check goes by when it was done, and a repeat is a check too. A note, a check that's
+  struck out or a change of plan doesn't stop it. A refusal names the workaround and says why, and the
+  dialog keeps what was typed.
 - An abnormal finding needs a note. It stays at the top of the shift list for the shift in which
   it's logged and the next, whenever it was found. The newest report is first.
 - A note or a repeat doesn't move the clock or add to the burden. A repeat never takes the place of a
   check that's struck out.
 - Strike out and Undo are offered only while that person may use them.
 - An entry that arrives after its workaround has ended is refused, even if it was done before.
-- A past handover changes if one of its checks is logged late or struck out. It shows a workaround's
-  present tag and task, with the timing that it had then.
+- A past handover changes if one of its checks is logged late or struck out, or an ending is put back
+  to before it. It shows a workaround's present tag and task, with the timing that it had then.
 - A check belongs to the shift in which it's done. One on the dot of a handover is the new shift's.
 - The burden expects each check to be done when it's due, and an overdue one to be done now, once.
 - Workarounds in force with the same work order are one repair. Work orders are compared as tags are.
@@ -92,14 +102,17 @@ until it's sent again.
 - A plan has an estimate of 1 to 9,999 whole hours and a date, which may be past. Each is optional.
   A save is refused if someone else has changed the plan unseen, even if they changed it back. One
   that changes nothing leaves no line.
-- A plan stays with its work order, whichever workarounds come and go. A work order with none in
-  force still has its screen, where the plan and its changes can be read, and the plan changed.
+- A plan stays with its work order, whichever workarounds come and go, and when the repair is
+  finished. A work order with none in force still has its screen, where the plan and its changes can
+  be read, and the plan changed.
 - "Pays back in" is the estimate divided by the time freed in a day, rounded up to whole days. The
   ranking can be sorted by it, but rank goes by time freed.
+- On a tablet 820 px wide, the ranking shows all of its columns without scrolling sideways.
 - The shift list has the planned date beside each of that repair's checks. Once that day is over in
   the station's zone, it's marked "Past its date" wherever the present plan is shown.
-- Mark repaired ends the ticked workarounds, of which there has to be one, each with the same note.
-  The others keep their clocks, and remain as that repair.
+- Mark repaired ends the ticked workarounds, of which there has to be one, each with the same note
+  and time. If that time is refused for one, none ends. The others play no part in that, keep their
+  clocks, and remain as that repair.
 - Mark repaired ends nothing if a workaround has joined, left, ended or been edited since its dialog
   opened, even if that was undone. The dialog then has the repair as it stands, and keeps the note and
   what was unticked. A check, a note or a new plan doesn't stop it.
