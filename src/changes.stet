@@ -105,13 +105,17 @@ pub fn State.end_workaround(
   seen: Seen<Details>,
   reason: Reason,
   take note: Note,
+  minutes_ago: MinutesAgo,
 ) {
-  // A supervisor who is looking at a workaround as it stands can always end it.
+  spec ended_at = tx.now.round_down(1m) - 1m * minutes_ago
+
+  // A supervisor who is looking at a workaround as it stands is only turned away for a time that
+  // can't be right.
   claim if tx.role >= Role.supervisor.rank
       and (old self).is_in_force(id)
       and (old @workarounds).row(id) is some(was)
       and seen.check_unchanged(was.details) returns _ {
-    succeeds
+    succeeds == (old self).could_have_ended(id, tx.now, minutes_ago)
   }
 
   // Nobody ends one that has changed since they read it, and ending it doesn't edit it.
@@ -123,17 +127,31 @@ pub fn State.end_workaround(
 
   claim if succeeds {
     @workarounds.row(id)?.ending is some(ending)
-      and (ending.reason, ending.note) == (reason, old note)
+      and (ending.reason, ending.note, ending.at()) == (reason, old note, ended_at)
       and @workarounds.differs_only_at(old @workarounds, id)
   }
 
-  claim if succeeds { @keeps_the_past(old self, id, tx.now.round_down(1m)) }
+  claim if succeeds {
+    @keeps_the_past(old self, id, ended_at) and @is_gone_after(id, ended_at)
+  }
 
   permit(tx, :end)
   var workaround = @in_force(id)
   seen.check_unchanged(workaround.details)
-  workaround.ending = Ending { reason, note, signed: signature(tx) }
+  ending = Ending { reason, note, signed: signature(tx), minutes_ago }
+  @refuse_too_early(workaround, ending)
+  workaround.ending = ending
   @workarounds.put(id, workaround)
+}
+
+fn State.refuse_too_early(self, workaround: Workaround, ending: Ending) {
+  if ending.at() >= workaround.recorded.at { return }
+  (calendar, now) = (Calendar(@station), ending.signed.at)
+  (given, earliest) = (calendar.near(ending.at(), now), calendar.near(workaround.recorded.at, now))
+  fail calls.invalid(
+    "{workaround.details.tag} can't have ended at {given}, since it was recorded at {earliest}.",
+    field: "minutes_ago",
+  )
 }
 
 // If two supervisors recorded the same check, it would be done twice and counted twice.

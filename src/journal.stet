@@ -96,7 +96,7 @@ fn decisions_on(id: Int, workaround: Workaround) -> List<Event> {
 
   if workaround.ending is some(ending) {
     event = signed(id, :ended, ending.signed, ending.reason.title)
-    events.push(Event { ..event, note: ending.note })
+    events.push(Event { ..event, at: ending.at(), note: ending.note })
   }
 
   events

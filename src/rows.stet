@@ -81,7 +81,10 @@ pub table Reason | title: Str {
   withdrawn      | "Withdrawn"
 }
 
-pub data Ending { reason: Reason, note: Note, signed: Signature }
+// A supervisor may get to a desk some time after a workaround has ended. `signed` is when they did.
+pub data Ending { reason: Reason, note: Note, signed: Signature, minutes_ago: MinutesAgo = 0 }
+
+pub fn Ending.at(self) -> Moment { @signed.at - 1m * @minutes_ago }
 
 pub data Workaround {
   details: Details,
@@ -91,7 +94,7 @@ pub data Workaround {
 }
 
 pub fn Workaround.was_in_force_before(self, until: Moment) -> Bool {
-  @recorded.at < until and not (@ending is some(ending) and ending.signed.at < until)
+  @recorded.at < until and not (@ending is some(ending) and ending.at() < until)
 }
 
 pub fn Workaround.timing_before(self, until: Moment) -> Timing {

@@ -21,6 +21,7 @@ import ./rows {
   Replanning, Report, Retiming, Rewording, Signature, Station, UserName, Workaround,
 }
 import ./schedule
+import ./shifts { Calendar }
 
 pub type State {
   // By user id. Others are shown these, and not email addresses.

@@ -362,5 +362,5 @@ test "a duplicate that an earlier release let in can still be logged, edited and
   db.workarounds.insert(3, Workaround { ..hourly("LT-1"), details: spaced })
   expect db.log_check(edit tx, 3, 1, Finding {}, 0).is_counted
   expect db.revise_workaround(tx, 3, Edit.of(spaced, moved)) == moved
-  db.end_workaround(tx, 3, Seen.of(moved), :withdrawn, "")
+  db.end_workaround(tx, 3, Seen.of(moved), :withdrawn, "", 0)
 }

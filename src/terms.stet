@@ -56,6 +56,19 @@ spec fn State.keeps_the_past(self, before: State, id: Int, now: Moment) -> Bool 
   }
 }
 
+// Whether no handover after `ended_at` carries this workaround over.
+spec fn State.is_gone_after(self, id: Int, ended_at: Moment) -> Bool {
+  workaround = @workarounds.row(id) else return false
+  every handover: Moment {
+    if handover > ended_at { not workaround.was_in_force_before(handover) }
+  }
+}
+
+spec fn State.could_have_ended(self, id: Int, now: Moment, minutes_ago: Int) -> Bool {
+  workaround = @workarounds.row(id) else return false
+  workaround.recorded.at <= now.round_down(1m) - 1m * minutes_ago
+}
+
 // ## Plans
 
 pub spec fn State.saved_planning(self, order_key: Text) -> Planning {

@@ -10,6 +10,7 @@ import ./shifts { Present }
 import ./state { State }
 
 pub type Details = rows.Details
+pub type MinutesAgo = rows.MinutesAgo
 pub type Note = rows.Note
 pub type Reason = rows.Reason
 
@@ -71,7 +72,7 @@ export query one(user: User, db: State, now: Now, id: Int) -> Overview {
     :ended(Ended {
       reason: ending.reason,
       note: ending.note,
-      signed: signed(db, present, ending.signed),
+      signed: signed(db, present, Signature { ..ending.signed, at: ending.at() }),
     })
   } else {
     :in_force(present.near(progress.next_due), present.minutes_until(progress.next_due))
@@ -117,6 +118,7 @@ export mutation end(
   seen: Seen<Details>,
   reason: Reason,
   note: Note,
+  minutes_ago: MinutesAgo = 0,
 ) {
-  db.end_workaround(tx, id, seen, reason, note)
+  db.end_workaround(tx, id, seen, reason, note, minutes_ago)
 }

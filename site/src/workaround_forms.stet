@@ -178,6 +178,13 @@ pub view EndDialog(id: Int, details: Details, on.close) {
         }
       </fieldset>
       <Field label="Note (optional)" name="note" autocomplete="off"/>
+      <Field
+        label="Minutes since it ended"
+        name="minutes_ago"
+        inputmode="numeric"
+        required
+        value="0"
+      />
       <footer>
         <button type="button" on.click={on.close()}>"Cancel"</button>
         <button class="primary">"End it"</button>

@@ -1,0 +1,156 @@
+// Saying when a workaround really ended.
+import test_tabs { BrowserTab, css, role }
+import server/scenarios { wait }
+import ./board
+import ./fixtures { figures, gauge, log, operator, record, supervisor, under }
+import ./main { play }
+import ./rows { Details }
+
+const minutes_field = "Minutes since it ended"
+const repaired = "It has been repaired"
+const withdrawn = "It's no longer needed, or was recorded by mistake"
+
+const three: List<Details> = [
+  under("WO-7", gauge("LT-1")),
+  under("WO-7", gauge("PT-2")),
+  gauge("TE-3", minutes: 15),
+]
+
+fn record_three() {
+  for details in three { _ = record(details) }
+}
+
+fn open_ending(id: Int, reason: Str) -> BrowserTab {
+  tab = supervisor().open_tab("/workarounds/{id}")
+  tab.click("End workaround")
+  tab.click(reason)
+  tab
+}
+
+fn end_it(tab: BrowserTab, typed: Str) {
+  tab.type(minutes_field, typed)
+  tab.click("End it")
+}
+
+fn in_force() -> List<Text> {
+  supervisor().send(Server.board.current()).checks.map(check => check.tag).sorted()
+}
+
+fn status(tab: BrowserTab, id: Int) -> Text {
+  tab.visit("/workarounds/{id}")
+  figures(tab)[..2].join(" ")
+}
+
+fn given_back(tab: BrowserTab) -> List<Text> {
+  tab.visit("/repairs")
+  figures(tab)[4..]
+}
+
+data Handover { carried: List<Text>, endings: List<Text> }
+
+// On 1 March, shift 1 is the day's and 2 is the night's.
+fn handover(tab: BrowserTab, shift: Int) -> Handover {
+  tab.visit("/handover?day=2027-03-01&shift={shift}")
+  Handover {
+    carried: tab.texts(css("[aria-label='Carried over'] tbody .tag")).sorted(),
+    endings: tab.texts(css("[aria-label=Log] tbody tr")).filter(line => line.contains("Ended")),
+  }
+}
+
+// ## End workaround
+
+test "a workaround counts as ended from the time given, which is now unless it's changed"
+    with scenarios, test_tabs {
+  play(() => {
+    (typed, time, aside) = each(("90", "09:30", ", logged 1 h 30 min afterward"), ("", "11:00", ""))
+    record_three()
+    _ = log(operator("ann"), 1, 1)
+    wait(2h)
+    tab = open_ending(1, repaired)
+    expect tab.value(minutes_field) == "0"
+    if typed.is_empty() { tab.click("End it") } else { end_it(tab, typed) }
+
+    line = "Ended Repaired{aside} Supervisor"
+    expect status(tab, 1) == "Repaired 1 Mar 2027, {time} by Supervisor"
+    expect tab.texts(css("tbody tr"))[0] == "1 Mar 2027, {time} {line}"
+    expect handover(tab, 1)
+      == Handover { carried: ["PT-2", "TE-3"], endings: ["{time} LT-1 {line}"] }
+    expect in_force() == ["PT-2", "TE-3"]
+    expect supervisor().send(Server.board.current()).next_shift.minutes == 5 * 60
+    expect given_back(tab) == ["2 h a shift", "by 1 repair"]
+  })
+}
+
+test "an ending on the dot of a handover is the new shift's, and a minute earlier the old one's"
+    with scenarios, test_tabs {
+  play(() => {
+    is_on_the_dot = each(true, false)
+    record_three()
+    wait(10h)
+    tab = open_ending(3, withdrawn)
+    end_it(tab, if is_on_the_dot { "60" } else { "61" })
+    (day, night) = (handover(tab, 1), handover(tab, 2))
+    if is_on_the_dot {
+      expect day == Handover { carried: ["LT-1", "PT-2", "TE-3"], endings: [] }
+      expect night.endings == ["18:00 TE-3 Ended Withdrawn, logged 1 h afterward Supervisor"]
+    } else {
+      expect day.endings == ["17:59 TE-3 Ended Withdrawn, logged 1 h 1 min afterward Supervisor"]
+      expect day.carried == ["LT-1", "PT-2"] and night.endings.is_empty()
+    }
+
+    expect night.carried == ["LT-1", "PT-2"]
+    expect given_back(tab) == ["0 min a shift", "by 0 repairs"]
+  })
+}
+
+test "an ending takes whole minutes from 0 to 720" with scenarios, test_tabs {
+  play(() => {
+    record_three()
+    wait(13h)
+    tab = open_ending(1, repaired)
+    for typed in ["721", "-1", "1.5", ""] {
+      end_it(tab, typed)
+      expect tab.attribute(minutes_field, "aria-invalid") == "true"
+      expect tab.value(minutes_field) == typed and in_force().has("LT-1")
+    }
+
+    end_it(tab, "720")
+    expect status(tab, 1) == "Repaired 1 Mar 2027, 10:00 by Supervisor"
+  })
+}
+
+test "the server holds an ending to those minutes too, whatever the page does" with scenarios {
+  play(() => {
+    _ = record(gauge("LT-1"))
+    wait(13h)
+    timing = `"timing":{"every":1,"unit":"hours","minutes":10}`
+    seen =
+      `{"tag":"LT-1","defect":"LT-1 has failed","task":"Read the gauge at LT-1",` + timing + "}"
+    for (minutes, code) in [("721", 400), ("-1", 400), ("1.5", 400), ("720", 200)] {
+      call =
+        `{"id":1,"reason":"repaired","note":"","seen":` + seen + `,"minutes_ago":` + minutes + "}"
+      expect supervisor().post("/_calls/workarounds/end", call).status() == code
+    }
+  })
+}
+
+test "a workaround can't end before it was recorded, and the dialog keeps what was typed"
+    with scenarios, test_tabs {
+  play(() => {
+    record_three()
+    wait(1h)
+    tab = open_ending(1, repaired)
+    tab.type("Note (optional)", "New transmitter")
+    end_it(tab, "61")
+    expect tab.has_text(
+      role(:dialog),
+      "LT-1 can't have ended at 08:59, since it was recorded at 09:00.",
+    )
+    expect (tab.value("Note (optional)"), tab.value(minutes_field)) == ("New transmitter", "61")
+    expect tab.is_checked(repaired) and in_force().has("LT-1")
+
+    end_it(tab, "60")
+    expect status(tab, 1) == "Repaired 1 Mar 2027, 09:00 by Supervisor"
+    expect tab.texts(css("tbody tr"))[0].ends_with("New transmitter")
+  })
+}
