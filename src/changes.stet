@@ -208,17 +208,20 @@ pub fn State.finish_repair(
   seen: Seen<Lineup>,
   ticked: [Int],
   note: Note,
+  minutes_ago: MinutesAgo,
 ) {
   spec key = rows.order_key(work_order) else ""
   spec signed = Signature { user_id: tx.user_id, at: tx.now.round_down(1m) }
+  spec ended_at = signed.at - 1m * minutes_ago
 
-  // It goes through just when a supervisor has seen the repair as it stands, and ticked some of it.
+  // It goes through just when a supervisor has seen the repair as it stands, ticked some of it, and
+  // given a time that can be right for those.
   claim succeeds
     == (tx.role >= Role.supervisor.rank
       and rows.order_key(work_order) is not none
       and seen.check_unchanged((old self).lineup_of(key)) returns _
       and ticked.size > 0
-      and every id in ticked { (old self).waits_on(id, key) })
+      and every id in ticked { (old self).waits_on(id, key) and (old self).could_have_ended(id, tx.now, minutes_ago) })
 
   // They saw each workaround that the repair has and no other, and none has been edited since.
   claim if succeeds {
@@ -239,7 +242,7 @@ pub fn State.finish_repair(
       if ticked.has(id) {
         (old @workarounds).row(id) is some(was)
           and @workarounds.row(id)
-            == Workaround { ..was, ending: Ending { reason: :repaired, note, signed } }
+            == Workaround { ..was, ending: Ending { reason: :repaired, note, signed, minutes_ago } }
       } else {
         @workarounds.row(id) == (old @workarounds).row(id)
       }
@@ -247,24 +250,26 @@ pub fn State.finish_repair(
   }
 
   claim if succeeds {
-    every id in ticked { @keeps_the_past(old self, id, signed.at) }
+    every id in ticked { @keeps_the_past(old self, id, ended_at) and @is_gone_after(id, ended_at) }
   }
 
   permit(tx, :end)
   order_key = find_order_key(work_order)
   seen.check_unchanged(@lineup_of(order_key))
   if ticked.is_empty() { fail calls.invalid("Tick at least one workaround.") }
+  ending = Ending { reason: :repaired, note, signed: signature(tx), minutes_ago }
   for done, id in ticked {
-    invariant every i in 0..done { @waits_on(ticked[i], order_key) }
+    invariant every i in 0..done { @waits_on(ticked[i], order_key) and @could_have_ended(ticked[i], tx.now, minutes_ago) }
 
     workaround = @workarounds.get(id) else fail calls.invalid(not_a_member)
     if workaround.ending is not none or workaround.details.order_key() != order_key {
       fail calls.invalid(not_a_member)
     }
+
+    @refuse_too_early(workaround, ending)
   }
 
   spec before = @workarounds
-  ending = Ending { reason: :repaired, note, signed: signature(tx) }
   for done, id in ticked {
     invariant every other: Int {
       @workarounds.row(other)

@@ -1,10 +1,11 @@
 // Saying when a workaround really ended.
 import test_tabs { BrowserTab, css, role }
+import time { Date }
 import server/scenarios { wait }
 import ./board
-import ./fixtures { figures, gauge, log, operator, record, supervisor, under }
+import ./fixtures { figures, gauge, log, operator, record, set_plan, supervisor, under, wo_7 }
 import ./main { play }
-import ./rows { Details }
+import ./rows { Details, Plan }
 
 const minutes_field = "Minutes since it ended"
 const repaired = "It has been repaired"
@@ -152,5 +153,85 @@ test "a workaround can't end before it was recorded, and the dialog keeps what w
     end_it(tab, "60")
     expect status(tab, 1) == "Repaired 1 Mar 2027, 09:00 by Supervisor"
     expect tab.texts(css("tbody tr"))[0].ends_with("New transmitter")
+  })
+}
+
+// ## Mark repaired
+
+fn open_repair() -> BrowserTab {
+  tab = supervisor().open_tab(wo_7)
+  tab.click("Mark repaired")
+  tab
+}
+
+fn mark_it(tab: BrowserTab, typed: Str) {
+  tab.type(minutes_field, typed)
+  tab.click("End the ticked ones")
+}
+
+test "a repair that's marked after the handover is in the log of the shift that it was done in"
+    with scenarios, test_tabs {
+  play(() => {
+    record_three()
+    ann = operator("ann")
+    wait(7h)
+    for id in [1, 2] { _ = log(ann, id, 1) }
+    wait(3h)
+    tab = open_repair()
+    expect tab.value(minutes_field) == "0"
+    tab.type("Note (optional)", "New power supply")
+    mark_it(tab, "150")
+
+    line = "Ended Repaired, logged 2 h 30 min afterward Supervisor New power supply"
+    expect handover(tab, 2) == Handover { carried: ["TE-3"], endings: [] }
+    expect handover(tab, 1)
+      == Handover { carried: ["TE-3"], endings: ["16:30 PT-2 {line}", "16:30 LT-1 {line}"] }
+    expect figures(tab)[0] == "20 min" and figures(tab)[6..] == ["1", "of 1 workaround"]
+    for id in [1, 2] {
+      expect status(tab, id) == "Repaired 1 Mar 2027, 16:30 by Supervisor"
+    }
+  })
+}
+
+test "a time that's refused for one ticked workaround ends none, and unticked ones play no part"
+    with scenarios, test_tabs {
+  play(() => {
+    record_three()
+    wait(1h)
+    _ = record(under("WO-7", gauge("FD-4", minutes: 5)))
+    wait(1h)
+    tab = open_repair()
+    tab.type("Note (optional)", "New power supply")
+    mark_it(tab, "90")
+    expect tab.has_text(
+      role(:dialog),
+      "FD-4 can't have ended at 09:30, since it was recorded at 10:00.",
+    )
+    expect (tab.value("Note (optional)"), tab.value(minutes_field)) == ("New power supply", "90")
+    expect in_force() == ["FD-4", "LT-1", "PT-2", "TE-3"]
+
+    tab.click(css("dialog label:nth-of-type(3) input[type=checkbox]"))
+    tab.click("End the ticked ones")
+    for id in [1, 2] {
+      expect status(tab, id) == "Repaired 1 Mar 2027, 09:30 by Supervisor"
+    }
+
+    tab.visit("/repairs")
+    expect tab.texts(css("tbody .tag")) == ["TE-3", "FD-4", "WO-7"]
+    expect tab.texts(css(".saving")) == ["3 h", "1 h"]
+  })
+}
+
+test "a plan stays with its work order when the repair is finished" with scenarios, test_tabs {
+  play(() => {
+    record_three()
+    set_plan(supervisor(), "WO-7", Plan { hours: 16, date: Date.parse("2027-03-05") })
+    wait(1h)
+    tab = open_repair()
+    mark_it(tab, "30")
+    expect in_force() == ["TE-3"]
+    _ = record(three[0])
+    tab.visit("/repairs")
+    expect tab.texts(css("tbody tr"))[1].ends_with("WO-7 2 h 28 h 0 min 0 16 h 5 Mar 2027 4 days")
   })
 }

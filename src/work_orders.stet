@@ -13,6 +13,7 @@ import ./state { State }
 
 pub type Label = rows.Label
 pub type Lineup = state.Lineup
+pub type MinutesAgo = rows.MinutesAgo
 pub type Note = rows.Note
 pub type Planning = state.Planning
 
@@ -56,8 +57,9 @@ export mutation finish(
   seen: Seen<Lineup>,
   ticked: List<Int>,
   note: Note,
+  minutes_ago: MinutesAgo = 0,
 ) {
-  db.finish_repair(tx, work_order, seen, ticked, note)
+  db.finish_repair(tx, work_order, seen, ticked, note, minutes_ago)
 }
 
 // ## The plan

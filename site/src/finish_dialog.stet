@@ -51,6 +51,7 @@ pub view FinishDialog(work_order: Label, overview: Overview, on.close) {
         }
       </fieldset>
       <Field label="Note (optional)" name="note" autocomplete="off"/>
+      <Field label="Minutes since it ended" name="minutes_ago" inputmode="numeric" required value="0"/>
       <footer>
         <button type="button" on.click={on.close()}>"Cancel"</button>
         <button class="primary">"End the ticked ones"</button>
