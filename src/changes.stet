@@ -139,17 +139,30 @@ pub fn State.end_workaround(
   var workaround = @in_force(id)
   seen.check_unchanged(workaround.details)
   ending = Ending { reason, note, signed: signature(tx), minutes_ago }
-  @refuse_too_early(workaround, ending)
+  @refuse_too_early(id, workaround, ending)
   workaround.ending = ending
   @workarounds.put(id, workaround)
 }
 
-fn State.refuse_too_early(self, workaround: Workaround, ending: Ending) {
-  if ending.at() >= workaround.recorded.at { return }
+// An ending can't be put back past a check or an edit, or the record would have one on a workaround
+// that had ended. The refusal names the latest of them, which is the earliest time that will do.
+fn State.refuse_too_early(self, id: Int, workaround: Workaround, ending: Ending) {
+  claim fails == not @allows_ending(id, workaround, ending.at(), ending.minutes_ago)
+
+  var earliest = workaround.recorded.at, event = "recorded"
+  if ending.minutes_ago > 0 {
+    if @last_edited(id, workaround) is some(at) and at > earliest {
+      (earliest, event) = (at, "edited")
+    }
+
+    if @last_checked(id) is some(at) and at > earliest { (earliest, event) = (at, "checked") }
+  }
+
+  if ending.at() >= earliest { return }
   (calendar, now) = (Calendar(@station), ending.signed.at)
-  (given, earliest) = (calendar.near(ending.at(), now), calendar.near(workaround.recorded.at, now))
+  (given, limit) = (calendar.near(ending.at(), now), calendar.near(earliest, now))
   fail calls.invalid(
-    "{workaround.details.tag} can't have ended at {given}, since it was recorded at {earliest}.",
+    "{workaround.details.tag} can't have ended at {given}, since it was {event} at {limit}.",
     field: "minutes_ago",
   )
 }
@@ -221,7 +234,9 @@ pub fn State.finish_repair(
       and rows.order_key(work_order) is not none
       and seen.check_unchanged((old self).lineup_of(key)) returns _
       and ticked.size > 0
-      and every id in ticked { (old self).waits_on(id, key) and (old self).could_have_ended(id, tx.now, minutes_ago) })
+      and every id in ticked {
+        (old self).waits_on(id, key) and (old self).could_have_ended(id, tx.now, minutes_ago)
+      })
 
   // They saw each workaround that the repair has and no other, and none has been edited since.
   claim if succeeds {
@@ -250,7 +265,9 @@ pub fn State.finish_repair(
   }
 
   claim if succeeds {
-    every id in ticked { @keeps_the_past(old self, id, ended_at) and @is_gone_after(id, ended_at) }
+    every id in ticked {
+      @keeps_the_past(old self, id, ended_at) and @is_gone_after(id, ended_at)
+    }
   }
 
   permit(tx, :end)
@@ -259,14 +276,16 @@ pub fn State.finish_repair(
   if ticked.is_empty() { fail calls.invalid("Tick at least one workaround.") }
   ending = Ending { reason: :repaired, note, signed: signature(tx), minutes_ago }
   for done, id in ticked {
-    invariant every i in 0..done { @waits_on(ticked[i], order_key) and @could_have_ended(ticked[i], tx.now, minutes_ago) }
+    invariant every i in 0..done {
+      @waits_on(ticked[i], order_key) and @could_have_ended(ticked[i], tx.now, minutes_ago)
+    }
 
     workaround = @workarounds.get(id) else fail calls.invalid(not_a_member)
     if workaround.ending is not none or workaround.details.order_key() != order_key {
       fail calls.invalid(not_a_member)
     }
 
-    @refuse_too_early(workaround, ending)
+    @refuse_too_early(id, workaround, ending)
   }
 
   spec before = @workarounds

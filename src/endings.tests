@@ -1,11 +1,18 @@
 // Saying when a workaround really ended.
+import calls { Seen }
+import tasks
 import test_tabs { BrowserTab, css, role }
 import time { Date }
 import server/scenarios { wait }
 import ./board
-import ./fixtures { figures, gauge, log, operator, record, set_plan, supervisor, under, wo_7 }
+import ./checks
+import ./fixtures {
+  figures, gauge, log, operator, record, revise, set_plan, supervisor, under, wo_7,
+}
 import ./main { play }
-import ./rows { Details, Plan }
+import ./rows { Details, Finding, Plan }
+import ./work_orders
+import ./workarounds
 
 const minutes_field = "Minutes since it ended"
 const repaired = "It has been repaired"
@@ -233,5 +240,93 @@ test "a plan stays with its work order when the repair is finished" with scenari
     _ = record(three[0])
     tab.visit("/repairs")
     expect tab.texts(css("tbody tr"))[1].ends_with("WO-7 2 h 28 h 0 min 0 16 h 5 Mar 2027 4 days")
+  })
+}
+
+// ## What has happened since
+
+table Obstacle | word: Str {
+  check        | "checked"
+  repeat       | "checked"
+  new_words    | "edited"
+  new_timing   | "edited"
+}
+
+test "an ending can't be put back to before a check or an edit" with scenarios, test_tabs {
+  set_time_limit(2m)
+  play(() => {
+    (obstacle, is_whole_repair) = (each(Obstacle.all), each(false, true))
+    record_three()
+    ann = operator("ann")
+    wait(50m)
+    _ = log(ann, 2, 1, minutes_ago: if obstacle is :repeat { 0 } else { 50 })
+    wait(10m)
+    match obstacle {
+      :check | :repeat => expect log(ann, 2, 2).is_counted == (obstacle is :check)
+      :new_words => revise(supervisor(), 2, three[1], Details { ..three[1], location: "Roof" })
+      :new_timing => revise(supervisor(), 2, three[1], under("WO-7", gauge("PT-2", every: 2)))
+    }
+
+    wait(1h)
+    tab = if is_whole_repair { open_repair() } else { open_ending(2, repaired) }
+    for (typed, time) in [("200", "07:40"), ("61", "09:59")] {
+      if is_whole_repair { mark_it(tab, typed) } else { end_it(tab, typed) }
+      refusal = if is_whole_repair and time == "07:40" {
+        Text("LT-1 can't have ended at 07:40, since it was recorded at 09:00.")
+      } else {
+        "PT-2 can't have ended at {time}, since it was {obstacle.word} at 10:00."
+      }
+
+      expect tab.has_text(role(:dialog), refusal) and in_force().size == 3
+    }
+
+    if is_whole_repair { mark_it(tab, "60") } else { end_it(tab, "60") }
+    expect status(tab, 2) == "Repaired 1 Mar 2027, 10:00 by Supervisor"
+  })
+}
+
+test "a note, a struck check, a plan or an earlier check that was logged late doesn't stop it"
+    with scenarios, test_tabs {
+  play(() => {
+    record_three()
+    ann = operator("ann")
+    wait(90m)
+    _ = log(ann, 1, 1, minutes_ago: 70)
+    ann.send(Server.checks.strike(1, log(ann, 1, 2).serial))
+    ann.send(Server.checks.add_note(1, Finding { note: "The fitters finished an hour ago" }))
+    set_plan(supervisor(), "WO-7", Plan { hours: 2 })
+    _ = log(ann, 3, 1)
+    tab = open_repair()
+    mark_it(tab, "60")
+    expect status(tab, 1) == "Repaired 1 Mar 2027, 09:30 by Supervisor"
+
+    // Once the ending is saved, even a check from before it comes too late.
+    expect log(ann, 2, 1, minutes_ago: 80) fails e and e.message.contains("already ended")
+  })
+}
+
+test "when a check races with an ending that's put back before it, just one of them is saved"
+    with scenarios {
+  play(() => {
+    record_three()
+    (sue, ann) = (supervisor(), operator("ann"))
+    wait(1h)
+    lineup = Seen.of(sue.send(Server.work_orders.one("WO-7")).lineup)
+    racing = [
+      ann.new_call(Server.checks.log(2, 1, Finding {})),
+      if each(true, false) {
+        sue.new_call(Server.work_orders.finish("WO-7", lineup, [1, 2], "", 30))
+      } else {
+        sue.new_call(Server.workarounds.end(2, Seen.of(three[1]), :repaired, "", 30))
+      },
+    ]
+
+    first = each(0, 1)
+    simulate(only: [], () => {
+      statuses = tasks.map_index(2, i => racing[(first + i) % 2].send().status())
+      expect statuses.count(status => status == 200) == 1 and statuses.all(status => status < 500)
+      is_checked = statuses[first] == 200
+      expect in_force().has("PT-2") == is_checked and (in_force().size == 3) == is_checked
+    })
   })
 }

@@ -62,6 +62,12 @@ pub State is saved_state.Stored {
     )
     proved require kept_on_record
 
+    kept_endings = tx.keeps_rule(
+      "a workaround doesn't end before it was recorded, checked or edited",
+      ends_last(before, after),
+    )
+    proved require kept_endings
+
     kept_timings = tx.keeps_rule(
       "each new timing is recorded, and earlier ones are kept",
       keeps_timings(before, after),
@@ -146,6 +152,28 @@ fn stays_on_record(before: State, after: State) -> Bool {
     was = old_row else return true
     was.ending is none and new_row?.recorded == was.recorded
   })
+}
+
+// An ending is signed in the present minute, and its minutes can't be negative, so none is ahead of
+// time.
+fn ends_last(before: State, after: State) -> Bool {
+  after.workarounds.all_changes(before.workarounds, (id, _, new_row) => {
+    workaround = new_row else return true
+    ending = workaround.ending else return true
+    at = ending.signed.at - 1m * ending.minutes_ago
+    workaround.recorded.at <= at
+      and (ending.minutes_ago == 0 or after.has_nothing_after(id, workaround, at))
+  })
+}
+
+fn State.has_nothing_after(self, id: Int, workaround: Workaround, at: Moment) -> Bool {
+  claim result == (@is_unchecked_after(id, at) and @is_unedited_after(id, workaround, at))
+
+  remarks = @remarks.all().under(id).to_list()
+  (@last_done(id)?.report.done_at else at) <= at
+    and remarks.all(((_, remark)) => remark.kind is not :repeat or remark.report.done_at <= at)
+    and @rewordings.all().under(id).to_list().all(((_, rewording)) => rewording.signed.at <= at)
+    and workaround.retimings.all(retiming => retiming.signed.at <= at)
 }
 
 // Past handovers are worked out from a workaround's retimings.

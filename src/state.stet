@@ -167,6 +167,19 @@ fn State.last_done(self, id: Int) -> Check? {
 
 fn State.last_logged(self, id: Int) -> Check? { @checks.get((id, @checks.count_under(id))) }
 
+// When anyone last did the check, whether that counted or was a repeat.
+fn State.last_checked(self, id: Int) -> Moment? {
+  repeats = @remarks.all().under(id).values().filter(remark => remark.kind is :repeat)
+  var times = repeats.map(remark => remark.report.done_at)
+  if @last_done(id) is some(check) { times.push(check.report.done_at) }
+  times.max()
+}
+
+fn State.last_edited(self, id: Int, workaround: Workaround) -> Moment? {
+  reworded = @rewordings.all().under(id).values().map(rewording => rewording.signed.at)
+  (reworded + workaround.retimings.map(retiming => retiming.signed.at)).max()
+}
+
 // Returns the check that an entry would repeat, or the nearest if there are several. `number` is
 // the one that the list showed when the operator opened the item.
 fn State.repeated_by(

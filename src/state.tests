@@ -127,6 +127,44 @@ test "a workaround stays on record, and is final once it ends" {
   expect not is_allowed("sue", :supervisor, db => db.workarounds.put(1, later))
 }
 
+fn force_end(edit db: State, id: Int, at: Int) {
+  ending = Ending { reason: :repaired, note: "", signed: signed_by("sue"), minutes_ago: 100 - at }
+  _ = db.workarounds.update(id, workaround => { workaround.ending = ending })
+}
+
+test "a workaround doesn't end before it was recorded, checked or edited" {
+  (obstacle, is_too_early) = (each(1..=5), each(false, true))
+  var before = sample_state()
+  before.workarounds.insert(3, hourly("LT-3", recorded: signed_by("sue", at: 30)))
+  (id, earliest) = match obstacle {
+    1 => (3, 30)
+    2 => (1, 20)  // Its note is later, and doesn't matter.
+    3 => (4, 10)
+    4 => {
+      before.add_remark(1, report_by("bo", 40), :repeat)
+      (1, 40)
+    }
+    else => {
+      _ = before.rewordings.update((4, 1), it => { it.signed = signed_by("sue", at: 50) })
+      (4, 50)
+    }
+  }
+
+  var after = copy before, tx = saved_state.fake_tx("sue", minute(100), Role.supervisor.rank)
+  force_end(edit after, id, if is_too_early { earliest - 1 } else { earliest })
+  saved_state.run_rules(before, after, edit tx)
+  expect (tx.broken_rule is not none) == is_too_early
+}
+
+test "a check that was logged while the clock was fast doesn't stop an ending in the present minute" {
+  before = sample_state()
+  var after = copy before, tx = saved_state.fake_tx("sue", minute(15), Role.supervisor.rank)
+  expect after.end_workaround(tx, 1, Seen.of(gauge("LT-1")), :repaired, "", 1) fails _
+  after.end_workaround(tx, 1, Seen.of(gauge("LT-1")), :repaired, "", 0)
+  saved_state.run_rules(before, after, edit tx)
+  expect tx.broken_rule is none
+}
+
 // Returns whether Sue may make this edit to the workaround that has been retimed once.
 fn may_edit(make_edit: fn(edit Workaround)) -> Bool {
   is_allowed("sue", :supervisor, db => {

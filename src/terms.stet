@@ -66,7 +66,36 @@ spec fn State.is_gone_after(self, id: Int, ended_at: Moment) -> Bool {
 
 spec fn State.could_have_ended(self, id: Int, now: Moment, minutes_ago: Int) -> Bool {
   workaround = @workarounds.row(id) else return false
-  workaround.recorded.at <= now.round_down(1m) - 1m * minutes_ago
+  @allows_ending(id, workaround, now.round_down(1m) - 1m * minutes_ago, minutes_ago)
+}
+
+// What was saved while the server's clock was fast doesn't stop an ending in the present minute.
+spec fn State.allows_ending(
+  self,
+  id: Int,
+  workaround: Workaround,
+  at: Moment,
+  minutes_ago: Int,
+) -> Bool {
+  workaround.recorded.at <= at
+    and (minutes_ago == 0 or @is_unchecked_after(id, at) and @is_unedited_after(id, workaround, at))
+}
+
+spec fn State.is_unchecked_after(self, id: Int, at: Moment) -> Bool {
+  every key: (Int, Int) {
+    if key.0 == id {
+      (if @checks.row(key) is some(check) { check.report.done_at <= at })
+        and (if @remarks.row(key) is some(remark) and remark.kind is :repeat {
+          remark.report.done_at <= at
+        })
+    }
+  }
+}
+
+spec fn State.is_unedited_after(self, id: Int, workaround: Workaround, at: Moment) -> Bool {
+  (every retiming in workaround.retimings { retiming.signed.at <= at }) and every key: (Int, Int) {
+    if key.0 == id and @rewordings.row(key) is some(rewording) { rewording.signed.at <= at }
+  }
 }
 
 // ## Plans
