@@ -3,6 +3,7 @@
 // model is written from NOTES.md, and uses none of the app's own sums.
 import calls { Edit, Seen }
 import time { TimeOfDay }
+import extra/data_table { Query }
 import server/backend
 import server/saved_state
 import server/saved_state { Tx }
@@ -10,6 +11,7 @@ import ./board
 import ./checks
 import ./fixtures { gauge, march, under }
 import ./handover
+import ./history
 import ./plans
 import ./repairs
 import ./roles { Role }
@@ -77,21 +79,30 @@ type Step =
   | move(Pick, Order)
   | schedule(Order, hours: Hours?, day: Day?)
   | open_repair(Pick)
-  | finish(spared: Pick?)
-  | end(Pick, Reason)
+  | finish(spared: Pick?, ago: Ago)
+  | end(Pick, Reason, Ago)
   | set_shifts(Pattern, starts_at_seven: Bool)
 
 // ## The model
 // Times are minutes since midnight on 1 March.
 
 data Done { at: Int, minutes: Int, serial: Text = "", seen_by: Set<Person> = Set() }
-data Said { at: Int, logged_at: Int, note: Text, is_abnormal: Bool, is_counted: Bool }
+
+data Said {
+  at: Int,
+  logged_at: Int,
+  note: Text,
+  is_abnormal: Bool,
+  is_counted: Bool,
+  is_note: Bool = false,
+}
 
 data Defect {
   id: Int,
   tag: Text,
   order: Order,
   plans: List<(Int, Plan)>,  // each with the time that it was set
+  edited_at: Int = 0,
   ended: (Int, Reason)? = none,
   done: List<Done> = [],  // in the order that they were logged
   said: List<Said> = [],  // everything reported that hasn't been struck out
@@ -137,6 +148,10 @@ fn Defect.log(edit self, person: Person, now: Int, ago: Ago, finding: Finding) -
   if is_counted { @done.push(Done { at, minutes: @plan().minutes }) }
   @said.push(Said { at, logged_at: now, note, is_abnormal, is_counted })
   is_counted
+}
+
+fn Defect.could_end(self, at: Int) -> Bool {
+  at >= @recorded_at() and at >= @edited_at and @said.all(said => said.is_note or said.at <= at)
 }
 
 fn Model.in_force(self) -> List<Defect> { @defects.filter(defect => defect.ended is none) }
@@ -255,20 +270,29 @@ fn Play.open_repair(edit self, index: Int) {
   @dialog = Dialog { order, lineup }
 }
 
-fn Play.finish(edit self, edit tx: Tx, spared: Pick?) {
+fn Play.finish(edit self, edit tx: Tx, spared: Pick?, ago: Ago) {
   if @dialog is none { @open_repair(0) }
   Dialog { order, lineup, is_stale } = @dialog.take() else return
   ticked = lineup.edits.map(row => row.0).filter(id => id - 1 != spared)
-  work_orders.finish(edit @db, edit tx, order.typed, Seen.of(lineup), ticked, "") catch _ {
-    expect is_stale or ticked.is_empty()
+  at = @model.now - ago.minutes
+  is_refused =
+    is_stale or ticked.is_empty() or ticked.any(id => not @model.defects[id - 1].could_end(at))
+  work_orders.finish(
+    edit @db,
+    edit tx,
+    order.typed,
+    Seen.of(lineup),
+    ticked,
+    "",
+    ago.minutes,
+  ) catch _ {
+    expect is_refused
     return
   }
 
-  expect not is_stale and not ticked.is_empty()
+  expect not is_refused
   for defect in @model.waiting_on(order.number) {
-    if defect.id - 1 != spared {
-      @model.defects[defect.id - 1].ended = (@model.now, :repaired)
-    }
+    if defect.id - 1 != spared { @model.defects[defect.id - 1].ended = (at, :repaired) }
   }
 }
 
@@ -301,7 +325,7 @@ fn Play.take_step(edit self, edit tx: Tx, step: Step, note: Str) {
       @model.schedules[order.number] = (hours, day)
     }
     :open_repair(pick) => @open_repair(pick % count)
-    :finish(spared) => @finish(edit tx, spared)
+    :finish(spared, ago) => @finish(edit tx, spared, ago)
     :set_shifts(pattern, starts_at_seven) => {
       hour = if starts_at_seven { 7 } else { 6 }
       first_start = TimeOfDay.of(hour, 0, 0) else panic("that isn't an hour")
@@ -310,7 +334,7 @@ fn Play.take_step(edit self, edit tx: Tx, step: Step, note: Str) {
       @model.first_start = hour * 60
       @model.length = if pattern is :two { 720 } else { 480 }
     }
-    :note(pick, _) | :strike(pick) | :retime(pick, _) | :move(pick, _) | :end(pick, _) => {
+    :note(pick, _) | :strike(pick) | :retime(pick, _) | :move(pick, _) | :end(pick, _, _) => {
       edit defect = @model.defects[pick % count]
       if defect.ended is none { change_one(edit @db, edit tx, edit defect, now, step, note) }
     }
@@ -322,7 +346,14 @@ fn change_one(edit db: State, edit tx: Tx, edit defect: Defect, now: Int, step: 
   match step {
     :note(_, is_abnormal) => {
       checks.add_note(edit db, edit tx, id, Finding { note, is_abnormal })
-      defect.said.push(Said { at: now, logged_at: now, note, is_abnormal, is_counted: false })
+      defect.said.push(Said {
+        at: now,
+        logged_at: now,
+        note,
+        is_abnormal,
+        is_counted: false,
+        is_note: true,
+      })
     }
     :strike(_) => if defect.done.pop() is some(done) {
       checks.strike(edit db, edit tx, id, done.serial)
@@ -336,12 +367,28 @@ fn change_one(edit db: State, edit tx: Tx, edit defect: Defect, now: Int, step: 
       defect.order = order
       _ = workarounds.revise(edit db, edit tx, id, Edit.of(was, defect.details()))
     }
-    :end(_, reason) => {
-      workarounds.end(edit db, edit tx, id, Seen.of(was), reason, "")
-      defect.ended = (now, reason)
+    :end(_, reason, ago) => {
+      at = now - ago.minutes
+      workarounds.end(
+        edit db,
+        edit tx,
+        id,
+        Seen.of(was),
+        reason,
+        "",
+        ago.minutes,
+      ) catch calls.CallError(e) {
+        expect not defect.could_end(at) and e.message.starts_with("{defect.tag} can't")
+        return
+      }
+
+      expect defect.could_end(at)
+      defect.ended = (at, reason)
     }
     else => {}
   }
+
+  if defect.details() != was { defect.edited_at = now }
 }
 
 // ## Comparing the screens
@@ -399,6 +446,28 @@ fn Model.expect_handover(self, report: handover.Handover, shifts_ago: Int) {
   logged = report.log.filter(entry => entry.kind is :check | :repeat | :note)
   expect logged.map(entry => (entry.note, entry.kind is :check)).sorted()
     == said.map(one => (one.note, one.is_counted)).sorted()
+
+  ended = @defects.filter_map(defect => {
+    (at, _) = try defect.ended
+    if start <= at < end { (defect.id, clock_text(at)) } else { none }
+  })
+
+  expect report.log
+      .filter(entry => entry.kind is :ended)
+      .map(entry => (entry.id, entry.time))
+      .sorted()
+    == ended
+}
+
+fn clock_text(at: Int) -> Text { "{(at % 1440 / 60).zero_pad(2)}:{(at % 60).zero_pad(2)}" }
+
+fn Play.expect_ending(self, defect: Defect) {
+  (at, _) = defect.ended else return
+  (user, stamp) = (backend.fake_user("vi"), "{1 + at / 1440} Mar 2027, {clock_text(at)}")
+  expect workarounds.one(user, @db, @clock(), defect.id).standing is :ended(status)
+    and status.signed.starts_with(stamp)
+  lines = history.of(user, @db, defect.id, Query { page_size: 100 }).entries
+  expect lines.filter(line => line.kind is :ended).map(line => line.time) == [stamp]
 }
 
 // Every plan's interval goes into five days a whole number of times.
@@ -442,6 +511,7 @@ fn Play.expect_screens(self) {
   (user, now) = (backend.fake_user("vi"), @clock())
   @model.expect_list(board.current(user, @db, now))
   @model.expect_ranking(repairs.ranked(user, @db, now))
+  for defect in @model.defects { @expect_ending(defect) }
 
   var report = handover.report(user, @db, now, none, 1)
   @model.expect_handover(report, 0)
@@ -513,7 +583,39 @@ test "so does every screen when repairs are marked as they change" (attempts: At
   set_time_limit(5m)
   var all = List<Step>()
   for Attempt { added, order, opened, meanwhile, spared } in attempts {
-    all.extend([:record(added, order), :open_repair(opened), meanwhile, :finish(spared)])
+    all.extend([:record(added, order), :open_repair(opened), meanwhile, :finish(spared, :now)])
+  }
+
+  play(all)
+}
+
+// Nor do they often put an ending back past a handover, or close to a check or an edit.
+data Closing {
+  added: Plan,
+  order: Order,
+  first: Wait,
+  meanwhile: Step,
+  then: Wait,
+  ago: Ago,
+  is_whole_repair: Bool,
+}
+
+type Closings = List<Closing> where 3 <= it.size <= 4
+
+test "so does every screen when endings are given some time afterward" (closings: Closings) {
+  set_time_limit(5m)
+  var all = List<Step>()
+  for index, closing in closings {
+    all.extend([:record(closing.added, closing.order), :wait(closing.first), closing.meanwhile])
+    if index % 2 == 0 { all.push(:wait_for_handover(true)) }
+    all.extend([:wait(closing.then), :open_repair(index)])
+    all.push(
+      if closing.is_whole_repair {
+        :finish(none, closing.ago)
+      } else {
+        :end(index, :repaired, closing.ago)
+      }
+    )
   }
 
   play(all)
