@@ -2,21 +2,29 @@
 import calls
 import widgets/dialog { AlertDialog }
 import widgets/toasts
-import ../../src/work_orders { Label, Overview }
+import ../../src/work_orders { Label, MinutesAgo, Overview }
 import ./layout { Field }
+import ./minutes_ago_field { MinutesAgoField }
 
 // The list follows other people's changes, and the next press after one is stopped.
 pub view FinishDialog(work_order: Label, overview: Overview, on.close) {
   live decision = calls.deciding_on(overview.lineup)
   live members = overview.repair?.workarounds else []
   var still_needed = Set<Int>()
+  var minutes_ago: MinutesAgo? = 0
+  var is_held_up = false
 
   <AlertDialog class="entry" role="dialog" aria-label="Mark repaired" on.close={on.close()}>
     <form
       key={work_order}
       on.submit={
         ticked = @members.map(member => member.id).filter(id => not @still_needed.has(id))
-        await Server.work_orders.finish(work_order, @decision.seen, ticked, form)
+        @is_held_up = true
+        await Server.work_orders.finish(work_order, @decision.seen, ticked, form) catch e {
+          @is_held_up = e.kind is not :invalid  // A refusal leaves what was typed.
+          fail e
+        }
+
         toasts.show("Ended {ticked.size.with_noun("workaround", "workarounds")}.", kind: :success)
         await on.close()
       }
@@ -51,7 +59,11 @@ pub view FinishDialog(work_order: Label, overview: Overview, on.close) {
         }
       </fieldset>
       <Field label="Note (optional)" name="note" autocomplete="off"/>
-      <Field label="Minutes since it ended" name="minutes_ago" inputmode="numeric" required value="0"/>
+      <MinutesAgoField
+        label="Minutes since it ended"
+        minutes_ago={edit @minutes_ago}
+        is_counting={@is_held_up}
+      />
       <footer>
         <button type="button" on.click={on.close()}>"Cancel"</button>
         <button class="primary">"End the ticked ones"</button>

@@ -4,6 +4,7 @@ import widgets/toasts
 import ../../src/board { Due }
 import ../../src/checks { MinutesAgo, Receipt }
 import ./layout { Field }
+import ./minutes_ago_field { MinutesAgoField }
 import ./undo
 
 // `latest` is the same workaround as the list has it now, which is none if it has ended.
@@ -36,37 +37,17 @@ pub view LogDialog(check: Due, latest: Due?, on.close) {
         </p>
       }
       <FindingFields label="Reading or note (optional)"/>
-      <MinutesAgoField minutes_ago={edit @minutes_ago} is_counting={@has_tried}/>
+      <MinutesAgoField
+        label="Minutes since you did it"
+        minutes_ago={edit @minutes_ago}
+        is_counting={@has_tried}
+      />
       <footer>
         <button type="button" on.click={on.close()}>"Cancel"</button>
         <button class="primary">"Log it"</button>
       </footer>
     </form>
   </AlertDialog>
-}
-
-// The server counts these minutes back from when the entry arrives. So once the operator has tried
-// to send it, they go on counting up, and a later try still gives the time that the check was done.
-view MinutesAgoField(edit minutes_ago: MinutesAgo?, is_counting: Bool) {
-  task count_up {
-    run while is_counting
-
-    var counted_to = Clock.monotonic()
-    loop {
-      await sleep(counted_to + 1m - Clock.monotonic())
-      passed = (Clock.monotonic() - counted_to) / 1m
-      counted_to += 1m * passed
-      if @minutes_ago is some(minutes) { @minutes_ago = MinutesAgo.of(minutes + passed) }
-    }
-  }
-
-  <Field
-    label="Minutes since you did it"
-    name="minutes_ago"
-    inputmode="numeric"
-    required
-    value={edit @minutes_ago}
-  />
 }
 
 // `number` is the one that the dialog was opened with.

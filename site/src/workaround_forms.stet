@@ -7,8 +7,9 @@ import widgets/toasts
 import ../../share/timing { Timing, Unit }
 import ../../share/wording
 import ../../src/work_orders { Label }
-import ../../src/workarounds { Details, Reason }
+import ../../src/workarounds { Details, MinutesAgo, Reason }
 import ./layout { Field, OnlyIfAllowed, Shell, TwoLines }
+import ./minutes_ago_field { MinutesAgoField }
 import ../../src/account
 
 view RecordScreen() at "/workarounds/new" in Shell {
@@ -155,12 +156,19 @@ table explanation(reason: Reason) -> Str {
 
 pub view EndDialog(id: Int, details: Details, on.close) {
   live decision = calls.deciding_on(details)
+  var minutes_ago: MinutesAgo? = 0
+  var is_held_up = false
 
   <AlertDialog class="entry" role="dialog" aria-label="End this workaround" on.close={on.close()}>
     <form
       key={id}
       on.submit={
-        await Server.workarounds.end(id, @decision.seen, form)
+        @is_held_up = true
+        await Server.workarounds.end(id, @decision.seen, form) catch e {
+          @is_held_up = e.kind is not :invalid  // A refusal leaves what was typed.
+          fail e
+        }
+
         toasts.show("{details.tag} is off the shift list.", kind: :success)
         await on.close()
       }
@@ -178,12 +186,10 @@ pub view EndDialog(id: Int, details: Details, on.close) {
         }
       </fieldset>
       <Field label="Note (optional)" name="note" autocomplete="off"/>
-      <Field
+      <MinutesAgoField
         label="Minutes since it ended"
-        name="minutes_ago"
-        inputmode="numeric"
-        required
-        value="0"
+        minutes_ago={edit @minutes_ago}
+        is_counting={@is_held_up}
       />
       <footer>
         <button type="button" on.click={on.close()}>"Cancel"</button>
