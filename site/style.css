@@ -36,6 +36,32 @@ dialog.entry { width: 30rem }
   .ranking td:nth-child(3) { min-width: 10rem }
 }
 
+/* A tablet has no room for them in one line, so a repair's figures go on a line below its name.
+   Up to 48rem, the table draws cards by itself. */
+@media (min-width: 48.01rem) and (max-width: 74.99rem) {
+  .ranking :is(table, thead, tbody) { display: block }
+  .ranking tr { display: grid; grid-template-columns: 1.75rem 4.75rem 2.25rem repeat(6, minmax(0, 1fr)) }
+  .ranking tr > :is(th, td):nth-child(n) { width: auto; min-width: 0; height: auto; padding-block: .5rem; white-space: normal }
+  .ranking td { box-shadow: none; overflow-wrap: anywhere }
+  .ranking tr > :is(th, td):nth-child(n + 2):nth-child(-n + 4) { padding-bottom: 0; border-bottom: 0 }
+  .ranking tr > :first-child { grid-row: span 2 }
+  .ranking tr > :only-child { grid-column: 1 / -1 }
+  .ranking tr > :nth-child(3) { grid-column: 3 / 8 }
+  .ranking tr > :nth-child(4) { grid-column: 8 / 10 }
+  .ranking tr > :nth-child(5) { grid-column: 2 / 4 }
+  .ranking .two-lines:first-child { padding-top: 0 }
+  .ranking .badge { height: auto; white-space: normal }
+  .ranking th { align-content: end }
+  .ranking th button, .ranking th button * { height: auto; white-space: normal; text-align: inherit }
+
+  /* Otherwise a long name would make the top bar, and so the whole page, wider than the screen. */
+  .account .wide-only { max-width: 11vw; overflow: hidden; text-overflow: ellipsis }
+}
+
+@media (min-width: 48.01rem) and (max-width: 56rem) {
+  .shell > header nav svg { display: none }
+}
+
 /* Signing in */
 .sign-in { width: 100%; max-width: 24rem; margin-inline: auto }
 main > .sign-in { margin-top: 10vh }

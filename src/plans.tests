@@ -11,7 +11,7 @@ import ./people { invited }
 import ./state { Planning }
 import ./work_orders
 import ./station
-import ./rows { Station }
+import ./rows { Details, Station }
 
 const hours_field = "Hours of work"
 const date_field = "Planned date"
@@ -175,6 +175,35 @@ test "the ranking says how soon a repair pays back, and still goes by the time i
     revise(sue, 3, cabinet[2], under("WO-8", cabinet[2]))
     wait(3s)
     expect plans_in(tab) == ["1", "2, WO-7, 16 h, 4 days", "3, WO-8", "4"]
+  })
+}
+
+fn fits_across(tab: BrowserTab, width: Int) -> Bool {
+  cells = ".ranking :is(th, td):not(:first-child)"
+  not tab.overflows_horizontally(css("html, .ranking, .ranking tbody td:not(:first-child)"))
+    and tab.bounding_boxes(css(cells)).all(box => box.x >= 0.0 and box.x + box.width <= F64(width))
+}
+
+test "a tablet shows the whole ranking without scrolling sideways" with scenarios, test_tabs {
+  set_time_limit(2m)
+  play(() => {
+    record_cabinet()
+    set_plan(supervisor(), "WO-7", Plan { hours: 16, date: Date.parse("2027-03-05") })
+    tab = viewer("maximilian-featherstonehaugh-the-third").open_tab("/repairs")
+    tab.resize(820, 1180)
+    expect plans_in(tab)[0] == "1, WO-7, 16 h, 5 Mar 2027, 2 days" and fits_across(tab, 820)
+
+    // This has the longest words and the widest figures.
+    (work_order, slow) =
+      ("W".repeat(80), gauge("T".repeat(40), minutes: 1, every: 999, unit: :days))
+    _ = record(Details { ..slow, work_order, defect: "D".repeat(300) })
+    set_plan(supervisor(), work_order, Plan { hours: 9999, date: Date.parse("2027-02-28") })
+    wait(3s)
+    expect plans_in(tab)[3].ends_with("9,999 h, 28 Feb 2027 Past its date, 599,340,060 days")
+    for width in [769, 820, 900, 1024, 1180] {
+      tab.resize(width, 1180)
+      expect fits_across(tab, width)
+    }
   })
 }
 
