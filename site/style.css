@@ -40,7 +40,7 @@ dialog.entry { width: 30rem }
    Up to 48rem, the table draws cards by itself. */
 @media (min-width: 48.01rem) and (max-width: 74.99rem) {
   .ranking :is(table, thead, tbody) { display: block }
-  .ranking tr { display: grid; grid-template-columns: 1.75rem 4.75rem 2.25rem repeat(6, minmax(0, 1fr)) }
+  .ranking tr { display: grid; grid-template-columns: 1.75rem 4.75rem 2.25rem repeat(4, 1fr) minmax(6.75rem, 1fr) 1fr }
   .ranking tr > :is(th, td):nth-child(n) { width: auto; min-width: 0; height: auto; padding-block: .5rem; white-space: normal }
   .ranking td { box-shadow: none; overflow-wrap: anywhere }
   .ranking tr > :is(th, td):nth-child(n + 2):nth-child(-n + 4) { padding-bottom: 0; border-bottom: 0 }
@@ -50,7 +50,6 @@ dialog.entry { width: 30rem }
   .ranking tr > :nth-child(4) { grid-column: 8 / 10 }
   .ranking tr > :nth-child(5) { grid-column: 2 / 4 }
   .ranking .two-lines:first-child { padding-top: 0 }
-  .ranking .badge { height: auto; white-space: normal }
   .ranking th { align-content: end }
   .ranking th button, .ranking th button * { height: auto; white-space: normal; text-align: inherit }
 
