@@ -63,8 +63,8 @@ pub State is saved_state.Stored {
     proved require kept_on_record
 
     kept_endings = tx.keeps_rule(
-      "a workaround doesn't end before it was recorded, checked or edited",
-      ends_last(before, after),
+      "a workaround doesn't end ahead of time, or before it was recorded, checked or edited",
+      ends_in_time(before, after, tx),
     )
     proved require kept_endings
 
@@ -154,14 +154,12 @@ fn stays_on_record(before: State, after: State) -> Bool {
   })
 }
 
-// An ending is signed in the present minute, and its minutes can't be negative, so none is ahead of
-// time.
-fn ends_last(before: State, after: State) -> Bool {
+fn ends_in_time(before: State, after: State, tx: Tx) -> Bool {
   after.workarounds.all_changes(before.workarounds, (id, _, new_row) => {
     workaround = new_row else return true
     ending = workaround.ending else return true
     at = ending.signed.at - 1m * ending.minutes_ago
-    workaround.recorded.at <= at
+    workaround.recorded.at <= at <= tx.now
       and (ending.minutes_ago == 0 or after.has_nothing_after(id, workaround, at))
   })
 }

@@ -169,13 +169,38 @@ fn State.last_logged(self, id: Int) -> Check? { @checks.get((id, @checks.count_u
 
 // When anyone last did the check, whether that counted or was a repeat.
 fn State.last_checked(self, id: Int) -> Moment? {
-  repeats = @remarks.all().under(id).values().filter(remark => remark.kind is :repeat)
-  var times = repeats.map(remark => remark.report.done_at)
-  if @last_done(id) is some(check) { times.push(check.report.done_at) }
-  times.max()
+  claim every at: Moment { @is_unchecked_after(id, at) == ((result else at) <= at) }
+
+  (counted, repeated) = (@last_done(id)?.report.done_at, @last_repeated(id))
+  if counted is some(one) and repeated is some(other) {
+    max(one, other)
+  } else {
+    counted else repeated
+  }
+}
+
+fn State.last_repeated(self, id: Int) -> Moment? {
+  claim every at: Moment { @is_unrepeated_after(id, at) == ((result else at) <= at) }
+
+  repeats = @remarks.all().under(id).to_list().filter(row => row.1.kind is :repeat)
+  prove every row in repeats {
+    row.0.0 == id and @remarks.row(row.0) == row.1 and row.1.kind is :repeat
+  }
+
+  prove every key: (Int, Int) {
+    if key.0 == id and @remarks.row(key) is some(remark) and remark.kind is :repeat {
+      any row in repeats { row.0 == key }
+    }
+  }
+
+  repeats.map(row => row.1.report.done_at).max()
 }
 
 fn State.last_edited(self, id: Int, workaround: Workaround) -> Moment? {
+  claim every at: Moment {
+    @is_unedited_after(id, workaround, at) == ((result else at) <= at)
+  }
+
   reworded = @rewordings.all().under(id).values().map(rewording => rewording.signed.at)
   (reworded + workaround.retimings.map(retiming => retiming.signed.at)).max()
 }

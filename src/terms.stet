@@ -82,12 +82,15 @@ spec fn State.allows_ending(
 }
 
 spec fn State.is_unchecked_after(self, id: Int, at: Moment) -> Bool {
+  @is_unrepeated_after(id, at) and every key: (Int, Int) {
+    if key.0 == id and @checks.row(key) is some(check) { check.report.done_at <= at }
+  }
+}
+
+spec fn State.is_unrepeated_after(self, id: Int, at: Moment) -> Bool {
   every key: (Int, Int) {
-    if key.0 == id {
-      (if @checks.row(key) is some(check) { check.report.done_at <= at })
-        and (if @remarks.row(key) is some(remark) and remark.kind is :repeat {
-          remark.report.done_at <= at
-        })
+    if key.0 == id and @remarks.row(key) is some(remark) and remark.kind is :repeat {
+      remark.report.done_at <= at
     }
   }
 }
