@@ -13,10 +13,10 @@ import assert from "node:assert/strict"
 const origin = `http://127.0.0.1:${process.env.PORT}`
 let cookie = ""
 
-async function call(path, input = {}) {
+async function call(path, input = {}, status = 200) {
   const headers = { origin, cookie, "content-type": "application/json", "idempotency-key": crypto.randomUUID() }
   const reply = await fetch(`${origin}/_calls/${path}`, { method: "POST", headers, body: JSON.stringify(input) })
-  assert.equal(reply.status, 200, path)
+  assert.equal(reply.status, status, path)
   cookie = reply.headers.get("set-cookie")?.split(";")[0] ?? cookie
   return reply.json()
 }
@@ -40,6 +40,8 @@ assert.deepEqual(waiting.map(row => [row.workarounds.length, row.seconds_a_week]
 
 const { repair, lineup } = await call("work_orders/one", { work_order })
 const ticked = repair.workarounds.map(member => member.id)
+const refusal = await call("work_orders/finish", { work_order, seen: lineup, ticked, note: "", minutes_ago: 720 }, 400)
+assert.match(refusal.message, /^LT-2 can't have ended/)
 await call("work_orders/finish", { work_order, seen: lineup, ticked, note: "n".repeat(500) })
 const after = await call("repairs/ranked")
 assert.deepEqual([after.waiting, after.repaired_count, after.seconds_freed], [[], 1, seconds])
