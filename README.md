@@ -5,7 +5,7 @@ A control room's list of the manual checks that unrepaired equipment demands, an
 - **Shift list:** what's overdue and what's due next, the burden on this shift and the next, and anything found abnormal. Operators log their checks here.
 - **Handover:** what any shift spent, what happened in it, and what it left for the next crew. A new shift pattern or time zone regroups past handovers too.
 - **Repairs:** ranked by the minutes they'd free. Tick several to add them up. Workarounds with the same work order are one repair, which has a screen where a supervisor plans it and marks it repaired.
-- **Workarounds:** each defect and its history. Supervisors record, edit and end them.
+- **Workarounds:** each defect and its history. Supervisors record, edit and end them, and can say that one ended up to 12 hours ago.
 
 A workaround can't wait on two repairs, since it has just one work order. If it needs both, give it the one that will be done last.
 
@@ -25,6 +25,7 @@ The proofs take Stet's word for its store and for who is signed in. They say not
 
 **No mutation can break these,** including one that's added later (src/rules.stet). None may skip the proof, and each rule is also checked as a change is saved.
 - Only a supervisor can record, edit or end a workaround, set the shifts or rename anyone. A workaround that has ended never changes, and none is removed.
+- No workaround ends before it was recorded, or ahead of time. An ending that's put back isn't before any of its edits, or any check that counts or repeats one.
 - A workaround's timing only changes with a record of the old and the new one, and those records are never changed or dropped.
 - The same goes for its tag, defect, task, location and work order. Such a record is made only if one of them changed.
 - Only a supervisor can change a plan, and only with a record of the old and the new one. Those records are never changed or dropped.
@@ -39,12 +40,14 @@ The proofs take Stet's word for its store and for who is signed in. They say not
 - A check that's done and logged once it's due always counts, however old the operator's list is.
 - A check that counts, a repeat and a note are each saved with the time and the finding that were given.
 - An operator's check on a workaround in force is refused only for a time before it was recorded, or a number that the list hasn't reached.
-- On a workaround in force, an operator's note is accepted unless it's blank, and so is a strike by someone who may make it. A supervisor who has seen it as it stands can always end it.
+- On a workaround in force, an operator's note is accepted unless it's blank, and so is a strike by someone who may make it.
+- A supervisor who has seen a workaround as it stands can end it just when the time isn't before it was recorded and, if it's put back, isn't before such a check or edit. The ending is saved with the time that was given.
 - An edit of a workaround or of the shifts saves what was typed. Neither those nor an ending goes through if someone else has changed what the supervisor was looking at.
 - A supervisor's new workaround is refused just when the same check is in force already, and no edit makes a new duplicate. Which words count as the same is only tested.
-- Marking a repair ends exactly the ticked workarounds, as repaired and with the note, or else changes nothing. It goes through just when a supervisor ticks at least one of its workarounds and no others, and has seen the repair as it stands. That means the same workarounds, with no edit since. Noticing one that joined and left again meanwhile is only tested.
+- Marking a repair ends exactly the ticked workarounds, as repaired and with the note and the time, or else changes nothing. It goes through just when a supervisor ticks at least one of its workarounds and no others, gives a time at which each of those could be ended, and has seen the repair as it stands. That means the same workarounds, with no edit since. Noticing one that joined and left again meanwhile is only tested.
 - A plan is saved as it was typed, and only over the plan that the supervisor saw. It changes nothing but that work order's plan.
-- Editing or ending a workaround, alone or with its repair, doesn't change whether an earlier handover has it, or with what timing. Setting the shifts changes no check or workaround.
+- Editing a workaround doesn't change whether it was in force at an earlier handover, or with what timing. Nor does ending it, alone or with its repair, for a handover up to the time that it ended, and it's in force at none after that. That a handover's screen goes by this is only tested.
+- Setting the shifts changes no check or workaround.
 
 **These are proved of what the screens are sent,** going by the saved rows. That the shift list and a handover are never refused is only tested.
 - The shift list has each workaround in force once, with its own tag, task and place, the soonest first. Its countdown runs to one interval after the check that was done most recently, and it's overdue just when that has passed. Shifts play no part in that.
@@ -59,12 +62,13 @@ The proofs take Stet's word for its store and for who is signed in. They say not
 A plain model follows random days at a station with several workarounds (src/random_days.tests), and the screens' answers have to match it after every step. Page tests compare what's drawn with answers worked out by hand.
 - When each shift begins and ends, including when the clocks change.
 - A handover's carried-over checks, log, counts and chart. The burden's percentage, the abnormal findings on the list, and each workaround's history.
+- That a workaround's status, its history and the shift's log give the same time for its ending, and what a refusal says.
 - The order of repairs that tie, the time spent so far, days waiting, and the time already given back.
 - Which plan the ranking and the shift list show, how soon it pays back, and when it's past its date.
 - A repair's own screen, including that Mark repaired lists what the server takes to have been seen. The whole repair's saving on a workaround's screen, and what the forms say it would join.
 - That a supervisor's valid edit or plan is accepted. Which earlier timing applied at a given time, since the claims share that helper with the code.
 - The dialog's warnings, and which check a repeat is said to repeat.
-- Everything that the page does: taking Undo away, times in words, drawings, the saving for each shift, keeping the number that a dialog was opened with, and keeping an entry's time when it's sent again.
+- Everything that the page does: taking Undo away, times in words, drawings, the saving for each shift, keeping the number that a dialog was opened with, keeping an entry's or an ending's time when it's sent again, and fitting the ranking on a tablet.
 - That a visitor, or someone who has left, sees nothing about the station, and that only supervisors see email addresses, invite people or give roles.
 - That an invitation's sender is recorded, and that disabling or demoting them withdraws it. That none outlives its recorded sender is also checked on every change that a supervisor makes.
 - Several operators or supervisors at once, lost replies, crashes and restarts. The races are tried in only a few orders.
@@ -81,7 +85,7 @@ The page uses Stet's look, data tables, dialogs, toasts, menus, tooltips and com
 ## Putting it online
 Stet's pages are experimental.
 
-For a hosting service, run `stet release --verify --target x86_64-linux-gnu` and then `stet deploy docker`, which adds a Dockerfile and out/backup. Keep the server's clock right: a check that's logged while it's fast puts off the next, until that check is struck out, along with any logged after it. Take a backup before an upgrade, since an earlier release may not open the data afterward. Ship everything in out/, and give it these settings. `stet doc DEPLOY BACKUPS` has the rest.
+For a hosting service, run `stet release --verify --target x86_64-linux-gnu` and then `stet deploy docker`, which adds a Dockerfile and out/backup. Keep the server's clock right: a check that's logged while it's fast puts off the next, until that check is struck out, along with any logged after it. A workaround that's recorded while it's fast can't be ended until that time has come. Take a backup before an upgrade, since an earlier release may not open the data afterward. Ship everything in out/, and give it these settings. `stet doc DEPLOY BACKUPS` has the rest.
 - HOST=0.0.0.0 serves other machines, and PORT is 8080 by default. HOSTS lists the names that people call it by, separated by commas, such as notes.example.com or a router's nas.lan or nas.fritz.box. The server refuses any other, apart from an address or a local name such as localhost.
 - STET_BEHIND_PROXY=https says that a proxy in front of it handles TLS. With no proxy, as on a local network, set it to `none`. Passwords and cookies then travel unencrypted.
 - DATA is the folder that it saves in, which has to be on a disk that lasts. After the first start, set DATA_THERE=1, so that it won't start empty if that disk is missing. Back it up with `out/backup --from FOLDER --to NEW_FOLDER`, and never with cp.
