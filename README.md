@@ -41,7 +41,7 @@ The proofs take Stet's word for its store and for who is signed in. They say not
 - A check that counts, a repeat and a note are each saved with the time and the finding that were given.
 - An operator's check on a workaround in force is refused only for a time before it was recorded, or a number that the list hasn't reached.
 - On a workaround in force, an operator's note is accepted unless it's blank, and so is a strike by someone who may make it.
-- A supervisor who has seen a workaround as it stands can end it just when the time isn't before it was recorded and, if it's put back, isn't before such a check or edit. The ending is saved with the time that was given.
+- A supervisor who has seen a workaround as it stands can end it just when the time isn't before it was recorded and, if it's put back, isn't before an edit, a check that counts or a repeat. The ending is saved with the time that was given.
 - An edit of a workaround or of the shifts saves what was typed. Neither those nor an ending goes through if someone else has changed what the supervisor was looking at.
 - A supervisor's new workaround is refused just when the same check is in force already, and no edit makes a new duplicate. Which words count as the same is only tested.
 - Marking a repair ends exactly the ticked workarounds, as repaired and with the note and the time, or else changes nothing. It goes through just when a supervisor ticks at least one of its workarounds and no others, gives a time at which each of those could be ended, and has seen the repair as it stands. That means the same workarounds, with no edit since. Noticing one that joined and left again meanwhile is only tested.
