@@ -21,46 +21,46 @@ It needs Node 22.15 or later.
 Those two settings add the first supervisor. Without them the server starts, but nobody can sign in. From the menu under your name, set the station's time zone and invite the crew. `stet run` prints their invitations in place of mailing them. Any supervisor can demote or disable any other.
 
 ## What's proved
-The proofs take Stet's word for its store and for who is signed in. They say nothing about a call that panics.
+The proofs take Stet's word for its store and for who is signed in, and the server's word for the time. They say nothing about a call that panics.
 
-**No mutation can break these,** including one that's added later (src/rules.stet). None may skip the proof, and each rule is also checked as a change is saved.
-- Only a supervisor can record, edit or end a workaround, set the shifts or rename anyone. A workaround that has ended never changes, and none is removed.
-- No workaround ends before it was recorded, or ahead of time. An ending that's put back isn't before any of its edits, or any check that counts or repeats one.
-- A workaround's timing only changes with a record of the old and the new one, and those records are never changed or dropped.
-- The same goes for its tag, defect, task, location and work order. Such a record is made only if one of them changed.
-- Only a supervisor can change a plan, and only with a record of the old and the new one. Those records are never changed or dropped.
-- Every recording, edit, new timing, ending, change of plan, check, note and strike is signed by whoever called, in the minute that it's saved.
+A check *counts* unless it's struck out or is a *repeat*, which is a second entry for the same check. An ending is *put back* if it's given as a minute or more ago.
+
+**Nothing that's saved can break these,** even by code that's added later (src/rules.stet). Each is also checked as a change is saved. They don't cover what an earlier release saved.
+- Only a supervisor can record, edit or end a workaround, change a plan, set the shifts or rename anyone.
+- A workaround that has ended never changes, and none is removed.
+- No workaround ends before it was recorded, or ahead of time. An ending can't be put back to before an edit, a check that counts or a repeat.
+- Each change to a workaround's timing or words, or to a plan, leaves a record of the old and the new. Those records are never changed or dropped. A save that changes nothing leaves none.
+- Every recording, edit, ending, change of plan, check, note and strike is signed by whoever made it, in the minute that it's saved.
 - Only an operator or a supervisor can log anything, on a workaround that's in force, for a time in the last 12 hours.
-- A check only counts if it was done at least half an interval from every other that counts. That goes by the interval when it was done or when it's logged, whichever is shorter.
-- Nothing that's logged is edited. Only the check that was logged last can be struck out, and what it reported stays on record. That takes a supervisor, or its author within 12 hours of logging it if nothing was abnormal.
-- A workaround's checks are saved one after another, with no gaps. For rows that another release saved, that's checked as the server starts, and the rules above aren't.
+- A check only counts if it was done at least half an interval from every other that counts. If the interval changed between doing it and logging it, the shorter one is used.
+- Nothing that's logged is edited or lost. Only the check that was logged last can be struck out, and what it reported stays on record. That takes a supervisor, or its author within 12 hours of logging it if nothing was abnormal.
+- A workaround's checks are stored in the order that they were logged. That alone is checked of older data too, as the server starts.
 
-**These are proved of the functions that make the changes** (src/changes.stet). That each export hands them what the page sent is only tested.
-- An entry is a repeat just when it was done less than half that interval from a check that counts, or less than a whole one if that check was logged since the list gave out the entry's number. So two operators who answer the same item count once, unless their checks were a whole interval apart.
-- A check that's done and logged once it's due always counts, however old the operator's list is.
+**These are proved of each change, once it reaches the server's rules** (src/changes.stet). They assume that each field is within its limits, such as 720 minutes. That what was typed gets there unchanged is only tested.
+- An entry is a repeat just when it was done less than half an interval from a check that counts. That widens to a whole interval if the other check was logged after the operator opened the item. So two operators who answer the same item count once, unless their checks were a whole interval apart.
+- A check that's due, and is logged in the minute that it's done, always counts, however old the operator's list is. One that's logged later can turn out to be a repeat.
 - A check that counts, a repeat and a note are each saved with the time and the finding that were given.
-- An operator's check on a workaround in force is refused only for a time before it was recorded, or a number that the list hasn't reached.
-- On a workaround in force, an operator's note is accepted unless it's blank, and so is a strike by someone who may make it.
-- A supervisor who has seen a workaround as it stands can end it just when the time isn't before it was recorded and, if it's put back, isn't before an edit, a check that counts or a repeat. The ending is saved with the time that was given.
-- An edit of a workaround or of the shifts saves what was typed. Neither those nor an ending goes through if someone else has changed what the supervisor was looking at.
-- A supervisor's new workaround is refused just when the same check is in force already, and no edit makes a new duplicate. Which words count as the same is only tested.
-- Marking a repair ends exactly the ticked workarounds, as repaired and with the note and the time, or else changes nothing. It goes through just when a supervisor ticks at least one of its workarounds and no others, gives a time at which each of those could be ended, and has seen the repair as it stands. That means the same workarounds, with no edit since. Noticing one that joined and left again meanwhile is only tested.
-- A plan is saved as it was typed, and only over the plan that the supervisor saw. It changes nothing but that work order's plan.
-- Editing a workaround doesn't change whether it was in force at an earlier handover, or with what timing. Nor does ending it, alone or with its repair, for a handover up to the time that it ended, and it's in force at none after that. That a handover's screen goes by this is only tested.
-- Setting the shifts changes no check or workaround.
+- On a workaround in force, an operator's check is refused only if it's from before the workaround was recorded, or answers an item that the list has never shown. A note is accepted unless it's blank, and so is a strike by someone who may make it.
+- An ending is saved with the time that was given. That time is refused only if it's before the recording, or is put back to before an edit, a check that counts or a repeat.
+- An edit of a workaround, a plan or the shifts saves what was typed. Neither an edit nor an ending goes through if those details are no longer what the supervisor saw. That doesn't mean that they saw the latest checks or findings.
+- A supervisor's new workaround is refused just when the same check is in force already, and no edit makes a new duplicate.
+- Marking a repair ends exactly the ticked workarounds, as repaired and with the note and the time, or else changes nothing. It goes through just when a supervisor ticks at least one of its workarounds and no others, the time will do for each, and the repair hasn't changed since they saw it. A workaround that has joined, left or been edited is a change. Noticing one that joined and left again is only tested.
+- Saving a plan changes nothing but that work order's plan. Setting the shifts changes no check or workaround.
+- Neither an edit nor an ending changes whether a workaround was in force at an earlier time, or with what timing. Once it has ended, it's in force at no later time. That handovers go by this is only tested.
 
-**These are proved of what the screens are sent,** going by the saved rows. That the shift list and a handover are never refused is only tested.
-- The shift list has each workaround in force once, with its own tag, task and place, the soonest first. Its countdown runs to one interval after the check that was done most recently, and it's overdue just when that has passed. Shifts play no part in that.
-- The burden on this shift, on the next and on a handover counts each check that was done in that shift, and each that's still expected in it, once. That the store's index gives no check twice is checked on every call. Which hours a shift covers is only tested.
-- A check is counted as late just when it was done more than an interval after the one before it, going by the interval that it had then. Finding the one before is only tested.
+**These are proved of the figures that the screens are sent.** Putting them in words, including every time of day, is only tested. So is that the shift list and a handover always open.
+- The shift list has each workaround in force once, with its own tag, task and place, the soonest first.
+- A countdown runs to one interval after the latest check that counts, or to the recording if there's none. A check is overdue just when that time has passed. Shifts play no part in that.
+- The burden on this shift, on the next and on a handover has each check that counts and was done in that shift, and each that's still expected in it, once. That the store gives no check twice is checked on every call. Which hours a shift covers, and that it ends as the next begins, is only tested.
+- A check is late just when it was done more than an interval after the one before it, by the interval that it had then. A first check is late from the minute after the workaround was recorded. Finding the one before, and a handover's count of late checks, are only tested.
 - The server offers someone a strike just when it would accept it from them.
-- Adding up checks for two shifts loses no minute at the handover, and counts none twice.
-- The ranking has each workaround in force in exactly one repair, with its own tag, defect and timing. Two are in the same repair just when they have the same work order, and it isn't blank. Which work orders count as the same, or as blank, is only tested.
-- A repair frees the sum of what its workarounds would, and none is below one that would free less. The sums are over a cycle that every interval goes into, which is checked on every call.
+- The ranking has each workaround in force in exactly one repair, with its own tag, defect and timing. Two are in the same repair just when they have the same work order, and it isn't blank.
+- A repair's weekly saving is the sum of its workarounds', and no repair is below one that would free less. That the sums are exact is checked on every call.
 
 ## What's only tested
 A plain model follows random days at a station with several workarounds (src/random_days.tests), and the screens' answers have to match it after every step. Page tests compare what's drawn with answers worked out by hand.
 - When each shift begins and ends, including when the clocks change.
+- Which tags, tasks and work orders count as the same, or as blank.
 - A handover's carried-over checks, log, counts and chart. The burden's percentage, the abnormal findings on the list, and each workaround's history.
 - That a workaround's status, its history and the shift's log give the same time for its ending, and what a refusal says.
 - The order of repairs that tie, the time spent so far, days waiting, and the time already given back.
@@ -68,7 +68,7 @@ A plain model follows random days at a station with several workarounds (src/ran
 - A repair's own screen, including that Mark repaired lists what the server takes to have been seen. The whole repair's saving on a workaround's screen, and what the forms say it would join.
 - That a supervisor's valid edit or plan is accepted. Which earlier timing applied at a given time, since the claims share that helper with the code.
 - The dialog's warnings, and which check a repeat is said to repeat.
-- Everything that the page does: taking Undo away, times in words, drawings, the saving for each shift, keeping the number that a dialog was opened with, keeping an entry's or an ending's time when it's sent again, and fitting the ranking on a tablet.
+- Everything that the page does: taking Undo away, drawings, the saving for each shift, remembering which item a dialog was opened on, keeping an entry's or an ending's time when it's sent again, and fitting the ranking on a tablet.
 - That a visitor, or someone who has left, sees nothing about the station, and that only supervisors see email addresses, invite people or give roles.
 - That an invitation's sender is recorded, and that disabling or demoting them withdraws it. That none outlives its recorded sender is also checked on every change that a supervisor makes.
 - Several operators or supervisors at once, lost replies, crashes and restarts. The races are tried in only a few orders.
