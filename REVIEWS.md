@@ -39,3 +39,45 @@ Each of these follows NOTES.md or README.md, and each was tried.
 - In scenes: lost and late replies, a reload with a dialog open, a workaround joining a repair during an outage, and two supervisors editing at once. Also ticks across pages, odd addresses, and inviting an address that's in use.
 - Screenshots of the ranking, the shift list and the handover at 820 px, the ranking at 1,200 px, and "Mark repaired" at 390 px.
 - Not tried: years of checks, or a change of the clocks beyond what the tests cover.
+
+## 9 January 2027, second review, of f96d8e4
+The code is the same as above, so those three bugs are still open. This looked where that review didn't, and found three more small ones, another way into its first, and one that was only simulated. None loses an entry or lets the wrong person do anything. Workarounds are hourly unless it says otherwise.
+
+### Bugs, worst first
+**4. Searching a shift's log for "abnormal" misses the abnormal findings.**
+- Input: log LT-1 with "Leak at the flange" and tick "Something was abnormal". Log PT-2 with "Nothing abnormal", unticked. On the handover, search the log for "abnormal".
+- Right: LT-1's line is found, since it reads "Abnormal Leak at the flange" and the search finds the other words on a line, such as "On time".
+- Seen, in Chromium: only PT-2's "Nothing abnormal" is listed, though the screen counts 1 abnormal finding. In `busy_station()`, the day shift of 2 March gives "No results". Its finding is on the last of three pages, and no filter or sort picks it out.
+
+**5. On the night that the clocks go back, a refusal gives a reason that makes no sense.**
+- Input: in Europe/London on 31 October 2027, record and log LT-1 at 00:10, and log it at 01:10 BST and at 01:10 GMT. At 01:20 GMT, end it 40 minutes ago.
+- Right: it's refused, in words that say why, as the ticket asks. So the two times have to be told apart.
+- Seen: "LT-1 can't have ended at 01:40, since it was checked at 01:10." The history has two checks at "31 Oct 2027, 01:10", and the one that's logged at 01:10 BST is answered with a next due time of "01:10". What's saved is right.
+
+**6. An open "Mark repaired" can turn into another work order's, and keep its minutes.**
+- Input: from the ranking open WO-7, then Repairs, then WO-8. Press "Mark repaired" and type 90 minutes. Go back two pages in one step, as the Back button's menu does.
+- Right: WO-7's screen with no dialog, or at least one that starts at 0.
+- Seen, in Chromium: the dialog asks "Mark WO-7 repaired?", with WO-7's workarounds ticked and WO-8's 90 minutes. The note is emptied.
+
+**Bug 1 has a likelier way in.** Type 60 minutes and press "End it" without choosing a reason. It's refused with "This is required", and a minute later the field says 61, in Chromium too.
+
+### Seen only in a simulation
+**A held-up check loses its time if the device sleeps.** NOTES.md says that an entry that has to be sent again keeps its time.
+- Input: with the network down, press "Log it" at 10:00. Let 40 minutes go by while the page's timers stand still, and press again once the network is back.
+- Seen: the field still says 0, and the check is saved as done at 10:40 and next due at 11:40, with no warning. If the timers run, it's 10:00 and 11:00, which is right.
+- That was `move_clock(40m)` in a scene. In Chromium, moving the page's date on by 40 minutes didn't add to the field either. No device was really put to sleep, so try it on the station's own tablets.
+
+### For the owner to decide
+- **Enter ends a whole repair.** "Mark repaired" opens with all ticked and the focus on the first box. So Enter on a box, meant to untick it, ends them all for good. So does pressing Enter twice on the button, 0.2 seconds apart.
+- **A real check stops counting if a mistaken one came just before it.** On a 4-hourly check, Ann logs the wrong item at 13:00, and Bo's real check at 13:05 is a repeat. Once hers is struck out, the list says "Last done 09:00" and overdue, and doesn't mention his.
+- **The handover changes shift while it's being read.** Opened from the top bar at 17:50, it has become the night shift's empty report by 18:01, just as the crews go through it.
+- **The log shows 25 lines at a time, even to print.** On 2 March in `busy_station()` that's 25 of 57, without the abnormal finding. "Earlier shift" also stays on the page number that was open, so that shift's latest lines are passed over.
+- **A sign-in lasts 30 days, even on a screen that's left open.** A list on the control room's wall then turns into a sign-in form.
+
+### What else was tried, and held
+- Five years of hourly checks on 20 workarounds, which is 876,000. The built server started in under 3 seconds and peaked at about 360 MB, and each call that was timed took 20 ms or less. The data was written by a copy that could backdate it.
+- Every handover of 2025 in that data, in London, New York and Lord Howe, with shifts that start in the hour that's skipped or repeated. Each time, the totals and the logs came to the year's 175,200 checks.
+- Two supervisors demoting each other at once, 20 times. Links after a second invitation, a disabling or their sender's demotion. A disabled person's address in ADMIN_EMAIL, and inviting with no mail settings.
+- A full disk, a power cut, a dialog that's opened offline, and being disabled with one open. Also a reload or Back in the record form, and odd zones, days and page numbers.
+- In Chromium, typing dates a key at a time, and eight screens at 12 widths from 360 to 1,920 px, with long names and large figures. No page scrolled sideways, and nor did the ranking. The history and the shift's log did, with a long link in a note, and so did the register at 769 px.
+- Not tried: a backup or `stet deploy docker`, whose tool isn't installed here, a real mail relay, or any browser but Chromium.
