@@ -7,7 +7,8 @@ import server/scenarios { wait }
 import ./board
 import ./checks
 import ./fixtures {
-  figures, gauge, log, operator, record, revise, set_plan, supervisor, under, wo_7,
+  figures, gauge, in_force, log, operator, record, record_three, revise, set_plan, status,
+  supervisor, three, under, wo_7,
 }
 import ./main { play }
 import ./rows { Details, Finding, Plan }
@@ -17,16 +18,6 @@ import ./workarounds
 const minutes_field = "Minutes since it ended"
 const repaired = "It has been repaired"
 const withdrawn = "It's no longer needed, or was recorded by mistake"
-
-const three: List<Details> = [
-  under("WO-7", gauge("LT-1")),
-  under("WO-7", gauge("PT-2")),
-  gauge("TE-3", minutes: 15),
-]
-
-fn record_three() {
-  for details in three { _ = record(details) }
-}
 
 fn open_ending(id: Int, reason: Str) -> BrowserTab {
   tab = supervisor().open_tab("/workarounds/{id}")
@@ -38,15 +29,6 @@ fn open_ending(id: Int, reason: Str) -> BrowserTab {
 fn end_it(tab: BrowserTab, typed: Str) {
   tab.type(minutes_field, typed)
   tab.click("End it")
-}
-
-fn in_force() -> List<Text> {
-  supervisor().send(Server.board.current()).checks.map(check => check.tag).sorted()
-}
-
-fn status(tab: BrowserTab, id: Int) -> Text {
-  tab.visit("/workarounds/{id}")
-  figures(tab)[..2].join(" ")
 }
 
 fn given_back(tab: BrowserTab) -> List<Text> {

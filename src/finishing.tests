@@ -6,8 +6,8 @@ import server/scenarios { TestClient, wait }
 import ./board
 import ./checks
 import ./fixtures {
-  cabinet, figures, gauge, log, operator, record, record_cabinet, revise, set_plan, supervisor,
-  under, viewer, wo_7,
+  cabinet, figures, gauge, in_force, log, operator, record, record_cabinet, revise, set_plan,
+  supervisor, under, viewer, wo_7,
 }
 import ./main { play }
 import ./people { invited }
@@ -30,10 +30,6 @@ fn toggle(tab: BrowserTab, position: Int) {
 
 fn look(client: TestClient) -> Seen<Lineup> {
   Seen.of(client.send(Server.work_orders.one("WO-7")).lineup)
-}
-
-fn in_force() -> List<Text> {
-  supervisor().send(Server.board.current()).checks.map(check => check.tag).sorted()
 }
 
 fn given_back(tab: BrowserTab) -> List<Text> {

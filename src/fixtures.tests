@@ -5,6 +5,7 @@ import time
 import server/scenarios { TestClient }
 import ../share/timing { Timing, Unit }
 import ./account { signed_in }
+import ./board
 import ./checks { CheckNumber, Receipt }
 import ./people { invited }
 import ./rows { Details, Finding, Plan }
@@ -40,6 +41,25 @@ pub const wo_7 = "/repairs/work-order?number=WO-7"
 
 pub fn record_cabinet() {
   for details in cabinet { _ = record(details) }
+}
+
+pub const three: List<Details> = [
+  under("WO-7", gauge("LT-1")),
+  under("WO-7", gauge("PT-2")),
+  gauge("TE-3", minutes: 15),
+]
+
+pub fn record_three() {
+  for details in three { _ = record(details) }
+}
+
+pub fn in_force() -> List<Text> {
+  supervisor().send(Server.board.current()).checks.map(check => check.tag).sorted()
+}
+
+pub fn status(tab: BrowserTab, id: Int) -> Text {
+  tab.visit("/workarounds/{id}")
+  figures(tab)[..2].join(" ")
 }
 
 pub fn revise(client: TestClient, id: Int, was: Details, now: Details) {
