@@ -1,7 +1,7 @@
 // What holds for every dialog that has a form.
 import test_tabs { css }
-import server/scenarios
-import ./fixtures { gauge, record, supervisor, under }
+import server/scenarios { wait }
+import ./fixtures { gauge, in_force, record, record_three, supervisor, under, wo_7 }
 import ./main { play }
 
 table Form | address: Str                      | opened_by: Str             | field: Str {
@@ -30,5 +30,44 @@ test "a stray click beside a dialog doesn't throw away what was typed, and Escap
 
     tab.press("escape")
     expect tab.count(css("dialog.entry")) == 0
+  })
+}
+
+// ## Enter
+
+const withdrawn = "It's no longer needed, or was recorded by mistake"
+
+type Slip = twice_on_opening | on_a_box | in_the_note | on_the_reason
+
+test "a slip of the Enter key leaves all three in force" with scenarios, test_tabs {
+  play(() => {
+    slip = each(Slip.all)
+    record_three()
+    tab = supervisor().open_tab(if slip is :on_the_reason { "/workarounds/3" } else { wo_7 })
+    tab.press_in(if slip is :on_the_reason { "End workaround" } else { "Mark repaired" }, "enter")
+    wait(200ms)
+    match slip {
+      :twice_on_opening => tab.press("enter")
+      :on_a_box => tab.press_in(css("dialog label:nth-of-type(2) input[type=checkbox]"), "enter")
+      :in_the_note => tab.press_in("Note (optional)", "enter")
+      :on_the_reason => {
+        tab.click(withdrawn)
+        tab.press_in(withdrawn, "enter")
+      }
+    }
+
+    expect in_force() == ["LT-1", "PT-2", "TE-3"] and tab.count(css("dialog.entry")) == 1
+  })
+}
+
+test "the keyboard alone can untick one workaround and end the other" with scenarios, test_tabs {
+  play(() => {
+    record_three()
+    tab = supervisor().open_tab(wo_7)
+    tab.press_in("Mark repaired", "enter")
+    for key in ["tab", "space", "tab", "tab", "tab", "tab"] { tab.press(key) }
+    expect tab.is_focused("End the ticked ones")
+    tab.press("enter")
+    expect in_force() == ["PT-2", "TE-3"]
   })
 }
