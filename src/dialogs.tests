@@ -71,3 +71,60 @@ test "the keyboard alone can untick one workaround and end the other" with scena
     expect in_force() == ["PT-2", "TE-3"]
   })
 }
+
+// This goes by the Tab key, so it also tries any control that's added later. Each dialog is filled
+// in first, or it would be refused whatever was pressed.
+test "no key ends anything, unless it presses the dialog's ending button"
+    with scenarios, test_tabs {
+  set_time_limit(2m)
+  play(() => {
+    (form, button) = each((Form.ending, "End it"), (Form.repair, "End the ticked ones"))
+    key = each("enter", "shift+enter", "space")
+    record_three()
+    tab = supervisor().open_tab(form.address)
+    tab.click(form.opened_by)
+    if form is :ending { tab.click(withdrawn) }
+
+    for _ in 0..10 {
+      if tab.is_focused(button) { break }
+      is_on_minutes = tab.is_focused("Minutes since it ended")
+      if not tab.is_focused("Cancel") { tab.press(key) }
+      wait(1s)
+      expect in_force().size == 3 and tab.count(css("dialog.entry")) == 1
+
+      // This takes back what a space did.
+      if key == "space" and tab.count(css("input[type=checkbox]:focus")) == 1 { tab.press(key) }
+      if is_on_minutes { tab.type("Minutes since it ended", "0") }
+      tab.press("tab")
+    }
+
+    tab.press(key)
+    expect not in_force().has("LT-1")
+  })
+}
+
+test "a finger can press the ending button too" with scenarios, test_tabs {
+  play(() => {
+    (form, button) = each((Form.ending, "End it"), (Form.repair, "End the ticked ones"))
+    record_three()
+    tab = supervisor().open_tab(form.address)
+    tab.tap(form.opened_by)
+    if form is :ending { tab.tap(withdrawn) }
+    tab.tap(button)
+    expect not in_force().has("LT-1")
+  })
+}
+
+test "in the other dialogs, Enter in a field saves" with scenarios, test_tabs {
+  play(() => {
+    form = each(Form.check, :note, :invite, :rename)
+    record_three()
+    tab = supervisor().open_tab(form.address)
+    tab.click(form.opened_by)
+    if form is :rename { tab.click("Rename") }
+    if form is :invite { tab.type("Their email", "ann@example.com") }
+    tab.type(form.field, "Leak")
+    tab.press("enter")
+    expect tab.count(css("dialog.entry")) == 0 and tab.screen().contains("Leak")
+  })
+}
