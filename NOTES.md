@@ -46,6 +46,7 @@ until it's sent again.
 13. A plan never ends a workaround, moves a clock or changes a burden.
 14. No workaround ends before it was recorded, or ahead of time.
 15. Every screen agrees on when a workaround ended.
+16. Nothing ends unless a supervisor pressed the button that ends it.
 
 ## Other rules that a user would notice
 - Times are kept to the minute, and shown in the station's time zone, which is UTC until it's set.
@@ -120,4 +121,5 @@ until it's sent again.
   or shorter, and a daily check moves by as much on the clock.
 - A line of the log is under the time that it happened, and says if it was logged or struck out later.
 - A dialog with a form closes on Cancel or Escape, and not on a click beside it.
+- In End workaround and Mark repaired, Enter in a field does nothing. In the other dialogs it saves.
 - The shift list warns if it hasn't been updated for two minutes.

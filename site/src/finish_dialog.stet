@@ -3,7 +3,7 @@ import calls
 import widgets/dialog { AlertDialog }
 import widgets/toasts
 import ../../src/work_orders { Label, MinutesAgo, Overview }
-import ./layout { Field }
+import ./layout { DeliberateFooter, Field }
 import ./minutes_ago_field { MinutesAgoField }
 
 // The list follows other people's changes, and the next press after one is stopped.
@@ -64,10 +64,7 @@ pub view FinishDialog(work_order: Label, overview: Overview, on.close) {
         minutes_ago={edit @minutes_ago}
         is_counting={@is_held_up}
       />
-      <footer>
-        <button type="button" on.click={on.close()}>"Cancel"</button>
-        <button class="primary">"End the ticked ones"</button>
-      </footer>
+      <DeliberateFooter confirm="End the ticked ones" on.cancel={on.close()}/>
     </form>
   </AlertDialog>
 }

@@ -8,7 +8,7 @@ import ../../share/timing { Timing, Unit }
 import ../../share/wording
 import ../../src/work_orders { Label }
 import ../../src/workarounds { Details, MinutesAgo, Reason }
-import ./layout { Field, OnlyIfAllowed, Shell, TwoLines }
+import ./layout { DeliberateFooter, Field, OnlyIfAllowed, Shell, TwoLines }
 import ./minutes_ago_field { MinutesAgoField }
 import ../../src/account
 
@@ -191,10 +191,7 @@ pub view EndDialog(id: Int, details: Details, on.close) {
         minutes_ago={edit @minutes_ago}
         is_counting={@is_held_up}
       />
-      <footer>
-        <button type="button" on.click={on.close()}>"Cancel"</button>
-        <button class="primary">"End it"</button>
-      </footer>
+      <DeliberateFooter confirm="End it" on.cancel={on.close()}/>
     </form>
   </AlertDialog>
 }
