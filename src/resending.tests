@@ -1,0 +1,158 @@
+// Which minute a check or an ending gets when it's held up, refused or typed again.
+import test_tabs { BrowserTab, css, role }
+import time
+import extra/data_table
+import server/scenarios { move_clock, wait }
+import ./fixtures { in_force, log, operator, record_three, status, supervisor, wo_7 }
+import ./history
+import ./main { play }
+
+table Dialog   | address: Str     | opened_by: Str    | confirm: Str          | minutes: Str               | note: Str {
+  check        | "/"              | "Log check: LT-1" | "Log it"              | "Minutes since you did it" | "Reading or note (optional)"
+  one          | "/workarounds/1" | "End workaround"  | "End it"              | "Minutes since it ended"   | "Note (optional)"
+  whole_repair | wo_7             | "Mark repaired"   | "End the ticked ones" | "Minutes since it ended"   | "Note (optional)"
+}
+
+const repaired = "It has been repaired"
+
+// It's for LT-1, and is ready to send.
+fn Dialog.open(self) -> BrowserTab {
+  tab = supervisor().open_tab(@address)
+  tab.click(@opened_by)
+  if self is :one { tab.click(repaired) }
+  tab
+}
+
+// `clock` is a time on 1 March, with its seconds.
+fn wait_until(clock: Str) {
+  wait((time.parse("2027-03-01T{clock}Z") else panic("that isn't a time")) - Clock.now())
+}
+
+// The date moves on, and the page's timers stand still.
+fn sleep_for(span: Duration) { move_clock(span) }
+
+// The time of each check and ending in LT-1's history, the latest first.
+fn saved_times() -> List<Text> {
+  lines = supervisor().send(Server.history.of(1, data_table.Query {})).entries
+  lines
+    .filter(line => line.kind is :check | :repeat | :ended)
+    .map(line => line.time.replace("1 Mar 2027, ", ""))
+}
+
+// ## Sent again
+
+test "a check that's sent again after the device has slept was done at the first press"
+    with scenarios, test_tabs {
+  play(() => {
+    record_three()
+    ann = operator("ann")
+    _ = log(ann, 1, 1)
+    wait_until("10:00:20")
+    tab = ann.open_tab("/")
+    tab.click("Log check: LT-1")
+    tab.set_network(:offline)
+    tab.click("Log it")
+
+    // The page may still be trying by itself as the device falls asleep.
+    wait(each(35s, 0s))
+    sleep_for(40m)
+    tab.set_network(:ok)
+    wait(15s)
+    if tab.is_visible("Log it") { tab.click("Log it") }
+    expect tab.is_visible("LT-1 is logged. Next due 11:00.")
+    tab.visit("/workarounds/1")
+    expect tab.texts(css("tbody tr"))[0].starts_with("1 Mar 2027, 10:00 Check On time")
+  })
+}
+
+test "an ending that's sent again stays in the shift that the first press put it in"
+    with scenarios, test_tabs {
+  play(() => {
+    is_whole_repair = each(false, true)
+    (first, again) = each(("19:00:45", "19:05:30"), ("19:00:10", "19:05:50"))
+    (id, confirm) = if is_whole_repair { (1, "End the ticked ones") } else { (3, "End it") }
+    record_three()
+    wait_until(first)
+    tab = if is_whole_repair {
+      Dialog.whole_repair.open()
+    } else {
+      supervisor().open_tab("/workarounds/3")
+    }
+
+    if not is_whole_repair {
+      tab.click("End workaround")
+      tab.click("It's no longer needed, or was recorded by mistake")
+    }
+
+    tab.type("Minutes since it ended", "61")
+    tab.set_network(:offline)
+    tab.click(confirm)
+    wait_until(again)
+    tab.set_network(:ok)
+    tab.click(confirm)
+    expect status(tab, id).ends_with("1 Mar 2027, 17:59 by Supervisor")
+    tab.visit("/handover?day=2027-03-01&shift=1")
+    expect tab.texts(css("[aria-label='Carried over'] tbody .tag")).join(" ")
+      == if is_whole_repair { "TE-3" } else { "LT-1 PT-2" }
+  })
+}
+
+test "a check that's sent again isn't a minute late" with scenarios, test_tabs {
+  play(() => {
+    record_three()
+    wait_until("10:00:45")
+    tab = Dialog.check.open()
+    tab.set_network(:offline)
+    tab.click("Log it")
+    wait_until("10:05:30")
+    tab.set_network(:ok)
+    tab.click("Log it")
+    expect saved_times() == ["10:00"]
+  })
+}
+
+// Gives 715 minutes at 22:00, with the network down.
+fn Dialog.hold_up_near_the_limit(self) -> BrowserTab {
+  record_three()
+  wait_until("22:00:01")
+  tab = @open()
+  tab.type(@note, "New transmitter")
+  tab.type(@minutes, "715")
+  tab.set_network(:offline)
+  tab.click(@confirm)
+  tab
+}
+
+test "an entry can be sent again until its time is 12 hours ago" with scenarios, test_tabs {
+  play(() => {
+    dialog = each(Dialog.all)
+    tab = dialog.hold_up_near_the_limit()
+    wait_until("22:05:55")
+    tab.set_network(:ok)
+    tab.click(dialog.confirm)
+    expect saved_times() == ["10:05"]
+  })
+}
+
+test "after that nothing is saved, and the dialog says why and keeps the note"
+    with scenarios, test_tabs {
+  play(() => {
+    (dialog, is_asleep) = (each(Dialog.all), each(false, true))
+    tab = dialog.hold_up_near_the_limit()
+    if is_asleep { sleep_for(10m) } else { wait(10m) }
+    tab.set_network(:ok)
+    wait(15s)
+    if not is_asleep { tab.click(dialog.confirm) }
+    expect tab.has_text(role(:dialog), "more than 12 hours ago")
+    expect (tab.value(dialog.note), tab.value(dialog.minutes)) == ("New transmitter", "725")
+
+    // Pressing again doesn't save it at some other time.
+    wait(1s)
+    tab.click(dialog.confirm)
+    expect saved_times().is_empty() and in_force().size == 3
+
+    tab.type(dialog.minutes, "720")
+    tab.click(dialog.confirm)
+    expect saved_times() == ["10:10"]
+  })
+}
