@@ -1,8 +1,9 @@
 // Which minute a check or an ending gets when it's held up, refused or typed again.
 import test_tabs { BrowserTab, css, role }
 import time
+import zone
 import extra/data_table
-import server/scenarios { move_clock, wait }
+import server/scenarios { kill, move_clock, start, wait }
 import ./fixtures { in_force, log, operator, record_three, status, supervisor, wo_7 }
 import ./history
 import ./main { play }
@@ -154,5 +155,62 @@ test "after that nothing is saved, and the dialog says why and keeps the note"
     tab.type(dialog.minutes, "720")
     tab.click(dialog.confirm)
     expect saved_times() == ["10:10"]
+  })
+}
+
+type Outage = network_down | requests_lost | server_down
+type Second = Int where 0 <= it <= 59
+type Typed = Int where 0 <= it <= 720
+type Seconds = Int where 1 <= it <= 400
+
+// Some time goes by, and then the button may be pressed again.
+data Pause { seconds: Seconds, is_asleep: Bool, presses: Bool }
+type Pauses = List<Pause> where 1 <= it.size <= 3
+
+fn Pause.pass(self) {
+  if @is_asleep { sleep_for(7s * @seconds) } else { wait(1s * @seconds) }
+}
+
+test "however an entry is held up, it gets its first press's minute, unless that's too long ago" (
+  dialog: Dialog,
+  outage: Outage,
+  before: Pause,
+  second: Second,
+  typed: Typed,
+  pauses: Pauses,
+) with scenarios, test_tabs {
+  set_time_limit(5m)
+  play(() => {
+    record_three()
+    wait_until("21:00:{second.zero_pad(2)}")
+    tab = dialog.open()
+    match outage {
+      :network_down => tab.set_network(:offline)
+      :requests_lost => tab.set_network(:lost_request(9999))
+      :server_down => kill()
+    }
+
+    before.pass()
+    tab.type(dialog.minutes, "{typed}")
+    given = Clock.now().round_down(1m) - 1m * typed
+    tab.click(dialog.confirm)
+    for pause in pauses {
+      pause.pass()
+      if pause.presses { tab.click(dialog.confirm) }
+    }
+
+    was_in_time = Clock.now().round_down(1m) - given <= 12h
+    if outage is :server_down { start([]) } else { tab.set_network(:ok) }
+    wait(20s)
+    if tab.is_visible(dialog.confirm) { tab.click(dialog.confirm) }
+    is_in_time = Clock.now().round_down(1m) - given <= 12h
+
+    // If the limit passed in those 20 seconds, the page's own last try may have beaten it.
+    saved = saved_times()
+    if is_in_time or (was_in_time and not saved.is_empty()) {
+      expect saved == [zone.format("%H:%M", given)]
+    } else {
+      expect saved.is_empty()
+    }
   })
 }
