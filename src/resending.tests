@@ -214,3 +214,52 @@ test "however an entry is held up, it gets its first press's minute, unless that
     }
   })
 }
+
+// ## Refused, or typed again
+
+test "an ending that's refused for want of a reason keeps its minutes" with scenarios, test_tabs {
+  play(() => {
+    record_three()
+    wait_until("18:55:00")
+    tab = supervisor().open_tab("/workarounds/1")
+    tab.click("End workaround")
+    tab.type(Dialog.one.minutes, "60")
+    tab.click("End it")
+    wait_until("19:00:00")
+    expect tab.value(Dialog.one.minutes) == "60"
+    tab.click(repaired)
+    tab.click("End it")
+    expect saved_times() == ["18:00"]
+  })
+}
+
+test "60 that's typed after -1 was refused is still 60 three minutes later"
+    with scenarios, test_tabs {
+  play(() => {
+    dialog = Dialog.whole_repair
+    record_three()
+    tab = dialog.open()
+    tab.type(dialog.minutes, "-1")
+    tab.click(dialog.confirm)
+    tab.type(dialog.minutes, "60")
+    wait(3m)
+    expect tab.value(dialog.minutes) == "60"
+  })
+}
+
+test "a check's new minutes count back from the next press" with scenarios, test_tabs {
+  play(() => {
+    dialog = Dialog.check
+    record_three()
+    wait_until("10:00:05")
+    tab = dialog.open()
+    tab.type(dialog.minutes, "1.5")
+    tab.click("Log it")
+    wait_until("10:00:55")
+    tab.type(dialog.minutes, "10")
+    wait_until("10:01:10")
+    expect tab.value(dialog.minutes) == "10"
+    tab.click("Log it")
+    expect saved_times() == ["09:51"]
+  })
+}
