@@ -3,10 +3,12 @@ import test_tabs { BrowserTab, css, role }
 import time
 import zone
 import extra/data_table
-import server/scenarios { kill, move_clock, start, wait }
-import ./fixtures { in_force, log, operator, record_three, status, supervisor, wo_7 }
+import server/scenarios { kill, move_clock, start, TestClient, wait }
+import ./fixtures { in_force, log, operator, record_three, revise, status, supervisor, three, wo_7 }
 import ./history
 import ./main { play }
+import ./people { invited }
+import ./rows { Details }
 
 table Dialog   | address: Str     | opened_by: Str    | confirm: Str          | minutes: Str               | note: Str {
   check        | "/"              | "Log check: LT-1" | "Log it"              | "Minutes since you did it" | "Reading or note (optional)"
@@ -17,8 +19,8 @@ table Dialog   | address: Str     | opened_by: Str    | confirm: Str          | 
 const repaired = "It has been repaired"
 
 // It's for LT-1, and is ready to send.
-fn Dialog.open(self) -> BrowserTab {
-  tab = supervisor().open_tab(@address)
+fn Dialog.open(self, client: TestClient? = none) -> BrowserTab {
+  tab = (client else supervisor()).open_tab(@address)
   tab.click(@opened_by)
   if self is :one { tab.click(repaired) }
   tab
@@ -261,5 +263,82 @@ test "a check's new minutes count back from the next press" with scenarios, test
     expect tab.value(dialog.minutes) == "10"
     tab.click("Log it")
     expect saved_times() == ["09:51"]
+  })
+}
+
+// The page makes the first two, and the server the rest. It's told of an edit if it's online.
+type Refusal = long_note | edit_on_screen | slow_and_too_early | demoted
+
+test "after any refusal, an ending's minutes stay, and count back from the next press"
+    with scenarios, test_tabs {
+  set_time_limit(5m)
+  play(() => {
+    (dialog, refusal) = (each(Dialog.one, :whole_repair), each(Refusal.all))
+    was_held_up = each(false, true)
+    record_three()
+    (sam, sam_id) = invited("sam", :supervisor)
+    ann = operator("ann")
+    wait_until("11:00:50")
+    tab = dialog.open(sam)
+    tab.type(dialog.minutes, "2")
+    if was_held_up {
+      tab.set_network(:offline)
+      tab.click(dialog.confirm)
+      wait(3m)
+      tab.set_network(:ok)
+    }
+
+    match refusal {
+      :long_note => tab.type(dialog.note, "n".repeat(501))
+      :edit_on_screen => revise(supervisor(), 1, three[0], Details { ..three[0], location: "Roof" })
+      :slow_and_too_early => {
+        _ = log(ann, 1, 1)
+        tab.set_network(:late_reply(1900ms))
+      }
+      :demoted => supervisor().send(Server.people.set_role(sam_id, :operator))
+    }
+
+    // A slow refusal then comes in the next minute.
+    wait(9s)
+    minutes = if was_held_up { 5 } else { 2 }
+    expect tab.value(dialog.minutes) == "{minutes}"
+    tab.click(dialog.confirm)
+    wait_until("11:15:30")
+    expect tab.value(dialog.minutes) == "{minutes}" and in_force().size == 3
+
+    supervisor().send(Server.people.set_role(sam_id, :supervisor))
+    tab.type(dialog.note, "")
+    tab.click(dialog.confirm)
+    expect saved_times()[0] == "11:{15 - minutes}"
+  })
+}
+
+type Earlier = nothing | refused | held_up
+
+test "a number that's newly typed stays until the next press, and counts back from that" (
+  dialog: Dialog,
+  earlier: Earlier,
+  first: Typed,
+  then: Typed,
+  pauses: (Pause, Pause),
+) with scenarios, test_tabs {
+  set_time_limit(5m)
+  play(() => {
+    record_three()
+    wait_until("21:00:30")
+    tab = dialog.open()
+    tab.set_network(:offline)
+    tab.type(dialog.minutes, if earlier is :refused { "-{first + 1}" } else { "{first}" })
+    if earlier is not :nothing { tab.click(dialog.confirm) }
+    wait(35s)
+    pauses.0.pass()
+    tab.type(dialog.minutes, "{then}")
+    pauses.1.pass()
+    expect tab.value(dialog.minutes) == "{then}"
+
+    given = Clock.now().round_down(1m) - 1m * then
+    tab.set_network(:ok)
+    tab.click(dialog.confirm)
+    expect saved_times() == [zone.format("%H:%M", given)]
   })
 }
