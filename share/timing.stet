@@ -19,6 +19,9 @@ pub fn Timing.interval(self) -> Duration { 1m * @interval_minutes() }
 // A check can be logged for this many minutes after it was done.
 pub const longest_delay = 720
 
+// The code of the refusal for an entry that has been held up past that.
+pub const too_long_ago = "too_long_ago"
+
 pub const seconds_in_a_week = 7 * 24 * 60 * 60
 
 // What the check costs on average, and so what ending it would free. It's rounded down.

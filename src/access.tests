@@ -21,6 +21,7 @@ test "each route keeps to its roles" with scenarios {
     :shared("/_calls/checks/*"),
     :shared("/_calls/handover/*"),
     :shared("/_calls/history/*"),
+    :shared("/_calls/presses/*"),
     :shared("/_calls/repairs/*"),
     :shared("/_calls/reset/*"),
     :shared("/_calls/station/*"),

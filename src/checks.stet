@@ -1,6 +1,7 @@
 // What operators log.
 import server/backend { Tx, User }
 import ./account
+import ./presses
 import ./rows
 import ./shifts { Calendar }
 import ./state { Logged, State }
@@ -22,8 +23,16 @@ export mutation log(
   number: CheckNumber,
   finding: Finding,
   minutes_ago: MinutesAgo = 0,
+  pressed_at: Moment? = none,
 ) -> Receipt {
-  Logged { is_counted, check } = db.log_check(edit tx, id, number, finding, minutes_ago)
+  // It's saved with the minute that was given, whether it counts or is a repeat.
+  claim if succeeds {
+    db.last_report(id, result.is_counted)?.done_at
+      == presses.minute_given((old tx).now, pressed_at, minutes_ago)
+  }
+
+  ago = presses.minutes_ago(tx.now, pressed_at, minutes_ago)
+  Logged { is_counted, check } = db.log_check(edit tx, id, number, finding, ago)
   progress = db.progress(user, id)
   Receipt {
     serial: check.serial,

@@ -38,13 +38,20 @@ table Wait  | minutes: Int {
   long      | 250
 }
 
-table Ago | minutes: Int {
-  now     | 0
-  brief   | 10
-  hour    | 60
-  hours   | 200
-  longest | 720
+// An entry arrives `minutes` after the time that it gives. The rest of those went by after the
+// button was pressed.
+table Ago | minutes: Int | typed: Int {
+  now     | 0            | 0
+  brief   | 10           | 10
+  hour    | 60           | 60
+  hours   | 200          | 200
+  longest | 720          | 720
+  resent  | 20           | 5
+  too_old | 721          | 715
 }
+
+// That's later in its minute than the arrival is in its own.
+fn Ago.pressed_at(self, now: Int) -> Moment { moment(now - @minutes + @typed) + 55s }
 
 // Work orders with the same number are the same one, and 0 is blank.
 table Order | typed: Str | number: Int {
@@ -138,7 +145,7 @@ fn Defect.plan_until(self, until: Int) -> Plan {
 // Returns whether it counts, or none if it's refused.
 fn Defect.log(edit self, person: Person, now: Int, ago: Ago, finding: Finding) -> Bool? {
   (at, note, is_abnormal) = (now - ago.minutes, copy finding.note, finding.is_abnormal)
-  if @ended is not none or at < @recorded_at() { return none }
+  if @ended is not none or at < @recorded_at() or now - at > 720 { return none }
   shorter = min(@plan().every, @plan_until(at).every)
   is_counted = @done.all(done => {
     gap = (at - done.at).abs()
@@ -241,7 +248,17 @@ fn Play.answer(edit self, edit tx: Tx, person: Person, index: Int, ago: Ago, fin
   (user, id) = (backend.fake_user(person.name), index + 1)
   expected = @model.defects[index].log(person, @model.now, ago, finding)
   number = @shown.get((person, id)) else 1
-  receipt = checks.log(user, edit @db, edit tx, id, number, finding, ago.minutes) catch _ {
+  pressed_at = ago.pressed_at(@model.now)
+  receipt = checks.log(
+    user,
+    edit @db,
+    edit tx,
+    id,
+    number,
+    finding,
+    ago.typed,
+    pressed_at,
+  ) catch _ {
     expect expected is none
     return
   }
@@ -275,8 +292,10 @@ fn Play.finish(edit self, edit tx: Tx, spared: Pick?, ago: Ago) {
   Dialog { order, lineup, is_stale } = @dialog.take() else return
   ticked = lineup.edits.map(row => row.0).filter(id => id - 1 != spared)
   at = @model.now - ago.minutes
-  is_refused =
-    is_stale or ticked.is_empty() or ticked.any(id => not @model.defects[id - 1].could_end(at))
+  is_refused = is_stale
+    or ago.minutes > 720
+    or ticked.is_empty()
+    or ticked.any(id => not @model.defects[id - 1].could_end(at))
   work_orders.finish(
     edit @db,
     edit tx,
@@ -284,7 +303,8 @@ fn Play.finish(edit self, edit tx: Tx, spared: Pick?, ago: Ago) {
     Seen.of(lineup),
     ticked,
     "",
-    ago.minutes,
+    ago.typed,
+    ago.pressed_at(@model.now),
   ) catch _ {
     expect is_refused
     return
@@ -376,13 +396,19 @@ fn change_one(edit db: State, edit tx: Tx, edit defect: Defect, now: Int, step: 
         Seen.of(was),
         reason,
         "",
-        ago.minutes,
+        ago.typed,
+        ago.pressed_at(now),
       ) catch calls.CallError(e) {
-        expect not defect.could_end(at) and e.message.starts_with("{defect.tag} can't")
+        if ago.minutes > 720 {
+          expect e.message.contains("more than 12 hours ago")
+        } else {
+          expect not defect.could_end(at) and e.message.starts_with("{defect.tag} can't")
+        }
+
         return
       }
 
-      expect defect.could_end(at)
+      expect defect.could_end(at) and ago.minutes <= 720
       defect.ended = (at, reason)
     }
     else => {}

@@ -8,6 +8,7 @@ import ./checks
 import ./handover
 import ./history
 import ./people
+import ./presses
 import ./repairs
 import ./reset
 import ./state { database }
@@ -30,6 +31,7 @@ pub fn add(edit router: backend.Router) {
   handover.add_routes(edit router)
   history.add_routes(edit router)
   people.add_routes(edit router)
+  presses.add_routes(edit router)
   repairs.add_routes(edit router)
   reset.add_routes(edit router)
   station.add_routes(edit router)

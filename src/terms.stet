@@ -136,6 +136,15 @@ spec fn interval_of(timing: Timing) -> Duration { 1m * (timing.every * timing.un
 
 pub spec fn State.saved_checks(self) -> [((Int, Int), Check)] { @checks.entries() }
 
+// The workaround's last check to be logged, or else its last remark.
+pub spec fn State.last_report(self, id: Int, is_counted: Bool) -> Report? {
+  if is_counted {
+    @checks.row((id, @checks.count_under(id)))?.report
+  } else {
+    @remarks.row((id, @remarks.count_under(id)))?.report
+  }
+}
+
 pub spec fn State.listed_number(self, id: Int) -> Int {
   @checks.count_under(id) + @remarks.count_by(it => it.struck_from, id) + 1
 }

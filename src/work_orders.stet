@@ -5,6 +5,7 @@ import server/backend { Now, Tx, User }
 import ../share/wording
 import ./account
 import ./plans { Planned }
+import ./presses
 import ./ranking
 import ./repairs { Member, Repair }
 import ./rows { Replanning }
@@ -58,8 +59,17 @@ export mutation finish(
   ticked: List<Int>,
   note: Note,
   minutes_ago: MinutesAgo = 0,
+  pressed_at: Moment? = none,
 ) {
-  db.finish_repair(tx, work_order, seen, ticked, note, minutes_ago)
+  claim if succeeds {
+    every id in ticked {
+      db.saved_workaround(id)?.ending is some(ending)
+        and ending.at() == presses.minute_given((old tx).now, pressed_at, minutes_ago)
+    }
+  }
+
+  ago = presses.minutes_ago(tx.now, pressed_at, minutes_ago)
+  db.finish_repair(tx, work_order, seen, ticked, note, ago)
 }
 
 // ## The plan

@@ -4,6 +4,7 @@ import fields
 import server/backend { Now, Tx, User }
 import ../share/saving { Saving }
 import ./account
+import ./presses
 import ./ranking
 import ./rows { Signature, Workaround }
 import ./shifts { Present }
@@ -119,6 +120,13 @@ export mutation end(
   reason: Reason,
   note: Note,
   minutes_ago: MinutesAgo = 0,
+  pressed_at: Moment? = none,
 ) {
-  db.end_workaround(tx, id, seen, reason, note, minutes_ago)
+  claim if succeeds {
+    db.saved_workaround(id)?.ending is some(ending)
+      and ending.at() == presses.minute_given((old tx).now, pressed_at, minutes_ago)
+  }
+
+  ago = presses.minutes_ago(tx.now, pressed_at, minutes_ago)
+  db.end_workaround(tx, id, seen, reason, note, ago)
 }
