@@ -47,6 +47,8 @@ until it's sent again.
 14. No workaround ends before it was recorded, or ahead of time.
 15. Every screen agrees on when a workaround ended.
 16. Nothing ends unless a supervisor pressed the button that ends it.
+17. A check or an ending is saved with the time that was given, however often it has to be sent, or
+    it isn't saved at all.
 
 ## Other rules that a user would notice
 - Times are kept to the minute, and shown in the station's time zone, which is UTC until it's set.
@@ -59,8 +61,12 @@ until it's sent again.
 - Any other entry counts. One that's logged out of order doesn't move the clock.
 - A check is late or on time by the one that was done just before it, so logging or striking out a
   forgotten check can change the next one's lateness.
-- Once an operator has pressed Log it, the dialog's minutes count up by themselves, so an entry
-  that has to be sent again keeps its time. So do an ending's, unless it's refused.
+- A check's or an ending's minutes count back from the first press. While it's held up, the field
+  counts up with the station's clock, and each try gives the same minute. Once that's more than 12
+  hours ago, nothing is saved, and the dialog says so and keeps the note.
+- After an ending is refused, its minutes stay as they are, and count back from the next press.
+  Having to sign in again isn't a refusal. A check that's refused keeps its first press.
+- A newly typed number stays as typed, and counts back from the next press, during an outage too.
 - A check has to take less time than its interval.
 - A new interval runs from the last check. A check is late or on time by the interval that it had
   until the minute that it was done, so a shorter one can make the next check late at once. New

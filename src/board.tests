@@ -221,7 +221,10 @@ test "minutes that are missing or out of range are refused" with scenarios, test
 
     // An entry can also become too old while it waits.
     tab.type("Minutes since you did it", "719")
+    tab.set_network(:offline)
+    tab.click("Log it")
     wait(3m)
+    tab.set_network(:ok)
     tab.click("Log it")
     expect stored_rows("checks").is_empty()
   })

@@ -27,6 +27,6 @@ pub fn minutes_ago(now: Now, pressed_at: Moment?, typed: MinutesAgo) -> MinutesA
   held_up = now.round_down(1m) - min(pressed_at else now, now).round_down(1m)
   MinutesAgo.of(typed + held_up / 1m) else {
     message = "That time is now more than 12 hours ago, so nothing was saved."
-    fail calls.invalid(message, field: "minutes_ago").with_code(too_long_ago)
+    fail calls.invalid(message).with_code(too_long_ago)
   }
 }

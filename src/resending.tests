@@ -144,19 +144,55 @@ test "after that nothing is saved, and the dialog says why and keeps the note"
     tab = dialog.hold_up_near_the_limit()
     if is_asleep { sleep_for(10m) } else { wait(10m) }
     tab.set_network(:ok)
-    wait(15s)
-    if not is_asleep { tab.click(dialog.confirm) }
-    expect tab.has_text(role(:dialog), "more than 12 hours ago")
-    expect (tab.value(dialog.note), tab.value(dialog.minutes)) == ("New transmitter", "725")
 
-    // Pressing again doesn't save it at some other time.
-    wait(1s)
-    tab.click(dialog.confirm)
-    expect saved_times().is_empty() and in_force().size == 3
+    // Pressing once more doesn't save it at some other time.
+    for _ in 0..2 {
+      wait(5s)
+      tab.click(dialog.confirm)
+      expect tab.has_text(role(:dialog), "more than 12 hours ago")
+      expect (tab.value(dialog.note), tab.value(dialog.minutes)) == ("New transmitter", "725")
+      expect saved_times().is_empty() and in_force().size == 3
+    }
 
     tab.type(dialog.minutes, "720")
     tab.click(dialog.confirm)
     expect saved_times() == ["10:10"]
+  })
+}
+
+test "a first try that's slow to arrive keeps its time too" with scenarios, test_tabs {
+  play(() => {
+    dialog = each(Dialog.all)
+    record_three()
+    wait_until("10:00:59")
+    tab = dialog.open()
+    tab.set_network(:lost_request(2))
+    tab.click(dialog.confirm)
+    wait(20s)
+    expect saved_times() == ["10:00"]
+  })
+}
+
+test "so does one that's pressed before the page has had the server's time"
+    with scenarios, test_tabs {
+  play(() => {
+    dialog = each(Dialog.all)
+    record_three()
+    client = supervisor()
+    tab = client.open_tab("/repairs")
+    wait_until("09:01:45")
+    tab.set_network(:lost_request(9999), only: "presses/time")
+    tab.visit(dialog.address)
+    tab.click(dialog.opened_by)
+    if dialog is :one { tab.click(repaired) }
+    tab.click(dialog.confirm)
+    expect tab.has_text(role(:dialog), "Please try again.") and saved_times().is_empty()
+
+    sleep_for(40m)
+    tab.set_network(:ok)
+    wait(15s)
+    tab.click(dialog.confirm)
+    expect saved_times() == ["09:01"]
   })
 }
 
@@ -257,6 +293,7 @@ test "a check's new minutes count back from the next press" with scenarios, test
     tab = dialog.open()
     tab.type(dialog.minutes, "1.5")
     tab.click("Log it")
+    expect tab.has_text(role(:dialog), "Enter a whole number.")
     wait_until("10:00:55")
     tab.type(dialog.minutes, "10")
     wait_until("10:01:10")
@@ -303,13 +340,13 @@ test "after any refusal, an ending's minutes stay, and count back from the next 
     minutes = if was_held_up { 5 } else { 2 }
     expect tab.value(dialog.minutes) == "{minutes}"
     tab.click(dialog.confirm)
-    wait_until("11:15:30")
+    wait_until("11:08:30")
     expect tab.value(dialog.minutes) == "{minutes}" and in_force().size == 3
 
     supervisor().send(Server.people.set_role(sam_id, :supervisor))
     tab.type(dialog.note, "")
     tab.click(dialog.confirm)
-    expect saved_times()[0] == "11:{15 - minutes}"
+    expect saved_times()[0] == "11:0{8 - minutes}"
   })
 }
 

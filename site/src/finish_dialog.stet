@@ -2,26 +2,31 @@
 import calls
 import widgets/dialog { AlertDialog }
 import widgets/toasts
-import ../../src/work_orders { Label, MinutesAgo, Overview }
+import ../../src/work_orders { Label, Overview }
 import ./layout { DeliberateFooter, Field }
-import ./minutes_ago_field { MinutesAgoField }
+import ./minutes_ago_field { Minutes, MinutesAgoField }
 
 // The list follows other people's changes, and the next press after one is stopped.
 pub view FinishDialog(work_order: Label, overview: Overview, on.close) {
   live decision = calls.deciding_on(overview.lineup)
   live members = overview.repair?.workarounds else []
   var still_needed = Set<Int>()
-  var minutes_ago: MinutesAgo? = 0
-  var is_held_up = false
+  var minutes = Minutes()
 
   <AlertDialog class="entry" role="dialog" aria-label="Mark repaired" on.close={on.close()}>
     <form
       key={work_order}
       on.submit={
         ticked = @members.map(member => member.id).filter(id => not @still_needed.has(id))
-        @is_held_up = true
-        await Server.work_orders.finish(work_order, @decision.seen, ticked, form) catch e {
-          @is_held_up = e.kind is not :invalid  // A refusal leaves what was typed.
+        press = @minutes.press()
+        await Server.work_orders.finish(
+          work_order,
+          @decision.seen,
+          ticked,
+          form,
+          pressed_at: press.time(),
+        ) catch e {
+          @minutes.hold_unless_refused(e)
           fail e
         }
 
@@ -59,11 +64,7 @@ pub view FinishDialog(work_order: Label, overview: Overview, on.close) {
         }
       </fieldset>
       <Field label="Note (optional)" name="note" autocomplete="off"/>
-      <MinutesAgoField
-        label="Minutes since it ended"
-        minutes_ago={edit @minutes_ago}
-        is_counting={@is_held_up}
-      />
+      <MinutesAgoField label="Minutes since it ended" minutes={edit @minutes}/>
       <DeliberateFooter confirm="End the ticked ones" on.cancel={on.close()}/>
     </form>
   </AlertDialog>

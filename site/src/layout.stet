@@ -8,6 +8,7 @@ import widgets/toasts
 import widgets/tooltips
 import ../../src/account { Action, Me }
 import ./sign_in { SignInAgain }
+import ./station_clock { FollowStationClock }
 import ./undo { UndoToasts }
 
 // Goes around every screen.
@@ -52,6 +53,7 @@ pub view Shell(children: view()) in Layout {
     <dialog.ConfirmDialog/>
     <toasts.ToastList/>
     <UndoToasts/>
+    <FollowStationClock/>
     <tooltips.Tooltips/>
   </div>
 }
@@ -92,7 +94,7 @@ pub view Field(label: Str, ...input) {<div><label>{label} <input .../></label></
 // since Chromium would then go on to the next.
 pub view DeliberateFooter(confirm: Str, on.cancel) {
   <footer>
-    <button hidden on.click={event.prevent_default()}></button>
+    <button hidden on.click={event.prevent_default()}>"Do nothing"</button>
     <button type="button" on.click={on.cancel()}>"Cancel"</button>
     <button class="primary">{confirm}</button>
   </footer>

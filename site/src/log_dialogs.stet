@@ -4,21 +4,21 @@ import widgets/toasts
 import ../../src/board { Due }
 import ../../src/checks { MinutesAgo, Receipt }
 import ./layout { Field }
-import ./minutes_ago_field { MinutesAgoField }
+import ./minutes_ago_field { Minutes, MinutesAgoField }
 import ./undo
 
 // `latest` is the same workaround as the list has it now, which is none if it has ended.
 pub view LogDialog(check: Due, latest: Due?, on.close) {
-  var has_tried = false
-  var minutes_ago: MinutesAgo? = 0
+  var minutes = Minutes()
 
   <AlertDialog class="entry" role="dialog" aria-label="Log a check" on.close={on.close()}>
     // allow(unchecked-edit): it only adds an entry, and its minutes start from 0
     <form
       key={(check.id, check.number)}
       on.submit={
-        @has_tried = true
-        receipt = await Server.checks.log(check.id, check.number, form)
+        press = @minutes.press()
+        @minutes.hold()  // The check was done when it was, even if this is refused.
+        receipt = await Server.checks.log(check.id, check.number, form, pressed_at: press.time())
         announce(check.id, check.tag, receipt)
         await on.close()
       }
@@ -28,8 +28,8 @@ pub view LogDialog(check: Due, latest: Due?, on.close) {
         <p>{check.task}</p>
       </hgroup>
       if latest is some(listed) {
-        if @minutes_ago is some(minutes) {
-          <Caution number={check.number} listed={listed} minutes_ago={minutes}/>
+        if @minutes.valid() is some(minutes_ago) {
+          <Caution number={check.number} listed={listed} minutes_ago={minutes_ago}/>
         }
       } else {
         <p class="alert warning">
@@ -37,11 +37,7 @@ pub view LogDialog(check: Due, latest: Due?, on.close) {
         </p>
       }
       <FindingFields label="Reading or note (optional)"/>
-      <MinutesAgoField
-        label="Minutes since you did it"
-        minutes_ago={edit @minutes_ago}
-        is_counting={@has_tried}
-      />
+      <MinutesAgoField label="Minutes since you did it" minutes={edit @minutes}/>
       <footer>
         <button type="button" on.click={on.close()}>"Cancel"</button>
         <button class="primary">"Log it"</button>

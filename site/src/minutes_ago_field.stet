@@ -1,21 +1,79 @@
 // Where someone says how long ago a check was done, or a workaround ended.
+import calls { CallError }
+import ../../share/timing { too_long_ago }
 import ../../src/checks { MinutesAgo }
 import ./layout { Field }
+import ./station_clock { Instant }
 
-// The server counts these minutes back from when the entry arrives. So once someone has tried to
-// send it, they go on counting up, and a later try still gives the same time.
-pub view MinutesAgoField(label: Str, edit minutes_ago: MinutesAgo?, is_counting: Bool) {
+// The press that an entry's minutes count back from. `typed` is none if they weren't valid, and
+// `at` is if the page hadn't yet had the server's time.
+pub type Press { typed: MinutesAgo?, instant: Instant, at: Moment? }
+
+fn Press.known_time(self) -> Moment? { @at else (try station_clock.now()) - @instant.age() }
+
+pub fn Press.time(self) -> Moment { @known_time() else fail calls.refusal(:unreachable) }
+
+// What would have to be typed now, to give the same minute.
+fn Press.minutes_now(self) -> Int? {
+  passed = (try station_clock.now()).round_down(1m) - (try @known_time()).round_down(1m)
+  (try @typed) + passed / 1m
+}
+
+// The next press starts afresh after `typed` or `sent`. When the page itself refuses a form, no
+// `catch` runs, so it's left as `sent`. Only `held_up` counts up.
+type Stage = typed | sent(Press) | held_up(Press) | too_old(Press)
+
+// `shown` may count up past the limit.
+pub type Minutes { shown: Int? = 0, stage: Stage = :typed }
+
+pub fn Minutes.new() -> Minutes { Minutes {} }
+
+pub fn Minutes.valid(self) -> MinutesAgo? { MinutesAgo.of(try @shown) }
+
+fn Minutes.held(self) -> Press? {
+  if @stage is :held_up(press) | :too_old(press) { press } else { none }
+}
+
+pub fn Minutes.press(edit self) -> Press {
+  press = @held() else Press { typed: @valid(), instant: Instant.now(), at: station_clock.now() }
+  @stage = :sent(press)
+  press
+}
+
+// Makes the next press another try at the last one, unless a number has been typed since.
+pub fn Minutes.hold(edit self) {
+  if copy @stage is :sent(press) and press.typed is not none { @stage = :held_up(press) }
+}
+
+// An ending that didn't get through is held, and one that's refused starts afresh. But one that has
+// grown too old stays so, or the next press could save it as a later time.
+pub fn Minutes.hold_unless_refused(edit self, error: CallError) {
+  if error.kind is not :invalid | :forbidden | :not_found {
+    @hold()
+  } else if error.code == too_long_ago and copy @stage is :sent(press) {
+    // The field is behind if the device has just woken.
+    if @valid() is not none { @shown = press.minutes_now() }
+    @stage = :too_old(press)
+  }
+}
+
+// Each try sends the minutes that were typed, whatever the field has counted up to.
+pub view MinutesAgoField(label: Str, edit minutes: Minutes) {
   task count_up {
-    run while is_counting
-
-    var counted_to = Clock.monotonic()
     loop {
-      await sleep(counted_to + 1m - Clock.monotonic())
-      passed = (Clock.monotonic() - counted_to) / 1m
-      counted_to += 1m * passed
-      if @minutes_ago is some(minutes) { @minutes_ago = MinutesAgo.of(minutes + passed) }
+      await until @minutes.stage is :held_up(_)
+      if @minutes.held()?.minutes_now() is some(count) { @minutes.shown = count }
+      await sleep(1s)
     }
   }
 
-  <Field label={label} name="minutes_ago" inputmode="numeric" required value={edit @minutes_ago}/>
+  <Field
+    label={label}
+    name="minutes_ago"
+    inputmode="numeric"
+    required
+    value={edit @minutes.shown}
+    form-value={@minutes.held()?.typed.map(typed => "{typed}")}
+    on.input={@minutes.stage = :typed}
+  />
 }

@@ -7,9 +7,9 @@ import widgets/toasts
 import ../../share/timing { Timing, Unit }
 import ../../share/wording
 import ../../src/work_orders { Label }
-import ../../src/workarounds { Details, MinutesAgo, Reason }
+import ../../src/workarounds { Details, Reason }
 import ./layout { DeliberateFooter, Field, OnlyIfAllowed, Shell, TwoLines }
-import ./minutes_ago_field { MinutesAgoField }
+import ./minutes_ago_field { Minutes, MinutesAgoField }
 import ../../src/account
 
 view RecordScreen() at "/workarounds/new" in Shell {
@@ -156,16 +156,15 @@ table explanation(reason: Reason) -> Str {
 
 pub view EndDialog(id: Int, details: Details, on.close) {
   live decision = calls.deciding_on(details)
-  var minutes_ago: MinutesAgo? = 0
-  var is_held_up = false
+  var minutes = Minutes()
 
   <AlertDialog class="entry" role="dialog" aria-label="End this workaround" on.close={on.close()}>
     <form
       key={id}
       on.submit={
-        @is_held_up = true
-        await Server.workarounds.end(id, @decision.seen, form) catch e {
-          @is_held_up = e.kind is not :invalid  // A refusal leaves what was typed.
+        press = @minutes.press()
+        await Server.workarounds.end(id, @decision.seen, form, pressed_at: press.time()) catch e {
+          @minutes.hold_unless_refused(e)
           fail e
         }
 
@@ -186,11 +185,7 @@ pub view EndDialog(id: Int, details: Details, on.close) {
         }
       </fieldset>
       <Field label="Note (optional)" name="note" autocomplete="off"/>
-      <MinutesAgoField
-        label="Minutes since it ended"
-        minutes_ago={edit @minutes_ago}
-        is_counting={@is_held_up}
-      />
+      <MinutesAgoField label="Minutes since it ended" minutes={edit @minutes}/>
       <DeliberateFooter confirm="End it" on.cancel={on.close()}/>
     </form>
   </AlertDialog>
