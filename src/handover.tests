@@ -2,7 +2,9 @@ import calls { Edit }
 import test_tabs { BrowserTab, css }
 import server/scenarios { wait }
 import ./checks
-import ./fixtures { end_as_repaired, figures, gauge, log, operator, record, style_of, supervisor }
+import ./fixtures {
+  end_as_repaired, figures, gauge, log, operator, record, record_three, style_of, supervisor,
+}
 import ./main { play }
 import ./rows { Finding, Station }
 import ./station
@@ -119,5 +121,40 @@ test "a shift that the clocks skipped has an empty handover" with scenarios, tes
     )
     tab = sue.open_tab("/handover?day={day}&shift={each(1..=3)}")
     expect tab.is_visible("Nothing was logged in this shift.")
+  })
+}
+
+// ## Searching the log
+
+fn found(tab: BrowserTab, typed: Str) -> List<Text> {
+  tab.type(css("[aria-label=Log] input[type=search]"), typed)
+  wait(1s)
+  lines(tab, "Log")
+}
+
+test "a search for abnormal finds the lines that are marked so, on any page"
+    with scenarios, test_tabs {
+  play(() => {
+    record_three()
+    ann = operator("ann")
+    _ = ann.send(Server.checks.log(1, 1, Finding { note: "Leak at the flange", is_abnormal: true }))
+    _ = ann.send(Server.checks.log(2, 1, Finding { note: "Nothing abnormal" }))
+    ann.send(Server.checks.add_note(3, Finding { note: "Smell of oil", is_abnormal: true }))
+    wait(1h)
+    for _ in 0..30 {
+      ann.send(Server.checks.add_note(3, Finding { note: "Steady" }))
+    }
+
+    tab = ann.open_tab("/handover")
+    leak = "09:00 LT-1 Check On time ann Abnormal Leak at the flange 10"
+    for typed in ["abnormal", "ABNORMAL"] {
+      expect found(tab, typed) == [
+        "09:00 TE-3 Note ann Abnormal Smell of oil",
+        "09:00 PT-2 Check On time ann Nothing abnormal 10",
+        leak,
+      ]
+    }
+
+    expect found(tab, "flange") == [leak]
   })
 }
