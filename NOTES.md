@@ -126,6 +126,8 @@ until it's sent again.
 - Shifts follow the wall clock, and intervals don't. So when the clocks change, one shift is longer
   or shorter, and a daily check moves by as much on the clock.
 - A line of the log is under the time that it happened, and says if it was logged or struck out later.
+- A table's search finds any word that a row shows, on any page, such as a line's Abnormal mark. A
+  check that's struck out has no such mark.
 - A dialog with a form closes on Cancel or Escape, and not on a click beside it.
 - In End workaround and Mark repaired, Enter in a field does nothing. In the other dialogs it saves.
 - The shift list warns if it hasn't been updated for two minutes.

@@ -20,16 +20,18 @@ pub table Kind | title: Str {
   ended        | "Ended"
 }
 
-// `aside` is what the app has to say about it, and `note` is what the person wrote.
+// `aside` is what the app has to say about it, and `note` is what the person wrote. A table's search
+// only finds what's in a field, so each word that a line shows has to be in one.
 pub data Entry {
   key position: Int,
   id: Int,
   tag: Text,
   time: Text,
   kind: Kind,
+  title: Text,
   who: Text,
   note: Text,
-  is_abnormal: Bool,
+  warning: Text?,
   aside: Text,
   minutes: Int?,
   serial: Text?,
@@ -199,9 +201,10 @@ pub fn entries(db: State, user: User, events: [Event], time_of: fn(Moment) -> Te
       tag: db.workaround(user, event.id).details.tag,
       time: time_of(event.at),
       kind: event.kind,
+      title: event.kind.title,
       who: account.name_of(db, event.user_id),
       note: event.note,
-      is_abnormal: event.is_abnormal,
+      warning: if event.is_warning() { "Abnormal" } else { none },
       aside: aside_of(db, calendar, event),
       minutes: event.minutes,
       serial: event.serial,

@@ -34,6 +34,7 @@ pub data Person {
   role: Role,
   is_invited: Bool,
   is_disabled: Bool,
+  status: Text,
   may_change: Bool,
 }
 
@@ -47,6 +48,13 @@ export query list(staff: Staff) -> List<Person> {
     role: roles.with_rank(member.role),
     is_invited: member.invited,
     is_disabled: member.disabled,
+    status: if member.disabled {
+      "Disabled"
+    } else if member.invited {
+      "Invited"
+    } else {
+      "Active"
+    },
     may_change: member.id != staff.id,
   })
 }

@@ -5,7 +5,7 @@ pub view EntryCell(entry: Entry, field: Str) {
   match field {
     "time" => <span class="time">{entry.time}</span>
     "tag" => <a class="tag" href="/workarounds/{entry.id}">{entry.tag}</a>
-    "kind" => <span>{entry.kind.title}" "<span class="muted">{entry.aside}</span></span>
+    "kind" => <span>{entry.title}" "<span class="muted">{entry.aside}</span></span>
     "who" => "{entry.who}"
     "note" => <EntryNote entry={entry}/>
     "minutes" => if entry.minutes is some(minutes) { "{minutes}" }
@@ -19,7 +19,7 @@ view EntryNote(entry: Entry) {
   } else if entry.kind is :reworded {
     <div class="rewording">{entry.note}</div>
   } else {
-    if entry.is_abnormal { <span class="badge danger">"Abnormal"</span>" " }
+    if entry.warning is some(warning) { <span class="badge danger">{warning}</span>" " }
     {entry.note}
   }
 }

@@ -15,7 +15,7 @@ view PeopleScreen() at "/people" in Shell {
   live columns = [
     data_table.column("name", "Name", also_shows: ["email"]),
     data_table.column("role", "Role"),
-    data_table.column("status", "Status", has_data: false),
+    data_table.column("status", "Status", sortable: false),
     data_table.actions_column("Change"),
   ]
   live table = data_table.table(@everyone, person => person.id, @columns, default_sort: "name")
@@ -52,11 +52,11 @@ view PeopleScreen() at "/people" in Shell {
 
 view Status(person: Person) {
   if person.is_disabled {
-    <span class="status">"Disabled"</span>
+    <span class="status">{person.status}</span>
   } else if person.is_invited {
-    <span class="status warning">"Invited"</span>
+    <span class="status warning">{person.status}</span>
   } else {
-    <span class="status success">"Active"</span>
+    <span class="status success">{person.status}</span>
   }
 }
 
