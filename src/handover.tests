@@ -158,3 +158,31 @@ test "a search for abnormal finds the lines that are marked so, on any page"
     expect found(tab, "flange") == [leak]
   })
 }
+
+// ## While it's open
+
+fn heading(tab: BrowserTab) -> Text { tab.texts(css("main hgroup"))[0] }
+
+test "a handover that's being read stays on its shift, and gains that shift's late entries"
+    with scenarios, test_tabs {
+  play(() => {
+    record_three()
+    ann = operator("ann")
+    wait(8h + 50m)
+    tab = supervisor().open_tab("/")
+    tab.click("Handover")
+    expect heading(tab) == "Day shift handover Mon 1 Mar, 06:00 to 18:00 On now"
+
+    wait(11m)
+    expect heading(tab) == "Day shift handover Mon 1 Mar, 06:00 to 18:00"
+    expect tab.is_visible("Left overdue") and figures(tab)[6] == "3"
+
+    wait(1m)
+    _ = log(ann, 1, 1, minutes_ago: 7)
+    wait(3s)
+    expect lines(tab, "Log")[0].starts_with("17:55 LT-1 Check") and figures(tab)[6] == "2"
+
+    tab.click(each("Later shift", "Handover"))
+    expect heading(tab) == "Night shift handover Mon 1 Mar, 18:00 to 06:00 On now"
+  })
+}
