@@ -1,6 +1,6 @@
 import calls { Edit }
 import test_tabs { BrowserTab, css }
-import server/scenarios { wait }
+import server/scenarios { move_clock, wait }
 import ./checks
 import ./fixtures {
   end_as_repaired, figures, gauge, log, operator, record, record_three, style_of, supervisor,
@@ -184,5 +184,55 @@ test "a handover that's being read stays on its shift, and gains that shift's la
 
     tab.click(each("Later shift", "Handover"))
     expect heading(tab) == "Night shift handover Mon 1 Mar, 18:00 to 06:00 On now"
+  })
+}
+
+// The last two ask for a shift that hasn't begun, which gives the one that's on.
+type Way =
+  | top_bar
+  | top_bar_again
+  | address
+  | later_shift
+  | chart
+  | back
+  | day_to_come
+  | shift_to_come
+
+test "however a handover was reached, only the reader moves it to another shift"
+    with scenarios, test_tabs {
+  set_time_limit(2m)
+  play(() => {
+    way = each(Way.all)
+    wait(8h + 59m)
+    tab = supervisor().open_tab(if way is :top_bar { "/" } else { "/handover" })
+    match way {
+      :address => {}
+      :top_bar | :top_bar_again => tab.click("Handover")
+      :later_shift | :chart => {
+        tab.click("Earlier shift")
+        tab.click(if way is :chart { "1 Mar, Day shift: 0 min done" } else { "Later shift" })
+      }
+      :back => {
+        tab.click("Repairs")
+        tab.back()
+      }
+      :day_to_come => tab.type("Day", "2027-03-05")
+      :shift_to_come => tab.visit("/handover?day=2027-03-01&shift=2")
+    }
+
+    wait(2m)
+    day = "Day shift handover Mon 1 Mar, 06:00 to 18:00"
+    expect heading(tab) == day
+    tab.reload()
+    expect heading(tab) == day
+
+    // The top bar opens the shift that's on, which then stays in its turn.
+    tab.click("Handover")
+    expect heading(tab) == "Night shift handover Mon 1 Mar, 18:00 to 06:00 On now"
+    move_clock(12h)
+    wait(5s)
+    expect heading(tab) == "Night shift handover Mon 1 Mar, 18:00 to 06:00"
+    tab.back()
+    expect heading(tab) == day
   })
 }
