@@ -93,6 +93,8 @@ until it's sent again.
   check that's struck out.
 - Strike out and Undo are offered only while that person may use them.
 - An entry that arrives after its workaround has ended is refused, even if it was done before.
+- An open handover stays on its shift until the reader picks another, and keeps up with that shift's
+  entries. Handover in the top bar always opens the shift that's on now.
 - A past handover changes if one of its checks is logged late or struck out, or an ending is put back
   to before it. It shows a workaround's present tag and task, with the timing that it had then.
 - A check belongs to the shift in which it's done. One on the dot of a handover is the new shift's.

@@ -187,6 +187,28 @@ test "a handover that's being read stays on its shift, and gains that shift's la
   })
 }
 
+test "a shift that's picked while the line is slow or down is the one that opens"
+    with scenarios, test_tabs {
+  play(() => {
+    (link, expected) = each(
+      ("Handover", "Day shift handover Mon 1 Mar, 06:00 to 18:00 On now"),
+      ("Earlier shift", "Day shift handover Sun 28 Feb, 06:00 to 18:00"),
+    )
+    tab = supervisor().open_tab("/handover?day=2027-02-28&shift=2")
+    if each(true, false) {
+      tab.set_network(:offline)
+    } else {
+      tab.set_network(:late_reply(5s), only: "handover/report")
+    }
+
+    tab.click(link)
+    wait(10s)
+    tab.set_network(:ok)
+    wait(15s)
+    expect heading(tab) == expected
+  })
+}
+
 // The last two ask for a shift that hasn't begun, which gives the one that's on.
 type Way =
   | top_bar

@@ -13,6 +13,15 @@ import ./trend { Trend }
 view HandoverScreen(day: Date? = none, shift: Int = 1) at "/handover" in Shell {
   live report = await Server.handover.report(day, shift)
 
+  // An address with no day, or a later one, gives whichever shift is on. So the one that's shown is
+  // put in the address, or it would change under the reader.
+  task stay_on_this_shift {
+    restart on day, shift, @report.shown
+
+    shown = @report.shown
+    if day != shown.day or shift != shown.number { router.replace(address_of(shown)) }
+  }
+
   <title>"Handover"</title>
   <header>
     <hgroup>
