@@ -1,12 +1,7 @@
 # Notes
 
 ## Open questions about the spec
-Each says what the app does today, and keeps its number when others are settled.
-
-7. **May an ending be put before a check or an edit?** It may not, since the record would then have a
-   check on a workaround that had ended, or a change to one (rules 6 and 7). So if the fitter finished
-   at 16:30 and an operator still did the check at 17:00, the earliest ending is 17:00. And a
-   supervisor who edits a workaround at 19:00, even its work order, can't then end it before 19:00.
+None are open. The next is number 8.
 
 ## Who may do what
 | | Viewer | Operator | Supervisor |
@@ -78,8 +73,9 @@ until it's sent again.
   shift's handover, with the old and new words of each field that changed. The clock carries on. A
   save that changes nothing leaves no line.
 - A workaround ends as repaired or withdrawn. Only a repair counts as time given back. If the same
-  check on the same tag comes back, it gives nothing back until it's repaired again, and then once.
-  Those that were repaired under one work order count as one repair.
+  check on the same tag comes back, it gives nothing back while that's in force, and counts once when
+  it's repaired again. If that record is withdrawn instead, the earlier repair counts again, since the
+  record may have been a mistake. Those that were repaired under one work order count as one repair.
 - An ending can be given as 0 to 720 whole minutes ago, and counts from then. Its status, its line in
   the history and its shift's log have that time. Neither that shift's handover nor a later one
   carries it over, and one on the dot of a handover is the new shift's.

@@ -68,6 +68,21 @@ test "a repair that didn't last gives nothing back, and mending it again counts 
   })
 }
 
+test "the earlier repair counts again once the record of its return is withdrawn"
+    with scenarios, test_tabs {
+  play(() => {
+    sue = supervisor()
+    end_as_repaired(sue, record(gauge("LT-1")), gauge("LT-1"))
+    wait(1h)
+    again = record(gauge("LT-1"))
+    expect figures(sue.open_tab("/repairs"))[4..] == ["0 min a shift", "by 0 repairs"]
+
+    wait(5h)
+    sue.send(Server.workarounds.end(again, Seen.of(gauge("LT-1")), :withdrawn, ""))
+    expect figures(sue.open_tab("/repairs"))[4..] == ["2 h a shift", "by 1 repair"]
+  })
+}
+
 test "with nothing to repair, the screen says so" with scenarios, test_tabs {
   play(() => {
     tab = supervisor().open_tab("/repairs")
