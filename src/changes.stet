@@ -345,6 +345,13 @@ pub fn State.log_check(
       and identical(self, State { ..old self, checks: @checks })
   }
 
+  claim if succeeds { @added_report(old self, id, result.is_counted) == given }
+
+  // It leaves no gap in the checks. The store stops counting rows at 2^50.
+  claim if succeeds and (old self).is_valid() and @checks.count_in(:under(id)) <= 1 << 50 {
+    @is_valid()
+  }
+
   // A check that's done and logged when it's due always counts, however old the operator's list is.
   claim if tx.role >= Role.operator.rank
       and minutes_ago == 0
@@ -372,6 +379,11 @@ pub fn State.log_check(
 
   // It's in the last position, so the checks still have no gaps.
   prove @checks.count_in(:under(id)) == count + 1
+  prove every other: Int {
+    if other != id { @checks.count_in(:under(other)) == (old @checks).count_in(:under(other)) }
+  }
+
+  prove count == (old @checks).count_in(:under(id))
   Logged { is_counted: true, check }
 }
 

@@ -27,7 +27,7 @@ export mutation log(
 ) -> Receipt {
   // It's saved with the minute that was given, whether it counts or is a repeat.
   claim if succeeds {
-    db.last_report(id, result.is_counted)?.done_at
+    db.added_report(old db, id, result.is_counted)?.done_at
       == presses.minute_given((old tx).now, pressed_at, minutes_ago)
   }
 

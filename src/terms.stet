@@ -136,12 +136,12 @@ spec fn interval_of(timing: Timing) -> Duration { 1m * (timing.every * timing.un
 
 pub spec fn State.saved_checks(self) -> [((Int, Int), Check)] { @checks.entries() }
 
-// The workaround's last check to be logged, or else its last remark.
-pub spec fn State.last_report(self, id: Int, is_counted: Bool) -> Report? {
+// The check that follows those that the workaround had before, or else the remark that does.
+pub spec fn State.added_report(self, before: State, id: Int, is_counted: Bool) -> Report? {
   if is_counted {
-    @checks.row((id, @checks.count_under(id)))?.report
+    @checks.row((id, before.checks.count_under(id) + 1))?.report
   } else {
-    @remarks.row((id, @remarks.count_under(id)))?.report
+    @remarks.row((id, before.remarks.count_under(id) + 1))?.report
   }
 }
 
