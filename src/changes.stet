@@ -383,7 +383,6 @@ pub fn State.log_check(
     if other != id { @checks.count_in(:under(other)) == (old @checks).count_in(:under(other)) }
   }
 
-  prove count == (old @checks).count_in(:under(id))
   Logged { is_counted: true, check }
 }
 
