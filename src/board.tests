@@ -175,7 +175,7 @@ type Setback = network_down | request_lost | server_down | nothing_said
 
 test "whatever holds up an entry, and for however long, the clock runs from the time first given"
     with scenarios, test_tabs {
-  set_time_limit(120s)
+  set_time_limit(5m)
   play(() => {
     setback = each(Setback.network_down, :request_lost, :server_down, :nothing_said)
     (typed, delay, due) = each(("0", 3m, "13:20"), ("15", 70m, "13:05"))

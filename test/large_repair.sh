@@ -42,7 +42,11 @@ const { repair, lineup } = await call("work_orders/one", { work_order })
 const ticked = repair.workarounds.map(member => member.id)
 const refusal = await call("work_orders/finish", { work_order, seen: lineup, ticked, note: "", minutes_ago: 720 }, 400)
 assert.match(refusal.message, /^LT-2 can't have ended/)
-await call("work_orders/finish", { work_order, seen: lineup, ticked, note: "n".repeat(500) })
+const too_old = await call("work_orders/finish", { work_order, seen: lineup, ticked, note: "", minutes_ago: 720, pressed_at: "0001-01-01T00:00:00Z" }, 400)
+assert.match(too_old.message, /more than 12 hours ago/)
+
+// A press that's said to be after its arrival counts from the arrival.
+await call("work_orders/finish", { work_order, seen: lineup, ticked, note: "n".repeat(500), pressed_at: "9999-12-31T23:59:59Z" })
 const after = await call("repairs/ranked")
 assert.deepEqual([after.waiting, after.repaired_count, after.seconds_freed], [[], 1, seconds])
 END
