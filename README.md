@@ -9,6 +9,12 @@ A control room's list of the manual checks that unrepaired equipment demands, an
 
 A workaround can't wait on two repairs, since it has just one work order. If it needs both, give it the one that will be done last.
 
+A check or an ending that has to be sent again keeps the minute of its first press, whether or not the device slept, and whatever its clock is set to. That has these limits:
+- The minute has to be within the last 12 hours when the entry arrives, or nothing is saved.
+- The dialog has to stay open. Cancel, a reload or a newly typed number starts afresh.
+- The page asks the server for the time every 10 seconds, and the device measures how long it's been since. So the time can be wrong if either clock is changed between the last answer and the first press, as it could be during an outage. It's never saved as later than it arrives. If the page has had no answer since it loaded, the device's clock has to be left alone until the entry is saved.
+- The reckoning can be off by as long as that answer took to come, which only matters for a press at the very turn of a minute.
+
 NOTES.md has who may do what, the rules, and the questions that the brief leaves open.
 
 ## Starting it
@@ -48,6 +54,10 @@ A check *counts* unless it's struck out or is a *repeat*, which is a second entr
 - Saving a plan changes nothing but that work order's plan. Setting the shifts changes no check or workaround.
 - Neither an edit nor an ending changes whether a workaround was in force at an earlier time, or with what timing. Once it has ended, it's in force at no later time. That handovers go by this is only tested.
 
+**These are proved of an entry that's held up** (src/presses.stet). They take the page's word for when the button was first pressed.
+- A check, a repeat or an ending that's saved has the minute of that press, less the minutes that were typed, however late it arrives. A press that's said to be after the arrival counts as the arrival.
+- The test for being too old refuses it just when that minute is more than 12 hours ago. Otherwise the rules above take that minute as the time that was given.
+
 **These are proved of the figures that the screens are sent.** Putting them in words, including every time of day, is only tested. So is that the shift list and a handover always open.
 - The shift list has each workaround in force once, with its own tag, task and place, the soonest first.
 - A countdown runs to one interval after the latest check that counts, or to the recording if there's none. A check is overdue just when that time has passed. Shifts play no part in that.
@@ -68,7 +78,8 @@ A plain model follows random days at a station with several workarounds (src/ran
 - A repair's own screen, including that Mark repaired lists what the server takes to have been seen. The whole repair's saving on a workaround's screen, and what the forms say it would join.
 - That a supervisor's valid edit or plan is accepted. Which earlier timing applied at a given time, since the claims share that helper with the code.
 - The dialog's warnings, and which check a repeat is said to repeat.
-- Everything that the page does: taking Undo away, drawings, the saving for each shift, remembering which item a dialog was opened on, keeping an entry's or an ending's time when it's sent again, and fitting the ranking on a tablet.
+- Everything that the page does: taking Undo away, drawings, the saving for each shift, remembering which item a dialog was opened on, timing the first press and sending it with each try, what the minutes do after a refusal, that only the ending button ends anything, the tables' searches, keeping a handover on its shift, and fitting the ranking on a tablet.
+- A device's sleep, which is simulated by moving the date while the page's timers stand still. The tests' device starts with the same clock as the server.
 - That a visitor, or someone who has left, sees nothing about the station, and that only supervisors see email addresses, invite people or give roles.
 - That an invitation's sender is recorded, and that disabling or demoting them withdraws it. That none outlives its recorded sender is also checked on every change that a supervisor makes.
 - Several operators or supervisors at once, lost replies, crashes and restarts. The races are tried in only a few orders.
