@@ -380,7 +380,9 @@ pub fn State.log_check(
   // It's in the last position, so the checks still have no gaps.
   prove @checks.count_in(:under(id)) == count + 1
   prove every other: Int {
-    if other != id { @checks.count_in(:under(other)) == (old @checks).count_in(:under(other)) }
+    if other != id {
+      @checks.count_in(:under(other)) == (old @checks).count_in(:under(other))
+    }
   }
 
   Logged { is_counted: true, check }

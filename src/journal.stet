@@ -20,8 +20,8 @@ pub table Kind | title: Str {
   ended        | "Ended"
 }
 
-// `aside` is what the app has to say about it, and `note` is what the person wrote. A table's search
-// only finds what's in a field, so each word that a line shows has to be in one.
+// `aside` is what the app has to say about it, and `note` is what the person wrote. A table's
+// search only finds what's in a field, so each word that a line shows has to be in one.
 pub data Entry {
   key position: Int,
   id: Int,

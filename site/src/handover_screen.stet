@@ -119,7 +119,9 @@ view ShiftLog(entries: List<Entry>) {
     data_table.column("tag", "Equipment", filter: true),
     data_table.column("kind", "What", searchable: false, also_shows: ["title", "aside"]),
     data_table.column("who", "Who", filter: true),
-    data_table.column("note", "Reading or note", sortable: false, cell_class: "wrap", also_shows: ["warning"]),
+    data_table.column("note", "Reading or note", sortable: false, cell_class: "wrap", also_shows: [
+      "warning",
+    ]),
     data_table.column("minutes", "Minutes"),
   ]
   live table = data_table.table(entries, entry => "{entry.position}", @columns)
