@@ -62,6 +62,7 @@ until it's sent again.
 - After an ending is refused, its minutes stay as they are, and count back from the next press.
   Having to sign in again isn't a refusal. A check that's refused keeps its first press.
 - A newly typed number stays as typed, and counts back from the next press, during an outage too.
+  While a dialog is dimmed and still trying, it takes no typing, and says so.
 - A check has to take less time than its interval.
 - A new interval runs from the last check. A check is late or on time by the interval that it had
   until the minute that it was done, so a shorter one can make the next check late at once. New

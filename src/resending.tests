@@ -379,3 +379,46 @@ test "a number that's newly typed stays until the next press, and counts back fr
     expect saved_times() == [zone.format("%H:%M", given)]
   })
 }
+
+test "a number that's typed while the page is still trying isn't taken, and the page says so"
+    with scenarios, test_tabs {
+  play(() => {
+    dialog = each(Dialog.all)
+    record_three()
+    wait_until("11:00:30")
+    tab = dialog.open()
+    tab.type(dialog.minutes, "5")
+    tab.set_network(:offline)
+    tab.click(dialog.confirm)
+    tab.type(dialog.minutes, "30")
+    wait(35s)
+    expect tab.screen().contains("it didn't take what you typed: “30”")
+    tab.set_network(:ok)
+
+    // The page stops the next press too, in case they hadn't noticed.
+    tab.click(dialog.confirm)
+    expect saved_times().is_empty()
+    wait(1m)
+    tab.click(dialog.confirm)
+    expect saved_times() == ["10:55"]
+  })
+}
+
+test "an entry that was held up is still told why the server refuses it" with scenarios, test_tabs {
+  play(() => {
+    dialog = each(Dialog.all)
+    record_three()
+    tab = dialog.open()
+    tab.type(dialog.minutes, "5")
+    if each(false, true) {
+      tab.set_network(:offline)
+      tab.click(dialog.confirm)
+      wait(90s)
+      tab.set_network(:ok)
+    }
+
+    tab.click(dialog.confirm)
+    wait(5s)
+    expect tab.has_text(css(".field-error"), "was recorded")
+  })
+}

@@ -34,6 +34,12 @@ fn Minutes.held(self) -> Press? {
   if @stage is :held_up(press) | :too_old(press) { press } else { none }
 }
 
+// What was typed, if the field has counted on from it.
+fn Minutes.counted_from(self) -> MinutesAgo? {
+  typed = try @held()?.typed
+  if typed == @shown { none } else { typed }
+}
+
 pub fn Minutes.press(edit self) -> Press {
   press = @held() else Press { typed: @valid(), instant: Instant.now(), at: station_clock.now() }
   @stage = :sent(press)
@@ -57,8 +63,11 @@ pub fn Minutes.hold_unless_refused(edit self, error: CallError) {
   }
 }
 
-// Each try sends the minutes that were typed, whatever the field has counted up to.
+// Each try sends the minutes that were typed. Once the field has counted on from those, a hidden
+// one takes its place in the form.
 pub view MinutesAgoField(label: Str, edit minutes: Minutes) {
+  live counted_from = @minutes.counted_from()
+
   task count_up {
     loop {
       await until @minutes.stage is :held_up(_)
@@ -69,11 +78,11 @@ pub view MinutesAgoField(label: Str, edit minutes: Minutes) {
 
   <Field
     label={label}
-    name="minutes_ago"
+    name={if @counted_from is none { "minutes_ago" }}
     inputmode="numeric"
     required
     value={edit @minutes.shown}
-    form-value={@minutes.held()?.typed.map(typed => "{typed}")}
     on.input={@minutes.stage = :typed}
   />
+  if @counted_from is some(typed) { <input type="hidden" name="minutes_ago" value="{typed}"/> }
 }
