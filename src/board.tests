@@ -2,7 +2,7 @@ import calls { Edit }
 import test_tabs { BrowserTab, css, role }
 import server/scenarios { becomes_true, kill, start, stored_rows, wait }
 import ./fixtures {
-  end_as_repaired, figures, gauge, log, operator, record, style_of, supervisor, viewer,
+  due_times, end_as_repaired, figures, gauge, log, operator, record, style_of, supervisor, viewer,
 }
 import ./main { play }
 import ./people { invited }
@@ -10,8 +10,6 @@ import ./rows { Finding, Station }
 import ./checks
 import ./station
 import ./workarounds
-
-fn due_times(tab: BrowserTab) -> List<Text> { tab.texts(css(".when strong")) }
 
 fn tags_under(tab: BrowserTab, heading: Str) -> List<Text> {
   tab.texts(css(`section[aria-label="` + heading + `"] .tag`))

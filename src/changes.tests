@@ -1,6 +1,6 @@
 // Plays random days on one workaround, and compares its clock with a plain model.
 import ../share/timing { Timing }
-import ./fixtures { gauge }
+import ./fixtures { gauge, minute }
 
 type Wait = Int where 0 <= it <= 200
 type Ago = Int where 0 <= it <= 300
@@ -51,8 +51,6 @@ fn Model.apply(edit self, step: Step) {
     :change_shifts => {}
   }
 }
-
-fn minute(count: Int) -> Moment { Moment.epoch() + 1m * count }
 
 // Each step is taken partway through its minute.
 fn supervisor_at(now: Int) -> Tx {

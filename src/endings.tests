@@ -7,8 +7,8 @@ import server/scenarios { wait }
 import ./board
 import ./checks
 import ./fixtures {
-  figures, gauge, in_force, log, operator, record, record_three, revise, set_plan, status,
-  supervisor, three, under, wo_7,
+  carried_table, figures, gauge, given_back, in_force, log, operator, record, record_three, revise,
+  set_plan, log_table, status, supervisor, table_rows, three, under, wo_7,
 }
 import ./main { play }
 import ./rows { Details, Finding, Plan }
@@ -31,19 +31,14 @@ fn end_it(tab: BrowserTab, typed: Str) {
   tab.click("End it")
 }
 
-fn given_back(tab: BrowserTab) -> List<Text> {
-  tab.visit("/repairs")
-  figures(tab)[4..]
-}
-
 data Handover { carried: List<Text>, endings: List<Text> }
 
 // On 1 March, shift 1 is the day's and 2 is the night's.
 fn handover(tab: BrowserTab, shift: Int) -> Handover {
   tab.visit("/handover?day=2027-03-01&shift={shift}")
   Handover {
-    carried: tab.texts(css("[aria-label='Carried over'] tbody .tag")).sorted(),
-    endings: tab.texts(css("[aria-label=Log] tbody tr")).filter(line => line.contains("Ended")),
+    carried: tab.texts(css("{carried_table} tbody .tag")).sorted(),
+    endings: table_rows(tab, log_table).filter(line => line.contains("Ended")),
   }
 }
 
@@ -62,7 +57,7 @@ test "a workaround counts as ended from the time given, which is now unless it's
 
     line = "Ended Repaired{aside} Supervisor"
     expect status(tab, 1) == "Repaired 1 Mar 2027, {time} by Supervisor"
-    expect tab.texts(css("tbody tr"))[0] == "1 Mar 2027, {time} {line}"
+    expect table_rows(tab)[0] == "1 Mar 2027, {time} {line}"
     expect handover(tab, 1)
       == Handover { carried: ["PT-2", "TE-3"], endings: ["{time} LT-1 {line}"] }
     expect in_force() == ["PT-2", "TE-3"]
@@ -141,7 +136,7 @@ test "a workaround can't end before it was recorded, and the dialog keeps what w
 
     end_it(tab, "60")
     expect status(tab, 1) == "Repaired 1 Mar 2027, 09:00 by Supervisor"
-    expect tab.texts(css("tbody tr"))[0].ends_with("New transmitter")
+    expect table_rows(tab)[0].ends_with("New transmitter")
   })
 }
 
@@ -221,7 +216,7 @@ test "a plan stays with its work order when the repair is finished" with scenari
     expect in_force() == ["TE-3"]
     _ = record(three[0])
     tab.visit("/repairs")
-    expect tab.texts(css("tbody tr"))[1].ends_with("WO-7 2 h 28 h 0 min 0 16 h 5 Mar 2027 4 days")
+    expect table_rows(tab)[1].ends_with("WO-7 2 h 28 h 0 min 0 16 h 5 Mar 2027 4 days")
   })
 }
 

@@ -6,8 +6,8 @@ import server/scenarios { TestClient, wait }
 import ./board
 import ./checks
 import ./fixtures {
-  cabinet, figures, gauge, in_force, log, operator, record, record_cabinet, revise, set_plan,
-  supervisor, under, viewer, wo_7,
+  cabinet, gauge, given_back, in_force, log, operator, record, record_cabinet, revise, set_plan,
+  log_table, supervisor, table_rows, under, viewer, wo_7,
 }
 import ./main { play }
 import ./people { invited }
@@ -32,11 +32,6 @@ fn look(client: TestClient) -> Seen<Lineup> {
   Seen.of(client.send(Server.work_orders.one("WO-7")).lineup)
 }
 
-fn given_back(tab: BrowserTab) -> List<Text> {
-  tab.visit("/repairs")
-  figures(tab)[4..]
-}
-
 test "marking a repair ends all of its workarounds, and gives their time back as one repair"
     with scenarios, test_tabs {
   play(() => {
@@ -59,19 +54,18 @@ test "marking a repair ends all of its workarounds, and gives their time back as
     ending = "Ended Repaired Supervisor New power supply"
     for id in [1, 3] {
       tab.visit("/workarounds/{id}")
-      expect tab.texts(css("tbody tr"))[0] == "1 Mar 2027, 09:30 {ending}"
+      expect table_rows(tab)[0] == "1 Mar 2027, 09:30 {ending}"
     }
 
     tab.visit("/handover")
-    expect tab.texts(css("[aria-label=Log] tbody tr"))[..2]
-      == ["09:30 PT-2 {ending}", "09:30 LT-1 {ending}"]
+    expect table_rows(tab, log_table)[..2] == ["09:30 PT-2 {ending}", "09:30 LT-1 {ending}"]
     expect given_back(tab) == ["4 h a shift", "by 1 repair"]
     expect ann.send(Server.board.current()).next_shift.minutes == 4 * 60
 
     // It comes back with nothing spent, to the plan that was made above.
     _ = record(cabinet[0])
     expect given_back(tab) == ["2 h a shift", "by 1 repair"]
-    expect tab.texts(css("tbody tr"))[1]
+    expect table_rows(tab)[1]
       == "2 LT-1 10 min every hour LT-1 has failed WO-7 2 h 28 h 0 min 0 2 h 1 day"
   })
 }

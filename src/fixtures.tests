@@ -13,9 +13,13 @@ import ./state { Planning }
 import ./work_orders
 import ./workarounds
 
+// ## People
+
 pub fn supervisor() -> TestClient { signed_in("admin") }
 pub fn operator(name: Str) -> TestClient { invited(name, :operator).0 }
 pub fn viewer(name: Str) -> TestClient { invited(name, :viewer).0 }
+
+// ## Workarounds
 
 // A workaround whose check takes `minutes`, and is due every hour unless it says otherwise.
 pub fn gauge(tag: Str, minutes: Int = 10, every: Int = 1, unit: Unit = :hours) -> Details {
@@ -57,11 +61,6 @@ pub fn in_force() -> List<Text> {
   supervisor().send(Server.board.current()).checks.map(check => check.tag).sorted()
 }
 
-pub fn status(tab: BrowserTab, id: Int) -> Text {
-  tab.visit("/workarounds/{id}")
-  figures(tab)[..2].join(" ")
-}
-
 pub fn revise(client: TestClient, id: Int, was: Details, now: Details) {
   _ = client.send(Server.workarounds.revise(id, Edit.of(was, now)))
 }
@@ -84,14 +83,42 @@ pub fn log(client: TestClient, id: Int, number: CheckNumber, minutes_ago: Int = 
   client.send(Server.checks.log(id, number, Finding {}, minutes_ago))
 }
 
+// ## Times
+
 // A time in March 2027, in UTC. Each scene starts just after 09:00 on Monday the 1st.
 pub fn march(day: Int, clock: Str) -> Moment {
   time.parse("2027-03-{day.zero_pad(2)}T{clock}:00Z") else panic("that isn't a time")
 }
+
+// This counts from the start of 1 March.
+pub fn minute(count: Int) -> Moment { march(1, "00:00") + 1m * count }
+
+// ## Reading the screens
 
 // Each figure on the screen, followed by the line under it.
 pub fn figures(tab: BrowserTab) -> List<Text> { tab.texts(css(".stats dd")) }
 
 pub fn style_of(tab: BrowserTab, selector: Str) -> Text {
   tab.attribute(css(selector), "style") else ""
+}
+
+// A handover has two tables, so these say which is meant.
+pub const carried_table = "section[aria-label='Carried over']"
+pub const log_table = "section[aria-label=Log]"
+
+pub fn table_rows(tab: BrowserTab, within: Str = "main") -> List<Text> {
+  tab.texts(css("{within} tbody tr"))
+}
+
+pub fn due_times(tab: BrowserTab) -> List<Text> { tab.texts(css(".when strong")) }
+
+// This and the next go to the screen that they read.
+pub fn status(tab: BrowserTab, id: Int) -> Text {
+  tab.visit("/workarounds/{id}")
+  figures(tab)[..2].join(" ")
+}
+
+pub fn given_back(tab: BrowserTab) -> List<Text> {
+  tab.visit("/repairs")
+  figures(tab)[4..]
 }

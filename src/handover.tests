@@ -3,16 +3,13 @@ import test_tabs { BrowserTab, css }
 import server/scenarios { move_clock, wait }
 import ./checks
 import ./fixtures {
-  end_as_repaired, figures, gauge, log, operator, record, record_three, style_of, supervisor,
+  carried_table, end_as_repaired, figures, gauge, log, operator, record, record_three, log_table,
+  style_of, supervisor, table_rows,
 }
 import ./main { play }
 import ./rows { Finding, Station }
 import ./station
 import ./workarounds
-
-fn lines(tab: BrowserTab, section: Str) -> List<Text> {
-  tab.texts(css(`section[aria-label="` + section + `"] tbody tr`))
-}
 
 // On the day shift, A is done twice and B is missed. On the night shift, B is done and A's interval
 // is changed, B ends, and C is recorded. It's then 19:00.
@@ -47,11 +44,11 @@ test "a past shift reads as it stood at its handover, whatever has happened sinc
       "1",
       "of 2 workarounds",
     ]
-    expect lines(tab, "Carried over") == [
+    expect table_rows(tab, carried_table) == [
       "B Read the gauge at B 09:00 17:00 1 h overdue",
       "A Read the gauge at A 15:30 21:30 in 3 h 30 min",
     ]
-    expect lines(tab, "Log") == [
+    expect table_rows(tab, log_table) == [
       "15:30 A Check 30 min late ann Abnormal Hot 7",
       "09:00 B Check On time ann 20",
       "09:00 A Check On time ann 7",
@@ -68,7 +65,7 @@ test "the shift that's on has what was done on the dot, and what's still to come
     tab = supervisor().open_tab("/handover")
     expect tab.is_visible("Night shift handover") and tab.is_disabled("Later shift")
     expect figures(tab)[..4] == ["20 min", "1 check, with 16 min to come", "1", "of 1 check"]
-    expect lines(tab, "Carried over") == [
+    expect table_rows(tab, carried_table) == [
       "C Read the gauge at C Not yet 19:00 now",
       "A Read the gauge at A 15:30 Tue 03:30 in 8 h 30 min",
     ]
@@ -127,9 +124,9 @@ test "a shift that the clocks skipped has an empty handover" with scenarios, tes
 // ## Searching the log
 
 fn found(tab: BrowserTab, typed: Str) -> List<Text> {
-  tab.type(css("[aria-label=Log] input[type=search]"), typed)
+  tab.type(css("{log_table} input[type=search]"), typed)
   wait(1s)
-  lines(tab, "Log")
+  table_rows(tab, log_table)
 }
 
 test "a search for abnormal finds the lines that are marked so, on any page"
@@ -180,7 +177,7 @@ test "a handover that's being read stays on its shift, and gains that shift's la
     wait(1m)
     _ = log(ann, 1, 1, minutes_ago: 7)
     wait(3s)
-    expect lines(tab, "Log")[0].starts_with("17:55 LT-1 Check") and figures(tab)[6] == "2"
+    expect table_rows(tab, log_table)[0].starts_with("17:55 LT-1 Check") and figures(tab)[6] == "2"
 
     tab.click(each("Later shift", "Handover"))
     expect heading(tab) == "Night shift handover Mon 1 Mar, 18:00 to 06:00 On now"

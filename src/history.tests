@@ -1,14 +1,14 @@
 import calls { Edit }
-import test_tabs { BrowserTab, css }
+import test_tabs
 import server/scenarios { wait }
 import ./board
 import ./checks
-import ./fixtures { end_as_repaired, figures, gauge, log, operator, record, supervisor, viewer }
+import ./fixtures {
+  end_as_repaired, figures, gauge, log, operator, record, supervisor, table_rows, viewer,
+}
 import ./main { play }
 import ./rows { Details, Finding }
 import ./workarounds
-
-fn lines(tab: BrowserTab) -> List<Text> { tab.texts(css("tbody tr")) }
 
 test "the history has everything that happened, the latest first" with scenarios, test_tabs {
   play(() => {
@@ -25,7 +25,7 @@ test "the history has everything that happened, the latest first" with scenarios
     end_as_repaired(sue, id, gauge("LT-1", every: 2))
 
     tab = sue.open_tab("/workarounds/1")
-    expect lines(tab) == [
+    expect table_rows(tab) == [
       "1 Mar 2027, 11:00 Ended Repaired Supervisor New transmitter",
       "1 Mar 2027, 11:00 Timing changed From 10 min every hour to 10 min every 2 hours Supervisor",
       "1 Mar 2027, 11:00 Note ann Wrong row",
@@ -67,9 +67,9 @@ test "a long history comes in pages" with scenarios, test_tabs {
     }
 
     tab = ann.open_tab("/workarounds/1")
-    expect lines(tab).size == 25 and lines(tab)[0].ends_with("No. 26")
+    expect table_rows(tab).size == 25 and table_rows(tab)[0].ends_with("No. 26")
     tab.click("Next page")
-    expect lines(tab)
+    expect table_rows(tab)
       == ["1 Mar 2027, 09:00 Note ann No. 1", "1 Mar 2027, 09:00 Recorded Supervisor"]
   })
 }
@@ -83,7 +83,7 @@ test "a check is late or on time by the interval that it had when it was done"
     _ = supervisor()
       .send(Server.workarounds.revise(id, Edit.of(gauge("LT-1", every: 2), gauge("LT-1"))))
     expect log(ann, id, 2, minutes_ago: 5).next_due == "12:00"
-    expect lines(ann.open_tab("/workarounds/1"))[1]
+    expect table_rows(ann.open_tab("/workarounds/1"))[1]
       == "1 Mar 2027, 11:00 Check On time, logged 5 min afterward ann 10 Strike out"
   })
 }
@@ -98,7 +98,7 @@ test "the history says when a check was struck out, and when a late repeat came 
     _ = log(bo, id, 1, minutes_ago: 180)
     wait(48h)
     supervisor().send(Server.checks.strike(id, first.serial))
-    expect lines(ann.open_tab("/workarounds/1"))[..2] == [
+    expect table_rows(ann.open_tab("/workarounds/1"))[..2] == [
       "1 Mar 2027, 09:08 Repeat Not counted again, logged 3 h afterward bo",
       "1 Mar 2027, 09:00 Struck out By Supervisor on 3 Mar 2027, 12:08, logged 8 min afterward ann",
     ]
@@ -144,7 +144,7 @@ test "only a supervisor can strike out an abnormal finding" with scenarios, test
     office = supervisor().open_tab("/workarounds/1")
     office.click("Strike out")
     office.click("Strike it out")
-    expect lines(office)
+    expect table_rows(office)
       .has("1 Mar 2027, 09:00 Struck out By Supervisor on 4 Mar 2027, 09:00 ann Leak")
   })
 }
@@ -178,20 +178,20 @@ test "an edit shows in the history and the handover, and the clock carries on"
     tab.type("What to check", "Read the pressure")
     tab.click("Save")
     edited = "Edited Supervisor Tag from “LT-1” to “PT-9” Task from “Read the gauge” to “Read the pressure”"
-    after_one = lines(tab)
+    after_one = table_rows(tab)
     expect after_one[0] == "1 Mar 2027, 09:20 {edited}" and figures(tab)[0] == "10:00"
 
     tab.click("Edit")
     tab.click("Save")
-    expect lines(tab) == after_one
+    expect table_rows(tab) == after_one
 
     tab.click("Edit")
     tab.type("Equipment tag", "LT-1")
     tab.click("Save")
-    expect lines(tab)[0] == "1 Mar 2027, 09:20 Edited Supervisor Tag from “PT-9” to “LT-1”"
-    expect lines(tab)[1..] == after_one
+    expect table_rows(tab)[0] == "1 Mar 2027, 09:20 Edited Supervisor Tag from “PT-9” to “LT-1”"
+    expect table_rows(tab)[1..] == after_one
 
     tab.click("Handover")
-    expect lines(tab).has("09:20 LT-1 {edited}")
+    expect table_rows(tab).has("09:20 LT-1 {edited}")
   })
 }

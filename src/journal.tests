@@ -2,7 +2,7 @@ import calls { Edit }
 import server/backend
 import server/saved_state
 import ./checks
-import ./fixtures { gauge, march }
+import ./fixtures { gauge, minute }
 import ./roles { Role }
 import ./rows { Details, Finding }
 import ./shifts { Calendar }
@@ -10,8 +10,6 @@ import ./state
 import ./workarounds
 
 type Delay = Int where 0 <= it <= 720
-
-fn minute(count: Int) -> Moment { march(1, "00:00") + 1m * count }
 
 test "every report says how late it was logged, and a strike says when it was made" (
   first_delay: Delay,

@@ -2,6 +2,7 @@ import tasks
 import test_tabs { css }
 import server/scenarios { TestClient, anonymous, checkpoint }
 import ./account { mailed_code, signed_in }
+import ./fixtures { table_rows }
 import ./main { play }
 import ./people
 import ./reset
@@ -77,7 +78,7 @@ test "the first supervisor gives their name, and can't demote themselves"
     office.click("Rename")
     office.type("New name", "Sue Okafor")
     office.click("Save")
-    expect office.texts(css("tbody tr"))
+    expect table_rows(office)
       == ["ann ann@example.com Operator Active", "Sue Okafor admin@example.com Supervisor Active"]
   })
 }

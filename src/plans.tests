@@ -3,8 +3,8 @@ import tasks
 import test_tabs { BrowserTab, css }
 import server/scenarios { kill, start, wait }
 import ./fixtures {
-  cabinet, end_as_repaired, figures, operator, record, record_cabinet, revise, set_plan, under,
-  gauge, log, march, supervisor, viewer, wo_7,
+  cabinet, end_as_repaired, figures, gauge, march, operator, record, record_cabinet, revise,
+  set_plan, supervisor, table_rows, under, viewer, wo_7,
 }
 import ./main { play }
 import ./people { invited }
@@ -20,8 +20,6 @@ fn save(tab: BrowserTab, field: Str, typed: Str) {
   tab.type(field, typed)
   tab.click("Save the plan")
 }
-
-fn rows_of(tab: BrowserTab) -> List<Text> { tab.texts(css("tbody tr")) }
 
 test "a plan is set, changed and cleared, and its screen keeps each change"
     with scenarios, test_tabs {
@@ -41,7 +39,7 @@ test "a plan is set, changed and cleared, and its screen keeps each change"
     expect figures(tab)[4..] == ["–", "No estimate yet", "–", "No date yet"]
     kill()
     start([])
-    expect rows_of(viewer("vi").open_tab("/repairs/work-order?number=wo-7")) == [
+    expect table_rows(viewer("vi").open_tab("/repairs/work-order?number=wo-7")) == [
       "1 Mar 2027, 09:05 Supervisor From 16 h to nothing From 28 Feb 2027 to nothing",
       "1 Mar 2027, 09:05 Supervisor From nothing to 28 Feb 2027",
       "1 Mar 2027, 09:05 Supervisor From 20 h to 16 h",
@@ -61,7 +59,7 @@ test "an estimate is from 1 to 9,999 whole hours" with scenarios, test_tabs {
     }
 
     for typed in ["1", "9999"] { save(tab, hours_field, typed) }
-    expect rows_of(tab).size == 2 and figures(tab)[4] == "9,999 h"
+    expect table_rows(tab).size == 2 and figures(tab)[4] == "9,999 h"
   })
 }
 
@@ -127,10 +125,12 @@ test "the form stops a save over a change that came while it was being filled in
     set_plan(sam, "WO-7", Plan { date: Date.parse("2027-03-05") })
     wait(each(0s, 3s))
     tab.click("Save the plan")
-    expect rows_of(tab).size == 1 and tab.value(date_field) == "2027-03-05"
+    expect table_rows(tab).size == 1 and tab.value(date_field) == "2027-03-05"
 
     tab.click("Save the plan")
-    expect rows_of(tab).size == 2 and figures(tab)[4] == "30 h" and figures(tab)[6] == "5 Mar 2027"
+    expect table_rows(tab).size == 2
+      and figures(tab)[4] == "30 h"
+      and figures(tab)[6] == "5 Mar 2027"
   })
 }
 
@@ -142,7 +142,7 @@ test "a plan stays with its work order after all of its workarounds have gone"
     set_plan(sue, "WO-7", Plan { hours: 16 })
     for id in [1, 3] { end_as_repaired(sue, id, cabinet[id - 1]) }
     tab = sue.open_tab(wo_7)
-    expect figures(tab)[0] == "16 h" and rows_of(tab).size == 1
+    expect figures(tab)[0] == "16 h" and table_rows(tab).size == 1
     _ = record(cabinet[2])
     wait(3s)
     expect figures(tab)[4] == "16 h"

@@ -9,7 +9,7 @@ import server/saved_state
 import server/saved_state { Tx }
 import ./board
 import ./checks
-import ./fixtures { gauge, march, under }
+import ./fixtures { gauge, march, minute, under }
 import ./handover
 import ./history
 import ./plans
@@ -51,7 +51,7 @@ table Ago | minutes: Int | typed: Int {
 }
 
 // That's later in its minute than the arrival is in its own.
-fn Ago.pressed_at(self, now: Int) -> Moment { moment(now - @minutes + @typed) + 55s }
+fn Ago.pressed_at(self, now: Int) -> Moment { minute(now - @minutes + @typed) + 55s }
 
 // Work orders with the same number are the same one, and 0 is blank.
 table Order | typed: Str | number: Int {
@@ -211,8 +211,6 @@ fn Model.to_come_in(self, start: Int) -> List<Int> {
 
 // ## Taking a step in both
 
-fn moment(minutes: Int) -> Moment { march(1, "00:00") + 1m * minutes }
-
 // `shown` has the number that each person's list had for each workaround, when they last looked.
 data Play {
   db: State,
@@ -224,7 +222,7 @@ data Play {
 // The supervisor's Mark repaired. It's stale once a step has changed that repair's workarounds.
 data Dialog { order: Order, lineup: Lineup, is_stale: Bool = false }
 
-fn Play.clock(self) -> Moment { moment(@model.now) + 40s }
+fn Play.clock(self) -> Moment { minute(@model.now) + 40s }
 
 fn Play.tx(self, user_id: Str, role: Role) -> Tx {
   saved_state.fake_tx(user_id, @clock(), role.rank)

@@ -3,11 +3,15 @@ import test_tabs { BrowserTab, css }
 import server/scenarios { wait }
 import ./fixtures {
   cabinet, end_as_repaired, figures, gauge, log, operator, record, record_cabinet, revise, style_of,
-  supervisor, under, viewer,
+  supervisor, table_rows, under, viewer,
 }
 import ./main { play }
 import ./workarounds
 import ./board
+
+fn tick(tab: BrowserTab, workaround_id: Int) {
+  tab.click(css(`tr:has(a[href="/workarounds/` + "{workaround_id}" + `"]) input`))
+}
 
 test "repairs are ranked by the time they free, and not by length or frequency alone"
     with scenarios, test_tabs {
@@ -30,7 +34,7 @@ test "repairs are ranked by the time they free, and not by length or frequency a
     ]
 
     tab.click("See the whole ranking")
-    expect tab.texts(css("tbody tr")) == [
+    expect table_rows(tab) == [
       "1 Dearest 20 min every 2 hours Dearest has failed 2 h 28 h 0 min 0",
       "2 Oftenest 1 min every 15 minutes Oftenest has failed 48 min 11 h 12 min 0 min 1",
       "3 Tied 4 min every hour Tied has failed 48 min 11 h 12 min 0 min 0",
@@ -40,10 +44,7 @@ test "repairs are ranked by the time they free, and not by length or frequency a
     expect figures(tab)[4..] == ["6 h a shift", "by 1 repair"]
     expect style_of(tab, `tr:has(a[href="/workarounds/2"]) .bar`) == "width: 40%;"
 
-    for id in [1, 3] {
-      tab.click(css(`tr:has(a[href="/workarounds/` + "{id}" + `"]) input`))
-    }
-
+    for id in [1, 3] { tick(tab, id) }
     expect figures(tab)[2..4] == ["2 h 30 min a shift", "35 h a week, leaving 1 h 36 min a shift"]
 
     // A repair that has been made drops out of what's ticked.
@@ -93,10 +94,6 @@ test "with nothing to repair, the screen says so" with scenarios, test_tabs {
 
 // ## Repairs that end several workarounds
 
-fn tick(tab: BrowserTab, workaround_id: Int) {
-  tab.click(css(`tr:has(a[href="/workarounds/` + "{workaround_id}" + `"]) input`))
-}
-
 test "workarounds with one work order are ranked, ticked and totaled as one repair"
     with scenarios, test_tabs {
   play(() => {
@@ -110,7 +107,7 @@ test "workarounds with one work order are ranked, ticked and totaled as one repa
     ]
 
     tab.click("See the whole ranking")
-    expect tab.texts(css("tbody tr")) == [
+    expect table_rows(tab) == [
       "1 LT-1 10 min every hour LT-1 has failed PT-2 10 min every hour PT-2 has failed WO-7 4 h 56 h 0 min 0",
       "2 TE-3 15 min every hour TE-3 has failed 3 h 42 h 0 min 0",
       "3 FD-4 5 min every hour FD-4 has failed 1 h 14 h 0 min 0",

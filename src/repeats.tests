@@ -3,7 +3,7 @@ import calls { Edit }
 import test_tabs { BrowserTab, css }
 import server/scenarios { stored_rows, TestClient, wait }
 import ./checks
-import ./fixtures { figures, gauge, log, operator, record, supervisor }
+import ./fixtures { due_times, figures, gauge, log, operator, record, supervisor, table_rows }
 import ./handover
 import ./main { play }
 import ./rows { Finding }
@@ -143,14 +143,14 @@ test "an operator logs two forgotten checks straight after another, and undoes t
       expect tab.is_visible("LT-1 is logged. Next due 13:00.")
     }
 
-    expect figures(tab)[2] == "40 min" and tab.texts(css(".when strong")) == ["13:00"]
+    expect figures(tab)[2] == "40 min" and due_times(tab) == ["13:00"]
     expect tab.texts(css(".last")) == ["Last done 12:00 by ann"]
     expect ann.send(Server.handover.report(none, 1)).late_count == 0
 
     tab.click("Undo")
-    expect figures(tab)[2] == "30 min" and tab.texts(css(".when strong")) == ["13:00"]
+    expect figures(tab)[2] == "30 min" and due_times(tab) == ["13:00"]
     tab.visit("/workarounds/1")
-    expect tab.texts(css("tbody tr"))[..3] == [
+    expect table_rows(tab)[..3] == [
       "1 Mar 2027, 12:00 Check 1 h late ann 10",
       "1 Mar 2027, 11:00 Struck out By ann on 1 Mar 2027, 12:00, logged 1 h afterward ann",
       "1 Mar 2027, 10:00 Check On time, logged 2 h afterward ann 10 Strike out",

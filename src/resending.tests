@@ -4,7 +4,10 @@ import time
 import zone
 import extra/data_table
 import server/scenarios { kill, move_clock, start, TestClient, wait }
-import ./fixtures { in_force, log, operator, record_three, revise, status, supervisor, three, wo_7 }
+import ./fixtures {
+  carried_table, in_force, log, operator, record_three, revise, status, supervisor, table_rows,
+  three, wo_7,
+}
 import ./history
 import ./main { play }
 import ./people { invited }
@@ -64,7 +67,7 @@ test "a check that's sent again after the device has slept was done at the first
     if tab.is_visible("Log it") { tab.click("Log it") }
     expect tab.is_visible("LT-1 is logged. Next due 11:00.")
     tab.visit("/workarounds/1")
-    expect tab.texts(css("tbody tr"))[0].starts_with("1 Mar 2027, 10:00 Check On time")
+    expect table_rows(tab)[0].starts_with("1 Mar 2027, 10:00 Check On time")
   })
 }
 
@@ -95,7 +98,7 @@ test "an ending that's sent again stays in the shift that the first press put it
     tab.click(confirm)
     expect status(tab, id).ends_with("1 Mar 2027, 17:59 by Supervisor")
     tab.visit("/handover?day=2027-03-01&shift=1")
-    expect tab.texts(css("[aria-label='Carried over'] tbody .tag")).join(" ")
+    expect tab.texts(css("{carried_table} tbody .tag")).join(" ")
       == if is_whole_repair { "TE-3" } else { "LT-1 PT-2" }
   })
 }

@@ -1,4 +1,4 @@
-fn minute(count: Int) -> Moment { Moment.epoch() + 1m * count }
+import ./fixtures { minute }
 
 const two_hourly = Timing { every: 2, unit: :hours, minutes: 5 }
 

@@ -1,9 +1,11 @@
 // What holds for every table that has a search.
 import calls { Seen }
-import test_tabs { BrowserTab, css }
+import test_tabs { css }
 import server/scenarios { wait }
 import ./checks
-import ./fixtures { gauge, log, operator, record_three, revise, supervisor, three, under }
+import ./fixtures {
+  gauge, log, operator, record_three, revise, log_table, supervisor, table_rows, three, under,
+}
 import ./main { play }
 import ./people { invited }
 import ./rows { Details, Finding }
@@ -25,22 +27,20 @@ fn do_one_of_everything() {
   _ = sue.send(Server.people.invite("Cy", "cy@example.com", :viewer))
 }
 
-fn rows(tab: BrowserTab, within: Str) -> List<Text> { tab.texts(css("{within} tbody tr")) }
-
 test "a search for any word in a table lists just the rows that show it" with scenarios, test_tabs {
   set_time_limit(2m)
   play(() => {
     (address, within) =
-      each(("/handover", "section[aria-label=Log]"), ("/workarounds", "main"), ("/people", "main"))
+      each(("/handover", log_table), ("/workarounds", "main"), ("/people", "main"))
     do_one_of_everything()
     tab = supervisor().open_tab(address)
-    all = rows(tab, within)
+    all = table_rows(tab, within)
     var wrong = List<Text>()
     for word in Set.of(all.flat_map(row => row.words().map(it => Text(it)))) {
       tab.type(css("{within} input[type=search]"), word)
       wait(1s)
       showing = all.filter(row => row.lower_ascii().contains(word.lower_ascii()))
-      if rows(tab, within) != showing { wrong.push(word) }
+      if table_rows(tab, within) != showing { wrong.push(word) }
     }
 
     expect all.size >= 3 and wrong == []

@@ -1,10 +1,8 @@
 // These tests break each rule in `State.rules` on purpose. The mutations never do, so nothing else
 // would notice if a rule were weakened or removed.
-import ./fixtures { gauge }
+import ./fixtures { gauge, minute }
 
 pub fn empty_state() -> State { State {} }
-
-fn minute(count: Int) -> Moment { Moment.epoch() + 1m * count }
 
 // Each edit is made at minute 100.
 fn signed_by(user_id: Str, at: Int = 100) -> Signature { Signature { user_id, at: minute(at) } }
