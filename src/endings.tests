@@ -6,30 +6,15 @@ import time { Date }
 import server/scenarios { wait }
 import ./board
 import ./checks
+import ./dialogs { Dialog, ending_dialogs, repaired, tick_box, withdrawn }
 import ./fixtures {
-  carried_table, figures, gauge, given_back, in_force, log, operator, record, record_three, revise,
-  set_plan, log_table, status, supervisor, table_rows, three, under, wo_7,
+  carried_table, figures, gauge, given_back, in_force, log, log_table, operator, record,
+  record_three, revise, seen_lineup, set_plan, status, supervisor, table_rows, three, under, wo_7,
 }
 import ./main { play }
 import ./rows { Details, Finding, Plan }
 import ./work_orders
 import ./workarounds
-
-const minutes_field = "Minutes since it ended"
-const repaired = "It has been repaired"
-const withdrawn = "It's no longer needed, or was recorded by mistake"
-
-fn open_ending(id: Int, reason: Str) -> BrowserTab {
-  tab = supervisor().open_tab("/workarounds/{id}")
-  tab.click("End workaround")
-  tab.click(reason)
-  tab
-}
-
-fn end_it(tab: BrowserTab, typed: Str) {
-  tab.type(minutes_field, typed)
-  tab.click("End it")
-}
 
 data Handover { carried: List<Text>, endings: List<Text> }
 
@@ -51,9 +36,9 @@ test "a workaround counts as ended from the time given, which is now unless it's
     record_three()
     _ = log(operator("ann"), 1, 1)
     wait(2h)
-    tab = open_ending(1, repaired)
-    expect tab.value(minutes_field) == "0"
-    if typed.is_empty() { tab.click("End it") } else { end_it(tab, typed) }
+    tab = Dialog.ending.open()
+    expect tab.value(Dialog.ending.minutes()) == "0"
+    if typed.is_empty() { tab.click("End it") } else { Dialog.ending.send(tab, typed) }
 
     line = "Ended Repaired{aside} Supervisor"
     expect status(tab, 1) == "Repaired 1 Mar 2027, {time} by Supervisor"
@@ -72,8 +57,8 @@ test "an ending on the dot of a handover is the new shift's, and a minute earlie
     is_on_the_dot = each(true, false)
     record_three()
     wait(10h)
-    tab = open_ending(3, withdrawn)
-    end_it(tab, if is_on_the_dot { "60" } else { "61" })
+    tab = Dialog.ending.open(at: "/workarounds/3", reason: withdrawn)
+    Dialog.ending.send(tab, if is_on_the_dot { "60" } else { "61" })
     (day, night) = (handover(tab, 1), handover(tab, 2))
     if is_on_the_dot {
       expect day == Handover { carried: ["LT-1", "PT-2", "TE-3"], endings: [] }
@@ -92,14 +77,14 @@ test "an ending takes whole minutes from 0 to 720" with scenarios, test_tabs {
   play(() => {
     record_three()
     wait(13h)
-    tab = open_ending(1, repaired)
+    tab = Dialog.ending.open()
     for typed in ["721", "-1", "1.5", ""] {
-      end_it(tab, typed)
-      expect tab.attribute(minutes_field, "aria-invalid") == "true"
-      expect tab.value(minutes_field) == typed and in_force().has("LT-1")
+      Dialog.ending.send(tab, typed)
+      expect tab.attribute(Dialog.ending.minutes(), "aria-invalid") == "true"
+      expect tab.value(Dialog.ending.minutes()) == typed and in_force().has("LT-1")
     }
 
-    end_it(tab, "720")
+    Dialog.ending.send(tab, "720")
     expect status(tab, 1) == "Repaired 1 Mar 2027, 10:00 by Supervisor"
   })
 }
@@ -124,34 +109,24 @@ test "a workaround can't end before it was recorded, and the dialog keeps what w
   play(() => {
     record_three()
     wait(1h)
-    tab = open_ending(1, repaired)
+    tab = Dialog.ending.open()
     tab.type("Note (optional)", "New transmitter")
-    end_it(tab, "61")
+    Dialog.ending.send(tab, "61")
     expect tab.has_text(
       role(:dialog),
       "LT-1 can't have ended at 08:59, since it was recorded at 09:00.",
     )
-    expect (tab.value("Note (optional)"), tab.value(minutes_field)) == ("New transmitter", "61")
+    expect (tab.value("Note (optional)"), tab.value(Dialog.ending.minutes()))
+      == ("New transmitter", "61")
     expect tab.is_checked(repaired) and in_force().has("LT-1")
 
-    end_it(tab, "60")
+    Dialog.ending.send(tab, "60")
     expect status(tab, 1) == "Repaired 1 Mar 2027, 09:00 by Supervisor"
     expect table_rows(tab)[0].ends_with("New transmitter")
   })
 }
 
 // ## Mark repaired
-
-fn open_repair() -> BrowserTab {
-  tab = supervisor().open_tab(wo_7)
-  tab.click("Mark repaired")
-  tab
-}
-
-fn mark_it(tab: BrowserTab, typed: Str) {
-  tab.type(minutes_field, typed)
-  tab.click("End the ticked ones")
-}
 
 test "a repair that's marked after the handover is in the log of the shift that it was done in"
     with scenarios, test_tabs {
@@ -161,10 +136,10 @@ test "a repair that's marked after the handover is in the log of the shift that 
     wait(7h)
     for id in [1, 2] { _ = log(ann, id, 1) }
     wait(3h)
-    tab = open_repair()
-    expect tab.value(minutes_field) == "0"
+    tab = Dialog.repair.open()
+    expect tab.value(Dialog.repair.minutes()) == "0"
     tab.type("Note (optional)", "New power supply")
-    mark_it(tab, "150")
+    Dialog.repair.send(tab, "150")
 
     line = "Ended Repaired, logged 2 h 30 min afterward Supervisor New power supply"
     expect handover(tab, 2) == Handover { carried: ["TE-3"], endings: [] }
@@ -184,17 +159,18 @@ test "a time that's refused for one ticked workaround ends none, and unticked on
     wait(1h)
     _ = record(under("WO-7", gauge("FD-4", minutes: 5)))
     wait(1h)
-    tab = open_repair()
+    tab = Dialog.repair.open()
     tab.type("Note (optional)", "New power supply")
-    mark_it(tab, "90")
+    Dialog.repair.send(tab, "90")
     expect tab.has_text(
       role(:dialog),
       "FD-4 can't have ended at 09:30, since it was recorded at 10:00.",
     )
-    expect (tab.value("Note (optional)"), tab.value(minutes_field)) == ("New power supply", "90")
+    expect (tab.value("Note (optional)"), tab.value(Dialog.repair.minutes()))
+      == ("New power supply", "90")
     expect in_force() == ["FD-4", "LT-1", "PT-2", "TE-3"]
 
-    tab.click(css("dialog label:nth-of-type(3) input[type=checkbox]"))
+    tab.click(tick_box(3))
     tab.click("End the ticked ones")
     for id in [1, 2] {
       expect status(tab, id) == "Repaired 1 Mar 2027, 09:30 by Supervisor"
@@ -211,8 +187,8 @@ test "a plan stays with its work order when the repair is finished" with scenari
     record_three()
     set_plan(supervisor(), "WO-7", Plan { hours: 16, date: Date.parse("2027-03-05") })
     wait(1h)
-    tab = open_repair()
-    mark_it(tab, "30")
+    tab = Dialog.repair.open()
+    Dialog.repair.send(tab, "30")
     expect in_force() == ["TE-3"]
     _ = record(three[0])
     tab.visit("/repairs")
@@ -232,7 +208,7 @@ table Obstacle | word: Str {
 test "an ending can't be put back to before a check or an edit" with scenarios, test_tabs {
   set_time_limit(2m)
   play(() => {
-    (obstacle, is_whole_repair) = (each(Obstacle.all), each(false, true))
+    (obstacle, dialog) = (each(Obstacle.all), each(ending_dialogs))
     record_three()
     ann = operator("ann")
     wait(50m)
@@ -245,10 +221,10 @@ test "an ending can't be put back to before a check or an edit" with scenarios, 
     }
 
     wait(1h)
-    tab = if is_whole_repair { open_repair() } else { open_ending(2, repaired) }
+    tab = dialog.open(at: if dialog is :ending { "/workarounds/2" } else { wo_7 })
     for (typed, time) in [("200", "07:40"), ("61", "09:59")] {
-      if is_whole_repair { mark_it(tab, typed) } else { end_it(tab, typed) }
-      refusal = if is_whole_repair and time == "07:40" {
+      dialog.send(tab, typed)
+      refusal = if dialog is :repair and time == "07:40" {
         Text("LT-1 can't have ended at 07:40, since it was recorded at 09:00.")
       } else {
         "PT-2 can't have ended at {time}, since it was {obstacle.word} at 10:00."
@@ -257,7 +233,7 @@ test "an ending can't be put back to before a check or an edit" with scenarios, 
       expect tab.has_text(role(:dialog), refusal) and in_force().size == 3
     }
 
-    if is_whole_repair { mark_it(tab, "60") } else { end_it(tab, "60") }
+    dialog.send(tab, "60")
     expect status(tab, 2) == "Repaired 1 Mar 2027, 10:00 by Supervisor"
   })
 }
@@ -273,8 +249,8 @@ test "a note, a struck check, a plan or an earlier check that was logged late do
     ann.send(Server.checks.add_note(1, Finding { note: "The fitters finished an hour ago" }))
     set_plan(supervisor(), "WO-7", Plan { hours: 2 })
     _ = log(ann, 3, 1)
-    tab = open_repair()
-    mark_it(tab, "60")
+    tab = Dialog.repair.open()
+    Dialog.repair.send(tab, "60")
     expect status(tab, 1) == "Repaired 1 Mar 2027, 09:30 by Supervisor"
 
     // Once the ending is saved, even a check from before it comes too late.
@@ -288,7 +264,7 @@ test "when a check races with an ending that's put back before it, just one of t
     record_three()
     (sue, ann) = (supervisor(), operator("ann"))
     wait(1h)
-    lineup = Seen.of(sue.send(Server.work_orders.one("WO-7")).lineup)
+    lineup = seen_lineup(sue)
     racing = [
       ann.new_call(Server.checks.log(2, 1, Finding {})),
       if each(true, false) {
@@ -310,28 +286,19 @@ test "when a check races with an ending that's put back before it, just one of t
 
 // ## Both dialogs
 
-table Dialog   | opened_by: Str   | confirm: Str {
-  one          | "End workaround" | "End it"
-  whole_repair | "Mark repaired"  | "End the ticked ones"
-}
-
-fn Dialog.open(self) -> BrowserTab {
-  if self is :one { open_ending(1, repaired) } else { open_repair() }
-}
-
 test "an ending that's sent again after an outage keeps its time" with scenarios, test_tabs {
   play(() => {
-    dialog = each(Dialog.all)
+    dialog = each(ending_dialogs)
     record_three()
     wait(2h)
     tab = dialog.open()
-    tab.type(minutes_field, "90")
+    tab.type(dialog.minutes(), "90")
     tab.set_network(:offline)
     tab.click(dialog.confirm)
     wait(40m)
     tab.set_network(:ok)
     wait(15s)
-    expect tab.value(minutes_field) == "130"
+    expect tab.value(dialog.minutes()) == "130"
     tab.click(dialog.confirm)
     expect status(tab, 1) == "Repaired 1 Mar 2027, 09:30 by Supervisor"
   })
@@ -339,11 +306,11 @@ test "an ending that's sent again after an outage keeps its time" with scenarios
 
 test "after a refusal, the minutes stay as they were typed" with scenarios, test_tabs {
   play(() => {
-    (dialog, is_edited) = (each(Dialog.all), each(false, true))
+    (dialog, is_edited) = (each(ending_dialogs), each(false, true))
     record_three()
     wait(1h)
     tab = dialog.open()
-    tab.type(minutes_field, "61")
+    tab.type(dialog.minutes(), "61")
     if is_edited {
       revise(supervisor(), 1, three[0], Details { ..three[0], location: "Roof" })
     }
@@ -352,19 +319,19 @@ test "after a refusal, the minutes stay as they were typed" with scenarios, test
     tab.click(dialog.confirm)
     expect tab.has_text(role(:dialog), if is_edited { "changed" } else { "can't have ended" })
     wait(5m)
-    expect tab.value(minutes_field) == "61" and in_force().size == 3
+    expect tab.value(dialog.minutes()) == "61" and in_force().size == 3
   })
 }
 
 test "a dialog that's opened again starts at 0" with scenarios, test_tabs {
   play(() => {
-    dialog = each(Dialog.all)
+    dialog = each(ending_dialogs)
     record_three()
     tab = dialog.open()
-    tab.type(minutes_field, "90")
+    tab.type(dialog.minutes(), "90")
     wait(5s)
     if each(true, false) { tab.reload() } else { tab.click("Cancel") }
     tab.click(dialog.opened_by)
-    expect tab.value(minutes_field) == "0"
+    expect tab.value(dialog.minutes()) == "0"
   })
 }

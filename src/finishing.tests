@@ -1,36 +1,20 @@
 // Marking a repair as done.
 import calls { Edit, Seen }
 import tasks
-import test_tabs { BrowserTab, css, role }
+import test_tabs { css, role }
 import server/scenarios { TestClient, wait }
 import ./board
 import ./checks
+import ./dialogs { Dialog, tick_box }
 import ./fixtures {
-  cabinet, gauge, given_back, in_force, log, operator, record, record_cabinet, revise, set_plan,
-  log_table, supervisor, table_rows, under, viewer, wo_7,
+  cabinet, gauge, given_back, in_force, log, log_table, operator, record, record_cabinet, revise,
+  seen_lineup, set_plan, supervisor, table_rows, under, viewer, wo_7,
 }
 import ./main { play }
 import ./people { invited }
 import ./rows { Details, Finding, Plan }
-import ./state { Lineup }
 import ./work_orders
 import ./workarounds
-
-const confirm = "End the ticked ones"
-
-fn open_dialog() -> BrowserTab {
-  tab = supervisor().open_tab(wo_7)
-  tab.click("Mark repaired")
-  tab
-}
-
-fn toggle(tab: BrowserTab, position: Int) {
-  tab.click(css("dialog label:nth-of-type({position}) input[type=checkbox]"))
-}
-
-fn look(client: TestClient) -> Seen<Lineup> {
-  Seen.of(client.send(Server.work_orders.one("WO-7")).lineup)
-}
 
 test "marking a repair ends all of its workarounds, and gives their time back as one repair"
     with scenarios, test_tabs {
@@ -38,7 +22,7 @@ test "marking a repair ends all of its workarounds, and gives their time back as
     record_cabinet()
     ann = operator("ann")
     wait(30m)
-    tab = open_dialog()
+    tab = Dialog.repair.open()
     expect tab.texts(css("dialog label:has(:checked) .tag")) == ["LT-1", "PT-2"]
 
     // None of these stops it, and nor does a change to another repair.
@@ -48,7 +32,7 @@ test "marking a repair ends all of its workarounds, and gives their time back as
     revise(supervisor(), 2, cabinet[1], under("WO-8", cabinet[1]))
     wait(each(0s, 3s))
     tab.type("Note (optional)", "New power supply")
-    tab.click(confirm)
+    tab.click(Dialog.repair.confirm)
     expect in_force() == ["FD-4", "TE-3"] and not tab.is_visible("Mark repaired")
 
     ending = "Ended Repaired Supervisor New power supply"
@@ -76,13 +60,13 @@ test "one that's unticked keeps its clock, and remains as that repair" with scen
     ann = operator("ann")
     _ = log(ann, 3, 1)
     wait(30m)
-    tab = open_dialog()
-    for position in [1, 2] { toggle(tab, position) }
-    tab.click(confirm)
+    tab = Dialog.repair.open()
+    for position in [1, 2] { tab.click(tick_box(position)) }
+    tab.click(Dialog.repair.confirm)
     expect tab.has_text(role(:dialog), "Tick at least one workaround.") and in_force().size == 4
 
-    toggle(tab, 1)
-    tab.click(confirm)
+    tab.click(tick_box(1))
+    tab.click(Dialog.repair.confirm)
     expect ann.send(Server.board.current()).checks.map(check => (check.tag, check.due_at))
       == [("TE-3", "09:00"), ("FD-4", "09:00"), ("PT-2", "10:00")]
     expect given_back(tab) == ["2 h a shift", "by 1 repair"]
@@ -91,7 +75,7 @@ test "one that's unticked keeps its clock, and remains as that repair" with scen
 
     tab.click("wo-7")
     tab.click("Mark repaired")
-    tab.click(confirm)
+    tab.click(Dialog.repair.confirm)
     expect given_back(tab) == ["4 h a shift", "by 1 repair"]
   })
 }
@@ -147,19 +131,19 @@ test "if the repair has changed since the dialog opened, nothing ends, and it's 
   set_time_limit(5m)
   play(() => {
     record_cabinet()
-    (sam, tab) = (invited("sam", :supervisor).0, open_dialog())
+    (sam, tab) = (invited("sam", :supervisor).0, Dialog.repair.open())
     tab.type("Note (optional)", "New power supply")
     tags = meddle(sam, each(Meddling.all))
     before = in_force()
 
     // The page may or may not have heard of it yet, or may have shown it long ago.
     wait(each(0s, 3s, 15m))
-    tab.click(confirm)
+    tab.click(Dialog.repair.confirm)
     expect in_force() == before and before.has("LT-1")
     expect tab.texts(css("dialog label .tag")) == tags and tab.has_text(role(:dialog), "changed")
     expect tab.value("Note (optional)") == "New power supply"
 
-    tab.click(confirm)
+    tab.click(Dialog.repair.confirm)
     expect in_force() == before.filter(tag => not tags.has(tag))
   })
 }
@@ -168,7 +152,7 @@ test "the server refuses each of those too, whatever the page does" with scenari
   play(() => {
     record_cabinet()
     sue = supervisor()
-    seen = look(sue)
+    seen = seen_lineup(sue)
     _ = meddle(sue, each(Meddling.all))
     expect sue.send(Server.work_orders.finish("WO-7", seen, [1], "")) fails e
       and e.code == "changed_elsewhere"
@@ -179,10 +163,10 @@ test "the server refuses each of those too, whatever the page does" with scenari
 test "what was unticked stays so when the repair changes" with scenarios, test_tabs {
   play(() => {
     record_cabinet()
-    tab = open_dialog()
-    toggle(tab, 2)
+    tab = Dialog.repair.open()
+    tab.click(tick_box(2))
     _ = meddle(supervisor(), :join)
-    for _ in 0..2 { tab.click(confirm) }
+    for _ in 0..2 { tab.click(Dialog.repair.confirm) }
     expect in_force() == ["PT-2", "TE-3"]
   })
 }
@@ -191,14 +175,14 @@ test "a dialog that's opened again has them all ticked, and ends what it shows"
     with scenarios, test_tabs {
   play(() => {
     record_cabinet()
-    tab = open_dialog()
-    toggle(tab, 2)
+    tab = Dialog.repair.open()
+    tab.click(tick_box(2))
     tab.type("Note (optional)", "New power supply")
     wait(5s)
     if each(true, false) { tab.reload() } else { tab.click("Cancel") }
     tab.click("Mark repaired")
     expect tab.texts(css("dialog label:has(:checked) .tag")) == ["LT-1", "PT-2"]
-    tab.click(confirm)
+    tab.click(Dialog.repair.confirm)
     expect in_force() == ["FD-4", "TE-3"]
   })
 }
@@ -207,10 +191,10 @@ test "a repair whose reply is lost is marked once, and the supervisor isn't told
     with scenarios, test_tabs {
   play(() => {
     record_cabinet()
-    tab = open_dialog()
-    toggle(tab, 2)
+    tab = Dialog.repair.open()
+    tab.click(tick_box(2))
     tab.set_network(:lost_reply(1), only: "/_calls/work_orders/finish")
-    tab.click(confirm)
+    tab.click(Dialog.repair.confirm)
     wait(20s)
     expect in_force() == ["FD-4", "PT-2", "TE-3"] and tab.count(css("dialog.entry")) == 0
   })
@@ -222,18 +206,18 @@ test "only a supervisor marks a repair, and only that repair's workarounds"
     record_cabinet()
     for other in [operator("ann"), viewer("vi")] {
       expect other.open_tab(wo_7).count(css("main > header button")) == 0
-      expect other.send(Server.work_orders.finish("WO-7", look(other), [1, 3], "")) fails e
+      expect other.send(Server.work_orders.finish("WO-7", seen_lineup(other), [1, 3], "")) fails e
         and e.message == "Only a supervisor can end a workaround."
     }
 
     sue = supervisor()
     for stray in [2, 99] {
-      expect sue.send(Server.work_orders.finish("WO-7", look(sue), [1, stray], "")) fails e
+      expect sue.send(Server.work_orders.finish("WO-7", seen_lineup(sue), [1, stray], "")) fails e
         and e.kind is :invalid
     }
 
     expect in_force().size == 4
-    sue.send(Server.work_orders.finish("WO-7", look(sue), [3, 3], ""))
+    sue.send(Server.work_orders.finish("WO-7", seen_lineup(sue), [3, 3], ""))
     expect in_force() == ["FD-4", "LT-1", "TE-3"]
   })
 }
@@ -245,11 +229,11 @@ test "when a repair is marked while another supervisor changes it, just one of t
     (sue, sam) = (supervisor(), invited("sam", :supervisor).0)
     is_moving = each(false, true)
     racing = [
-      sue.new_call(Server.work_orders.finish("WO-7", look(sue), [1, 3], "")),
+      sue.new_call(Server.work_orders.finish("WO-7", seen_lineup(sue), [1, 3], "")),
       if is_moving {
         sam.new_call(Server.workarounds.revise(3, Edit.of(cabinet[2], under("WO-8", cabinet[2]))))
       } else {
-        sam.new_call(Server.work_orders.finish("WO-7", look(sam), [3], ""))
+        sam.new_call(Server.work_orders.finish("WO-7", seen_lineup(sam), [3], ""))
       },
     ]
 

@@ -9,7 +9,7 @@ import ./board
 import ./checks { CheckNumber, Receipt }
 import ./people { invited }
 import ./rows { Details, Finding, Plan }
-import ./state { Planning }
+import ./state { Lineup, Planning }
 import ./work_orders
 import ./workarounds
 
@@ -77,6 +77,11 @@ pub fn set_plan(client: TestClient, work_order: Str, plan: Plan) {
     ..seen,
     plan,
   })))
+}
+
+// What a supervisor would go by, if they opened Mark repaired on WO-7 now.
+pub fn seen_lineup(client: TestClient) -> Seen<Lineup> {
+  Seen.of(client.send(Server.work_orders.one("WO-7")).lineup)
 }
 
 pub fn log(client: TestClient, id: Int, number: CheckNumber, minutes_ago: Int = 0) -> Receipt {

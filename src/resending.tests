@@ -3,7 +3,8 @@ import test_tabs { BrowserTab, css, role }
 import time
 import zone
 import extra/data_table
-import server/scenarios { kill, move_clock, start, TestClient, wait }
+import server/scenarios { kill, move_clock, start, wait }
+import ./dialogs { Dialog, ending_dialogs, repaired, timed_dialogs, TimedDialog, withdrawn }
 import ./fixtures {
   carried_table, in_force, log, operator, record_three, revise, status, supervisor, table_rows,
   three, wo_7,
@@ -12,22 +13,6 @@ import ./history
 import ./main { play }
 import ./people { invited }
 import ./rows { Details }
-
-table Dialog   | address: Str     | opened_by: Str    | confirm: Str          | minutes: Str               | note: Str {
-  check        | "/"              | "Log check: LT-1" | "Log it"              | "Minutes since you did it" | "Reading or note (optional)"
-  one          | "/workarounds/1" | "End workaround"  | "End it"              | "Minutes since it ended"   | "Note (optional)"
-  whole_repair | wo_7             | "Mark repaired"   | "End the ticked ones" | "Minutes since it ended"   | "Note (optional)"
-}
-
-const repaired = "It has been repaired"
-
-// It's for LT-1, and is ready to send.
-fn Dialog.open(self, client: TestClient? = none) -> BrowserTab {
-  tab = (client else supervisor()).open_tab(@address)
-  tab.click(@opened_by)
-  if self is :one { tab.click(repaired) }
-  tab
-}
 
 // `clock` is a time on 1 March, with its seconds.
 fn wait_until(clock: Str) {
@@ -54,8 +39,7 @@ test "a check that's sent again after the device has slept was done at the first
     ann = operator("ann")
     _ = log(ann, 1, 1)
     wait_until("10:00:20")
-    tab = ann.open_tab("/")
-    tab.click("Log check: LT-1")
+    tab = Dialog.check.open(by: ann)
     tab.set_network(:offline)
     tab.click("Log it")
 
@@ -74,32 +58,23 @@ test "a check that's sent again after the device has slept was done at the first
 test "an ending that's sent again stays in the shift that the first press put it in"
     with scenarios, test_tabs {
   play(() => {
-    is_whole_repair = each(false, true)
+    (dialog, id, carried) = each((Dialog.ending, 3, "LT-1 PT-2"), (Dialog.repair, 1, "TE-3"))
     (first, again) = each(("19:00:45", "19:05:30"), ("19:00:10", "19:05:50"))
-    (id, confirm) = if is_whole_repair { (1, "End the ticked ones") } else { (3, "End it") }
     record_three()
     wait_until(first)
-    tab = if is_whole_repair {
-      Dialog.whole_repair.open()
-    } else {
-      supervisor().open_tab("/workarounds/3")
-    }
-
-    if not is_whole_repair {
-      tab.click("End workaround")
-      tab.click("It's no longer needed, or was recorded by mistake")
-    }
-
-    tab.type("Minutes since it ended", "61")
+    tab = dialog.open(
+      at: if dialog is :ending { "/workarounds/3" } else { wo_7 },
+      reason: withdrawn,
+    )
+    tab.type(dialog.minutes(), "61")
     tab.set_network(:offline)
-    tab.click(confirm)
+    tab.click(dialog.confirm)
     wait_until(again)
     tab.set_network(:ok)
-    tab.click(confirm)
+    tab.click(dialog.confirm)
     expect status(tab, id).ends_with("1 Mar 2027, 17:59 by Supervisor")
     tab.visit("/handover?day=2027-03-01&shift=1")
-    expect tab.texts(css("{carried_table} tbody .tag")).join(" ")
-      == if is_whole_repair { "TE-3" } else { "LT-1 PT-2" }
+    expect tab.texts(css("{carried_table} tbody .tag")).join(" ") == carried
   })
 }
 
@@ -118,21 +93,21 @@ test "a check that's sent again isn't a minute late" with scenarios, test_tabs {
 }
 
 // Gives 715 minutes at 22:00, with the network down.
-fn Dialog.hold_up_near_the_limit(self) -> BrowserTab {
+fn hold_up_near_the_limit(dialog: Dialog) -> BrowserTab {
   record_three()
   wait_until("22:00:01")
-  tab = @open()
-  tab.type(@note, "New transmitter")
-  tab.type(@minutes, "715")
+  tab = dialog.open()
+  tab.type(dialog.field, "New transmitter")
+  tab.type(dialog.minutes(), "715")
   tab.set_network(:offline)
-  tab.click(@confirm)
+  tab.click(dialog.confirm)
   tab
 }
 
 test "an entry can be sent again until its time is 12 hours ago" with scenarios, test_tabs {
   play(() => {
-    dialog = each(Dialog.all)
-    tab = dialog.hold_up_near_the_limit()
+    dialog = each(timed_dialogs)
+    tab = hold_up_near_the_limit(dialog)
     wait_until("22:05:55")
     tab.set_network(:ok)
     tab.click(dialog.confirm)
@@ -143,8 +118,8 @@ test "an entry can be sent again until its time is 12 hours ago" with scenarios,
 test "after that nothing is saved, and the dialog says why and keeps the note"
     with scenarios, test_tabs {
   play(() => {
-    (dialog, is_asleep) = (each(Dialog.all), each(false, true))
-    tab = dialog.hold_up_near_the_limit()
+    (dialog, is_asleep) = (each(timed_dialogs), each(false, true))
+    tab = hold_up_near_the_limit(dialog)
     if is_asleep { sleep_for(10m) } else { wait(10m) }
     tab.set_network(:ok)
 
@@ -153,11 +128,11 @@ test "after that nothing is saved, and the dialog says why and keeps the note"
       wait(5s)
       tab.click(dialog.confirm)
       expect tab.has_text(role(:dialog), "more than 12 hours ago")
-      expect (tab.value(dialog.note), tab.value(dialog.minutes)) == ("New transmitter", "725")
+      expect (tab.value(dialog.field), tab.value(dialog.minutes())) == ("New transmitter", "725")
       expect saved_times().is_empty() and in_force().size == 3
     }
 
-    tab.type(dialog.minutes, "720")
+    tab.type(dialog.minutes(), "720")
     tab.click(dialog.confirm)
     expect saved_times() == ["10:10"]
   })
@@ -165,7 +140,7 @@ test "after that nothing is saved, and the dialog says why and keeps the note"
 
 test "a first try that's slow to arrive keeps its time too" with scenarios, test_tabs {
   play(() => {
-    dialog = each(Dialog.all)
+    dialog = each(timed_dialogs)
     record_three()
     wait_until("10:00:59")
     tab = dialog.open()
@@ -179,15 +154,14 @@ test "a first try that's slow to arrive keeps its time too" with scenarios, test
 test "so does one that's pressed before the page has had the server's time"
     with scenarios, test_tabs {
   play(() => {
-    dialog = each(Dialog.all)
+    dialog = each(timed_dialogs)
     record_three()
     client = supervisor()
     tab = client.open_tab("/repairs")
     wait_until("09:01:45")
     tab.set_network(:lost_request(9999), only: "presses/time")
     tab.visit(dialog.address)
-    tab.click(dialog.opened_by)
-    if dialog is :one { tab.click(repaired) }
+    dialog.open_in(tab)
     tab.click(dialog.confirm)
     expect tab.has_text(role(:dialog), "Please try again.") and saved_times().is_empty()
 
@@ -213,7 +187,7 @@ fn Pause.pass(self) {
 }
 
 test "however an entry is held up, it gets its first press's minute, unless that's too long ago" (
-  dialog: Dialog,
+  dialog: TimedDialog,
   outage: Outage,
   before: Pause,
   second: Second,
@@ -232,7 +206,7 @@ test "however an entry is held up, it gets its first press's minute, unless that
     }
 
     before.pass()
-    tab.type(dialog.minutes, "{typed}")
+    tab.type(dialog.minutes(), "{typed}")
     given = Clock.now().round_down(1m) - 1m * typed
     tab.click(dialog.confirm)
     for pause in pauses {
@@ -262,12 +236,11 @@ test "an ending that's refused for want of a reason keeps its minutes" with scen
   play(() => {
     record_three()
     wait_until("18:55:00")
-    tab = supervisor().open_tab("/workarounds/1")
-    tab.click("End workaround")
-    tab.type(Dialog.one.minutes, "60")
+    tab = Dialog.ending.open(reason: none)
+    tab.type(Dialog.ending.minutes(), "60")
     tab.click("End it")
     wait_until("19:00:00")
-    expect tab.value(Dialog.one.minutes) == "60"
+    expect tab.value(Dialog.ending.minutes()) == "60"
     tab.click(repaired)
     tab.click("End it")
     expect saved_times() == ["18:00"]
@@ -277,14 +250,14 @@ test "an ending that's refused for want of a reason keeps its minutes" with scen
 test "60 that's typed after -1 was refused is still 60 three minutes later"
     with scenarios, test_tabs {
   play(() => {
-    dialog = Dialog.whole_repair
+    dialog = Dialog.repair
     record_three()
     tab = dialog.open()
-    tab.type(dialog.minutes, "-1")
+    tab.type(dialog.minutes(), "-1")
     tab.click(dialog.confirm)
-    tab.type(dialog.minutes, "60")
+    tab.type(dialog.minutes(), "60")
     wait(3m)
-    expect tab.value(dialog.minutes) == "60"
+    expect tab.value(dialog.minutes()) == "60"
   })
 }
 
@@ -294,13 +267,13 @@ test "a check's new minutes count back from the next press" with scenarios, test
     record_three()
     wait_until("10:00:05")
     tab = dialog.open()
-    tab.type(dialog.minutes, "1.5")
+    tab.type(dialog.minutes(), "1.5")
     tab.click("Log it")
     expect tab.has_text(role(:dialog), "Enter a whole number.")
     wait_until("10:00:55")
-    tab.type(dialog.minutes, "10")
+    tab.type(dialog.minutes(), "10")
     wait_until("10:01:10")
-    expect tab.value(dialog.minutes) == "10"
+    expect tab.value(dialog.minutes()) == "10"
     tab.click("Log it")
     expect saved_times() == ["09:51"]
   })
@@ -313,14 +286,14 @@ test "after any refusal, an ending's minutes stay, and count back from the next 
     with scenarios, test_tabs {
   set_time_limit(5m)
   play(() => {
-    (dialog, refusal) = (each(Dialog.one, :whole_repair), each(Refusal.all))
+    (dialog, refusal) = (each(ending_dialogs), each(Refusal.all))
     was_held_up = each(false, true)
     record_three()
     (sam, sam_id) = invited("sam", :supervisor)
     ann = operator("ann")
     wait_until("11:00:50")
-    tab = dialog.open(sam)
-    tab.type(dialog.minutes, "2")
+    tab = dialog.open(by: sam)
+    tab.type(dialog.minutes(), "2")
     if was_held_up {
       tab.set_network(:offline)
       tab.click(dialog.confirm)
@@ -329,7 +302,7 @@ test "after any refusal, an ending's minutes stay, and count back from the next 
     }
 
     match refusal {
-      :long_note => tab.type(dialog.note, "n".repeat(501))
+      :long_note => tab.type(dialog.field, "n".repeat(501))
       :edit_on_screen => revise(supervisor(), 1, three[0], Details { ..three[0], location: "Roof" })
       :slow_and_too_early => {
         _ = log(ann, 1, 1)
@@ -341,13 +314,13 @@ test "after any refusal, an ending's minutes stay, and count back from the next 
     // A slow refusal then comes in the next minute.
     wait(9s)
     minutes = if was_held_up { 5 } else { 2 }
-    expect tab.value(dialog.minutes) == "{minutes}"
+    expect tab.value(dialog.minutes()) == "{minutes}"
     tab.click(dialog.confirm)
     wait_until("11:08:30")
-    expect tab.value(dialog.minutes) == "{minutes}" and in_force().size == 3
+    expect tab.value(dialog.minutes()) == "{minutes}" and in_force().size == 3
 
     supervisor().send(Server.people.set_role(sam_id, :supervisor))
-    tab.type(dialog.note, "")
+    tab.type(dialog.field, "")
     tab.click(dialog.confirm)
     expect saved_times()[0] == "11:0{8 - minutes}"
   })
@@ -356,7 +329,7 @@ test "after any refusal, an ending's minutes stay, and count back from the next 
 type Earlier = nothing | refused | held_up
 
 test "a number that's newly typed stays until the next press, and counts back from that" (
-  dialog: Dialog,
+  dialog: TimedDialog,
   earlier: Earlier,
   first: Typed,
   then: Typed,
@@ -368,13 +341,13 @@ test "a number that's newly typed stays until the next press, and counts back fr
     wait_until("21:00:30")
     tab = dialog.open()
     tab.set_network(:offline)
-    tab.type(dialog.minutes, if earlier is :refused { "-{first + 1}" } else { "{first}" })
+    tab.type(dialog.minutes(), if earlier is :refused { "-{first + 1}" } else { "{first}" })
     if earlier is not :nothing { tab.click(dialog.confirm) }
     wait(35s)
     pauses.0.pass()
-    tab.type(dialog.minutes, "{then}")
+    tab.type(dialog.minutes(), "{then}")
     pauses.1.pass()
-    expect tab.value(dialog.minutes) == "{then}"
+    expect tab.value(dialog.minutes()) == "{then}"
 
     given = Clock.now().round_down(1m) - 1m * then
     tab.set_network(:ok)
@@ -386,14 +359,14 @@ test "a number that's newly typed stays until the next press, and counts back fr
 test "a number that's typed while the page is still trying isn't taken, and the page says so"
     with scenarios, test_tabs {
   play(() => {
-    dialog = each(Dialog.all)
+    dialog = each(timed_dialogs)
     record_three()
     wait_until("11:00:30")
     tab = dialog.open()
-    tab.type(dialog.minutes, "5")
+    tab.type(dialog.minutes(), "5")
     tab.set_network(:offline)
     tab.click(dialog.confirm)
-    tab.type(dialog.minutes, "30")
+    tab.type(dialog.minutes(), "30")
     wait(35s)
     expect tab.screen().contains("it didn't take what you typed: “30”")
     tab.set_network(:ok)
@@ -409,10 +382,10 @@ test "a number that's typed while the page is still trying isn't taken, and the 
 
 test "an entry that was held up is still told why the server refuses it" with scenarios, test_tabs {
   play(() => {
-    dialog = each(Dialog.all)
+    dialog = each(timed_dialogs)
     record_three()
     tab = dialog.open()
-    tab.type(dialog.minutes, "5")
+    tab.type(dialog.minutes(), "5")
     if each(false, true) {
       tab.set_network(:offline)
       tab.click(dialog.confirm)
