@@ -1,6 +1,6 @@
 import calls { Edit }
 import test_tabs { BrowserTab, css, role }
-import server/scenarios { becomes_true, kill, start, stored_rows, wait }
+import server/scenarios { becomes_true, stored_rows, wait }
 import ./fixtures {
   due_times, end_as_repaired, figures, gauge, log, operator, record, style_of, supervisor, viewer,
 }
@@ -138,69 +138,6 @@ test "a check that was just done takes a note, and later can be done early"
   })
 }
 
-test "a check is logged once, whatever the network does" with scenarios, test_tabs {
-  play(() => {
-    (tab, _) = (operator("ann").open_tab("/"), record(gauge("LT-1")))
-    wait(3s)
-    tab.click("Log check: LT-1")
-    tab.set_network(each(:lost_request(1), :lost_reply(1), :repeat(5s)), only: "/_calls/checks/log")
-    tab.click("Log it")
-    wait(45s)
-    expect stored_rows("checks").size == 1 and stored_rows("remarks").is_empty()
-    expect due_times(tab) == ["10:00"] and not tab.is_visible("Log it")
-  })
-}
-
-test "a check that's sent again after an outage keeps the time that it was done"
-    with scenarios, test_tabs {
-  play(() => {
-    _ = record(gauge("LT-1"))
-    tab = operator("ann").open_tab("/")
-    tab.click("Log check: LT-1")
-    tab.set_network(:offline)
-    tab.click("Log it")
-    wait(40m)
-    expect tab.has_text(role(:dialog), "Please try again.")
-
-    tab.set_network(:ok)
-    wait(15s)
-    tab.click("Log it")
-    expect due_times(tab) == ["10:00"]
-  })
-}
-
-type Setback = network_down | request_lost | server_down | nothing_said
-
-test "whatever holds up an entry, and for however long, the clock runs from the time first given"
-    with scenarios, test_tabs {
-  set_time_limit(5m)
-  play(() => {
-    setback = each(Setback.network_down, :request_lost, :server_down, :nothing_said)
-    (typed, delay, due) = each(("0", 3m, "13:20"), ("15", 70m, "13:05"))
-    _ = record(gauge("LT-1", every: 4))
-    wait(20m)
-    tab = operator("ann").open_tab("/")
-    tab.click("Log check: LT-1")
-    tab.type("Minutes since you did it", typed)
-    tab.click("Something was abnormal")
-    if setback is not :nothing_said { tab.type("Reading or note (optional)", "Leak") }
-    match setback {
-      :network_down => tab.set_network(:offline)
-      :request_lost => tab.set_network(:lost_request(99), only: "/_calls/checks/log")
-      :server_down => kill()
-      :nothing_said => {}
-    }
-
-    tab.click("Log it")
-    wait(delay)
-    if setback is :server_down { start([]) } else { tab.set_network(:ok) }
-    wait(20s)
-    tab.type("Reading or note (optional)", "Leak")
-    tab.click("Log it")
-    expect due_times(tab) == [due]
-  })
-}
-
 test "minutes that are missing or out of range are refused" with scenarios, test_tabs {
   play(() => {
     _ = record(gauge("LT-1"))
@@ -216,27 +153,6 @@ test "minutes that are missing or out of range are refused" with scenarios, test
     }
 
     expect tab.has_text(role(:dialog), "Enter a number of minutes from 0 to 720.")
-
-    // An entry can also become too old while it waits.
-    tab.type("Minutes since you did it", "719")
-    tab.set_network(:offline)
-    tab.click("Log it")
-    wait(3m)
-    tab.set_network(:ok)
-    tab.click("Log it")
-    expect stored_rows("checks").is_empty()
-  })
-}
-
-test "a dialog that's opened before the check is done doesn't backdate it"
-    with scenarios, test_tabs {
-  play(() => {
-    _ = record(gauge("LT-1"))
-    tab = operator("ann").open_tab("/")
-    tab.click("Log check: LT-1")
-    wait(12m)
-    tab.click("Log it")
-    expect due_times(tab) == ["10:12"]
   })
 }
 

@@ -283,55 +283,3 @@ test "when a check races with an ending that's put back before it, just one of t
     })
   })
 }
-
-// ## Both dialogs
-
-test "an ending that's sent again after an outage keeps its time" with scenarios, test_tabs {
-  play(() => {
-    dialog = each(ending_dialogs)
-    record_three()
-    wait(2h)
-    tab = dialog.open()
-    tab.type(dialog.minutes(), "90")
-    tab.set_network(:offline)
-    tab.click(dialog.confirm)
-    wait(40m)
-    tab.set_network(:ok)
-    wait(15s)
-    expect tab.value(dialog.minutes()) == "130"
-    tab.click(dialog.confirm)
-    expect status(tab, 1) == "Repaired 1 Mar 2027, 09:30 by Supervisor"
-  })
-}
-
-test "after a refusal, the minutes stay as they were typed" with scenarios, test_tabs {
-  play(() => {
-    (dialog, is_edited) = (each(ending_dialogs), each(false, true))
-    record_three()
-    wait(1h)
-    tab = dialog.open()
-    tab.type(dialog.minutes(), "61")
-    if is_edited {
-      revise(supervisor(), 1, three[0], Details { ..three[0], location: "Roof" })
-    }
-
-    wait(3s)
-    tab.click(dialog.confirm)
-    expect tab.has_text(role(:dialog), if is_edited { "changed" } else { "can't have ended" })
-    wait(5m)
-    expect tab.value(dialog.minutes()) == "61" and in_force().size == 3
-  })
-}
-
-test "a dialog that's opened again starts at 0" with scenarios, test_tabs {
-  play(() => {
-    dialog = each(ending_dialogs)
-    record_three()
-    tab = dialog.open()
-    tab.type(dialog.minutes(), "90")
-    wait(5s)
-    if each(true, false) { tab.reload() } else { tab.click("Cancel") }
-    tab.click(dialog.opened_by)
-    expect tab.value(dialog.minutes()) == "0"
-  })
-}

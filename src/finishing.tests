@@ -187,19 +187,6 @@ test "a dialog that's opened again has them all ticked, and ends what it shows"
   })
 }
 
-test "a repair whose reply is lost is marked once, and the supervisor isn't told it changed"
-    with scenarios, test_tabs {
-  play(() => {
-    record_cabinet()
-    tab = Dialog.repair.open()
-    tab.click(tick_box(2))
-    tab.set_network(:lost_reply(1), only: "/_calls/work_orders/finish")
-    tab.click(Dialog.repair.confirm)
-    wait(20s)
-    expect in_force() == ["FD-4", "PT-2", "TE-3"] and tab.count(css("dialog.entry")) == 0
-  })
-}
-
 test "only a supervisor marks a repair, and only that repair's workarounds"
     with scenarios, test_tabs {
   play(() => {

@@ -3,11 +3,13 @@ import test_tabs { BrowserTab, css, role }
 import time
 import zone
 import extra/data_table
-import server/scenarios { kill, move_clock, start, wait }
-import ./dialogs { Dialog, ending_dialogs, repaired, timed_dialogs, TimedDialog, withdrawn }
+import server/scenarios { kill, move_clock, start, stored_rows, wait }
+import ./dialogs {
+  Dialog, ending_dialogs, repaired, tick_box, timed_dialogs, TimedDialog, withdrawn,
+}
 import ./fixtures {
-  carried_table, in_force, log, operator, record_three, revise, status, supervisor, table_rows,
-  three, wo_7,
+  carried_table, due_times, gauge, in_force, log, operator, record, record_cabinet, record_three,
+  revise, status, supervisor, table_rows, three, wo_7,
 }
 import ./history
 import ./main { play }
@@ -22,6 +24,21 @@ fn wait_until(clock: Str) {
 // The date moves on, and the page's timers stand still.
 fn sleep_for(span: Duration) { move_clock(span) }
 
+type Outage = network_down | requests_lost | server_down
+
+// Requests are lost just for the addresses that have `only` in them.
+fn Outage.begin(self, tab: BrowserTab, only: Str = "") {
+  match self {
+    :network_down => tab.set_network(:offline)
+    :requests_lost => tab.set_network(:lost_request(9999), only: only)
+    :server_down => kill()
+  }
+}
+
+fn Outage.end(self, tab: BrowserTab) {
+  if self is :server_down { start([]) } else { tab.set_network(:ok) }
+}
+
 // The time of each check and ending in LT-1's history, the latest first.
 fn saved_times() -> List<Text> {
   lines = supervisor().send(Server.history.of(1, data_table.Query {})).entries
@@ -30,7 +47,98 @@ fn saved_times() -> List<Text> {
     .map(line => line.time.replace("1 Mar 2027, ", ""))
 }
 
+// ## Saved once
+
+test "a check is logged once, whatever the network does" with scenarios, test_tabs {
+  play(() => {
+    (tab, _) = (operator("ann").open_tab("/"), record(gauge("LT-1")))
+    wait(3s)
+    tab.click("Log check: LT-1")
+    tab.set_network(each(:lost_request(1), :lost_reply(1), :repeat(5s)), only: "/_calls/checks/log")
+    tab.click("Log it")
+    wait(45s)
+    expect stored_rows("checks").size == 1 and stored_rows("remarks").is_empty()
+    expect due_times(tab) == ["10:00"] and not tab.is_visible("Log it")
+  })
+}
+
+test "a repair whose reply is lost is marked once, and the supervisor isn't told it changed"
+    with scenarios, test_tabs {
+  play(() => {
+    record_cabinet()
+    tab = Dialog.repair.open()
+    tab.click(tick_box(2))
+    tab.set_network(:lost_reply(1), only: "/_calls/work_orders/finish")
+    tab.click(Dialog.repair.confirm)
+    wait(20s)
+    expect in_force() == ["FD-4", "PT-2", "TE-3"] and tab.count(css("dialog.entry")) == 0
+  })
+}
+
 // ## Sent again
+
+test "a check that's sent again after an outage keeps the time that it was done"
+    with scenarios, test_tabs {
+  play(() => {
+    _ = record(gauge("LT-1"))
+    tab = Dialog.check.open(by: operator("ann"))
+    tab.set_network(:offline)
+    tab.click("Log it")
+    wait(40m)
+    expect tab.has_text(role(:dialog), "Please try again.")
+
+    tab.set_network(:ok)
+    wait(15s)
+    tab.click("Log it")
+    expect due_times(tab) == ["10:00"]
+  })
+}
+
+test "an ending that's sent again after an outage keeps its time" with scenarios, test_tabs {
+  play(() => {
+    dialog = each(ending_dialogs)
+    record_three()
+    wait(2h)
+    tab = dialog.open()
+    tab.type(dialog.minutes(), "90")
+    tab.set_network(:offline)
+    tab.click(dialog.confirm)
+    wait(40m)
+    tab.set_network(:ok)
+    wait(15s)
+    expect tab.value(dialog.minutes()) == "130"
+    tab.click(dialog.confirm)
+    expect status(tab, 1) == "Repaired 1 Mar 2027, 09:30 by Supervisor"
+  })
+}
+
+test "whatever holds up an entry, and for however long, the clock runs from the time first given"
+    with scenarios, test_tabs {
+  set_time_limit(5m)
+  play(() => {
+    // With no outage, it's held up by being refused, since it doesn't say what was abnormal.
+    outage = each(some(Outage.network_down), some(:requests_lost), some(:server_down), none)
+    (typed, delay, due) = each(("0", 3m, "13:20"), ("15", 70m, "13:05"))
+    dialog = Dialog.check
+    _ = record(gauge("LT-1", every: 4))
+    wait(20m)
+    tab = dialog.open(by: operator("ann"))
+    tab.type(dialog.minutes(), typed)
+    tab.click("Something was abnormal")
+    if outage is some(it) {
+      tab.type(dialog.field, "Leak")
+      it.begin(tab, only: "/_calls/checks/log")
+    }
+
+    tab.click(dialog.confirm)
+    wait(delay)
+    if outage is some(it) { it.end(tab) }
+    wait(20s)
+    tab.type(dialog.field, "Leak")
+    tab.click(dialog.confirm)
+    expect due_times(tab) == [due]
+  })
+}
 
 test "a check that's sent again after the device has slept was done at the first press"
     with scenarios, test_tabs {
@@ -138,6 +246,24 @@ test "after that nothing is saved, and the dialog says why and keeps the note"
   })
 }
 
+test "a check can become too old while it waits, after other minutes were refused"
+    with scenarios, test_tabs {
+  play(() => {
+    dialog = Dialog.check
+    _ = record(gauge("LT-1"))
+    wait(13h)
+    tab = dialog.open(by: operator("ann"))
+    dialog.send(tab, "721")
+    tab.set_network(:offline)
+    dialog.send(tab, "719")
+    wait(3m)
+    tab.set_network(:ok)
+    tab.click(dialog.confirm)
+    expect tab.has_text(role(:dialog), "more than 12 hours ago")
+      and stored_rows("checks").is_empty()
+  })
+}
+
 test "a first try that's slow to arrive keeps its time too" with scenarios, test_tabs {
   play(() => {
     dialog = each(timed_dialogs)
@@ -173,7 +299,6 @@ test "so does one that's pressed before the page has had the server's time"
   })
 }
 
-type Outage = network_down | requests_lost | server_down
 type Second = Int where 0 <= it <= 59
 type Typed = Int where 0 <= it <= 720
 type Seconds = Int where 1 <= it <= 400
@@ -199,12 +324,7 @@ test "however an entry is held up, it gets its first press's minute, unless that
     record_three()
     wait_until("21:00:{second.zero_pad(2)}")
     tab = dialog.open()
-    match outage {
-      :network_down => tab.set_network(:offline)
-      :requests_lost => tab.set_network(:lost_request(9999))
-      :server_down => kill()
-    }
-
+    outage.begin(tab)
     before.pass()
     tab.type(dialog.minutes(), "{typed}")
     given = Clock.now().round_down(1m) - 1m * typed
@@ -215,7 +335,7 @@ test "however an entry is held up, it gets its first press's minute, unless that
     }
 
     was_in_time = Clock.now().round_down(1m) - given <= 12h
-    if outage is :server_down { start([]) } else { tab.set_network(:ok) }
+    outage.end(tab)
     wait(20s)
     if tab.is_visible(dialog.confirm) { tab.click(dialog.confirm) }
     is_in_time = Clock.now().round_down(1m) - given <= 12h
@@ -231,6 +351,25 @@ test "however an entry is held up, it gets its first press's minute, unless that
 }
 
 // ## Refused, or typed again
+
+test "after a refusal, the minutes stay as they were typed" with scenarios, test_tabs {
+  play(() => {
+    (dialog, is_edited) = (each(ending_dialogs), each(false, true))
+    record_three()
+    wait(1h)
+    tab = dialog.open()
+    tab.type(dialog.minutes(), "61")
+    if is_edited {
+      revise(supervisor(), 1, three[0], Details { ..three[0], location: "Roof" })
+    }
+
+    wait(3s)
+    tab.click(dialog.confirm)
+    expect tab.has_text(role(:dialog), if is_edited { "changed" } else { "can't have ended" })
+    wait(5m)
+    expect tab.value(dialog.minutes()) == "61" and in_force().size == 3
+  })
+}
 
 test "an ending that's refused for want of a reason keeps its minutes" with scenarios, test_tabs {
   play(() => {
@@ -396,5 +535,31 @@ test "an entry that was held up is still told why the server refuses it" with sc
     tab.click(dialog.confirm)
     wait(5s)
     expect tab.has_text(css(".field-error"), "was recorded")
+  })
+}
+
+// ## Opened, or opened again
+
+test "a dialog that's opened before the check is done doesn't backdate it"
+    with scenarios, test_tabs {
+  play(() => {
+    _ = record(gauge("LT-1"))
+    tab = Dialog.check.open(by: operator("ann"))
+    wait(12m)
+    tab.click("Log it")
+    expect due_times(tab) == ["10:12"]
+  })
+}
+
+test "a dialog that's opened again starts at 0" with scenarios, test_tabs {
+  play(() => {
+    dialog = each(ending_dialogs)
+    record_three()
+    tab = dialog.open()
+    tab.type(dialog.minutes(), "90")
+    wait(5s)
+    if each(true, false) { tab.reload() } else { tab.click("Cancel") }
+    tab.click(dialog.opened_by)
+    expect tab.value(dialog.minutes()) == "0"
   })
 }
