@@ -1,5 +1,5 @@
 // Scenes get their users from `joined`, `signed_in` and `join_by_form`, and from people.tests.
-import test_tabs { BrowserTab, open_tab }
+import test_tabs { BrowserTab, css, open_tab }
 import server/scenarios {
   Checkpoint, Reply, TestClient, anonymous, as_user, becomes_true, checkpoint, last_as_reply,
 }
@@ -78,5 +78,19 @@ test "nobody joins without the code that was mailed to their address" with scena
     refusal = if anyone_may_join { "That code is wrong" } else { "You need an invitation" }
     expect post_join("bo", code).contains(refusal)
     expect anonymous().send(Server.account.sign_in("bo@example.com", "a-password")) fails _
+  })
+}
+
+test "a visitor is offered no way to join, and a direct call is refused" with scenarios, test_tabs {
+  play(() => {
+    tab = open_tab("/")
+    expect tab.is_visible("If you have no account, ask a supervisor to invite you.")
+    expect tab.texts(css("button, a")) == ["Sign in", "Forgot your password?"]
+
+    reply = anonymous().post(
+      "/_calls/account/join",
+      `{"name":"Gil","email":"gil@example.com","password":"a-password"}`,
+    )
+    expect reply.status() == 403 and reply.contains("You need an invitation to join.")
   })
 }

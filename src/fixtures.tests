@@ -2,7 +2,7 @@
 import calls { Edit, Seen }
 import test_tabs { BrowserTab, css }
 import time
-import server/scenarios { TestClient }
+import server/scenarios { TestClient, wait }
 import ../share/timing { Timing, Unit }
 import ./account { signed_in }
 import ./board
@@ -113,6 +113,13 @@ pub const log_table = "section[aria-label=Log]"
 
 pub fn table_rows(tab: BrowserTab, within: Str = "main") -> List<Text> {
   tab.texts(css("{within} tbody tr"))
+}
+
+// Returns the rows that the table then has.
+pub fn search(tab: BrowserTab, typed: Str, within: Str = "main") -> List<Text> {
+  tab.type(css("{within} input[type=search]"), typed)
+  wait(1s)
+  table_rows(tab, within)
 }
 
 pub fn due_times(tab: BrowserTab) -> List<Text> { tab.texts(css(".when strong")) }

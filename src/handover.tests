@@ -3,8 +3,8 @@ import test_tabs { BrowserTab, css }
 import server/scenarios { move_clock, wait }
 import ./checks
 import ./fixtures {
-  carried_table, end_as_repaired, figures, gauge, log, operator, record, record_three, log_table,
-  style_of, supervisor, table_rows,
+  carried_table, end_as_repaired, figures, gauge, log, log_table, operator, record, record_three,
+  search, style_of, supervisor, table_rows,
 }
 import ./main { play }
 import ./rows { Finding, Station }
@@ -123,12 +123,6 @@ test "a shift that the clocks skipped has an empty handover" with scenarios, tes
 
 // ## Searching the log
 
-fn found(tab: BrowserTab, typed: Str) -> List<Text> {
-  tab.type(css("{log_table} input[type=search]"), typed)
-  wait(1s)
-  table_rows(tab, log_table)
-}
-
 test "a search for abnormal finds the lines that are marked so, on any page"
     with scenarios, test_tabs {
   play(() => {
@@ -145,14 +139,14 @@ test "a search for abnormal finds the lines that are marked so, on any page"
     tab = ann.open_tab("/handover")
     leak = "09:00 LT-1 Check On time ann Abnormal Leak at the flange 10"
     for typed in ["abnormal", "ABNORMAL"] {
-      expect found(tab, typed) == [
+      expect search(tab, typed, log_table) == [
         "09:00 TE-3 Note ann Abnormal Smell of oil",
         "09:00 PT-2 Check On time ann Nothing abnormal 10",
         leak,
       ]
     }
 
-    expect found(tab, "flange") == [leak]
+    expect search(tab, "flange", log_table) == [leak]
   })
 }
 

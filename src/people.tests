@@ -2,7 +2,7 @@ import tasks
 import test_tabs { css }
 import server/scenarios { TestClient, anonymous, checkpoint }
 import ./account { mailed_code, signed_in }
-import ./fixtures { table_rows }
+import ./fixtures { search, table_rows }
 import ./main { play }
 import ./people
 import ./reset
@@ -80,6 +80,31 @@ test "the first supervisor gives their name, and can't demote themselves"
     office.click("Save")
     expect table_rows(office)
       == ["ann ann@example.com Operator Active", "Sue Okafor admin@example.com Supervisor Active"]
+  })
+}
+
+test "an invitation that's disabled reads as that, can still be withdrawn, and can be enabled again"
+    with scenarios, test_tabs {
+  play(() => {
+    sue = signed_in("admin")
+    sue.send(Server.people.invite("Gil", "gil@example.com", :operator))
+    tab = sue.open_tab("/people")
+    (waiting, stopped) =
+      ("Gil gil@example.com Operator Invited", "Gil gil@example.com Operator Disabled")
+    expect table_rows(tab)[0] == waiting
+    expect tab.texts(css(".status.warning, .status.success")) == ["Invited", "Active"]
+
+    tab.click("Change gil@example.com")
+    tab.click("Disable")
+    expect search(tab, "invited").all(row => not row.contains("Gil"))
+    expect search(tab, "disabled") == [stopped]
+      and tab.count(css(".status:is(.warning, .success)")) == 0
+
+    expect search(tab, "gil") == [stopped]
+    tab.click("Change gil@example.com")
+    expect tab.is_visible("Withdraw the invitation")
+    tab.click("Enable")
+    expect table_rows(tab) == [waiting]
   })
 }
 

@@ -1,11 +1,13 @@
-import calls { Seen }
+import calls { Edit, Seen }
 import test_tabs { BrowserTab, css }
 import server/scenarios { wait }
 import ./fixtures {
-  cabinet, end_as_repaired, figures, gauge, log, operator, record, record_cabinet, revise, style_of,
-  supervisor, table_rows, under, viewer,
+  cabinet, end_as_repaired, figures, gauge, given_back, log, operator, record, record_cabinet,
+  record_three, revise, style_of, supervisor, table_rows, three, under, viewer,
 }
 import ./main { play }
+import ./rows { Station }
+import ./station
 import ./workarounds
 import ./board
 
@@ -200,5 +202,26 @@ test "work orders that are only space don't make a repair, and nor does a workar
     waiting = supervisor().send(Server.repairs.ranked()).waiting
     expect Set.of(waiting.map(it => it.id)).size == 7
     expect waiting.filter_map(it => it.work_order) == ["1", "workaround 1"]
+  })
+}
+
+test "a work order that's repaired over two days is one repair, whatever the shifts"
+    with scenarios, test_tabs {
+  play(() => {
+    record_three()
+    sue = supervisor()
+    end_as_repaired(sue, 1, three[0])
+    tab = sue.open_tab("/")
+    expect given_back(tab) == ["2 h a shift", "by 1 repair"]
+    tab.close()
+
+    wait(24h)
+    end_as_repaired(sue, 2, three[1])
+    next_day = sue.open_tab("/")
+    expect given_back(next_day) == ["4 h a shift", "by 1 repair"]
+
+    _ = sue.send(Server.station.change(Edit.of(Station {}, Station { pattern: :three })))
+    expect given_back(next_day) == ["2 h 40 min a shift", "by 1 repair"]
+    expect figures(next_day)[..2] == ["2 h a shift", "42 h a week"]
   })
 }

@@ -3,7 +3,10 @@ import calls { Edit }
 import test_tabs { BrowserTab, css }
 import server/scenarios { stored_rows, TestClient, wait }
 import ./checks
-import ./fixtures { due_times, figures, gauge, log, operator, record, supervisor, table_rows }
+import ./dialogs { Dialog }
+import ./fixtures {
+  due_times, figures, gauge, log, operator, record, record_three, supervisor, table_rows,
+}
 import ./handover
 import ./main { play }
 import ./rows { Finding }
@@ -203,5 +206,32 @@ test "the warning of someone else's check lasts just as long as an entry would r
     expect warnings(bo) is [shown] and shown.starts_with("ann has just logged this check.")
     wait(1m)
     expect warnings(bo).is_empty()
+  })
+}
+
+test "a repeat doesn't take the place of a check that's struck out, but can be logged again"
+    with scenarios, test_tabs {
+  play(() => {
+    record_three()
+    (ann, bo) = (operator("ann"), operator("bo"))
+    _ = log(ann, 1, 1)
+    wait(1h)
+    mistake = log(ann, 1, 2)
+    wait(5m)
+    expect not log(bo, 1, 3).is_counted
+    wait(5m)
+    ann.send(Server.checks.strike(1, mistake.serial))
+    tab = bo.open_tab("/workarounds/1")
+    expect figures(tab)[..2] == ["10:00", "10 min overdue"]
+
+    tab.visit("/")
+    Dialog.check.open_in(tab)
+    Dialog.check.send(tab, "5")
+    expect tab.is_visible("LT-1 is logged. Next due 11:05.")
+    tab.visit("/workarounds/1")
+    expect table_rows(tab)[..2] == [
+      "1 Mar 2027, 10:05 Repeat Not counted again bo",
+      "1 Mar 2027, 10:05 Check 5 min late, logged 5 min afterward bo 10 Strike out",
+    ]
   })
 }

@@ -4,12 +4,13 @@ import time
 import zone
 import extra/data_table
 import server/scenarios { kill, move_clock, start, stored_rows, wait }
+import ./account { sign_in_by_form }
 import ./dialogs {
   Dialog, ending_dialogs, repaired, tick_box, timed_dialogs, TimedDialog, withdrawn,
 }
 import ./fixtures {
-  carried_table, due_times, gauge, in_force, log, operator, record, record_cabinet, record_three,
-  revise, status, supervisor, table_rows, three, wo_7,
+  carried_table, due_times, figures, gauge, in_force, log, operator, record, record_cabinet,
+  record_three, revise, status, supervisor, table_rows, three, viewer, wo_7,
 }
 import ./history
 import ./main { play }
@@ -95,6 +96,7 @@ test "a check that's sent again after an outage keeps the time that it was done"
 }
 
 test "an ending that's sent again after an outage keeps its time" with scenarios, test_tabs {
+  set_time_limit(2m)
   play(() => {
     dialog = each(ending_dialogs)
     record_three()
@@ -350,6 +352,101 @@ test "however an entry is held up, it gets its first press's minute, unless that
   })
 }
 
+// ## When others act meanwhile
+
+test "a held-up check is a repeat of one that's logged meanwhile, unless that's an interval later"
+    with scenarios, test_tabs {
+  set_time_limit(5m)
+  play(() => {
+    (bo_logs, ann_presses, due, his, hers) = each(
+      (
+        "10:20",
+        "10:30",
+        "11:20",
+        "20 min late",
+        "Repeat Not counted again, logged 30 min afterward ann 62%",
+      ),
+      (
+        "11:00",
+        "11:10",
+        "12:00",
+        "On time",
+        "Check On time, logged 1 h 10 min afterward ann 62% 10",
+      ),
+    )
+    record_three()
+    (ann, bo, dialog) = (operator("ann"), operator("bo"), Dialog.check)
+    _ = log(ann, 1, 1)
+    wait_until("10:00:10")
+    tab = dialog.open(by: ann)
+    tab.set_network(:offline)
+    tab.type(dialog.field, "62%")
+    tab.click(dialog.confirm)
+    wait_until("{bo_logs}:10")
+    _ = log(bo, 1, 2)
+    wait_until("{ann_presses}:10")
+    tab.set_network(:ok)
+    tab.click(dialog.confirm)
+
+    history = viewer("vi").open_tab("/workarounds/1")
+    expect table_rows(history)[..2]
+      == ["1 Mar 2027, {bo_logs} Check {his} bo 10", "1 Mar 2027, 10:00 {hers}"]
+    expect figures(history)[0] == due
+  })
+}
+
+test "a held-up ending keeps its time and its note, though its supervisor has to sign in again"
+    with scenarios, test_tabs {
+  set_time_limit(5m)
+  play(() => {
+    record_three()
+    ((sam, sam_id), dialog) = (invited("sam", :supervisor), Dialog.ending)
+    wait_until("11:00:10")
+    tab = dialog.open(by: sam, at: "/workarounds/3")
+    tab.set_network(:offline)
+    tab.type(dialog.field, "New probe")
+    dialog.send(tab, "30")
+    wait_until("11:05:10")
+    for is_disabled in [true, false] {
+      supervisor().send(Server.people.set_disabled(sam_id, is_disabled))
+    }
+
+    tab.set_network(:ok)
+    wait_until("11:10:10")
+    sign_in_by_form(tab, "sam", "a-password")
+    expect (tab.value(dialog.minutes()), tab.value(dialog.field)) == ("40", "New probe")
+    tab.click(dialog.confirm)
+    expect status(tab, 3) == "Repaired 1 Mar 2027, 10:30 by sam"
+  })
+}
+
+test "a held-up ending is refused for a check that's logged meanwhile, and then starts afresh"
+    with scenarios, test_tabs {
+  set_time_limit(5m)
+  play(() => {
+    record_three()
+    (ann, dialog) = (operator("ann"), Dialog.ending)
+    wait_until("10:00:10")
+    tab = dialog.open(at: "/workarounds/3")
+    tab.set_network(:offline)
+    tab.click(dialog.confirm)
+    wait_until("10:10:10")
+    _ = log(ann, 3, 1)
+    wait_until("10:20:10")
+    tab.set_network(:ok)
+    tab.click(dialog.confirm)
+    expect tab.has_text(
+      role(:dialog),
+      "TE-3 can't have ended at 10:00, since it was checked at 10:10.",
+    )
+
+    wait_until("10:30:10")
+    expect tab.value(dialog.minutes()) == "20"
+    tab.click(dialog.confirm)
+    expect status(tab, 3) == "Repaired 1 Mar 2027, 10:10 by Supervisor"
+  })
+}
+
 // ## Refused, or typed again
 
 test "after a refusal, the minutes stay as they were typed" with scenarios, test_tabs {
@@ -561,5 +658,26 @@ test "a dialog that's opened again starts at 0" with scenarios, test_tabs {
     if each(true, false) { tab.reload() } else { tab.click("Cancel") }
     tab.click(dialog.opened_by)
     expect tab.value(dialog.minutes()) == "0"
+  })
+}
+
+test "a check that was held up and then canceled starts afresh" with scenarios, test_tabs {
+  set_time_limit(2m)
+  play(() => {
+    dialog = Dialog.check
+    record_three()
+    wait_until("10:00:10")
+    tab = dialog.open(by: operator("ann"))
+    tab.set_network(:offline)
+    tab.click(dialog.confirm)
+    wait_until("10:20:10")
+    tab.set_network(:ok)
+    expect tab.value(dialog.minutes()) == "20"
+
+    tab.click("Cancel")
+    dialog.open_in(tab)
+    expect tab.value(dialog.minutes()) == "0"
+    tab.click(dialog.confirm)
+    expect saved_times() == ["10:20"]
   })
 }

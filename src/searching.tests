@@ -1,10 +1,11 @@
 // What holds for every table that has a search.
 import calls { Seen }
-import test_tabs { css }
+import test_tabs
 import server/scenarios { wait }
 import ./checks
 import ./fixtures {
-  gauge, log, operator, record_three, revise, log_table, supervisor, table_rows, three, under,
+  gauge, log, log_table, operator, record_three, revise, search, supervisor, table_rows, three,
+  under,
 }
 import ./main { play }
 import ./people { invited }
@@ -37,10 +38,8 @@ test "a search for any word in a table lists just the rows that show it" with sc
     all = table_rows(tab, within)
     var wrong = List<Text>()
     for word in Set.of(all.flat_map(row => row.words().map(it => Text(it)))) {
-      tab.type(css("{within} input[type=search]"), word)
-      wait(1s)
       showing = all.filter(row => row.lower_ascii().contains(word.lower_ascii()))
-      if table_rows(tab, within) != showing { wrong.push(word) }
+      if search(tab, word, within) != showing { wrong.push(word) }
     }
 
     expect all.size >= 3 and wrong == []
