@@ -1,38 +1,35 @@
 // Where a supervisor marks a repair as done.
-import calls
+import calls { Seen }
 import widgets/dialog { AlertDialog }
 import widgets/toasts
-import ../../src/work_orders { Label, Overview }
+import ../../src/work_orders { Label, Lineup, MinutesAgo, Note, Overview }
 import ./layout { DeliberateFooter, Field }
-import ./minutes_ago_field { Minutes, MinutesAgoField }
+import ./timed_form { timed_entry, TimedForm }
 
 // The list follows other people's changes, and the next press after one is stopped.
 pub view FinishDialog(work_order: Label, overview: Overview, on.close) {
   live decision = calls.deciding_on(overview.lineup)
   live members = overview.repair?.workarounds else []
+  live entry = timed_entry(after_refusal: :start_afresh)
   var still_needed = Set<Int>()
-  var minutes = Minutes()
+
+  fn finish(seen: Seen<Lineup>, note: Note, minutes_ago: MinutesAgo) {
+    ticked = @members.map(member => member.id).filter(id => not @still_needed.has(id))
+    await @entry.send(
+      pressed_at => await Server.work_orders.finish(
+        work_order, seen, ticked, note, minutes_ago, pressed_at,
+      )
+    )
+    toasts.show("Ended {ticked.size.with_noun("workaround", "workarounds")}.", kind: :success)
+    await on.close()
+  }
 
   <AlertDialog class="entry" role="dialog" aria-label="Mark repaired" on.close={on.close()}>
-    <form
-      key={work_order}
-      on.submit={
-        ticked = @members.map(member => member.id).filter(id => not @still_needed.has(id))
-        press = @minutes.press()
-        await Server.work_orders.finish(
-          work_order,
-          @decision.seen,
-          ticked,
-          form,
-          pressed_at: press.time(),
-        ) catch e {
-          @minutes.hold_unless_refused(e)
-          fail e
-        }
-
-        toasts.show("Ended {ticked.size.with_noun("workaround", "workarounds")}.", kind: :success)
-        await on.close()
-      }
+    <TimedForm
+      entry={@entry}
+      record={work_order}
+      minutes_label="Minutes since it ended"
+      on.submit={await finish(@decision.seen, form)}
     >
       <hgroup>
         <h2>"Mark "<span class="tag">{overview.work_order}</span>" repaired?"</h2>
@@ -64,8 +61,9 @@ pub view FinishDialog(work_order: Label, overview: Overview, on.close) {
         }
       </fieldset>
       <Field label="Note (optional)" name="note" autocomplete="off"/>
-      <MinutesAgoField label="Minutes since it ended" minutes={edit @minutes}/>
-      <DeliberateFooter confirm="End the ticked ones" on.cancel={on.close()}/>
-    </form>
+      view footer() {
+        <DeliberateFooter confirm="End the ticked ones" on.cancel={on.close()}/>
+      }
+    </TimedForm>
   </AlertDialog>
 }

@@ -2,33 +2,39 @@
 import widgets/dialog { AlertDialog }
 import widgets/toasts
 import ../../src/board { Due }
-import ../../src/checks { MinutesAgo, Receipt }
+import ../../src/checks { Finding, MinutesAgo, Receipt }
 import ./layout { Field }
-import ./minutes_ago_field { Minutes, MinutesAgoField }
+import ./timed_form { timed_entry, TimedForm }
 import ./undo
 
 // `latest` is the same workaround as the list has it now, which is none if it has ended.
 pub view LogDialog(check: Due, latest: Due?, on.close) {
-  var minutes = Minutes()
+  live entry = timed_entry(after_refusal: :keep_first_press)
+
+  fn log(finding: Finding, minutes_ago: MinutesAgo) {
+    receipt = await @entry.send(
+      pressed_at => await Server.checks.log(
+        check.id, check.number, finding, minutes_ago, pressed_at,
+      )
+    )
+    announce(check.id, check.tag, receipt)
+    await on.close()
+  }
 
   <AlertDialog class="entry" role="dialog" aria-label="Log a check" on.close={on.close()}>
     // allow(unchecked-edit): it only adds an entry, and its minutes start from 0
-    <form
-      key={(check.id, check.number)}
-      on.submit={
-        press = @minutes.press()
-        @minutes.hold()  // The check was done when it was, even if this is refused.
-        receipt = await Server.checks.log(check.id, check.number, form, pressed_at: press.time())
-        announce(check.id, check.tag, receipt)
-        await on.close()
-      }
+    <TimedForm
+      entry={@entry}
+      record="{check.id}/{check.number}"
+      minutes_label="Minutes since you did it"
+      on.submit={await log(form)}
     >
       <hgroup>
         <h2>"Log the check on "<span class="tag">{check.tag}</span></h2>
         <p>{check.task}</p>
       </hgroup>
       if latest is some(listed) {
-        if @minutes.valid() is some(minutes_ago) {
+        if @entry.minutes_ago is some(minutes_ago) {
           <Caution number={check.number} listed={listed} minutes_ago={minutes_ago}/>
         }
       } else {
@@ -37,12 +43,13 @@ pub view LogDialog(check: Due, latest: Due?, on.close) {
         </p>
       }
       <FindingFields label="Reading or note (optional)"/>
-      <MinutesAgoField label="Minutes since you did it" minutes={edit @minutes}/>
-      <footer>
-        <button type="button" on.click={on.close()}>"Cancel"</button>
-        <button class="primary">"Log it"</button>
-      </footer>
-    </form>
+      view footer() {
+        <footer>
+          <button type="button" on.click={on.close()}>"Cancel"</button>
+          <button class="primary">"Log it"</button>
+        </footer>
+      }
+    </TimedForm>
   </AlertDialog>
 }
 

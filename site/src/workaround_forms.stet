@@ -1,5 +1,5 @@
 // Where a supervisor records, edits and ends a workaround.
-import calls
+import calls { Seen }
 import editing { Draft }
 import router
 import widgets/dialog { AlertDialog }
@@ -7,9 +7,9 @@ import widgets/toasts
 import ../../share/timing { Timing, Unit }
 import ../../share/wording
 import ../../src/work_orders { Label }
-import ../../src/workarounds { Details, Reason }
+import ../../src/workarounds { Details, MinutesAgo, Note, Reason }
 import ./layout { DeliberateFooter, Field, OnlyIfAllowed, Shell, TwoLines }
-import ./minutes_ago_field { Minutes, MinutesAgoField }
+import ./timed_form { timed_entry, TimedForm }
 import ../../src/account
 
 view RecordScreen() at "/workarounds/new" in Shell {
@@ -156,21 +156,22 @@ table explanation(reason: Reason) -> Str {
 
 pub view EndDialog(id: Int, details: Details, on.close) {
   live decision = calls.deciding_on(details)
-  var minutes = Minutes()
+  live entry = timed_entry(after_refusal: :start_afresh)
+
+  fn end(seen: Seen<Details>, reason: Reason, note: Note, minutes_ago: MinutesAgo) {
+    await @entry.send(
+      pressed_at => await Server.workarounds.end(id, seen, reason, note, minutes_ago, pressed_at)
+    )
+    toasts.show("{details.tag} is off the shift list.", kind: :success)
+    await on.close()
+  }
 
   <AlertDialog class="entry" role="dialog" aria-label="End this workaround" on.close={on.close()}>
-    <form
-      key={id}
-      on.submit={
-        press = @minutes.press()
-        await Server.workarounds.end(id, @decision.seen, form, pressed_at: press.time()) catch e {
-          @minutes.hold_unless_refused(e)
-          fail e
-        }
-
-        toasts.show("{details.tag} is off the shift list.", kind: :success)
-        await on.close()
-      }
+    <TimedForm
+      entry={@entry}
+      record="{id}"
+      minutes_label="Minutes since it ended"
+      on.submit={await end(@decision.seen, form)}
     >
       <hgroup>
         <h2>"End the workaround on "<span class="tag">{details.tag}</span>"?"</h2>
@@ -185,8 +186,9 @@ pub view EndDialog(id: Int, details: Details, on.close) {
         }
       </fieldset>
       <Field label="Note (optional)" name="note" autocomplete="off"/>
-      <MinutesAgoField label="Minutes since it ended" minutes={edit @minutes}/>
-      <DeliberateFooter confirm="End it" on.cancel={on.close()}/>
-    </form>
+      view footer() {
+        <DeliberateFooter confirm="End it" on.cancel={on.close()}/>
+      }
+    </TimedForm>
   </AlertDialog>
 }
