@@ -89,17 +89,6 @@ pub view OnlyIfAllowed(me: Me, action: Action, children: view()) {
 // the div.
 pub view Field(label: Str, ...input) {<div><label>{label} <input .../></label></div>}
 
-// The foot of a form that can't be undone, which only a press on its own button sends. Enter in a
-// field presses a form's first submit button, so that's one that does nothing. It isn't disabled,
-// since Chromium would then go on to the next.
-pub view DeliberateFooter(confirm: Str, on.cancel) {
-  <footer>
-    <button hidden on.click={event.prevent_default()}>"Do nothing"</button>
-    <button type="button" on.click={on.cancel()}>"Cancel"</button>
-    <button class="primary">{confirm}</button>
-  </footer>
-}
-
 // A table's cell, with a second line that's quieter.
 pub view TwoLines(second: Str, children: view()) {
   <div class="two-lines">

@@ -4,7 +4,7 @@ import icons { Icon }
 import ../../share/wording
 import ../../src/account
 import ../../src/work_orders { Label, Overview }
-import ./finish_dialog { FinishDialog }
+import ./ending_dialogs { FinishDialog }
 import ./layout { PastItsDate, Shell, Stat }
 import ./plan { PlanChanges, PlanForm }
 import ./repairs_screen { MemberLines }

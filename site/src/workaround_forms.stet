@@ -1,15 +1,12 @@
-// Where a supervisor records, edits and ends a workaround.
-import calls { Seen }
+// Where a supervisor records or edits a workaround.
 import editing { Draft }
 import router
-import widgets/dialog { AlertDialog }
 import widgets/toasts
 import ../../share/timing { Timing, Unit }
 import ../../share/wording
 import ../../src/work_orders { Label }
-import ../../src/workarounds { Details, MinutesAgo, Note, Reason }
-import ./layout { DeliberateFooter, Field, OnlyIfAllowed, Shell, TwoLines }
-import ./timed_form { timed_entry, TimedForm }
+import ../../src/workarounds { Details }
+import ./layout { Field, OnlyIfAllowed, Shell }
 import ../../src/account
 
 view RecordScreen() at "/workarounds/new" in Shell {
@@ -147,48 +144,4 @@ view TimingFields(edit timing: Draft<Timing>) {
       "Count the walk there and back in the minutes."
     }
   </p>
-}
-
-table explanation(reason: Reason) -> Str {
-  :repaired  => "It has been repaired"
-  :withdrawn => "It's no longer needed, or was recorded by mistake"
-}
-
-pub view EndDialog(id: Int, details: Details, on.close) {
-  live decision = calls.deciding_on(details)
-  live entry = timed_entry(after_refusal: :start_afresh)
-
-  fn end(seen: Seen<Details>, reason: Reason, note: Note, minutes_ago: MinutesAgo) {
-    await @entry.send(
-      pressed_at => await Server.workarounds.end(id, seen, reason, note, minutes_ago, pressed_at)
-    )
-    toasts.show("{details.tag} is off the shift list.", kind: :success)
-    await on.close()
-  }
-
-  <AlertDialog class="entry" role="dialog" aria-label="End this workaround" on.close={on.close()}>
-    <TimedForm
-      entry={@entry}
-      record="{id}"
-      minutes_label="Minutes since it ended"
-      on.submit={await end(@decision.seen, form)}
-    >
-      <hgroup>
-        <h2>"End the workaround on "<span class="tag">{details.tag}</span>"?"</h2>
-        <p>"Operators will stop doing this check. That can't be undone."</p>
-      </hgroup>
-      <div class="card"><TwoLines second={details.timing.summary()}>{details.task}</TwoLines></div>
-      <fieldset name="reason" class="stack bare" aria-label="Why it's ending">
-        for reason in Reason.all {
-          <label>
-            <input type="radio" name="reason" value={reason.name} required/>{explanation(reason)}
-          </label>
-        }
-      </fieldset>
-      <Field label="Note (optional)" name="note" autocomplete="off"/>
-      view footer() {
-        <DeliberateFooter confirm="End it" on.cancel={on.close()}/>
-      }
-    </TimedForm>
-  </AlertDialog>
 }

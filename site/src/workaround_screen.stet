@@ -4,10 +4,10 @@ import extra/data_table { Query }
 import ../../share/wording
 import ../../src/account
 import ../../src/workarounds { Overview }
+import ./ending_dialogs { EndDialog }
 import ./history_table { HistoryTable }
 import ./layout { Shell, Stat, WorkOrderLink }
 import ./log_dialogs { NoteDialog }
-import ./workaround_forms { EndDialog }
 import ../../src/history
 
 type Asking = nothing | note | end
