@@ -25,8 +25,10 @@ pub fn seconds(count: Int) -> Text {
   if 0 < count < 30 { "under 1 min" } else { minutes((count + 30) / 60) }
 }
 
-// One of `parts` equal shares of some seconds. Rounding it up first could add a minute.
-pub fn share_of(count: Int, parts: Int) -> Text { seconds(max(count / parts, min(count, 1))) }
+// One shift's share of a week's work. Rounding it up first could add a minute.
+pub fn per_shift(seconds_a_week: Int, shifts_a_week: Int) -> Text {
+  seconds(max(seconds_a_week / shifts_a_week, min(seconds_a_week, 1)))
+}
 
 // A wait, which unlike work is given in whole days once it's long.
 pub fn wait(count: Int) -> Text {
@@ -41,5 +43,5 @@ pub fn countdown(minutes_left: Int) -> Text {
 expect [-1, 0, 2879, 2880].map(countdown) == ["1 min overdue", "now", "in 47 h 59 min", "in 2 days"]
 expect [0, 59, 60, 135, 6000].map(minutes) == ["0 min", "59 min", "1 h", "2 h 15 min", "100 h"]
 expect [0, 29, 30, 89, 90].map(seconds) == ["0 min", "under 1 min", "1 min", "1 min", "2 min"]
-expect [0, 1, 1259, 1260].map(n => share_of(n, 14)) == ["0 min", "under 1 min", "1 min", "2 min"]
+expect [0, 1, 1259, 1260].map(n => per_shift(n, 14)) == ["0 min", "under 1 min", "1 min", "2 min"]
 expect (listed(["A"]), listed(["A", "B", "C"])) == ("A", "A, B and C")

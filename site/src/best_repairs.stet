@@ -1,7 +1,7 @@
 // The top of the ranking, under the shift list.
-import ../../src/repairs { Member, Repairs }
-import ./layout { WorkOrderLink }
-import ./repairs_screen { per_shift }
+import ../../share/wording
+import ../../src/repairs { Repairs }
+import ./layout { TagLink, WorkOrderLink }
 
 pub view BestRepairs(repairs: Repairs) {
   if repairs.waiting.is_empty() { return }
@@ -16,12 +16,14 @@ pub view BestRepairs(repairs: Repairs) {
           if repair.work_order is some(work_order) {
             <WorkOrderLink work_order={work_order}/>
           } else {
-            <TagLink member={repair.workarounds[0]}/>
+            <TagLink id={repair.workarounds[0].id} tag={repair.tag}/>
           }
-          <strong>"{per_shift(repairs, repair.seconds_a_week)} a shift"</strong>
+          <strong>
+            "{wording.per_shift(repair.seconds_a_week, repairs.shifts_a_week)} a shift"
+          </strong>
           for member in repair.workarounds {
             <small>
-              if repair.work_order is not none { <TagLink member={member}/>" " }
+              if repair.work_order is not none { <TagLink id={member.id} tag={member.tag}/>" " }
               {member.defect}
             </small>
           }
@@ -29,8 +31,4 @@ pub view BestRepairs(repairs: Repairs) {
       }
     </ol>
   </section>
-}
-
-view TagLink(member: Member) {
-  <a class="tag" href="/workarounds/{member.id}">{member.tag}</a>
 }

@@ -16,7 +16,7 @@
 :is(.is-overdue, .is-due) .when span { font-weight: 600 }
 
 .what { display: grid; overflow-wrap: anywhere }
-.what .tag { margin-inline-end: .25rem }
+.what :global(.tag) { margin-inline-end: .25rem }
 .what p { margin: 0 }
 .what small { color: var(--muted-foreground) }
 

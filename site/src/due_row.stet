@@ -1,7 +1,7 @@
 // One workaround's line on the shift list.
 import ../../share/wording
 import ../../src/board { Axis, Due, LastCheck, Urgency }
-import ./layout { PastItsDate }
+import ./layout { PastItsDate, TagLink }
 import ./track { Track }
 
 table button_label(urgency: Urgency) -> Str {
@@ -17,7 +17,7 @@ pub view DueRow(check: Due, axis: Axis, may_log: Bool, on.log, on.note) {
       <span>{wording.countdown(check.minutes_left)}</span>
     </div>
     <div class="what">
-      <p><a class="tag" href="/workarounds/{check.id}">{check.tag}</a>" "{check.task}</p>
+      <p><TagLink id={check.id} tag={check.tag}/>" "{check.task}</p>
       <small>
         {check.timing}
         if not check.location.is_blank() { " · {check.location}" }

@@ -1,10 +1,11 @@
 // The cells of a log's line, which a workaround's history and a handover both show.
 import ../../src/history { Entry }
+import ./layout { TagLink }
 
 pub view EntryCell(entry: Entry, field: Str) {
   match field {
     "time" => <span class="time">{entry.time}</span>
-    "tag" => <a class="tag" href="/workarounds/{entry.id}">{entry.tag}</a>
+    "tag" => <TagLink id={entry.id} tag={entry.tag}/>
     "kind" => <span>{entry.title}" "<span class="muted">{entry.aside}</span></span>
     "who" => "{entry.who}"
     "note" => <EntryNote entry={entry}/>

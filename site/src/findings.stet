@@ -1,6 +1,7 @@
 // Abnormal findings, which stay on the shift list so that the next crew sees them too.
 import icons { Icon }
 import ../../src/history { Entry }
+import ./layout { TagLink }
 
 const usually_shown = 3
 
@@ -13,7 +14,7 @@ pub view Findings(entries: List<Entry>) {
     <ul>
       for entry in entries if @shows_all or entry.position < usually_shown {
         <li>
-          <a class="tag" href="/workarounds/{entry.id}">{entry.tag}</a>
+          <TagLink id={entry.id} tag={entry.tag}/>
           " {entry.note} "
           <small>"{entry.time}, {entry.who}"</small>
         </li>

@@ -7,7 +7,7 @@ import ../../share/wording
 import ../../src/handover { Carried, Handover, ShiftLink }
 import ../../src/history { Entry }
 import ./entries { EntryCell }
-import ./layout { Shell, Stat, TwoLines }
+import ./layout { Shell, Stat, TagLink, TwoLines }
 import ./trend { Trend }
 
 view HandoverScreen(day: Date? = none, shift: Int = 1) at "/handover" in Shell {
@@ -100,7 +100,7 @@ view CarriedOver(rows: List<Carried>, is_over: Bool) {
       view cell(row, field) {
         match field {
           "tag" => <TwoLines second={row.task}>
-            <a class="tag" href="/workarounds/{row.id}">{row.tag}</a>
+            <TagLink id={row.id} tag={row.tag}/>
           </TwoLines>
           "minutes_left" => <span class.danger={row.minutes_left < 0}>
             {wording.countdown(row.minutes_left)}
@@ -117,6 +117,8 @@ view ShiftLog(entries: List<Entry>) {
   live columns = [
     data_table.column("time", "Time", sortable: false),
     data_table.column("tag", "Equipment", filter: true),
+
+    // A search of `kind` would go by its cases' names, such as "reworded", which no line shows.
     data_table.column("kind", "What", searchable: false, also_shows: ["title", "aside"]),
     data_table.column("who", "Who", filter: true),
     data_table.column("note", "Reading or note", sortable: false, cell_class: "wrap", also_shows: [

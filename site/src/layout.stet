@@ -97,6 +97,8 @@ pub view TwoLines(second: Str, children: view()) {
   </div>
 }
 
+pub view TagLink(id: Int, tag: Str, ...a) {<a class="tag" href="/workarounds/{id}" ...>{tag}</a>}
+
 pub view WorkOrderLink(work_order: Str) {
   <a class="tag" href="/repairs/work-order?number={work_order}">{work_order}</a>
 }

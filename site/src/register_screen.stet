@@ -2,7 +2,7 @@
 import icons { Icon }
 import extra/data_table { DataTable }
 import ../../src/workarounds { Listed }
-import ./layout { Shell, TwoLines }
+import ./layout { Shell, TagLink, TwoLines }
 import ../../src/account
 
 view RegisterScreen() at "/workarounds" in Shell {
@@ -33,7 +33,7 @@ view RegisterScreen() at "/workarounds" in Shell {
     view cell(row, field) {
       match field {
         "tag" => <TwoLines second={row.defect}>
-          <a class="row-link tag" href="/workarounds/{row.id}">{row.tag}</a>
+          <TagLink class="row-link" id={row.id} tag={row.tag}/>
         </TwoLines>
         "task" => <TwoLines second={row.location}>{row.task}</TwoLines>
         "status" => <span

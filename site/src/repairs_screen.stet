@@ -2,8 +2,9 @@
 import extra/data_table
 import ../../share/saving { Saving }
 import ../../share/wording
-import ../../src/repairs { Member, Repair, Repairs }
-import ./layout { PastItsDate, Shell, Stat, TwoLines, WorkOrderLink }
+import ../../src/repairs { Repair, Repairs }
+import ./layout { PastItsDate, Shell, Stat, WorkOrderLink }
+import ./member_lines { MemberLines }
 
 view RepairsScreen() at "/repairs" in Shell {
   live repairs = await Server.repairs.ranked()
@@ -70,17 +71,6 @@ view RepairsScreen() at "/repairs" in Shell {
   <data_table.Footer table={@table}/>
 }
 
-pub view MemberLines(member: Member) {
-  <TwoLines second={member.defect}>
-    <a class="tag" href="/workarounds/{member.id}">{member.tag}</a>
-    " "<small class="timing">{member.timing.summary()}</small>
-  </TwoLines>
-}
-
-pub fn per_shift(repairs: Repairs, seconds_a_week: Int) -> Text {
-  wording.share_of(seconds_a_week, repairs.shifts_a_week)
-}
-
 // Each repair's own figure has been rounded, so this goes back to the timings.
 fn total(repairs: [Repair]) -> Int {
   timings = repairs.flat_map(repair => repair.workarounds.map(member => member.timing))
@@ -91,9 +81,13 @@ view Savings(repairs: Repairs, ticked: List<Repair>) {
   (everything, chosen) = (total(repairs.waiting), total(ticked))
   ticked_ids = Set.of(ticked.map(repair => repair.id))
   rest = total(repairs.waiting.filter(repair => not ticked_ids.has(repair.id)))
+  shifts = repairs.shifts_a_week
 
   <dl class="stats">
-    <Stat label="Repairing everything frees" value="{per_shift(repairs, everything)} a shift">
+    <Stat
+      label="Repairing everything frees"
+      value="{wording.per_shift(everything, shifts)} a shift"
+    >
       "{wording.seconds(everything)} a week"
     </Stat>
     if ticked.is_empty() {
@@ -101,11 +95,14 @@ view Savings(repairs: Repairs, ticked: List<Repair>) {
         "Tick some to see what they'd free together"
       </Stat>
     } else {
-      <Stat label="Ticked repairs free" value="{per_shift(repairs, chosen)} a shift">
-        "{wording.seconds(chosen)} a week, leaving {per_shift(repairs, rest)} a shift"
+      <Stat label="Ticked repairs free" value="{wording.per_shift(chosen, shifts)} a shift">
+        "{wording.seconds(chosen)} a week, leaving {wording.per_shift(rest, shifts)} a shift"
       </Stat>
     }
-    <Stat label="Already given back" value="{per_shift(repairs, repairs.seconds_freed)} a shift">
+    <Stat
+      label="Already given back"
+      value="{wording.per_shift(repairs.seconds_freed, shifts)} a shift"
+    >
       "by {repairs.repaired_count.with_noun("repair", "repairs")}"
     </Stat>
   </dl>
@@ -116,7 +113,7 @@ view SavingBar(repair: Repair, repairs: Repairs) {
   most = max(1, repairs.waiting.first()?.seconds_a_week else 0)
 
   <div class="saving">
-    <strong>{per_shift(repairs, repair.seconds_a_week)}</strong>
+    <strong>{wording.per_shift(repair.seconds_a_week, repairs.shifts_a_week)}</strong>
     <span class="bar" style.width="{100 * repair.seconds_a_week / most}%"></span>
   </div>
 }

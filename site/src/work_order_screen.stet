@@ -6,8 +6,8 @@ import ../../src/account
 import ../../src/work_orders { Label, Overview }
 import ./ending_dialogs { FinishDialog }
 import ./layout { PastItsDate, Shell, Stat }
+import ./member_lines { MemberLines }
 import ./plan { PlanChanges, PlanForm }
-import ./repairs_screen { MemberLines }
 
 view WorkOrderScreen(number: Label = "") at "/repairs/work-order" in Shell {
   live me = await Server.account.me()
@@ -61,7 +61,7 @@ view Figures(overview: Overview) {
     if overview.repair is some(repair) {
       <Stat
         label="This repair frees"
-        value="{wording.share_of(repair.seconds_a_week, overview.shifts_a_week)} a shift"
+        value="{wording.per_shift(repair.seconds_a_week, overview.shifts_a_week)} a shift"
       >
         "{wording.seconds(repair.seconds_a_week)} a week"
       </Stat>

@@ -1,0 +1,1 @@
+.timing { color: var(--muted-foreground) }
