@@ -5,6 +5,7 @@
 // read what's private to them. People choose their own passwords, by a link that's mailed to them.
 import calls { Edit }
 import fields
+import json { Json }
 import server/backend { After, Staff, Tx }
 import server/members
 import server/password_reset
@@ -27,15 +28,25 @@ pub fn add_first_supervisor() {
   )
 }
 
+// The People screen's search goes by these names, so each has to be the word that's shown.
+pub table Status | title: Str {
+  active         | "Active"
+  invited        | "Invited"
+  disabled       | "Disabled"
+}
+
+pub Status is fields.Fields
+pub Status is Json { casing = :pascal }
+
+// An invitation can be withdrawn until it's accepted, even while it's disabled.
 pub data Person {
   key id: Text,
   name: UserName,
   email: Text,
   role: Role,
-  is_invited: Bool,
-  is_disabled: Bool,
-  status: Text,
+  status: Status,
   may_change: Bool,
+  may_withdraw: Bool,
 }
 
 pub Person is fields.Fields
@@ -46,16 +57,9 @@ export query list(staff: Staff) -> List<Person> {
     name: database.state().names.get(member.id) else "Unnamed",
     email: member.name,
     role: roles.with_rank(member.role),
-    is_invited: member.invited,
-    is_disabled: member.disabled,
-    status: if member.disabled {
-      "Disabled"
-    } else if member.invited {
-      "Invited"
-    } else {
-      "Active"
-    },
+    status: if member.disabled { :disabled } else if member.invited { :invited } else { :active },
     may_change: member.id != staff.id,
+    may_withdraw: member.invited,
   })
 }
 

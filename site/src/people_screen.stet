@@ -6,7 +6,7 @@ import extra/data_table { DataTable }
 import widgets/dialog { AlertDialog }
 import widgets/menus { Menu, MenuItem }
 import widgets/toasts
-import ../../src/people { Person }
+import ../../src/people { Person, Status }
 import ../../src/roles { Role }
 import ./layout { Field, Shell, TwoLines }
 
@@ -39,7 +39,7 @@ view PeopleScreen() at "/people" in Shell {
       match field {
         "name" => <TwoLines second={person.email}>{person.name}</TwoLines>
         "role" => "{person.role.title}"
-        "status" => <Status person={person}/>
+        "status" => <StatusMark status={person.status}/>
         else => <PersonMenu person={person} on.rename={@renaming = person.id}/>
       }
     }
@@ -50,17 +50,13 @@ view PeopleScreen() at "/people" in Shell {
   }
 }
 
-view Status(person: Person) {
-  if person.is_disabled {
-    <span class="status">{person.status}</span>
-  } else if person.is_invited {
-    <span class="status warning">{person.status}</span>
-  } else {
-    <span class="status success">{person.status}</span>
-  }
+view StatusMark(status: Status) {
+  <span class="status" class.warning={status is :invited} class.success={status is :active}>{status.title}</span>
 }
 
 view PersonMenu(person: Person, on.rename) {
+  is_disabled = person.status is :disabled
+
   <Menu class="ghost icon" aria-label="Change {person.email}">
     view label() { <Icon name={icons.ellipsis}/> }
     <MenuItem on.click={on.rename()}>"Rename"</MenuItem>
@@ -70,10 +66,10 @@ view PersonMenu(person: Person, on.rename) {
           "Make {role.name}"
         </MenuItem>
       }
-      <MenuItem on.click={await Server.people.set_disabled(person.id, not person.is_disabled)}>
-        if person.is_disabled { "Enable" } else { "Disable" }
+      <MenuItem on.click={await Server.people.set_disabled(person.id, not is_disabled)}>
+        if is_disabled { "Enable" } else { "Disable" }
       </MenuItem>
-      if person.is_invited {
+      if person.may_withdraw {
         <MenuItem on.click={await Server.people.withdraw(person.id)}>
           "Withdraw the invitation"
         </MenuItem>
