@@ -70,7 +70,6 @@ main > .sign-in { margin-top: 10vh }
 .sign-in-again[open] { display: grid; gap: 1rem }
 .sign-in-again > .row { order: -1 }
 .sign-in-again::backdrop { background: var(--background) }
-fieldset[name=code] { display: contents }
 
 @media (max-width: 40rem) {
   .shell .brand { font-size: .875rem; white-space: nowrap }

@@ -1,7 +1,7 @@
 // Scenes run the real main on a simulated network, disk and clock. board.tests has examples.
 import server/scenarios
-import ./account { joined }             // so that stet eval has it
-import ./busy_station { busy_station }  // and this too
+import ./busy_station { busy_station }  // so that stet eval has it
+import ./fixtures { operator }          // and this too
 
 // Starts the server and runs a scene. Put any settings that the server needs here, as in "LIMIT=5".
 pub fn play(scene: fn()) {

@@ -38,7 +38,6 @@ pub fn add(edit router: backend.Router) {
   work_orders.add_routes(edit router)
   workarounds.add_routes(edit router)
   backend.add_sign_out(edit router, database)
-  router.background(() => account_mail.send_codes(database))
   router.background(() => account_mail.send_links(database))
 }
 

@@ -51,7 +51,9 @@ view PeopleScreen() at "/people" in Shell {
 }
 
 view StatusMark(status: Status) {
-  <span class="status" class.warning={status is :invited} class.success={status is :active}>{status.title}</span>
+  <span class="status" class.warning={status is :invited} class.success={status is :active}>
+    {status.title}
+  </span>
 }
 
 view PersonMenu(person: Person, on.rename) {
