@@ -16,7 +16,7 @@ pub data Timing { every: Count, unit: Unit = :hours, minutes: Count }
 pub fn Timing.interval_minutes(self) -> Int { @every * @unit.length }
 pub fn Timing.interval(self) -> Duration { 1m * @interval_minutes() }
 
-// A check can be logged for this many minutes after it was done.
+// A check or an ending can be saved for this many minutes after it happened.
 pub const longest_delay = 720
 
 // The code of the refusal for an entry that has been held up past that.

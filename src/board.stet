@@ -1,4 +1,5 @@
 // The shift list: what's due next, whichever shift that falls in.
+import json { Json }
 import server/backend { Now, User }
 import ../share/timing { longest_delay }
 import ./account
@@ -172,7 +173,10 @@ fn last_check(db: State, present: Present, check: Check) -> LastCheck {
 }
 
 // What would become of an entry if it were logged now.
-pub type Outlook = moves_clock | out_of_order | repeat(of: LastCheck) | too_old
+pub type Outlook = moves_clock | out_of_order | repeat(of: LastCheck) | before_recording
+
+// That case keeps the name that it's sent by, so that a page which is still open can read it.
+pub Outlook is Json { before_recording as "too_old" }
 
 // The dialog's warnings come from this, so that they follow the same rule as the entry will.
 export query outlook(
@@ -185,7 +189,7 @@ export query outlook(
 ) -> Outlook {
   present = Present(db.settings(user), now)
   done_at = present.now - 1m * minutes_ago
-  if done_at < db.workaround(user, id).recorded.at { return :too_old }
+  if done_at < db.workaround(user, id).recorded.at { return :before_recording }
   if db.check_repeated(user, id, number, done_at) is some(check) {
     return :repeat(last_check(db, present, check))
   }

@@ -1,6 +1,6 @@
 // Plays random days at a station with several workarounds, through the exports that the page calls.
 // After each step, the shift list, the handovers and the ranking have to match a plain model. The
-// model is written from NOTES.md, and uses none of the app's own sums.
+// model is written from NOTES.md and README.md, and uses none of the app's own sums.
 import calls { Edit, Seen }
 import time { TimeOfDay }
 import extra/data_table { Query }
@@ -15,19 +15,19 @@ import ./history
 import ./plans
 import ./repairs
 import ./roles { Role }
-import ./rows { Details, Finding, Pattern, Reason, Station }
+import ./rows { Details, Finding, Pattern, Plan, Reason, Station }
 import ./state { Lineup, Planning, State }
 import ./station
 import ./work_orders
 import ./workarounds
 
 // A and B would free the same time.
-table Plan | every: Int | minutes: Int {
-  a        | 40         | 4
-  b        | 120        | 12
-  c        | 90         | 25
-  d        | 240        | 7
-  e        | 900        | 45
+table Timing | every: Int | minutes: Int {
+  a          | 40         | 4
+  b          | 120        | 12
+  c          | 90         | 25
+  d          | 240        | 7
+  e          | 900        | 45
 }
 
 table Wait  | minutes: Int {
@@ -40,14 +40,14 @@ table Wait  | minutes: Int {
 
 // An entry arrives `minutes` after the time that it gives. The rest of those went by after the
 // button was pressed.
-table Ago | minutes: Int | typed: Int {
-  now     | 0            | 0
-  brief   | 10           | 10
-  hour    | 60           | 60
-  hours   | 200          | 200
-  longest | 720          | 720
-  resent  | 20           | 5
-  too_old | 721          | 715
+table Ago      | minutes: Int | typed: Int {
+  now          | 0            | 0
+  brief        | 10           | 10
+  hour         | 60           | 60
+  hours        | 200          | 200
+  longest      | 720          | 720
+  resent       | 20           | 5
+  too_long_ago | 721          | 715
 }
 
 // That's later in its minute than the arrival is in its own.
@@ -80,11 +80,11 @@ type Step =
   | do_check(Person, Pick, Ago, is_abnormal: Bool)
   | note(Pick, is_abnormal: Bool)
   | strike(Pick)
-  | record(Plan, Order)
-  | fail_again(Pick, Plan)
-  | retime(Pick, Plan)
+  | record(Timing, Order)
+  | fail_again(Pick, Timing)
+  | retime(Pick, Timing)
   | move(Pick, Order)
-  | schedule(Order, hours: Hours?, day: Day?)
+  | plan(Order, hours: Hours?, day: Day?)
   | open_repair(Pick)
   | finish(spared: Pick?, ago: Ago)
   | end(Pick, Reason, Ago)
@@ -104,11 +104,11 @@ data Said {
   is_note: Bool = false,
 }
 
-data Defect {
+data Workaround {
   id: Int,
   tag: Text,
   order: Order,
-  plans: List<(Int, Plan)>,  // each with the time that it was set
+  timings: List<(Int, Timing)>,  // each with the time that it was set
   edited_at: Int = 0,
   ended: (Int, Reason)? = none,
   done: List<Done> = [],  // in the order that they were logged
@@ -119,90 +119,96 @@ data Model {
   now: Int = 540,
   first_start: Int = 360,
   length: Int = 720,
-  defects: List<Defect> = [],
-  schedules: Map<Int, (Hours?, Day?)> = Map(),
+  workarounds: List<Workaround> = [],
+  plans: Map<Int, (Hours?, Day?)> = Map(),
 }
 
-fn Defect.recorded_at(self) -> Int { @plans[0].0 }
-fn Defect.plan(self) -> Plan { @plans[@plans.size - 1].1 }
-fn Defect.details(self) -> Details { details(@tag, @plan(), @order) }
+fn Workaround.recorded_at(self) -> Int { @timings[0].0 }
+fn Workaround.timing(self) -> Timing { @timings[@timings.size - 1].1 }
+fn Workaround.details(self) -> Details { details(@tag, @timing(), @order) }
 
-fn Defect.repair(self) -> Int {
+fn Workaround.repair(self) -> Int {
   if @order.number == 0 { -@id } else { @order.number }
 }
 
-fn Defect.due(self) -> Int { @due_as_of(Int.max_value()) }
+fn Workaround.due(self) -> Int { @due_as_of(Int.max_value()) }
 
-fn Defect.due_as_of(self, until: Int) -> Int {
+fn Workaround.due_as_of(self, until: Int) -> Int {
   last = @done.filter(done => done.at < until).map(done => done.at).max() else return @recorded_at()
-  last + @plan_until(until).every
+  last + @timing_until(until).every
 }
 
-fn Defect.plan_until(self, until: Int) -> Plan {
-  @plans.last_where(plan => plan.0 < until)?.1 else @plans[0].1
+fn Workaround.timing_until(self, until: Int) -> Timing {
+  @timings.last_where(timing => timing.0 < until)?.1 else @timings[0].1
 }
 
 // Returns whether it counts, or none if it's refused.
-fn Defect.log(edit self, person: Person, now: Int, ago: Ago, finding: Finding) -> Bool? {
+fn Workaround.log(edit self, person: Person, now: Int, ago: Ago, finding: Finding) -> Bool? {
   (at, note, is_abnormal) = (now - ago.minutes, copy finding.note, finding.is_abnormal)
   if @ended is not none or at < @recorded_at() or now - at > 720 { return none }
-  shorter = min(@plan().every, @plan_until(at).every)
+  shorter = min(@timing().every, @timing_until(at).every)
   is_counted = @done.all(done => {
     gap = (at - done.at).abs()
     if done.seen_by.has(person) { 2 * gap >= shorter } else { gap >= shorter }
   })
 
-  if is_counted { @done.push(Done { at, minutes: @plan().minutes }) }
+  if is_counted { @done.push(Done { at, minutes: @timing().minutes }) }
   @said.push(Said { at, logged_at: now, note, is_abnormal, is_counted })
   is_counted
 }
 
-fn Defect.could_end(self, at: Int) -> Bool {
+fn Workaround.could_end(self, at: Int) -> Bool {
   at >= @recorded_at() and at >= @edited_at and @said.all(said => said.is_note or said.at <= at)
 }
 
-fn Model.in_force(self) -> List<Defect> { @defects.filter(defect => defect.ended is none) }
+fn Model.in_force(self) -> List<Workaround> {
+  @workarounds.filter(workaround => workaround.ended is none)
+}
 
-fn Model.waiting_on(self, repair: Int) -> List<Defect> {
-  @in_force().filter(defect => defect.repair() == repair)
+fn Model.waiting_on(self, repair: Int) -> List<Workaround> {
+  @in_force().filter(workaround => workaround.repair() == repair)
 }
 
 fn Model.details_under(self, repair: Int) -> List<Details> {
-  @waiting_on(repair).map(defect => defect.details())
+  @waiting_on(repair).map(workaround => workaround.details())
 }
 
-fn Model.schedule_for(self, defect: Defect) -> (Hours?, Day?) {
-  @schedules.get(defect.order.number) else (none, none)
+fn Model.plan_for(self, workaround: Workaround) -> (Hours?, Day?) {
+  @plans.get(workaround.order.number) else (none, none)
 }
 
-fn Model.expect_date(self, shown: plans.Planned?, defect: Defect) {
+fn Model.expect_date(self, shown: plans.Planned?, workaround: Workaround) {
   expect shown.map(it => (it.text, it.is_past))
-    == @schedule_for(defect).1.map(day => ("{day} Mar 2027", @now >= day * 1440))
+    == @plan_for(workaround).1.map(day => ("{day} Mar 2027", @now >= day * 1440))
 }
 
-fn Model.is_checked_by_hand(self, tag: Str) -> Bool { @in_force().any(defect => defect.tag == tag) }
+fn Model.is_checked_by_hand(self, tag: Str) -> Bool {
+  @in_force().any(workaround => workaround.tag == tag)
+}
 
 fn Model.shift_start(self, shifts_ago: Int) -> Int {
   @now - (@now - @first_start).floor_mod(@length) - shifts_ago * @length
 }
 
 fn Model.done_in(self, start: Int) -> List<Done> {
-  @defects.flat_map(defect => defect.done).filter(done => start <= done.at < start + @length)
+  @workarounds
+    .flat_map(workaround => workaround.done)
+    .filter(done => start <= done.at < start + @length)
 }
 
 fn Model.said_in(self, from: Int, until: Int) -> List<Said> {
-  @defects.flat_map(defect => defect.said).filter(said => from <= said.at < until)
+  @workarounds.flat_map(workaround => workaround.said).filter(said => from <= said.at < until)
 }
 
 // A perfect crew works on from now, minute by minute, and does whatever is due.
 fn Model.to_come_in(self, start: Int) -> List<Int> {
   var minutes = List<Int>()
-  for defect in @in_force() {
-    var due = defect.due()
+  for workaround in @in_force() {
+    var due = workaround.due()
     for at in @now..start + @length {
       if at < due { continue }
-      due = at + defect.plan().every
-      if at >= start { minutes.push(defect.plan().minutes) }
+      due = at + workaround.timing().every
+      if at >= start { minutes.push(workaround.timing().minutes) }
     }
   }
 
@@ -216,11 +222,11 @@ data Play {
   db: State,
   model: Model = Model {},
   shown: Map<(Person, Int), Int> = Map(),
-  dialog: Dialog? = none,
+  marking: OpenRepair? = none,
 }
 
 // The supervisor's Mark repaired. It's stale once a step has changed that repair's workarounds.
-data Dialog { order: Order, lineup: Lineup, is_stale: Bool = false }
+data OpenRepair { order: Order, lineup: Lineup, is_stale: Bool = false }
 
 fn Play.clock(self) -> Moment { minute(@model.now) + 40s }
 
@@ -228,8 +234,8 @@ fn Play.tx(self, user_id: Str, role: Role) -> Tx {
   saved_state.fake_tx(user_id, @clock(), role.rank)
 }
 
-fn details(tag: Str, plan: Plan, order: Order) -> Details {
-  under(order.typed, gauge(tag, minutes: plan.minutes, every: plan.every, unit: :minutes))
+fn details(tag: Str, timing: Timing, order: Order) -> Details {
+  under(order.typed, gauge(tag, minutes: timing.minutes, every: timing.every, unit: :minutes))
 }
 
 fn Play.look(edit self, person: Person) {
@@ -237,14 +243,14 @@ fn Play.look(edit self, person: Person) {
     @shown[(person, item.id)] = item.number
   }
 
-  for edit defect in @model.defects {
-    for edit done in defect.done { _ = done.seen_by.add(person) }
+  for edit workaround in @model.workarounds {
+    for edit done in workaround.done { _ = done.seen_by.add(person) }
   }
 }
 
 fn Play.answer(edit self, edit tx: Tx, person: Person, index: Int, ago: Ago, finding: Finding) {
   (user, id) = (backend.fake_user(person.name), index + 1)
-  expected = @model.defects[index].log(person, @model.now, ago, finding)
+  expected = @model.workarounds[index].log(person, @model.now, ago, finding)
   number = @shown.get((person, id)) else 1
   pressed_at = ago.pressed_at(@model.now)
   receipt = checks.log(
@@ -262,38 +268,39 @@ fn Play.answer(edit self, edit tx: Tx, person: Person, index: Int, ago: Ago, fin
   }
 
   expect expected == receipt.is_counted
-  edit done = @model.defects[index].done
+  edit done = @model.workarounds[index].done
   if receipt.is_counted { done[done.size - 1].serial = receipt.serial }
 }
 
-fn Play.record(edit self, edit tx: Tx, tag: Str, plan: Plan, order: Order) {
-  id = @model.defects.size + 1
+fn Play.record(edit self, edit tx: Tx, tag: Str, timing: Timing, order: Order) {
+  id = @model.workarounds.size + 1
   if @model.is_checked_by_hand(tag) {
-    expect workarounds.record(edit @db, edit tx, details(tag, plan, order)) fails calls.CallError(e)
-      and e.kind is :invalid
+    expect workarounds.record(edit @db, edit tx, details(tag, timing, order)) fails calls.CallError(
+      e
+    ) and e.kind is :invalid
     return
   }
 
-  expect workarounds.record(edit @db, edit tx, details(tag, plan, order)) == id
-  @model.defects.push(Defect { id, tag, order, plans: [(@model.now, plan)] })
+  expect workarounds.record(edit @db, edit tx, details(tag, timing, order)) == id
+  @model.workarounds.push(Workaround { id, tag, order, timings: [(@model.now, timing)] })
 }
 
 fn Play.open_repair(edit self, index: Int) {
-  order = @model.defects[index].order
+  order = @model.workarounds[index].order
   if order.number == 0 { return }
   lineup = work_orders.one(backend.fake_user("sue"), @db, @clock(), order.typed).lineup
-  @dialog = Dialog { order, lineup }
+  @marking = OpenRepair { order, lineup }
 }
 
 fn Play.finish(edit self, edit tx: Tx, spared: Pick?, ago: Ago) {
-  if @dialog is none { @open_repair(0) }
-  Dialog { order, lineup, is_stale } = @dialog.take() else return
+  if @marking is none { @open_repair(0) }
+  OpenRepair { order, lineup, is_stale } = @marking.take() else return
   ticked = lineup.edits.map(row => row.0).filter(id => id - 1 != spared)
   at = @model.now - ago.minutes
   is_refused = is_stale
     or ago.minutes > 720
     or ticked.is_empty()
-    or ticked.any(id => not @model.defects[id - 1].could_end(at))
+    or ticked.any(id => not @model.workarounds[id - 1].could_end(at))
   work_orders.finish(
     edit @db,
     edit tx,
@@ -309,13 +316,15 @@ fn Play.finish(edit self, edit tx: Tx, spared: Pick?, ago: Ago) {
   }
 
   expect not is_refused
-  for defect in @model.waiting_on(order.number) {
-    if defect.id - 1 != spared { @model.defects[defect.id - 1].ended = (at, :repaired) }
+  for workaround in @model.waiting_on(order.number) {
+    if workaround.id - 1 != spared {
+      @model.workarounds[workaround.id - 1].ended = (at, :repaired)
+    }
   }
 }
 
 fn Play.take_step(edit self, edit tx: Tx, step: Step, note: Str) {
-  (now, count) = (@model.now, @model.defects.size)
+  (now, count) = (@model.now, @model.workarounds.size)
   match step {
     :wait(wait) => @model.now += wait.minutes
     :wait_for_handover(is_on_the_dot) => {
@@ -327,20 +336,20 @@ fn Play.take_step(edit self, edit tx: Tx, step: Step, note: Str) {
       @look(person)
       @answer(edit tx, person, pick % count, ago, Finding { note, is_abnormal })
     }
-    :record(plan, order) => @record(edit tx, "LT-{count + 1}", plan, order)
-    :fail_again(pick, plan) => {
-      Defect { tag, order, .. } = copy @model.defects[pick % count]
-      @record(edit tx, tag, plan, order)
+    :record(timing, order) => @record(edit tx, "LT-{count + 1}", timing, order)
+    :fail_again(pick, timing) => {
+      Workaround { tag, order, .. } = copy @model.workarounds[pick % count]
+      @record(edit tx, tag, timing, order)
     }
-    :schedule(order, hours, day) => if order.number > 0 {
+    :plan(order, hours, day) => if order.number > 0 {
       seen = work_orders.one(backend.fake_user("sue"), @db, @clock(), order.typed).planning
-      plan = rows.Plan { hours, date: day.map(it => time.date(march(it, "12:00"))) }
+      plan = Plan { hours, date: day.map(it => time.date(march(it, "12:00"))) }
       _ = work_orders.change_plan(edit @db, edit tx, order.typed, Edit.of(seen, Planning {
         ..seen,
         plan,
       }))
 
-      @model.schedules[order.number] = (hours, day)
+      @model.plans[order.number] = (hours, day)
     }
     :open_repair(pick) => @open_repair(pick % count)
     :finish(spared, ago) => @finish(edit tx, spared, ago)
@@ -353,18 +362,27 @@ fn Play.take_step(edit self, edit tx: Tx, step: Step, note: Str) {
       @model.length = if pattern is :two { 720 } else { 480 }
     }
     :note(pick, _) | :strike(pick) | :retime(pick, _) | :move(pick, _) | :end(pick, _, _) => {
-      edit defect = @model.defects[pick % count]
-      if defect.ended is none { change_one(edit @db, edit tx, edit defect, now, step, note) }
+      edit workaround = @model.workarounds[pick % count]
+      if workaround.ended is none {
+        change_one(edit @db, edit tx, edit workaround, now, step, note)
+      }
     }
   }
 }
 
-fn change_one(edit db: State, edit tx: Tx, edit defect: Defect, now: Int, step: Step, note: Str) {
-  (id, was) = (defect.id, defect.details())
+fn change_one(
+  edit db: State,
+  edit tx: Tx,
+  edit workaround: Workaround,
+  now: Int,
+  step: Step,
+  note: Str,
+) {
+  (id, was) = (workaround.id, workaround.details())
   match step {
     :note(_, is_abnormal) => {
       checks.add_note(edit db, edit tx, id, Finding { note, is_abnormal })
-      defect.said.push(Said {
+      workaround.said.push(Said {
         at: now,
         logged_at: now,
         note,
@@ -373,17 +391,17 @@ fn change_one(edit db: State, edit tx: Tx, edit defect: Defect, now: Int, step: 
         is_note: true,
       })
     }
-    :strike(_) => if defect.done.pop() is some(done) {
+    :strike(_) => if workaround.done.pop() is some(done) {
       checks.strike(edit db, edit tx, id, done.serial)
-      defect.said.retain(said => not (said.is_counted and said.at == done.at))
+      workaround.said.retain(said => not (said.is_counted and said.at == done.at))
     }
-    :retime(_, plan) => {
-      defect.plans.push((now, plan))
-      _ = workarounds.revise(edit db, edit tx, id, Edit.of(was, defect.details()))
+    :retime(_, timing) => {
+      workaround.timings.push((now, timing))
+      _ = workarounds.revise(edit db, edit tx, id, Edit.of(was, workaround.details()))
     }
     :move(_, order) => {
-      defect.order = order
-      _ = workarounds.revise(edit db, edit tx, id, Edit.of(was, defect.details()))
+      workaround.order = order
+      _ = workarounds.revise(edit db, edit tx, id, Edit.of(was, workaround.details()))
     }
     :end(_, reason, ago) => {
       at = now - ago.minutes
@@ -400,19 +418,19 @@ fn change_one(edit db: State, edit tx: Tx, edit defect: Defect, now: Int, step: 
         if ago.minutes > 720 {
           expect e.message.contains("more than 12 hours ago")
         } else {
-          expect not defect.could_end(at) and e.message.starts_with("{defect.tag} can't")
+          expect not workaround.could_end(at) and e.message.starts_with("{workaround.tag} can't")
         }
 
         return
       }
 
-      expect defect.could_end(at) and ago.minutes <= 720
-      defect.ended = (at, reason)
+      expect workaround.could_end(at) and ago.minutes <= 720
+      workaround.ended = (at, reason)
     }
     else => {}
   }
 
-  if defect.details() != was { defect.edited_at = now }
+  if workaround.details() != was { workaround.edited_at = now }
 }
 
 // ## Comparing the screens
@@ -430,21 +448,21 @@ fn Model.expect_list(self, list: board.Board) {
   @expect_burden(list.this_shift, start)
   @expect_burden(list.next_shift, end)
 
-  waiting = @in_force().sorted_by(defect => defect.due())
+  waiting = @in_force().sorted_by(workaround => workaround.due())
   expect list.checks.map(item => (item.id, item.minutes_left))
-    == waiting.map(defect => (defect.id, defect.due() - @now))
+    == waiting.map(workaround => (workaround.id, workaround.due() - @now))
   for index, item in list.checks {
-    defect = waiting[index]
-    expect (item.urgency is :overdue) == (defect.due() < @now)
-    @expect_date(item.planned, defect)
-    expect item.is_after_handover == (defect.due() >= end)
+    workaround = waiting[index]
+    expect (item.urgency is :overdue) == (workaround.due() < @now)
+    @expect_date(item.planned, workaround)
+    expect item.is_after_handover == (workaround.due() >= end)
     expect item.marks.filter(mark => mark.is_done).map(mark => start + mark.offset)
-      == defect.done.map(done => done.at).filter(at => at >= start).sorted()
+      == workaround.done.map(done => done.at).filter(at => at >= start).sorted()
   }
 
   // Whenever it was found, the crew that's told of it and the next crew are both warned.
-  warnings = @defects
-    .flat_map(defect => defect.said)
+  warnings = @workarounds
+    .flat_map(workaround => workaround.said)
     .filter(said => said.is_abnormal and said.logged_at >= @shift_start(1))
   expect list.findings.map(entry => entry.note).sorted() == warnings.map(said => said.note).sorted()
 }
@@ -456,14 +474,16 @@ fn Model.expect_handover(self, report: handover.Handover, shifts_ago: Int) {
   expect (column.done, column.to_come)
     == (report.burden.done.minutes, report.burden.to_come.minutes)
 
-  carried = @defects
-    .filter(defect => defect.recorded_at() < end <= (defect.ended?.0 else end))
-    .map(defect => (defect.id, defect.due_as_of(end) - min(end, @now)))
+  carried = @workarounds
+    .filter(workaround => workaround.recorded_at() < end <= (workaround.ended?.0 else end))
+    .map(workaround => (workaround.id, workaround.due_as_of(end) - min(end, @now)))
   expect report.carried.map(row => (row.id, row.minutes_left)) == carried.sorted_by(row => row.1)
 
   said = @said_in(start, end)
-  expect report.late_count == @defects.sum(defect => {
-    defect.done.count(done => start <= done.at < end and done.at > defect.due_as_of(done.at))
+  expect report.late_count == @workarounds.sum(workaround => {
+    workaround.done.count(
+      done => start <= done.at < end and done.at > workaround.due_as_of(done.at)
+    )
   })
 
   expect report.abnormal_count == said.count(one => one.is_abnormal)
@@ -471,9 +491,9 @@ fn Model.expect_handover(self, report: handover.Handover, shifts_ago: Int) {
   expect logged.map(entry => (entry.note, entry.kind is :check)).sorted()
     == said.map(one => (one.note, one.is_counted)).sorted()
 
-  ended = @defects.filter_map(defect => {
-    (at, _) = try defect.ended
-    if start <= at < end { (defect.id, clock_text(at)) } else { none }
+  ended = @workarounds.filter_map(workaround => {
+    (at, _) = try workaround.ended
+    if start <= at < end { (workaround.id, clock_text(at)) } else { none }
   })
 
   expect report.log
@@ -485,57 +505,58 @@ fn Model.expect_handover(self, report: handover.Handover, shifts_ago: Int) {
 
 fn clock_text(at: Int) -> Text { "{(at % 1440 / 60).zero_pad(2)}:{(at % 60).zero_pad(2)}" }
 
-fn Play.expect_ending(self, defect: Defect) {
-  (at, _) = defect.ended else return
+fn Play.expect_ending(self, workaround: Workaround) {
+  (at, _) = workaround.ended else return
   (user, stamp) = (backend.fake_user("vi"), "{1 + at / 1440} Mar 2027, {clock_text(at)}")
-  expect workarounds.one(user, @db, @clock(), defect.id).standing is :ended(status)
+  expect workarounds.one(user, @db, @clock(), workaround.id).standing is :ended(status)
     and status.signed.starts_with(stamp)
-  lines = history.of(user, @db, defect.id, Query { page_size: 100 }).entries
+  lines = history.of(user, @db, workaround.id, Query { page_size: 100 }).entries
   expect lines.filter(line => line.kind is :ended).map(line => line.time) == [stamp]
 }
 
-// Every plan's interval goes into five days a whole number of times.
-fn minutes_in_five_days(defect: Defect) -> Int {
-  7200 / defect.plan().every * defect.plan().minutes
+// Every timing's interval goes into five days a whole number of times.
+fn minutes_in_five_days(workaround: Workaround) -> Int {
+  7200 / workaround.timing().every * workaround.timing().minutes
 }
 
-fn seconds_a_week(defect: Defect) -> Int { minutes_in_five_days(defect) * 60 * 7 / 5 }
+fn seconds_a_week(workaround: Workaround) -> Int { minutes_in_five_days(workaround) * 60 * 7 / 5 }
 
 fn Model.expect_ranking(self, shown: repairs.Repairs) {
-  best_first = Set.of(@in_force().map(defect => defect.repair()))
+  best_first = Set.of(@in_force().map(workaround => workaround.repair()))
     .keys()
     .map(repair => @waiting_on(repair))
-    .sorted_by(defects => (-defects.sum(minutes_in_five_days), defects[0].id))
+    .sorted_by(workarounds => (-workarounds.sum(minutes_in_five_days), workarounds[0].id))
   expect shown.waiting.size == best_first.size
-  for index, defects in best_first {
-    (row, oldest) = (shown.waiting[index], defects[0])
-    expect row.workarounds.map(member => member.id) == defects.map(defect => defect.id)
+  for index, workarounds in best_first {
+    (row, oldest) = (shown.waiting[index], workarounds[0])
+    expect row.workarounds.map(member => member.id) == workarounds.map(workaround => workaround.id)
     expect row.work_order
       == if oldest.order.number > 0 { some(Text(oldest.order.typed)) } else { none }
-    expect row.seconds_a_week == defects.sum(seconds_a_week)
-    expect row.minutes_spent == defects.flat_map(defect => defect.done).sum(done => done.minutes)
+    expect row.seconds_a_week == workarounds.sum(seconds_a_week)
+    expect row.minutes_spent
+      == workarounds.flat_map(workaround => workaround.done).sum(done => done.minutes)
     expect row.days_waiting == (@now - oldest.recorded_at()) / 1440
     @expect_date(row.planned, oldest)
-    hours = @schedule_for(oldest).0
+    hours = @plan_for(oldest).0
     expect row.estimate == hours
     expect row.payback_days
-      == hours.map(it => (it * 60 * 5).ceil_div(defects.sum(minutes_in_five_days)))
+      == hours.map(it => (it * 60 * 5).ceil_div(workarounds.sum(minutes_in_five_days)))
   }
 
   // A gauge gives its time back once, and only while nobody has to read it by hand.
-  repaired = Set.of(@defects.map(defect => defect.tag))
+  repaired = Set.of(@workarounds.map(workaround => workaround.tag))
     .keys()
     .filter(tag => not @is_checked_by_hand(tag))
-    .filter_map(tag => @defects.last_where(it => it.tag == tag and it.ended?.1 == :repaired))
+    .filter_map(tag => @workarounds.last_where(it => it.tag == tag and it.ended?.1 == :repaired))
   expect (shown.repaired_count, shown.seconds_freed)
-    == (Set.of(repaired.map(defect => defect.repair())).size, repaired.sum(seconds_a_week))
+    == (Set.of(repaired.map(workaround => workaround.repair())).size, repaired.sum(seconds_a_week))
 }
 
 fn Play.expect_screens(self) {
   (user, now) = (backend.fake_user("vi"), @clock())
   @model.expect_list(board.current(user, @db, now))
   @model.expect_ranking(repairs.ranked(user, @db, now))
-  for defect in @model.defects { @expect_ending(defect) }
+  for workaround in @model.workarounds { @expect_ending(workaround) }
 
   var report = handover.report(user, @db, now, none, 1)
   @model.expect_handover(report, 0)
@@ -555,10 +576,10 @@ fn play(steps: [Step]) {
 
     (before, model_before) = (copy both.db, copy both.model)
     both.take_step(edit tx, step, "Step {index}")
-    if edit both.dialog is some(dialog) {
-      number = dialog.order.number
+    if edit both.marking is some(marking) {
+      number = marking.order.number
       if both.model.details_under(number) != model_before.details_under(number) {
-        dialog.is_stale = true
+        marking.is_stale = true
       }
     }
 
@@ -571,8 +592,8 @@ fn play(steps: [Step]) {
 type Steps = List<Step> where 25 <= it.size <= 40
 
 test "every screen agrees with a plain model of the station" (
-  first: Plan,
-  second: Plan,
+  first: Timing,
+  second: Timing,
   orders: (Order, Order),
   steps: Steps,
 ) {
@@ -586,9 +607,9 @@ test "every screen agrees with a plain model of the station" (
 data Round { wait: Wait, person: Person, ago: Ago, looks_first: Bool, then: Step }
 type Rounds = List<Round> where 8 <= it.size <= 12
 
-test "so does every screen when one workaround gets many entries" (plan: Plan, rounds: Rounds) {
+test "so does every screen when one workaround gets many entries" (timing: Timing, rounds: Rounds) {
   set_time_limit(5m)
-  var all: List<Step> = [:record(plan, :blank)]
+  var all: List<Step> = [:record(timing, :blank)]
   for Round { wait, person, ago, looks_first, then } in rounds {
     all.push(:wait(wait))
     if looks_first { all.push(:look(person)) }
@@ -600,7 +621,7 @@ test "so does every screen when one workaround gets many entries" (plan: Plan, r
 }
 
 // Nor do they often change a repair while it's being marked, so here every round may.
-data Attempt { added: Plan, order: Order, opened: Pick, meanwhile: Step, spared: Pick? }
+data Attempt { added: Timing, order: Order, opened: Pick, meanwhile: Step, spared: Pick? }
 type Attempts = List<Attempt> where 5 <= it.size <= 8
 
 test "so does every screen when repairs are marked as they change" (attempts: Attempts) {
@@ -615,7 +636,7 @@ test "so does every screen when repairs are marked as they change" (attempts: At
 
 // Nor do they often put an ending back past a handover, or close to a check or an edit.
 data Closing {
-  added: Plan,
+  added: Timing,
   order: Order,
   first: Wait,
   meanwhile: Step,

@@ -6,7 +6,7 @@ import ../share/saving { Saving }
 import ./account
 import ./presses
 import ./ranking
-import ./rows { Signature, Workaround }
+import ./rows { Workaround }
 import ./shifts { Present }
 import ./state { State }
 
@@ -50,6 +50,7 @@ fn listed(id: Int, workaround: Workaround) -> Listed {
   }
 }
 
+// `signed` says when it ended, which may be before that was saved, and who ended it.
 pub data Ended { reason: Reason, note: Text, signed: Text }
 pub type Standing = in_force(due_at: Text, minutes_left: Int) | ended(Ended)
 
@@ -73,7 +74,7 @@ export query one(user: User, db: State, now: Now, id: Int) -> Overview {
     :ended(Ended {
       reason: ending.reason,
       note: ending.note,
-      signed: signed(db, present, Signature { ..ending.signed, at: ending.at() }),
+      signed: when_and_who(db, present, ending.at(), ending.signed.user_id),
     })
   } else {
     :in_force(present.near(progress.next_due), present.minutes_until(progress.next_due))
@@ -81,7 +82,7 @@ export query one(user: User, db: State, now: Now, id: Int) -> Overview {
 
   Overview {
     details: workaround.details,
-    recorded: signed(db, present, workaround.recorded),
+    recorded: when_and_who(db, present, workaround.recorded.at, workaround.recorded.user_id),
     standing,
     has_work_order: workaround.details.order_key() is not none,
     repair: whole_repair(db, user, workaround),
@@ -100,8 +101,8 @@ fn whole_repair(db: State, user: User, workaround: Workaround) -> WholeRepair? {
   }
 }
 
-fn signed(db: State, present: Present, signature: Signature) -> Text {
-  "{present.calendar.stamp(signature.at)} by {account.name_of(db, signature.user_id)}"
+fn when_and_who(db: State, present: Present, at: Moment, user_id: Str) -> Text {
+  "{present.calendar.stamp(at)} by {account.name_of(db, user_id)}"
 }
 
 export mutation record(edit db: State, edit tx: Tx, details: Details) -> Int {
