@@ -5,19 +5,6 @@ part of state
 // The app keeps time to the minute, so that a due time is exactly what the screen shows.
 fn signature(tx: Tx) -> Signature { Signature { user_id: tx.user_id, at: tx.now.round_down(1m) } }
 
-fn State.find_workaround(self, id: Int) -> Workaround {
-  @workarounds.get(id) else fail calls.not_found("There's no such workaround.")
-}
-
-fn State.in_force(self, id: Int) -> Workaround {
-  workaround = @find_workaround(id)
-  if workaround.ending is not none {
-    fail calls.invalid("A supervisor has already ended this workaround, so nothing was saved.")
-  }
-
-  workaround
-}
-
 // ## The station
 
 pub fn State.set_up_station(edit self, tx: Tx, change: Edit<Station>) -> Station {
@@ -180,10 +167,6 @@ fn State.refuse_duplicate(self, id: Int, details: Details) {
 }
 
 // ## Repairs
-
-pub fn find_order_key(work_order: Str) -> Text {
-  rows.order_key(work_order) else fail calls.not_found("There's no such work order.")
-}
 
 pub fn State.change_plan(edit self, tx: Tx, work_order: Str, change: Edit<Planning>) -> Planning {
   spec key = rows.order_key(work_order) else ""
