@@ -24,6 +24,10 @@ fn permit(tx: Tx, action: Action) {
   if not may(roles.with_rank(tx.role), action) { fail calls.forbidden(action.refusal) }
 }
 
+// The caller, in the present minute. The app keeps time to the minute, so that a due time is
+// exactly what the screen shows.
+fn signature(tx: Tx) -> Signature { Signature { user_id: tx.user_id, at: tx.now.round_down(1m) } }
+
 fn may_strike(user_id: Str, rank: Int, check: Check, now: Moment) -> Bool {
   Report { logged, finding, .. } = check.report
   is_recent = now.round_down(1m) - logged.at <= 12h

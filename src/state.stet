@@ -1,11 +1,15 @@
 // What the server saves. Rows are held in memory, and each change is synced to a log on disk before
 // the reply is sent.
 //
-// The station's tables are private to this module. Other code reads them through access.stet, and
-// writes them through changes.stet. Those share the lookups in lookups/, and every change has to
-// pass the rules in rules.stet.
+// The station's tables are private to this module, whose parts each have a job:
+// - access.stet says who may do what, and gives queries their rows.
+// - changes/ has every change. Each tests the caller first, and refuses in words that the page can
+//   show.
+// - lookups/ works out what both of those need from the rows.
+// - rules.stet has the rules that every change has to pass.
+// - terms.stet has the terms that the claims are written in.
 part access
-part changes
+part changes/checks, changes/repairs, changes/station, changes/workarounds
 part lookups/checks, lookups/repairs, lookups/workarounds
 part rules
 part terms

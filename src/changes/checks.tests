@@ -1,6 +1,6 @@
 // Plays random days on one workaround, and compares its clock with a plain model.
-import ../share/timing { Timing }
-import ./fixtures { gauge, minute }
+import ../../share/timing { Timing }
+import ../fixtures { gauge, minute }
 
 type Wait = Int where 0 <= it <= 200
 type Ago = Int where 0 <= it <= 300
