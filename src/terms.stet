@@ -2,6 +2,9 @@
 // this is built, so the code that they judge can't share a slip with them.
 part of state
 
+// The store only promises to count up to this many rows, so claims that go by a count stop there.
+const most_rows_counted = 1 << 50
+
 // ## Workarounds
 
 pub spec fn State.saved_workaround(self, id: Int) -> Workaround? { @workarounds.row(id) }
@@ -104,7 +107,7 @@ spec fn State.is_unedited_after(self, id: Int, workaround: Workaround, at: Momen
 // ## Plans
 
 pub spec fn State.saved_planning(self, order_key: Text) -> Planning {
-  revision = min(@replannings.count_in(:under(order_key)), 1 << 50)
+  revision = min(@replannings.count_in(:under(order_key)), most_rows_counted)
   latest = @replannings.row((order_key, revision)) else return Planning { revision }
   Planning { plan: latest.now, revision }
 }
@@ -231,7 +234,7 @@ pub spec fn State.is_valid(self) -> Bool {
 
 spec fn State.fits_in(self, key: (Int, Int)) -> Bool {
   count = @checks.count_in(:under(key.0))
-  if not (1 <= key.1 <= min(count, 1 << 50)) { return false }
+  if not (1 <= key.1 <= min(count, most_rows_counted)) { return false }
   key.1 == count or @checks.row((key.0, key.1 + 1)) is not none
 }
 

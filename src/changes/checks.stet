@@ -41,8 +41,10 @@ pub fn State.log_check(
 
   claim if succeeds { @added_report(old self, id, result.is_counted) == given }
 
-  // It leaves no gap in the checks. The store stops counting rows at 2^50.
-  claim if succeeds and (old self).is_valid() and @checks.count_in(:under(id)) <= 1 << 50 {
+  // It leaves no gap in the checks.
+  claim if succeeds
+      and (old self).is_valid()
+      and @checks.count_in(:under(id)) <= most_rows_counted {
     @is_valid()
   }
 
@@ -104,8 +106,8 @@ pub fn State.strike_check(edit self, tx: Tx, id: Int, serial: Str) {
     @checks.row((id, position)) is none and @checks.differs_only_at(old @checks, (id, position))
   }
 
-  // The list's number doesn't go back. The store stops counting an index's rows at 2^50.
-  claim if succeeds and (old self).listed_number(id) < 1 << 50 {
+  // The list's number doesn't go back.
+  claim if succeeds and (old self).listed_number(id) < most_rows_counted {
     @listed_number(id) == (old self).listed_number(id)
   }
 
@@ -146,31 +148,36 @@ fn State.add_remark(edit self, id: Int, take report: Report, take kind: RemarkKi
 
 // ## The harm that those claims are for
 
-// Two people answer the same item, in any roles and at any times. Returns false if both count,
-// which takes a whole interval between their checks.
-pub fn counts_once(
-  edit db: State,
-  edit first: Tx,
-  edit second: Tx,
+// Two people answer the same item, in any roles and at any times. Both count only if a whole
+// interval lies between their checks. This is a lemma, so it's proved and never run.
+pub proof fn counts_once(
+  db: State,
+  first: Tx,
+  second: Tx,
   id: Int,
   number: CheckNumber,
   findings: (Finding, Finding),
   minutes_ago: (MinutesAgo, MinutesAgo),
-) -> Bool fails nothing {
-  spec first_done = (old first).now.round_down(1m) - 1m * minutes_ago.0
-  spec second_done = (old second).now.round_down(1m) - 1m * minutes_ago.1
+) {
+  spec first_done = first.now.round_down(1m) - 1m * minutes_ago.0
+  spec second_done = second.now.round_down(1m) - 1m * minutes_ago.1
   spec gap = max(second_done - first_done, first_done - second_done)
-  claim if not result {
-    (old db).workarounds.row(id) is some(workaround)
-      and spans_an_interval(gap, workaround, second_done)
+  claim if after_counting(db, first, id, number, findings.0, minutes_ago.0) is some(next)
+      and after_counting(next, second, id, number, findings.1, minutes_ago.1) is not none {
+    db.workarounds.row(id) is some(workaround) and spans_an_interval(gap, workaround, second_done)
   }
+}
 
-  one = db.log_check(edit first, id, number, findings.0, minutes_ago.0) catch _ { return true }
-
-  // The first is now the last to be logged, and its number is what gives the second away.
-  if not one.is_counted { return true }
-  prove one.check.number >= number and one.check.report.done_at == first_done
-
-  other = db.log_check(edit second, id, number, findings.1, minutes_ago.1) catch _ { return true }
-  not other.is_counted
+// The rows once `log_check` has counted an entry, or none if it's refused or is a repeat.
+spec fn after_counting(
+  db: State,
+  tx: Tx,
+  id: Int,
+  number: CheckNumber,
+  finding: Finding,
+  minutes_ago: MinutesAgo,
+) -> State? {
+  var after = db, caller = tx
+  logged = after.log_check(edit caller, id, number, finding, minutes_ago) catch _ { return none }
+  if logged.is_counted { after } else { none }
 }
