@@ -1,23 +1,5 @@
 # Notes
 
-## Who may do what
-| | Viewer | Operator | Supervisor |
-|-|-|-|-|
-| See the shift list, the handovers, the ranking, each repair and every history | yes | yes | yes |
-| Log a check, or add a note | | yes | yes |
-| Strike out the check that was logged last, of those that count | | their own, up to 12 hours after logging it, unless it was abnormal | anyone's, at any time |
-| Record, edit and end a workaround | | | yes |
-| Change a repair's plan, or mark it repaired | | | yes |
-| Set the station's shifts | | | yes |
-| Invite and rename people, give roles and see email addresses | | | yes |
-
-A viewer is someone such as a maintenance planner. Nobody joins without an invitation, and someone
-who isn't signed in sees nothing about the station.
-
-An invitation belongs to whoever sent it last. Disabling or demoting a supervisor withdraws those of
-theirs that haven't been accepted, for good. One from before senders were recorded belongs to nobody
-until it's sent again.
-
 ## Rules that must always hold
 1. Each check falls due one interval after it was last done, in whatever order the entries arrive.
 2. A shift change never resets that clock, and nor does a change to the shift pattern.
@@ -43,13 +25,12 @@ until it's sent again.
     it isn't saved at all.
 
 ## Other rules that a user would notice
-README.md gives the rest, such as when an entry is a repeat and how far back an ending can be put.
+README.md gives the rest, such as who may do what, the limits, and when an entry is a repeat.
 
 ### Checks
 - The first check is due as soon as the workaround is recorded, and a check is overdue from the
   minute after it falls due. An early check restarts the clock, and one that's logged out of order
-  doesn't move it. A note or a repeat neither moves the clock nor adds to the burden, and a repeat
-  never takes the place of a check that's struck out.
+  doesn't move it. A note or a repeat neither moves the clock nor adds to the burden.
 - A check has to take less time than its interval. A new interval runs from the last check, and new
   minutes apply only to checks that are logged later.
 - A check's lateness goes by the one that was done just before it, and by the interval until the
@@ -60,14 +41,14 @@ README.md gives the rest, such as when an entry is a repeat and how far back an 
 
 ### Workarounds
 - Tags, tasks and work orders are compared by their words, apart from case and how much space is
-  around them. A duplicate that's in force already can still be logged, edited and ended. A defect
-  that comes back is recorded afresh.
+  around them. Two workarounds with the same tag and task are the same check. A duplicate that's in
+  force already can still be logged, edited and ended. A defect that comes back is recorded afresh.
 - An edit to the tag, defect, task, location or work order gets a line in the history and in that
-  shift's handover, with the old and new words of each field that changed.
+  shift's handover, with the old and new words of each field that changed. It doesn't move the clock.
 - An ending counts from the time that's given, in whole minutes ago. That may be the very minute of
   the last edit, or in which the last check was done. A note, a check that's struck out or a change of
   plan doesn't stop it. A refusal names the workaround and says why, and the dialog keeps what was
-  typed. An entry that arrives after the ending is refused, even if it was done before.
+  typed.
 
 ### Entries that are held up or refused
 - While a check or an ending is held up, its minutes count up with the station's clock. Once it's too
